@@ -1,0 +1,19 @@
+# Notes
+
+## Open questions
+- SPEC.md doesn't say whether two lines may swap when their strands end on the same line. No strand
+  passes through another then, so the swap is allowed.
+- SPEC.md speaks of one loop. A drawing of several is refused, and isn't pulled apart.
+- SPEC.md doesn't say when a loop may be called knotted. It is once every diagram that shifts and
+  swaps can reach has been seen, and none has a kink. That relies on Dynnikov's theorem
+  ("Arc-presentations of links: monotonic simplification", 2006), that these moves untangle any
+  unknotted loop without ever making the grid larger.
+
+## Rules that must always hold
+1. Every row and every column holds exactly two corners.
+2. No move passes a strand through another.
+3. The steps that I'm shown are legal, and if I'm told that they end in a plain loop, they do.
+4. A generated puzzle always untangles to a plain loop.
+5. A search that runs out of room never says that my loop is knotted.
+6. My loop is called knotted only if no diagram was skipped, or mistaken for another.
+7. Millions of diagrams fit in the memory that I allow, and the search stays within it.

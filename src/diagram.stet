@@ -1,6 +1,8 @@
 // A loop drawn on a square grid. Its corners are marked X and O in turn along the yarn, so each row
 // and each column has one of each. A strand joins the two corners of a line, and a vertical strand
 // always passes over a horizontal one. Lines are numbered from 0 here, and from 1 for people.
+part moves
+
 import ./permutation { Permutation }
 
 pub type Axis = column | row

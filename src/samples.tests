@@ -1,0 +1,80 @@
+// Diagrams for the tests, and a way to tell knots apart that knows nothing of the moves.
+import random
+import ./diagram { Diagram }
+
+pub fn made(x_rows: [Int], o_rows: [Int]) -> Diagram {
+  Diagram.of(x_rows, o_rows) else panic("not a diagram")
+}
+
+pub fn trefoil() -> Diagram { made([0, 1, 2, 3, 4], [2, 3, 4, 0, 1]) }
+
+// Any one loop of this size, knotted or not.
+pub fn random_loop(size: Size, seed: Int) -> Diagram {
+  var rng = random.new(seed)
+  var columns = List.filled_by(size, i => i), rows = List.filled_by(size, i => i)
+  rng.shuffle(edit columns)
+  rng.shuffle(edit rows)
+  loop_through(columns, rows)
+}
+
+// The loop that visits the columns and the rows in these orders.
+pub fn loop_through(columns: [Int], rows: [Int]) -> Diagram {
+  var x_rows = List.filled(rows.size, 0), o_rows = List.filled(rows.size, 0)
+  for i, column in columns {
+    x_rows[column] = rows[i]
+    o_rows[column] = rows[(i + 1) % rows.size]
+  }
+
+  made(x_rows, o_rows)
+}
+
+const prime = 1_000_000_007
+
+// The knot's determinant, which is 1 for a plain loop and 3 for a trefoil. Only passing a strand
+// through another can change it. The matrix has -1 at each grid point that the loop winds around an
+// odd number of times, and 1 elsewhere, and its determinant is the knot's times 2^(size - 1).
+pub fn determinant(diagram: Diagram) -> Int {
+  size = diagram.size()
+  var matrix = List.filled_by(size, row => {
+    var sign = 1, entries = List<Int>()
+    for column in 0..size {
+      entries.push(sign)
+      if (diagram.x.values[column] < row) != (diagram.o.values[column] < row) {
+        sign = prime - sign
+      }
+    }
+
+    entries
+  })
+
+  var product = inverse(power(2, size - 1))
+  for i in 0..size {
+    pivot = i + (matrix[i..].find_where(row => row[i] != 0) else return 0)
+    matrix.swap(i, pivot)
+    product = product * matrix[i][i] % prime
+    scale = inverse(matrix[i][i])
+    for below in i + 1..size {
+      factor = matrix[below][i] * scale % prime
+      for j in i..size {
+        matrix[below][j] = (matrix[below][j] - factor * matrix[i][j]).floor_mod(prime)
+      }
+    }
+  }
+
+  min(product, prime - product)
+}
+
+fn inverse(number: Int) -> Int { power(number, prime - 2) }
+
+fn power(base: Int, exponent: Int) -> Int {
+  if exponent == 0 { return 1 }
+  half = power(base * base % prime, exponent / 2)
+  if exponent % 2 == 1 { half * base % prime } else { half }
+}
+
+test "the determinants of some well-known knots" {
+  expect determinant(Diagram.plain()) == 1
+  expect determinant(trefoil()) == 3
+  expect determinant(made([5, 0, 3, 4, 2, 1], [2, 4, 5, 1, 0, 3])) == 5        // The figure eight.
+  expect determinant(made([0, 1, 2, 3, 4, 5, 6], [2, 3, 4, 5, 6, 0, 1])) == 5  // The cinquefoil.
+}

@@ -54,6 +54,12 @@ pub inline fn Diagram.ends(self, axis: Axis, line: Int) -> (Int, Int) {
   }
 }
 
+// The same two places, with the lower first.
+pub inline fn Diagram.span(self, axis: Axis, line: Int) -> (Int, Int) {
+  (x, o) = @ends(axis, line)
+  (min(x, o), max(x, o))
+}
+
 pub spec fn Diagram.has_corner(self, axis: Axis, line: Int, place: Int) -> Bool {
   (column, row) = if axis is :column { (line, place) } else { (place, line) }
   @x.values[column] == row or @o.values[column] == row

@@ -50,8 +50,8 @@ pub inline fn Diagram.can_swap(self, axis: Axis, line: Int) -> Bool {
   claim result
     == not (@straddles(axis, line, @next_line(line)) and @straddles(axis, @next_line(line), line))
 
-  (a, b) = in_order(@ends(axis, line))
-  (c, d) = in_order(@ends(axis, @next_line(line)))
+  (a, b) = @span(axis, line)
+  (c, d) = @span(axis, @next_line(line))
   not (((a < c) & (c < b) & (b < d)) | ((c < a) & (a < d) & (d < b)))
 }
 
@@ -111,5 +111,3 @@ inline fn Diagram.turn_to(edit self, axis: Axis) {
     @o.invert()
   }
 }
-
-inline fn in_order(ends: (Int, Int)) -> (Int, Int) { (min(ends.0, ends.1), max(ends.0, ends.1)) }

@@ -78,3 +78,34 @@ test "the determinants of some well-known knots" {
   expect determinant(made([5, 0, 3, 4, 2, 1], [2, 4, 5, 1, 0, 3])) == 5        // The figure eight.
   expect determinant(made([0, 1, 2, 3, 4, 5, 6], [2, 3, 4, 5, 6, 0, 1])) == 5  // The cinquefoil.
 }
+
+// Every loop of this size, in both directions.
+pub fn every_loop(size: Size) -> List<Diagram> {
+  column_orders = orders(size).filter(order => order[0] == 0)
+  orders(size).flat_map(rows => column_orders.map(columns => loop_through(columns, rows)))
+}
+
+fn orders(size: Size) -> List<List<Int>> {
+  if size == 0 { return [[]] }
+  var longer = List<List<Int>>()
+  for order in orders(size - 1) {
+    for at in 0..size { longer.push(order[..at] + [size - 1] + order[at..]) }
+  }
+
+  longer
+}
+
+// The plain version of a key: the least of all size² shifts, as the rows of the Xs and then the Os.
+pub fn least_shift(diagram: Diagram) -> List<Int> {
+  size = diagram.size()
+  var shifts = List<List<Int>>()
+  for right in 0..size {
+    for down in 0..size {
+      xs = List.filled_by(size, i => (diagram.x.values[(i + right) % size] + down) % size)
+      os = List.filled_by(size, i => (diagram.o.values[(i + right) % size] + down) % size)
+      shifts.push(xs + os)
+    }
+  }
+
+  shifts.min() else panic("a diagram has a shift")
+}

@@ -1,0 +1,124 @@
+// The keys that a search has seen, numbered in the order they came. They lie end to end in one
+// list, and a hash table of 4-byte slots finds them. A match always compares whole keys, so two
+// diagrams are never taken for each other.
+
+// A slot's low bits are a key's number plus 1, and the bits left over are from the key's hash, so
+// that most wrong keys are passed over without being fetched.
+type Slot = u32
+
+const empty: Slot = 0
+const initial_slots = 64
+
+pub const max_capacity = 0xffff_ffff
+pub type Capacity = Int where 0 <= it <= max_capacity
+
+pub type Seen {
+  words: Size,
+  capacity: Capacity,
+  number_mask: Slot,
+  keys: List<u64> = [],
+  slots: List<Slot>,
+  pub readonly size: Size = 0,
+}
+  claim @size <= @capacity
+
+pub type Addition = added | known | full
+
+// The table is at most two thirds full, so it takes 6 bytes for each key that there's room for.
+pub fn bytes_per_key(words: Size) -> Int { 8 * words + 6 }
+
+fn slots_for(key_count: Size) -> Size { key_count + key_count / 2 + 1 }
+
+// Memory is only taken as keys are added.
+pub fn Seen.new(words: Size, capacity: Capacity) -> Seen {
+  Seen {
+    words,
+    capacity,
+    number_mask: u32((1 << u64(capacity).bit_width()) - 1),
+    slots: List.filled(min(initial_slots, slots_for(capacity)), empty),
+  }
+}
+
+pub fn Seen.key(self, number: Int) -> [u64] {
+  require 0 <= number < @size
+
+  @keys[number * @words..(number + 1) * @words]
+}
+
+// Returns the key's number.
+pub fn Seen.find(self, key: [u64]) -> Int? {
+  slot = @slots[@find_slot(key, hash(key))]
+  if slot == empty { none } else { @number_in(slot) }
+}
+
+// Starts to fetch a key's slot, for an `add` that comes a little later.
+pub inline fn Seen.prefetch(self, key_hash: u64) { @slots.prefetch(@home(key_hash)) }
+
+// `key_hash` has to be the key's `hash`.
+pub fn Seen.add(edit self, key: [u64], key_hash: u64) -> Addition {
+  require key.size == @words
+  claim @size == old @size + if result is :added { 1 } else { 0 }
+  claim if result is :full { @size == @capacity }
+
+  at = @find_slot(key, key_hash)
+  if @slots[at] != empty { return :known }
+  if @size == @capacity { return :full }
+
+  @slots[at] = @slot_for(@size, key_hash)
+  @keys.extend(key)
+  @size += 1
+  if slots_for(@size) > @slots.size { @grow() }
+  :added
+}
+
+// The factor is 2^64 over the golden ratio.
+pub inline fn hash(key: [u64]) -> u64 {
+  factor = u64(0x9e37_79b9_7f4a_7c15)
+  var mixed = factor
+  for word in key {
+    mixed ^= word
+    mixed = (mixed *% factor) ^ mixed.mul_high(factor)
+  }
+
+  mixed
+}
+
+// Returns the slot that holds the key, or else the empty one where it belongs.
+inline fn Seen.find_slot(self, key: [u64], key_hash: u64) -> Int {
+  tag = @tag(key_hash)
+  var at = @home(key_hash)
+  loop {
+    slot = @slots[at]
+    if slot == empty { return at }
+    if (slot & ~@number_mask) == tag and @key(@number_in(slot)) == key { return at }
+    at = @next_slot(at)
+  }
+}
+
+// The table is rebuilt from the keys, so the old one is freed before the new one is made.
+fn Seen.grow(edit self) {
+  slot_count = min(2 * @slots.size, slots_for(@capacity))
+  @slots = []
+  @slots = List.filled(slot_count, empty)
+  for number in 0..@size {
+    key_hash = hash(@key(number))
+    var at = @home(key_hash)
+    while @slots[at] != empty { at = @next_slot(at) }
+    @slots[at] = @slot_for(number, key_hash)
+  }
+}
+
+// The home slot comes from the hash's top bits, and the tag from its bottom ones.
+inline fn Seen.home(self, key_hash: u64) -> Int { Int(key_hash.mul_high(u64(@slots.size))) }
+
+inline fn Seen.tag(self, key_hash: u64) -> Slot { u32.wrap(key_hash) & ~@number_mask }
+
+inline fn Seen.next_slot(self, at: Int) -> Int {
+  if at == @slots.size - 1 { 0 } else { at + 1 }
+}
+
+inline fn Seen.slot_for(self, number: Int, key_hash: u64) -> Slot {
+  @tag(key_hash) | u32(number + 1)
+}
+
+inline fn Seen.number_in(self, slot: Slot) -> Int { Int(slot & @number_mask) - 1 }

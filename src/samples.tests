@@ -8,6 +8,18 @@ pub fn made(x_rows: [Int], o_rows: [Int]) -> Diagram {
 
 pub fn trefoil() -> Diagram { made([0, 1, 2, 3, 4], [2, 3, 4, 0, 1]) }
 
+// Trefoils tied one after another in the same yarn, on the smallest grid that holds them.
+pub fn trefoils(count: Int) -> Diagram {
+  var os: List<Int> = [2, 3, 4, 0, 1]
+  for _ in 1..count {
+    last = os.size - 1
+    os = os[..last].map(row => if row == last { last + 2 } else { row })
+      + [last + 3, os[last], last, last + 1]
+  }
+
+  made(List.filled_by(os.size, i => i), os)
+}
+
 // Any one loop of this size, knotted or not.
 pub fn random_loop(size: Size, seed: Int) -> Diagram {
   var rng = random.new(seed)
@@ -74,7 +86,7 @@ fn power(base: Int, exponent: Int) -> Int {
 
 test "the determinants of some well-known knots" {
   expect determinant(Diagram.plain()) == 1
-  expect determinant(trefoil()) == 3
+  expect determinant(trefoil()) == 3 and determinant(trefoils(4)) == 81
   expect determinant(made([5, 0, 3, 4, 2, 1], [2, 4, 5, 1, 0, 3])) == 5        // The figure eight.
   expect determinant(made([0, 1, 2, 3, 4, 5, 6], [2, 3, 4, 5, 6, 0, 1])) == 5  // The cinquefoil.
 }
@@ -108,4 +120,67 @@ pub fn least_shift(diagram: Diagram) -> List<Int> {
   }
 
   shifts.min() else panic("a diagram has a shift")
+}
+
+// The plain version of the search, on lists of rows. It returns the fewest swaps that uncover a
+// kink, or none, and how many diagrams it saw.
+pub fn plain_search(start: Diagram) -> (Int?, Int) {
+  var level = [least_shift(start)].map(rows => copy rows), known = Set.of(level), depth = 0
+  while not level.is_empty() {
+    if level.any(rows => has_short_column(rows) or has_short_column(flipped(rows))) {
+      return (depth, known.size)
+    }
+
+    var next = List<List<Int>>()
+    for rows in level {
+      for swapped in column_swaps(rows) + column_swaps(flipped(rows)).map(flipped) {
+        key = least_shift(made(swapped[..start.size()], swapped[start.size()..]))
+        if not known.has(key) {
+          known.add(key)
+          next.push(key)
+        }
+      }
+    }
+
+    level = next
+    depth += 1
+  }
+
+  (none, known.size)
+}
+
+pub fn has_kink(diagram: Diagram) -> Bool {
+  rows = diagram.x.values + diagram.o.values
+  has_short_column(rows) or has_short_column(flipped(rows))
+}
+
+fn has_short_column(rows: [Int]) -> Bool {
+  size = rows.size / 2
+  List
+    .filled_by(size, i => (rows[i] - rows[size + i]).abs())
+    .any(gap => gap == 1 or gap == size - 1)
+}
+
+fn flipped(rows: [Int]) -> List<Int> {
+  size = rows.size / 2
+  var columns = List.filled(rows.size, 0)
+  for i, row in rows { columns[i / size * size + row] = i % size }
+  columns
+}
+
+// Two columns can't swap if their four ends are in different rows, and take turns from the top.
+fn column_swaps(rows: [Int]) -> List<List<Int>> {
+  size = rows.size / 2
+  var results = List<List<Int>>()
+  for a in 0..size {
+    b = (a + 1) % size
+    ends = [(rows[a], a), (rows[size + a], a), (rows[b], b), (rows[size + b], b)].sorted()
+    if Set.of(ends.map(end => end.0)).size == 4 and ends[0].1 == ends[2].1 { continue }
+    var swapped = copy rows
+    swapped.swap(a, b)
+    swapped.swap(size + a, size + b)
+    results.push(swapped)
+  }
+
+  results
 }

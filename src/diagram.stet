@@ -71,7 +71,8 @@ pub fn Diagram.loop_count(self) -> Int {
     if is_visited[first] { continue }
     loops += 1
     var column = first
-    while not is_visited[column] {
+    for _ in 0..@size() {
+      if is_visited[column] { break }
       is_visited[column] = true
       column = @x.positions[@o.values[column]]
     }

@@ -112,11 +112,10 @@ pub fn least_shift(diagram: Diagram) -> List<Int> {
   size = diagram.size()
   var shifts = List<List<Int>>()
   for right in 0..size {
-    for down in 0..size {
-      xs = List.filled_by(size, i => (diagram.x.values[(i + right) % size] + down) % size)
-      os = List.filled_by(size, i => (diagram.o.values[(i + right) % size] + down) % size)
-      shifts.push(xs + os)
-    }
+    down = size - diagram.x.values[right]  // The least has an X in the top left cell.
+    xs = List.filled_by(size, i => (diagram.x.values[(i + right) % size] + down) % size)
+    os = List.filled_by(size, i => (diagram.o.values[(i + right) % size] + down) % size)
+    shifts.push(xs + os)
   }
 
   shifts.min() else panic("a diagram has a shift")

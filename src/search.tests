@@ -49,8 +49,11 @@ test "it finds kinks that are well hidden" {
 }
 
 test "it sees every diagram of three trefoils in a row" {
-  (_, count) = plain_search(trefoils(3))
-  expect count > 100 and find_kink(trefoils(3), each(Order.all), plenty) == :no_kink(count)
+  set_time_limit(120s)
+  expect plain_search(trefoils(3)) == (none, 38_692)
+  for order in Order.all {
+    expect find_kink(trefoils(3), order, plenty) == :no_kink(38_692)
+  }
 }
 
 test "a trefoil can't be changed at all" {

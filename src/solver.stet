@@ -1,0 +1,80 @@
+// Untangles a loop by removing one kink after another. It never has to go back on a removal: by
+// Dynnikov's theorem, any diagram of an unknotted loop is either plain, or can be given a kink by
+// shifts and swaps alone. So if one diagram can't, the loop is knotted.
+import ./diagram { Axis, Diagram, Move }
+import ./search { Finding, Swap }
+
+// How much memory to spend on looking for the fewest swaps, before settling for any that will do.
+const nearest_search_bytes = 256 << 10
+
+pub type Verdict = plain | knotted(diagrams: Int) | out_of_room(diagrams: Int)
+
+// The moves end with the removal of a kink, if there are any.
+pub data Solution { moves: List<Move>, verdict: Verdict }
+
+// `memory` is the most bytes that a search may keep its diagrams in.
+pub fn solve(start: Diagram, memory: Int) -> Solution {
+  require start.loop_count() == 1, memory >= 0
+  claim if result.verdict is :plain { start.is_untangled_by(result.moves) }
+  claim if result.verdict is :knotted(_) { last search.find_kink returned :no_kink(_) }
+
+  var diagram = copy start, moves = List<Move>()
+  while not diagram.is_plain() {
+    if find_short_strand(diagram) is some((axis, line)) {
+      remove_short_strand(edit diagram, edit moves, axis, line)
+      continue
+    }
+
+    match find_swaps(diagram, memory) {
+      :swaps(swaps) => make_swaps(edit diagram, edit moves, swaps)
+      :no_kink(count) => return Solution { moves, verdict: :knotted(count) }
+      :out_of_room(count) => return Solution { moves, verdict: :out_of_room(count) }
+    }
+  }
+
+  if not start.is_untangled_by(moves) { panic("the moves that were found don't untangle the loop") }
+  Solution { moves, verdict: :plain }
+}
+
+fn find_swaps(diagram: Diagram, memory: Int) -> Finding {
+  nearest = search.find_kink(diagram, :nearest, min(memory, nearest_search_bytes))
+  if nearest is :out_of_room(_) { search.find_kink(diagram, :tightest, memory) } else { nearest }
+}
+
+// Prefers one that's already a kink to one that needs a shift.
+fn find_short_strand(diagram: Diagram) -> (Axis, Int)? {
+  var across_edge: (Axis, Int)? = none
+  for axis in Axis.all {
+    for line in 0..diagram.size() {
+      if diagram.is_kink(axis, line) { return (axis, line) }
+      if search.is_short(diagram, axis, line) { across_edge = (axis, line) }
+    }
+  }
+
+  across_edge
+}
+
+fn remove_short_strand(edit diagram: Diagram, edit moves: List<Move>, axis: Axis, line: Int) {
+  if not diagram.is_kink(axis, line) { play(edit diagram, edit moves, :shift(axis.across(), 1)) }
+  play(edit diagram, edit moves, :remove_kink(axis, line))
+}
+
+// A swap across the grid's edge takes a shift first, which renumbers the lines of later swaps.
+fn make_swaps(edit diagram: Diagram, edit moves: List<Move>, swaps: [Swap]) {
+  size = diagram.size()
+  var shifts = [0, 0]
+  for step in swaps {
+    edit shifted_by = shifts[Int(step.axis)]
+    if (step.line + shifted_by) % size == size - 1 {
+      play(edit diagram, edit moves, :shift(step.axis, 1))
+      shifted_by += 1
+    }
+
+    play(edit diagram, edit moves, :swap(step.axis, (step.line + shifted_by) % size))
+  }
+}
+
+fn play(edit diagram: Diagram, edit moves: List<Move>, move: Move) {
+  diagram.apply(move)
+  moves.push(move)
+}

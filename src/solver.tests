@@ -1,0 +1,59 @@
+import ./samples { determinant, every_loop, made, random_loop, trefoil, trefoils }
+
+const plenty = 1 << 30
+
+fn after(take diagram: Diagram, moves: [Move]) -> Diagram {
+  for move in moves { diagram.apply(move) }
+  diagram
+}
+
+// Up to size 7, no knot has a determinant of 1.
+fn check_verdict(start: Diagram) {
+  solution = solve(start, plenty)
+  if determinant(start) == 1 {
+    expect solution.verdict == :plain and after(start, solution.moves).size() == 2
+  } else {
+    expect solution.verdict is :knotted(_)
+  }
+}
+
+test "every loop up to size 5 gets the right verdict" {
+  for start in every_loop(each(2..=5)) { check_verdict(start) }
+}
+
+test "loops of size 6 and 7 get the right verdict" (seed: u32) {
+  for i in 0..50 { check_verdict(random_loop(6 + i % 2, Int(seed) * 50 + i)) }
+}
+
+type Side = Int where 8 <= it <= 20
+
+test "however far it gets, the moves keep the knot" (size: Side, seed: Int, memory: u16) {
+  start = random_loop(size, seed)
+  solution = solve(start, memory)
+  expect determinant(after(start, solution.moves)) == determinant(start)
+  expect solution.verdict != :plain or determinant(start) == 1
+  expect solution.moves.last() is none | some(:remove_kink(_, _))
+}
+
+test "a plain loop needs no moves, and no memory" {
+  expect solve(Diagram.plain(), 0) == Solution { moves: [], verdict: :plain }
+}
+
+test "a knot is only called one if there's room to see all of its diagrams" {
+  expect solve(trefoil(), 30).verdict == :knotted(1)
+  expect solve(trefoil(), 29).verdict == :out_of_room(0)
+  expect solve(trefoils(3), 3000).verdict == :out_of_room(100)
+}
+
+test "a knot with more diagrams than the first search holds is still decided" {
+  expect solve(trefoils(3), plenty).verdict == :knotted(38_692)
+}
+
+test "a hidden kink is found however the grid is shifted" {
+  var start = made([9, 4, 0, 3, 5, 2, 7, 6, 8, 10, 1], [3, 2, 8, 1, 9, 10, 0, 4, 5, 7, 6])
+  start.apply(:shift(:column, each(1..11)))
+  start.apply(:shift(:row, each(1..11)))
+  moves = solve(start, plenty).moves
+  first_kink = moves.find_where(move => move is :remove_kink(_, _)) else panic("no kink was found")
+  expect moves[..first_kink].count(move => move is :swap(_, _)) == 4
+}

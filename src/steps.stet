@@ -1,0 +1,52 @@
+// Puts a solution into words and pictures.
+import ./diagram { Axis, Diagram, Move }
+import ./picture { Mark }
+import ./solver { Solution }
+
+// Passes the text to `add` a step at a time, since a large puzzle's is long. Each step's picture
+// shows the loop before that move.
+pub fn tell<E>(start: Diagram, solution: Solution, has_pictures: Bool, add: fn(Str) fails E) {
+  var diagram = copy start
+  for index, move in solution.moves {
+    add("Step {index + 1}. {instruction(diagram, move)}.\n")
+    if has_pictures { add("{picture.draw(diagram, marks(diagram, move))}\n") }
+    diagram.apply(move)
+  }
+
+  if has_pictures { add("{picture.draw(diagram)}\n") }
+  add("{conclusion(solution, diagram.size())}\n")
+}
+
+fn instruction(diagram: Diagram, move: Move) -> Text {
+  match move {
+    :shift(axis, distance) => {
+      lines = if distance == 1 { "{axis.name}" } else { "{distance} {axis.name}s" }
+      "Shift the last {lines} around to the {if axis is :column { "left" } else { "top" }}"
+    }
+    :swap(axis, line) => "Swap {axis.name}s {line + 1} and {line + 2}"
+    :remove_kink(axis, line) => {
+      (low, high) = diagram.span(axis, line)
+      "Remove the kink in {axis.name} {line + 1}, joining {axis.across().name}s {low + 1} and {high + 1}"
+    }
+  }
+}
+
+fn marks(diagram: Diagram, move: Move) -> List<Mark> {
+  match move {
+    :shift(axis, distance) =>
+      List.filled_by(distance, i => Mark { axis, line: diagram.size() - 1 - i })
+    :swap(axis, line) => [Mark { axis, line }, Mark { axis, line: line + 1 }]
+    :remove_kink(axis, line) => [Mark { axis, line }]
+  }
+}
+
+// `size` is that of the grid after the moves.
+fn conclusion(solution: Solution, size: Size) -> Text {
+  match solution.verdict {
+    :plain => "Untangled: it's a plain loop after {solution.moves.size.with_noun("move", "moves")}."
+    :knotted(count) => "Knotted: it can't get smaller than {size} by {size}. Shifts and swaps lead to {diagrams(count)}, and no kink."
+    :out_of_room(count) => "Undecided: the search ran out of room at {size} by {size}, after {diagrams(count)}. More --memory may settle it."
+  }
+}
+
+fn diagrams(count: Int) -> Text { count.with_noun("diagram", "diagrams") }

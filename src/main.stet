@@ -12,14 +12,23 @@ import ./steps
 type Command =
   // untangle the drawing in FILE or on standard input, step by step
   | solve(file: cli.File?, Solve)
+  // point at the strand to work on next, without giving the moves away
+  | hint(file: cli.File?, Hint)
+
+const default_memory = "1G"
 
 data Solve {
-  brief: Bool,          // leave out the pictures
-  memory: Text = "1G",  // the most that a search may keep its diagrams in, such as 64M or 8G
+  brief: Bool,                    // leave out the pictures
+  memory: Text = default_memory,  // the most that a search may keep its diagrams in
+}
+
+data Hint {
+  memory: Text = default_memory,  // the most that a search may keep its diagrams in
 }
 
 Command is cli.Cli
 Solve is cli.Cli { brief as "-b --brief", memory as "-m --memory SIZE" }
+Hint is cli.Cli { memory as "-m --memory SIZE" }
 
 table exit_code(verdict: Verdict) -> u8 {
   :plain          => 0
@@ -49,9 +58,18 @@ fn solve(file: cli.File?, options: Solve) -> u8 {
   exit_code(solution.verdict)
 }
 
+fn hint(file: cli.File?, options: Hint) -> u8 {
+  memory = parse_memory(options.memory)
+  start = read_puzzle(file)
+  solution = solver.solve(start, memory)
+  io.with_stdout(add => add(steps.first_hint(start, solution)))
+  exit_code(solution.verdict)
+}
+
 fn run(command: Command) -> u8 {
   match command {
     :solve(file, options) => solve(file, options)
+    :hint(file, options) => hint(file, options)
   }
 }
 

@@ -14,7 +14,7 @@ fn refusal(message: Str) -> CommandResult {
 
 test "an untangling is shown step by step" with scenarios {
   expected = """
-    Step 1. Remove the kink in column 1, joining rows 1 and 2.
+    Step 1. Remove the kink in column 1, joining rows 1 and 2: its strand is one cell long.
        1 2 3
      1 ┌─┐ ·
      2 └─│─┐
@@ -31,6 +31,26 @@ test "an untangling is shown step by step" with scenarios {
   with_tool(() => {
     expect run_command("solve twist") == CommandResult { stdout: expected }
     expect run_command("solve", input: twist) == CommandResult { stdout: expected }
+  })
+}
+
+test "a hint points at a strand, or else gives the verdict" with scenarios {
+  stdout = """
+       1 2 3
+     1 ┌─┐ ·
+     2 └─│─┐
+     3 · └─┘
+       ↑
+
+    Hint: there's a kink in column 1.
+
+    """
+  with_tool(() => {
+    expect run_command("hint twist") == CommandResult { stdout }
+    expect run_command("hint trefoil") == run_command("solve --brief trefoil")
+    expect run_command("hint -m 0 trefoil") == run_command("solve --brief -m 0 trefoil")
+    expect run_command("hint", input: "++\n++")
+      == CommandResult { stdout: "Untangled: it's a plain loop after 0 moves.\n" }
   })
 }
 

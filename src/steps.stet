@@ -1,5 +1,6 @@
 // Puts a solution into words and pictures.
 import ./diagram { Axis, Diagram, Move }
+import ./hints
 import ./picture { Mark }
 import ./solver { Solution }
 
@@ -8,13 +9,32 @@ import ./solver { Solution }
 pub fn tell<E>(start: Diagram, solution: Solution, has_pictures: Bool, add: fn(Str) fails E) {
   var diagram = copy start
   for index, move in solution.moves {
-    add("Step {index + 1}. {instruction(diagram, move)}.\n")
+    // A kink that's in plain view needs no hint.
+    is_new_goal = index == 0 or solution.moves[index - 1] is :remove_kink(_, _)
+    if is_new_goal and move is not :remove_kink(_, _) {
+      goal = hints.next_goal(diagram.size(), solution.moves[index..])
+        else panic("a solution's moves end with the removal of a kink")
+      add("{goal.hint()}\n")
+    }
+
+    add("Step {index + 1}. {instruction(diagram, move)}: {hints.reason(diagram, move)}.\n")
     if has_pictures { add("{picture.draw(diagram, marks(diagram, move))}\n") }
     diagram.apply(move)
   }
 
   if has_pictures { add("{picture.draw(diagram)}\n") }
   add("{conclusion(solution, diagram.size())}\n")
+}
+
+// Points at the strand to work on next, and keeps the moves a secret. A loop that won't come undone
+// gets the verdict instead, so that nobody is led on.
+pub fn first_hint(start: Diagram, solution: Solution) -> Text {
+  if solution.verdict is :plain and hints.next_goal(start.size(), solution.moves) is some(goal) {
+    return "{picture.draw(start, [goal.strand])}\n{goal.hint()}\n"
+  }
+
+  kinks = solution.moves.count(move => move is :remove_kink(_, _))
+  "{conclusion(solution, start.size() - kinks)}\n"
 }
 
 fn instruction(diagram: Diagram, move: Move) -> Text {

@@ -1,4 +1,4 @@
-import ./samples { trefoil }
+import ./samples { made, trefoil }
 
 test "each move has words, and arrows at the lines that move" {
   expect instruction(trefoil(), :shift(:column, 1)) == "Shift the last column around to the left"
@@ -6,4 +6,24 @@ test "each move has words, and arrows at the lines that move" {
   expect instruction(trefoil(), :swap(:row, 2)) == "Swap rows 3 and 4"
   expect marks(trefoil(), :shift(:row, 2)).map(mark => mark.line) == [4, 3]
   expect marks(trefoil(), :swap(:row, 2)).map(mark => mark.line) == [2, 3]
+}
+
+test "a hint comes before each run of moves that uncovers a kink" {
+  start = made([0, 1, 2, 3], [3, 0, 1, 2])
+  moves: List<Move> = [
+    :remove_kink(:column, 3),
+    :shift(:row, 1),
+    :swap(:column, 0),
+    :remove_kink(:column, 1),
+  ]
+  var text = ""
+  tell(start, Solution { moves, verdict: :plain }, false, piece => text.add(piece))
+  expect text.lines() == [
+    "Step 1. Remove the kink in column 4, joining rows 3 and 4: its strand is one cell long.",
+    "Hint: the strand in column 1 can be made a kink in 2 moves.",
+    "Step 2. Shift the last row around to the top: the grid wraps around.",
+    "Step 3. Swap columns 1 and 2: their strands don't overlap.",
+    "Step 4. Remove the kink in column 2, joining rows 1 and 2: its strand is one cell long.",
+    "Untangled: it's a plain loop after 4 moves.",
+  ]
 }

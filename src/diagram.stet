@@ -3,6 +3,7 @@
 // always passes over a horizontal one. Lines are numbered from 0 here, and from 1 for people.
 part moves
 
+import arrays
 import ./permutation { Permutation }
 
 pub type Axis = column | row
@@ -58,6 +59,13 @@ pub inline fn Diagram.ends(self, axis: Axis, line: Int) -> (Int, Int) {
 pub inline fn Diagram.span(self, axis: Axis, line: Int) -> (Int, Int) {
   (x, o) = @ends(axis, line)
   (min(x, o), max(x, o))
+}
+
+// A strand's length, going whichever way around the grid is shorter. One of length 1 is a kink, or
+// would be after a shift.
+pub inline fn Diagram.length(self, axis: Axis, line: Int) -> Int {
+  (low, high) = @span(axis, line)
+  min(high - low, @size() - (high - low))
 }
 
 pub spec fn Diagram.has_corner(self, axis: Axis, line: Int, place: Int) -> Bool {

@@ -76,6 +76,13 @@ pub fn Diagram.swap(edit self, axis: Axis, line: Int) {
   @turn_to(axis)
 }
 
+// The lengths of the strands that end on a line or the next. A swap there changes no others.
+pub inline fn Diagram.lengths_across(self, axis: Axis, line: Int) -> [Int; 4] {
+  (a, b) = @ends(axis, line)
+  (c, d) = @ends(axis, @next_line(line))
+  arrays.map([a, b, c, d], place => @length(axis.across(), place))
+}
+
 // A kink is a strand that's one cell long, unless it's a side of a loop that has only four corners.
 pub fn Diagram.is_kink(self, axis: Axis, line: Int) -> Bool {
   require 0 <= line < @size()

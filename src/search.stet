@@ -1,6 +1,5 @@
 // Searches for swaps that uncover a kink. It treats the grid as wrapping around in both directions,
 // which takes the place of shifts.
-import arrays
 import ./diagram { Axis, Diagram }
 import ./packing { Packing }
 import ./seen { Seen }
@@ -37,12 +36,7 @@ type Search {
   neighbor_keys: List<u64>,
 }
 
-// Whether a strand is one cell long, or would be after a shift.
-pub inline fn is_short(diagram: Diagram, axis: Axis, line: Int) -> Bool {
-  length(diagram, axis, line) == 1
-}
-
-// The start has to be one loop with no short strand. `memory` is in bytes.
+// The start has to be one loop with no strand of length 1. `memory` is in bytes.
 pub fn find_kink(start: Diagram, order: Order, memory: Int) -> Finding {
   require memory >= 0
 
@@ -84,9 +78,9 @@ fn Search.expand(edit self, from: Waiting) -> Expansion {
   for axis in Axis.all {
     for line in 0..diagram.size() {
       if not diagram.can_swap(axis, line) { continue }
-      before = lengths_across(diagram, axis, line)
+      before = diagram.lengths_across(axis, line)
       diagram.swap(axis, line)
-      after = lengths_across(diagram, axis, line)
+      after = diagram.lengths_across(axis, line)
       if after.has(1) { return :kink }
 
       rank = if @order is :tightest { from.rank + after.sum() - before.sum() } else { 0 }
@@ -143,7 +137,7 @@ fn Search.retrace(self, start: Diagram, last: Int) -> List<Swap> {
     swaps.push(step)
   }
 
-  swaps.push(first_swap(diagram, (step, next) => lengths_across(next, step.axis, step.line).has(1)))
+  swaps.push(first_swap(diagram, (step, next) => next.lengths_across(step.axis, step.line).has(1)))
   swaps
 }
 
@@ -178,17 +172,4 @@ fn swapped(diagram: Diagram, step: Swap) -> Diagram {
   var next = copy diagram
   next.swap(step.axis, step.line)
   next
-}
-
-// The lengths of the strands that end on a line or the next. A swap there changes no others.
-inline fn lengths_across(diagram: Diagram, axis: Axis, line: Int) -> [Int; 4] {
-  (a, b) = diagram.ends(axis, line)
-  (c, d) = diagram.ends(axis, diagram.next_line(line))
-  arrays.map([a, b, c, d], place => length(diagram, axis.across(), place))
-}
-
-// A strand's length, going whichever way around the grid is shorter.
-inline fn length(diagram: Diagram, axis: Axis, line: Int) -> Int {
-  (low, high) = diagram.span(axis, line)
-  min(high - low, diagram.size() - (high - low))
 }

@@ -47,7 +47,7 @@ fn find_short_strand(diagram: Diagram) -> (Axis, Int)? {
   for axis in Axis.all {
     for line in 0..diagram.size() {
       if diagram.is_kink(axis, line) { return (axis, line) }
-      if search.is_short(diagram, axis, line) { across_edge = (axis, line) }
+      if diagram.length(axis, line) == 1 { across_edge = (axis, line) }
     }
   }
 

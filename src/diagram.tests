@@ -80,6 +80,15 @@ test "each allowed move does what it says, and keeps the knot" (size: SmallSize,
   }
 }
 
+test "removing a kink undoes adding it" {
+  axis = each(Axis.all)
+  line = each(0..=5)
+  var bent = trefoil()
+  bent.add_kink(axis, line, each(0..5), each(true, false))
+  bent.apply(:remove_kink(axis, line))
+  expect bent == trefoil()
+}
+
 test "a trefoil allows only shifts" {
   expect every_move(5).all(move => trefoil().allows(move) == (move is :shift(_, 1..=4)))
 }

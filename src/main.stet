@@ -4,18 +4,29 @@ import io
 import settings
 import system
 import ./diagram { Diagram }
+import ./picture
 import ./reading
+import ./scrambler
 import ./solver { Verdict }
 import ./steps
 
 // Makes and untangles loops of yarn that are drawn on a grid.
 type Command =
+  // print a tangled loop that can be untangled
+  | scramble(Scramble)
   // untangle the drawing in FILE or on standard input, step by step
   | solve(file: cli.File?, Solve)
   // point at the strand to work on next, without giving the moves away
   | hint(file: cli.File?, Hint)
 
 const default_memory = "1G"
+
+type Side = Int where it >= 2, "has to be at least 2"
+
+data Scramble {
+  size: Side = 12,  // how many rows and columns
+  seed: Int?,       // the same seed and size give the same puzzle
+}
 
 data Solve {
   brief: Bool,                    // leave out the pictures
@@ -27,6 +38,7 @@ data Hint {
 }
 
 Command is cli.Cli
+Scramble is cli.Cli { size as "-n --size N" }
 Solve is cli.Cli { brief as "-b --brief", memory as "-m --memory SIZE" }
 Hint is cli.Cli { memory as "-m --memory SIZE" }
 
@@ -50,6 +62,17 @@ fn parse_memory(text: Str) -> Int {
     else fail BadInput { message: "--memory has to be a size, such as 64M or 8G" }
 }
 
+fn scramble(options: Scramble) -> u8 {
+  seed = options.seed else Random.below(1_000_000_000)
+  puzzle = scrambler.scramble(options.size, seed)
+  io.with_stdout(add => {
+    add("# untangle scramble --size {options.size} --seed {seed}\n")
+    add(picture.draw(puzzle.diagram))
+  })
+
+  0
+}
+
 fn solve(file: cli.File?, options: Solve) -> u8 {
   memory = parse_memory(options.memory)
   start = read_puzzle(file)
@@ -68,6 +91,7 @@ fn hint(file: cli.File?, options: Hint) -> u8 {
 
 fn run(command: Command) -> u8 {
   match command {
+    :scramble(options) => scramble(options)
     :solve(file, options) => solve(file, options)
     :hint(file, options) => hint(file, options)
   }

@@ -54,6 +54,18 @@ test "a hint points at a strand, or else gives the verdict" with scenarios {
   })
 }
 
+test "a scrambled puzzle can be solved, and made again from its first line" with scenarios {
+  with_tool(() => {
+    puzzle = run_command("scramble")
+    expect puzzle.exit_code == 0 and puzzle.stdout.lines().size == 14
+    expect run_command(puzzle.stdout.lines()[0].trim_prefix("# untangle ")) == puzzle
+    expect run_command("scramble") != puzzle
+
+    solved = run_command("solve", input: puzzle.stdout)
+    expect solved.exit_code == 0 and solved.stdout.contains("Untangled")
+  })
+}
+
 test "a knot exits with 3" with scenarios {
   stdout =
     "Knotted: it can't get smaller than 5 by 5. Shifts and swaps lead to 1 diagram, and no kink.\n"
@@ -76,6 +88,7 @@ test "bad input exits with 2" with scenarios {
       == refusal("line 2: a row needs 2 corners, and this has 1")
     expect run_command("solve --memory {each("lots", "-1")} twist")
       == refusal("--memory has to be a size, such as 64M or 8G")
+    expect run_command("scramble --size 1").exit_code == 2
     expect run_command("").exit_code == 2
   })
 }

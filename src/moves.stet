@@ -101,6 +101,18 @@ fn Diagram.remove_kink(edit self, axis: Axis, line: Int) {
   @turn_to(axis)
 }
 
+// The opposite of removing a kink, which only the scrambler does. It cuts the strand of line `cut`
+// on the other axis in two, and joins the halves by a kink in a new line, numbered `line`.
+pub fn Diagram.add_kink(edit self, axis: Axis, line: Int, cut: Int, is_x_first: Bool) {
+  require 0 <= line <= @size(), 0 <= cut < @size()
+  claim @size() == (old self).size() + 1 and @is_kink(axis, line)
+
+  (x, o) = if is_x_first { (cut, cut + 1) } else { (cut + 1, cut) }
+  @turn_to(axis)
+  self = Diagram { x: @x.inserting(line, x), o: @o.inserting(line, o) }
+  @turn_to(axis)
+}
+
 fn Diagram.shift(edit self, axis: Axis, distance: Int) {
   require 0 < distance < @size()
   claim @size() == (old self).size()

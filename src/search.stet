@@ -10,14 +10,23 @@ pub data Swap { axis: Axis, line: Int }
 // Which diagram to look at next. Both orders reach the same diagrams in the end.
 pub type Order =
   | nearest   // Finds the fewest swaps, but drowns in a large grid.
-  | tightest  // Prefers the least yarn, as if pulling the loop tight.
+  | tightest  // Prefers short strands, as if pulling the loop tight.
+
+// The search looks first at the diagram whose strands cost the least in all. The square root makes
+// it favor strands that are nearly kinks, which gives shorter answers than plain length does.
+fn Order.cost(self, length: Int) -> Int {
+  match self {
+    :nearest => 0
+    :tightest => (length * 10_000).isqrt()
+  }
+}
 
 pub type Finding =
   | swaps(List<Swap>)
   | no_kink(diagrams: Int)  // These are all the diagrams within reach, and none has a kink.
   | out_of_room(diagrams: Int)
 
-// A diagram whose swaps haven't been tried. Its rank is how much more yarn it has than the start.
+// A diagram whose swaps haven't been tried. Its rank is how much more it costs than the start.
 data Waiting { rank: i32, number: u32 }
 
 const bytes_per_waiting = 8
@@ -26,7 +35,7 @@ const bytes_per_waiting = 8
 data Neighbor { rank: i32, hash: u64 }
 
 type Search {
-  order: Order,
+  costs: List<Int>,  // The cost of a strand of each length.
   packing: Packing,
   seen: Seen,
   waiting: Heap<Waiting> = Heap(),
@@ -60,7 +69,7 @@ fn Search.new(size: Size, order: Order, memory: Int) -> Search {
   words = packing.words()
   capacity = min(memory / (seen.bytes_per_key(words) + bytes_per_waiting), seen.max_capacity)
   Search {
-    order,
+    costs: List.filled_by(size / 2 + 1, length => order.cost(length)),
     packing,
     seen: Seen.new(words, capacity),
     neighbor_keys: List.filled(2 * size * words, u64(0)),
@@ -83,7 +92,7 @@ fn Search.expand(edit self, from: Waiting) -> Expansion {
       after = diagram.lengths_across(axis, line)
       if after.has(1) { return :kink }
 
-      rank = if @order is :tightest { from.rank + after.sum() - before.sum() } else { 0 }
+      rank = from.rank + after.sum(length => @costs[length]) - before.sum(length => @costs[length])
       neighbor = @pack_neighbor(diagram, i32(rank))
       @neighbors.push(neighbor)
       diagram.swap(axis, line)

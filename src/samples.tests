@@ -183,3 +183,18 @@ fn column_swaps(rows: [Int]) -> List<List<Int>> {
 
   results
 }
+
+// An unknotted loop that bogs the search down. It's what was left of a scrambled puzzle of
+// size 200.
+pub fn boggy_loop() -> Diagram {
+  made(
+    [
+      3, 2, 10, 17, 18, 6, 8, 12, 28, 13, 9, 11, 19, 15, 14, 25, 24, 20, 21, 1, 0, 26, 27, 16, 5,
+      23, 4, 22, 7,
+    ],
+    [
+      11, 4, 19, 3, 16, 14, 5, 7, 8, 26, 17, 6, 2, 23, 18, 13, 15, 27, 0, 28, 22, 1, 21, 25, 24, 10,
+      12, 9, 20,
+    ],
+  )
+}

@@ -3,9 +3,13 @@
 // shifts and swaps alone. So if one diagram can't, the loop is knotted.
 import ./diagram { Axis, Diagram, Move }
 import ./search { Finding, Swap }
+import ./wander
 
 // How much memory to spend on looking for the fewest swaps, before settling for any that will do.
 const nearest_search_bytes = 256 << 10
+
+// A search that has filled this fraction of the memory is probably bogged down, or has a knot.
+const short_search_divisor = 8
 
 pub type Verdict = plain | knotted(diagrams: Int) | out_of_room(diagrams: Int)
 
@@ -36,9 +40,16 @@ pub fn solve(start: Diagram, memory: Int) -> Solution {
   Solution { moves, verdict: :plain }
 }
 
+// Tries the ways that give shorter answers first, and only then spends all of the memory.
 fn find_swaps(diagram: Diagram, memory: Int) -> Finding {
   nearest = search.find_kink(diagram, :nearest, min(memory, nearest_search_bytes))
-  if nearest is :out_of_room(_) { search.find_kink(diagram, :tightest, memory) } else { nearest }
+  if nearest is not :out_of_room(_) { return nearest }
+
+  tightest = search.find_kink(diagram, :tightest, memory / short_search_divisor)
+  if tightest is not :out_of_room(_) { return tightest }
+
+  if wander.wander_to_kink(diagram, memory) is some(swaps) { return :swaps(swaps) }
+  search.find_kink(diagram, :tightest, memory)
 }
 
 // Prefers one that's already a kink to one that needs a shift.

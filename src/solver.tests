@@ -1,4 +1,4 @@
-import ./samples { determinant, every_loop, made, random_loop, trefoil, trefoils }
+import ./samples { boggy_loop, determinant, every_loop, made, random_loop, trefoil, trefoils }
 
 const plenty = 1 << 30
 
@@ -56,4 +56,9 @@ test "a hidden kink is found however the grid is shifted" {
   moves = solve(start, plenty).moves
   first_kink = moves.find_where(move => move is :remove_kink(_, _)) else panic("no kink was found")
   expect moves[..first_kink].count(move => move is :swap(_, _)) == 4
+}
+
+test "a loop that bogs the search down is still untangled" {
+  expect search.find_kink(boggy_loop(), :tightest, 1 << 20) is :out_of_room(_)
+  expect solve(boggy_loop(), 1 << 20).verdict == :plain
 }

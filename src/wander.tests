@@ -1,0 +1,16 @@
+import ./samples { boggy_loop, has_kink, trefoils }
+
+test "its swaps are allowed, and stop at the first kink" {
+  var diagram = boggy_loop()
+  for step in wander_to_kink(diagram, 1 << 20) else panic("no kink was found") {
+    expect not has_kink(diagram) and diagram.can_swap(step.axis, step.line)
+    diagram.swap(step.axis, step.line)
+  }
+
+  expect has_kink(diagram)
+}
+
+test "it gives up on a knot, or without memory" {
+  expect wander_to_kink(trefoils(3), 1 << 30) is none
+  expect wander_to_kink(boggy_loop(), 0) is none
+}

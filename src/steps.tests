@@ -1,4 +1,6 @@
+import ./reading
 import ./samples { made, trefoil }
+import ./scrambler
 
 test "each move has words, and arrows at the lines that move" {
   expect instruction(trefoil(), :shift(:column, 1)) == "Shift the last column around to the left"
@@ -26,4 +28,39 @@ test "a hint comes before each run of moves that uncovers a kink" {
     "Step 4. Remove the kink in column 2, joining rows 1 and 2: its strand is one cell long.",
     "Untangled: it's a plain loop after 4 moves.",
   ]
+}
+
+// Reads an instruction as a person would.
+fn move_in(sentence: Str) -> Move {
+  words = sentence.replace(",", "").words().map(word => copy word)
+  noun = words.first_where(word => word.starts_with("row") or word.starts_with("column")) else ""
+  axis = Axis.from_name(noun.trim_suffix("s")) else panic("no row or column is named")
+  line = (words.filter_map(word => word.to_int()).first() else 1) - 1
+  match words[1] {
+    "Shift" => :shift(axis, 1)
+    "Swap" => :swap(axis, line)
+    else => :remove_kink(axis, line)
+  }
+}
+
+type Side = Int where 3 <= it <= 16
+
+test "doing what each step says to its picture gives the next picture" (size: Side, seed: Int) {
+  start = scrambler.scramble(size, seed).diagram
+  var text = "", expected = picture.draw(start)
+  tell(start, solver.solve(start, 1 << 30), true, piece => text.add(piece))
+
+  blocks = text.split_text("\n\n").list()
+  for block in blocks[..blocks.size - 2] {
+    (sentence, some(drawing)) =
+      (block.cut_text("Step ").1 else "").cut('\n') else panic("not a step")
+    var shown = reading.read(drawing)
+    expect picture.draw(shown) == expected
+    move = move_in(sentence)
+    expect shown.allows(move)
+    shown.apply(move)
+    expected = picture.draw(shown)
+  }
+
+  expect "{blocks[blocks.size - 2]}\n" == expected and expected == picture.draw(Diagram.plain())
 }

@@ -118,7 +118,7 @@ fn Search.store_neighbors(edit self) -> Bool {
     match @seen.add(@neighbor_keys[index * words..(index + 1) * words], neighbor.hash) {
       :added =>
         @waiting.push(Waiting { rank: neighbor.rank, number: u32(@seen.size - 1) }, comes_first)
-      :known => {}
+      :known(_) => {}
       :full => return false
     }
   }

@@ -22,7 +22,7 @@ pub type Seen {
 }
   claim @size <= @capacity
 
-pub type Addition = added | known | full
+pub type Addition = added | known(number: Int) | full
 
 // The table is at most two thirds full, so it takes 6 bytes for each key that there's room for.
 pub fn bytes_per_key(words: Size) -> Int { 8 * words + 6 }
@@ -60,8 +60,12 @@ pub fn Seen.add(edit self, key: [u64], key_hash: u64) -> Addition {
   claim @size == old @size + if result is :added { 1 } else { 0 }
   claim if result is :full { @size == @capacity }
 
+  // A key is never passed off as known, and none is lost.
+  claim if result is :known(number) { 0 <= number < @size and @key(number) == key }
+  claim @keys == if result is :added { old @keys + key } else { old @keys }
+
   at = @find_slot(key, key_hash)
-  if @slots[at] != empty { return :known }
+  if @slots[at] != empty { return :known(@number_in(@slots[at])) }
   if @size == @capacity { return :full }
 
   @slots[at] = @slot_for(@size, key_hash)

@@ -4,8 +4,8 @@ test "it agrees with a plain list" (bytes: List<u8>, room: u8?) {
   var seen = Seen.new(2, capacity), model = List<List<u64>>()
   for byte in bytes {
     key: List<u64> = [u64(byte / 16), u64(byte % 16)]
-    expected: Addition = if model.has(key) {
-      :known
+    expected: Addition = if model.find(key) is some(number) {
+      :known(number)
     } else if model.size == capacity {
       :full
     } else {
@@ -26,7 +26,7 @@ test "it fills to its capacity, within its bytes, and loses nothing as it grows"
   keys = List.filled_by(capacity + 1, i => [u64(i % 7), u64(i / 7)])
   for key in keys[..capacity] { expect seen.add(key, hash(key)) == :added }
   for number, key in keys[..capacity] {
-    expect seen.add(key, hash(key)) == :known and seen.find(key) == number
+    expect seen.add(key, hash(key)) == :known(number) and seen.find(key) == number
   }
 
   expect seen.add(keys[capacity], hash(keys[capacity])) == :full
@@ -37,5 +37,7 @@ test "it fills to its capacity, within its bytes, and loses nothing as it grows"
 test "keys with the same hash are told apart, even past the last slot" {
   var seen = Seen.new(1, 10)
   for word in 0..5 { expect seen.add([u64(word)], u64.max_value()) == :added }
-  for word in 0..5 { expect seen.add([u64(word)], u64.max_value()) == :known }
+  for word in 0..5 {
+    expect seen.add([u64(word)], u64.max_value()) == :known(word)
+  }
 }

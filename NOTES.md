@@ -17,3 +17,17 @@
 5. A search that runs out of room never says that my loop is knotted.
 6. My loop is called knotted only if no diagram was skipped, or mistaken for another.
 7. Millions of diagrams fit in the memory that I allow, and the search stays within it.
+
+## Other rules
+- A grid can be any size from 2 up. `scramble` makes size 12 unless it's told otherwise.
+- A puzzle's first line is a comment with the command that makes it again.
+- `scramble` tries to leave no kink in view, but can't in the smallest grids, and may not in large ones.
+- In a drawing, lines and columns of text with no corners are just spacing, digits are ignored, and X
+  and O mean the same. A tab is refused, and so is a `-` where two strands cross.
+- The same drawing and `--memory` always give the same answer. It needn't be the shortest.
+- A knotted or undecided loop is still simplified as far as the search got, and those steps are shown.
+- `hint` solves the whole puzzle first. Unless there's a move to make toward a plain loop, it prints
+  just the verdict. It exits as `solve` does.
+- `--memory` counts in powers of 1,024, and covers the stored diagrams. The puzzle, its answer and one
+  diagram's neighbors come on top. A search holds at most 2^32 - 1 diagrams, and then is out of room.
+- If output can't be written, the exit code is 101.

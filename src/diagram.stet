@@ -3,7 +3,6 @@
 // always passes over a horizontal one. Lines are numbered from 0 here, and from 1 for people.
 part moves
 
-import arrays
 import ./permutation { Permutation }
 
 pub type Axis = column | row

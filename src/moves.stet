@@ -80,7 +80,8 @@ pub fn Diagram.swap(edit self, axis: Axis, line: Int) {
 pub inline fn Diagram.lengths_across(self, axis: Axis, line: Int) -> [Int; 4] {
   (a, b) = @ends(axis, line)
   (c, d) = @ends(axis, @next_line(line))
-  arrays.map([a, b, c, d], place => @length(axis.across(), place))
+  across = axis.across()
+  [@length(across, a), @length(across, b), @length(across, c), @length(across, d)]
 }
 
 // A kink is a strand that's one cell long, unless it's a side of a loop that has only four corners.

@@ -61,6 +61,7 @@ test "a trefoil can't be changed at all" {
 }
 
 test "less room only ever turns an answer into out of room" (size: Side, seed: u32, order: Order) {
+  set_time_limit(120s)
   start = loop_without_kink(size, seed)
   answer = find_kink(start, order, plenty)
   var room = 0

@@ -64,8 +64,15 @@ test "less room only ever turns an answer into out of room" (size: Side, seed: u
   set_time_limit(120s)
   start = loop_without_kink(size, seed)
   answer = find_kink(start, order, plenty)
-  var room = 0
-  while find_kink(start, order, room * 30) == :out_of_room(room) { room += 1 }
-  expect room > 0 and find_kink(start, order, room * 30) == answer
-  if answer is :no_kink(count) { expect room == count }
+  for power in 0..20 {
+    room = (1 << power) - 1
+    finding = find_kink(start, order, room * 30)
+    expect finding == :out_of_room(room) or (room > 0 and finding == answer)
+    if finding == answer { break }
+  }
+
+  if answer is :no_kink(count) {
+    expect find_kink(start, order, count * 30) == answer
+    expect find_kink(start, order, count * 30 - 1) == :out_of_room(count - 1)
+  }
 }

@@ -51,8 +51,8 @@ share of the hash table and the queue, a diagram takes 30 bytes up to size 16, a
 So a gigabyte holds 35 million small ones, and fills in under a minute.
 
 A scrambled puzzle of size 100 is solved in 0.05 s, and one of size 1,000 in about 25 s. Showing that
-a loop is knotted can take far more: three trefoils in a row have 38,692 diagrams, and four don't fit
-in a gigabyte.
+a loop is knotted can take far more: three trefoils in a row have 38,692 diagrams, and four have 119
+million, which took 3 GB and ten minutes with `--memory 8G`.
 
 ## What's proved
 

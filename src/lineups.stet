@@ -1,0 +1,297 @@
+// A lineup is the order of a tour's labels along one axis, so a diagram is a pair of them. Millions
+// of diagrams are made of far fewer lineups, and this table numbers those of one axis. What a swap
+// does to a lineup is worked out once, and is then shared by all the diagrams that have it.
+//
+// Lineups count as the same if they differ only by a shift, or by a turn, which adds the same
+// amount to every label. A match always compares the whole lineups.
+import ./permutation { wrapped }
+import ./tour { after, before }
+
+pub const max_size = 0x7fff
+pub const max_count = 1 << 24
+
+// Where a swap leads. Adding `turn` to the labels gives those that `lineup` is stored with.
+pub data Link { lineup: u32, turn: u16, period: u16 }
+
+// Two values of `Link.lineup` that aren't lineups.
+pub const unknown: u32 = 0xffff_ffff
+pub const kink: u32 = 0xffff_fffe
+
+// Most lineups are only known as one swap away from a parent. One is opened, which writes it out
+// in the lists below, when its own swaps are needed. `parent` and `start` are offsets into those.
+data Entry { hash: u32, parent: u32, start: u32, line: u16, period: u16 }
+
+const unopened: u32 = 0xffff_ffff
+
+// Vector code may read this far past the last lineup.
+const padding = 32
+
+pub type Lineups {
+  size: Size,
+  strand_costs: List<i32>,  // For each difference of two places, plus the size.
+  entries: List<Entry> = [],
+  slots: List<u32>,                     // An entry's number plus 1, or else 0.
+  pub readonly labels: List<u16>,       // The label at each place.
+  pub readonly places: List<u16>,       // The place of each label.
+  pub readonly swap_costs: List<i16>,   // What each line's swap adds to the strands' cost.
+  pub readonly links: List<Link> = [],  // Where each line's swap leads.
+  wanted: List<u16>,                    // Scratch space for the places of two lineups.
+  stored: List<u16>,
+}
+
+// `places` becomes lineup 0. No two labels in a row may be in neighboring places, since that's a
+// kink. `costs` has the cost of a strand of each length.
+pub fn Lineups.new(places: [Int], costs: [Int]) -> Lineups {
+  require 5 <= places.size <= max_size
+
+  size = places.size
+  var table = Lineups {
+    size,
+    strand_costs: List.filled_by(2 * size, i => {
+      gap = (i - size).abs()
+      i32(costs[min(gap, size - gap)])
+    }),
+    slots: List.filled(64, u32(0)),
+    labels: List.filled(padding, u16(0)),
+    places: List.filled(padding, u16(0)),
+    swap_costs: List.filled(padding, i16(0)),
+    wanted: places.map(place => u16(place)),
+    stored: List.filled(size, u16(0)),
+  }
+
+  start = table.write_out()
+  hash = table.hash_of(start)
+  period = period_of(size, label => places[label])
+  table.add(Entry { hash, parent: 0, start: u32(start), line: 0, period: u16(period) })
+  table
+}
+
+pub fn Lineups.count(self) -> Size { @entries.size }
+
+pub fn Lineups.bytes(self) -> Int { 16 * @entries.size + 4 * @slots.size + 14 * @links.size }
+
+// The least turn that changes nothing but the shift. It's the size, unless the lineup is symmetric.
+pub inline fn Lineups.period(self, lineup: Int) -> Int { @entries[lineup].period }
+
+pub inline fn Lineups.prefetch_entry(self, lineup: Int) { @entries.prefetch(lineup) }
+
+// Returns where the lineup starts in `labels`, `places`, `swap_costs` and `links`.
+pub inline fn Lineups.open(edit self, lineup: Int) -> Int {
+  if @entries[lineup].start == unopened { @open_new(lineup) }
+  @entries[lineup].start
+}
+
+fn Lineups.open_new(edit self, lineup: Int) {
+  entry = @entries[lineup]
+  copy_swapped(@places[entry.parent..entry.parent + @size], entry.line, edit @wanted)
+  @entries[lineup].start = u32(@write_out())
+}
+
+// Adds `wanted` to the lists, and returns where it starts.
+fn Lineups.write_out(edit self) -> Int {
+  size = @size
+  start = @links.size
+  @labels.grow_by(size, 0)
+  @places.grow_by(size, 0)
+  @swap_costs.grow_by(size, 0)
+  @links.grow_by(size, Link { lineup: unknown, turn: 0, period: 0 })
+
+  @places[start..start + size].copy_from(@wanted)
+  edit labels = @labels[start..start + size]
+  for label, place in @wanted { labels[place] = u16(label) }
+
+  // A swap moves one label on and the next one back, and each of them has two strands.
+  edit swap_costs = @swap_costs[start..start + size]
+  for label, place in @wanted {
+    var on = i32(0), back = i32(0)
+    for other in [@wanted[before(label, size)], @wanted[after(label, size)]] {
+      gap = size + place - other
+      on += @strand_costs[if gap == 2 * size - 1 { size } else { gap + 1 }] - @strand_costs[gap]
+      back += @strand_costs[gap - 1] - @strand_costs[gap]
+    }
+
+    swap_costs[place] += i16(on)
+    swap_costs[before(place, size)] += i16(back)
+  }
+
+  start
+}
+
+// Where the swap of `line` with the next leads, from an open lineup that starts at `start`.
+pub inline fn Lineups.follow(edit self, lineup: Int, start: Int, line: Int) -> Link {
+  if @links[start + line].lineup == unknown { @links[start + line] = @find_link(lineup, line) }
+  @links[start + line]
+}
+
+fn Lineups.find_link(edit self, lineup: Int, line: Int) -> Link {
+  size = @size
+  start = Int(@entries[lineup].start)
+  if @makes_kink(start, line) { return Link { lineup: kink, turn: 0, period: 0 } }
+
+  hash = @entries[lineup].hash +% @hash_change(start, line)
+  var at = @home(hash)
+  while @slots[at] != 0 {
+    number = @slots[at] - 1
+    if @entries[number].hash == hash and @turn_to(number, start, line) is some(turn) {
+      return Link { lineup: number, turn: u16(turn), period: @entries[number].period }
+    }
+
+    at = (at + 1) & (@slots.size - 1)
+  }
+
+  period = u16(period_of(size, label => swapped(@places[start + label], line, after(line, size))))
+  @add(Entry { hash, parent: u32(start), start: unopened, line: u16(line), period })
+  Link { lineup: u32(@entries.size - 1), turn: 0, period }
+}
+
+// Whether the swap brings either line next to one that it's joined to.
+inline fn Lineups.makes_kink(self, start: Int, line: Int) -> Bool {
+  [previous, first, second, following] = @labels_around(start, line)
+  are_joined(previous, second, @size) | are_joined(first, following, @size)
+}
+
+inline fn are_joined(a: Int, b: Int, size: Size) -> Bool {
+  gap = (a - b).abs()
+  (gap == 1) | (gap == size - 1)
+}
+
+inline fn Lineups.labels_around(self, start: Int, line: Int) -> [Int; 4] {
+  labels = @labels[start..start + @size]
+  next = after(line, @size)
+  [labels[before(line, @size)], labels[line], labels[next], labels[after(next, @size)]]
+}
+
+// The turn that makes an open lineup, after a swap, into entry `number`.
+fn Lineups.turn_to(edit self, number: Int, start: Int, line: Int) -> Int? {
+  size = @size
+  copy_swapped(@places[start..start + size], line, edit @wanted)
+  entry = @entries[number]
+  if entry.start == unopened {
+    copy_swapped(@places[entry.parent..entry.parent + size], entry.line, edit @stored)
+  } else {
+    @stored.copy_from(@places[entry.start..entry.start + size])
+  }
+
+  first_gap = wrapped(Int(@wanted[1]) - @wanted[0], size)
+  for turn in 0..size {
+    if wrapped(Int(@stored[after(turn, size)]) - @stored[turn], size) != first_gap { continue }
+    shift = u16(wrapped(Int(@stored[turn]) - @wanted[0], size))
+    if is_shifted(@wanted[..size - turn], @stored[turn..], shift, u16(size))
+        and is_shifted(@wanted[size - turn..], @stored[..turn], shift, u16(size)) {
+      return turn
+    }
+  }
+
+  none
+}
+
+inline fn is_shifted(from: [u16], to: [u16], shift: u16, size: u16) -> Bool {
+  require from.size == to.size
+
+  var differences = u16(0)
+  for i, place in from {
+    moved = place +% shift
+    differences |= min(moved, moved -% size) ^ to[i]
+  }
+
+  differences == 0
+}
+
+inline fn copy_swapped(places: [u16], line: Int, edit out: [u16]) {
+  require places.size == out.size
+
+  (first, second) = (u16(line), u16(after(line, places.size)))
+  for label, place in places {
+    out[label] = if place == first { second } else if place == second { first } else { place }
+  }
+}
+
+inline fn swapped(place: Int, line: Int, next: Int) -> Int {
+  if place == line { next } else if place == next { line } else { place }
+}
+
+// A turn that changes nothing moves label 0 as far as it moves label 1, which rules out nearly all.
+inline fn period_of(size: Size, place_of: fn(Int) -> Int) -> Int {
+  var period = size, rest = u32(size), factor = u32(2)
+  while rest > 1 {
+    if factor * factor > rest { factor = rest }
+    if rest % factor != 0 {
+      factor += 1
+      continue
+    }
+
+    rest /= factor
+    turn = Int(u32(period) / factor)
+    shift = wrapped(place_of(turn) - place_of(0), size)
+    var label = 1
+    while label < size
+        and wrapped(place_of(wrapped(label + turn - size, size)) - place_of(label), size) == shift {
+      label += 1
+    }
+
+    if label == size { period = turn }
+  }
+
+  period
+}
+
+// The hash adds a term for the distance from each label to the next, and one for the difference
+// between each two neighbors' labels. Shifts and turns change none of them, and a swap only seven.
+fn Lineups.hash_of(self, start: Int) -> u32 {
+  var hash = u32(0)
+  for i in 0..@size {
+    next = start + after(i, @size)
+    hash +%= @strand_term(@places[start + i], @places[next])
+      +% @neighbor_term(@labels[start + i], @labels[next])
+  }
+
+  hash
+}
+
+inline fn Lineups.hash_change(self, start: Int, line: Int) -> u32 {
+  [previous, first, second, following] = @labels_around(start, line)
+  next = after(line, @size)
+  (@neighbor_term(previous, second) -% @neighbor_term(previous, first))
+    +% (@neighbor_term(second, first) -% @neighbor_term(first, second))
+    +% (@neighbor_term(first, following) -% @neighbor_term(second, following))
+    +% (@strand_terms(start, first, next) -% @strand_terms(start, first, line))
+    +% (@strand_terms(start, second, line) -% @strand_terms(start, second, next))
+}
+
+// The terms for the two strands that end on a label's line, if that were at `place`.
+inline fn Lineups.strand_terms(self, start: Int, label: Int, place: Int) -> u32 {
+  @strand_term(@places[start + before(label, @size)], place)
+    +% @strand_term(place, @places[start + after(label, @size)])
+}
+
+inline fn Lineups.strand_term(self, from: Int, to: Int) -> u32 {
+  scattered(wrapped(to - from, @size))
+}
+
+inline fn Lineups.neighbor_term(self, left: Int, right: Int) -> u32 {
+  scattered(@size + wrapped(right - left, @size))
+}
+
+inline fn scattered(number: Int) -> u32 {
+  product = u64.wrap(number) *% 0x9e37_79b9_7f4a_7c15
+  u32(((product ^ (product >> 29)) *% product) >> 32)
+}
+
+inline fn Lineups.home(self, hash: u32) -> Int { hash & (@slots.size - 1) }
+
+// The hash table is at most half full.
+fn Lineups.add(edit self, entry: Entry) {
+  @entries.push(entry)
+  if 2 * @entries.size > @slots.size {
+    @slots = List.filled(4 * @slots.size, u32(0))
+    for number in 0..@entries.size - 1 { @enter(number) }
+  }
+
+  @enter(@entries.size - 1)
+}
+
+inline fn Lineups.enter(edit self, number: Int) {
+  var at = @home(@entries[number].hash)
+  while @slots[at] != 0 { at = (at + 1) & (@slots.size - 1) }
+  @slots[at] = u32(number + 1)
+}

@@ -5,10 +5,9 @@
 // Lineups count as the same if they differ only by a shift, or by a turn, which adds the same
 // amount to every label. A match always compares the whole lineups.
 import ./permutation { wrapped }
-import ./tour { after, before }
+import ./tour { after, before, swapped }
 
 pub const max_size = 0x7fff
-pub const max_count = 1 << 24
 
 // Where a swap leads. Adding `turn` to the labels gives those that `lineup` is stored with.
 pub data Link { lineup: u32, turn: u16, period: u16 }
@@ -66,7 +65,10 @@ pub fn Lineups.new(places: [Int], costs: [Int]) -> Lineups {
   table
 }
 
-pub fn Lineups.count(self) -> Size { @entries.size }
+// Whether a batch of swaps might outgrow the 24 bits of a lineup's number, or the 32 of an offset.
+pub fn Lineups.is_nearly_full(self) -> Bool {
+  @entries.size > (1 << 24) - (1 << 20) or @links.size > 1 << 31
+}
 
 pub fn Lineups.bytes(self) -> Int { 16 * @entries.size + 4 * @slots.size + 14 * @links.size }
 
@@ -204,10 +206,6 @@ inline fn copy_swapped(places: [u16], line: Int, edit out: [u16]) {
   for label, place in places {
     out[label] = if place == first { second } else if place == second { first } else { place }
   }
-}
-
-inline fn swapped(place: Int, line: Int, next: Int) -> Int {
-  if place == line { next } else if place == next { line } else { place }
 }
 
 // A turn that changes nothing moves label 0 as far as it moves label 1, which rules out nearly all.

@@ -5,6 +5,7 @@
 // never has to make a shift, and keeps one key in place of up to size² diagrams.
 import ./diagram { Diagram }
 import ./permutation { wrapped }
+import ./tour { after }
 
 type Bits = Int where 1 <= it <= 56
 
@@ -71,7 +72,7 @@ inline fn Packing.rows_in(self, word: Int) -> Int {
 
 // Picks the column from which the diagram reads lowest, which doesn't depend on how it's shifted.
 // Most columns are ruled out by their signatures alone, so this usually takes one pass.
-inline fn find_anchor(xs: [Int], os: [Int]) -> Int {
+pub inline fn find_anchor(xs: [Int], os: [Int]) -> Int {
   var lowest = Int.max_value(), first = 0, last = 0
   for column in 0..xs.size {
     own = signature(xs, os, column)
@@ -108,8 +109,4 @@ fn reads_lower(xs: [Int], os: [Int], column: Int, other: Int) -> Bool {
   }
 
   false
-}
-
-inline fn after(column: Int, size: Size) -> Int {
-  if column == size - 1 { 0 } else { column + 1 }
 }

@@ -1,6 +1,7 @@
 // Diagrams for the tests, and a way to tell knots apart that knows nothing of the moves.
 import random
 import ./diagram { Diagram }
+import ./plain_solver
 
 pub fn made(x_rows: [Int], o_rows: [Int]) -> Diagram {
   Diagram.of(x_rows, o_rows) else panic("not a diagram")
@@ -8,8 +9,10 @@ pub fn made(x_rows: [Int], o_rows: [Int]) -> Diagram {
 
 pub fn trefoil() -> Diagram { made([0, 1, 2, 3, 4], [2, 3, 4, 0, 1]) }
 
+pub type TrefoilCount = Int where 1 <= it <= 5
+
 // Trefoils tied one after another in the same yarn, on the smallest grid that holds them.
-pub fn trefoils(count: Int) -> Diagram {
+pub fn trefoils(count: TrefoilCount) -> Diagram {
   var os: List<Int> = [2, 3, 4, 0, 1]
   for _ in 1..count {
     last = os.size - 1
@@ -27,6 +30,19 @@ pub fn random_loop(size: Size, seed: Int) -> Diagram {
   rng.shuffle(edit columns)
   rng.shuffle(edit rows)
   loop_through(columns, rows)
+}
+
+pub fn loop_without_kink(size: Size, seed: u32) -> Diagram {
+  var tries = 0
+  while has_kink(random_loop(size, (Int(seed) << 20) + tries)) { tries += 1 }
+  random_loop(size, (Int(seed) << 20) + tries)
+}
+
+// A loop with no kink within a few swaps. It's mostly knotted, and smaller than `size`.
+pub fn stuck_loop(size: Size, seed: u32) -> Diagram {
+  var diagram = random_loop(size, seed)
+  for move in plain_solver.solve(diagram, 1000).moves { diagram.apply(move) }
+  if diagram.is_plain() { trefoil() } else { diagram }
 }
 
 // The loop that visits the columns and the rows in these orders.

@@ -14,7 +14,7 @@ pub type Order =
 
 // The search looks first at the diagram whose strands cost the least in all. The square root makes
 // it favor strands that are nearly kinks, which gives shorter answers than plain length does.
-fn Order.cost(self, length: Int) -> Int {
+pub fn Order.cost(self, length: Int) -> Int {
   match self {
     :nearest => 0
     :tightest => (length * 10_000).isqrt()
@@ -64,14 +64,21 @@ pub fn find_kink(start: Diagram, order: Order, memory: Int) -> Finding {
   :out_of_room(search.seen.size)
 }
 
+// How many diagrams of this size a search may see before it's out of room.
+pub fn capacity(size: Size, memory: Int) -> seen.Capacity {
+  require size >= 2, memory >= 0
+
+  words = Packing.new(size).words()
+  min(memory / (seen.bytes_per_key(words) + bytes_per_waiting), seen.max_capacity)
+}
+
 fn Search.new(size: Size, order: Order, memory: Int) -> Search {
   packing = Packing.new(size)
   words = packing.words()
-  capacity = min(memory / (seen.bytes_per_key(words) + bytes_per_waiting), seen.max_capacity)
   Search {
     costs: List.filled_by(size / 2 + 1, length => order.cost(length)),
     packing,
-    seen: Seen.new(words, capacity),
+    seen: Seen.new(words, capacity(size, memory)),
     neighbor_keys: List.filled(2 * size * words, u64(0)),
   }
 }

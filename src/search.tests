@@ -1,14 +1,8 @@
-import ./samples { has_kink, made, plain_search, random_loop, trefoil, trefoils }
+import ./samples { has_kink, loop_without_kink, made, plain_search, trefoil, trefoils }
 
 const plenty = 1 << 30
 
 type Side = Int where 7 <= it <= 11
-
-fn loop_without_kink(size: Size, seed: u32) -> Diagram {
-  var tries = 0
-  while has_kink(random_loop(size, (Int(seed) << 20) + tries)) { tries += 1 }
-  random_loop(size, (Int(seed) << 20) + tries)
-}
 
 fn uncovers_kink(take diagram: Diagram, swaps: [Swap]) -> Bool {
   for step in swaps {

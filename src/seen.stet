@@ -39,6 +39,8 @@ pub fn Seen.new(words: Size, capacity: Capacity) -> Seen {
   }
 }
 
+pub fn Seen.bytes(self) -> Int { 8 * @keys.size + 4 * @slots.size }
+
 pub fn Seen.key(self, number: Int) -> [u64] {
   require 0 <= number < @size
 

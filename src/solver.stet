@@ -2,7 +2,8 @@
 // Dynnikov's theorem, any diagram of an unknotted loop is either plain, or can be given a kink by
 // shifts and swaps alone. So if one diagram can't, the loop is knotted.
 import ./diagram { Axis, Diagram, Move }
-import ./search { Finding, Swap }
+import ./quick_search
+import ./search { Finding, Order, Swap }
 import ./wander
 
 // How much memory to spend on looking for the fewest swaps, before settling for any that will do.
@@ -20,7 +21,7 @@ pub data Solution { moves: List<Move>, verdict: Verdict }
 pub fn solve(start: Diagram, memory: Int) -> Solution {
   require start.loop_count() == 1, memory >= 0
   claim if result.verdict is :plain { start.is_untangled_by(result.moves) }
-  claim if result.verdict is :knotted(_) { last search.find_kink returned :no_kink(_) }
+  tested claim if result.verdict is :knotted(_) { last find_swaps returned :no_kink(_) }
 
   var diagram = copy start, moves = List<Move>()
   while not diagram.is_plain() {
@@ -42,14 +43,20 @@ pub fn solve(start: Diagram, memory: Int) -> Solution {
 
 // Tries the ways that give shorter answers first, and only then spends all of the memory.
 fn find_swaps(diagram: Diagram, memory: Int) -> Finding {
-  nearest = search.find_kink(diagram, :nearest, min(memory, nearest_search_bytes))
+  nearest = find_kink(diagram, :nearest, min(memory, nearest_search_bytes), memory)
   if nearest is not :out_of_room(_) { return nearest }
 
-  tightest = search.find_kink(diagram, :tightest, memory / short_search_divisor)
+  tightest = find_kink(diagram, :tightest, memory / short_search_divisor, memory)
   if tightest is not :out_of_room(_) { return tightest }
 
   if wander.wander_to_kink(diagram, memory) is some(swaps) { return :swaps(swaps) }
-  search.find_kink(diagram, :tightest, memory)
+  find_kink(diagram, :tightest, memory, memory)
+}
+
+// Sees as many diagrams as `room` bytes hold when they're packed, and keeps within `memory`.
+fn find_kink(diagram: Diagram, order: Order, room: Int, memory: Int) -> Finding {
+  quick_search.find_kink(diagram, order, search.capacity(diagram.size(), room), memory)
+    else search.find_kink(diagram, order, room)
 }
 
 // Prefers one that's already a kink to one that needs a shift.

@@ -1,4 +1,6 @@
 import ./samples { boggy_loop, determinant, every_loop, made, random_loop, trefoil, trefoils }
+import ./plain_solver
+import ./scrambler
 
 const plenty = 1 << 30
 
@@ -61,4 +63,23 @@ test "a hidden kink is found however the grid is shifted" {
 test "a loop that bogs the search down is still untangled" {
   expect search.find_kink(boggy_loop(), :tightest, 1 << 20) is :out_of_room(_)
   expect solve(boggy_loop(), 1 << 20).verdict == :plain
+}
+
+type LargeSide = Int where 8 <= it <= 40
+
+test "it answers as the plain solver does" (
+  size: LargeSide,
+  seed: Int,
+  is_scrambled: Bool,
+  room: u8,
+) {
+  set_time_limit(120s)
+  start = if is_scrambled {
+    scrambler.scramble(size, seed).diagram
+  } else {
+    random_loop(size, seed)
+  }
+
+  memory = Int(room) * room * 16
+  expect solve(start, memory) == plain_solver.solve(start, memory)
 }

@@ -2,7 +2,7 @@
 // its O in row i + 1, so row i joins columns i - 1 and i. Labels count around, as places do.
 //
 // A swap changes the places of two labels on one axis, and leaves the other axis alone.
-import ./diagram { Diagram }
+import ./diagram { Axis, Diagram }
 
 // The place of the column and of the row that have each label.
 pub data Tour { columns: List<Int>, rows: List<Int> }
@@ -18,6 +18,17 @@ pub fn Tour.of(diagram: Diagram) -> Tour {
   }
 
   tour
+}
+
+pub fn Tour.swap(edit self, axis: Axis, line: Int) {
+  next = after(line, @rows.size)
+  edit places = if axis is :column { @columns } else { @rows }
+  for edit place in places { place = swapped(place, line, next) }
+}
+
+// Where a line at `place` is once two lines have swapped.
+pub inline fn swapped(place: Int, line: Int, next: Int) -> Int {
+  if place == line { next } else if place == next { line } else { place }
 }
 
 // The next label or place, and the one before it.

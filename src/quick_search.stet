@@ -1,0 +1,315 @@
+// Makes the same search as search.stet, diagram for diagram, in far less time. Here a diagram's key
+// is one word: the numbers of its two lineups, and the twist between their labels. So a swap is a
+// lookup, however large the grid is.
+import ./diagram { Axis, Diagram }
+import ./lineups { Lineups, Link }
+import ./packing
+import ./permutation { wrapped }
+import ./ranked { Ranked }
+import ./search { Finding, Order, Swap }
+import ./seen { Seen }
+import ./tour { Tour, after, before }
+
+// Column i of the one lineup has its X in row i + twist of the other.
+data Pair { columns: Int, rows: Int, twist: Int }
+
+inline fn Pair.key(self) -> u64 { u64.wrap((@columns <<% 40) | (@rows <<% 16) | @twist) }
+
+inline fn Pair.of(key: u64) -> Pair {
+  Pair { columns: Int(key >> 40), rows: Int((key >> 16) & 0xff_ffff), twist: Int(key & 0xffff) }
+}
+
+// A pair whose lineups are open, with where they start and the period of each.
+data Open { pair: Pair, columns: Int, rows: Int, column_period: Int, row_period: Int }
+
+// A diagram whose neighbors are listed from `start` on, unless one of them has a kink.
+data Expansion { key: u64, rank: Int, start: Size, has_kink: Bool }
+data Neighbor { key: u64, hash: u64, rank: Int }
+
+// Diagrams of one rank are expanded this many lines at a time, so that their cache misses overlap.
+const lines_per_batch = 1024
+
+type Search {
+  size: Size,
+  columns: Lineups,
+  rows: Lineups,
+  seen: Seen,
+  waiting: Ranked = Ranked.new(),
+  // These two are stacks, with the diagram whose turn comes first on top. One of a lower rank may
+  // turn up in the middle of a batch, and then its batch goes on top of the rest.
+  expansions: List<Expansion> = [],
+  neighbors: List<Neighbor> = [],
+  // The rest is scratch space.
+  batch: List<u64> = [],
+  opens: List<Open> = [],
+  x_ends: List<Int>,
+  o_ends: List<Int>,
+  lines: List<Int>,
+}
+
+// Returns what `search.find_kink` does when it has room for `capacity` diagrams, or none if this
+// way of keeping them would take more than `memory` bytes.
+pub fn find_kink(start: Diagram, order: Order, capacity: seen.Capacity, memory: Int) -> Finding? {
+  // It only says that there's no kink if no diagram was turned away for lack of room.
+  tested claim if result is some(:no_kink(_)) {
+    every Seen.add(_, _, _) returned outcome { outcome != :full }
+  }
+
+  if start.size() > lineups.max_size { return none }
+  tour = Tour.of(start)
+  var search = Search.new(tour, order, capacity)
+  search.expansions.push(Expansion { key: 0, rank: 0, start: 0, has_kink: false })
+  search.neighbors.push(Neighbor { key: 0, hash: seen.hash([0]), rank: 0 })
+  loop {
+    next = search.expansions.pop() else return :no_kink(search.seen.size)
+    if next.has_kink { return :swaps(search.retrace(tour, next.key)) }
+    if not search.store_neighbors(next.start) { return :out_of_room(search.seen.size) }
+
+    rank = search.waiting.lowest_rank() else continue
+    if search.expansions.last() is some(top) and top.rank <= rank { continue }
+    if not search.has_room(memory) { return none }
+    search.expand_batch(rank)
+  }
+}
+
+fn Search.new(tour: Tour, order: Order, capacity: seen.Capacity) -> Search {
+  size = tour.rows.size
+  costs = List.filled_by(size / 2 + 1, length => order.cost(length))
+  Search {
+    size,
+    columns: Lineups.new(tour.columns, costs),
+    rows: Lineups.new(tour.rows, costs),
+    seen: Seen.new(1, capacity),
+    x_ends: List.filled(size + 1, 0),
+    o_ends: List.filled(size + 1, 0),
+    lines: List.filled(size + 1, 0),
+  }
+}
+
+fn Search.has_room(self, memory: Int) -> Bool {
+  @seen.bytes() + @waiting.bytes() + @columns.bytes() + @rows.bytes() <= memory
+    and not @columns.is_nearly_full()
+    and not @rows.is_nearly_full()
+}
+
+// Takes the neighbors from `start` on off their stack. Returns false if there was no room for one.
+inline fn Search.store_neighbors(edit self, start: Size) -> Bool {
+  for neighbor in @neighbors[start..] {
+    match @seen.add([neighbor.key], neighbor.hash) {
+      :added => @waiting.push(neighbor.rank, neighbor.key)
+      :known(_) => {}
+      :full => return false
+    }
+  }
+
+  @neighbors.truncate(start)
+  true
+}
+
+fn Search.expand_batch(edit self, rank: Int) {
+  @waiting.pop_into(rank, lines_per_batch.ceil_div(@size), edit @batch)
+  for key in @batch {
+    @columns.prefetch_entry(Pair.of(key).columns)
+    @rows.prefetch_entry(Pair.of(key).rows)
+  }
+
+  @opens.clear()
+  for index in reverse 0..@batch.size {
+    open = @open(Pair.of(@batch[index]))
+    @opens.push(open)
+  }
+
+  for index in 0..@opens.size {
+    open = @opens[index]
+    start = @neighbors.size
+    has_kink = not @list_neighbors(open, rank)
+    @expansions.push(Expansion { key: open.pair.key(), rank, start, has_kink })
+  }
+}
+
+inline fn Search.open(edit self, pair: Pair) -> Open {
+  Open {
+    pair,
+    columns: @columns.open(pair.columns),
+    rows: @rows.open(pair.rows),
+    column_period: @columns.period(pair.columns),
+    row_period: @rows.period(pair.rows),
+  }
+}
+
+// Lists them as they come when the anchor's X is in the top left cell. Returns false at a kink.
+fn Search.list_neighbors(edit self, open: Open, rank: Int) -> Bool {
+  @find_ends(open, :column)
+  anchor = packing.find_anchor(@x_ends[..@size], @o_ends[..@size])
+  top = @x_ends[anchor]
+  for index in 0..@find_swaps(anchor) {
+    if not @list_neighbor(open, rank, :column, @lines[index]) { return false }
+  }
+
+  @find_ends(open, :row)
+  for index in 0..@find_swaps(top) {
+    if not @list_neighbor(open, rank, :row, @lines[index]) { return false }
+  }
+
+  true
+}
+
+inline fn Search.list_neighbor(edit self, open: Open, rank: Int, axis: Axis, line: Int) -> Bool {
+  key = (@swapped(open, axis, line) else return false).key()
+  cost = if axis is :column {
+    @columns.swap_costs[open.columns + line]
+  } else {
+    @rows.swap_costs[open.rows + line]
+  }
+
+  hash = seen.hash([key])
+  @seen.prefetch(hash)
+  @neighbors.push(Neighbor { key, hash, rank: rank + cost })
+  true
+}
+
+// Fills `x_ends` and `o_ends` for each line of an axis, and then for the first line again.
+fn Search.find_ends(edit self, open: Open, axis: Axis) {
+  size = @size
+  is_column = axis is :column
+  labels = if is_column { @columns.labels[open.columns..] } else { @rows.labels[open.rows..] }
+  places = if is_column { @rows.places[open.rows..] } else { @columns.places[open.columns..] }
+  x_turn = if is_column { open.pair.twist - size } else { -open.pair.twist }
+  for line, label in labels[..size] {
+    x = wrapped(label + x_turn, size)
+    @x_ends[line] = places[x]
+    @o_ends[line] = places[if is_column { after(x, size) } else { before(x, size) }]
+  }
+
+  @x_ends[size] = @x_ends[0]
+  @o_ends[size] = @o_ends[0]
+}
+
+// Puts the lines that can swap with the next in `lines`, from `first` around, and counts them.
+fn Search.find_swaps(edit self, first: Int) -> Int {
+  var count = 0
+  for (from, to) in [(first, @size), (0, first)] {
+    for line in from..to {
+      @lines[count] = line
+      count += Int(can_pass(@x_ends[line], @o_ends[line], @x_ends[line + 1], @o_ends[line + 1]))
+    }
+  }
+
+  count
+}
+
+// Whether a strand from a to b can pass one from c to d. With no kink, the four are all different.
+inline fn can_pass(a: Int, b: Int, c: Int, d: Int) -> Bool {
+  ((a < c) != (b < c)) == ((a < d) != (b < d))
+}
+
+// Returns none if the swap makes a kink.
+inline fn Search.swapped(edit self, open: Open, axis: Axis, line: Int) -> Pair? {
+  var pair = open.pair
+  link = @follow(open, axis, line)
+  if link.lineup == lineups.kink { return none }
+  if axis is :column {
+    pair.columns = link.lineup
+    pair.twist =
+      least_twist(wrapped(pair.twist - link.turn, @size), link.period, open.row_period, @size)
+  } else {
+    pair.rows = link.lineup
+    pair.twist = least_twist(
+      wrapped(pair.twist + link.turn - @size, @size),
+      link.period,
+      open.column_period,
+      @size,
+    )
+  }
+
+  pair
+}
+
+inline fn Search.follow(edit self, open: Open, axis: Axis, line: Int) -> Link {
+  if axis is :column {
+    @columns.follow(open.pair.columns, open.columns, line)
+  } else {
+    @rows.follow(open.pair.rows, open.rows, line)
+  }
+}
+
+// If a lineup is symmetric, several twists give the same diagram.
+inline fn least_twist(twist: Int, period: Int, other_period: Int, size: Size) -> Int {
+  if period + other_period == 2 * size { twist } else { twist % period.gcd(other_period) }
+}
+
+// Follows each diagram back to its earliest neighbor, as search.stet does, and then makes those
+// swaps on the start's own grid.
+fn Search.retrace(edit self, take tour: Tour, last: u64) -> List<Swap> {
+  var trail = List<Pair?>(), pair = Pair.of(last)
+  trail.push(none)
+  while pair.key() != 0 {
+    trail.push(pair)
+    pair = @earliest_neighbor(pair)
+  }
+
+  var swaps = List<Swap>()
+  for wanted in reverse trail {
+    step = @first_swap_to(wanted, pair, tour)
+    tour.swap(step.axis, step.line)
+    swaps.push(step)
+    pair = wanted else break
+  }
+
+  swaps
+}
+
+fn Search.earliest_neighbor(edit self, pair: Pair) -> Pair {
+  open = @open(pair)
+  var earliest = @seen.size
+  for axis in Axis.all {
+    @find_ends(open, axis)
+    for index in 0..@find_swaps(0) {
+      next = @swapped(open, axis, @lines[index]) else continue
+      if @seen.find([next.key()]) is some(number) { earliest = min(earliest, number) }
+    }
+  }
+
+  Pair.of(@seen.key(earliest)[0])
+}
+
+// `tour` is `pair` as it lies on the start's grid. If `wanted` is none, the swap is to make a kink.
+fn Search.first_swap_to(edit self, wanted: Pair?, pair: Pair, tour: Tour) -> Swap {
+  open = @open(pair)
+  (first_column, first_row) = @top_left_of(open, tour)
+  for (axis, first) in [(Axis.column, first_column), (Axis.row, first_row)] {
+    @find_ends(open, axis)
+    for index in 0..@find_swaps(first) {
+      line = @lines[index]
+      if @swapped(open, axis, line) == wanted {
+        return Swap { axis, line: wrapped(line - first, @size) }
+      }
+    }
+  }
+
+  panic("the search made this swap on a shifted copy")
+}
+
+// The column and the row of a pair that are the first of a tour of the same diagram.
+fn Search.top_left_of(self, open: Open, tour: Tour) -> (Int, Int) {
+  size = @size
+  columns = @columns.places[open.columns..open.columns + size]
+  rows = @rows.places[open.rows..open.rows + size]
+  for turn in 0..size {
+    left = shift_between(tour.columns, columns, turn) else continue
+    top = shift_between(tour.rows, rows, (turn + open.pair.twist) % size) else continue
+    return (left, top)
+  }
+
+  panic("the tour has made the same swaps as the pair")
+}
+
+fn shift_between(from: [Int], to: [u16], turn: Int) -> Int? {
+  size = from.size
+  shift = wrapped(to[turn] - from[0], size)
+  for label, place in from {
+    if wrapped(to[wrapped(label + turn - size, size)] - place, size) != shift { return none }
+  }
+
+  shift
+}

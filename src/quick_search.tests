@@ -1,0 +1,35 @@
+import ./samples { boggy_loop, loop_without_kink, made, stuck_loop, trefoil, trefoils }
+
+const plenty = 1 << 30
+
+fn check_against_compact(start: Diagram, order: Order, memory: Int) {
+  capacity = search.capacity(start.size(), memory)
+  expect find_kink(start, order, capacity, plenty) == search.find_kink(start, order, memory)
+}
+
+type Side = Int where 5 <= it <= 40
+
+test "it finds just what the compact search does" (
+  size: Side,
+  seed: u32,
+  order: Order,
+  memory: u16,
+) {
+  check_against_compact(loop_without_kink(size, seed), order, memory)
+  check_against_compact(stuck_loop(size, seed), order, memory)
+}
+
+test "it does so for loops with symmetric lineups" {
+  start = each(
+    trefoil(),
+    trefoils(2),
+    trefoils(3),
+    made(List.filled_by(12, i => i), List.filled_by(12, i => (i + 5) % 12)),
+    boggy_loop(),
+  )
+  check_against_compact(start, each(Order.all), each(0, 30, 2 << 20))
+}
+
+test "it gives up before it takes more memory than it may" {
+  expect find_kink(trefoils(3), :tightest, 100_000, 100_000) is none
+}

@@ -214,3 +214,21 @@ pub fn boggy_loop() -> Diagram {
     ],
   )
 }
+
+// The diagrams that swaps of columns lead to, one for each set of shifts. It stops at a kink.
+pub fn column_family(start: Diagram) -> List<Diagram> {
+  size = start.size()
+  var members: List<Diagram> = [copy start], known = Set.of([least_shift(start)]), at = 0
+  while at < members.size and not has_kink(members[at]) {
+    for rows in column_swaps(members[at].x.values + members[at].o.values) {
+      next = made(rows[..size], rows[size..])
+      if known.has(least_shift(next)) { continue }
+      known.add(least_shift(next))
+      members.push(next)
+    }
+
+    at += 1
+  }
+
+  members
+}

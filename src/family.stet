@@ -1,0 +1,291 @@
+// A family is all the diagrams that swaps of columns alone lead to. It may have millions of
+// members, and is kept as just one of them. Lines are labeled as in tour.stet.
+import masks
+import ./bounds { Bounds, Label, Lanes, Side, Spots, first_lanes, leeway }
+import ./diagram { Diagram }
+import ./tour { Tour, after, before }
+
+// `rows` has the place of each row.
+pub data Family { rows: Lanes, columns: Spots }
+
+// What the vector code needs to know about a size of grid.
+pub type Ring { pub readonly size: Side, next: [u8; 32], previous: [u8; 32] }
+
+pub fn Ring.new(size: Side) -> Ring {
+  var ring = Ring { size, next: [0; 32], previous: [0; 32] }
+  for i in 0..size {
+    (ring.next[i], ring.previous[i]) = (u8(after(i, size)), u8(before(i, size)))
+  }
+
+  ring
+}
+
+inline fn picked(lanes: Lanes, from: [u8; 32]) -> Lanes {
+  var out = [i8(0); 32]
+  for j in 0..32 { out[j] = lanes[from[j] & 31] }
+  out
+}
+
+pub fn Family.of(tour: Tour) -> Family {
+  var family = Family { rows: [0; 32], columns: Spots { laps: [0; 32], places: [0; 32] } }
+  var laps = 0
+  for label, place in tour.columns {
+    if label > 0 and place < tour.columns[label - 1] { laps += 1 }
+    family.rows[label] = i8(tour.rows[label])
+    family.columns.laps[label] = i8(laps)
+    family.columns.places[label] = i8(place)
+  }
+
+  family
+}
+
+pub fn Family.member(self, size: Side) -> Diagram {
+  labels = List.filled_by(size, i => i).sorted_by(label => @columns.places[label])
+  Diagram.of(labels.map(i => Int(@rows[i])), labels.map(i => Int(@rows[after(i, size)])))
+    else panic("a family is made from a diagram")
+}
+
+// A wall stands between two columns whose strands' ends alternate. Its bounds are those that every
+// member meets. Columns that are joined have no wall, but if they ever meet, that's a kink.
+pub inline fn Ring.walls(self, family: Family, edit walls: Bounds) {
+  xs = copy family.rows
+  os = picked(xs, @next)
+  for i in 0..@size {
+    (x, o) = (xs[i], os[i])
+    ahead = family.columns.ahead_of(i)
+    for j in 0..32 {
+      alternates = ((x < xs[j]) != (o < xs[j])) != ((x < os[j]) != (o < os[j]))
+      walls[i][j] = if alternates & (xs[j] != o) & (os[j] != x) { ahead[j] } else { bounds.loose }
+    }
+
+    walls[i][i] = 0
+  }
+}
+
+// Whether any member has a strand one cell long. `reach` is the family's walls, once closed.
+pub inline fn Ring.has_kink(self, family: Family, reach: Bounds) -> Bool {
+  steps = @steps(family.rows)
+  var is_short =
+    masks.bitmask_x32(j => (steps[j] == 1) | (steps[j] == i8(@size - 1))) & first_lanes(@size)
+  for i in 0..@size { is_short |= u32(leeway(reach, i, @next[i] & 31) != 1) }
+  is_short != 0
+}
+
+// The distance from each row to the next, which is all that a shift leaves of their places.
+inline fn Ring.steps(self, rows: Lanes) -> Lanes {
+  var steps = picked(rows, @next)
+  for j in 0..32 {
+    steps[j] = steps[j] -% rows[j] +% if steps[j] < rows[j] { i8(@size) } else { 0 }
+  }
+
+  steps
+}
+
+// The turns that would give `other` these rows, as a bit for each, of which some may be false
+// alarms. A turn adds the same amount to every label.
+inline fn Ring.likely_turns(self, steps: Lanes, other_steps: Lanes) -> u32 {
+  following = picked(other_steps, @next)
+  masks.bitmask_x32(j => (other_steps[j] == steps[0]) & (following[j] == steps[1]))
+    & first_lanes(@size)
+}
+
+// In how many turns `other` is the family that has these rows and walls. That's 0 for another
+// family, and more than 1 only for a symmetric one.
+pub inline fn Ring.matches(self, rows: Lanes, walls: Bounds, other: Family) -> Int {
+  size = @size
+  steps = @steps(rows)
+  other_steps = @steps(other.rows)
+  var turns = @likely_turns(steps, other_steps), count = 0
+  while turns != 0 {
+    turn = u8(turns.trailing_zeros())
+    turns &= turns - 1
+    var from = [u8(0); 32]
+    for j in 0..32 { from[j] = min(u8(j) +% turn, u8(j) +% turn -% u8(size)) }
+    turned = picked(other_steps, from)
+    if (masks.bitmask_x32(j => turned[j] != steps[j]) & first_lanes(size)) != 0 { continue }
+    count += Int(@is_within(@turned(other.columns, from), walls))
+  }
+
+  count
+}
+
+// The labels that come around past the last are a whole tour further on.
+inline fn Ring.turned(self, columns: Spots, from: [u8; 32]) -> Spots {
+  winding = @winding(columns)
+  var laps = picked(columns.laps, from)
+  for j in 0..32 {
+    laps[j] +%= if from[j] < from[0] { winding } else { 0 }
+  }
+
+  Spots { laps, places: picked(columns.places, from) }
+}
+
+// How many laps the columns make in a whole tour. No move but a kink's removal changes that.
+pub inline fn Ring.winding(self, columns: Spots) -> i8 {
+  last = @size - 1
+  columns.laps[last] -% columns.laps[0] +% i8(columns.places[last] > columns.places[0])
+}
+
+inline fn Ring.is_within(self, columns: Spots, walls: Bounds) -> Bool {
+  var excess = [i8(0); 32]
+  for i in 0..@size {
+    ahead = columns.ahead_of(i)
+    for j in 0..32 { excess[j] = max(excess[j], ahead[j] -% walls[i][j]) }
+  }
+
+  (masks.bitmask_x32(j => excess[j] > 0) & first_lanes(@size)) == 0
+}
+
+// A hash of the rows that no shift or turn changes.
+pub inline fn Ring.hash_rows(self, rows: Lanes) -> u32 {
+  first = @steps(rows)
+  second = picked(first, @next)
+  third = picked(second, @next)
+  var mixed = [u16(0); 32]
+  for j in 0..32 {
+    three = (u16.wrap(first[j]) <<% 10) +% (u16.wrap(second[j]) <<% 5) +% u16.wrap(third[j])
+    product = three *% 0x9e3b
+    mixed[j] = if u16(j) < u16(@size) { product ^ (product >> 7) } else { 0 }
+  }
+
+  var hash = u32(0)
+  for j in 0..32 { hash +%= u32(mixed[j]) *% u32(mixed[j]) }
+  hash
+}
+
+// What a wall adds to a family's hash. It's the same from either side, and after any turn.
+pub inline fn Ring.hash_wall(self, a: Label, b: Label, laps: i8, winding: i8) -> u32 {
+  (gap, ahead) = if a < b { (b - a, Int(laps)) } else { (a - b, 1 - Int(laps)) }
+  u32.wrap(
+    wall_terms[(gap * 32 + ahead) & 1023]
+      +% wall_terms[((@size - gap) * 32 + winding + 1 - ahead) & 1023]
+  )
+}
+
+const wall_terms: List<u32> = List.filled_by(1024, i => tour.scattered(i))
+
+// A swap of two rows that some of a family's members allow. It puts up or takes down the wall in
+// each of four pairs of columns, of which one ends on each row. `laps` says which members they are,
+// by how far the second of each pair is ahead of the first.
+pub data Door { rows: [u8; 2], firsts: [u8; 2], seconds: [u8; 2], laps: [i8; 4] }
+
+pub inline fn Door.pair(self, index: Int) -> (Label, Label) {
+  (@firsts[(index >> 1) & 1] & 31, @seconds[index & 1] & 31)
+}
+
+// Adds the doors of a family with no kink. Two rows can swap unless their ends alternate, and they
+// don't just when the four distances' laps cancel out.
+pub inline fn Ring.list_doors(self, rows: Lanes, reach: Bounds, edit doors: List<Door>) {
+  var labels = [u8(0); 32]
+  for label in 0..@size { labels[rows[label] & 31] = u8(label) }
+  for line in 0..@size {
+    (b, d) = (labels[line] & 31, labels[@next[line] & 31] & 31)
+    (a, c) = (@previous[b] & 31, @previous[d] & 31)
+    (least_ac, least_ad) = (1 - Int(reach[c][a]), 1 - Int(reach[d][a]))
+    (least_bc, least_bd) = (1 - Int(reach[c][b]), 1 - Int(reach[d][b]))
+    slack = (reach[a][c] - least_ac)
+      + (reach[a][d] - least_ad)
+      + (reach[b][c] - least_bc)
+      + (reach[b][d] - least_bd)
+    for ac in least_ac..=Int(reach[a][c]) {
+      for ad in least_ad..=Int(reach[a][d]) {
+        for bc in least_bc..=Int(reach[b][c]) {
+          bd = ad + bc - ac
+          if not (least_bd <= bd <= reach[b][d]) { continue }
+          door = Door {
+            rows: [b, d],
+            firsts: [a, b],
+            seconds: [c, d],
+            laps: [i8(ac), i8(ad), i8(bc), i8(bd)],
+          }
+
+          if slack <= 1 or door.is_used(reach) { doors.push(door) }
+        }
+      }
+    }
+  }
+}
+
+// Whether any member has all four distances at once.
+fn Door.is_used(self, reach: Bounds) -> Bool {
+  labels = [@firsts[0] & 31, @firsts[1] & 31, @seconds[0] & 31, @seconds[1] & 31]
+  var four = [[0; 4]; 4]
+  for i in 0..4 {
+    for j in 0..4 { four[i][j] = reach[labels[i]][labels[j]] }
+  }
+
+  for index in 0..4 {
+    four[index / 2][2 + index % 2] = @laps[index]
+    four[2 + index % 2][index / 2] = 1 - Int(@laps[index])
+  }
+
+  // They contradict each other if they put a column behind itself.
+  for via in 0..4 {
+    for i in 0..4 {
+      for j in 0..4 {
+        if i == via or j == via { continue }
+        sum = four[i][via] +% four[via][j]
+        if i != j { four[i][j] = min(four[i][j], sum) } else if sum < 1 { return false }
+      }
+    }
+  }
+
+  true
+}
+
+pub inline fn Door.rows_beyond(self, rows: Lanes) -> Lanes {
+  (first, second) = (rows[@rows[0] & 31], rows[@rows[1] & 31])
+  var beyond = [i8(0); 32]
+  for j in 0..32 {
+    beyond[j] = if rows[j] == first { second } else if rows[j] == second { first } else { rows[j] }
+  }
+
+  beyond
+}
+
+inline fn Ring.are_joined(self, a: Label, b: Label) -> Bool { (@next[a] == b) | (@next[b] == a) }
+
+// Turns the walls on one side of a door into those on the other.
+pub inline fn Ring.pass(self, door: Door, edit walls: Bounds) {
+  for index in 0..4 {
+    (a, b) = door.pair(index)
+    is_wall = (walls[a][b] == bounds.loose) & (not @are_joined(a, b))
+    walls[a][b] = if is_wall { door.laps[index] } else { bounds.loose }
+    walls[b][a] = if is_wall { 1 -% door.laps[index] } else { bounds.loose }
+  }
+}
+
+// What passing a door adds to the hash of the walls.
+pub inline fn Ring.hash_change(self, door: Door, walls: Bounds, winding: i8) -> u32 {
+  var change = u32(0)
+  for index in 0..4 {
+    (a, b) = door.pair(index)
+    sign = 2 *% u32(walls[a][b] == bounds.loose) -% 1
+    change +%= @hash_wall(a, b, door.laps[index], winding) *% sign *% u32(not @are_joined(a, b))
+  }
+
+  change
+}
+
+// The family on the other side of a door.
+pub inline fn Ring.beyond(self, family: Family, reach: Bounds, door: Door) -> Family {
+  rows = door.rows_beyond(family.rows)
+  Spots { laps, places } = family.columns
+  var is_at_door = true
+  for index in 0..4 {
+    (a, b) = door.pair(index)
+    is_at_door = is_at_door
+      & (places[a] != places[b])
+      & (laps[b] -% laps[a] +% i8(places[b] > places[a]) == door.laps[index])
+  }
+
+  if is_at_door { return Family { rows, columns: family.columns } }
+
+  var near = copy reach
+  for index in 0..4 {
+    (a, b) = door.pair(index)
+    bounds.hold(edit near, @size, a, b, door.laps[index])
+  }
+
+  Family { rows, columns: bounds.middle(near, @size) }
+}

@@ -1,0 +1,75 @@
+import ./samples { column_family, has_kink, least_shift, stuck_loop, trefoils }
+
+fn Ring.walls_of(self, family: Family) -> Bounds {
+  var walls: Bounds = [[0; 32]; 32]
+  @walls(family, edit walls)
+  walls
+}
+
+fn keys_of(members: [Diagram]) -> Set<List<Int>> { Set.of(members.map(least_shift)) }
+
+// Every diagram that one swap of rows makes of a member.
+fn row_swaps(members: [Diagram]) -> List<Diagram> {
+  var results = List<Diagram>()
+  for member in members {
+    for line in 0..member.size() {
+      if not member.can_swap(:row, line) { continue }
+      var next = copy member
+      next.swap(:row, line)
+      results.push(next)
+    }
+  }
+
+  results
+}
+
+fn check_against_members(start: Diagram) {
+  ring = Ring.new(start.size())
+  family = Family.of(Tour.of(start))
+  walls = ring.walls_of(family)
+  var reach = copy walls, doors = List<Door>()
+  bounds.close(edit reach, ring.size)
+
+  members = column_family(start)
+  expect family.member(ring.size) == start
+  expect ring.has_kink(family, reach) == members.any(has_kink)
+  if members.any(has_kink) { return }
+
+  // The doors lead to the families that hold the members' neighbors, and to no others.
+  ring.list_doors(family.rows, reach, edit doors)
+  var unmet = keys_of(row_swaps(members))
+  neighbors = copy unmet
+  for door in doors {
+    next = ring.beyond(family, reach, door)
+    var passed = copy walls
+    ring.pass(door, edit passed)
+    for i in 0..ring.size {
+      expect passed[i][..ring.size] == ring.walls_of(next)[i][..ring.size]
+    }
+
+    keys = keys_of(column_family(next.member(ring.size)))
+    expect keys.has_any(neighbors)
+    unmet = unmet.difference(keys)
+    if not column_family(next.member(ring.size)).any(has_kink) {
+      expect (ring.matches(family.rows, walls, next) > 0) == keys.has(least_shift(start))
+    }
+  }
+
+  expect unmet.is_empty()
+
+  // Any member stands for the family, though its tour starts elsewhere.
+  for member in members.first_items(8) {
+    other = Family.of(Tour.of(member))
+    expect ring.matches(family.rows, walls, other) > 0
+    expect ring.hash_rows(other.rows) == ring.hash_rows(family.rows)
+  }
+}
+
+type SmallSide = Int where 8 <= it <= 20
+
+test "a family acts as its members do" (size: SmallSide, seed: u32) {
+  set_time_limit(120s)
+  check_against_members(stuck_loop(size, seed))
+}
+
+test "so does that of a chain of knots" { check_against_members(trefoils(each(1, 2, 3))) }

@@ -1,9 +1,11 @@
 // Untangles a loop by removing one kink after another. It never has to go back on a removal: by
 // Dynnikov's theorem, any diagram of an unknotted loop is either plain, or can be given a kink by
 // shifts and swaps alone. So if one diagram can't, the loop is knotted.
+import ./bounds
 import ./diagram { Axis, Diagram, Move }
 import ./quick_search
 import ./search { Finding, Order, Swap }
+import ./survey
 import ./wander
 
 // How much memory to spend on looking for the fewest swaps, before settling for any that will do.
@@ -11,6 +13,9 @@ const nearest_search_bytes = 256 << 10
 
 // A search that has filled this fraction of the memory is probably bogged down, or has a knot.
 const short_search_divisor = 8
+
+// How much of that to search in a small grid, before asking whether there's any kink to find.
+const glance_bytes = 256 << 10
 
 pub type Verdict = plain | knotted(diagrams: Int) | out_of_room(diagrams: Int)
 
@@ -46,11 +51,22 @@ fn find_swaps(diagram: Diagram, memory: Int) -> Finding {
   nearest = find_kink(diagram, :nearest, min(memory, nearest_search_bytes), memory)
   if nearest is not :out_of_room(_) { return nearest }
 
-  tightest = find_kink(diagram, :tightest, memory / short_search_divisor, memory)
+  short = memory / short_search_divisor
+  glance = if diagram.size() <= bounds.max_size { min(short, glance_bytes) } else { short }
+  tightest = find_kink(diagram, :tightest, glance, memory)
   if tightest is not :out_of_room(_) { return tightest }
 
-  if wander.wander_to_kink(diagram, memory) is some(swaps) { return :swaps(swaps) }
-  find_kink(diagram, :tightest, memory, memory)
+  if survey.settle(diagram, search.capacity(diagram.size(), memory), memory) is some(finding) {
+    return finding
+  }
+
+  // The short search's answer is better than the walk's. But if the walk finds nothing, the full
+  // search can begin at once, since it starts as the short one does.
+  swaps =
+    wander.wander_to_kink(diagram, memory) else return find_kink(diagram, :tightest, memory, memory)
+  if glance == short { return :swaps(swaps) }
+  further = find_kink(diagram, :tightest, short, memory)
+  if further is :out_of_room(_) { :swaps(swaps) } else { further }
 }
 
 // Sees as many diagrams as `room` bytes hold when they're packed, and keeps within `memory`.

@@ -1,0 +1,219 @@
+// Goes through all the diagrams within reach a family at a time, on every core. It can't say which
+// swaps a search would find. But if there's no kink at all, a search's answer only depends on how
+// many diagrams there are, and this counts them tens or thousands of times faster.
+import parallel
+import ./bounds { Bounds, Counter }
+import ./diagram { Diagram }
+import ./families { Families }
+import ./family { Door, Family, Ring }
+import ./packing { Packing }
+import ./ranked { Ranked }
+import ./search { Finding }
+import ./seen { Seen }
+import ./tour { Tour, before }
+
+// A batch of families is split into jobs, which read the table side by side. What they find is
+// then added to it on one core.
+const families_per_job = 32
+const most_families_per_batch = 2048
+
+// How many families to try each way round, before choosing to swap rows or columns within them.
+const trial_families = 48
+
+// A family's number has 32 bits.
+const most_families = 1 << 31
+
+// How many families to go through in the hope of an end, once there are too many diagrams to count.
+const patience = 1 << 16
+
+type Survey {
+  ring: Ring,
+  families: Families,
+  waiting: Ranked = Ranked.new(),  // Each family's hash, and its number in the low half.
+  diagrams: Int = 0,               // Exact but for `symmetric`, until it passes the capacity.
+  symmetric: List<Symmetric> = [],
+}
+
+// A family that a turn of the labels maps to itself. Some of its orders are the same diagram, so
+// it counts for `least` until it's worth listing them.
+data Symmetric { number: Int, least: Int }
+
+// What a job found. A family that isn't in the table may still be listed more than once.
+data Report { diagrams: Int = 0, symmetric: List<Symmetric> = [], arrivals: List<Arrival> = [] }
+data Arrival { family: Family, hash: u32, rank: i32 }
+
+// Returns what `search.find_kink` does when it has room for `capacity` diagrams, in either order,
+// or else none. It's always none if there's a kink. `memory` is in bytes.
+pub fn settle(start: Diagram, capacity: seen.Capacity, memory: Int) -> Finding? {
+  if not (5 <= start.size() <= bounds.max_size) { return none }
+
+  var survey = try Survey.started(Tour.of(start), capacity)
+  while survey.waiting.size > 0 {
+    if survey.diagrams > capacity and survey.families.size > patience { return none }
+    if survey.bytes() > memory or survey.families.size > most_families { return none }
+    if not survey.advance(capacity) { return none }
+  }
+
+  count = try survey.exact_count(capacity, memory)
+  if count > capacity { :out_of_room(capacity) } else { :no_kink(count) }
+}
+
+// Flipping the grid about its diagonal changes no count, but may give far larger families.
+fn Survey.started(tour: Tour, capacity: Int) -> Survey? {
+  size = tour.rows.size
+  flipped = Tour {
+    columns: tour.rows,
+    rows: List.filled_by(size, label => tour.columns[before(label, size)]),
+  }
+
+  first = try Survey.tried(tour, capacity)
+  second = try Survey.tried(flipped, capacity)
+  is_first_better = first.diagrams * second.visited() >= second.diagrams * first.visited()
+  if is_first_better { first } else { second }
+}
+
+fn Survey.tried(tour: Tour, capacity: Int) -> Survey? {
+  ring = Ring.new(tour.rows.size)
+  start = Family.of(tour)
+  var survey = Survey { ring, families: Families.new(ring.size) }
+  survey.admit([Arrival { family: start, hash: ring.hash_rows(start.rows), rank: 0 }])
+  while survey.waiting.size > 0 and survey.visited() < trial_families {
+    if not survey.advance(capacity) { return none }
+  }
+
+  survey
+}
+
+fn Survey.visited(self) -> Int { @families.size - @waiting.size }
+
+// The table of families may double in the next batch.
+fn Survey.bytes(self) -> Int {
+  2 * @families.bytes() + @waiting.bytes() + 16 * @symmetric.size
+}
+
+// Visits a batch of families. Returns false if one has a kink, or can't be counted.
+fn Survey.advance(edit self, capacity: Int) -> Bool {
+  wanted = min(max(@visited() / 4, 8), most_families_per_batch)
+  var batch = List<u64>(), part = List<u64>()
+  while batch.size < wanted and @waiting.lowest_rank() is some(rank) {
+    @waiting.pop_into(rank, wanted - batch.size, edit part)
+    batch.extend(part)
+  }
+
+  is_counting = @diagrams <= capacity
+  reports = parallel.map(batch.chunks(families_per_job).list(), job => {
+    visit(@ring, @families, job, is_counting)
+  })
+
+  for outcome in reports {
+    report = outcome else return false
+    @diagrams += report.diagrams
+    @symmetric.extend(report.symmetric)
+    @admit(report.arrivals)
+  }
+
+  true
+}
+
+simd fn Survey.admit(edit self, arrivals: [Arrival]) {
+  var walls: Bounds = [[0; 32]; 32]
+  for arrival in arrivals { @families.prefetch_slot(arrival.hash) }
+  for arrival in arrivals {
+    if @families.add(@ring, arrival.family, arrival.hash, edit walls) {
+      @waiting.push(arrival.rank, (u64(arrival.hash) << 32) | u64(@families.size - 1))
+    }
+  }
+}
+
+// Counts each family's members, and lists the new families beyond its doors. Those beside large
+// families are visited first, which passes the capacity soonest.
+simd fn visit(ring: Ring, known: Families, job: [u64], is_counting: Bool) -> Report? {
+  var report = Report {}, counter = Counter.new(), doors = List<Door>(), hashes = List<u32>()
+  var walls: Bounds = [[0; 32]; 32], reach: Bounds = [[0; 32]; 32]
+  for item in job { known.prefetch(u32.wrap(item)) }
+  for item in job {
+    number = Int(u32.wrap(item))
+    here = known.get(number)
+    ring.walls(here, edit walls)
+    for i in 0..ring.size { reach[i] = walls[i] }
+    bounds.close(edit reach, ring.size)
+    if ring.has_kink(here, reach) { return none }
+
+    doors.clear()
+    hashes.clear()
+    ring.list_doors(here.rows, reach, edit doors)
+    walls_hash = u32(item >> 32) -% ring.hash_rows(here.rows)
+    winding = ring.winding(here.columns)
+    for door in doors {
+      hash = ring.hash_rows(door.rows_beyond(here.rows))
+        +% walls_hash
+        +% ring.hash_change(door, walls, winding)
+      known.prefetch_slot(hash)
+      hashes.push(hash)
+    }
+
+    symmetries = ring.matches(here.rows, walls, here)
+    for hash in hashes { known.prefetch_match(hash) }
+    orders = if is_counting { try counter.count(reach, ring.size) } else { 0 }
+    report.diagrams += orders / symmetries
+    if symmetries > 1 and is_counting {
+      report.symmetric.push(Symmetric { number, least: orders / symmetries })
+    }
+
+    for index, door in doors {
+      rows = door.rows_beyond(here.rows)
+      ring.pass(door, edit walls)
+      is_known = known.has(hashes[index], other => ring.matches(rows, walls, other) > 0)
+      ring.pass(door, edit walls)
+      if is_known { continue }
+      report.arrivals.push(Arrival {
+        family: ring.beyond(here, reach, door),
+        hash: hashes[index],
+        rank: rank_of(orders),
+      })
+    }
+  }
+
+  report
+}
+
+// About -4 log2(orders).
+inline fn rank_of(orders: Int) -> i32 {
+  width = u64(orders).bit_width()
+  i32(-4 * width - ((orders << 3 >> width) & 3))
+}
+
+// Only exact up to the capacity. Returns none if a symmetric family doesn't fit in memory.
+fn Survey.exact_count(self, capacity: Int, memory: Int) -> Int? {
+  if @diagrams > capacity { return @diagrams }
+
+  var count = @diagrams
+  for Symmetric { number, least } in @symmetric {
+    member = @families.get(number).member(@ring.size)
+    count += try count_members(member, max(memory - @families.bytes(), 0)) - least
+  }
+
+  count
+}
+
+// Lists a family's diagrams one by one.
+fn count_members(start: Diagram, memory: Int) -> Int? {
+  packing = Packing.new(start.size())
+  var members = Seen.new(packing.words(), search.capacity(start.size(), memory))
+  var key = List.filled(packing.words(), u64(0)), visited = 0
+  packing.pack(start, edit key)
+  if members.add(key, seen.hash(key)) is :full { return none }
+  while visited < members.size {
+    var diagram = packing.unpack(members.key(visited))
+    visited += 1
+    for line in 0..diagram.size() {
+      if not diagram.can_swap(:column, line) { continue }
+      diagram.swap(:column, line)
+      packing.pack(diagram, edit key)
+      if members.add(key, seen.hash(key)) is :full { return none }
+      diagram.swap(:column, line)
+    }
+  }
+
+  members.size
+}

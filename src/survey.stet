@@ -8,6 +8,7 @@ import ./families { Families }
 import ./family { Door, Family, Ring }
 import ./packing { Packing }
 import ./ranked { Ranked }
+import ./rulings
 import ./search { Finding }
 import ./seen { Seen }
 import ./tour { Tour, before }
@@ -47,8 +48,15 @@ data Arrival { family: Family, hash: u32, rank: i32 }
 pub fn settle(start: Diagram, capacity: seen.Capacity, memory: Int) -> Finding? {
   if not (5 <= start.size() <= bounds.max_size) { return none }
 
-  var survey = try Survey.started(Tour.of(start), capacity)
+  var survey = try Survey.started(Tour.of(start), capacity), may_be_ruled_out = true
   while survey.waiting.size > 0 {
+    // With too many diagrams, all that's left to learn is whether there's a kink among them.
+    if survey.diagrams > capacity
+        and replace(edit may_be_ruled_out, false)
+        and rulings.rule_out_kinks(start) {
+      return :out_of_room(capacity)
+    }
+
     if survey.diagrams > capacity and survey.families.size > patience { return none }
     if survey.bytes() > memory or survey.families.size > most_families { return none }
     if not survey.advance(capacity) { return none }

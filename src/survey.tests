@@ -42,3 +42,7 @@ test "one diagram too many is out of room" {
 test "it gives up before it takes more memory than it may" {
   expect settle(trefoils(3), 1 << 20, 20_000) is none
 }
+
+test "it stops early in a knot that has far too many diagrams" {
+  expect settle(trefoils(5), 100_000, 1 << 20) == :out_of_room(100_000)
+}

@@ -77,6 +77,18 @@ pub inline fn Lineups.period(self, lineup: Int) -> Int { @entries[lineup].period
 
 pub inline fn Lineups.prefetch_entry(self, lineup: Int) { @entries.prefetch(lineup) }
 
+pub inline fn Lineups.prefetch_lines(self, start: Int) {
+  for at in [start, start + 31] {
+    @labels.prefetch(at)
+    @places.prefetch(at)
+    @swap_costs.prefetch(at)
+  }
+}
+
+pub inline fn Lineups.prefetch_links(self, start: Int) {
+  for at in start..start + @size + 7 by 8 { @links.prefetch(at) }
+}
+
 // Returns where the lineup starts in `labels`, `places`, `swap_costs` and `links`.
 pub inline fn Lineups.open(edit self, lineup: Int) -> Int {
   if @entries[lineup].start == unopened { @open_new(lineup) }

@@ -1,6 +1,8 @@
 // Makes the same search as search.stet, diagram for diagram, in far less time. Here a diagram's key
 // is one word: the numbers of its two lineups, and the twist between their labels. So a swap is a
 // lookup, however large the grid is.
+part small_grids
+
 import ./diagram { Axis, Diagram }
 import ./lineups { Lineups, Link }
 import ./packing
@@ -24,7 +26,7 @@ data Open { pair: Pair, columns: Int, rows: Int, column_period: Int, row_period:
 
 // A diagram whose neighbors are listed from `start` on, unless one of them has a kink.
 data Expansion { key: u64, rank: Int, start: Size, has_kink: Bool }
-data Neighbor { key: u64, hash: u64, rank: Int }
+data Neighbor { key: u64, hash: u64, rank: i32, trace: u8 }
 
 // Diagrams of one rank are expanded this many lines at a time, so that their cache misses overlap.
 const lines_per_batch = 1024
@@ -42,6 +44,7 @@ type Search {
   // The rest is scratch space.
   batch: List<u64> = [],
   opens: List<Open> = [],
+  plans: List<Plan> = [],
   x_ends: List<Int>,
   o_ends: List<Int>,
   lines: List<Int>,
@@ -59,7 +62,7 @@ pub fn find_kink(start: Diagram, order: Order, capacity: seen.Capacity, memory: 
   tour = Tour.of(start)
   var search = Search.new(tour, order, capacity)
   search.expansions.push(Expansion { key: 0, rank: 0, start: 0, has_kink: false })
-  search.neighbors.push(Neighbor { key: 0, hash: seen.hash([0]), rank: 0 })
+  search.neighbors.push(Neighbor { key: 0, hash: seen.hash([0]), rank: 0, trace: 0 })
   loop {
     next = search.expansions.pop() else return :no_kink(search.seen.size)
     if next.has_kink { return :swaps(search.retrace(tour, next.key)) }
@@ -96,7 +99,7 @@ fn Search.has_room(self, memory: Int) -> Bool {
 inline fn Search.store_neighbors(edit self, start: Size) -> Bool {
   for neighbor in @neighbors[start..] {
     match @seen.add([neighbor.key], neighbor.hash) {
-      :added => @waiting.push(neighbor.rank, neighbor.key)
+      :added => @waiting.push(neighbor.rank, neighbor.key | (u64(neighbor.trace) << trace_shift))
       :known(_) => {}
       :full => return false
     }
@@ -113,12 +116,19 @@ fn Search.expand_batch(edit self, rank: Int) {
     @rows.prefetch_entry(Pair.of(key).rows)
   }
 
+  key_bits = if @size <= small_size { ~trace_bits } else { u64.max_value() }
   @opens.clear()
   for index in reverse 0..@batch.size {
-    open = @open(Pair.of(@batch[index]))
+    open = @open(Pair.of(@batch[index] & key_bits))
+    @columns.prefetch_lines(open.columns)
+    @rows.prefetch_lines(open.rows)
     @opens.push(open)
   }
 
+  if @size <= small_size { @expand_small(rank) } else { @expand_each(rank) }
+}
+
+fn Search.expand_each(edit self, rank: Int) {
   for index in 0..@opens.size {
     open = @opens[index]
     start = @neighbors.size
@@ -143,28 +153,48 @@ fn Search.list_neighbors(edit self, open: Open, rank: Int) -> Bool {
   anchor = packing.find_anchor(@x_ends[..@size], @o_ends[..@size])
   top = @x_ends[anchor]
   for index in 0..@find_swaps(anchor) {
-    if not @list_neighbor(open, rank, :column, @lines[index]) { return false }
+    if not @list_neighbor(open, rank, :column, @lines[index], false) { return false }
   }
 
   @find_ends(open, :row)
   for index in 0..@find_swaps(top) {
-    if not @list_neighbor(open, rank, :row, @lines[index]) { return false }
+    if not @list_neighbor(open, rank, :row, @lines[index], false) { return false }
   }
 
   true
 }
 
-inline fn Search.list_neighbor(edit self, open: Open, rank: Int, axis: Axis, line: Int) -> Bool {
-  key = (@swapped(open, axis, line) else return false).key()
-  cost = if axis is :column {
-    @columns.swap_costs[open.columns + line]
+inline fn Search.list_neighbor(
+  edit self,
+  open: Open,
+  rank: Int,
+  axis: Axis,
+  line: Int,
+  is_traced: Bool,
+) -> Bool {
+  link = @follow(open, axis, line)
+  key = (open.through(link, axis, @size) else return false).key()
+  next = after(line, @size)
+  (cost, label, other_period) = if axis is :column {
+    (
+      @columns.swap_costs[open.columns + line],
+      @columns.labels[open.columns + next],
+      open.row_period,
+    )
   } else {
-    @rows.swap_costs[open.rows + line]
+    (@rows.swap_costs[open.rows + line], @rows.labels[open.rows + next], open.column_period)
+  }
+
+  // A symmetric lineup's labels may have been turned again, for the sake of the twist.
+  trace = if is_traced and link.period + other_period == 2 * @size {
+    1 + 32 * Int(axis) + wrapped(Int(label) + link.turn - @size, @size)
+  } else {
+    0
   }
 
   hash = seen.hash([key])
   @seen.prefetch(hash)
-  @neighbors.push(Neighbor { key, hash, rank: rank + cost })
+  @neighbors.push(Neighbor { key, hash, rank: i32(rank + cost), trace: u8(trace) })
   true
 }
 
@@ -204,25 +234,27 @@ inline fn can_pass(a: Int, b: Int, c: Int, d: Int) -> Bool {
 }
 
 // Returns none if the swap makes a kink.
-inline fn Search.swapped(edit self, open: Open, axis: Axis, line: Int) -> Pair? {
-  var pair = open.pair
-  link = @follow(open, axis, line)
+inline fn Open.through(self, link: Link, axis: Axis, size: Size) -> Pair? {
   if link.lineup == lineups.kink { return none }
   if axis is :column {
-    pair.columns = link.lineup
-    pair.twist =
-      least_twist(wrapped(pair.twist - link.turn, @size), link.period, open.row_period, @size)
+    twist = wrapped(@pair.twist - link.turn, size)
+    Pair {
+      ..@pair,
+      columns: link.lineup,
+      twist: least_twist(twist, link.period, @row_period, size),
+    }
   } else {
-    pair.rows = link.lineup
-    pair.twist = least_twist(
-      wrapped(pair.twist + link.turn - @size, @size),
-      link.period,
-      open.column_period,
-      @size,
-    )
+    twist = wrapped(@pair.twist + link.turn - size, size)
+    Pair {
+      ..@pair,
+      rows: link.lineup,
+      twist: least_twist(twist, link.period, @column_period, size),
+    }
   }
+}
 
-  pair
+fn Search.swapped(edit self, open: Open, axis: Axis, line: Int) -> Pair? {
+  open.through(@follow(open, axis, line), axis, @size)
 }
 
 inline fn Search.follow(edit self, open: Open, axis: Axis, line: Int) -> Link {

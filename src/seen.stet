@@ -8,6 +8,7 @@ type Slot = u32
 
 const empty: Slot = 0
 const initial_slots = 64
+const lookahead = 32
 
 pub const max_capacity = 0xffff_ffff
 pub type Capacity = Int where 0 <= it <= max_capacity
@@ -56,8 +57,18 @@ pub fn Seen.find(self, key: [u64]) -> Int? {
 // Starts to fetch a key's slot, for an `add` that comes a little later.
 pub inline fn Seen.prefetch(self, key_hash: u64) { @slots.prefetch(@home(key_hash)) }
 
+// Once that's come, starts to fetch the key that `add` will compare, if there is one.
+pub inline fn Seen.prefetch_match(self, key_hash: u64) {
+  var at = @home(key_hash)
+  while (@slots[at] != empty) & ((@slots[at] & ~@number_mask) != @tag(key_hash)) {
+    at = @next_slot(at)
+  }
+
+  @keys.prefetch(@number_in(@slots[at]) * @words)
+}
+
 // `key_hash` has to be the key's `hash`.
-pub fn Seen.add(edit self, key: [u64], key_hash: u64) -> Addition {
+pub inline fn Seen.add(edit self, key: [u64], key_hash: u64) -> Addition {
   require key.size == @words
   claim @size == old @size + if result is :added { 1 } else { 0 }
   claim if result is :full { @size == @capacity }
@@ -107,6 +118,7 @@ fn Seen.grow(edit self) {
   @slots = []
   @slots = List.filled(slot_count, empty)
   for number in 0..@size {
+    if number + lookahead < @size { @prefetch(hash(@key(number + lookahead))) }
     key_hash = hash(@key(number))
     var at = @home(key_hash)
     while @slots[at] != empty { at = @next_slot(at) }

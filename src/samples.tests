@@ -232,3 +232,10 @@ pub fn column_family(start: Diagram) -> List<Diagram> {
 
   members
 }
+
+// What the tightest search ranks a diagram by.
+pub fn tightness(diagram: Diagram) -> Int {
+  List.filled_by(diagram.size(), line => {
+    (diagram.length(:column, line) * 10_000).isqrt() + (diagram.length(:row, line) * 10_000).isqrt()
+  }).sum()
+}

@@ -221,7 +221,7 @@ inline fn copy_swapped(places: [u16], line: Int, edit out: [u16]) {
 }
 
 // A turn that changes nothing moves label 0 as far as it moves label 1, which rules out nearly all.
-inline fn period_of(size: Size, place_of: fn(Int) -> Int) -> Int {
+pub inline fn period_of(size: Size, place_of: fn(Int) -> Int) -> Int {
   var period = size, rest = u32(size), factor = u32(2)
   while rest > 1 {
     if factor * factor > rest { factor = rest }

@@ -61,17 +61,48 @@ pub fn find_kink(start: Diagram, order: Order, capacity: seen.Capacity, memory: 
   if start.size() > lineups.max_size { return none }
   tour = Tour.of(start)
   var search = Search.new(tour, order, capacity)
-  search.expansions.push(Expansion { key: 0, rank: 0, start: 0, has_kink: false })
-  search.neighbors.push(Neighbor { key: 0, hash: seen.hash([0]), rank: 0, trace: 0 })
-  loop {
-    next = search.expansions.pop() else return :no_kink(search.seen.size)
-    if next.has_kink { return :swaps(search.retrace(tour, next.key)) }
-    if not search.store_neighbors(next.start) { return :out_of_room(search.seen.size) }
+  search.run(tour, memory, Int.max_value())
+}
 
-    rank = search.waiting.lowest_rank() else continue
-    if search.expansions.last() is some(top) and top.rank <= rank { continue }
-    if not search.has_room(memory) { return none }
-    search.expand_batch(rank)
+// Runs the tightest search until it has seen `count` diagrams, and has finished with the last one
+// that it expanded. Then it visits each that it saw. Returns false if the search ends first, if it
+// needs more than `memory` bytes, or if a visit returns false.
+pub fn visit_first(start: Diagram, count: Int, memory: Int, visit: fn(Tour) -> Bool) -> Bool {
+  require start.size() <= lineups.max_size
+
+  var tour = Tour.of(start)
+  var search = Search.new(tour, :tightest, seen.max_capacity)
+  if search.run(tour, memory, count) is not none or search.seen.size < count { return false }
+
+  size = search.size
+  for number in 0..search.seen.size {
+    open = search.open(Pair.of(search.seen.key(number)[0]))
+    for label in 0..size {
+      tour.columns[label] = search.columns.places[open.columns + label]
+      tour.rows[label] =
+        search.rows.places[open.rows + wrapped(label + open.pair.twist - size, size)]
+    }
+
+    if not search.has_room(memory) or not visit(tour) { return false }
+  }
+
+  true
+}
+
+// Returns none once it has seen `enough` diagrams, or if it needs more than `memory` bytes.
+fn Search.run(edit self, tour: Tour, memory: Int, enough: Int) -> Finding? {
+  @expansions.push(Expansion { key: 0, rank: 0, start: 0, has_kink: false })
+  @neighbors.push(Neighbor { key: 0, hash: seen.hash([0]), rank: 0, trace: 0 })
+  loop {
+    next = @expansions.pop() else return :no_kink(@seen.size)
+    if next.has_kink { return :swaps(@retrace(tour, next.key)) }
+    if not @store_neighbors(next.start) { return :out_of_room(@seen.size) }
+    if @seen.size >= enough { return none }
+
+    rank = @waiting.lowest_rank() else continue
+    if @expansions.last() is some(top) and top.rank <= rank { continue }
+    if not @has_room(memory) { return none }
+    @expand_batch(rank)
   }
 }
 

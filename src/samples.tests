@@ -235,7 +235,18 @@ pub fn column_family(start: Diagram) -> List<Diagram> {
 
 // What the tightest search ranks a diagram by.
 pub fn tightness(diagram: Diagram) -> Int {
-  List.filled_by(diagram.size(), line => {
-    (diagram.length(:column, line) * 10_000).isqrt() + (diagram.length(:row, line) * 10_000).isqrt()
-  }).sum()
+  List
+    .filled_by(diagram.size(), line => {
+      (diagram.length(:column, line) * 10_000).isqrt()
+        + (diagram.length(:row, line) * 10_000).isqrt()
+    })
+    .sum()
+}
+
+// A knot with many millions of diagrams, one of whose fronts has no ruling.
+pub fn unruly_knot() -> Diagram {
+  loop_through(
+    [7, 13, 18, 3, 11, 17, 9, 16, 1, 8, 5, 2, 6, 4, 15, 12, 14, 0, 10],
+    [9, 14, 3, 8, 18, 6, 10, 2, 7, 13, 16, 0, 15, 17, 11, 4, 1, 5, 12],
+  )
 }

@@ -3,6 +3,7 @@
 // shifts and swaps alone. So if one diagram can't, the loop is knotted.
 import ./bounds
 import ./diagram { Axis, Diagram, Move }
+import ./flood
 import ./quick_search
 import ./search { Finding, Order, Swap }
 import ./survey
@@ -62,11 +63,16 @@ fn find_swaps(diagram: Diagram, memory: Int) -> Finding {
 
   // The short search's answer is better than the walk's. But if the walk finds nothing, the full
   // search can begin at once, since it starts as the short one does.
-  swaps =
-    wander.wander_to_kink(diagram, memory) else return find_kink(diagram, :tightest, memory, memory)
+  swaps = wander.wander_to_kink(diagram, memory) else return search_far(diagram, memory, memory)
   if glance == short { return :swaps(swaps) }
-  further = find_kink(diagram, :tightest, short, memory)
+  further = search_far(diagram, short, memory)
   if further is :out_of_room(_) { :swaps(swaps) } else { further }
+}
+
+fn search_far(diagram: Diagram, room: Int, memory: Int) -> Finding {
+  capacity = search.capacity(diagram.size(), room)
+  if flood.would_overflow(diagram, capacity, memory) { return :out_of_room(capacity) }
+  find_kink(diagram, :tightest, room, memory)
 }
 
 // Sees as many diagrams as `room` bytes hold when they're packed, and keeps within `memory`.

@@ -20,6 +20,16 @@ pub fn Tour.of(diagram: Diagram) -> Tour {
   tour
 }
 
+pub fn Tour.diagram(self) -> Diagram {
+  size = @rows.size
+  var x_rows = List.filled(size, 0), o_rows = List.filled(size, 0)
+  for label, column in @columns {
+    (x_rows[column], o_rows[column]) = (@rows[label], @rows[after(label, size)])
+  }
+
+  Diagram.of(x_rows, o_rows) else panic("a tour is made from a diagram")
+}
+
 pub fn Tour.swap(edit self, axis: Axis, line: Int) {
   next = after(line, @rows.size)
   edit places = if axis is :column { @columns } else { @rows }

@@ -9,6 +9,7 @@
 //
 // This is only used to stop early with "out of room". It never decides that a loop is knotted.
 import parallel
+import cpu/simd512
 import ./bounds
 import ./diagram { Diagram }
 import ./lineups
@@ -185,6 +186,7 @@ data Report {
 // lead to a new pit, but not if it's a side of a square whose far corners are lower, since the
 // water has gone round by those.
 simd fn Lake.climb(self, take branches: List<Branch>, old_level: Int) -> Report? {
+  simd512.enable()
   terrain = copy @terrain
   var report = Report {}
   for _ in 0..diagrams_per_job {

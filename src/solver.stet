@@ -2,6 +2,7 @@
 // Dynnikov's theorem, any diagram of an unknotted loop is either plain, or can be given a kink by
 // shifts and swaps alone. So if one diagram can't, the loop is knotted.
 import ./bounds
+import ./descent
 import ./diagram { Axis, Diagram, Move }
 import ./flood
 import ./quick_search
@@ -49,10 +50,16 @@ pub fn solve(start: Diagram, memory: Int) -> Solution {
 
 // Tries the ways that give shorter answers first, and only then spends all of the memory.
 fn find_swaps(diagram: Diagram, memory: Int) -> Finding {
-  nearest = find_kink(diagram, :nearest, min(memory, nearest_search_bytes), memory)
+  (near, short) = (min(memory, nearest_search_bytes), memory / short_search_divisor)
+  size = diagram.size()
+  if descent.find_kink(diagram, search.capacity(size, near), search.capacity(size, short))
+      is some(swaps) {
+    return :swaps(swaps)
+  }
+
+  nearest = find_kink(diagram, :nearest, near, memory)
   if nearest is not :out_of_room(_) { return nearest }
 
-  short = memory / short_search_divisor
   glance = if diagram.size() <= bounds.max_size { min(short, glance_bytes) } else { short }
   tightest = find_kink(diagram, :tightest, glance, memory)
   if tightest is not :out_of_room(_) { return tightest }

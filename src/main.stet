@@ -53,8 +53,14 @@ const bad_input_code = 2
 type BadInput { message: Text }
 
 fn read_puzzle(file: cli.File?) -> Diagram {
-  input = io.reader_or_stdin(file?.path()).read_all() catch e { fail BadInput { message: "{e}" } }
-  reading.read(input) catch problem { fail BadInput { message: problem.message() } }
+  var reader = reading.Reader.new()
+  feed(file, edit reader) catch e { fail BadInput { message: "{e}" } }
+  reader.finish() catch problem { fail BadInput { message: problem.message() } }
+}
+
+fn feed(file: cli.File?, edit reader: reading.Reader) {
+  var input = io.reader_or_stdin(file?.path())
+  while input.next() is some(piece) { reader.add(piece) }
 }
 
 fn parse_memory(text: Str) -> Int {

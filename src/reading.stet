@@ -1,5 +1,6 @@
 // Reads a drawing of a loop. Only the corners matter, since they fix where the strands go, so a
 // drawing may be stretched, and may leave its strands out.
+import masks
 import ./diagram { Diagram }
 
 const corner_symbols = "┌┐└┘+*XOxo"
@@ -31,49 +32,170 @@ pub fn Problem.message(self) -> Text {
   }
 }
 
+// A row of the grid: where its corners are in its line of the text.
+data Row { left: Int, right: Int }
+
+// A column of the grid: where it is in each line, and the rows of its corners.
+data Column { character: Int, top: Int, bottom: Int }
+
 pub fn read(input: [u8]) -> Diagram {
+  var reader = Reader.new()
+  reader.add(input)
+  reader.finish()
+}
+
+// Takes a drawing a piece at a time, since a large one is mostly blank. Problems are kept until the
+// end, because one that's found later may be the one to report.
+pub type Reader {
+  unfinished: List<u8> = [],  // The start of a line that goes on in the next piece.
+  lines: Int = 0,
+  rows: List<Row> = [],
+  corners: List<Int> = [],    // Those of the latest line.
+  verticals: List<u64> = [],  // A bit for each character that a vertical strand has come down to.
+  is_utf8: Bool = true,
+  bad_line: Problem? = none,
+  bad_crossing: Problem? = none,
+}
+
+pub fn Reader.new() -> Reader { Reader {} }
+
+pub fn Reader.add(edit self, piece: [u8]) {
+  var rest = piece[..]
+  while rest.find('\n') is some(end) {
+    if @unfinished.is_empty() {
+      @add_line(rest[..=end])
+    } else {
+      @unfinished.extend(rest[..=end])
+      @add_line(replace(edit @unfinished, []))
+    }
+
+    rest = rest[end + 1..]
+  }
+
+  @unfinished.extend(rest)
+}
+
+pub fn Reader.finish(take self) -> Diagram {
   claim if succeeds { result.loop_count() == 1 }
 
-  text = input.utf8() else fail Problem.not_utf8
-  lines = text.trim_prefix("\u{feff}").lines().map(line => line.cut('#').0)
-  diagram = read_drawing(lines)
+  @add_line(replace(edit @unfinished, []))
+  if not @is_utf8 { fail Problem.not_utf8 }
+  if @bad_line is some(problem) { fail problem }
+  if @rows.is_empty() { fail Problem.no_corners }
+  columns = find_columns(@rows)
+  if @bad_crossing is some(problem) { fail problem }
+
+  diagram = follow_yarn(@rows, columns)
   loops = diagram.loop_count()
   if loops != 1 { fail Problem.several_loops(loops) }
   diagram
 }
 
-// A row of the grid: its line of the text, and where its corners are in that line.
-data Row { line: Int, left: Int, right: Int }
+const byte_order_mark = "\u{feff}"
 
-// A column of the grid: where it is in each line, and the rows of its corners.
-data Column { character: Int, top: Int, bottom: Int }
-
-fn read_drawing(lines: [Str]) -> Diagram {
-  rows = find_rows(lines)
-  if rows.is_empty() { fail Problem.no_corners }
-  columns = find_columns(rows)
-  check_crossings(lines, rows, columns)
-  follow_yarn(rows, columns)
-}
-
-fn find_rows(lines: [Str]) -> List<Row> {
-  var rows = List<Row>()
-  for index, line in lines {
-    var corners = List<Int>()
-    for at, symbol in line.char_list() {
-      if is_one_of(symbol, corner_symbols) {
-        corners.push(at)
-      } else if not is_one_of(symbol, other_symbols) and not is_one_of(symbol, horizontal_symbols) {
-        fail Problem.unknown_symbol(index + 1, at + 1)
-      }
-    }
-
-    if corners.is_empty() { continue }
-    [left, right] = corners else fail Problem.row_corners(index + 1, corners.size)
-    rows.push(Row { line: index, left, right })
+// The line comes with its ending, if it has one.
+fn Reader.add_line(edit self, bytes: [u8]) {
+  @lines += 1
+  var text = bytes.utf8() else {
+    @is_utf8 = false
+    return
   }
 
-  rows
+  if @bad_line is not none { return }
+  if @lines == 1 {
+    text = text.trim_prefix(byte_order_mark).trim_prefix(byte_order_mark)
+  }
+
+  text = text.strip_suffix("\r\n") else text.trim_suffix("\n")
+  @scan(text.cut('#').0) catch problem {
+    @bad_line = problem
+    return
+  }
+
+  if @corners.is_empty() { return }
+  [left, right] = @corners else {
+    @bad_line = Problem.row_corners(@lines, @corners.size)
+    return
+  }
+
+  @rows.push(Row { left, right })
+  @verticals.grow_to(max(@verticals.size, right / 64 + 1), 0)
+  for character in [left, right] { @verticals[character / 64] ^= u64(1) << (character % 64) }
+}
+
+const block = 32
+
+// Finds a line's corners. It passes over the commonest symbols a block of bytes at a time.
+simd fn Reader.scan(edit self, line: [u8]) {
+  @corners.clear()
+  var at = 0, character = 0
+  while at < line.size {
+    if at + block + 2 <= line.size {
+      (starts, horizontals, others) = classify(line[at..at + block + 2])
+      unusual = starts & ~(horizontals | others)
+      usual = starts & (unusual -% 1) & ~unusual
+      if (horizontals & usual) != 0 { @check_crossings(character, usual, horizontals) }
+      character += usual.count_ones()
+      at += unusual.trailing_zeros()
+      if unusual == 0 { continue }
+    }
+
+    // A block may have ended in the middle of a symbol.
+    (symbol, width) = line.decode_char(at) else {
+      at += 1
+      continue
+    }
+
+    if is_one_of(symbol, corner_symbols) {
+      @corners.push(character)
+    } else if is_one_of(symbol, horizontal_symbols) {
+      @check_crossings(character, 1, 1)
+    } else if not is_one_of(symbol, other_symbols) {
+      fail Problem.unknown_symbol(@lines, character + 1)
+    }
+
+    (at, character) = (at + width, character + 1)
+  }
+}
+
+// Has a bit for each byte of a block that starts a symbol, a horizontal one, or another common one.
+inline fn classify(bytes: [u8]) -> (u32, u32, u32) {
+  require bytes.size == block + 2
+
+  // In UTF-8, ─ is E2 94 80, │ is E2 94 82, and · is C2 B7.
+  box = masks.bitmask_x32(j => (bytes[j] == 0xe2) & (bytes[j + 1] == 0x94))
+  starts = masks.bitmask_x32(j => (bytes[j] & 0xc0) != 0x80)
+  horizontals =
+    masks.bitmask_x32(j => bytes[j] == '-') | (box & masks.bitmask_x32(j => bytes[j + 2] == 0x80))
+  others = masks.bitmask_x32(j => {
+    byte = bytes[j]
+    (byte == ' ')
+      | (byte == '.')
+      | (byte == '|')
+      | (byte -% '0' <= 9)
+      | ((byte == 0xc2) & (bytes[j + 1] == 0xb7))
+  }) | (box & masks.bitmask_x32(j => bytes[j + 2] == 0x82))
+
+  (starts, horizontals, others)
+}
+
+// Someone who draws a horizontal strand on top means a different knot from the one we'd solve.
+// `starts` has a bit for the first byte of each symbol from character `first` on.
+inline fn Reader.check_crossings(edit self, first: Int, starts: u32, horizontals: u32) {
+  if @corners.size != 1 { return }
+
+  (word, offset) = (first >> 6, first & 63)
+  below = ((@verticals.get(word) else 0) >> offset)
+    | ((@verticals.get(word + 1) else 0) <<% 1 <<% (63 - offset))
+  var covered = below & ((u64(1) << starts.count_ones()) - 1), rest = starts & ~horizontals
+  while rest != 0 {
+    covered &= ~(u64(1) << (starts & ((rest & (0 -% rest)) - 1)).count_ones())
+    rest &= rest - 1
+  }
+
+  if covered != 0 and @bad_crossing is none {
+    @bad_crossing = Problem.horizontal_on_top(@lines, first + covered.trailing_zeros() + 1)
+  }
 }
 
 fn find_columns(rows: [Row]) -> List<Column> {
@@ -89,19 +211,6 @@ fn find_columns(rows: [Row]) -> List<Column> {
   }
 
   columns.sorted_by(column => column.character)
-}
-
-// Someone who draws a horizontal strand on top means a different knot from the one we'd solve.
-fn check_crossings(lines: [Str], rows: [Row], columns: [Column]) {
-  for index, row in rows {
-    symbols = lines[row.line].char_list()
-    for column in columns {
-      is_crossing = column.top < index < column.bottom and row.left < column.character < row.right
-      if is_crossing and is_one_of(symbols[column.character], horizontal_symbols) {
-        fail Problem.horizontal_on_top(row.line + 1, column.character + 1)
-      }
-    }
-  }
 }
 
 // Walks around each loop, and marks its corners X and O in turn.

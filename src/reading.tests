@@ -1,4 +1,6 @@
+import random
 import ./picture { Mark, draw }
+import ./plain_reading
 import ./samples { random_loop, trefoil }
 
 type Side = Int where 2 <= it <= 30
@@ -50,3 +52,65 @@ test "a 4 by 4 grid is read only if each line has two corners" {
   size = read(lines.join("\n")).size() catch _ { 0 }
   expect size == if is_grid and is_one_loop { 4 } else { 0 }
 }
+
+type Outcome = diagram(Diagram) | problem(Problem)
+
+fn read_in_pieces(input: [u8], piece_size: Int) -> Diagram {
+  var reader = Reader.new()
+  for piece in input.chunks(piece_size) { reader.add(piece) }
+  reader.finish()
+}
+
+fn check_against_plain(input: [u8], piece_size: Int) {
+  actual = Outcome.diagram(read_in_pieces(input, piece_size)) catch e { Outcome.problem(e) }
+  expected = Outcome.diagram(plain_reading.read(input)) catch e { Outcome.problem(e) }
+  expect actual == expected
+}
+
+const slips: List<Text> = [
+  "─",
+  "─",
+  "-",
+  "│",
+  "|",
+  " ",
+  "·",
+  "+",
+  "┘",
+  "7",
+  "←",
+  "#",
+  "\r",
+  "\r\n",
+  "\n",
+  "\u{feff}",
+  "═",
+  "¶",
+  "/",
+  ":",
+  "",
+]
+
+test "a picture with slips in it reads as it does in the plain version" (
+  size: Side,
+  seed: Int,
+  piece_size: u8,
+) {
+  var rng = random.new(seed), symbols = draw(random_loop(size, seed)).char_list().map(c => "{c}")
+  for _ in 0..4 {
+    // Half of the slips are on vertical strands, some of which are crossings.
+    var at = rng.below(symbols.size)
+    if rng.chance(0.5) { at += symbols[at..].find("│") else 0 }
+    symbols[at] = slips[rng.below(slips.size)]
+    check_against_plain(symbols.join(""), 1 + Int(piece_size))
+  }
+}
+
+test "so do odd starts and ends" {
+  drawing = each("", "++\n++", "+-+\r\n+ +", "++\n+?", "+{"-".repeat(70)}+\n+{"─".repeat(70)}+")
+  text = "{"\u{feff}".repeat(each(0..4))}{drawing}{each("", "\r", "\n", "\r\n", "\r\r\n", "#\r")}"
+  check_against_plain(text, each(1, 2, 1000))
+  check_against_plain(concat([text, [0xe2, 0x94]]), 1000)
+}
+
+test "so do any bytes" (input: List<u8>) { check_against_plain(input, 3) }

@@ -1,4 +1,5 @@
-// Shows that the tightest search would run out of room, on every core and without storing diagrams.
+// Runs the tightest search, but skips to the end if it can show that the search will run out of
+// room. It does that on every core, and without storing diagrams.
 //
 // That search acts like rising water. It expands every diagram that it can reach at or below some
 // level of cost before any that's higher. So if the lake at one level has no kink on its shore,
@@ -14,18 +15,20 @@ import ./bounds
 import ./diagram { Diagram }
 import ./lineups
 import ./packing { Packing }
-import ./quick_search
-import ./search { Order }
+import ./quick_search { Search }
+import ./search { Finding }
+import ./seen
 import ./terrain { Point, Terrain }
-import ./tour { Tour, after }
+import ./tour { Tour }
 
-// The water starts from this many of the search's first diagrams, which say where it has run to.
-const first_spring_count = 4096
+// The search has to see this many diagrams first, to show where the water runs to.
+const first_look = 4096
 
 // A lake has spilled into a deep valley if it's this many times as large as was aimed at, or this
-// many times the capacity.
-const spill_past_aim = 16
-const spill_past_capacity = 3
+// many times the capacity. The search is then in the valley once its rank has dropped this far.
+const spill_past_aim = 6
+const spill_past_capacity = 2
+const valley_depth = 24
 
 // A job climbs through this many diagrams, and hands back the branches that it didn't get to.
 const diagrams_per_job = 2048
@@ -41,106 +44,91 @@ data Branch { point: Point, cost: Int, swaps: u64, is_old: Bool = false }
 
 type PitKey = [u8; 64]
 
-// A pit, which fills once the water is at `level`.
-data Spring { pit: Branch, level: Int }
-
+// Levels and costs are counted as the search's ranks are.
 type Lake {
   terrain: Terrain,
-  level: Int = 0,
+  level: Int,
   diagrams: Int = 0,  // Those in the lake, and most of those on its shore.
   has_shore: Bool = true,
   pits: Map<PitKey, Branch> = Map(),
 }
 
-type Outcome = overflows | spills(aim: Int) | unknown
+// The lake held `diagrams` at `level`, and far too many at `spilled_level`.
+data Spill { diagrams: Int, level: Int, spilled_level: Int }
+type Outcome = overflows | spills(Spill) | unknown
 
-// If it returns false, the search may or may not run out of room. `memory` is in bytes.
-pub fn would_overflow(start: Diagram, capacity: Int, memory: Int) -> Bool {
-  if not (5 <= start.size() <= bounds.max_size) { return false }
+// Returns what `quick_search.find_kink` does in the tightest order.
+pub fn find_kink(start: Diagram, capacity: seen.Capacity, memory: Int) -> Finding? {
+  require start.size() <= bounds.max_size
 
-  // After a spill, only the search itself can say which way the water runs.
-  terrain = Terrain.new(start.size())
-  var spring_count = min(first_spring_count, capacity / 8)
-  while 0 < spring_count <= capacity / 8 {
-    springs = find_springs(terrain, start, spring_count, memory) else break
-    match flood(terrain, springs, spring_count, capacity, memory) {
-      :overflows => return true
-      :spills(aim) => spring_count = max(2 * aim, 4 * spring_count)
-      :unknown => break
+  var search = Search.new(start, :tightest, capacity)
+  var progress = search.run(first_look, memory)
+  while progress is :paused {
+    match flood(search, start.size(), capacity, memory - search.bytes()) {
+      :overflows => return :out_of_room(capacity)
+      :spills(spill) => progress = follow(edit search, spill, memory)
+      :unknown => progress = search.run(Int.max_value(), memory)
     }
   }
 
-  false
+  if progress is :ended(finding) { finding } else { none }
 }
 
-// Returns none if a kink is near, or if the search ends before it has seen `count` diagrams.
-fn find_springs(terrain: Terrain, start: Diagram, count: Int, memory: Int) -> List<Spring>? {
-  var springs = Map<PitKey, Spring>()
-  is_complete = quick_search.visit_first(start, count, memory / 2, tour => {
-    level = cost_of(tour)
-    pit = pit_below_tour(terrain, tour, level) else return false
-    edit spring = springs.get_or_insert(terrain.key(pit.point), Spring { pit, level })
-    spring.level = min(spring.level, level)
-    springs.size * bytes_per_branch <= memory / 2
-  })
-
-  if is_complete { springs.values() } else { none }
-}
-
-fn cost_of(tour: Tour) -> Int {
-  size = tour.rows.size
-  var cost = 0
-  for places in [tour.columns[..], tour.rows[..]] {
-    for label, place in places {
-      gap = (place - places[after(label, size)]).abs()
-      cost += strand_costs[min(gap, size - gap)]
-    }
-  }
-
-  cost
-}
-
-const strand_costs: List<Int> = List.filled_by(17, length => Order.tightest.cost(length))
-
-fn flood(
-  terrain: Terrain,
-  springs: [Spring],
-  first_aim: Int,
-  capacity: Int,
-  memory: Int,
-) -> Outcome {
-  var lake = Lake { terrain }, aim = first_aim, rise = 16
-  var level = springs.map(spring => spring.level).min() else return :unknown
+// Only the search itself can say which way the water spills, so it's run until it has.
+fn follow(edit search: Search, spill: Spill, memory: Int) -> quick_search.Progress {
+  var enough = search.diagrams() + max(spill.diagrams, search.diagrams() / 4)
   loop {
-    last_count = lake.diagrams
-    most = min(spill_past_aim * max(aim, first_aim), spill_past_capacity * capacity)
-    if not lake.rise_to(level, springs, most, memory) {
-      return if lake.diagrams > most { :spills(aim) } else { :unknown }
+    progress = search.run(enough + first_look, memory)
+    is_before_spill = spill.level - valley_depth <= search.next_rank() <= spill.spilled_level
+    if progress is not :paused or not is_before_spill { return progress }
+    enough = search.diagrams() + search.diagrams() / 32
+  }
+}
+
+// Raises a lake from the diagrams that a paused search has yet to expand.
+fn flood(search: Search, size: Size, capacity: Int, memory: Int) -> Outcome {
+  var lake = Lake { terrain: Terrain.new(size), level: search.next_rank() - 1 }
+  var aim = first_look, rise = 1
+  loop {
+    last = Spill { diagrams: lake.diagrams, level: lake.level, spilled_level: lake.level + rise }
+    var springs = Map<PitKey, Branch>()
+    has_no_kink = search.visit_waiting(lake.level + 1, lake.level + rise, (tour, rank) => {
+      pit = pit_below_tour(lake.terrain, tour, rank) else return false
+      springs[lake.terrain.key(pit.point)] = pit
+      springs.size * bytes_per_branch <= memory
+    })
+
+    if not has_no_kink { return :unknown }
+
+    most = min(
+      spill_past_aim * max(max(aim, search.diagrams()), 1 << 16),
+      spill_past_capacity * capacity,
+    )
+    if not lake.rise(rise, springs.values(), most, memory) {
+      return if lake.diagrams > most and lake.most_copies() == 1 { :spills(last) } else { :unknown }
     }
 
-    if lake.diagrams > capacity {
-      return if lake.is_counted_once() { :overflows } else { :unknown }
-    }
-
-    if not lake.has_shore and springs.all(spring => spring.level <= level) { return :unknown }
+    // Some may have been counted several times, with their labels turned.
+    needed = if lake.diagrams > capacity { lake.most_copies() * capacity } else { capacity }
+    if lake.diagrams > needed { return :overflows }
+    if not lake.has_shore or needed > capacity { return :unknown }
 
     // Lakes grow a little less than exponentially, and the last should just pass the capacity.
-    aim = if 6 * lake.diagrams > capacity { capacity } else { min(5 * lake.diagrams, capacity / 4) }
-    growth = (F64(lake.diagrams + 1) / F64(max(last_count, 1))).ln()
-    wanted = 0.05 + 1.3 * (F64(aim) / F64(lake.diagrams)).ln()
+    aim = if 5 * lake.diagrams > capacity { capacity } else { min(4 * lake.diagrams, capacity / 3) }
+    growth = (F64(lake.diagrams + 1) / F64(max(last.diagrams, 1))).ln()
+    wanted = 0.05 + 1.25 * (F64(aim) / F64(lake.diagrams)).ln()
     rise = (F64(rise) * wanted / growth).ceil().to_int_clamped(1, 2 * rise + 8)
-    level += rise
   }
 }
 
-// Returns false at a kink, or once there are more than `most` diagrams, or too many pits.
-fn Lake.rise_to(edit self, level: Int, springs: [Spring], most: Int, memory: Int) -> Bool {
-  old_level = replace(edit @level, level)
+// `springs` are pits that the water now reaches. Returns false at a kink, or once there are more
+// than `most` diagrams, or too many pits.
+fn Lake.rise(edit self, rise: Int, springs: [Branch], most: Int, memory: Int) -> Bool {
+  old_level = @level
+  @level += rise
   @has_shore = false
   var branches = @pits.map((_, pit) => Branch { ..pit, is_old: true })
-  for spring in springs {
-    if spring.level <= level { @add_pit(spring.pit, edit branches) }
-  }
+  for pit in springs { @add_pit(pit, edit branches) }
 
   while not branches.is_empty() {
     if @diagrams > most or (@pits.size + branches.size) * bytes_per_branch > memory { return false }
@@ -254,19 +242,22 @@ inline fn pit_below(terrain: Terrain, from: Point, from_cost: Int) -> Branch? {
   }
 }
 
-// Diagrams were counted with their labels. If one was counted twice, with its labels turned, then
-// so was a pit, or else a pit is symmetric.
-fn Lake.is_counted_once(self) -> Bool {
-  var keys = Set<List<u64>>()
+// In how many turns of its labels a diagram may have been counted. Its pit was in as many.
+fn Lake.most_copies(self) -> Int {
+  var copies = Map<List<u64>, Int>(), most = 1
   for _, branch in @pits {
     pit = @terrain.tour(branch.point)
     size = pit.rows.size
-    if lineups.period_of(size, label => pit.rows[label]) < size { return false }
     packing = Packing.new(size)
     var key = List.filled(packing.words(), u64(0))
     packing.pack(pit.diagram(), edit key)
-    keys.add(key)
+
+    column_symmetry = size / lineups.period_of(size, label => pit.columns[label])
+    row_symmetry = size / lineups.period_of(size, label => pit.rows[label])
+    edit count = copies.get_or_insert(key, 0)
+    count += column_symmetry.gcd(row_symmetry)
+    most = max(most, count)
   }
 
-  keys.size == @pits.size
+  most
 }

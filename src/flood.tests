@@ -1,4 +1,5 @@
 import ./diagram { Axis }
+import ./search as compact
 import ./rulings
 import ./samples { boggy_loop, has_kink, least_shift, stuck_loop, tightness, trefoils, unruly_knot }
 
@@ -39,21 +40,19 @@ fn check_against_plain(start: Diagram, rise: Int, most: Int) {
   terrain = Terrain.new(start.size())
   pit = pit_below_tour(terrain, Tour.of(start), tightness(start)) else return
   bottom = terrain.tour(pit.point).diagram()
-  expect pit.cost == tightness(bottom) and pit.cost == cost_of(Tour.of(bottom))
+  expect pit.cost == tightness(bottom)
 
-  var lake = Lake { terrain }, level = pit.cost
+  var lake = Lake { terrain, level: pit.cost - rise }
   while lake.has_shore and lake.diagrams < most {
-    is_dry_of_kinks = lake.rise_to(level, [Spring { pit, level: pit.cost }], 4 * most, plenty)
+    is_dry_of_kinks = lake.rise(rise, [pit], 4 * most, plenty)
     if lake.diagrams > 4 * most { return }
-    plain = plain_lake(bottom, level)
+    plain = plain_lake(bottom, lake.level)
     expect is_dry_of_kinks == (plain is not none)
     PlainLake { wet, shore, pits } = plain else return
-    if lake.is_counted_once() {
-      expect lake.pits.size == pits and wet <= lake.diagrams <= wet + shore
-      expect lake.has_shore == (shore > 0)
-    }
-
-    level += rise
+    copies = lake.most_copies()
+    expect pits <= lake.pits.size <= copies * pits
+    expect wet <= lake.diagrams <= copies * (wet + shore)
+    expect lake.has_shore == (shore > 0)
   }
 }
 
@@ -69,22 +68,30 @@ test "so does a larger one" {
   check_against_plain(each(unruly_knot(), boggy_loop(), trefoils(3)), 50, 1000)
 }
 
-test "it only says that the search overflows if it does" (size: Side, seed: u32, memory: u16) {
-  set_time_limit(120s)
-  start = stuck_loop(size, seed)
-  capacity = search.capacity(start.size(), memory)
-  expect not would_overflow(start, capacity, plenty)
-    or search.find_kink(start, :tightest, memory) == :out_of_room(capacity)
+fn check_against_search(start: Diagram, memory: Int) {
+  capacity = compact.capacity(start.size(), memory)
+  expect find_kink(start, capacity, plenty)
+    == quick_search.find_kink(start, :tightest, capacity, plenty)
 }
 
-test "it says so of a knot that rulings can't settle" {
+type LargeSide = Int where 20 <= it <= 32
+
+test "it finds what the search does" (size: LargeSide, seed: u32, room: u8) {
   set_time_limit(120s)
-  start = unruly_knot()
-  expect not rulings.rule_out_kinks(start)
-  expect search.find_kink(start, :tightest, 1 << 20) is :out_of_room(capacity)
-    and would_overflow(start, capacity, plenty)
+  check_against_search(stuck_loop(size, seed), 250_000 + 2000 * Int(room))
 }
 
-test "it gives up before it takes more memory than it may" {
-  expect not would_overflow(unruly_knot(), 20_000, 10_000)
+test "it does so where the water spills, and where labels turn" {
+  set_time_limit(120s)
+  check_against_search(each(boggy_loop(), trefoils(3), trefoils(4)), each(1 << 20, 2 << 20))
+}
+
+test "it shows that a knot overflows, which rulings can't settle" {
+  set_time_limit(120s)
+  expect not rulings.rule_out_kinks(unruly_knot())
+  var search = Search.new(unruly_knot(), :tightest, 20_000)
+  expect search.run(first_look, plenty) == :paused
+  expect flood(search, 19, 20_000, plenty) == :overflows
+  expect flood(search, 19, 20_000, 10_000) == :unknown
+  expect search.run(Int.max_value(), plenty) == :ended(:out_of_room(20_000))
 }

@@ -75,6 +75,13 @@ pub fn Lineups.bytes(self) -> Int { 16 * @entries.size + 4 * @slots.size + 14 * 
 // The least turn that changes nothing but the shift. It's the size, unless the lineup is symmetric.
 pub inline fn Lineups.period(self, lineup: Int) -> Int { @entries[lineup].period }
 
+// The place of a label, whether or not the lineup is open.
+pub inline fn Lineups.place(self, lineup: Int, label: Int) -> Int {
+  Entry { parent, start, line, .. } = @entries[lineup]
+  if start != unopened { return @places[start + label] }
+  swapped(@places[parent + label], line, after(line, @size))
+}
+
 pub inline fn Lineups.prefetch_entry(self, lineup: Int) { @entries.prefetch(lineup) }
 
 pub inline fn Lineups.prefetch_lines(self, start: Int) {

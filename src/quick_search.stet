@@ -31,8 +31,9 @@ data Neighbor { key: u64, hash: u64, rank: i32, trace: u8 }
 // Diagrams of one rank are expanded this many lines at a time, so that their cache misses overlap.
 const lines_per_batch = 1024
 
-type Search {
+pub type Search {
   size: Size,
+  start: Tour,
   columns: Lineups,
   rows: Lineups,
   seen: Seen,
@@ -59,71 +60,83 @@ pub fn find_kink(start: Diagram, order: Order, capacity: seen.Capacity, memory: 
   }
 
   if start.size() > lineups.max_size { return none }
-  tour = Tour.of(start)
-  var search = Search.new(tour, order, capacity)
-  search.run(tour, memory, Int.max_value())
+  var search = Search.new(start, order, capacity)
+  if search.run(Int.max_value(), memory) is :ended(finding) { finding } else { none }
 }
 
-// Runs the tightest search until it has seen `count` diagrams, and has finished with the last one
-// that it expanded. Then it visits each that it saw. Returns false if the search ends first, if it
-// needs more than `memory` bytes, or if a visit returns false.
-pub fn visit_first(start: Diagram, count: Int, memory: Int, visit: fn(Tour) -> Bool) -> Bool {
-  require start.size() <= lineups.max_size
+pub fn Search.new(diagram: Diagram, order: Order, capacity: seen.Capacity) -> Search {
+  require diagram.size() <= lineups.max_size
 
-  var tour = Tour.of(start)
-  var search = Search.new(tour, :tightest, seen.max_capacity)
-  if search.run(tour, memory, count) is not none or search.seen.size < count { return false }
-
-  size = search.size
-  for number in 0..search.seen.size {
-    open = search.open(Pair.of(search.seen.key(number)[0]))
-    for label in 0..size {
-      tour.columns[label] = search.columns.places[open.columns + label]
-      tour.rows[label] =
-        search.rows.places[open.rows + wrapped(label + open.pair.twist - size, size)]
-    }
-
-    if not search.has_room(memory) or not visit(tour) { return false }
-  }
-
-  true
-}
-
-// Returns none once it has seen `enough` diagrams, or if it needs more than `memory` bytes.
-fn Search.run(edit self, tour: Tour, memory: Int, enough: Int) -> Finding? {
-  @expansions.push(Expansion { key: 0, rank: 0, start: 0, has_kink: false })
-  @neighbors.push(Neighbor { key: 0, hash: seen.hash([0]), rank: 0, trace: 0 })
-  loop {
-    next = @expansions.pop() else return :no_kink(@seen.size)
-    if next.has_kink { return :swaps(@retrace(tour, next.key)) }
-    if not @store_neighbors(next.start) { return :out_of_room(@seen.size) }
-    if @seen.size >= enough { return none }
-
-    rank = @waiting.lowest_rank() else continue
-    if @expansions.last() is some(top) and top.rank <= rank { continue }
-    if not @has_room(memory) { return none }
-    @expand_batch(rank)
-  }
-}
-
-fn Search.new(tour: Tour, order: Order, capacity: seen.Capacity) -> Search {
-  size = tour.rows.size
+  size = diagram.size()
+  start = Tour.of(diagram)
   costs = List.filled_by(size / 2 + 1, length => order.cost(length))
   Search {
     size,
-    columns: Lineups.new(tour.columns, costs),
-    rows: Lineups.new(tour.rows, costs),
+    columns: Lineups.new(start.columns, costs),
+    rows: Lineups.new(start.rows, costs),
+    start,
     seen: Seen.new(1, capacity),
+    expansions: [Expansion { key: 0, rank: 0, start: 0, has_kink: false }],
+    neighbors: [Neighbor { key: 0, hash: seen.hash([0]), rank: 0, trace: 0 }],
     x_ends: List.filled(size + 1, 0),
     o_ends: List.filled(size + 1, 0),
     lines: List.filled(size + 1, 0),
   }
 }
 
+pub type Progress = ended(Finding) | paused | too_large
+
+// Goes on until it has seen `enough` diagrams in all, or needs more than `memory` bytes.
+pub fn Search.run(edit self, enough: Int, memory: Int) -> Progress {
+  loop {
+    next = @expansions.pop() else return :ended(:no_kink(@seen.size))
+    if next.has_kink { return :ended(:swaps(@retrace(@start, next.key))) }
+    if not @store_neighbors(next.start) { return :ended(:out_of_room(@seen.size)) }
+
+    if @waiting.lowest_rank() is some(rank) and rank < @next_rank() {
+      if not @has_room(memory) { return :too_large }
+      @expand_batch(rank)
+    }
+
+    if @seen.size >= enough and not @expansions.is_empty() { return :paused }
+  }
+}
+
+pub fn Search.diagrams(self) -> Int { @seen.size }
+
+// The rank of the diagram that's to be expanded next. No other that's waiting is lower.
+pub fn Search.next_rank(self) -> Int { @expansions.last()?.rank else Int.max_value() }
+
+// Visits each diagram of a small grid that's been seen but not expanded, and whose rank is in
+// `from..=to`. Returns false as soon as a visit does.
+pub fn Search.visit_waiting(self, from: Int, to: Int, visit: fn(Tour, Int) -> Bool) -> Bool {
+  require @size <= small_size
+
+  var tour = copy @start
+  for rank in from..=to {
+    batched = @expansions.filter(next => next.rank == rank).map(next => next.key)
+    for item in batched + @waiting.items(rank) {
+      @lay_out(Pair.of(item & ~trace_bits), edit tour)
+      if not visit(tour, rank) { return false }
+    }
+  }
+
+  true
+}
+
+fn Search.lay_out(self, pair: Pair, edit tour: Tour) {
+  for label in 0..@size {
+    tour.columns[label] = @columns.place(pair.columns, label)
+    tour.rows[label] = @rows.place(pair.rows, wrapped(label + pair.twist - @size, @size))
+  }
+}
+
+pub fn Search.bytes(self) -> Int {
+  @seen.bytes() + @waiting.bytes() + @columns.bytes() + @rows.bytes()
+}
+
 fn Search.has_room(self, memory: Int) -> Bool {
-  @seen.bytes() + @waiting.bytes() + @columns.bytes() + @rows.bytes() <= memory
-    and not @columns.is_nearly_full()
-    and not @rows.is_nearly_full()
+  @bytes() <= memory and not @columns.is_nearly_full() and not @rows.is_nearly_full()
 }
 
 // Takes the neighbors from `start` on off their stack. Returns false if there was no room for one.

@@ -39,6 +39,11 @@ pub inline fn Ranked.lowest_rank(edit self) -> Int? {
   @lowest
 }
 
+pub fn Ranked.items(self, rank: Int) -> [u64] {
+  bucket = @buckets.get(rank - @first_rank) else return []
+  bucket.items[bucket.taken..]
+}
+
 // Replaces `out` with the first items of a rank, up to `most` of them.
 pub fn Ranked.pop_into(edit self, rank: Int, most: Size, edit out: List<u64>) {
   edit bucket = @buckets[rank - @first_rank]

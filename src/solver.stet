@@ -77,9 +77,9 @@ fn find_swaps(diagram: Diagram, memory: Int) -> Finding {
 }
 
 fn search_far(diagram: Diagram, room: Int, memory: Int) -> Finding {
-  capacity = search.capacity(diagram.size(), room)
-  if flood.would_overflow(diagram, capacity, memory) { return :out_of_room(capacity) }
-  find_kink(diagram, :tightest, room, memory)
+  if diagram.size() > bounds.max_size { return find_kink(diagram, :tightest, room, memory) }
+  flood.find_kink(diagram, search.capacity(diagram.size(), room), memory)
+    else search.find_kink(diagram, :tightest, room)
 }
 
 // Sees as many diagrams as `room` bytes hold when they're packed, and keeps within `memory`.

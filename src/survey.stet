@@ -24,8 +24,10 @@ const trial_families = 48
 // A family's number has 32 bits.
 const most_families = 1 << 31
 
-// How many families to go through in the hope of an end, once there are too many diagrams to count.
-const patience = 1 << 16
+// Once there are too many diagrams, it goes on in the hope of an end until it has this many times
+// as many families, or at least so many.
+const patience = 4
+const least_patience = 1 << 16
 
 type Survey {
   ring: Ring,
@@ -48,17 +50,16 @@ data Arrival { family: Family, hash: u32, rank: i32 }
 pub fn settle(start: Diagram, capacity: seen.Capacity, memory: Int) -> Finding? {
   if not (5 <= start.size() <= bounds.max_size) { return none }
 
-  var survey = try Survey.started(Tour.of(start), capacity), may_be_ruled_out = true
+  var survey = try Survey.started(Tour.of(start), capacity), give_up_at: Int? = none
   while survey.waiting.size > 0 {
     // With too many diagrams, all that's left to learn is whether there's a kink among them.
-    if survey.diagrams > capacity
-        and replace(edit may_be_ruled_out, false)
-        and rulings.rule_out_kinks(start) {
-      return :out_of_room(capacity)
+    if survey.diagrams > capacity and give_up_at is none {
+      if rulings.rule_out_kinks(start) { return :out_of_room(capacity) }
+      give_up_at = (patience * survey.families.size).clamp(least_patience, most_families)
     }
 
-    if survey.diagrams > capacity and survey.families.size > patience { return none }
-    if survey.bytes() > memory or survey.families.size > most_families { return none }
+    if survey.families.size > (give_up_at else most_families) { return none }
+    if survey.bytes() > memory { return none }
     if not survey.advance(capacity) { return none }
   }
 

@@ -9,6 +9,7 @@
 // pits. Only the pits are remembered, and the trees are climbed from them.
 //
 // This is only used to stop early with "out of room". It never decides that a loop is knotted.
+import masks
 import parallel
 import cpu/simd512
 import ./bounds
@@ -42,7 +43,7 @@ const bytes_per_branch = 1024
 // was in the lake before the water last rose.
 data Branch { point: Point, cost: Int, swaps: u64, is_old: Bool = false }
 
-type PitKey = [u8; 64]
+type Key = [u8; 64]
 
 // Levels and costs are counted as the search's ranks are.
 type Lake {
@@ -50,7 +51,7 @@ type Lake {
   level: Int,
   diagrams: Int = 0,  // Those in the lake, and most of those on its shore.
   has_shore: Bool = true,
-  pits: Map<PitKey, Branch> = Map(),
+  pits: Map<Key, Branch> = Map(),
 }
 
 // The lake held `diagrams` at `level`, and far too many at `spilled_level`.
@@ -88,14 +89,14 @@ fn follow(edit search: Search, spill: Spill, memory: Int) -> quick_search.Progre
 // Raises a lake from the diagrams that a paused search has yet to expand.
 fn flood(search: Search, size: Size, capacity: Int, memory: Int) -> Outcome {
   var lake = Lake { terrain: Terrain.new(size), level: search.next_rank() - 1 }
-  var aim = first_look, rise = 1
+  var aim = first_look, rise = 1, recent = Recent {}
   loop {
     last = Spill { diagrams: lake.diagrams, level: lake.level, spilled_level: lake.level + rise }
-    var springs = Map<PitKey, Branch>()
+    var springs = Map<Key, Branch>()
     has_no_kink = search.visit_waiting(lake.level + 1, lake.level + rise, (tour, rank) => {
-      pit = pit_below_tour(lake.terrain, tour, rank) else return false
-      springs[lake.terrain.key(pit.point)] = pit
-      springs.size * bytes_per_branch <= memory
+      bottom = sink_tour(lake.terrain, tour, rank, edit recent)
+      if bottom is :pit(pit) { springs[lake.terrain.key(pit.point)] = pit }
+      bottom is not :kink and springs.size * bytes_per_branch <= memory
     })
 
     if not has_no_kink { return :unknown }
@@ -167,7 +168,7 @@ data Report {
   diagrams: Int = 0,
   has_shore: Bool = false,
   branches: List<Branch> = [],
-  pits: Map<PitKey, Branch> = Map(),
+  pits: Map<Key, Branch> = Map(),
 }
 
 // Counts each diagram from its parent, and returns none at a kink. A swap into another tree may
@@ -176,49 +177,45 @@ data Report {
 simd fn Lake.climb(self, take branches: List<Branch>, old_level: Int) -> Report? {
   simd512.enable()
   terrain = copy @terrain
-  var report = Report {}
+  var report = Report {}, recent = Recent {}
   for _ in 0..diagrams_per_job {
     Branch { point, cost, swaps, is_old } = branches.pop() else break
-    var rest = swaps
+    _ = recent.note(terrain, point, cost)
+    var wet = swaps & point.swaps_below(i8(min(@level - cost + 1, 127)))
+    shore = swaps & ~wet
+    report.has_shore = report.has_shore | (shore != 0)
     if is_old {
-      // The shore has been counted, and the swaps that don't go up have been followed.
-      wet = point.swaps_below(i8(min(@level - cost + 1, 127)))
-      report.has_shore = report.has_shore | ((rest & ~wet) != 0)
-      rest &= wet & ~point.swaps_below(1)
-    } else if terrain.borders_kink(point) {
-      return none
+      // Its shore has been counted, and the swaps that don't go up have been followed.
+      wet &= ~point.swaps_below(1)
+    } else {
+      if terrain.borders_kink(point) { return none }
+      report.diagrams += count_shore(terrain, point, u32.wrap(shore), 0)
+        + count_shore(terrain, point, u32(shore >> 32), 32)
     }
 
-    while rest != 0 {
-      swap = rest.trailing_zeros() & 63
-      rest &= rest - 1
+    while wet != 0 {
+      swap = wet.trailing_zeros() & 63
+      wet &= wet - 1
       slope = point.slope(swap)
       next = terrain.step(point, swap)
       back = u64(1) << point.undoing(swap)
       as_steep = next.swaps_below(1 -% slope) & ~back
-
-      // On the shore, a tie would be broken by labels, which aren't part of the diagram.
-      if cost + slope > @level {
-        report.diagrams += Int(as_steep == 0)
-        report.has_shore = true
-        continue
-      }
-
       rivals = next.swaps_below(0 -% slope) | (as_steep & (back - 1))
       squared = next.swaps_shared(point) & point.swaps_below(slope)
       was_wet = is_old & (cost + slope <= old_level)
       if (slope > 0) & (rivals == 0) {
         report.diagrams += Int((not is_old) | ((not was_wet) & (as_steep != 0)))
-        branches.push(Branch {
-          point: next,
-          cost: cost + slope,
-          swaps: next.allowed & ~(back | squared),
-          is_old: was_wet,
-        })
+        onward = next.allowed & ~(back | squared)
+        branches.push(Branch { point: next, cost: cost + slope, swaps: onward, is_old: was_wet })
       } else if (not was_wet) & ((slope <= 0) | ((rivals & ~squared) != 0)) {
-        pit = try pit_below(terrain, next, cost + slope)
-        key = terrain.key(pit.point)
-        if not @pits.has(key) { report.pits[key] = pit }
+        match sink(terrain, next, cost + slope, edit recent) {
+          :kink => return none
+          :known => {}
+          :pit(pit) => {
+            key = terrain.key(pit.point)
+            if not @pits.has(key) { report.pits[key] = pit }
+          }
+        }
       }
     }
   }
@@ -227,19 +224,49 @@ simd fn Lake.climb(self, take branches: List<Branch>, old_level: Int) -> Report?
   report
 }
 
-simd fn pit_below_tour(terrain: Terrain, tour: Tour, cost: Int) -> Branch? {
-  pit_below(terrain, terrain.point(tour), cost)
+// How many of one axis's swaps lead to children. One with a tie for its steepest swap is left out,
+// since that's broken by labels, which aren't part of the diagram.
+inline fn count_shore(terrain: Terrain, point: Point, labels: u32, first_swap: Int) -> Int {
+  var rest = labels, children = 0
+  while rest != 0 {
+    swap = first_swap + (rest.trailing_zeros() & 31)
+    rest &= rest - 1
+    as_steep = terrain.step(point, swap).swaps_below(1 -% point.slope(swap))
+    children += Int(as_steep.count_ones() == 1)
+  }
+
+  children
 }
 
-// Follows the steepest swaps down. Returns none at a kink.
-inline fn pit_below(terrain: Terrain, from: Point, from_cost: Int) -> Branch? {
+// Some diagrams whose pits have been found. Most ways down soon meet one.
+type Recent { keys: [Key; 512] = [[0; 64]; 512] }
+
+// Returns whether it was there already.
+inline fn Recent.note(edit self, terrain: Terrain, point: Point, cost: Int) -> Bool {
+  key = terrain.key(point)
+  edit slot = @keys[((point.allowed +% u64.wrap(cost)) *% 0x9e37_79b9_7f4a_7c15) >> 55]
+  was_there = masks.bitmask_x64(j => slot[j] != key[j]) == 0
+  slot = key
+  was_there
+}
+
+type Bottom = pit(Branch) | known | kink
+
+// Follows the steepest swaps down.
+inline fn sink(terrain: Terrain, from: Point, from_cost: Int, edit recent: Recent) -> Bottom {
   var point = copy from, cost = from_cost
-  loop {
-    if terrain.borders_kink(point) { return none }
-    swap = point.steepest() else return Branch { point, cost, swaps: point.allowed }
+  while not recent.note(terrain, point, cost) {
+    if terrain.borders_kink(point) { return :kink }
+    swap = point.steepest() else return :pit(Branch { point, cost, swaps: point.allowed })
     cost += point.slope(swap)
     point = terrain.step(point, swap)
   }
+
+  :known
+}
+
+simd fn sink_tour(terrain: Terrain, tour: Tour, cost: Int, edit recent: Recent) -> Bottom {
+  sink(terrain, terrain.point(tour), cost, edit recent)
 }
 
 // In how many turns of its labels a diagram may have been counted. Its pit was in as many.

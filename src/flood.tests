@@ -38,7 +38,8 @@ fn plain_lake(start: Diagram, level: Int) -> PlainLake? {
 // Raises the water in steps, from a pit, until the lake is too large for the plain version.
 fn check_against_plain(start: Diagram, rise: Int, most: Int) {
   terrain = Terrain.new(start.size())
-  pit = pit_below_tour(terrain, Tour.of(start), tightness(start)) else return
+  var recent = Recent {}
+  :pit(pit) = sink_tour(terrain, Tour.of(start), tightness(start), edit recent) else return
   bottom = terrain.tour(pit.point).diagram()
   expect pit.cost == tightness(bottom)
 

@@ -133,20 +133,16 @@ pub inline fn Terrain.borders_kink(self, point: Point) -> Bool {
 }
 
 inline fn Terrain.kink_swaps(self, lines: Lines) -> u32 {
-  // Two lines that are joined and two apart meet if either swaps with the one between.
-  beyond = picked(lines.neighbors, lines.neighbors)
-  var is_near = [u8(0); 32]
+  to_next = @distances(lines.places, picked(lines.places, @next))
+  to_previous = @distances(lines.places, picked(lines.places, @previous))
+  two_back = u8(@size - 2)
+  var is_one_behind = [u8(0); 32]
   for j in 0..32 {
-    is_near[j] = u8((beyond[j] == @next[j]) | (beyond[j] == @previous[j]))
+    is_one_behind[j] = u8((to_next[j] == two_back) | (to_previous[j] == two_back))
   }
 
-  var near = masks.bitmask_x32(j => is_near[j] != 0) & first_lanes(@size), swaps = near
-  while near != 0 {
-    swaps |= u32(1) << (lines.neighbors[near.trailing_zeros() & 31] & 31)
-    near &= near - 1
-  }
-
-  swaps
+  neighbors = picked(is_one_behind, lines.neighbors)
+  masks.bitmask_x32(j => (to_next[j] == 2) | (to_previous[j] == 2) | (neighbors[j] != 0))
 }
 
 pub inline fn Point.slope(self, swap: SwapId) -> i8 {

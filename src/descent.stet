@@ -11,13 +11,16 @@ import ./tour { Tour, after, before }
 const blocked: i16 = 0x7fff
 const makes_kink: i16 = -0x7fff
 
+// The pull of a strand that would be a kink. No sum of the others comes near half of it.
+const kink_pull: i16 = -0x1000
+
 // A swap can fail to commute with two others on its own axis, and four on the other.
 const most_conflicts = 6
 
 type Descent {
   diagram: Diagram,
   size: Size,
-  costs: List<i16>,   // What a strand's cost gains when its length goes up by 1.
+  pulls: List<i16>,   // What a strand's cost gains if an end moves on, by its gap plus the size.
   slopes: List<i16>,  // What each swap adds to the cost: the columns', and then the rows'.
   allowed: Int = 0,   // How many swaps aren't blocked.
 }
@@ -38,11 +41,20 @@ pub fn find_kink(start: Diagram, nearest: Int, tightest: Int) -> List<Swap>? {
 
 fn Descent.new(start: Diagram) -> Descent {
   size = start.size()
-  costs = List.filled_by(size / 2 + 2, length => Order.tightest.cost(length))
+
+  // A strand's gap is how far on its other end is, and goes down by 1 when this end moves on.
+  var pulls = List.filled(size, i16(0)), cost = Order.tightest.cost(1)
+  for length in 2..=size / 2 {
+    longer_cost = Order.tightest.cost(length)
+    pulls[length] = if length == 2 { kink_pull } else { i16(cost - longer_cost) }
+    pulls[size - length + 1] = i16(longer_cost - cost)
+    cost = longer_cost
+  }
+
   var descent = Descent {
     diagram: start,
     size,
-    costs: List.filled_by(size / 2 + 1, length => i16(costs[length + 1] - costs[length])),
+    pulls: pulls + pulls,
     slopes: List.filled(2 * size, blocked),
   }
 
@@ -52,26 +64,20 @@ fn Descent.new(start: Diagram) -> Descent {
 }
 
 inline fn Descent.measure(edit self, axis: Axis, line: Int) {
-  slope = if @diagram.can_swap(axis, line) { @slope(axis, line) } else { blocked }
-  edit stored = @slopes[Int(axis) * @size + line]
-  @allowed += Int(slope != blocked) - Int(stored != blocked)
-  stored = slope
-}
-
-inline fn Descent.slope(self, axis: Axis, line: Int) -> i16 {
   next = after(line, @size)
-  var slope = i16(0), is_kink = false
   (a, b) = @joined(axis, line)
   (c, d) = @joined(axis, next)
-  for gap in [a - line, b - line, next - c, next - d] {
-    // The strand's far end is this far off, in the direction that its near end moves.
-    ahead = wrapped(gap, @size)
-    (was, now) = (min(ahead, @size - ahead), min(ahead - 1, @size - ahead + 1))
-    slope += i16(now - was) * @costs[min(was, now)]
-    is_kink = is_kink | (now == 1)
-  }
+  sum = @pulls[@size + a - line]
+    + @pulls[@size + b - line]
+    + @pulls[@size + next - c]
+    + @pulls[@size + next - d]
+  is_allowed = @diagram.can_swap(axis, line)
+  edit stored = @slopes[Int(axis) * @size + line]
+  @allowed += Int(is_allowed) - Int(stored != blocked)
 
-  if is_kink { makes_kink } else { slope }
+  // Whether a swap is allowed is hard to predict, so this does without a branch.
+  stored =
+    max(if sum < kink_pull / 2 { makes_kink } else { sum }, [blocked, makes_kink][Int(is_allowed)])
 }
 
 // The two lines of the same axis that a line is joined to.
@@ -121,9 +127,38 @@ fn Descent.kink_swap(self) -> Swap? {
 // The cell that a search has in its top left corner, which decides the order of its swaps.
 data Corner { left: Int, top: Int }
 
-fn Descent.corner(self) -> Corner {
-  left = packing.find_anchor(@diagram.x.values, @diagram.o.values)
-  Corner { left, top: @diagram.x.values[left] }
+// The anchor is among the columns whose O is least far down from their X, and there's seldom a tie
+// after that.
+simd fn Descent.corner(self) -> Corner {
+  size = @size
+  (xs, os) = (@diagram.x.values[..size], @diagram.o.values[..size])
+  var shortest = size
+  for column in 0..size {
+    shortest = min(shortest, wrapped(os[column] -% xs[column], size))
+  }
+
+  var left = 0, lowest = size, is_tied = false, from = 0
+  while first_with_drop(xs[from..], os[from..], shortest, size) is some(offset) {
+    column = from + offset
+    onward = wrapped(xs[after(column, size)] - xs[column], size)
+    is_tied = onward == lowest or (is_tied and onward > lowest)
+    if onward < lowest { (left, lowest) = (column, onward) }
+    from = column + 1
+  }
+
+  if is_tied { left = packing.find_anchor(xs, os) }
+  Corner { left, top: xs[left] }
+}
+
+inline fn first_with_drop(xs: [Int], os: [Int], drop: Int, size: Size) -> Int? {
+  require xs.size == os.size
+
+  for column in 0..xs.size {
+    gap = os[column] -% xs[column]
+    if (gap == drop) | (gap == drop -% size) { return column }
+  }
+
+  none
 }
 
 fn Descent.turn_of(self, step: Swap, corner: Corner) -> Int {

@@ -279,8 +279,9 @@ fn Lake.most_copies(self) -> Int {
     var key = List.filled(packing.words(), u64(0))
     packing.pack(pit.diagram(), edit key)
 
-    column_symmetry = size / lineups.period_of(size, label => pit.columns[label])
-    row_symmetry = size / lineups.period_of(size, label => pit.rows[label])
+    factors = lineups.prime_factors(size)
+    column_symmetry = size / lineups.period_of(size, factors, label => pit.columns[label])
+    row_symmetry = size / lineups.period_of(size, factors, label => pit.rows[label])
     edit count = copies.get_or_insert(key, 0)
     count += column_symmetry.gcd(row_symmetry)
     most = max(most, count)

@@ -27,6 +27,7 @@ const padding = 32
 
 pub type Lineups {
   size: Size,
+  factors: List<Int>,
   strand_costs: List<i32>,  // For each difference of two places, plus the size.
   entries: List<Entry> = [],
   slots: List<u32>,                     // An entry's number plus 1, or else 0.
@@ -46,6 +47,7 @@ pub fn Lineups.new(places: [Int], costs: [Int]) -> Lineups {
   size = places.size
   var table = Lineups {
     size,
+    factors: prime_factors(size),
     strand_costs: List.filled_by(2 * size, i => {
       gap = (i - size).abs()
       i32(costs[min(gap, size - gap)])
@@ -60,7 +62,7 @@ pub fn Lineups.new(places: [Int], costs: [Int]) -> Lineups {
 
   start = table.write_out()
   hash = table.hash_of(start)
-  period = period_of(size, label => places[label])
+  period = period_of(size, table.factors, label => places[label])
   table.add(Entry { hash, parent: 0, start: u32(start), line: 0, period: u16(period) })
   table
 }
@@ -160,7 +162,9 @@ fn Lineups.find_link(edit self, lineup: Int, line: Int) -> Link {
     at = (at + 1) & (@slots.size - 1)
   }
 
-  period = u16(period_of(size, label => swapped(@places[start + label], line, after(line, size))))
+  period = u16(
+    period_of(size, @factors, label => swapped(@places[start + label], line, after(line, size)))
+  )
   @add(Entry { hash, parent: u32(start), start: unopened, line: u16(line), period })
   Link { lineup: u32(@entries.size - 1), turn: 0, period }
 }
@@ -227,18 +231,28 @@ inline fn copy_swapped(places: [u16], line: Int, edit out: [u16]) {
   }
 }
 
-// A turn that changes nothing moves label 0 as far as it moves label 1, which rules out nearly all.
-pub inline fn period_of(size: Size, place_of: fn(Int) -> Int) -> Int {
-  var period = size, rest = u32(size), factor = u32(2)
-  while rest > 1 {
-    if factor * factor > rest { factor = rest }
-    if rest % factor != 0 {
+// In order, and as often as each divides the number.
+pub fn prime_factors(number: Size) -> List<Int> {
+  var factors = List<Int>(), rest = number, factor = 2
+  while factor * factor <= rest {
+    if rest % factor == 0 {
+      factors.push(factor)
+      rest /= factor
+    } else {
       factor += 1
-      continue
     }
+  }
 
-    rest /= factor
-    turn = Int(u32(period) / factor)
+  if rest > 1 { factors.push(rest) }
+  factors
+}
+
+// A turn that changes nothing moves label 0 as far as it moves label 1, which rules out nearly all.
+// `factors` are the size's prime factors.
+pub inline fn period_of(size: Size, factors: [Int], place_of: fn(Int) -> Int) -> Int {
+  var period = size
+  for factor in factors {
+    turn = Int(u32(period) / u32(factor))
     shift = wrapped(place_of(turn) - place_of(0), size)
     var label = 1
     while label < size

@@ -114,7 +114,8 @@ inline fn Seen.find_slot(self, key: [u64], key_hash: u64) -> Int {
 
 // The table is rebuilt from the keys, so the old one is freed before the new one is made.
 fn Seen.grow(edit self) {
-  slot_count = min(2 * @slots.size, slots_for(@capacity))
+  factor = if @slots.size < 1 << 20 { 4 } else { 2 }
+  slot_count = min(factor * @slots.size, slots_for(@capacity))
   @slots = []
   @slots = List.filled(slot_count, empty)
   for number in 0..@size {

@@ -93,8 +93,9 @@ fn find_short_strand(diagram: Diagram) -> (Axis, Int)? {
   var across_edge: (Axis, Int)? = none
   for axis in Axis.all {
     for line in 0..diagram.size() {
+      if diagram.length(axis, line) != 1 { continue }
       if diagram.is_kink(axis, line) { return (axis, line) }
-      if diagram.length(axis, line) == 1 { across_edge = (axis, line) }
+      across_edge = (axis, line)
     }
   }
 

@@ -1,5 +1,6 @@
 // The families that a survey has met, numbered in the order they came. Each is packed into 2 bytes
 // for each label. A hash only says where to look, and a match always compares the families.
+import masks
 import ./bounds { Bounds, Side, Spots }
 import ./family { Family, Ring }
 
@@ -42,11 +43,11 @@ pub inline fn Families.prefetch_match(self, hash: u32) {
   @prefetch(Int(@slots[at].number) - 1)
 }
 
-// Whether `is_wanted` accepts one of the families that have this hash.
-pub inline fn Families.has(self, hash: u32, is_wanted: fn(Family) -> Bool) -> Bool {
+// Whether `is_wanted` accepts the number of one of the families that have this hash.
+pub inline fn Families.has(self, hash: u32, is_wanted: fn(Int) -> Bool) -> Bool {
   var at = @home(hash)
   while @slots[at].number != 0 {
-    if @slots[at].hash == hash and is_wanted(@get(@slots[at].number - 1)) { return true }
+    if @slots[at].hash == hash and is_wanted(@slots[at].number - 1) { return true }
     at = @next_slot(at)
   }
 
@@ -61,13 +62,6 @@ pub inline fn Families.add(
   hash: u32,
   edit walls: Bounds,
 ) -> Bool {
-  is_known = @has(hash, known => {
-    ring.walls(new, edit walls)
-    ring.matches(new.rows, walls, known) > 0
-  })
-
-  if is_known { return false }
-
   // Laps only grow along a tour, by at most one for each label.
   Spots { laps, places } = new.columns
   var packed = [u16(0); 32]
@@ -75,6 +69,19 @@ pub inline fn Families.add(
     packed[j] =
       u16.wrap(new.rows[j]) | (u16.wrap(places[j]) <<% 5) | (u16.wrap(laps[j] -% laps[0]) <<% 10)
   }
+
+  // Two ways to a family often arrive at the very same member.
+  is_known = @has(hash, number => {
+    stored = @packed[number * @side..][..padding]
+    if (masks.bitmask_x32(j => stored[j] != packed[j]) & bounds.first_lanes(@side)) == 0 {
+      return true
+    }
+
+    ring.walls(new, edit walls)
+    ring.matches(new.rows, walls, @get(number)) > 0
+  })
+
+  if is_known { return false }
 
   @packed.grow_by(@side, 0)
   @packed[@size * @side..][..padding].copy_from(packed)

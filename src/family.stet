@@ -136,15 +136,31 @@ inline fn Ring.is_within(self, columns: Spots, walls: Bounds) -> Bool {
   (masks.bitmask_x32(j => excess[j] > 0) & first_lanes(@size)) == 0
 }
 
-// A hash of the rows that no shift or turn changes.
-pub inline fn Ring.hash_rows(self, rows: Lanes) -> u32 {
-  first = @steps(rows)
-  second = picked(first, @next)
-  third = picked(second, @next)
+// For each column, the sum of its walls' laps, each counted on along the tour. A turn of the labels
+// only moves these around.
+pub inline fn Ring.wall_sums(self, walls: Bounds, winding: i8) -> Lanes {
+  var sums = [i8(0); 32]
+  for i in 0..@size {
+    for j in 0..32 {
+      laps = walls[i][j] +% if i8(j) < i8(i) { winding } else { 0 }
+      sums[j] +%= if walls[i][j] == bounds.loose { 0 } else { laps }
+    }
+  }
+
+  sums
+}
+
+// No shift or turn changes a family's hash.
+pub inline fn Ring.hash(self, rows: Lanes, wall_sums: Lanes) -> u32 {
+  steps = @steps(rows)
+  var own = [i8(0); 32]
+  for j in 0..32 { own[j] = steps[j] +% wall_sums[j] +% (wall_sums[j] <<% 2) }
+  next = picked(own, @next)
+
   var mixed = [u16(0); 32]
   for j in 0..32 {
-    three = (u16.wrap(first[j]) <<% 10) +% (u16.wrap(second[j]) <<% 5) +% u16.wrap(third[j])
-    product = three *% 0x9e3b
+    product = ((u16(u8.wrap(next[j])) << 8) +% u16(u8.wrap(own[j]))) *% 0x9e3b
+      +% u16(u8.wrap(steps[j])) *% 0x6a09
     mixed[j] = if u16(j) < u16(@size) { product ^ (product >> 7) } else { 0 }
   }
 
@@ -152,17 +168,6 @@ pub inline fn Ring.hash_rows(self, rows: Lanes) -> u32 {
   for j in 0..32 { hash +%= u32(mixed[j]) *% u32(mixed[j]) }
   hash
 }
-
-// What a wall adds to a family's hash. It's the same from either side, and after any turn.
-pub inline fn Ring.hash_wall(self, a: Label, b: Label, laps: i8, winding: i8) -> u32 {
-  (gap, ahead) = if a < b { (b - a, Int(laps)) } else { (a - b, 1 - Int(laps)) }
-  u32.wrap(
-    wall_terms[(gap * 32 + ahead) & 1023]
-      +% wall_terms[((@size - gap) * 32 + winding + 1 - ahead) & 1023]
-  )
-}
-
-const wall_terms: List<u32> = List.filled_by(1024, i => tour.scattered(i))
 
 // A swap of two rows that some of a family's members allow. It puts up or takes down the wall in
 // each of four pairs of columns, of which one ends on each row. `laps` says which members they are,
@@ -255,16 +260,21 @@ pub inline fn Ring.pass(self, door: Door, edit walls: Bounds) {
   }
 }
 
-// What passing a door adds to the hash of the walls.
-pub inline fn Ring.hash_change(self, door: Door, walls: Bounds, winding: i8) -> u32 {
-  var change = u32(0)
+pub inline fn Ring.sums_beyond(self, door: Door, walls: Bounds, sums: Lanes, winding: i8) -> Lanes {
+  var beyond = copy sums
   for index in 0..4 {
     (a, b) = door.pair(index)
-    sign = 2 *% u32(walls[a][b] == bounds.loose) -% 1
-    change +%= @hash_wall(a, b, door.laps[index], winding) *% sign *% u32(not @are_joined(a, b))
+    sign = (2 *% i8(walls[a][b] == bounds.loose) -% 1) *% i8(not @are_joined(a, b))
+    wraps = winding *% i8(b < a)
+    (at_a, at_b) =
+      (sign *% (1 -% door.laps[index] +% winding -% wraps), sign *% (door.laps[index] +% wraps))
+    for j in 0..32 {
+      beyond[j] +%= (if u8(j) == u8(a) { at_a } else { 0 })
+        | (if u8(j) == u8(b) { at_b } else { 0 })
+    }
   }
 
-  change
+  beyond
 }
 
 // The family on the other side of a door.

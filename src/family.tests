@@ -6,6 +6,10 @@ fn Ring.walls_of(self, family: Family) -> Bounds {
   walls
 }
 
+fn Ring.sums_of(self, family: Family) -> Lanes {
+  @wall_sums(@walls_of(family), @winding(family.columns))
+}
+
 fn keys_of(members: [Diagram]) -> Set<List<Int>> { Set.of(members.map(least_shift)) }
 
 // Every diagram that one swap of rows makes of a member.
@@ -47,6 +51,8 @@ fn check_against_members(start: Diagram) {
       expect passed[i][..ring.size] == ring.walls_of(next)[i][..ring.size]
     }
 
+    sums = ring.sums_beyond(door, walls, ring.sums_of(family), ring.winding(family.columns))
+    expect sums[..ring.size] == ring.sums_of(next)[..ring.size]
     keys = keys_of(column_family(next.member(ring.size)))
     expect keys.has_any(neighbors)
     unmet = unmet.difference(keys)
@@ -61,7 +67,8 @@ fn check_against_members(start: Diagram) {
   for member in members.first_items(8) {
     other = Family.of(Tour.of(member))
     expect ring.matches(family.rows, walls, other) > 0
-    expect ring.hash_rows(other.rows) == ring.hash_rows(family.rows)
+    expect ring.hash(other.rows, ring.sums_of(other))
+      == ring.hash(family.rows, ring.sums_of(family))
   }
 }
 

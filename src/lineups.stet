@@ -5,7 +5,7 @@
 // Lineups count as the same if they differ only by a shift, or by a turn, which adds the same
 // amount to every label. A match always compares the whole lineups.
 import ./permutation { wrapped }
-import ./tour { after, before, scattered, swapped }
+import ./tour { after, before, swapped }
 
 pub const max_size = 0x7fff
 
@@ -301,6 +301,11 @@ inline fn Lineups.strand_term(self, from: Int, to: Int) -> u32 {
 
 inline fn Lineups.neighbor_term(self, left: Int, right: Int) -> u32 {
   scattered(@size + wrapped(right - left, @size))
+}
+
+inline fn scattered(number: Int) -> u32 {
+  product = u64.wrap(number) *% 0x9e37_79b9_7f4a_7c15
+  u32(((product ^ (product >> 29)) *% product) >> 32)
 }
 
 inline fn Lineups.home(self, hash: u32) -> Int { hash & (@slots.size - 1) }

@@ -17,6 +17,7 @@ import ./tour { Tour, before }
 // then added to it on one core.
 const families_per_job = 32
 const most_families_per_batch = 2048
+const listing_jobs = 16
 
 // How many families to try each way round, before choosing to swap rows or columns within them.
 const trial_families = 48
@@ -32,7 +33,7 @@ const least_patience = 1 << 16
 type Survey {
   ring: Ring,
   families: Families,
-  waiting: Ranked = Ranked.new(),  // Each family's hash, and its number in the low half.
+  waiting: Ranked = Ranked.new(),  // The numbers of those that haven't been visited.
   diagrams: Int = 0,               // Exact but for `symmetric`, until it passes the capacity.
   symmetric: List<Symmetric> = [],
 }
@@ -85,7 +86,10 @@ fn Survey.tried(tour: Tour, capacity: Int) -> Survey? {
   ring = Ring.new(tour.rows.size)
   start = Family.of(tour)
   var survey = Survey { ring, families: Families.new(ring.size) }
-  survey.admit([Arrival { family: start, hash: ring.hash_rows(start.rows), rank: 0 }])
+  var walls: Bounds = [[0; 32]; 32]
+  ring.walls(start, edit walls)
+  hash = ring.hash(start.rows, ring.wall_sums(walls, ring.winding(start.columns)))
+  survey.admit([Arrival { family: start, hash, rank: 0 }])
   while survey.waiting.size > 0 and survey.visited() < trial_families {
     if not survey.advance(capacity) { return none }
   }
@@ -129,7 +133,7 @@ simd fn Survey.admit(edit self, arrivals: [Arrival]) {
   for arrival in arrivals { @families.prefetch_slot(arrival.hash) }
   for arrival in arrivals {
     if @families.add(@ring, arrival.family, arrival.hash, edit walls) {
-      @waiting.push(arrival.rank, (u64(arrival.hash) << 32) | u64(@families.size - 1))
+      @waiting.push(arrival.rank, u64(@families.size - 1))
     }
   }
 }
@@ -139,9 +143,9 @@ simd fn Survey.admit(edit self, arrivals: [Arrival]) {
 simd fn visit(ring: Ring, known: Families, job: [u64], is_counting: Bool) -> Report? {
   var report = Report {}, counter = Counter.new(), doors = List<Door>(), hashes = List<u32>()
   var walls: Bounds = [[0; 32]; 32], reach: Bounds = [[0; 32]; 32]
-  for item in job { known.prefetch(u32.wrap(item)) }
+  for item in job { known.prefetch(Int(item)) }
   for item in job {
-    number = Int(u32.wrap(item))
+    number = Int(item)
     here = known.get(number)
     ring.walls(here, edit walls)
     for i in 0..ring.size { reach[i] = walls[i] }
@@ -151,12 +155,10 @@ simd fn visit(ring: Ring, known: Families, job: [u64], is_counting: Bool) -> Rep
     doors.clear()
     hashes.clear()
     ring.list_doors(here.rows, reach, edit doors)
-    walls_hash = u32(item >> 32) -% ring.hash_rows(here.rows)
     winding = ring.winding(here.columns)
+    sums = ring.wall_sums(walls, winding)
     for door in doors {
-      hash = ring.hash_rows(door.rows_beyond(here.rows))
-        +% walls_hash
-        +% ring.hash_change(door, walls, winding)
+      hash = ring.hash(door.rows_beyond(here.rows), ring.sums_beyond(door, walls, sums, winding))
       known.prefetch_slot(hash)
       hashes.push(hash)
     }
@@ -172,7 +174,7 @@ simd fn visit(ring: Ring, known: Families, job: [u64], is_counting: Bool) -> Rep
     for index, door in doors {
       rows = door.rows_beyond(here.rows)
       ring.pass(door, edit walls)
-      is_known = known.has(hashes[index], other => ring.matches(rows, walls, other) > 0)
+      is_known = known.has(hashes[index], other => ring.matches(rows, walls, known.get(other)) > 0)
       ring.pass(door, edit walls)
       if is_known { continue }
       report.arrivals.push(Arrival {
@@ -196,13 +198,23 @@ inline fn rank_of(orders: Int) -> i32 {
 fn Survey.exact_count(self, capacity: Int, memory: Int) -> Int? {
   if @diagrams > capacity { return @diagrams }
 
+  share = max(memory - @families.bytes(), 0) / listing_jobs
+  extras =
+    parallel.filled_by(min(@symmetric.size, listing_jobs), job => @list_symmetric(job, share))
   var count = @diagrams
-  for Symmetric { number, least } in @symmetric {
-    member = @families.get(number).member(@ring.size)
-    count += try count_members(member, max(memory - @families.bytes(), 0)) - least
+  for extra in extras { count += try extra }
+  count
+}
+
+// How many more diagrams one job's symmetric families have than they were counted for.
+fn Survey.list_symmetric(self, job: Int, memory: Int) -> Int? {
+  var extra = 0
+  for index in job..@symmetric.size by listing_jobs {
+    Symmetric { number, least } = @symmetric[index]
+    extra += try count_members(@families.get(number).member(@ring.size), memory) - least
   }
 
-  count
+  extra
 }
 
 // Lists a family's diagrams one by one.

@@ -49,9 +49,3 @@ pub inline fn after(number: Int, size: Size) -> Int {
 pub inline fn before(number: Int, size: Size) -> Int {
   if number == 0 { size - 1 } else { number - 1 }
 }
-
-// A term for a hash that adds up what it's told about a tour.
-pub inline fn scattered(number: Int) -> u32 {
-  product = u64.wrap(number) *% 0x9e37_79b9_7f4a_7c15
-  u32(((product ^ (product >> 29)) *% product) >> 32)
-}

@@ -72,7 +72,8 @@ pub fn Lineups.is_nearly_full(self) -> Bool {
   @entries.size > (1 << 24) - (1 << 20) or @links.size > 1 << 31
 }
 
-pub fn Lineups.bytes(self) -> Int { 16 * @entries.size + 4 * @slots.size + 14 * @links.size }
+// With the hash table at the most that it can be for so many entries.
+pub fn Lineups.bytes(self) -> Int { (16 + 32) * @entries.size + 14 * @links.size }
 
 // The least turn that changes nothing but the shift. It's the size, unless the lineup is symmetric.
 pub inline fn Lineups.period(self, lineup: Int) -> Int { @entries[lineup].period }

@@ -55,7 +55,7 @@ pub type Search {
 // way of keeping them would take more than `memory` bytes.
 pub fn find_kink(start: Diagram, order: Order, capacity: seen.Capacity, memory: Int) -> Finding? {
   // It only says that there's no kink if no diagram was turned away for lack of room.
-  tested claim if result is some(:no_kink(_)) {
+  claim if result is some(:no_kink(_)) {
     every Seen.add(_, _, _) returned outcome { outcome != :full }
   }
 

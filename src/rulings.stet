@@ -21,15 +21,18 @@ type Kind = left_cusp | right_cusp | crossing
 const most_choices = 1 << 19
 const most_choices_for_double = 1 << 13
 
-// If it returns false, there may or may not be a kink within reach.
-pub fn rule_out_kinks(diagram: Diagram) -> Bool {
+const bytes_per_choice = 64
+
+// If it returns false, there may or may not be a kink within reach. `memory` is in bytes.
+pub fn rule_out_kinks(diagram: Diagram, memory: Int) -> Bool {
+  most = min(most_choices, memory / bytes_per_choice)
   size = diagram.size()
   tour = Tour.of(diagram)
   columns = tightest_shift(tour.columns)
   rows = tightest_shift(tour.rows)
   [columns.map(place => size - 1 - place), columns].all(places => {
     events = front(Tour { columns: places, rows: copy rows })
-    has_ruling(events, most_choices) or has_ruling(doubled(events), most_choices_for_double)
+    has_ruling(events, most) or has_ruling(doubled(events), min(most, most_choices_for_double))
   })
 }
 

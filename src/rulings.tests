@@ -3,28 +3,30 @@ import ./plain_solver
 import ./samples { boggy_loop, every_loop, made, random_loop, stuck_loop, trefoil, trefoils }
 import ./scrambler
 
+fn is_ruled_out(diagram: Diagram) -> Bool { rule_out_kinks(diagram, 1 << 30) }
+
 fn torus_knot(size: Size, step: Int) -> Diagram {
   made(List.filled_by(size, i => i), List.filled_by(size, i => (i + step) % size))
 }
 
 test "it rules out kinks in the smallest diagrams of small knots" {
   figure_eight = made([5, 0, 3, 4, 2, 1], [2, 4, 5, 1, 0, 3])
-  expect rule_out_kinks(each(trefoil(), trefoils(4), figure_eight, torus_knot(7, 2)))
+  expect is_ruled_out(each(trefoil(), trefoils(4), figure_eight, torus_knot(7, 2)))
 }
 
 test "the (3, 4) torus knot needs a double" {
   tour = Tour.of(torus_knot(7, 3))
   mirror = Tour { ..tour, columns: tour.columns.map(place => 6 - place) }
   expect [tour, mirror].count(side => has_ruling(front(side), 1000)) == 1
-  expect rule_out_kinks(torus_knot(7, 3))
+  expect is_ruled_out(torus_knot(7, 3))
 }
 
 test "it never rules out a kink in a loop that can be untangled" (size: Side, seed: Int) {
-  expect not rule_out_kinks(scrambler.scramble(size, seed).diagram)
+  expect not is_ruled_out(scrambler.scramble(size, seed).diagram)
 }
 
 test "nor in any of the smallest, or one whose kinks are far off" {
-  for start in every_loop(each(3, 4)) + [boggy_loop()] { expect not rule_out_kinks(start) }
+  for start in every_loop(each(3, 4)) + [boggy_loop()] { expect not is_ruled_out(start) }
 }
 
 type Side = Int where 5 <= it <= 16
@@ -32,7 +34,7 @@ type Side = Int where 5 <= it <= 16
 test "nor at any point on a knot's way to its next kink" (size: Side, seed: Int) {
   var diagram = random_loop(size, seed)
   for move in plain_solver.solve(diagram, 30_000).moves {
-    expect not rule_out_kinks(diagram)
+    expect not is_ruled_out(diagram)
     diagram.apply(move)
   }
 }
@@ -47,5 +49,5 @@ test "nor in a knot that's been given a kink" (
 ) {
   var diagram = stuck_loop(size, seed)
   diagram.add_kink(axis, line % diagram.size(), cut % diagram.size(), is_x_first)
-  expect not rule_out_kinks(diagram)
+  expect not is_ruled_out(diagram)
 }

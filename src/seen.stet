@@ -40,7 +40,13 @@ pub fn Seen.new(words: Size, capacity: Capacity) -> Seen {
   }
 }
 
-pub fn Seen.bytes(self) -> Int { 8 * @keys.size + 4 * @slots.size }
+// What it will take once its table has next grown.
+pub fn Seen.bytes(self) -> Int { 8 * @keys.size + 4 * @grown_slots() }
+
+fn Seen.grown_slots(self) -> Int {
+  factor = if @slots.size < 1 << 20 { 4 } else { 2 }
+  min(factor * @slots.size, slots_for(@capacity))
+}
 
 pub fn Seen.key(self, number: Int) -> [u64] {
   require 0 <= number < @size
@@ -114,8 +120,7 @@ inline fn Seen.find_slot(self, key: [u64], key_hash: u64) -> Int {
 
 // The table is rebuilt from the keys, so the old one is freed before the new one is made.
 fn Seen.grow(edit self) {
-  factor = if @slots.size < 1 << 20 { 4 } else { 2 }
-  slot_count = min(factor * @slots.size, slots_for(@capacity))
+  slot_count = @grown_slots()
   @slots = []
   @slots = List.filled(slot_count, empty)
   for number in 0..@size {

@@ -28,7 +28,7 @@ pub data Solution { moves: List<Move>, verdict: Verdict }
 pub fn solve(start: Diagram, memory: Int) -> Solution {
   require start.loop_count() == 1, memory >= 0
   claim if result.verdict is :plain { start.is_untangled_by(result.moves) }
-  tested claim if result.verdict is :knotted(_) { last find_swaps returned :no_kink(_) }
+  claim if result.verdict is :knotted(_) { last find_swaps returned :no_kink(_) }
 
   var diagram = copy start, moves = List<Move>()
   while not diagram.is_plain() {

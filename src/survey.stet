@@ -55,7 +55,7 @@ pub fn settle(start: Diagram, capacity: seen.Capacity, memory: Int) -> Finding? 
   while survey.waiting.size > 0 {
     // With too many diagrams, all that's left to learn is whether there's a kink among them.
     if survey.diagrams > capacity and give_up_at is none {
-      if rulings.rule_out_kinks(start) { return :out_of_room(capacity) }
+      if rulings.rule_out_kinks(start, memory - survey.bytes()) { return :out_of_room(capacity) }
       give_up_at = (patience * survey.families.size).clamp(least_patience, most_families)
     }
 
@@ -99,14 +99,16 @@ fn Survey.tried(tour: Tour, capacity: Int) -> Survey? {
 
 fn Survey.visited(self) -> Int { @families.size - @waiting.size }
 
-// The table of families may double in the next batch.
+fn Survey.batch_size(self) -> Int { (@visited() / 4).clamp(8, most_families_per_batch) }
+
+// With what the next batch may add: its reports, and a table of twice the size.
 fn Survey.bytes(self) -> Int {
-  2 * @families.bytes() + @waiting.bytes() + 16 * @symmetric.size
+  3 * @families.bytes() + @waiting.bytes() + 16 * @symmetric.size + 2048 * @batch_size()
 }
 
 // Visits a batch of families. Returns false if one has a kink, or can't be counted.
 fn Survey.advance(edit self, capacity: Int) -> Bool {
-  wanted = min(max(@visited() / 4, 8), most_families_per_batch)
+  wanted = @batch_size()
   var batch = List<u64>(), part = List<u64>()
   while batch.size < wanted and @waiting.lowest_rank() is some(rank) {
     @waiting.pop_into(rank, wanted - batch.size, edit part)

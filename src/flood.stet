@@ -8,7 +8,7 @@
 // Each diagram's steepest swap leads down to a parent, so a lake is a forest whose roots are its
 // pits. Only the pits are remembered, and the trees are climbed from them.
 //
-// This is only used to stop early with "out of room". It never decides that a loop is knotted.
+// A lake is only used to stop early with "out of room". It never decides that a loop is knotted.
 import masks
 import parallel
 import cpu/simd512
@@ -18,7 +18,7 @@ import ./lineups
 import ./packing { Packing }
 import ./quick_search { Search }
 import ./search { Finding }
-import ./seen
+import ./seen { Seen }
 import ./terrain { Point, Terrain }
 import ./tour { Tour }
 
@@ -62,9 +62,17 @@ type Outcome = overflows | spills(Spill) | unknown
 pub fn find_kink(start: Diagram, capacity: seen.Capacity, memory: Int) -> Finding? {
   require start.size() <= bounds.max_size
 
+  // It only says that there's no kink if no diagram was turned away for lack of room.
+  claim if result is some(:no_kink(_)) {
+    every Seen.add(_, _, _) returned outcome { outcome != :full }
+  }
+
   var search = Search.new(start, :tightest, capacity)
   var progress = search.run(first_look, memory)
   while progress is :paused {
+    invariant progress is :ended(:out_of_room(_))
+      or every Seen.add(_, _, _) returned outcome { outcome != :full }
+
     match flood(search, start.size(), capacity, memory - search.bytes()) {
       :overflows => return :out_of_room(capacity)
       :spills(spill) => progress = follow(edit search, spill, memory)
@@ -77,6 +85,9 @@ pub fn find_kink(start: Diagram, capacity: seen.Capacity, memory: Int) -> Findin
 
 // Only the search itself can say which way the water spills, so it's run until it has.
 fn follow(edit search: Search, spill: Spill, memory: Int) -> quick_search.Progress {
+  claim result is :ended(:out_of_room(_))
+    or every Seen.add(_, _, _) returned outcome { outcome != :full }
+
   var enough = search.diagrams() + max(spill.diagrams, search.diagrams() / 4)
   loop {
     progress = search.run(enough + first_look, memory)

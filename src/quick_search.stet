@@ -88,6 +88,9 @@ pub type Progress = ended(Finding) | paused | too_large
 
 // Goes on until it has seen `enough` diagrams in all, or needs more than `memory` bytes.
 pub fn Search.run(edit self, enough: Int, memory: Int) -> Progress {
+  claim result is :ended(:out_of_room(_))
+    or every Seen.add(_, _, _) returned outcome { outcome != :full }
+
   loop {
     next = @expansions.pop() else return :ended(:no_kink(@seen.size))
     if next.has_kink { return :ended(:swaps(@retrace(@start, next.key))) }

@@ -1,6 +1,9 @@
 // Untangles a loop by removing one kink after another. It never has to go back on a removal: by
 // Dynnikov's theorem, any diagram of an unknotted loop is either plain, or can be given a kink by
 // shifts and swaps alone. So if one diagram can't, the loop is knotted.
+//
+// search.stet and wander.stet define the answers. The other ways of looking are faster, and either
+// give the same answer or decline.
 import ./bounds
 import ./descent
 import ./diagram { Axis, Diagram, Move }
@@ -50,23 +53,28 @@ pub fn solve(start: Diagram, memory: Int) -> Solution {
 
 // Tries the ways that give shorter answers first, and only then spends all of the memory.
 fn find_swaps(diagram: Diagram, memory: Int) -> Finding {
+  // Each of these four claims that it only says so if it turned nothing away.
+  claim if result is :no_kink(_) {
+    last search.find_kink returned :no_kink(_)
+      or last quick_search.find_kink returned some(:no_kink(_))
+      or last flood.find_kink returned some(:no_kink(_))
+      or last survey.settle returned some(:no_kink(_))
+  }
+
   (near, short) = (min(memory, nearest_search_bytes), memory / short_search_divisor)
   size = diagram.size()
-  if descent.find_kink(diagram, search.capacity(size, near), search.capacity(size, short))
-      is some(swaps) {
-    return :swaps(swaps)
-  }
+  downhill = descent.find_kink(diagram, search.capacity(size, near), search.capacity(size, short))
+  if downhill is some(swaps) { return :swaps(swaps) }
 
   nearest = find_kink(diagram, :nearest, near, memory)
   if nearest is not :out_of_room(_) { return nearest }
 
-  glance = if diagram.size() <= bounds.max_size { min(short, glance_bytes) } else { short }
+  glance = if size <= bounds.max_size { min(short, glance_bytes) } else { short }
   tightest = find_kink(diagram, :tightest, glance, memory)
   if tightest is not :out_of_room(_) { return tightest }
 
-  if survey.settle(diagram, search.capacity(diagram.size(), memory), memory) is some(finding) {
-    return finding
-  }
+  settled = survey.settle(diagram, search.capacity(size, memory), memory)
+  if settled is some(finding) { return finding }
 
   // The short search's answer is better than the walk's. But if the walk finds nothing, the full
   // search can begin at once, since it starts as the short one does.
@@ -76,6 +84,7 @@ fn find_swaps(diagram: Diagram, memory: Int) -> Finding {
   if further is :out_of_room(_) { :swaps(swaps) } else { further }
 }
 
+// The tightest search, for when it may go on for millions of diagrams.
 fn search_far(diagram: Diagram, room: Int, memory: Int) -> Finding {
   if diagram.size() > bounds.max_size { return find_kink(diagram, :tightest, room, memory) }
   flood.find_kink(diagram, search.capacity(diagram.size(), room), memory)

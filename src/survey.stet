@@ -49,10 +49,17 @@ data Arrival { family: Family, hash: u32, rank: i32 }
 // Returns what `search.find_kink` does when it has room for `capacity` diagrams, in either order,
 // or else none. It's always none if there's a kink. `memory` is in bytes.
 pub fn settle(start: Diagram, capacity: seen.Capacity, memory: Int) -> Finding? {
+  // It only says that there's no kink once no family is left, and if it gave up on none.
+  claim if result is some(:no_kink(count)) {
+    count <= capacity
+      and last Survey.is_finished returned true
+      and every Survey.advance(_, _) returned is_clear { is_clear }
+  }
+
   if not (5 <= start.size() <= bounds.max_size) { return none }
 
   var survey = try Survey.started(Tour.of(start), capacity), give_up_at: Int? = none
-  while survey.waiting.size > 0 {
+  while not survey.is_finished() {
     // With too many diagrams, all that's left to learn is whether there's a kink among them.
     if survey.diagrams > capacity and give_up_at is none {
       if rulings.rule_out_kinks(start, memory - survey.bytes()) { return :out_of_room(capacity) }
@@ -90,12 +97,14 @@ fn Survey.tried(tour: Tour, capacity: Int) -> Survey? {
   ring.walls(start, edit walls)
   hash = ring.hash(start.rows, ring.wall_sums(walls, ring.winding(start.columns)))
   survey.admit([Arrival { family: start, hash, rank: 0 }])
-  while survey.waiting.size > 0 and survey.visited() < trial_families {
+  while not survey.is_finished() and survey.visited() < trial_families {
     if not survey.advance(capacity) { return none }
   }
 
   survey
 }
+
+fn Survey.is_finished(self) -> Bool { @waiting.size == 0 }
 
 fn Survey.visited(self) -> Int { @families.size - @waiting.size }
 

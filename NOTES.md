@@ -8,6 +8,9 @@
   swaps can reach has been seen, and none has a kink. That relies on Dynnikov's theorem
   ("Arc-presentations of links: monotonic simplification", 2006), that these moves untangle any
   unknotted loop without ever making the grid larger.
+- Should `--memory` allow more diagrams, now that most take far less? Tuning had to keep every
+  answer, so it still counts each at its packed size. So the program often says "Undecided" of a loop
+  that it could decide within the memory, or that its rulings have already shown to have no kink.
 
 ## Rules that must always hold
 1. Every row and every column holds exactly two corners.
@@ -24,10 +27,14 @@
 - `scramble` tries to leave no kink in view, but can't in the smallest grids, and may not in large ones.
 - In a drawing, lines and columns of text with no corners are just spacing, digits are ignored, and X
   and O mean the same. A tab is refused, and so is a `-` where two strands cross.
-- The same drawing and `--memory` always give the same answer. It needn't be the shortest.
+- The same drawing and `--memory` always give the same answer, on any number of cores. It needn't be
+  the shortest.
 - A knotted or undecided loop is still simplified as far as the search got, and those steps are shown.
 - `hint` solves the whole puzzle first. Unless there's a move to make toward a plain loop, it prints
   just the verdict. It exits as `solve` does.
-- `--memory` counts in powers of 1,024, and covers the stored diagrams. The puzzle, its answer and one
-  diagram's neighbors come on top. A search holds at most 2^32 - 1 diagrams, and then is out of room.
+- `--memory` counts in powers of 1,024, and covers the stored diagrams. The puzzle, its answer and
+  scratch space for each core come on top. A search sees at most 2^32 - 1 diagrams, and then is out
+  of room.
+- "Undecided" gives the number of diagrams that `--memory` allows, even if the program could tell
+  without seeing them all that the search would run out.
 - If output can't be written, the exit code is 101.

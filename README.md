@@ -46,21 +46,41 @@ program prints can be read back too. This one is a trefoil knot:
 
 ## Size and speed
 
-The search packs each diagram as two permutations, and keeps one copy for all of its shifts. With its
-share of the hash table and the queue, a diagram takes 30 bytes up to size 16, and 46 up to size 24.
-So a gigabyte holds 35 million small ones, and fills in under a minute.
+`--memory` buys a number of diagrams, at what each takes when it's packed as two permutations: 30
+bytes up to size 16, and 46 up to size 24. So a gigabyte allows 35 million small ones. The program
+seldom needs that memory, because it has faster ways to the same answer:
 
-A scrambled puzzle of size 100 is solved in 0.05 s, and one of size 1,000 in about 25 s. Showing that
-a loop is knotted can take far more: three trefoils in a row have 38,692 diagrams, and four have 119
-million, which took 3 GB and ten minutes with `--memory 8G`.
+| For | It uses | Which |
+|-|-|-|
+| A large puzzle | src/descent.stet | goes straight downhill where the search would |
+| Any other way to a kink | src/quick_search.stet | stores each order of the rows or columns once, and a diagram as a pair of them |
+| Counting a knot's diagrams | src/survey.stet | keeps those that differ only by swaps of columns as one, and counts them without a list |
+| A knot with too many | src/rulings.stet | shows from knot theory that there's no kink to find |
+| Any other search that will overflow | src/flood.stet | goes through the diagrams without storing them |
+
+The last three work up to size 32, and the survey and the flood use every core. If none applies or
+fits, src/search.stet packs the diagrams one by one.
+
+These times are for `solve --brief` with the default memory, on four cores:
+
+| Loop | Time | Peak memory |
+|-|-|-|
+| Scrambled, size 200 | 0.01 s | 3 MB |
+| Scrambled, size 1,000 | 0.04 to 0.13 s | 9 to 22 MB |
+| Random corners, sizes 30 to 40 | 0.1 s on average, and at most about 1 s in 260 loops | at most about 140 MB |
+| Chains of small knots, sizes 13 to 16 | up to 0.35 s | up to 55 MB |
+
+Four trefoils in a row can have 119,357,062 diagrams. That takes `--memory 8G` to decide, though it
+uses only 175 MB, for about 3 s.
 
 ## What's proved
 
-- Every row and column of every diagram holds exactly two corners, whatever moves are made.
-- Two lines are only ever swapped if one strand can slide past the other, which is when they don't
-  each run past a corner of the other.
+- Every row and column holds exactly two corners in each diagram that's read, printed or moved.
+- In the steps that are printed, two lines are only ever swapped if one strand can slide past the
+  other, which is when they don't each run past a corner of the other.
 - The solver only answers "knotted" after a search in which no diagram was turned away for lack of
-  room. The table never says that it already has a key that it doesn't.
+  room, or a survey that ran until no family was waiting and gave up on none. A search's table
+  never says that it already has a key that it doesn't.
 
 ## Checked on every run
 
@@ -74,6 +94,10 @@ million, which took 3 GB and ten minutes with `--memory 8G`.
   determinant.
 - That packing tells diagrams apart, and that the search visits every one within reach, against a
   plain search. That a finished search means a knot is Dynnikov's theorem, which is taken on trust.
+- That the faster ways give that search's answers. They have their own forms of a diagram and of a
+  swap. So "knotted" rests on tests that they tell diagrams apart, miss no swap and see every kink.
+- That rulings and floods only say "Undecided" where the search would. Rulings rest on the theorems
+  that src/rulings.stet names. Neither ever decides that a loop is knotted.
 - That `solve` finds an answer to each scrambled puzzle. With too little memory it says "Undecided".
 - Reading drawings, and the pictures, hints and wording that are printed.
 - The bytes that a diagram takes. The whole program's memory was measured by hand.

@@ -53,10 +53,11 @@ fn check_against_members(start: Diagram) {
 
     sums = ring.sums_beyond(door, walls, ring.sums_of(family), ring.winding(family.columns))
     expect sums[..ring.size] == ring.sums_of(next)[..ring.size]
-    keys = keys_of(column_family(next.member(ring.size)))
+    beyond = column_family(next.member(ring.size))
+    keys = keys_of(beyond)
     expect keys.has_any(neighbors)
     unmet = unmet.difference(keys)
-    if not column_family(next.member(ring.size)).any(has_kink) {
+    if not beyond.any(has_kink) {
       expect (ring.matches(family.rows, walls, next) > 0) == keys.has(least_shift(start))
     }
   }
@@ -80,3 +81,7 @@ test "a family acts as its members do" (size: SmallSide, seed: u32) {
 }
 
 test "so does that of a chain of knots" { check_against_members(trefoils(each(1, 2, 3))) }
+
+test "so does one with a door to a family that has kinks" {
+  check_against_members(stuck_loop(19, 128))
+}

@@ -215,19 +215,22 @@ pub fn boggy_loop() -> Diagram {
   )
 }
 
-// The diagrams that swaps of columns lead to, one for each set of shifts. It stops at a kink.
+// The diagrams that swaps of columns lead to, one for each set of shifts. Two columns that are
+// joined don't pass each other.
 pub fn column_family(start: Diagram) -> List<Diagram> {
-  size = start.size()
   var members: List<Diagram> = [copy start], known = Set.of([least_shift(start)]), at = 0
-  while at < members.size and not has_kink(members[at]) {
-    for rows in column_swaps(members[at].x.values + members[at].o.values) {
-      next = made(rows[..size], rows[size..])
+  while at < members.size {
+    here = copy members[at]
+    at += 1
+    for line in 0..here.size() {
+      ((a, b), (c, d)) = (here.ends(:column, line), here.ends(:column, here.next_line(line)))
+      if a == d or b == c or not here.can_swap(:column, line) { continue }
+      var next = copy here
+      next.swap(:column, line)
       if known.has(least_shift(next)) { continue }
       known.add(least_shift(next))
       members.push(next)
     }
-
-    at += 1
   }
 
   members

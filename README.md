@@ -66,12 +66,12 @@ These times are for `solve --brief` with the default memory, on four cores:
 | Loop | Time | Peak memory |
 |-|-|-|
 | Scrambled, size 200 | 0.01 s | 3 MB |
-| Scrambled, size 1,000 | 0.04 to 0.13 s | 9 to 22 MB |
+| Scrambled, size 1,000 | 0.04 to 0.13 s | 9 to 25 MB |
 | Random corners, sizes 30 to 40 | 0.1 s on average, and at most about 1 s in 260 loops | at most about 140 MB |
 | Chains of small knots, sizes 13 to 16 | up to 0.35 s | up to 55 MB |
 
 Four trefoils in a row can have 119,357,062 diagrams. That takes `--memory 8G` to decide, though it
-uses only 175 MB, for about 3 s.
+uses only 175 MB, for 1.4 s.
 
 ## What's proved
 

@@ -135,7 +135,8 @@ fn Search.lay_out(self, pair: Pair, edit tour: Tour) {
 }
 
 pub fn Search.bytes(self) -> Int {
-  @seen.bytes() + @waiting.bytes() + @columns.bytes() + @rows.bytes()
+  stacks = 32 * @expansions.size + 24 * @neighbors.size
+  @seen.bytes() + @waiting.bytes() + @columns.bytes() + @rows.bytes() + stacks
 }
 
 fn Search.has_room(self, memory: Int) -> Bool {

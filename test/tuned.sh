@@ -2,6 +2,7 @@
 # Runs the built program, $PROGRAM, on loops of each kind that it was tuned for, with the default
 # memory. The checksums are of what the program printed before it was tuned.
 set -eu
+. "$(dirname "$0")/drawing.sh"
 
 compare() {
   "$PROGRAM" solve --brief puzzle > out || true
@@ -15,10 +16,7 @@ compare() {
 check() {
   checksum=$1
   shift
-  printf '%s\n' "$@" | awk -F, -v size=$# '{
-    for (i = 0; i < size; i++) printf "%s", (i == $1 ? "X" : i == $2 ? "O" : ".")
-    print ""
-  }' > puzzle
+  draw "$@"
   compare "$checksum"
 }
 

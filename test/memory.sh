@@ -1,0 +1,62 @@
+#!/bin/sh
+# Measures the peak memory of the built program, $PROGRAM, against --memory. The loops are those
+# that came nearest to the limit, or furthest past it, among about a thousand.
+set -eu
+. "$(dirname "$0")/drawing.sh"
+
+if ! env time -f %M -o peak true 2> /dev/null; then
+  echo "this needs GNU time" > "$SKIP_FILE"
+  exit 0
+fi
+
+# What may come on top, in megabytes, on up to four cores: the program itself, scratch space, and
+# freed pages that the allocator keeps.
+allowance=16
+export STET_CORES=4
+
+# Takes --memory in megabytes, the verdict that's expected, and optionally a lower limit to meet.
+check() {
+  limit=${3:-$(($1 + allowance))}
+  env time -f %M -o peak "$PROGRAM" solve --brief --memory "$1M" puzzle > out || true
+  kilobytes=$(tail -n 1 peak)
+  if ! grep -q "^$2" out || [ "$kilobytes" -gt $((limit * 1024)) ]; then
+    echo "--memory $1M: expected '$2' within $limit MB, but it took $kilobytes KB: $(tail -n 1 out)"
+    exit 1
+  fi
+}
+
+# The survey gives up, then the quick search does, and the packed search fills all that it may.
+draw 35,25 18,13 2,31 12,22 30,6 31,23 10,29 15,24 20,1 11,7 3,28 17,2 13,4 25,8 27,20 22,17 \
+  4,30 26,33 21,19 23,21 29,11 1,3 32,14 7,32 16,9 0,12 33,27 34,0 9,15 6,10 28,5 5,16 8,34 \
+  24,35 14,26 19,18
+for megabytes in 1 4 16 24; do check $megabytes Undecided; done
+check 32 Knotted
+
+# The same at size 13, where a packed diagram is smallest.
+draw 23,22 13,7 11,10 9,16 5,27 12,20 16,18 3,9 7,4 8,26 25,3 6,17 2,5 18,19 15,25 22,0 26,21 \
+  17,14 10,2 21,11 1,13 20,8 19,23 27,24 0,1 14,12 24,15 4,6
+for megabytes in 4 16 24; do check $megabytes Undecided; done
+
+# The flood, with the quick search beside it.
+draw 40,7 50,5 15,49 25,47 46,11 18,33 10,48 49,12 17,38 43,24 28,9 19,30 6,17 9,40 44,34 4,41 \
+  34,4 27,25 33,36 14,26 42,15 7,20 21,23 39,3 13,16 47,35 20,8 45,43 23,6 41,42 11,45 16,0 \
+  24,18 35,51 5,32 30,28 0,46 26,19 32,22 48,37 3,1 1,10 22,2 37,21 12,39 8,31 29,13 36,27 38,14 \
+  51,50 2,44 31,29
+for megabytes in 4 8 16; do check $megabytes Undecided; done
+
+draw 0,27 31,43 23,7 29,41 10,29 19,38 1,25 16,18 14,34 15,42 12,22 33,9 36,24 30,20 9,13 8,10 \
+  38,1 6,8 11,21 2,0 24,33 43,19 4,31 17,4 41,40 39,37 26,14 5,3 32,28 3,16 27,35 22,32 40,36 \
+  42,30 25,23 21,6 20,17 34,39 35,12 28,26 37,11 13,15 7,5 18,2
+for megabytes in 16 48; do check $megabytes Undecided; done
+
+# A knot that's too large for the survey and the flood, so that millions of diagrams are stored.
+draw $(awk 'BEGIN { for (i = 0; i < 101; i++) print i ^ 3 % 101 "," (i + 37) ^ 3 % 101 }')
+for megabytes in 16 256; do check $megabytes Undecided; done
+
+# The survey counts 119 million diagrams of four trefoils.
+draw 0,3 1,5 2,0 3,1 4,6 5,8 6,2 7,9 8,11 9,4 10,12 11,13 12,7 13,10
+check 8192 'Knotted.* 119,357,062 diagrams' 224
+
+# A large puzzle, with an answer of a hundred thousand moves.
+"$PROGRAM" scramble --size 1000 --seed 10 > puzzle
+for megabytes in 1 16; do check $megabytes Untangled; done

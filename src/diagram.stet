@@ -4,6 +4,7 @@
 part moves
 
 import ./permutation { Permutation }
+import ./reach
 
 pub type Axis = column | row
 

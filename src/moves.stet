@@ -17,6 +17,8 @@ pub fn Diagram.allows(self, move: Move) -> Bool {
 pub fn Diagram.apply(edit self, move: Move) {
   require @allows(move)
   claim @size() == (old self).size() - if move is :remove_kink(_, _) { 1 } else { 0 }
+  claim if move is :shift(_, _) { reach.is_shift(old self, self) }
+  claim if move is :swap(_, _) { reach.is_swap(old self, self) }
 
   match move {
     :shift(axis, distance) => @shift(axis, distance)
@@ -49,6 +51,7 @@ pub inline fn Diagram.can_swap(self, axis: Axis, line: Int) -> Bool {
   // to stay in front, and then they'd have to pass through each other.
   claim result
     == not (@straddles(axis, line, @next_line(line)) and @straddles(axis, @next_line(line), line))
+  claim result == reach.may_swap(self, axis, line)
 
   (a, b) = @span(axis, line)
   (c, d) = @span(axis, @next_line(line))
@@ -68,6 +71,7 @@ pub fn Diagram.swap(edit self, axis: Axis, line: Int) {
   require 0 <= line < @size()
   proved require @can_swap(axis, line)
   claim @size() == (old self).size()
+  claim reach.is_swap_of(old self, self, axis, line)
 
   next = @next_line(line)
   @turn_to(axis)
@@ -97,6 +101,13 @@ fn Diagram.remove_kink(edit self, axis: Axis, line: Int) {
   require 0 <= line < @size(), @is_kink(axis, line)
   claim @size() == (old self).size() - 1
 
+  // The other lines keep their order and their corners, but for the gap that closes.
+  claim every other in 0..@size() {
+    (x, o) = (old self).ends(axis, permutation.opened(other, line))
+    gap = (old self).span(axis, line).0
+    @ends(axis, other) == (permutation.closed(x, gap), permutation.closed(o, gap))
+  }
+
   @turn_to(axis)
   self = Diagram { x: @x.without(line), o: @o.without(line) }
   @turn_to(axis)
@@ -117,6 +128,8 @@ pub fn Diagram.add_kink(edit self, axis: Axis, line: Int, cut: Int, is_x_first: 
 fn Diagram.shift(edit self, axis: Axis, distance: Int) {
   require 0 < distance < @size()
   claim @size() == (old self).size()
+  claim if axis is :column { reach.is_shift_by(old self, self, distance, 0) }
+  claim if axis is :row { reach.is_shift_by(old self, self, 0, distance) }
 
   @turn_to(axis)
   self = Diagram { x: @x.rotated(distance), o: @o.rotated(distance) }

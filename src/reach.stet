@@ -1,0 +1,125 @@
+// What "Knotted" means: no shifts and swaps lead to a kink. These definitions are only for claims.
+// They don't use the code that makes the moves, so that it can be checked against them.
+import ./diagram { Axis, Diagram }
+
+// Brings a number that's less than a lap out back into 0..size.
+pub spec fn around(number: Int, size: Int) -> Int {
+  if number < 0 { number + size } else if number >= size { number - size } else { number }
+}
+
+// Where a line at `place` is once `line` has swapped with the next, around the edge if need be.
+pub spec fn exchanged(place: Int, line: Int, size: Int) -> Int {
+  next = around(line + 1, size)
+  if place == line { next } else if place == next { line } else { place }
+}
+
+// Whether a strand from a to b and one from c to d each run past a corner of the other.
+pub spec fn alternate(a: Int, b: Int, c: Int, d: Int) -> Bool {
+  (a < c < b or b < c < a or a < d < b or b < d < a)
+    and (c < a < d or d < a < c or c < b < d or d < b < c)
+}
+
+pub spec fn are_neighbors(a: Int, b: Int, size: Int) -> Bool {
+  around(a + 1, size) == b or around(b + 1, size) == a
+}
+
+pub spec fn side(diagram: Diagram) -> Int { diagram.x.values.size }
+
+// Where the Xs of an axis's lines are, and where their Os are.
+pub spec fn xs(diagram: Diagram, axis: Axis) -> [Int] {
+  if axis is :column { diagram.x.values } else { diagram.x.positions }
+}
+
+pub spec fn os(diagram: Diagram, axis: Axis) -> [Int] {
+  if axis is :column { diagram.o.values } else { diagram.o.positions }
+}
+
+pub spec fn is_short(diagram: Diagram, axis: Axis, line: Int) -> Bool {
+  0 <= line < side(diagram)
+    and are_neighbors(xs(diagram, axis)[line], os(diagram, axis)[line], side(diagram))
+}
+
+// A strand counts even if it takes a shift to make it one cell long.
+pub spec fn shows_kink(diagram: Diagram) -> Bool {
+  any line in 0..side(diagram) {
+    is_short(diagram, :column, line) or is_short(diagram, :row, line)
+  }
+}
+
+pub spec fn may_swap(diagram: Diagram, axis: Axis, line: Int) -> Bool {
+  (x, o, next) = (xs(diagram, axis), os(diagram, axis), around(line + 1, side(diagram)))
+  0 <= line < side(diagram) and not alternate(x[line], o[line], x[next], o[next])
+}
+
+// Both lists have the row of a mark in each column. Whether `to` is `from` with every mark moved
+// right and down, around the edges.
+pub spec fn is_moved(from: [Int], to: [Int], right: Int, down: Int) -> Bool {
+  size = from.size
+  to.size == size and 0 <= right < size and 0 <= down < size and every column in 0..size {
+    0 <= from[column] < size
+      and to[around(column + right, size)] == around(from[column] + down, size)
+  }
+}
+
+pub spec fn is_shift_by(from: Diagram, to: Diagram, right: Int, down: Int) -> Bool {
+  is_moved(from.x.values, to.x.values, right, down)
+    and is_moved(from.o.values, to.o.values, right, down)
+}
+
+pub spec fn is_shift(from: Diagram, to: Diagram) -> Bool {
+  any right in 0..side(from) {
+    any down in 0..side(from) { is_shift_by(from, to, right, down) }
+  }
+}
+
+// Whether `to` is `from` with a line and the next exchanged.
+pub spec fn is_swap_of(from: Diagram, to: Diagram, axis: Axis, line: Int) -> Bool {
+  size = side(from)
+  side(to) == size and 0 <= line < size and every other in 0..size {
+    xs(to, axis)[other] == xs(from, axis)[exchanged(other, line, size)]
+      and os(to, axis)[other] == os(from, axis)[exchanged(other, line, size)]
+  }
+}
+
+pub spec fn is_swap(from: Diagram, to: Diagram) -> Bool {
+  any axis: Axis {
+    any line in 0..side(from) {
+      may_swap(from, axis, line) and is_swap_of(from, to, axis, line)
+    }
+  }
+}
+
+// Each diagram follows from the one before by a shift or an allowed swap.
+pub spec fn is_path(path: [Diagram]) -> Bool {
+  every i in 1..path.size {
+    is_shift(path[i - 1], path[i]) or is_swap(path[i - 1], path[i])
+  }
+}
+
+pub spec fn is_stuck(start: Diagram) -> Bool {
+  every path: List<Diagram> {
+    if path.size > 0 and path[0] == start and is_path(path) { not shows_kink(path[path.size - 1]) }
+  }
+}
+
+// A loop is stuck if it's in a set of diagrams that no move leaves, and in which none has a kink.
+pub proof fn trapped_is_stuck(start: Diagram, is_inside: fn(Diagram) -> Bool) {
+  require is_inside(start)
+  require every from: Diagram {
+    if is_inside(from) { not shows_kink(from) }
+  }
+
+  require every from: Diagram {
+    every to: Diagram {
+      if is_inside(from) and (is_shift(from, to) or is_swap(from, to)) { is_inside(to) }
+    }
+  }
+
+  claim is_stuck(start)
+
+  prove every path: List<Diagram> {
+    if path.size > 0 and path[0] == start and is_path(path) { is_inside(path[path.size - 1]) }
+  } by {
+    prove every i in 0..path.size { is_inside(path[i]) }
+  }
+}

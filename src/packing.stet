@@ -5,12 +5,15 @@
 // never has to make a shift, and keeps one key in place of up to size² diagrams.
 import ./diagram { Diagram }
 import ./permutation { wrapped }
+import ./reach
 import ./tour { after }
 
 type Bits = Int where 1 <= it <= 56
 
 // The layout of the keys for one size of grid.
 pub type Packing { size: Size, bits: Bits, rows_per_word: Size, words_per_permutation: Size }
+  claim 2 <= @size <= 1 << @bits and @rows_per_word >= 1 and @bits * @rows_per_word <= 64
+  claim @rows_before(@words_per_permutation - 1) < @size <= @rows_before(@words_per_permutation)
 
 pub fn Packing.new(size: Size) -> Packing {
   require size >= 2
@@ -22,17 +25,114 @@ pub fn Packing.new(size: Size) -> Packing {
 
 pub fn Packing.words(self) -> Size { 2 * @words_per_permutation }
 
+spec fn Packing.rows_before(self, word: Int) -> Int { word * @rows_per_word }
+
+// The last `count` fields of a word, from the highest to the lowest.
+spec fn fields(word: u64, bits: Bits, count: Int) -> [Int] {
+  claim result.size == max(count, 0)
+  decreases count
+
+  if count <= 0 { return [] }
+  fields(word >> bits, bits, count - 1) + [Int(word & ((u64(1) << bits) - 1))]
+}
+
+// The rows that are packed in some words.
+spec fn Packing.rows(self, words: [u64]) -> [Int] {
+  last = words.last() else return []
+  index = words.size - 1
+  @rows(words[..index]) + fields(last, @bits, min(@rows_per_word, @size - @rows_before(index)))
+}
+
+pub spec fn Packing.x_rows(self, key: [u64]) -> [Int] {
+  opaque
+  @rows(key[..key.size / 2])
+}
+
+pub spec fn Packing.o_rows(self, key: [u64]) -> [Int] {
+  opaque
+  @rows(key[key.size / 2..])
+}
+
+// Whether the key holds the corners of the diagram, or of one of its shifts.
+pub spec fn Packing.is_key_of(self, key: [u64], diagram: Diagram) -> Bool {
+  any right in 0..reach.side(diagram) {
+    any down in 0..reach.side(diagram) {
+      reach.is_moved(@x_rows(key), diagram.x.values, right, down)
+        and reach.is_moved(@o_rows(key), diagram.o.values, right, down)
+    }
+  }
+}
+
+// No diagram is taken for another.
+pub proof fn keys_tell_diagrams_apart(packing: Packing, key: [u64], a: Diagram, b: Diagram) {
+  require packing.is_key_of(key, a), packing.is_key_of(key, b)
+  claim reach.is_shift(a, b)
+
+  size = reach.side(a)
+  (xs, os) = (packing.x_rows(key), packing.o_rows(key))
+  prove every right in 0..size {
+    every down in 0..size {
+      if reach.is_moved(xs, a.x.values, right, down)
+          and reach.is_moved(os, a.o.values, right, down) {
+        reach.is_shift(a, b)
+      }
+    }
+  } by {
+    prove every right_b in 0..size {
+      every down_b in 0..size {
+        if reach.is_moved(xs, b.x.values, right_b, down_b)
+            and reach.is_moved(os, b.o.values, right_b, down_b) {
+          reach.is_shift_by(
+            a,
+            b,
+            reach.around(right_b - right, size),
+            reach.around(down_b - down, size),
+          )
+        }
+      }
+    } by {
+      reach.moves_subtract(xs, a.x.values, b.x.values, right, down, right_b, down_b)
+      reach.moves_subtract(os, a.o.values, b.o.values, right, down, right_b, down_b)
+    }
+  }
+}
+
+proof fn field_is_kept(word: u64, bits: Bits, used: Int, value: u64) {
+  require 0 <= used <= 64 - bits, word < 1 << used, value < 1 << bits
+  claim ((word <<% bits) | value) >> bits == word
+  claim ((word <<% bits) | value) & ((u64(1) << bits) - 1) == value
+  claim ((word <<% bits) | value) < 1 << (used + bits)
+}
+
 // Packs the diagram as it would be if its anchor's X were shifted to the top left cell.
 pub fn Packing.pack(self, diagram: Diagram, edit key: [u64]) {
   require diagram.size() == @size, key.size == @words()
+  claim @is_key_of(key, diagram)
 
   xs = diagram.x.values[..@size]
   os = diagram.o.values[..@size]
   var column = find_anchor(xs, os)
   top = xs[column]
+  spec left = column
+  spec moved_xs = from_corner(xs, left, top)
+  spec moved_os = from_corner(os, left, top)
   for word in 0..@words_per_permutation {
+    invariant column == reach.around(left + min(@rows_before(word), @size), @size)
+    invariant @rows(key[..word]) == moved_xs[..min(@rows_before(word), @size)]
+    invariant @rows(key[@words_per_permutation..@words_per_permutation + word])
+      == moved_os[..min(@rows_before(word), @size)]
+
+    spec done = @rows_before(word)
+    prove 0 <= done < @size
     var x_word = u64(0), o_word = u64(0)
-    for _ in 0..@rows_in(word) {
+    for lane in 0..@rows_in(word) {
+      invariant column == reach.around(left + done + lane, @size)
+      invariant x_word < 1 << (@bits * lane) and o_word < 1 << (@bits * lane)
+      invariant fields(x_word, @bits, lane) == moved_xs[done..done + lane]
+      invariant fields(o_word, @bits, lane) == moved_os[done..done + lane]
+
+      proof field_is_kept(x_word, @bits, @bits * lane, u64(moved_xs[done + lane]))
+      proof field_is_kept(o_word, @bits, @bits * lane, u64(moved_os[done + lane]))
       x_word = (x_word <<% @bits) | u64(wrapped(xs[column] - top, @size))
       o_word = (o_word <<% @bits) | u64(wrapped(os[column] - top, @size))
       column = after(column, @size)
@@ -41,10 +141,26 @@ pub fn Packing.pack(self, diagram: Diagram, edit key: [u64]) {
     key[word] = x_word
     key[@words_per_permutation + word] = o_word
   }
+
+  prove @x_rows(key) == moved_xs and @o_rows(key) == moved_os
+  prove reach.is_moved(moved_xs, xs, left, top) and reach.is_moved(moved_os, os, left, top)
+}
+
+// The rows of some marks, once the given cell has been shifted to the top left.
+spec fn from_corner(rows: [Int], left: Int, top: Int) -> [Int] {
+  require 0 <= left < rows.size
+  claim result.size == rows.size
+  claim every i in 0..rows.size {
+    result[i] == reach.around(rows[reach.around(left + i, rows.size)] - top, rows.size)
+  }
+
+  range_list(0, rows.size)
+    .map(i => reach.around(rows[reach.around(left + i, rows.size)] - top, rows.size))
 }
 
 pub fn Packing.unpack(self, key: [u64]) -> Diagram {
   require key.size == @words()
+  claim result.x.values == @x_rows(key) and result.o.values == @o_rows(key)
 
   xs = @unpack_rows(key[..@words_per_permutation])
   os = @unpack_rows(key[@words_per_permutation..])
@@ -52,11 +168,24 @@ pub fn Packing.unpack(self, key: [u64]) -> Diagram {
 }
 
 fn Packing.unpack_rows(self, words: [u64]) -> List<Int> {
+  proved require words.size == @words_per_permutation
+  claim result == @rows(words)
+
   mask = (u64(1) << @bits) - 1
   var rows = List.filled(@size, 0)
   for index, word in words {
+    invariant rows.size == @size
+    invariant rows[..min(@rows_before(index), @size)] == @rows(words[..index])
+
+    spec done = @rows_before(index)
+    spec count = min(@rows_per_word, @size - done)
+    prove 0 <= done < @size
     var rest = word
     for lane in reverse 0..@rows_in(index) {
+      invariant rows.size == @size and rows[..done] == @rows(words[..index])
+      invariant fields(rest, @bits, lane) + rows[done + lane..done + count]
+        == fields(word, @bits, count)
+
       rows[index * @rows_per_word + lane] = Int(rest & mask)
       rest >>= @bits
     }

@@ -1,5 +1,7 @@
 // What "Knotted" means: no shifts and swaps lead to a kink. These definitions are only for claims.
 // They don't use the code that makes the moves, so that it can be checked against them.
+part proofs/reach
+
 import ./diagram { Axis, Diagram }
 
 // Brings a number that's less than a lap out back into 0..size.
@@ -99,27 +101,5 @@ pub spec fn is_path(path: [Diagram]) -> Bool {
 pub spec fn is_stuck(start: Diagram) -> Bool {
   every path: List<Diagram> {
     if path.size > 0 and path[0] == start and is_path(path) { not shows_kink(path[path.size - 1]) }
-  }
-}
-
-// A loop is stuck if it's in a set of diagrams that no move leaves, and in which none has a kink.
-pub proof fn trapped_is_stuck(start: Diagram, is_inside: fn(Diagram) -> Bool) {
-  require is_inside(start)
-  require every from: Diagram {
-    if is_inside(from) { not shows_kink(from) }
-  }
-
-  require every from: Diagram {
-    every to: Diagram {
-      if is_inside(from) and (is_shift(from, to) or is_swap(from, to)) { is_inside(to) }
-    }
-  }
-
-  claim is_stuck(start)
-
-  prove every path: List<Diagram> {
-    if path.size > 0 and path[0] == start and is_path(path) { is_inside(path[path.size - 1]) }
-  } by {
-    prove every i in 0..path.size { is_inside(path[i]) }
   }
 }

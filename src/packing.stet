@@ -3,6 +3,8 @@
 //
 // Two diagrams get the same key just when wraparound shifts turn one into the other. So the search
 // never has to make a shift, and keeps one key in place of up to size² diagrams.
+part proofs/packing
+
 import ./diagram { Diagram }
 import ./permutation { wrapped }
 import ./reach
@@ -63,47 +65,6 @@ pub spec fn Packing.is_key_of(self, key: [u64], diagram: Diagram) -> Bool {
   }
 }
 
-// No diagram is taken for another.
-pub proof fn keys_tell_diagrams_apart(packing: Packing, key: [u64], a: Diagram, b: Diagram) {
-  require packing.is_key_of(key, a), packing.is_key_of(key, b)
-  claim reach.is_shift(a, b)
-
-  size = reach.side(a)
-  (xs, os) = (packing.x_rows(key), packing.o_rows(key))
-  prove every right in 0..size {
-    every down in 0..size {
-      if reach.is_moved(xs, a.x.values, right, down)
-          and reach.is_moved(os, a.o.values, right, down) {
-        reach.is_shift(a, b)
-      }
-    }
-  } by {
-    prove every right_b in 0..size {
-      every down_b in 0..size {
-        if reach.is_moved(xs, b.x.values, right_b, down_b)
-            and reach.is_moved(os, b.o.values, right_b, down_b) {
-          reach.is_shift_by(
-            a,
-            b,
-            reach.around(right_b - right, size),
-            reach.around(down_b - down, size),
-          )
-        }
-      }
-    } by {
-      reach.moves_subtract(xs, a.x.values, b.x.values, right, down, right_b, down_b)
-      reach.moves_subtract(os, a.o.values, b.o.values, right, down, right_b, down_b)
-    }
-  }
-}
-
-proof fn field_is_kept(word: u64, bits: Bits, used: Int, value: u64) {
-  require 0 <= used <= 64 - bits, word < 1 << used, value < 1 << bits
-  claim ((word <<% bits) | value) >> bits == word
-  claim ((word <<% bits) | value) & ((u64(1) << bits) - 1) == value
-  claim ((word <<% bits) | value) < 1 << (used + bits)
-}
-
 // Packs the diagram as it would be if its anchor's X were shifted to the top left cell.
 pub fn Packing.pack(self, diagram: Diagram, edit key: [u64]) {
   require diagram.size() == @size, key.size == @words()
@@ -144,18 +105,6 @@ pub fn Packing.pack(self, diagram: Diagram, edit key: [u64]) {
 
   prove @x_rows(key) == moved_xs and @o_rows(key) == moved_os
   prove reach.is_moved(moved_xs, xs, left, top) and reach.is_moved(moved_os, os, left, top)
-}
-
-// The rows of some marks, once the given cell has been shifted to the top left.
-spec fn from_corner(rows: [Int], left: Int, top: Int) -> [Int] {
-  require 0 <= left < rows.size
-  claim result.size == rows.size
-  claim every i in 0..rows.size {
-    result[i] == reach.around(rows[reach.around(left + i, rows.size)] - top, rows.size)
-  }
-
-  range_list(0, rows.size)
-    .map(i => reach.around(rows[reach.around(left + i, rows.size)] - top, rows.size))
 }
 
 pub fn Packing.unpack(self, key: [u64]) -> Diagram {

@@ -1,7 +1,10 @@
 // Searches for swaps that uncover a kink. It treats the grid as wrapping around in both directions,
 // which takes the place of shifts.
+part proofs/search
+
 import ./diagram { Axis, Diagram }
-import ./packing { Packing }
+import ./packing { Packing, shifts_share_keys }
+import ./reach
 import ./seen { Seen }
 
 // A swap of a line with the next, which for the last line is the first.
@@ -54,14 +57,38 @@ pub fn find_kink(start: Diagram, order: Order, memory: Int) -> Finding {
     every Seen.add(_, _, _) returned outcome { outcome != :full }
   }
 
-  var search = Search.new(start.size(), order, memory)
-  search.neighbors.push(search.pack_neighbor(start, 0))
-  while search.store_neighbors() {
-    next = search.waiting.pop(comes_first) else return :no_kink(search.seen.size)
-    if search.expand(next) is :kink { return :swaps(search.retrace(start, next.number)) }
-  }
+  // And then it's true: no diagram was left waiting, no swap was passed over, and no kink missed.
+  claim if result is :no_kink(_) and not reach.shows_kink(start) { reach.is_stuck(start) }
 
-  :out_of_room(search.seen.size)
+  var search = Search.new(start.size(), order, memory)
+  search.list_neighbor(start, 0)
+  spec packing = search.packing
+  loop {
+    invariant search.packing == packing
+    invariant is_among(packing, search.seen.key_list() + search.listed(), start)
+    invariant every number, key in search.seen.key_list() {
+      search.is_waiting(number)
+        or is_explored(packing, key, search.seen.key_list() + search.listed())
+    }
+
+    spec known = search.seen.key_list() + search.listed()
+    if not search.store_neighbors() { return :out_of_room(search.seen.size) }
+    spec keys = search.seen.key_list()
+    proof more_keys_do_no_harm(packing, known, keys)
+    prove every number, key in keys { search.is_waiting(number) or is_explored(packing, key, keys) }
+    next = search.waiting.pop(comes_first) else {
+      proof if not reach.shows_kink(start) { explored_is_stuck(packing, keys, start) }
+      return :no_kink(search.seen.size)
+    }
+
+    prove every number, key in keys {
+      number == next.number or search.is_waiting(number) or is_explored(packing, key, keys)
+    }
+
+    if search.expand(next) is :kink { return :swaps(search.retrace(start, next.number)) }
+    proof more_keys_do_no_harm(packing, keys, keys + search.listed())
+    proof more_keys_do_no_harm(packing, search.listed(), keys + search.listed())
+  }
 }
 
 // How many diagrams of this size a search may see before it's out of room.
@@ -89,10 +116,28 @@ type Expansion = kink | neighbors
 
 // Lists a diagram's neighbors, unless one of them has a kink.
 fn Search.expand(edit self, from: Waiting) -> Expansion {
+  require from.number < @seen.size
+  claim if result is :neighbors {
+    is_explored(@packing, @seen.key_list()[from.number], @listed())
+  }
+
   var diagram = @packing.unpack(@seen.key(from.number))
+  spec own = diagram
   @neighbors.clear()
-  for axis in Axis.all {
+  for done, axis in Axis.all {
+    invariant diagram == own
+    invariant every earlier in Axis.all[..done] {
+      every line in 0..reach.side(own) { is_tried(@packing, @listed(), own, earlier, line) }
+    }
+
     for line in 0..diagram.size() {
+      invariant diagram == own
+      invariant every earlier in Axis.all[..done] {
+        every other in 0..reach.side(own) { is_tried(@packing, @listed(), own, earlier, other) }
+      }
+
+      invariant every other in 0..line { is_tried(@packing, @listed(), own, axis, other) }
+
       if not diagram.can_swap(axis, line) { continue }
       before = diagram.lengths_across(axis, line)
       diagram.swap(axis, line)
@@ -100,28 +145,52 @@ fn Search.expand(edit self, from: Waiting) -> Expansion {
       if after.has(1) { return :kink }
 
       rank = from.rank + after.sum(length => @costs[length]) - before.sum(length => @costs[length])
-      neighbor = @pack_neighbor(diagram, i32(rank))
-      @neighbors.push(neighbor)
+      spec next = diagram
+      spec earlier_keys = @listed()
+      @list_neighbor(diagram, i32(rank))
       diagram.swap(axis, line)
+      proof if not reach.shows_kink(own) { reach.swap_makes_no_other_kink(own, next, axis, line) }
+      proof reach.swap_undoes_itself(own, next, diagram, axis, line)
+      proof more_keys_do_no_harm(@packing, earlier_keys, @listed())
     }
   }
 
+  proof tried_is_explored(@packing, @seen.key_list()[from.number], @listed(), own)
   :neighbors
 }
 
-inline fn Search.pack_neighbor(edit self, diagram: Diagram, rank: i32) -> Neighbor {
+inline fn Search.list_neighbor(edit self, diagram: Diagram, rank: i32) {
+  claim every key in (old self).listed() { @listed().has(key) }
+  claim is_among(@packing, @listed(), diagram)
+
   words = @packing.words()
   at = @neighbors.size * words
   @packing.pack(diagram, edit @neighbor_keys[at..at + words])
   hash = seen.hash(@neighbor_keys[at..at + words])
   @seen.prefetch(hash)
-  Neighbor { rank, hash }
+  @neighbors.push(Neighbor { rank, hash })
+  proof seen.split_grows(old @neighbor_keys, @neighbor_keys, words, old @neighbors.size)
 }
 
 // Returns false if there was no room for one of them.
 fn Search.store_neighbors(edit self) -> Bool {
+  claim (old @seen).key_list().is_prefix_of(@seen.key_list())
+  claim if result {
+    every key in @listed() { @seen.key_list().has(key) }
+  }
+
+  claim every number in 0..@seen.size {
+    if (old self).is_waiting(number) or number >= old @seen.size { @is_waiting(number) }
+  }
+
   words = @packing.words()
   for index, neighbor in @neighbors {
+    invariant (old @seen).key_list().is_prefix_of(@seen.key_list())
+    invariant every key in @listed()[..index] { @seen.key_list().has(key) }
+    invariant every number in 0..@seen.size {
+      if (old self).is_waiting(number) or number >= old @seen.size { @is_waiting(number) }
+    }
+
     match @seen.add(@neighbor_keys[index * words..(index + 1) * words], neighbor.hash) {
       :added =>
         @waiting.push(Waiting { rank: neighbor.rank, number: u32(@seen.size - 1) }, comes_first)

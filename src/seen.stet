@@ -21,7 +21,40 @@ pub type Seen {
   slots: List<Slot>,
   pub readonly size: Size = 0,
 }
-  claim @size <= @capacity
+  claim @size <= @capacity and @keys.size == @size * @words
+
+// The first `count` keys of a list in which they lie end to end.
+pub spec fn split(flat: [u64], words: Int, count: Int) -> [[u64]] {
+  claim result.size == max(count, 0)
+
+  range_list(0, count).map(number => part(flat, number * words, words))
+}
+
+spec fn part(flat: [u64], start: Int, words: Int) -> [u64] {
+  if 0 <= start <= start + words <= flat.size { flat[start..start + words] } else { [] }
+}
+
+// Writing a key after the others leaves them as they were.
+pub proof fn split_grows(before: [u64], after: [u64], words: Int, count: Int) {
+  require words >= 0, count >= 0, count * words <= before.size, count * words + words <= after.size
+  require after[..count * words] == before[..count * words]
+  claim split(after, words, count + 1)
+    == split(before, words, count) + [after[count * words..count * words + words]]
+
+  prove every number in 0..count {
+    part(after, number * words, words) == part(before, number * words, words)
+  } by {
+    prove 0 <= number * words and number * words + words <= count * words
+  }
+}
+
+pub spec fn Seen.key_list(self) -> [[u64]] {
+  opaque
+
+  claim result.size == @size
+
+  split(@keys, @words, @size)
+}
 
 pub type Addition = added | known(number: Int) | full
 
@@ -50,6 +83,7 @@ fn Seen.grown_slots(self) -> Int {
 
 pub fn Seen.key(self, number: Int) -> [u64] {
   require 0 <= number < @size
+  claim result == @key_list()[number]
 
   @keys[number * @words..(number + 1) * @words]
 }
@@ -82,6 +116,9 @@ pub inline fn Seen.add(edit self, key: [u64], key_hash: u64) -> Addition {
   // A key is never passed off as known, and none is lost.
   claim if result is :known(number) { 0 <= number < @size and @key(number) == key }
   claim @keys == if result is :added { old @keys + key } else { old @keys }
+  claim @key_list()
+    == if result is :added { (old self).key_list() + [key] } else { (old self).key_list() }
+  claim result is :full or @key_list().has(key)
 
   at = @find_slot(key, key_hash)
   if @slots[at] != empty { return :known(@number_in(@slots[at])) }
@@ -90,6 +127,7 @@ pub inline fn Seen.add(edit self, key: [u64], key_hash: u64) -> Addition {
   @slots[at] = @slot_for(@size, key_hash)
   @keys.extend(key)
   @size += 1
+  proof split_grows(old @keys, @keys, @words, old @size)
   if slots_for(@size) > @slots.size { @grow() }
   :added
 }

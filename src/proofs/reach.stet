@@ -45,3 +45,240 @@ pub proof fn moves_subtract(
       == around(from[around(column - right_a, size)] + down_b, size)
   }
 }
+
+pub proof fn moves_add(
+  a: [Int],
+  b: [Int],
+  c: [Int],
+  right: Int,
+  down: Int,
+  more_right: Int,
+  more_down: Int,
+) {
+  require is_moved(a, b, right, down), is_moved(b, c, more_right, more_down)
+  claim is_moved(a, c, around(right + more_right, a.size), around(down + more_down, a.size))
+
+  size = a.size
+  prove every column in 0..size {
+    c[around(column + around(right + more_right, size), size)]
+      == around(b[around(column + right, size)] + more_down, size)
+  }
+}
+
+// A shift, as it looks from either axis: its lines move `along`, and their corners move `across`.
+proof fn shift_on_axis(from: Diagram, to: Diagram, axis: Axis, along: Int, across: Int) {
+  claim (is_moved(xs(from, axis), xs(to, axis), along, across)
+      and is_moved(os(from, axis), os(to, axis), along, across))
+    == if axis is :column {
+      is_shift_by(from, to, along, across)
+    } else {
+      is_shift_by(from, to, across, along)
+    }
+
+  prove if is_moved(from.x.values, to.x.values, across, along) {
+    is_moved(from.x.positions, to.x.positions, along, across)
+  } by {
+    inverse_is_moved(from.x.values, from.x.positions, to.x.values, to.x.positions, across, along)
+  }
+
+  prove if is_moved(from.o.values, to.o.values, across, along) {
+    is_moved(from.o.positions, to.o.positions, along, across)
+  } by {
+    inverse_is_moved(from.o.values, from.o.positions, to.o.values, to.o.positions, across, along)
+  }
+
+  prove if is_moved(from.x.positions, to.x.positions, along, across) {
+    is_moved(from.x.values, to.x.values, across, along)
+  } by {
+    inverse_is_moved(from.x.positions, from.x.values, to.x.positions, to.x.values, along, across)
+  }
+
+  prove if is_moved(from.o.positions, to.o.positions, along, across) {
+    is_moved(from.o.values, to.o.values, across, along)
+  } by {
+    inverse_is_moved(from.o.positions, from.o.values, to.o.positions, to.o.values, along, across)
+  }
+}
+
+proof fn inverse_is_moved(
+  from: [Int],
+  from_back: [Int],
+  to: [Int],
+  to_back: [Int],
+  right: Int,
+  down: Int,
+) {
+  require from_back.size == from.size, to_back.size == to.size
+  require undoes(from, from_back), undoes(to_back, to), is_moved(from, to, right, down)
+  claim is_moved(from_back, to_back, down, right)
+
+  prove every row in 0..from.size {
+    to[around(from_back[row] + right, from.size)] == around(row + down, from.size)
+  }
+}
+
+pub proof fn shift_keeps_kinks(from: Diagram, to: Diagram) {
+  require is_shift(from, to)
+  claim shows_kink(to) == shows_kink(from)
+
+  size = side(from)
+  prove every right in 0..size {
+    every down in 0..size {
+      if is_shift_by(from, to, right, down) { shows_kink(to) == shows_kink(from) }
+    }
+  } by {
+    shift_on_axis(from, to, :row, down, right)
+    prove every line in 0..size {
+      is_short(from, :column, line) == is_short(to, :column, around(line + right, size))
+    }
+
+    prove every line in 0..size {
+      is_short(from, :row, line) == is_short(to, :row, around(line + down, size))
+    }
+
+    prove every line in 0..size {
+      is_short(to, :column, line) == is_short(from, :column, around(line - right, size))
+    }
+
+    prove every line in 0..size {
+      is_short(to, :row, line) == is_short(from, :row, around(line - down, size))
+    }
+  }
+}
+
+pub proof fn shift_keeps_alternation(a: Int, b: Int, c: Int, d: Int, distance: Int, size: Int) {
+  require 0 <= a < size, 0 <= b < size, 0 <= c < size, 0 <= d < size, 0 <= distance < size
+  claim alternate(a, b, c, d) == alternate(
+    around(a + distance, size),
+    around(b + distance, size),
+    around(c + distance, size),
+    around(d + distance, size),
+  )
+}
+
+// Whether there's an allowed swap of `own` that makes a shift of `to`.
+pub spec fn has_swap_like(own: Diagram, to: Diagram) -> Bool {
+  any axis: Axis {
+    any line in 0..side(own) {
+      may_swap(own, axis, line) and every next: Diagram {
+        if is_swap_of(own, next, axis, line) { is_shift(next, to) }
+      }
+    }
+  }
+}
+
+// So a search only has to try the swaps of one of a diagram's shifts.
+pub proof fn swaps_commute_with_shifts(own: Diagram, from: Diagram, to: Diagram) {
+  require is_shift(own, from), is_swap(from, to)
+  claim has_swap_like(own, to)
+
+  size = side(own)
+  prove every right in 0..size {
+    every down in 0..size {
+      every axis: Axis {
+        every line in 0..size {
+          if is_shift_by(own, from, right, down)
+              and may_swap(from, axis, line)
+              and is_swap_of(from, to, axis, line) {
+            has_swap_like(own, to)
+          }
+        }
+      }
+    }
+  } by {
+    (along, across) = if axis is :column { (right, down) } else { (down, right) }
+    shift_on_axis(own, from, axis, along, across)
+    own_line = around(line - along, size)
+    own_next = around(own_line + 1, size)
+    (x, o) = (xs(own, axis), os(own, axis))
+    prove around(own_line + along, size) == line
+      and around(own_next + along, size) == around(line + 1, size)
+    shift_keeps_alternation(x[own_line], o[own_line], x[own_next], o[own_next], across, size)
+    prove may_swap(own, axis, own_line)
+    prove every next: Diagram {
+      if is_swap_of(own, next, axis, own_line) { is_shift_by(next, to, right, down) }
+    } by {
+      exchange_is_moved(x, xs(from, axis), xs(next, axis), xs(to, axis), own_line, along, across)
+      exchange_is_moved(o, os(from, axis), os(next, axis), os(to, axis), own_line, along, across)
+      shift_on_axis(next, to, axis, along, across)
+    }
+  }
+}
+
+proof fn exchange_is_moved(
+  own: [Int],
+  from: [Int],
+  next: [Int],
+  to: [Int],
+  line: Int,
+  along: Int,
+  across: Int,
+) {
+  require is_moved(own, from, along, across), 0 <= line < own.size
+  require next.size == own.size, to.size == own.size
+  require every i in 0..own.size { next[i] == own[exchanged(i, line, own.size)] }
+  require every i in 0..own.size {
+    to[i] == from[exchanged(i, around(line + along, own.size), own.size)]
+  }
+
+  claim is_moved(next, to, along, across)
+
+  size = own.size
+  prove every i in 0..size {
+    exchanged(around(i + along, size), around(line + along, size), size)
+      == around(exchanged(i, line, size) + along, size)
+  }
+}
+
+// A swap moves the corners of the lines across it.
+pub proof fn swap_from_across(from: Diagram, to: Diagram, axis: Axis, line: Int) {
+  require is_swap_of(from, to, axis, line)
+  claim every other in 0..side(from) {
+    xs(to, axis.across())[other] == exchanged(xs(from, axis.across())[other], line, side(from))
+      and os(to, axis.across())[other]
+        == exchanged(os(from, axis.across())[other], line, side(from))
+  }
+
+  size = side(from)
+  prove every other in 0..size {
+    xs(to, axis)[exchanged(xs(from, axis.across())[other], line, size)] == other
+  }
+
+  prove every other in 0..size {
+    os(to, axis)[exchanged(os(from, axis.across())[other], line, size)] == other
+  }
+}
+
+// Only the four strands that end on the swapped lines can become kinks.
+pub proof fn swap_makes_no_other_kink(from: Diagram, to: Diagram, axis: Axis, line: Int) {
+  require is_swap_of(from, to, axis, line), not shows_kink(from)
+  require every moved in [line, around(line + 1, side(from))] {
+    not is_short(to, axis.across(), xs(to, axis)[moved])
+      and not is_short(to, axis.across(), os(to, axis)[moved])
+  }
+
+  claim not shows_kink(to)
+
+  size = side(from)
+  swap_from_across(from, to, axis, line)
+  prove every other in 0..size {
+    not is_short(from, axis, other) and not is_short(from, axis.across(), other)
+  }
+
+  prove every other in 0..size {
+    is_short(to, axis, other) == is_short(from, axis, exchanged(other, line, size))
+  }
+
+  prove every other in 0..size { not is_short(to, axis.across(), other) }
+}
+
+pub proof fn swap_undoes_itself(from: Diagram, to: Diagram, back: Diagram, axis: Axis, line: Int) {
+  require is_swap_of(from, to, axis, line), is_swap_of(to, back, axis, line)
+  claim back == from
+
+  swap_from_across(from, to, axis, line)
+  swap_from_across(to, back, axis, line)
+  prove xs(back, axis) == xs(from, axis) and os(back, axis) == os(from, axis)
+  prove xs(back, axis.across()) == xs(from, axis.across())
+    and os(back, axis.across()) == os(from, axis.across())
+}

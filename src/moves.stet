@@ -136,6 +136,16 @@ fn Diagram.shift(edit self, axis: Axis, distance: Int) {
   @turn_to(axis)
 }
 
+// The grid flipped about its diagonal, with its yarn running the other way.
+pub fn Diagram.flipped(self) -> Diagram {
+  claim never panics
+  claim reach.is_flip(self, result)
+
+  var flipped = Diagram { x: @o, o: @x }
+  flipped.turn_to(:row)
+  flipped
+}
+
 // Each move is written for columns. For rows, this flips the grid about its diagonal, and a second
 // call flips it back.
 inline fn Diagram.turn_to(edit self, axis: Axis) {

@@ -92,6 +92,13 @@ pub spec fn is_swap(from: Diagram, to: Diagram) -> Bool {
   }
 }
 
+// Whether the columns of each are the rows of the other, with the Xs and Os exchanged.
+pub spec fn is_flip(a: Diagram, b: Diagram) -> Bool {
+  every axis: Axis {
+    xs(b, axis) == os(a, axis.across()) and os(b, axis) == xs(a, axis.across())
+  }
+}
+
 // Each diagram follows from the one before by a shift or an allowed swap.
 pub spec fn is_path(path: [Diagram]) -> Bool {
   every i in 1..path.size {

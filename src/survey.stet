@@ -11,7 +11,7 @@ import ./ranked { Ranked }
 import ./rulings
 import ./search { Finding }
 import ./seen { Seen }
-import ./tour { Tour, before }
+import ./tour { Tour }
 
 // A batch of families is split into jobs, which read the table side by side. What they find is
 // then added to it on one core.
@@ -58,7 +58,7 @@ pub fn settle(start: Diagram, capacity: seen.Capacity, memory: Int) -> Finding? 
 
   if not (5 <= start.size() <= bounds.max_size) { return none }
 
-  var survey = try Survey.started(Tour.of(start), capacity), give_up_at: Int? = none
+  var survey = try Survey.started(start, capacity), give_up_at: Int? = none
   while not survey.is_finished() {
     // With too many diagrams, all that's left to learn is whether there's a kink among them.
     if survey.diagrams > capacity and give_up_at is none {
@@ -76,15 +76,9 @@ pub fn settle(start: Diagram, capacity: seen.Capacity, memory: Int) -> Finding? 
 }
 
 // Flipping the grid about its diagonal changes no count, but may give far larger families.
-fn Survey.started(tour: Tour, capacity: Int) -> Survey? {
-  size = tour.rows.size
-  flipped = Tour {
-    columns: tour.rows,
-    rows: List.filled_by(size, label => tour.columns[before(label, size)]),
-  }
-
-  first = try Survey.tried(tour, capacity)
-  second = try Survey.tried(flipped, capacity)
+fn Survey.started(start: Diagram, capacity: Int) -> Survey? {
+  first = try Survey.tried(Tour.of(start), capacity)
+  second = try Survey.tried(Tour.of(start.flipped()), capacity)
   is_first_better = first.diagrams * second.visited() >= second.diagrams * first.visited()
   if is_first_better { first } else { second }
 }

@@ -282,3 +282,71 @@ pub proof fn swap_undoes_itself(from: Diagram, to: Diagram, back: Diagram, axis:
   prove xs(back, axis.across()) == xs(from, axis.across())
     and os(back, axis.across()) == os(from, axis.across())
 }
+
+proof fn flip_keeps_moves(from: Diagram, to: Diagram, flipped_from: Diagram, flipped_to: Diagram) {
+  require is_flip(from, flipped_from), is_flip(to, flipped_to)
+  claim if is_shift(from, to) { is_shift(flipped_from, flipped_to) }
+  claim if is_swap(from, to) { is_swap(flipped_from, flipped_to) }
+
+  size = side(from)
+  prove every right in 0..size {
+    every down in 0..size {
+      if is_shift_by(from, to, right, down) { is_shift_by(flipped_from, flipped_to, down, right) }
+    }
+  } by {
+    shift_on_axis(from, to, :row, down, right)
+  }
+
+  prove every axis: Axis {
+    every line in 0..size {
+      if may_swap(from, axis, line) and is_swap_of(from, to, axis, line) {
+        may_swap(flipped_from, axis.across(), line)
+          and is_swap_of(flipped_from, flipped_to, axis.across(), line)
+      }
+    }
+  } by {
+    cases axis
+  }
+}
+
+// A trap for the flipped diagram does as well.
+pub proof fn trapped_flip_is_stuck(
+  start: Diagram,
+  flipped: Diagram,
+  is_inside: fn(Diagram) -> Bool,
+) {
+  require is_flip(start, flipped), is_inside(flipped)
+  require every from: Diagram {
+    if is_inside(from) { not shows_kink(from) }
+  }
+
+  require every from: Diagram {
+    every to: Diagram {
+      if is_inside(from) and (is_shift(from, to) or is_swap(from, to)) { is_inside(to) }
+    }
+  }
+
+  claim is_stuck(start)
+
+  prove flipped == start.flipped()
+  prove every from: Diagram {
+    if shows_kink(from) { shows_kink(from.flipped()) }
+  } by {
+    prove every line in 0..side(from) {
+      is_short(from, :column, line) == is_short(from.flipped(), :row, line)
+        and is_short(from, :row, line) == is_short(from.flipped(), :column, line)
+    }
+  }
+
+  prove every from: Diagram {
+    every to: Diagram {
+      if is_inside(from.flipped()) and (is_shift(from, to) or is_swap(from, to)) {
+        is_inside(to.flipped())
+      }
+    }
+  } by {
+    flip_keeps_moves(from, to, from.flipped(), to.flipped())
+  }
+
+  trapped_is_stuck(start, diagram => is_inside(diagram.flipped()))
+}

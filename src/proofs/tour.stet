@@ -1,0 +1,174 @@
+// What a diagram's kinks, shifts and swaps are in a tour of it.
+part of tour
+
+pub spec fn shifted(places: [Int], distance: Int) -> [Int] {
+  opaque
+
+  claim result.size == places.size
+  claim every label in 0..places.size {
+    result[label] == around(places[label] + distance, places.size)
+  }
+
+  places.map(place => around(place + distance, places.size))
+}
+
+pub spec fn with_swap(places: [Int], line: Int) -> [Int] {
+  opaque
+
+  claim result.size == places.size
+  claim every label in 0..places.size {
+    result[label] == exchanged(places[label], line, places.size)
+  }
+
+  places.map(place => exchanged(place, line, places.size))
+}
+
+// The same places, for a tour that starts at label `turn`.
+pub spec fn turned(places: [Int], turn: Int) -> [Int] {
+  opaque
+
+  claim result.size == places.size
+  claim if 0 <= turn <= places.size {
+    every label in 0..places.size { result[label] == places[around(label + turn, places.size)] }
+  }
+
+  if 0 <= turn <= places.size { places[turn..] + places[..turn] } else { places }
+}
+
+pub spec fn label_at(places: [Int], place: Int) -> Int {
+  opaque
+
+  claim if is_lineup(places) and 0 <= place < places.size {
+    0 <= result < places.size and places[result] == place
+  }
+
+  proof if is_lineup(places) { every_place_is_taken(places) }
+
+  places.find_where(other => other == place) else 0
+}
+
+proof fn every_place_is_taken(places: [Int]) {
+  require is_lineup(places)
+  claim every place in 0..places.size {
+    any other in places { other == place }
+  }
+
+  pigeonhole_in_range(places, place => place, 0, places.size)
+}
+
+// Whether a label and the next are in neighboring places, so that the strand between is short.
+pub spec fn is_short_at(places: [Int], label: Int) -> Bool {
+  0 <= label < places.size
+    and are_neighbors(places[label], places[around(label + 1, places.size)], places.size)
+}
+
+pub spec fn has_short(places: [Int]) -> Bool {
+  any label in 0..places.size { is_short_at(places, label) }
+}
+
+pub spec fn columns_alternate(rows: [Int], a: Int, b: Int) -> Bool {
+  size = rows.size
+  0 <= a < size
+    and 0 <= b < size
+    and alternate(rows[a], rows[around(a + 1, size)], rows[b], rows[around(b + 1, size)])
+}
+
+pub spec fn rows_alternate(columns: [Int], a: Int, b: Int) -> Bool {
+  size = columns.size
+  0 <= a < size
+    and 0 <= b < size
+    and alternate(
+      columns[a],
+      columns[around(a - 1, size)],
+      columns[b],
+      columns[around(b - 1, size)],
+    )
+}
+
+pub proof fn rows_are_drawn(columns: [Int], rows: [Int], diagram: Diagram) {
+  require draws(columns, rows, diagram)
+  claim is_lineup(rows)
+  claim every label in 0..rows.size {
+    diagram.x.positions[rows[label]] == columns[label]
+      and diagram.o.positions[rows[label]] == columns[around(label - 1, rows.size)]
+  }
+
+  prove every label in 0..rows.size {
+    diagram.o.values[columns[around(label - 1, rows.size)]] == rows[label]
+  }
+}
+
+pub proof fn kinks_are_drawn(columns: [Int], rows: [Int], diagram: Diagram) {
+  require draws(columns, rows, diagram)
+  claim reach.shows_kink(diagram) == (has_short(columns) or has_short(rows))
+
+  size = rows.size
+  rows_are_drawn(columns, rows, diagram)
+  prove every label in 0..size {
+    is_short_at(rows, label) == reach.is_short(diagram, :column, columns[label])
+  }
+
+  prove every label in 0..size {
+    is_short_at(columns, label) == reach.is_short(diagram, :row, rows[around(label + 1, size)])
+  }
+
+  prove every line in 0..size {
+    reach.is_short(diagram, :column, line) == is_short_at(rows, label_at(columns, line))
+  }
+
+  prove every line in 0..size {
+    reach.is_short(diagram, :row, line)
+      == is_short_at(columns, around(label_at(rows, line) - 1, size))
+  }
+}
+
+pub proof fn shift_is_drawn(
+  columns: [Int],
+  rows: [Int],
+  from: Diagram,
+  to: Diagram,
+  right: Int,
+  down: Int,
+) {
+  require draws(columns, rows, from), reach.is_shift_by(from, to, right, down)
+  claim draws(shifted(columns, right), shifted(rows, down), to)
+}
+
+pub proof fn turn_is_drawn(columns: [Int], rows: [Int], diagram: Diagram, turn: Int) {
+  require draws(columns, rows, diagram), 0 <= turn <= rows.size
+  claim draws(turned(columns, turn), turned(rows, turn), diagram)
+
+  size = rows.size
+  prove every label in 0..size {
+    around(around(label + 1, size) + turn, size) == around(around(label + turn, size) + 1, size)
+  }
+}
+
+pub proof fn column_swap_is_drawn(
+  columns: [Int],
+  rows: [Int],
+  from: Diagram,
+  to: Diagram,
+  line: Int,
+) {
+  require draws(columns, rows, from), reach.is_swap_of(from, to, :column, line)
+  claim draws(with_swap(columns, line), rows, to)
+  claim reach.may_swap(from, :column, line) == not columns_alternate(
+    rows,
+    label_at(columns, line),
+    label_at(columns, around(line + 1, rows.size)),
+  )
+}
+
+pub proof fn row_swap_is_drawn(columns: [Int], rows: [Int], from: Diagram, to: Diagram, line: Int) {
+  require draws(columns, rows, from), reach.is_swap_of(from, to, :row, line)
+  claim draws(columns, with_swap(rows, line), to)
+  claim reach.may_swap(from, :row, line) == not rows_alternate(
+    columns,
+    label_at(rows, line),
+    label_at(rows, around(line + 1, rows.size)),
+  )
+
+  rows_are_drawn(columns, rows, from)
+  reach.swap_from_across(from, to, :row, line)
+}

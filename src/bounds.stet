@@ -5,6 +5,7 @@
 // numbers of laps apart, and so the arrangements are just the solutions of bounds like
 // "column j is less than 2 laps ahead of column i". Adding bounds up gives all that they imply.
 import masks
+import ./layouts { Layout }
 
 pub const max_size = 32
 pub type Side = Int where 5 <= it <= max_size
@@ -19,6 +20,12 @@ pub type Bounds = [Lanes; 32]
 // This bound is true of any two columns, and twice it still fits.
 pub const loose: i8 = 63
 
+pub spec fn is_met(bounds: Bounds, size: Side, layout: Layout) -> Bool {
+  every i in 0..size {
+    every j in 0..size { layout.ahead(i, j) <= bounds[i][j] }
+  }
+}
+
 // One arrangement: each column's whole laps, and its place in the next. Columns that can pass each
 // other may share a place.
 pub data Spots { laps: Lanes, places: Lanes }
@@ -26,6 +33,12 @@ pub data Spots { laps: Lanes, places: Lanes }
 // The least bounds on how far ahead of column i the others are. Those that share its place are
 // taken to be behind it.
 pub inline fn Spots.ahead_of(self, i: Label) -> Lanes {
+  claim every j in 0..32 {
+    if -64 < @laps[i] < 64 and -64 < @laps[j] < 64 {
+      result[j] == Int(@laps[j]) - @laps[i] + Int(@places[j] > @places[i])
+    }
+  }
+
   var ahead = [i8(0); 32]
   for j in 0..32 {
     ahead[j] = (@laps[j] -% @laps[i]) +% i8(@places[j] > @places[i])
@@ -38,11 +51,65 @@ pub inline fn first_lanes(size: Side) -> u32 { u32.max_value() >> (32 - size) }
 
 // Lowers each bound to the least that the others imply.
 pub inline fn close(edit bounds: Bounds, size: Side) {
+  proved require every i in 0..size {
+    every j in 0..size { bounds[i][j] <= loose }
+  }
+
+  claim tightens(old bounds, bounds, size)
+
   for via in 0..size {
+    invariant tightens(old bounds, bounds, size)
+
+    spec before_via = bounds
     onward = copy bounds[via]
     for i in 0..size {
+      invariant every done in 0..i {
+        every j in 0..32 {
+          bounds[done][j] == min(before_via[done][j], before_via[done][via] +% onward[j])
+        }
+      }
+
+      invariant every rest in i..32 { bounds[rest] == before_via[rest] }
+
       so_far = bounds[i][via]
       for j in 0..32 { bounds[i][j] = min(bounds[i][j], so_far +% onward[j]) }
+    }
+
+    proof sums_are_implied(before_via, bounds, size, via)
+  }
+}
+
+// No bound has gone up, and none rules out an arrangement that they all allowed.
+pub spec fn tightens(from: Bounds, to: Bounds, size: Side) -> Bool {
+  (every i in 0..size {
+    every j in 0..size { to[i][j] <= from[i][j] }
+  })
+    and every layout: Layout {
+      if layout.size() == size and is_met(from, size, layout) { is_met(to, size, layout) }
+    }
+}
+
+proof fn sums_are_implied(from: Bounds, to: Bounds, size: Side, via: Int) {
+  require 0 <= via < size
+  require every i in 0..size {
+    every j in 0..size { from[i][j] <= loose }
+  }
+
+  require every i in 0..size {
+    every j in 0..size { to[i][j] == min(from[i][j], from[i][via] +% from[via][j]) }
+  }
+
+  claim tightens(from, to, size)
+
+  prove every layout: Layout {
+    if layout.size() == size and is_met(from, size, layout) { is_met(to, size, layout) }
+  } by {
+    prove every i in 0..size {
+      every j in 0..size { layout.ahead(i, j) <= to[i][j] }
+    } by {
+      prove layout.ahead(via, i) <= loose and layout.ahead(j, via) <= loose
+      prove layout.ahead(i, via) <= from[i][via] and layout.ahead(via, j) <= from[via][j]
+      prove from[i][via] +% from[via][j] == Int(from[i][via]) + from[via][j]
     }
   }
 }

@@ -1,35 +1,103 @@
 // A family is all the diagrams that swaps of columns alone lead to. It may have millions of
 // members, and is kept as just one of them. Lines are labeled as in tour.stet.
+part proofs/family
+
 import masks
 import ./bounds { Bounds, Label, Lanes, Side, Spots, first_lanes, leeway }
 import ./diagram { Diagram }
-import ./tour { Tour, after, before }
+import ./layouts { Layout }
+import ./reach { are_neighbors, around, shows_kink }
+import ./tour { Tour, after, before, columns_alternate, has_short, is_lineup }
 
 // `rows` has the place of each row.
 pub data Family { rows: Lanes, columns: Spots }
 
 // What the vector code needs to know about a size of grid.
 pub type Ring { pub readonly size: Side, next: [u8; 32], previous: [u8; 32] }
-
-pub fn Ring.new(size: Side) -> Ring {
-  var ring = Ring { size, next: [0; 32], previous: [0; 32] }
-  for i in 0..size {
-    (ring.next[i], ring.previous[i]) = (u8(after(i, size)), u8(before(i, size)))
+  claim every i in 0..@size {
+    @next[i] == around(i + 1, @size) and @previous[i] == around(i - 1, @size)
   }
 
-  ring
+pub fn Ring.new(size: Side) -> Ring {
+  var next = [u8(0); 32], previous = [u8(0); 32]
+  for i in 0..size {
+    (next[i], previous[i]) = (u8(after(i, size)), u8(before(i, size)))
+  }
+
+  Ring { size, next, previous }
+}
+
+pub spec fn numbers(lanes: Lanes, size: Side) -> [Int] {
+  opaque
+
+  claim result.size == size and every i in 0..size { result[i] == lanes[i] }
+
+  range_list(0, size).map(i => Int(lanes[i]))
+}
+
+pub spec fn Family.layout(self, size: Side) -> Layout {
+  Layout {
+    rows: numbers(@rows, size),
+    laps: numbers(@columns.laps, size),
+    places: numbers(@columns.places, size),
+  }
+}
+
+// The laps are small enough that their differences fit in a byte.
+pub spec fn Family.is_sound(self, size: Side) -> Bool {
+  @layout(size).is_sound() and every i in 0..size { -64 < @columns.laps[i] < 64 }
+}
+
+pub spec fn wall(layout: Layout, i: Int, j: Int) -> Int {
+  if i == j {
+    0
+  } else if columns_alternate(layout.rows, i, j) {
+    layout.ahead(i, j)
+  } else {
+    bounds.loose
+  }
+}
+
+pub spec fn are_walls(walls: Bounds, size: Side, layout: Layout) -> Bool {
+  every i in 0..size {
+    every j in 0..size { walls[i][j] == wall(layout, i, j) }
+  }
+}
+
+// Whether the bounds are as tight as a family's walls, and follow from them.
+pub spec fn is_reach(reach: Bounds, size: Side, layout: Layout) -> Bool {
+  any walls: Bounds {
+    are_walls(walls, size, layout) and bounds.tightens(walls, reach, size)
+  }
 }
 
 inline fn picked(lanes: Lanes, from: [u8; 32]) -> Lanes {
+  claim every j in 0..32 { result[j] == lanes[from[j] & 31] }
+
   var out = [i8(0); 32]
   for j in 0..32 { out[j] = lanes[from[j] & 31] }
   out
 }
 
 pub fn Family.of(tour: Tour) -> Family {
+  proved require 5 <= tour.rows.size <= 32, tour.columns.size == tour.rows.size
+  proved require is_lineup(tour.columns), is_lineup(tour.rows)
+  claim result.is_sound(tour.rows.size)
+  claim result.layout(tour.rows.size).rows == tour.rows
+    and result.layout(tour.rows.size).places == tour.columns
+
   var family = Family { rows: [0; 32], columns: Spots { laps: [0; 32], places: [0; 32] } }
   var laps = 0
   for label, place in tour.columns {
+    invariant 0 <= laps <= label and if label > 0 { family.columns.laps[label - 1] == laps }
+    invariant every i in 0..label { family.rows[i] == tour.rows[i] }
+    invariant every i in 0..label { family.columns.places[i] == tour.columns[i] }
+    invariant every i in 0..label { 0 <= family.columns.laps[i] < 32 }
+    invariant every i in 0..label - 1 {
+      family.columns.laps[i + 1]
+        == family.columns.laps[i] + Int(tour.columns[i + 1] < tour.columns[i])
+    }
+
     if label > 0 and place < tour.columns[label - 1] { laps += 1 }
     family.rows[label] = i8(tour.rows[label])
     family.columns.laps[label] = i8(laps)
@@ -48,9 +116,21 @@ pub fn Family.member(self, size: Side) -> Diagram {
 // A wall stands between two columns whose strands' ends alternate. Its bounds are those that every
 // member meets. Columns that are joined have no wall, but if they ever meet, that's a kink.
 pub inline fn Ring.walls(self, family: Family, edit walls: Bounds) {
+  proved require family.is_sound(@size)
+  claim are_walls(walls, @size, family.layout(@size))
+
   xs = copy family.rows
   os = picked(xs, @next)
+  spec layout = family.layout(@size)
+  prove every j in 0..@size {
+    xs[j] == layout.rows[j] and os[j] == layout.rows[around(j + 1, @size)]
+  }
+
   for i in 0..@size {
+    invariant every done in 0..i {
+      every j in 0..@size { walls[done][j] == wall(layout, done, j) }
+    }
+
     (x, o) = (xs[i], os[i])
     ahead = family.columns.ahead_of(i)
     for j in 0..32 {
@@ -59,20 +139,72 @@ pub inline fn Ring.walls(self, family: Family, edit walls: Bounds) {
     }
 
     walls[i][i] = 0
+    prove every j in 0..@size { walls[i][j] == wall(layout, i, j) } by {
+      prove if i != j { x != xs[j] and o != os[j] and x != o and xs[j] != os[j] }
+      prove ahead[j] == layout.ahead(i, j)
+    }
   }
 }
 
 // Whether any member has a strand one cell long. `reach` is the family's walls, once closed.
 pub inline fn Ring.has_kink(self, family: Family, reach: Bounds) -> Bool {
+  proved require family.is_sound(@size), is_reach(reach, @size, family.layout(@size))
+  claim result or is_kinkless(family.layout(@size), reach, @size)
+
   steps = @steps(family.rows)
   var is_short =
     masks.bitmask_x32(j => (steps[j] == 1) | (steps[j] == i8(@size - 1))) & first_lanes(@size)
-  for i in 0..@size { is_short |= u32(leeway(reach, i, @next[i] & 31) != 1) }
+  spec short_columns = is_short
+  prove if is_short == 0 { not has_short(numbers(family.rows, @size)) } by {
+    prove every j in 0..@size { steps[j] != 1 and steps[j] != @size - 1 }
+  }
+
+  for i in 0..@size {
+    invariant if is_short == 0 {
+      short_columns == 0
+        and every done in 0..i { leeway(reach, done, around(done + 1, @size)) == 1 }
+    }
+
+    is_short |= u32(leeway(reach, i, @next[i] & 31) != 1)
+  }
+
   is_short != 0
+}
+
+// No two joined rows are neighbors, and no two joined columns have room to pass each other.
+pub spec fn is_kinkless(layout: Layout, reach: Bounds, size: Side) -> Bool {
+  not has_short(layout.rows) and every i in 0..size { leeway(reach, i, around(i + 1, size)) == 1 }
+}
+
+// Then none of the family's members has a kink.
+pub proof fn no_kink_is_missed(layout: Layout, reach: Bounds, size: Side, diagram: Diagram) {
+  require layout.is_sound(),
+    layout.size() == size,
+    is_reach(reach, size, layout),
+    is_kinkless(layout, reach, size)
+  require layout.holds(diagram)
+  claim not shows_kink(diagram)
+
+  prove every member: Layout {
+    if layout.has_member(member, diagram) { not shows_kink(diagram) }
+  } by {
+    tour.kinks_are_drawn(member.places, member.rows, diagram)
+    tour.shift_keeps_walls(member.rows, layout.rows)
+    prove every i in 0..size { not tour.is_short_at(member.places, i) } by {
+      joined_columns_stay_apart(layout, reach, size, member, i, around(i + 1, size))
+      joined_columns_stay_apart(layout, reach, size, member, around(i + 1, size), i)
+    }
+  }
 }
 
 // The distance from each row to the next, which is all that a shift leaves of their places.
 inline fn Ring.steps(self, rows: Lanes) -> Lanes {
+  claim every j in 0..@size {
+    if 0 <= rows[j] < @size and 0 <= rows[around(j + 1, @size)] < @size {
+      result[j] == around(Int(rows[around(j + 1, @size)]) - rows[j], @size)
+    }
+  }
+
   var steps = picked(rows, @next)
   for j in 0..32 {
     steps[j] = steps[j] -% rows[j] +% if steps[j] < rows[j] { i8(@size) } else { 0 }

@@ -172,3 +172,42 @@ pub proof fn row_swap_is_drawn(columns: [Int], rows: [Int], from: Diagram, to: D
   rows_are_drawn(columns, rows, from)
   reach.swap_from_across(from, to, :row, line)
 }
+
+pub spec fn differ_by_shift(a: [Int], b: [Int]) -> Bool {
+  a.size == b.size and every label in 0..a.size {
+    around(a[label] - a[0], a.size) == around(b[label] - b[0], a.size)
+  }
+}
+
+pub proof fn shift_is_even(a: [Int], b: [Int]) {
+  require is_lineup(a), is_lineup(b), differ_by_shift(a, b), a.size > 0
+  claim every label in 0..a.size {
+    b[label] == around(a[label] + around(b[0] - a[0], a.size), a.size)
+  }
+}
+
+pub proof fn shift_keeps_walls(a: [Int], b: [Int]) {
+  require is_lineup(a), is_lineup(b), differ_by_shift(a, b), a.size > 0
+  claim every i in 0..a.size {
+    every j in 0..a.size { columns_alternate(a, i, j) == columns_alternate(b, i, j) }
+  }
+
+  claim has_short(a) == has_short(b)
+
+  size = a.size
+  shift_is_even(a, b)
+  prove every i in 0..size {
+    every j in 0..size { columns_alternate(a, i, j) == columns_alternate(b, i, j) }
+  } by {
+    reach.shift_keeps_alternation(
+      a[i],
+      a[around(i + 1, size)],
+      a[j],
+      a[around(j + 1, size)],
+      around(b[0] - a[0], size),
+      size,
+    )
+  }
+
+  prove every label in 0..size { is_short_at(a, label) == is_short_at(b, label) }
+}

@@ -30,13 +30,17 @@ pub spec fn is_met(bounds: Bounds, size: Side, layout: Layout) -> Bool {
 // other may share a place.
 pub data Spots { laps: Lanes, places: Lanes }
 
+pub spec fn Spots.ahead(self, i: Int, j: Int) -> Int {
+  require 0 <= i < 32, 0 <= j < 32
+
+  Int(@laps[j]) - @laps[i] + Int(@places[j] > @places[i])
+}
+
 // The least bounds on how far ahead of column i the others are. Those that share its place are
 // taken to be behind it.
 pub inline fn Spots.ahead_of(self, i: Label) -> Lanes {
   claim every j in 0..32 {
-    if -64 < @laps[i] < 64 and -64 < @laps[j] < 64 {
-      result[j] == Int(@laps[j]) - @laps[i] + Int(@places[j] > @places[i])
-    }
+    if -64 < @laps[i] < 64 and -64 < @laps[j] < 64 { result[j] == @ahead(i, j) }
   }
 
   var ahead = [i8(0); 32]

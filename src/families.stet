@@ -1,8 +1,11 @@
 // The families that a survey has met, numbered in the order they came. Each is packed into 2 bytes
 // for each label. A hash only says where to look, and a match always compares the families.
 import masks
-import ./bounds { Bounds, Side, Spots }
+import ./bounds { Bounds, Lanes, Side, Spots }
 import ./family { Family, Ring }
+import ./layouts { Layout }
+import ./records
+import ./tour
 
 // Vector code reads this many labels at once, whatever the size.
 const padding = 32
@@ -12,7 +15,38 @@ data Slot { hash: u32, number: u32 }
 
 const empty = Slot { hash: 0, number: 0 }
 
-pub type Families { side: Side, packed: List<u16>, slots: List<Slot>, pub readonly size: Size = 0 }
+pub type Families {
+  pub readonly side: Side,
+  packed: List<u16>,
+  slots: List<Slot>,
+  pub readonly size: Size = 0,
+}
+  claim @packed.size == @size * @side + padding
+  claim every stored in @layouts() {
+    stored.is_sound() and stored.laps[0] == 0 and stored.size() == @side
+  }
+  claim every stored in @layouts() { @share_winding(stored) }
+
+spec fn unpacked(record: [u16]) -> Layout {
+  Layout {
+    rows: record.map(label => Int(label & 31)),
+    laps: record.map(label => Int(label >> 10)),
+    places: record.map(label => Int((label >> 5) & 31)),
+  }
+}
+
+pub spec fn Families.layouts(self) -> [Layout] {
+  opaque
+
+  claim result.size == @size
+
+  records.split(@packed, @side, @size).map(record => unpacked(record))
+}
+
+// No swap changes the winding, and `Ring.matches` relies on that.
+pub spec fn Families.share_winding(self, layout: Layout) -> Bool {
+  every stored in @layouts() { stored.winding() == layout.winding() }
+}
 
 pub fn Families.new(side: Side) -> Families {
   Families { side, packed: List.filled(padding, u16(0)), slots: List.filled(256, empty) }
@@ -21,11 +55,20 @@ pub fn Families.new(side: Side) -> Families {
 pub fn Families.bytes(self) -> Int { 2 * @packed.size + 8 * @slots.size }
 
 pub inline fn Families.get(self, number: Int) -> Family {
+  require 0 <= number < @size
+  claim result.layout(@side) == @layouts()[number]
+  claim result.is_sound(@side) and result.columns.laps[0] == 0
+
   packed = @packed[number * @side..][..padding]
   var found = Family { rows: [0; 32], columns: Spots { laps: [0; 32], places: [0; 32] } }
   for j in 0..32 { found.rows[j] = i8(packed[j] & 31) }
   for j in 0..32 { found.columns.places[j] = i8((packed[j] >> 5) & 31) }
   for j in 0..32 { found.columns.laps[j] = i8(packed[j] >> 10) }
+  prove @layouts()[number] == unpacked(packed[..@side]) by {
+    prove number * @side + @side <= @size * @side
+  }
+
+  prove found.layout(@side) == unpacked(packed[..@side])
   found
 }
 
@@ -43,15 +86,72 @@ pub inline fn Families.prefetch_match(self, hash: u32) {
   @prefetch(Int(@slots[at].number) - 1)
 }
 
-// Whether `is_wanted` accepts the number of one of the families that have this hash.
-pub inline fn Families.has(self, hash: u32, is_wanted: fn(Int) -> Bool) -> Bool {
+// Whether the family with these rows and walls is here.
+pub inline fn Families.has(self, ring: Ring, rows: Lanes, walls: Bounds, hash: u32) -> Bool {
+  proved require ring.size == @side, tour.is_lineup(family.numbers(rows, @side))
+
+  // A family is never passed off as known.
+  claim if result {
+    every new: Layout {
+      if new.is_sound()
+          and tour.differ_by_shift(new.rows, family.numbers(rows, @side))
+          and family.are_walls(walls, @side, new)
+          and @share_winding(new) {
+        @cover(new)
+      }
+    }
+  }
+
+  number = @find(hash, other => ring.matches(rows, walls, @get(other)) > 0) else return false
+  proof @match_is_here(number, rows, walls)
+  true
+}
+
+pub spec fn Families.cover(self, layout: Layout) -> Bool {
+  any stored in @layouts() { stored.covers(layout) }
+}
+
+proof fn Families.match_is_here(self, number: Int, rows: Lanes, walls: Bounds) {
+  require 0 <= number < @size
+  require any turn in 0..@side {
+    family.is_match(family.numbers(rows, @side), walls, @side, @layouts()[number].turned(turn))
+  }
+
+  claim every new: Layout {
+    if new.is_sound()
+        and tour.differ_by_shift(new.rows, family.numbers(rows, @side))
+        and family.are_walls(walls, @side, new)
+        and @share_winding(new) {
+      @cover(new)
+    }
+  }
+
+  stored = @layouts()[number]
+  prove every new: Layout {
+    every turn in 0..@side {
+      if new.is_sound()
+          and tour.differ_by_shift(new.rows, family.numbers(rows, @side))
+          and family.are_walls(walls, @side, new)
+          and @share_winding(new)
+          and family.is_match(family.numbers(rows, @side), walls, @side, stored.turned(turn)) {
+        stored.covers(new)
+      }
+    }
+  } by {
+    family.match_is_covered(family.numbers(rows, @side), walls, @side, stored, turn, new)
+  }
+}
+
+// The number of a family that has this hash, and that `is_wanted` accepts.
+inline fn Families.find(self, hash: u32, is_wanted: fn(Int) -> Bool) -> Int? {
   var at = @home(hash)
   while @slots[at].number != 0 {
-    if @slots[at].hash == hash and is_wanted(@slots[at].number - 1) { return true }
+    number = Int(@slots[at].number) - 1
+    if @slots[at].hash == hash and is_wanted(number) { return number }
     at = @next_slot(at)
   }
 
-  false
+  none
 }
 
 // Returns false if the family is already here. `walls` is scratch space.
@@ -62,6 +162,13 @@ pub inline fn Families.add(
   hash: u32,
   edit walls: Bounds,
 ) -> Bool {
+  proved require ring.size == @side, new.is_sound(@side), @share_winding(new.layout(@side))
+
+  // A family is never passed off as known, and none is lost.
+  claim @cover(new.layout(@side)) and @share_winding(new.layout(@side))
+  claim (old self).layouts().is_prefix_of(@layouts()) and @side == old @side
+  claim @size == old @size + Int(result)
+
   // Laps only grow along a tour, by at most one for each label.
   Spots { laps, places } = new.columns
   var packed = [u16(0); 32]
@@ -70,24 +177,69 @@ pub inline fn Families.add(
       u16.wrap(new.rows[j]) | (u16.wrap(places[j]) <<% 5) | (u16.wrap(laps[j] -% laps[0]) <<% 10)
   }
 
-  // Two ways to a family often arrive at the very same member.
-  is_known = @has(hash, number => {
-    stored = @packed[number * @side..][..padding]
-    if (masks.bitmask_x32(j => stored[j] != packed[j]) & bounds.first_lanes(@side)) == 0 {
-      return true
-    }
+  spec layout = new.layout(@side)
+  spec record = unpacked(packed[..@side])
+  proof layouts.laps_are_few(layout)
+  prove every j in 0..@side {
+    record.rows[j] == layout.rows[j]
+      and record.places[j] == layout.places[j]
+      and record.laps[j] == layout.laps[j] - layout.laps[0]
+  } by {
+    packs_a_label(new.rows[j], places[j], laps[j] -% laps[0])
+  }
 
-    ring.walls(new, edit walls)
-    ring.matches(new.rows, walls, @get(number)) > 0
-  })
-
-  if is_known { return false }
+  proof layouts.whole_laps_change_nothing(layout, record)
+  if @find(hash, number => @is_at(number, ring, new, packed, edit walls)) is not none {
+    return false
+  }
 
   @packed.grow_by(@side, 0)
   @packed[@size * @side..][..padding].copy_from(packed)
   @size += 1
+  proof records.split_grows(old @packed, @packed, @side, old @size)
+  prove @packed[old @size * @side..old @size * @side + @side] == packed[..@side]
+  prove @layouts() == (old self).layouts() + [record]
   if 2 * @size > @slots.size { @grow() }
   @enter(Slot { hash, number: u32(@size) })
+  true
+}
+
+proof fn packs_a_label(row: i8, place: i8, laps: i8) {
+  require 0 <= row < 32, 0 <= place < 32, 0 <= laps < 64
+
+  spec packed = u16.wrap(row) | (u16.wrap(place) <<% 5) | (u16.wrap(laps) <<% 10)
+  claim packed & 31 == row and (packed >> 5) & 31 == place and packed >> 10 == laps
+}
+
+// Whether family `number` is `new`, which packs as `packed`.
+inline fn Families.is_at(
+  self,
+  number: Int,
+  ring: Ring,
+  new: Family,
+  packed: [u16; 32],
+  edit walls: Bounds,
+) -> Bool {
+  require 0 <= number < @size
+  proved require ring.size == @side, new.is_sound(@side), @share_winding(new.layout(@side))
+  proved require unpacked(packed[..@side]).covers(new.layout(@side))
+  claim if result { @cover(new.layout(@side)) }
+
+  // Two ways to a family often arrive at the very same member.
+  stored = @packed[number * @side..][..padding]
+  if (masks.bitmask_x32(j => stored[j] != packed[j]) & bounds.first_lanes(@side)) == 0 {
+    prove every j in 0..@side { stored[j] == packed[j] }
+    prove stored[..@side] == packed[..@side]
+    prove @layouts()[number] == unpacked(stored[..@side]) by {
+      prove number * @side + @side <= @size * @side
+    }
+
+    return true
+  }
+
+  ring.walls(new, edit walls)
+  if ring.matches(new.rows, walls, @get(number)) == 0 { return false }
+  proof @match_is_here(number, new.rows, walls)
   true
 }
 

@@ -221,21 +221,73 @@ inline fn Ring.likely_turns(self, steps: Lanes, other_steps: Lanes) -> u32 {
     & first_lanes(@size)
 }
 
+// Whether a layout has these rows, and keeps within these walls.
+pub spec fn is_match(rows: [Int], walls: Bounds, size: Side, layout: Layout) -> Bool {
+  tour.differ_by_shift(rows, layout.rows)
+    and if are_small(walls, size) { bounds.is_met(walls, size, layout) }
+}
+
+pub spec fn are_small(walls: Bounds, size: Side) -> Bool {
+  every i in 0..size {
+    every j in 0..size { -64 < walls[i][j] < 64 }
+  }
+}
+
 // In how many turns `other` is the family that has these rows and walls. That's 0 for another
 // family, and more than 1 only for a symmetric one.
 pub inline fn Ring.matches(self, rows: Lanes, walls: Bounds, other: Family) -> Int {
+  proved require is_lineup(numbers(rows, @size)), other.is_sound(@size), other.columns.laps[0] == 0
+  claim result >= 0
+  claim if result > 0 {
+    any turn in 0..@size {
+      is_match(numbers(rows, @size), walls, @size, other.layout(@size).turned(turn))
+    }
+  }
+
   size = @size
+  spec layout = other.layout(size)
   steps = @steps(rows)
   other_steps = @steps(other.rows)
   var turns = @likely_turns(steps, other_steps), count = 0
   while turns != 0 {
+    invariant (turns & ~first_lanes(size)) == 0
+    invariant if count > 0 {
+      any turn in 0..size {
+        is_match(numbers(rows, size), walls, size, layout.turned(turn))
+      }
+    }
+
     turn = u8(turns.trailing_zeros())
     turns &= turns - 1
     var from = [u8(0); 32]
     for j in 0..32 { from[j] = min(u8(j) +% turn, u8(j) +% turn -% u8(size)) }
+    prove turn < size
+    prove every j in 0..size { from[j] == around(j + turn, size) }
     turned = picked(other_steps, from)
     if (masks.bitmask_x32(j => turned[j] != steps[j]) & first_lanes(size)) != 0 { continue }
-    count += Int(@is_within(@turned(other.columns, from), walls))
+    proof layouts.turn_is_sound(layout, turn)
+    prove every j in 0..size { turned[j] == steps[j] }
+    prove every j in 0..size {
+      tour.step(numbers(rows, size), j) == tour.step(layout.turned(turn).rows, j)
+    } by {
+      prove turned[j] == tour.step(layout.rows, around(j + turn, size))
+    }
+
+    proof tour.same_steps_are_a_shift(numbers(rows, size), layout.turned(turn).rows)
+    proof layouts.laps_are_few(layout)
+    columns = @turned(other.columns, from)
+    prove every j in 0..size {
+      columns.laps[j] == layout.turned(turn).laps[j]
+        and columns.places[j] == layout.turned(turn).places[j]
+    }
+
+    prove every j in 0..size { 0 <= columns.laps[j] < 64 }
+    is_within = @is_within(columns, walls)
+    prove if is_within {
+      is_match(numbers(rows, size), walls, size, layout.turned(turn))
+    }
+
+    count += Int(is_within)
   }
 
   count
@@ -259,8 +311,21 @@ pub inline fn Ring.winding(self, columns: Spots) -> i8 {
 }
 
 inline fn Ring.is_within(self, columns: Spots, walls: Bounds) -> Bool {
+  proved require every i in 0..@size { 0 <= columns.laps[i] < 64 }
+  claim if result and are_small(walls, @size) {
+    every i in 0..@size {
+      every j in 0..@size { columns.ahead(i, j) <= walls[i][j] }
+    }
+  }
+
   var excess = [i8(0); 32]
   for i in 0..@size {
+    invariant if are_small(walls, @size) {
+      every done in 0..i {
+        every j in 0..@size { columns.ahead(done, j) - walls[done][j] <= excess[j] }
+      }
+    }
+
     ahead = columns.ahead_of(i)
     for j in 0..32 { excess[j] = max(excess[j], ahead[j] -% walls[i][j]) }
   }

@@ -60,3 +60,31 @@ pub spec fn Layout.has_member(self, member: Layout, diagram: Diagram) -> Bool {
 pub spec fn Layout.holds(self, diagram: Diagram) -> Bool {
   any member: Layout { @has_member(member, diagram) }
 }
+
+// Whether the first family holds every diagram that the second does.
+pub spec fn Layout.covers(self, other: Layout) -> Bool {
+  every diagram: Diagram {
+    if other.holds(diagram) { @holds(diagram) }
+  }
+}
+
+// The same columns, for a tour that starts at label `turn`. The labels that come around past the
+// last are a whole tour further on.
+pub spec fn Layout.turned(self, turn: Int) -> Layout {
+  opaque
+
+  require @is_sound(), 0 <= turn < @size()
+  claim result.rows == tour.turned(@rows, turn) and result.places == tour.turned(@places, turn)
+  claim result.laps.size == @size() and every i in 0..@size() {
+    result.laps[i]
+      == @laps[around(i + turn, @size())] + if i + turn >= @size() { @winding() } else { 0 }
+  }
+
+  Layout {
+    rows: tour.turned(@rows, turn),
+    laps: range_list(0, @size()).map(
+      i => @laps[around(i + turn, @size())] + if i + turn >= @size() { @winding() } else { 0 }
+    ),
+    places: tour.turned(@places, turn),
+  }
+}

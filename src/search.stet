@@ -5,6 +5,7 @@ part proofs/search
 import ./diagram { Axis, Diagram }
 import ./packing { Packing, shifts_share_keys }
 import ./reach
+import ./records
 import ./seen { Seen }
 
 // A swap of a line with the next, which for the last line is the first.
@@ -169,7 +170,7 @@ inline fn Search.list_neighbor(edit self, diagram: Diagram, rank: i32) {
   hash = seen.hash(@neighbor_keys[at..at + words])
   @seen.prefetch(hash)
   @neighbors.push(Neighbor { rank, hash })
-  proof seen.split_grows(old @neighbor_keys, @neighbor_keys, words, old @neighbors.size)
+  proof records.split_grows(old @neighbor_keys, @neighbor_keys, words, old @neighbors.size)
 }
 
 // Returns false if there was no room for one of them.

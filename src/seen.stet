@@ -1,6 +1,7 @@
 // The keys that a search has seen, numbered in the order they came. They lie end to end in one
 // list, and a hash table of 4-byte slots finds them. A match always compares whole keys, so two
 // diagrams are never taken for each other.
+import ./records
 
 // A slot's low bits are a key's number plus 1, and the bits left over are from the key's hash, so
 // that most wrong keys are passed over without being fetched.
@@ -23,37 +24,12 @@ pub type Seen {
 }
   claim @size <= @capacity and @keys.size == @size * @words
 
-// The first `count` keys of a list in which they lie end to end.
-pub spec fn split(flat: [u64], words: Int, count: Int) -> [[u64]] {
-  claim result.size == max(count, 0)
-
-  range_list(0, count).map(number => part(flat, number * words, words))
-}
-
-spec fn part(flat: [u64], start: Int, words: Int) -> [u64] {
-  if 0 <= start <= start + words <= flat.size { flat[start..start + words] } else { [] }
-}
-
-// Writing a key after the others leaves them as they were.
-pub proof fn split_grows(before: [u64], after: [u64], words: Int, count: Int) {
-  require words >= 0, count >= 0, count * words <= before.size, count * words + words <= after.size
-  require after[..count * words] == before[..count * words]
-  claim split(after, words, count + 1)
-    == split(before, words, count) + [after[count * words..count * words + words]]
-
-  prove every number in 0..count {
-    part(after, number * words, words) == part(before, number * words, words)
-  } by {
-    prove 0 <= number * words and number * words + words <= count * words
-  }
-}
-
 pub spec fn Seen.key_list(self) -> [[u64]] {
   opaque
 
   claim result.size == @size
 
-  split(@keys, @words, @size)
+  records.split(@keys, @words, @size)
 }
 
 pub type Addition = added | known(number: Int) | full
@@ -127,7 +103,7 @@ pub inline fn Seen.add(edit self, key: [u64], key_hash: u64) -> Addition {
   @slots[at] = @slot_for(@size, key_hash)
   @keys.extend(key)
   @size += 1
-  proof split_grows(old @keys, @keys, @words, old @size)
+  proof records.split_grows(old @keys, @keys, @words, old @size)
   if slots_for(@size) > @slots.size { @grow() }
   :added
 }

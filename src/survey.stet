@@ -179,7 +179,7 @@ simd fn visit(ring: Ring, known: Families, job: [u64], is_counting: Bool) -> Rep
     for index, door in doors {
       rows = door.rows_beyond(here.rows)
       ring.pass(door, edit walls)
-      is_known = known.has(hashes[index], other => ring.matches(rows, walls, known.get(other)) > 0)
+      is_known = known.has(ring, rows, walls, hashes[index])
       ring.pass(door, edit walls)
       if is_known { continue }
       report.arrivals.push(Arrival {

@@ -51,3 +51,40 @@ proof fn joined_columns_stay_apart(
     prove passed.ahead(b, a) <= reach[b][a] and member.ahead(a, b) <= reach[a][b]
   }
 }
+
+// Walls leave no choice of how far apart two columns are, and nor does the winding.
+pub proof fn match_is_covered(
+  rows: [Int],
+  walls: Bounds,
+  size: Side,
+  stored: Layout,
+  turn: Int,
+  new: Layout,
+) {
+  require stored.is_sound(),
+    stored.size() == size,
+    0 <= turn < size,
+    is_match(rows, walls, size, stored.turned(turn))
+  require new.is_sound(), tour.differ_by_shift(new.rows, rows), are_walls(walls, size, new)
+  require new.winding() == stored.winding()
+  claim stored.covers(new)
+
+  turned = stored.turned(turn)
+  layouts.turn_is_sound(stored, turn)
+  layouts.laps_are_few(new)
+  prove are_small(walls, size)
+  tour.shift_keeps_walls(new.rows, turned.rows)
+  prove every i in 0..size {
+    every j in 0..size {
+      if new.keeps_apart(i, j) { new.ahead(i, j) == turned.ahead(i, j) }
+    }
+  } by {
+    prove new.keeps_apart(j, i) and turned.keeps_apart(i, j)
+    prove new.ahead(i, j) + new.ahead(j, i) == 1 and turned.ahead(i, j) + turned.ahead(j, i) == 1
+    prove turned.ahead(i, j) <= wall(new, i, j) and turned.ahead(j, i) <= wall(new, j, i)
+    prove if j == i + 1 { new.ahead(i, j) == 1 and turned.ahead(i, j) == 1 }
+    prove if i == j + 1 { new.ahead(j, i) == 1 and turned.ahead(j, i) == 1 }
+  }
+
+  layouts.turn_is_covered(stored, turn, new)
+}

@@ -145,3 +145,108 @@ pub proof fn column_swaps_stay_inside(family: Layout, from: Diagram, to: Diagram
     prove family.has_member(moved, to)
   }
 }
+
+pub proof fn turn_is_sound(layout: Layout, turn: Int) {
+  require layout.is_sound(), 0 <= turn < layout.size()
+  claim layout.turned(turn).is_sound() and layout.turned(turn).winding() == layout.winding()
+  claim every i in 0..layout.size() {
+    every j in 0..layout.size() {
+      layout.turned(turn).keeps_apart(i, j)
+        == layout.keeps_apart(around(i + turn, layout.size()), around(j + turn, layout.size()))
+    }
+  }
+
+  (size, turned) = (layout.size(), layout.turned(turn))
+  prove every i in 0..size {
+    around(around(i + 1, size) + turn, size) == around(around(i + turn, size) + 1, size)
+  }
+
+  prove every i in 0..size {
+    every j in 0..size {
+      turned.keeps_apart(i, j) == layout.keeps_apart(around(i + turn, size), around(j + turn, size))
+    }
+  }
+
+  prove layout.keeps_apart(0, size - 1)
+  prove if turn > 0 {
+    layout.keeps_apart(turn - 1, turn) and layout.ahead(turn - 1, turn) == 1
+  }
+
+  prove every i in 0..size - 1 { turned.ahead(i, i + 1) == 1 } by {
+    prove if i + turn != size - 1 {
+      layout.ahead(around(i + turn, size), around(i + turn, size) + 1) == 1
+    }
+  }
+}
+
+// A member's tour can start anywhere, so a turn of the labels changes none of a family's diagrams.
+pub proof fn turn_is_covered(family: Layout, turn: Int, other: Layout) {
+  require family.is_sound(),
+    0 <= turn < family.size(),
+    other.is_sound(),
+    other.is_kin(family.turned(turn))
+  claim family.covers(other)
+
+  turn_is_sound(family, turn)
+  prove every diagram: Diagram {
+    every member: Layout {
+      if other.has_member(member, diagram) { family.holds(diagram) }
+    }
+  } by {
+    size = family.size()
+    back = around(0 - turn, size)
+    unturned = member.turned(back)
+    kin_of_kin(member, other, family.turned(turn))
+    kin_are_alike(member, family.turned(turn))
+    turn_is_sound(member, back)
+    tour.turn_is_drawn(member.places, member.rows, diagram, back)
+    prove every i in 0..size { around(around(i + back, size) + turn, size) == i }
+    prove tour.differ_by_shift(unturned.rows, family.rows) by {
+      tour.turn_keeps_shift(member.rows, family.turned(turn).rows, back)
+      prove tour.turned(family.turned(turn).rows, back) == family.rows
+    }
+
+    prove every i in 0..size {
+      every j in 0..size {
+        if unturned.keeps_apart(i, j) { unturned.ahead(i, j) == family.ahead(i, j) }
+      }
+    } by {
+      (a, b) = (around(i + back, size), around(j + back, size))
+      prove member.keeps_apart(a, b)
+      prove member.ahead(a, b) == family.turned(turn).ahead(a, b)
+    }
+
+    prove family.has_member(unturned, diagram)
+  }
+}
+
+pub proof fn kin_is_covered(family: Layout, other: Layout) {
+  require other.is_sound(), other.is_kin(family)
+  claim family.covers(other)
+
+  prove every diagram: Diagram {
+    every member: Layout {
+      if other.has_member(member, diagram) { family.has_member(member, diagram) }
+    }
+  } by {
+    kin_of_kin(member, other, family)
+  }
+}
+
+pub proof fn whole_laps_change_nothing(layout: Layout, moved: Layout) {
+  require layout.is_sound(),
+    moved.rows == layout.rows,
+    moved.places == layout.places,
+    moved.laps.size == layout.size()
+  require every i in 0..layout.size() { moved.laps[i] == layout.laps[i] - layout.laps[0] }
+  claim moved.is_sound() and moved.winding() == layout.winding() and moved.covers(layout)
+
+  prove every i in 0..layout.size() {
+    every j in 0..layout.size() {
+      moved.ahead(i, j) == layout.ahead(i, j)
+        and moved.keeps_apart(i, j) == layout.keeps_apart(i, j)
+    }
+  }
+
+  kin_is_covered(moved, layout)
+}

@@ -28,7 +28,7 @@ spec fn is_tried(packing: Packing, keys: [[u64]], own: Diagram, axis: Axis, line
 
 // The keys of the neighbors that are yet to be stored.
 spec fn Search.listed(self) -> [[u64]] {
-  seen.split(@neighbor_keys, @packing.words(), @neighbors.size)
+  records.split(@neighbor_keys, @packing.words(), @neighbors.size)
 }
 
 spec fn Search.is_waiting(self, number: Int) -> Bool {

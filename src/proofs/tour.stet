@@ -211,3 +211,29 @@ pub proof fn shift_keeps_walls(a: [Int], b: [Int]) {
 
   prove every label in 0..size { is_short_at(a, label) == is_short_at(b, label) }
 }
+
+pub proof fn turn_keeps_shift(a: [Int], b: [Int], turn: Int) {
+  require is_lineup(a), is_lineup(b), differ_by_shift(a, b), 0 <= turn < a.size
+  claim differ_by_shift(turned(a, turn), turned(b, turn))
+
+  shift_is_even(a, b)
+}
+
+// The distance from a label to the next.
+pub spec fn step(places: [Int], label: Int) -> Int {
+  require 0 <= label < places.size
+
+  around(places[around(label + 1, places.size)] - places[label], places.size)
+}
+
+pub proof fn same_steps_are_a_shift(a: [Int], b: [Int]) {
+  require is_lineup(a), is_lineup(b), a.size == b.size
+  require every label in 0..a.size { step(a, label) == step(b, label) }
+  claim differ_by_shift(a, b)
+
+  prove every label in 0..a.size {
+    around(a[label] - a[0], a.size) == around(b[label] - b[0], a.size)
+  } by {
+    prove if label > 0 { step(a, label - 1) == step(b, label - 1) }
+  }
+}

@@ -1,12 +1,12 @@
 // A family is all the diagrams that swaps of columns alone lead to. It may have millions of
 // members, and is kept as just one of them. Lines are labeled as in tour.stet.
-part proofs/family
+part proofs/doors, proofs/family
 
 import masks
 import ./bounds { Bounds, Label, Lanes, Side, Spots, first_lanes, leeway }
 import ./diagram { Diagram }
 import ./layouts { Layout }
-import ./reach { are_neighbors, around, shows_kink }
+import ./reach { are_neighbors, around, is_swap_of, may_swap, shows_kink }
 import ./tour { Tour, after, before, columns_alternate, has_short, is_lineup }
 
 // `rows` has the place of each row.
@@ -366,50 +366,124 @@ pub inline fn Ring.hash(self, rows: Lanes, wall_sums: Lanes) -> u32 {
   hash
 }
 
+// No two columns are further apart than this, so it's never taken for `bounds.loose`.
+pub type Laps = i8 where -32 <= it <= 33
+
 // A swap of two rows that some of a family's members allow. It puts up or takes down the wall in
 // each of four pairs of columns, of which one ends on each row. `laps` says which members they are,
 // by how far the second of each pair is ahead of the first.
-pub data Door { rows: [u8; 2], firsts: [u8; 2], seconds: [u8; 2], laps: [i8; 4] }
+pub data Door { rows: [u8; 2], firsts: [u8; 2], seconds: [u8; 2], laps: [Laps; 4] }
 
 pub inline fn Door.pair(self, index: Int) -> (Label, Label) {
   (@firsts[(index >> 1) & 1] & 31, @seconds[index & 1] & 31)
 }
 
-// Adds the doors of a family with no kink. Two rows can swap unless their ends alternate, and they
-// don't just when the four distances' laps cancel out.
-pub inline fn Ring.list_doors(self, rows: Lanes, reach: Bounds, edit doors: List<Door>) {
-  var labels = [u8(0); 32]
-  for label in 0..@size { labels[rows[label] & 31] = u8(label) }
-  for line in 0..@size {
-    (b, d) = (labels[line] & 31, labels[@next[line] & 31] & 31)
-    (a, c) = (@previous[b] & 31, @previous[d] & 31)
-    (least_ac, least_ad) = (1 - Int(reach[c][a]), 1 - Int(reach[d][a]))
-    (least_bc, least_bd) = (1 - Int(reach[c][b]), 1 - Int(reach[d][b]))
-    slack = (reach[a][c] - least_ac)
-      + (reach[a][d] - least_ad)
-      + (reach[b][c] - least_bc)
-      + (reach[b][d] - least_bd)
-    for ac in least_ac..=Int(reach[a][c]) {
-      for ad in least_ad..=Int(reach[a][d]) {
-        for bc in least_bc..=Int(reach[b][c]) {
-          bd = ad + bc - ac
-          if not (least_bd <= bd <= reach[b][d]) { continue }
-          door = Door {
-            rows: [b, d],
-            firsts: [a, b],
-            seconds: [c, d],
-            laps: [i8(ac), i8(ad), i8(bc), i8(bd)],
-          }
+// Lists the doors of a family with no kink.
+pub inline fn Ring.list_doors(self, family: Family, reach: Bounds, edit doors: List<Door>) {
+  proved require family.is_sound(@size), is_reach(reach, @size, family.layout(@size))
+  proved require is_kinkless(family.layout(@size), reach, @size)
+  claim every door in doors { door.belongs_to(family.layout(@size)) }
+  claim every line in 0..@size {
+    has_doors_at(doors, line, family.layout(@size), reach, @size)
+  }
 
-          if slack <= 1 or door.is_used(reach) { doors.push(door) }
+  spec layout = family.layout(@size)
+  var labels = [u8(0); 32]
+  for label in 0..@size {
+    invariant every done in 0..label { labels[layout.rows[done]] == done }
+
+    prove family.rows[label] & 31 == layout.rows[label]
+    labels[family.rows[label] & 31] = u8(label)
+  }
+
+  prove every line in 0..@size { labels[line] == tour.label_at(layout.rows, line) }
+  doors.clear()
+  for line in 0..@size {
+    invariant every door in doors { door.belongs_to(layout) }
+    invariant every done in 0..line { has_doors_at(doors, done, layout, reach, @size) }
+
+    (b, d) = (labels[line] & 31, labels[@next[line] & 31] & 31)
+    prove b == tour.label_at(layout.rows, line)
+      and d == tour.label_at(layout.rows, around(line + 1, @size))
+    prove not tour.is_short_at(layout.rows, b) and not tour.is_short_at(layout.rows, d)
+    spec earlier = doors
+    @add_doors(b, d, reach, edit doors)
+    prove every door in doors { earlier.has(door) or door.belongs_to(layout) } by {
+      if not earlier.has(door) { door_in_reach_belongs(door, layout, reach, @size, b, d) }
+    }
+  }
+}
+
+// Rows b and d can swap unless their ends alternate, and they don't just when the four distances'
+// laps cancel out.
+inline fn Ring.add_doors(self, b: u8, d: u8, reach: Bounds, edit doors: List<Door>) {
+  proved require b < @size, d < @size, b != d, not are_neighbors(b, d, @size)
+  claim every door in old doors { doors.has(door) }
+  claim every door in doors {
+    (old doors).has(door) or door.is_between(b, d, @size) and door.is_within(reach)
+  }
+
+  claim every door: Door {
+    if door.is_needed(b, d, reach, @size) { doors.has(door) }
+  }
+
+  (a, c) = (@previous[b] & 31, @previous[d] & 31)
+  (least_ac, least_ad) = (1 - Int(reach[c][a]), 1 - Int(reach[d][a]))
+  (least_bc, least_bd) = (1 - Int(reach[c][b]), 1 - Int(reach[d][b]))
+  slack = (reach[a][c] - least_ac)
+    + (reach[a][d] - least_ad)
+    + (reach[b][c] - least_bc)
+    + (reach[b][d] - least_bd)
+  prove every door: Door {
+    if door.is_needed(b, d, reach, @size) {
+      least_ac <= door.laps[0] <= reach[a][c]
+        and least_ad <= door.laps[1] <= reach[a][d]
+        and least_bc <= door.laps[2] <= reach[b][c]
+        and least_bd <= door.laps[3] <= reach[b][d]
+    }
+  } by {
+    reached_is_within(door, reach, @size, b, d)
+  }
+
+  for ac in least_ac..reach[a][c] + 1 {
+    invariant are_added(old doors, doors, b, d, reach, @size, ac, least_ad, least_bc)
+
+    for ad in least_ad..reach[a][d] + 1 {
+      invariant are_added(old doors, doors, b, d, reach, @size, ac, ad, least_bc)
+
+      for bc in least_bc..reach[b][c] + 1 {
+        invariant are_added(old doors, doors, b, d, reach, @size, ac, ad, bc)
+
+        bd = ad + bc - ac
+        if not (least_bd <= bd <= reach[b][d]) { continue }
+        door = Door {
+          rows: [b, d],
+          firsts: [a, b],
+          seconds: [c, d],
+          laps: [Laps(ac), Laps(ad), Laps(bc), Laps(bd)],
         }
+
+        prove door.is_between(b, d, @size) and door.is_within(reach)
+        prove every other: Door {
+          if other.is_needed(b, d, reach, @size)
+              and other.laps[0] == ac
+              and other.laps[1] == ad
+              and other.laps[2] == bc {
+            other == door
+          }
+        }
+
+        if slack <= 1 or door.is_used(reach, @size) { doors.push(door) }
       }
     }
   }
 }
 
 // Whether any member has all four distances at once.
-fn Door.is_used(self, reach: Bounds) -> Bool {
+fn Door.is_used(self, reach: Bounds, size: Side) -> Bool {
+  proved require @is_between(@rows[0], @rows[1], size)
+  claim if @is_reached(reach, size) { result }
+
   labels = [@firsts[0] & 31, @firsts[1] & 31, @seconds[0] & 31, @seconds[1] & 31]
   var four = [[0; 4]; 4]
   for i in 0..4 {
@@ -423,8 +497,14 @@ fn Door.is_used(self, reach: Bounds) -> Bool {
 
   // They contradict each other if they put a column behind itself.
   for via in 0..4 {
+    invariant @are_implied(four, labels, reach, size)
+
     for i in 0..4 {
+      invariant @are_implied(four, labels, reach, size)
+
       for j in 0..4 {
+        invariant @are_implied(four, labels, reach, size)
+
         if i == via or j == via { continue }
         sum = four[i][via] +% four[via][j]
         if i != j { four[i][j] = min(four[i][j], sum) } else if sum < 1 { return false }
@@ -436,6 +516,8 @@ fn Door.is_used(self, reach: Bounds) -> Bool {
 }
 
 pub inline fn Door.rows_beyond(self, rows: Lanes) -> Lanes {
+  claim @exchanges(rows, result)
+
   (first, second) = (rows[@rows[0] & 31], rows[@rows[1] & 31])
   var beyond = [i8(0); 32]
   for j in 0..32 {
@@ -449,7 +531,21 @@ inline fn Ring.are_joined(self, a: Label, b: Label) -> Bool { (@next[a] == b) | 
 
 // Turns the walls on one side of a door into those on the other.
 pub inline fn Ring.pass(self, door: Door, edit walls: Bounds) {
+  proved require door.is_between(door.rows[0], door.rows[1], @size)
+  claim door.turns_walls(old walls, walls, @size)
+
   for index in 0..4 {
+    invariant every i in 0..@size {
+      every j in 0..@size {
+        walls[i][j]
+          == if 0 <= max(door.index_of(i, j), door.index_of(j, i)) < index {
+            door.wall_beyond(old walls, i, j, @size)
+          } else {
+            (old walls)[i][j]
+          }
+      }
+    }
+
     (a, b) = door.pair(index)
     is_wall = (walls[a][b] == bounds.loose) & (not @are_joined(a, b))
     walls[a][b] = if is_wall { door.laps[index] } else { bounds.loose }
@@ -474,25 +570,114 @@ pub inline fn Ring.sums_beyond(self, door: Door, walls: Bounds, sums: Lanes, win
   beyond
 }
 
-// The family on the other side of a door.
-pub inline fn Ring.beyond(self, family: Family, reach: Bounds, door: Door) -> Family {
-  rows = door.rows_beyond(family.rows)
-  Spots { laps, places } = family.columns
+// The family on the other side of a door. If this one's own columns aren't at the door, it looks
+// for some that are. Those are checked in place of a proof, and it returns none if they're wrong.
+pub inline fn Ring.beyond(self, family: Family, reach: Bounds, door: Door) -> Family? {
+  proved require family.is_sound(@size), is_reach(reach, @size, family.layout(@size))
+  proved require is_kinkless(family.layout(@size), reach, @size),
+    door.belongs_to(family.layout(@size))
+  claim if result is some(next) {
+    next.is_sound(@size)
+      and next.layout(@size).winding() == family.layout(@size).winding()
+      and every member: Layout {
+        if door.lets_out(member, family.layout(@size)) {
+          next.layout(@size).covers(door.passed_by(member))
+        }
+      }
+  }
+
+  spec layout = family.layout(@size)
+  var columns = copy family.columns
+  if not door.has_at_it(columns) {
+    var near = copy reach
+    for index in 0..4 {
+      (a, b) = door.pair(index)
+      bounds.hold(edit near, @size, a, b, door.laps[index])
+    }
+
+    columns = bounds.middle(near, @size)
+    if not (@is_strictly_within(columns, reach) and door.has_at_it(columns)) { return none }
+    proof inside_is_kin(layout, reach, @size, Family { rows: family.rows, columns }.layout(@size))
+  }
+
+  spec at_door = Family { rows: family.rows, columns }.layout(@size)
+  prove every i in 0..@size { -64 < columns.laps[i] < 64 }
+  prove at_door.is_sound() and at_door.is_kin(layout)
+  proof columns_are_at_door(door, Family { rows: family.rows, columns }, @size)
+  next = Family { rows: door.rows_beyond(family.rows), columns }
+  proof rows_are_passed(door, family, next.rows, @size)
+  prove next.layout(@size) == door.passed_by(at_door)
+  proof door_belongs_to_kin(door, layout, at_door)
+  prove every member: Layout {
+    if door.lets_out(member, layout) { next.layout(@size).covers(door.passed_by(member)) }
+  } by {
+    door_belongs_to_kin(door, layout, member)
+    door_leads_to_one_family(door, layout, member, at_door)
+    layouts.kin_is_covered(next.layout(@size), door.passed_by(member))
+  }
+
+  next
+}
+
+inline fn Door.has_at_it(self, columns: Spots) -> Bool {
+  claim if result {
+    every index in 0..4 { @has_pair_at_it(columns, index) }
+  }
+
+  Spots { laps, places } = columns
   var is_at_door = true
   for index in 0..4 {
-    (a, b) = door.pair(index)
+    invariant if is_at_door {
+      every done in 0..index { @has_pair_at_it(columns, done) }
+    }
+
+    (a, b) = @pair(index)
     is_at_door = is_at_door
       & (places[a] != places[b])
-      & (laps[b] -% laps[a] +% i8(places[b] > places[a]) == door.laps[index])
+      & (laps[b] -% laps[a] +% i8(places[b] > places[a]) == @laps[index])
   }
 
-  if is_at_door { return Family { rows, columns: family.columns } }
+  is_at_door
+}
 
-  var near = copy reach
-  for index in 0..4 {
-    (a, b) = door.pair(index)
-    bounds.hold(edit near, @size, a, b, door.laps[index])
+inline fn Ring.is_strictly_within(self, columns: Spots, reach: Bounds) -> Bool {
+  claim if result {
+    every i in 0..@size {
+      0 <= columns.places[i] < @size
+        and -64 < columns.laps[i] < 64
+        and every j in 0..@size { i == j or 1 - columns.ahead(j, i) <= reach[i][j] }
+    }
   }
 
-  Family { rows, columns: bounds.middle(near, @size) }
+  Spots { laps, places } = columns
+  var is_outside = [u8(0); 32]
+  for j in 0..32 {
+    is_outside[j] = u8((u8.wrap(places[j]) >= u8(@size)) | (laps[j] <= -64) | (laps[j] >= 64))
+  }
+
+  for i in 0..@size {
+    invariant every j in 0..32 {
+      if is_outside[j] == 0 { 0 <= places[j] < @size and -64 < laps[j] < 64 }
+    }
+
+    invariant every done in 0..i {
+      every j in 0..32 {
+        if is_outside[j] == 0 and j != done {
+          laps[j] -% laps[done] +% i8(places[j] >= places[done]) <= reach[done][j]
+        }
+      }
+    }
+
+    for j in 0..32 {
+      ahead = laps[j] -% laps[i] +% i8(places[j] >= places[i])
+      is_outside[j] |= u8((ahead > reach[i][j]) & (u8(j) != u8(i)))
+    }
+  }
+
+  is_inside = (masks.bitmask_x32(j => is_outside[j] != 0) & first_lanes(@size)) == 0
+  prove if is_inside {
+    every j in 0..@size { is_outside[j] == 0 }
+  }
+
+  is_inside
 }

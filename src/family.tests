@@ -40,11 +40,11 @@ fn check_against_members(start: Diagram) {
   if members.any(has_kink) { return }
 
   // The doors lead to the families that hold the members' neighbors, and to no others.
-  ring.list_doors(family.rows, reach, edit doors)
+  ring.list_doors(family, reach, edit doors)
   var unmet = keys_of(row_swaps(members))
   neighbors = copy unmet
   for door in doors {
-    next = ring.beyond(family, reach, door)
+    next = ring.beyond(family, reach, door) else panic("some member is at each door")
     var passed = copy walls
     ring.pass(door, edit passed)
     for i in 0..ring.size {

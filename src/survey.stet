@@ -157,9 +157,8 @@ simd fn visit(ring: Ring, known: Families, job: [u64], is_counting: Bool) -> Rep
     bounds.close(edit reach, ring.size)
     if ring.has_kink(here, reach) { return none }
 
-    doors.clear()
     hashes.clear()
-    ring.list_doors(here.rows, reach, edit doors)
+    ring.list_doors(here, reach, edit doors)
     winding = ring.winding(here.columns)
     sums = ring.wall_sums(walls, winding)
     for door in doors {
@@ -183,7 +182,7 @@ simd fn visit(ring: Ring, known: Families, job: [u64], is_counting: Bool) -> Rep
       ring.pass(door, edit walls)
       if is_known { continue }
       report.arrivals.push(Arrival {
-        family: ring.beyond(here, reach, door),
+        family: try ring.beyond(here, reach, door),
         hash: hashes[index],
         rank: rank_of(orders),
       })

@@ -237,3 +237,65 @@ pub proof fn same_steps_are_a_shift(a: [Int], b: [Int]) {
     prove if label > 0 { step(a, label - 1) == step(b, label - 1) }
   }
 }
+
+// Whether column i ends on row b, and column j on row d.
+pub spec fn end_on(i: Int, j: Int, b: Int, d: Int, size: Int) -> Bool {
+  (i == b or i == around(b - 1, size)) and (j == d or j == around(d - 1, size))
+}
+
+// A swap of rows b and d puts up or takes down the wall between two columns that end on them,
+// unless those are joined. It changes no other.
+pub proof fn row_swap_toggles_walls(rows: [Int], b: Int, d: Int) {
+  require is_lineup(rows), rows.size >= 5, 0 <= b < rows.size, 0 <= d < rows.size
+  require rows[d] == around(rows[b] + 1, rows.size), not are_neighbors(b, d, rows.size)
+  claim is_lineup(with_swap(rows, rows[b]))
+  claim every i in 0..rows.size {
+    every j in 0..rows.size {
+      (columns_alternate(with_swap(rows, rows[b]), i, j) != columns_alternate(rows, i, j))
+        == ((end_on(i, j, b, d, rows.size) or end_on(j, i, b, d, rows.size))
+          and not are_neighbors(i, j, rows.size))
+    }
+  }
+
+  size = rows.size
+  prove every i in 0..size {
+    every j in 0..size {
+      (columns_alternate(with_swap(rows, rows[b]), i, j) != columns_alternate(rows, i, j))
+        == ((end_on(i, j, b, d, size) or end_on(j, i, b, d, size))
+          and not are_neighbors(i, j, size))
+    }
+  } by {
+    (p, q, r, s) = (rows[i], rows[around(i + 1, size)], rows[j], rows[around(j + 1, size)])
+    (first, second) = (rows[b], rows[d])
+    prove end_on(i, j, b, d, size) == ((p == first or q == first) and (r == second or s == second))
+    prove end_on(j, i, b, d, size) == ((r == first or s == first) and (p == second or q == second))
+    prove are_neighbors(i, j, size) == (q == r or p == s)
+    prove p != q and r != s and (p == r) == (q == s)
+    prove not (p == first and q == second) and not (p == second and q == first)
+    exchange_toggles_alternation(p, q, r, s, first, size)
+  }
+}
+
+proof fn exchange_toggles_alternation(p: Int, q: Int, r: Int, s: Int, line: Int, size: Int) {
+  require 0 <= p < size,
+    0 <= q < size,
+    0 <= r < size,
+    0 <= s < size,
+    0 <= line < size,
+    p != q,
+    r != s
+
+  spec next = around(line + 1, size)
+  claim (alternate(
+    exchanged(p, line, size),
+    exchanged(q, line, size),
+    exchanged(r, line, size),
+    exchanged(s, line, size),
+  ) != alternate(p, q, r, s))
+    == (p != r
+      and p != s
+      and q != r
+      and q != s
+      and ((p == line or q == line) and (r == next or s == next)
+        or (r == line or s == line) and (p == next or q == next)))
+}

@@ -146,7 +146,20 @@ pub inline fn Ring.walls(self, family: Family, edit walls: Bounds) {
   }
 }
 
-// Whether any member has a strand one cell long. `reach` is the family's walls, once closed.
+// Works out a family's walls, and its reach, which is all the bounds that they imply.
+pub inline fn Ring.measure(self, family: Family, edit walls: Bounds, edit reach: Bounds) {
+  proved require family.is_sound(@size)
+  claim are_walls(walls, @size, family.layout(@size))
+    and is_reach(reach, @size, family.layout(@size))
+
+  @walls(family, edit walls)
+  for i in 0..@size { reach[i] = walls[i] }
+  proof layouts.laps_are_few(family.layout(@size))
+  prove are_walls(reach, @size, family.layout(@size))
+  bounds.close(edit reach, @size)
+}
+
+// Whether any member has a strand one cell long.
 pub inline fn Ring.has_kink(self, family: Family, reach: Bounds) -> Bool {
   proved require family.is_sound(@size), is_reach(reach, @size, family.layout(@size))
   claim result or is_kinkless(family.layout(@size), reach, @size)

@@ -1,13 +1,20 @@
 // Goes through all the diagrams within reach a family at a time, on every core. It can't say which
 // swaps a search would find. But if there's no kink at all, a search's answer only depends on how
 // many diagrams there are, and this counts them tens or thousands of times faster.
+part proofs/survey
+
 import parallel
 import ./bounds { Bounds, Counter }
-import ./diagram { Diagram }
+import ./diagram { Axis, Diagram }
 import ./families { Families }
 import ./family { Door, Family, Ring }
+import ./layouts { Layout }
 import ./packing { Packing }
 import ./ranked { Ranked }
+import ./reach {
+  is_shift, is_stuck, is_swap_of, may_swap, shows_kink, side, trapped_flip_is_stuck,
+  trapped_is_stuck,
+}
 import ./rulings
 import ./search { Finding }
 import ./seen { Seen }
@@ -37,6 +44,7 @@ type Survey {
   diagrams: Int = 0,               // Exact but for `symmetric`, until it passes the capacity.
   symmetric: List<Symmetric> = [],
 }
+  claim @ring.size == @families.side
 
 // A family that a turn of the labels maps to itself. Some of its orders are the same diagram, so
 // it counts for `least` until it's worth listing them.
@@ -56,10 +64,15 @@ pub fn settle(start: Diagram, capacity: seen.Capacity, memory: Int) -> Finding? 
       and every Survey.advance(_, _) returned is_clear { is_clear }
   }
 
+  // And then it's true, however many families and diagrams there are.
+  claim if result is some(:no_kink(_)) { is_stuck(start) }
+
   if not (5 <= start.size() <= bounds.max_size) { return none }
 
   var survey = try Survey.started(start, capacity), give_up_at: Int? = none
   while not survey.is_finished() {
+    invariant survey.is_on_track() and survey.is_from(start)
+
     // With too many diagrams, all that's left to learn is whether there's a kink among them.
     if survey.diagrams > capacity and give_up_at is none {
       if rulings.rule_out_kinks(start, memory - survey.bytes()) { return :out_of_room(capacity) }
@@ -71,27 +84,42 @@ pub fn settle(start: Diagram, capacity: seen.Capacity, memory: Int) -> Finding? 
     if not survey.advance(capacity) { return none }
   }
 
+  proof survey.waiting.empty_has_nothing()
+  proof explored_is_stuck(survey.families.layouts(), start)
   count = try survey.exact_count(capacity, memory)
   if count > capacity { :out_of_room(capacity) } else { :no_kink(count) }
 }
 
 // Flipping the grid about its diagonal changes no count, but may give far larger families.
 fn Survey.started(start: Diagram, capacity: Int) -> Survey? {
-  first = try Survey.tried(Tour.of(start), capacity)
-  second = try Survey.tried(Tour.of(start.flipped()), capacity)
+  proved require 5 <= start.size() <= bounds.max_size
+  claim if result is some(survey) { survey.is_on_track() and survey.is_from(start) }
+
+  first = try Survey.tried(start, capacity)
+  second = try Survey.tried(start.flipped(), capacity)
   is_first_better = first.diagrams * second.visited() >= second.diagrams * first.visited()
   if is_first_better { first } else { second }
 }
 
-fn Survey.tried(tour: Tour, capacity: Int) -> Survey? {
-  ring = Ring.new(tour.rows.size)
-  start = Family.of(tour)
+fn Survey.tried(diagram: Diagram, capacity: Int) -> Survey? {
+  proved require 5 <= diagram.size() <= bounds.max_size
+  claim if result is some(survey) {
+    survey.is_on_track() and is_among(survey.families.layouts(), diagram)
+  }
+
+  ring = Ring.new(diagram.size())
+  places = Tour.of(diagram)
+  proof tour.rows_are_drawn(places.columns, places.rows, diagram)
+  start = Family.of(places)
+  prove start.layout(ring.size).has_member(start.layout(ring.size), diagram)
   var survey = Survey { ring, families: Families.new(ring.size) }
   var walls: Bounds = [[0; 32]; 32]
   ring.walls(start, edit walls)
   hash = ring.hash(start.rows, ring.wall_sums(walls, ring.winding(start.columns)))
   survey.admit([Arrival { family: start, hash, rank: 0 }])
   while not survey.is_finished() and survey.visited() < trial_families {
+    invariant survey.is_on_track() and is_among(survey.families.layouts(), diagram)
+
     if not survey.advance(capacity) { return none }
   }
 
@@ -111,32 +139,87 @@ fn Survey.bytes(self) -> Int {
 
 // Visits a batch of families. Returns false if one has a kink, or can't be counted.
 fn Survey.advance(edit self, capacity: Int) -> Bool {
+  proved require @is_on_track()
+  claim if result { @is_on_track() }
+  claim every diagram: Diagram {
+    if is_among((old @families).layouts(), diagram) { is_among(@families.layouts(), diagram) }
+  }
+
+  batch = @take_batch()
+  is_counting = @diagrams <= capacity
+  reports = parallel.filled_by(batch.size.ceil_div(families_per_job), index => {
+    visit(@ring, @families, job_of(batch, index), is_counting)
+  })
+
+  spec visited = self
+  prove every index, outcome in reports {
+    if outcome is some(report) { is_reported(visited.families, job_of(batch, index), report) }
+  }
+
+  for index, outcome in reports {
+    invariant @has_grown_from(visited)
+    invariant every item in batch[..min(index * families_per_job, batch.size)] {
+      item < visited.families.size
+        and is_explored(visited.families.layouts()[item], @families.layouts())
+    }
+
+    report = outcome else return false
+    @diagrams += report.diagrams
+    @symmetric.extend(report.symmetric)
+    spec earlier = @families.layouts()
+    prove earlier[0] == visited.families.layouts()[0]
+    @admit(report.arrivals)
+    proof covering_does_no_harm(earlier, @families.layouts())
+    proof covering_does_no_harm(
+      with_arrivals(visited.families, report.arrivals),
+      @families.layouts(),
+    )
+  }
+
+  proof covering_does_no_harm(visited.families.layouts(), @families.layouts())
+  true
+}
+
+fn Survey.take_batch(edit self) -> List<u64> {
+  claim every number: Int {
+    if (old @waiting).has(number) {
+      @waiting.has(number) or any item in result { item == number }
+    }
+  }
+
   wanted = @batch_size()
   var batch = List<u64>(), part = List<u64>()
   while batch.size < wanted and @waiting.lowest_rank() is some(rank) {
+    invariant every number: Int {
+      if (old @waiting).has(number) {
+        @waiting.has(number) or any item in batch { item == number }
+      }
+    }
+
     @waiting.pop_into(rank, wanted - batch.size, edit part)
     batch.extend(part)
   }
 
-  is_counting = @diagrams <= capacity
-  reports = parallel.map(batch.chunks(families_per_job).list(), job => {
-    visit(@ring, @families, job, is_counting)
-  })
+  batch
+}
 
-  for outcome in reports {
-    report = outcome else return false
-    @diagrams += report.diagrams
-    @symmetric.extend(report.symmetric)
-    @admit(report.arrivals)
-  }
-
-  true
+inline fn job_of(batch: [u64], index: Int) -> [u64] {
+  batch[index * families_per_job..min((index + 1) * families_per_job, batch.size)]
 }
 
 simd fn Survey.admit(edit self, arrivals: [Arrival]) {
+  proved require may_enter(@families, arrivals), @families.size > 0 or arrivals.size == 1
+  claim @has_grown_from(old self)
+  claim every arrival in arrivals { @families.cover(arrival.family.layout(@ring.size)) }
+
   var walls: Bounds = [[0; 32]; 32]
   for arrival in arrivals { @families.prefetch_slot(arrival.hash) }
-  for arrival in arrivals {
+  for done, arrival in arrivals {
+    invariant @has_grown_from(old self) and may_enter(@families, arrivals)
+    invariant every earlier in arrivals[..done] {
+      @families.cover(earlier.family.layout(@ring.size))
+    }
+
     if @families.add(@ring, arrival.family, arrival.hash, edit walls) {
       @waiting.push(arrival.rank, u64(@families.size - 1))
     }
@@ -146,27 +229,26 @@ simd fn Survey.admit(edit self, arrivals: [Arrival]) {
 // Counts each family's members, and lists the new families beyond its doors. Those beside large
 // families are visited first, which passes the capacity soonest.
 simd fn visit(ring: Ring, known: Families, job: [u64], is_counting: Bool) -> Report? {
+  proved require ring.size == known.side
+  claim if result is some(report) { is_reported(known, job, report) }
+
   var report = Report {}, counter = Counter.new(), doors = List<Door>(), hashes = List<u32>()
   var walls: Bounds = [[0; 32]; 32], reach: Bounds = [[0; 32]; 32]
   for item in job { known.prefetch(Int(item)) }
-  for item in job {
-    number = Int(item)
-    here = known.get(number)
-    ring.walls(here, edit walls)
-    for i in 0..ring.size { reach[i] = walls[i] }
-    bounds.close(edit reach, ring.size)
-    if ring.has_kink(here, reach) { return none }
-
-    hashes.clear()
-    ring.list_doors(here, reach, edit doors)
-    winding = ring.winding(here.columns)
-    sums = ring.wall_sums(walls, winding)
-    for door in doors {
-      hash = ring.hash(door.rows_beyond(here.rows), ring.sums_beyond(door, walls, sums, winding))
-      known.prefetch_slot(hash)
-      hashes.push(hash)
+  for done, item in job {
+    invariant may_enter(known, report.arrivals)
+    invariant every earlier in job[..done] {
+      earlier < known.size
+        and is_explored(known.layouts()[earlier], with_arrivals(known, report.arrivals))
     }
 
+    number = Int(item)
+    here = known.get(number)
+    ring.measure(here, edit walls, edit reach)
+    if ring.has_kink(here, reach) { return none }
+
+    ring.list_doors(here, reach, edit doors)
+    hash_beyond(ring, known, here, walls, doors, edit hashes)
     symmetries = ring.matches(here.rows, walls, here)
     for hash in hashes { known.prefetch_match(hash) }
     orders = if is_counting { try counter.count(reach, ring.size) } else { 0 }
@@ -175,21 +257,94 @@ simd fn visit(ring: Ring, known: Families, job: [u64], is_counting: Bool) -> Rep
       report.symmetric.push(Symmetric { number, least: orders / symmetries })
     }
 
+    spec layout = here.layout(ring.size)
+    spec earlier_arrivals = report.arrivals
     for index, door in doors {
-      rows = door.rows_beyond(here.rows)
-      ring.pass(door, edit walls)
-      is_known = known.has(ring, rows, walls, hashes[index])
-      ring.pass(door, edit walls)
-      if is_known { continue }
-      report.arrivals.push(Arrival {
-        family: try ring.beyond(here, reach, door),
-        hash: hashes[index],
-        rank: rank_of(orders),
-      })
+      invariant family.are_walls(walls, ring.size, layout)
+      invariant may_enter(known, report.arrivals) and earlier_arrivals.is_prefix_of(report.arrivals)
+      invariant every earlier in doors[..index] {
+        leads_into(earlier, layout, with_arrivals(known, report.arrivals))
+      }
+
+      if is_known_beyond(ring, known, here, door, hashes[index], edit walls) {
+        proof covering_does_no_harm(known.layouts(), with_arrivals(known, report.arrivals))
+        continue
+      }
+
+      next = try ring.beyond(here, reach, door)
+      spec so_far = report.arrivals
+      report.arrivals.push(Arrival { family: next, hash: hashes[index], rank: rank_of(orders) })
+      proof more_arrivals_do_no_harm(known, so_far, report.arrivals)
+      prove with_arrivals(known, report.arrivals)[known.size + so_far.size]
+        == next.layout(ring.size)
+      prove leads_into(door, layout, with_arrivals(known, report.arrivals))
     }
+
+    proof more_arrivals_do_no_harm(known, earlier_arrivals, report.arrivals)
+    proof doors_explore_family(
+      layout,
+      reach,
+      ring.size,
+      doors,
+      with_arrivals(known, report.arrivals),
+    )
   }
 
   report
+}
+
+// Replaces `hashes` with those of the families beyond the doors, and starts to fetch their slots.
+inline fn hash_beyond(
+  ring: Ring,
+  known: Families,
+  here: Family,
+  walls: Bounds,
+  doors: [Door],
+  edit hashes: List<u32>,
+) {
+  hashes.clear()
+  winding = ring.winding(here.columns)
+  sums = ring.wall_sums(walls, winding)
+  for door in doors {
+    hash = ring.hash(door.rows_beyond(here.rows), ring.sums_beyond(door, walls, sums, winding))
+    known.prefetch_slot(hash)
+    hashes.push(hash)
+  }
+}
+
+// `walls` are the family's own, and are left as they were.
+inline fn is_known_beyond(
+  ring: Ring,
+  known: Families,
+  here: Family,
+  door: Door,
+  hash: u32,
+  edit walls: Bounds,
+) -> Bool {
+  proved require ring.size == known.side,
+    here.is_sound(ring.size),
+    known.share_winding(here.layout(ring.size))
+  proved require door.belongs_to(here.layout(ring.size)),
+    family.are_walls(walls, ring.size, here.layout(ring.size))
+  claim family.are_walls(walls, ring.size, here.layout(ring.size))
+  claim if result { leads_into(door, here.layout(ring.size), known.layouts()) }
+
+  spec layout = here.layout(ring.size)
+  rows = door.rows_beyond(here.rows)
+  proof family.rows_are_passed(door, here, rows, ring.size)
+  ring.pass(door, edit walls)
+  spec passed = walls
+  is_known = known.has(ring, rows, walls, hash)
+  ring.pass(door, edit walls)
+  proof family.passing_twice_restores_walls(door, layout, old walls, passed, walls, ring.size)
+  prove every member: Layout {
+    if is_known and door.lets_out(member, layout) { known.cover(door.passed_by(member)) }
+  } by {
+    family.door_belongs_to_kin(door, layout, member)
+    family.walls_are_passed(door, layout, member, old walls, passed, ring.size)
+  }
+
+  is_known
 }
 
 // About -4 log2(orders).

@@ -5,9 +5,13 @@
 // Lineups count as the same if they differ only by a shift, or by a turn, which adds the same
 // amount to every label. A match always compares the whole lineups.
 import ./permutation { wrapped }
-import ./tour { after, before, swapped }
+import ./reach { around }
+import ./tour {
+  after, before, differ_by_shift, has_short, is_lineup, is_period, swapped, turned, with_swap,
+}
 
 pub const max_size = 0x7fff
+pub const max_count = 1 << 24
 
 // Where a swap leads. Adding `turn` to the labels gives those that `lineup` is stored with.
 pub data Link { lineup: u32, turn: u16, period: u16 }
@@ -26,7 +30,7 @@ const unopened: u32 = 0xffff_ffff
 const padding = 32
 
 pub type Lineups {
-  size: Size,
+  pub readonly size: Size,
   factors: List<Int>,
   strand_costs: List<i32>,  // For each difference of two places, plus the size.
   entries: List<Entry> = [],
@@ -37,12 +41,98 @@ pub type Lineups {
   pub readonly links: List<Link> = [],  // Where each line's swap leads.
   wanted: List<u16>,                    // Scratch space for the places of two lineups.
   stored: List<u16>,
+  meanings: ProofOnly<Meanings> = proof_only(Meanings { all: [] }),
+}
+  claim 5 <= @size <= max_size and @wanted.size == @size and @stored.size == @size
+  claim @places.size == @links.size + padding and @labels.size == @places.size
+  claim every factor in @factors { factor >= 2 }
+  claim @all().size == @entries.size and @entries.size <= max_count
+  claim every places in @all() {
+    places.size == @size and is_lineup(places) and not has_short(places)
+  }
+  claim every number, entry in @entries {
+    is_period(@all()[number], entry.period) and @keeps(entry, @all()[number])
+  }
+  claim every a, first in @entries {
+    every b, second in @entries {
+      a == b
+        or first.start == unopened
+        or second.start == unopened
+        or Int(first.start) + @size <= second.start
+        or Int(second.start) + @size <= first.start
+    }
+  }
+  claim every number, entry in @entries {
+    every line in 0..@size {
+      entry.start == unopened
+        or @links[entry.start + line].lineup == unknown
+        or leads(@all(), number, line, @links[entry.start + line])
+    }
+  }
+
+// The place of each label in each lineup.
+spec data Meanings { all: List<List<Int>> }
+spec data Meaning { places: List<Int> }
+
+pub spec fn Lineups.all(self) -> [[Int]] { @meanings.all }
+
+// Whether the link is where a swap of lineup `number` leads. It may always claim a kink.
+pub spec fn leads(all: [[Int]], number: Int, line: Int, link: Link) -> Bool {
+  link.lineup == kink
+    or (0 <= number < all.size
+      and link.lineup < all.size
+      and link.turn < all[number].size
+      and is_period(all[link.lineup], link.period)
+      and differ_by_shift(with_swap(all[number], line), turned(all[link.lineup], link.turn)))
+}
+
+pub spec fn Lineups.is_written(self, start: Int, places: [Int]) -> Bool {
+  0 <= start
+    and start + @size + padding <= min(@places.size, @labels.size)
+    and places.size == @size
+    and every label in 0..@size {
+      @places[start + label] == places[label]
+        and 0 <= places[label] < @size
+        and @labels[start + places[label]] == label
+    }
+}
+
+spec fn Lineups.keeps(self, entry: Entry, places: [Int]) -> Bool {
+  if entry.start != unopened { return @is_written(entry.start, places) }
+  entry.line < @size and @is_written(entry.parent, with_swap(places, entry.line))
+}
+
+pub spec fn Lineups.is_open(self, number: Int, start: Int) -> Bool {
+  0 <= number < @entries.size and @entries[number].start == start and start != unopened
+}
+
+// No lineup has changed, and those that were open still are.
+pub spec fn Lineups.extends(self, earlier: Lineups) -> Bool {
+  @size == earlier.size
+    and earlier.all().is_prefix_of(@all())
+    and every number in 0..earlier.entries.size {
+      earlier.entries[number].start == unopened or @is_open(number, earlier.entries[number].start)
+    }
+}
+
+spec fn numbers(places: [u16]) -> [Int] {
+  opaque
+
+  claim result.size == places.size and every i in 0..places.size { result[i] == places[i] }
+
+  places.map(place => Int(place))
 }
 
 // `places` becomes lineup 0. No two labels in a row may be in neighboring places, since that's a
 // kink. `costs` has the cost of a strand of each length.
 pub fn Lineups.new(places: [Int], costs: [Int]) -> Lineups {
   require 5 <= places.size <= max_size
+  require every label, place in places {
+    not are_joined(place, places[after(label, places.size)], places.size)
+  }
+
+  proved require is_lineup(places)
+  claim result.size == places.size and result.all() == [places]
 
   size = places.size
   var table = Lineups {
@@ -60,23 +150,32 @@ pub fn Lineups.new(places: [Int], costs: [Int]) -> Lineups {
     stored: List.filled(size, u16(0)),
   }
 
+  prove numbers(table.wanted) == places and not has_short(places)
   start = table.write_out()
   hash = table.hash_of(start)
   period = period_of(size, table.factors, label => places[label])
-  table.add(Entry { hash, parent: 0, start: u32(start), line: 0, period: u16(period) })
+  proof period_is_one(places, period)
+  table.add(
+    Entry { hash, parent: 0, start: u32(start), line: 0, period: u16(period) },
+    proof_only(Meaning { places }),
+  )
   table
 }
 
 // Whether a batch of swaps might outgrow the 24 bits of a lineup's number, or the 32 of an offset.
 pub fn Lineups.is_nearly_full(self) -> Bool {
-  @entries.size > (1 << 24) - (1 << 20) or @links.size > 1 << 31
+  @entries.size > max_count - (1 << 20) or @links.size > 1 << 31
 }
 
 // With the hash table at the most that it can be for so many entries.
 pub fn Lineups.bytes(self) -> Int { (16 + 32) * @entries.size + 14 * @links.size }
 
 // The least turn that changes nothing but the shift. It's the size, unless the lineup is symmetric.
-pub inline fn Lineups.period(self, lineup: Int) -> Int { @entries[lineup].period }
+pub inline fn Lineups.period(self, lineup: Int) -> Int {
+  claim 0 <= lineup < @all().size and is_period(@all()[lineup], result)
+
+  @entries[lineup].period
+}
 
 // The place of a label, whether or not the lineup is open.
 pub inline fn Lineups.place(self, lineup: Int, label: Int) -> Int {
@@ -101,18 +200,32 @@ pub inline fn Lineups.prefetch_links(self, start: Int) {
 
 // Returns where the lineup starts in `labels`, `places`, `swap_costs` and `links`.
 pub inline fn Lineups.open(edit self, lineup: Int) -> Int {
+  claim @is_open(lineup, result) and @extends(old self)
+
   if @entries[lineup].start == unopened { @open_new(lineup) }
   @entries[lineup].start
 }
 
 fn Lineups.open_new(edit self, lineup: Int) {
+  proved require 0 <= lineup < @entries.size, @entries[lineup].start == unopened
+  claim @is_open(lineup, @entries[lineup].start) and @extends(old self)
+
   entry = @entries[lineup]
   copy_swapped(@places[entry.parent..entry.parent + @size], entry.line, edit @wanted)
+  proof tour.swap_keeps_lineup(@all()[lineup], entry.line)
+  prove numbers(@wanted) == @all()[lineup]
   @entries[lineup].start = u32(@write_out())
 }
 
 // Adds `wanted` to the lists, and returns where it starts.
 fn Lineups.write_out(edit self) -> Int {
+  require @links.size < unopened
+  proved require is_lineup(numbers(@wanted))
+  claim result == old @links.size and @is_written(result, numbers(old @wanted))
+  claim @links.size == result + @size
+    and every at in result..@links.size { @links[at].lineup == unknown }
+  claim @entries == old @entries and @all() == (old self).all() and @size == old @size
+
   size = @size
   start = @links.size
   @labels.grow_by(size, 0)
@@ -121,42 +234,91 @@ fn Lineups.write_out(edit self) -> Int {
   @links.grow_by(size, Link { lineup: unknown, turn: 0, period: 0 })
 
   @places[start..start + size].copy_from(@wanted)
-  edit labels = @labels[start..start + size]
-  for label, place in @wanted { labels[place] = u16(label) }
+  write_labels(@wanted, edit @labels[start..start + size])
+  add_swap_costs(@wanted, @strand_costs, edit @swap_costs[start..start + size])
+  prove every at in 0..start {
+    @places[at] == (old @places)[at]
+      and @labels[at] == (old @labels)[at]
+      and @links[at] == (old @links)[at]
+  }
 
-  // A swap moves one label on and the next one back, and each of them has two strands.
-  edit swap_costs = @swap_costs[start..start + size]
-  for label, place in @wanted {
-    var on = i32(0), back = i32(0)
-    for other in [@wanted[before(label, size)], @wanted[after(label, size)]] {
-      gap = size + place - other
-      on += @strand_costs[if gap == 2 * size - 1 { size } else { gap + 1 }] - @strand_costs[gap]
-      back += @strand_costs[gap - 1] - @strand_costs[gap]
-    }
-
-    swap_costs[place] += i16(on)
-    swap_costs[before(place, size)] += i16(back)
+  prove every number, entry in @entries { @keeps(entry, @all()[number]) } by {
+    prove (old self).keeps(entry, @all()[number])
   }
 
   start
 }
 
+inline fn write_labels(places: [u16], edit labels: [u16]) {
+  proved require is_lineup(numbers(places)), labels.size == places.size
+  claim every label, place in places { labels[place] == label }
+
+  for label, place in places {
+    invariant every done in 0..label { labels[places[done]] == done }
+
+    prove every done in 0..label { numbers(places)[done] != numbers(places)[label] }
+    labels[place] = u16(label)
+  }
+}
+
+// A swap moves one label on and the next one back, and each of them has two strands.
+inline fn add_swap_costs(places: [u16], strand_costs: [i32], edit swap_costs: [i16]) {
+  size = places.size
+  for label, place in places {
+    var on = i32(0), back = i32(0)
+    for other in [places[before(label, size)], places[after(label, size)]] {
+      gap = size + place - other
+      on += strand_costs[if gap == 2 * size - 1 { size } else { gap + 1 }] - strand_costs[gap]
+      back += strand_costs[gap - 1] - strand_costs[gap]
+    }
+
+    swap_costs[place] += i16(on)
+    swap_costs[before(place, size)] += i16(back)
+  }
+}
+
 // Where the swap of `line` with the next leads, from an open lineup that starts at `start`.
 pub inline fn Lineups.follow(edit self, lineup: Int, start: Int, line: Int) -> Link {
-  if @links[start + line].lineup == unknown { @links[start + line] = @find_link(lineup, line) }
+  claim @extends(old self)
+
+  // A lineup is never taken for another, and no kink is missed.
+  claim if (old self).is_open(lineup, start) and 0 <= line < @size {
+    leads(@all(), lineup, line, result)
+  }
+
+  if @links[start + line].lineup == unknown { @write_link(lineup, start, line) }
   @links[start + line]
 }
 
-fn Lineups.find_link(edit self, lineup: Int, line: Int) -> Link {
+fn Lineups.write_link(edit self, lineup: Int, start: Int, line: Int) {
+  require 0 <= line < @size, @entries[lineup].start == start, start != unopened
+  claim @extends(old self)
+    and 0 <= start
+    and start + line < @links.size
+    and leads(@all(), lineup, line, @links[start + line])
+
+  @links[start + line] = @find_link(lineup, start, line)
+}
+
+fn Lineups.find_link(edit self, lineup: Int, start: Int, line: Int) -> Link {
+  proved require @is_open(lineup, start), 0 <= line < @size
+  claim @extends(old self) and leads(@all(), lineup, line, result)
+
   size = @size
-  start = Int(@entries[lineup].start)
+  spec moved = with_swap(@all()[lineup], line)
   if @makes_kink(start, line) { return Link { lineup: kink, turn: 0, period: 0 } }
+  proof @labels_are_written(lineup, start)
+  proof tour.swap_shortens_two_strands(@all()[lineup], line)
+  proof tour.swap_keeps_lineup(@all()[lineup], line)
 
   hash = @entries[lineup].hash +% @hash_change(start, line)
   var at = @home(hash)
   while @slots[at] != 0 {
+    invariant @entries == old @entries and @all() == (old self).all() and @size == size
+
     number = @slots[at] - 1
-    if @entries[number].hash == hash and @turn_to(number, start, line) is some(turn) {
+    if @entries[number].hash == hash
+        and @turn_to(number, proof_only(lineup), start, line) is some(turn) {
       return Link { lineup: number, turn: u16(turn), period: @entries[number].period }
     }
 
@@ -166,8 +328,25 @@ fn Lineups.find_link(edit self, lineup: Int, line: Int) -> Link {
   period = u16(
     period_of(size, @factors, label => swapped(@places[start + label], line, after(line, size)))
   )
-  @add(Entry { hash, parent: u32(start), start: unopened, line: u16(line), period })
+  prove every label in 0..size {
+    moved[label] == swapped(@places[start + label], line, after(line, size))
+  }
+
+  proof period_is_one(moved, period)
+  @add(
+    Entry { hash, parent: u32(start), start: unopened, line: u16(line), period },
+    proof_only(Meaning { places: moved }),
+  )
+  prove turned(moved, 0) == moved
   Link { lineup: u32(@entries.size - 1), turn: 0, period }
+}
+
+pub proof fn Lineups.labels_are_written(self, number: Int, start: Int) {
+  require @is_open(number, start)
+  claim @is_written(start, @all()[number])
+  claim every place in 0..@size {
+    @labels[start + place] == tour.label_at(@all()[number], place)
+  }
 }
 
 // Whether the swap brings either line next to one that it's joined to.
@@ -188,7 +367,14 @@ inline fn Lineups.labels_around(self, start: Int, line: Int) -> [Int; 4] {
 }
 
 // The turn that makes an open lineup, after a swap, into entry `number`.
-fn Lineups.turn_to(edit self, number: Int, start: Int, line: Int) -> Int? {
+fn Lineups.turn_to(edit self, number: Int, lineup: ProofOnly<Int>, start: Int, line: Int) -> Int? {
+  proved require @is_open(lineup, start), 0 <= line < @size, 0 <= number < @entries.size
+  claim @entries == old @entries and @all() == (old self).all() and @size == old @size
+  claim if result is some(turn) {
+    0 <= turn < @size
+      and differ_by_shift(with_swap(@all()[lineup], line), turned(@all()[number], turn))
+  }
+
   size = @size
   copy_swapped(@places[start..start + size], line, edit @wanted)
   entry = @entries[number]
@@ -198,12 +384,31 @@ fn Lineups.turn_to(edit self, number: Int, start: Int, line: Int) -> Int? {
     @stored.copy_from(@places[entry.start..entry.start + size])
   }
 
+  spec moved = with_swap(@all()[lineup], line)
+  proof tour.swap_keeps_lineup(@all()[lineup], line)
+  proof if entry.start == unopened { tour.swap_keeps_lineup(@all()[number], entry.line) }
+  prove every label in 0..size { @wanted[label] == moved[label] }
+  prove every label in 0..size { @stored[label] == @all()[number][label] }
   first_gap = wrapped(Int(@wanted[1]) - @wanted[0], size)
   for turn in 0..size {
     if wrapped(Int(@stored[after(turn, size)]) - @stored[turn], size) != first_gap { continue }
     shift = u16(wrapped(Int(@stored[turn]) - @wanted[0], size))
     if is_shifted(@wanted[..size - turn], @stored[turn..], shift, u16(size))
         and is_shifted(@wanted[size - turn..], @stored[..turn], shift, u16(size)) {
+      prove every label in 0..size {
+        turned(@all()[number], turn)[label] == around(moved[label] + shift, size)
+      } by {
+        prove if label < size - turn {
+          @stored[turn..][label] == around(Int(@wanted[..size - turn][label]) + shift, size)
+        }
+
+        prove if label >= size - turn {
+          @stored[..turn][label + turn - size]
+            == around(Int(@wanted[size - turn..][label + turn - size]) + shift, size)
+        }
+      }
+
+      proof tour.even_shift_differs(moved, turned(@all()[number], turn), shift)
       return turn
     }
   }
@@ -213,9 +418,20 @@ fn Lineups.turn_to(edit self, number: Int, start: Int, line: Int) -> Int? {
 
 inline fn is_shifted(from: [u16], to: [u16], shift: u16, size: u16) -> Bool {
   require from.size == to.size
+  claim if result and shift < size <= max_size {
+    every i, place in from {
+      if place < size { to[i] == around(Int(place) + shift, size) }
+    }
+  }
 
   var differences = u16(0)
   for i, place in from {
+    invariant if differences == 0 {
+      every done in 0..i {
+        to[done] == min(from[done] +% shift, from[done] +% shift -% size)
+      }
+    }
+
     moved = place +% shift
     differences |= min(moved, moved -% size) ^ to[i]
   }
@@ -225,6 +441,9 @@ inline fn is_shifted(from: [u16], to: [u16], shift: u16, size: u16) -> Bool {
 
 inline fn copy_swapped(places: [u16], line: Int, edit out: [u16]) {
   require places.size == out.size
+  claim every label, place in places {
+    out[label] == swapped(place, line, after(line, places.size))
+  }
 
   (first, second) = (u16(line), u16(after(line, places.size)))
   for label, place in places {
@@ -234,6 +453,8 @@ inline fn copy_swapped(places: [u16], line: Int, edit out: [u16]) {
 
 // In order, and as often as each divides the number.
 pub fn prime_factors(number: Size) -> List<Int> {
+  claim every factor in result { factor >= 2 }
+
   var factors = List<Int>(), rest = number, factor = 2
   while factor * factor <= rest {
     if rest % factor == 0 {
@@ -251,13 +472,30 @@ pub fn prime_factors(number: Size) -> List<Int> {
 // A turn that changes nothing moves label 0 as far as it moves label 1, which rules out nearly all.
 // `factors` are the size's prime factors.
 pub inline fn period_of(size: Size, factors: [Int], place_of: fn(Int) -> Int) -> Int {
+  proved require every factor in factors { factor >= 2 }
+  claim 0 <= result <= size
+  claim result == size or every label in 0..size {
+    wrapped(place_of(wrapped(label + result - size, size)) - place_of(label), size)
+      == wrapped(place_of(result) - place_of(0), size)
+  }
+
   var period = size
   for factor in factors {
+    invariant 0 <= period <= size
+    invariant period == size or every label in 0..size {
+      wrapped(place_of(wrapped(label + period - size, size)) - place_of(label), size)
+        == wrapped(place_of(period) - place_of(0), size)
+    }
+
     turn = Int(u32(period) / u32(factor))
     shift = wrapped(place_of(turn) - place_of(0), size)
     var label = 1
     while label < size
         and wrapped(place_of(wrapped(label + turn - size, size)) - place_of(label), size) == shift {
+      invariant 1 <= label and every done in 1..label {
+        wrapped(place_of(wrapped(done + turn - size, size)) - place_of(done), size) == shift
+      }
+
       label += 1
     }
 
@@ -265,6 +503,24 @@ pub inline fn period_of(size: Size, factors: [Int], place_of: fn(Int) -> Int) ->
   }
 
   period
+}
+
+proof fn period_is_one(places: [Int], period: Int) {
+  spec size = places.size
+
+  require is_lineup(places), 0 <= period <= size, size > 0
+  require period == size or every label in 0..size {
+    around(places[around(label + period, size)] - places[label], size)
+      == around(places[period] - places[0], size)
+  }
+
+  claim is_period(places, period)
+
+  tour.even_shift_differs(
+    places,
+    turned(places, period),
+    around(places[around(period, size)] - places[0], size),
+  )
 }
 
 // The hash adds a term for the distance from each label to the next, and one for the difference
@@ -312,8 +568,18 @@ inline fn scattered(number: Int) -> u32 {
 inline fn Lineups.home(self, hash: u32) -> Int { hash & (@slots.size - 1) }
 
 // The hash table is at most half full.
-fn Lineups.add(edit self, entry: Entry) {
+fn Lineups.add(edit self, entry: Entry, meaning: ProofOnly<Meaning>) {
+  require @entries.size < max_count
+  proved require meaning.places.size == @size,
+    is_lineup(meaning.places),
+    not has_short(meaning.places)
+  proved require is_period(meaning.places, entry.period), @keeps(entry, meaning.places)
+  proved require entry.start == unopened
+    or (@entries.is_empty() and every link in @links { link.lineup == unknown })
+  claim @all() == (old self).all() + [meaning.places] and @extends(old self)
+
   @entries.push(entry)
+  @meanings = proof_only(Meanings { all: @meanings.all + [meaning.places] })
   if 2 * @entries.size > @slots.size {
     @slots = List.filled(4 * @slots.size, u32(0))
     for number in 0..@entries.size - 1 { @enter(number) }

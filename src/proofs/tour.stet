@@ -299,3 +299,40 @@ proof fn exchange_toggles_alternation(p: Int, q: Int, r: Int, s: Int, line: Int,
       and ((p == line or q == line) and (r == next or s == next)
         or (r == line or s == line) and (p == next or q == next)))
 }
+
+// Whether a turn of the labels changes nothing but the shift.
+pub spec fn is_period(places: [Int], turn: Int) -> Bool {
+  0 <= turn <= places.size and differ_by_shift(places, turned(places, turn))
+}
+
+pub proof fn even_shift_differs(a: [Int], b: [Int], distance: Int) {
+  require is_lineup(a), a.size == b.size, 0 <= distance < a.size
+  require every label in 0..a.size { b[label] == around(a[label] + distance, a.size) }
+  claim differ_by_shift(a, b)
+}
+
+pub proof fn swap_keeps_lineup(places: [Int], line: Int) {
+  require is_lineup(places), 0 <= line < places.size
+  claim is_lineup(with_swap(places, line)) and with_swap(with_swap(places, line), line) == places
+}
+
+// A swap only gives a new neighbor to the lines on each side of it.
+pub proof fn swap_shortens_two_strands(places: [Int], line: Int) {
+  spec size = places.size
+
+  require is_lineup(places), size >= 5, 0 <= line < size, not has_short(places)
+  require not are_neighbors(
+    label_at(places, around(line - 1, size)),
+    label_at(places, around(line + 1, size)),
+    size,
+  )
+  require not are_neighbors(label_at(places, line), label_at(places, around(line + 2, size)), size)
+
+  claim not has_short(with_swap(places, line))
+
+  prove every label in 0..size { not is_short_at(with_swap(places, line), label) } by {
+    next = around(label + 1, size)
+    prove not is_short_at(places, label)
+    prove label_at(places, places[label]) == label and label_at(places, places[next]) == next
+  }
+}

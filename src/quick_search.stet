@@ -1,21 +1,33 @@
 // Makes the same search as search.stet, diagram for diagram, in far less time. Here a diagram's key
 // is one word: the numbers of its two lineups, and the twist between their labels. So a swap is a
 // lookup, however large the grid is.
-part small_grids
+part small_grids, proofs/pairs
 
 import ./diagram { Axis, Diagram }
 import ./lineups { Lineups, Link }
 import ./packing
 import ./permutation { wrapped }
 import ./ranked { Ranked }
+import ./reach { around }
 import ./search { Finding, Order, Swap }
 import ./seen { Seen }
-import ./tour { Tour, after, before }
+import ./tour {
+  Tour, after, before, differ_by_shift, draws, has_short, is_lineup, is_period, turned, with_swap,
+}
 
 // Column i of the one lineup has its X in row i + twist of the other.
 data Pair { columns: Int, rows: Int, twist: Int }
 
-inline fn Pair.key(self) -> u64 { u64.wrap((@columns <<% 40) | (@rows <<% 16) | @twist) }
+inline fn Pair.key(self) -> u64 {
+  // No two pairs share a key.
+  claim if 0 <= @columns < lineups.max_count
+      and 0 <= @rows < lineups.max_count
+      and 0 <= @twist <= lineups.max_size {
+    Pair.of(result) == self
+  }
+
+  u64.wrap((@columns <<% 40) | (@rows <<% 16) | @twist)
+}
 
 inline fn Pair.of(key: u64) -> Pair {
   Pair { columns: Int(key >> 40), rows: Int((key >> 16) & 0xff_ffff), twist: Int(key & 0xffff) }
@@ -50,6 +62,8 @@ pub type Search {
   o_ends: List<Int>,
   lines: List<Int>,
 }
+  claim @columns.size == @size and @rows.size == @size
+  claim @x_ends.size == @size + 1 and @o_ends.size == @size + 1 and @lines.size == @size + 1
 
 // Returns what `search.find_kink` does when it has room for `capacity` diagrams, or none if this
 // way of keeping them would take more than `memory` bytes.
@@ -69,6 +83,7 @@ pub fn Search.new(diagram: Diagram, order: Order, capacity: seen.Capacity) -> Se
 
   size = diagram.size()
   start = Tour.of(diagram)
+  proof tour.rows_are_drawn(start.columns, start.rows, diagram)
   costs = List.filled_by(size / 2 + 1, length => order.cost(length))
   Search {
     size,
@@ -186,6 +201,9 @@ fn Search.expand_each(edit self, rank: Int) {
 }
 
 inline fn Search.open(edit self, pair: Pair) -> Open {
+  require 0 <= pair.twist < @size
+  claim result.pair == pair and @is_open(result) and @extends(old self)
+
   Open {
     pair,
     columns: @columns.open(pair.columns),
@@ -283,6 +301,10 @@ inline fn can_pass(a: Int, b: Int, c: Int, d: Int) -> Bool {
 
 // Returns none if the swap makes a kink.
 inline fn Open.through(self, link: Link, axis: Axis, size: Size) -> Pair? {
+  claim if result is some(next) {
+    link.lineup != lineups.kink and @is_through(link, axis, size, next)
+  }
+
   if link.lineup == lineups.kink { return none }
   if axis is :column {
     twist = wrapped(@pair.twist - link.turn, size)
@@ -302,10 +324,32 @@ inline fn Open.through(self, link: Link, axis: Axis, size: Size) -> Pair? {
 }
 
 fn Search.swapped(edit self, open: Open, axis: Axis, line: Int) -> Pair? {
-  open.through(@follow(open, axis, line), axis, @size)
+  claim @extends(old self)
+
+  // The pair stands for the diagram that the swap makes.
+  claim if (old self).is_open(open) and 0 <= line < @size and result is some(next) {
+    @tables().have(next) and every diagram: Diagram {
+      if @tables().is_swapped_pair_of(open.pair, axis, line, diagram) {
+        @tables().is_pair_of(next, diagram)
+      }
+    }
+  }
+
+  link = @follow(open, axis, line)
+  next = try open.through(link, axis, @size)
+  proof if (old self).is_open(open) and 0 <= line < @size {
+    link_is_followed(@tables(), open, axis, line, link, next)
+  }
+
+  next
 }
 
 inline fn Search.follow(edit self, open: Open, axis: Axis, line: Int) -> Link {
+  claim @extends(old self)
+  claim if (old self).is_open(open) and 0 <= line < @size {
+    @tables().link_leads(open.pair, axis, line, result)
+  }
+
   if axis is :column {
     @columns.follow(open.pair.columns, open.columns, line)
   } else {

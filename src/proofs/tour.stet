@@ -336,3 +336,31 @@ pub proof fn swap_shortens_two_strands(places: [Int], line: Int) {
     prove label_at(places, places[label]) == label and label_at(places, places[next]) == next
   }
 }
+
+pub proof fn shifted_tours_are_shifts(
+  columns: [Int],
+  rows: [Int],
+  from: Diagram,
+  to_columns: [Int],
+  to_rows: [Int],
+  to: Diagram,
+) {
+  require draws(columns, rows, from), draws(to_columns, to_rows, to)
+  require differ_by_shift(columns, to_columns), differ_by_shift(rows, to_rows)
+  claim reach.is_shift(from, to)
+
+  size = rows.size
+  rows_are_drawn(columns, rows, from)
+  rows_are_drawn(to_columns, to_rows, to)
+  shift_is_even(columns, to_columns)
+  shift_is_even(rows, to_rows)
+  (right, down) = (around(to_columns[0] - columns[0], size), around(to_rows[0] - rows[0], size))
+  prove every column in 0..size {
+    to.x.values[around(column + right, size)] == around(from.x.values[column] + down, size)
+      and to.o.values[around(column + right, size)] == around(from.o.values[column] + down, size)
+  } by {
+    prove to_columns[label_at(columns, column)] == around(column + right, size)
+  }
+
+  prove reach.is_shift_by(from, to, right, down)
+}

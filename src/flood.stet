@@ -17,6 +17,7 @@ import ./diagram { Diagram }
 import ./lineups
 import ./packing { Packing }
 import ./quick_search { Search }
+import ./reach
 import ./search { Finding }
 import ./seen { Seen }
 import ./terrain { Point, Terrain }
@@ -67,7 +68,23 @@ pub fn find_kink(start: Diagram, capacity: seen.Capacity, memory: Int) -> Findin
     every Seen.add(_, _, _) returned outcome { outcome != :full }
   }
 
-  var search = Search.new(start, :tightest, capacity)
+  claim if result is some(:no_kink(_)) { reach.is_stuck(start) }
+
+  quick_search.confirmed(
+    try search_and_flood(start, capacity, memory),
+    start,
+    :tightest,
+    capacity,
+    memory,
+  )
+}
+
+fn search_and_flood(start: Diagram, capacity: seen.Capacity, memory: Int) -> Finding? {
+  claim if result is some(:no_kink(_)) {
+    every Seen.add(_, _, _) returned outcome { outcome != :full }
+  }
+
+  var search = Search.new(start, :tightest, capacity, takes_shortcuts: true)
   var progress = search.run(first_look, memory)
   while progress is :paused {
     invariant progress is :ended(:out_of_room(_))

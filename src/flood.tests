@@ -90,7 +90,7 @@ test "it does so where the water spills, and where labels turn" {
 test "it shows that a knot overflows, which rulings can't settle" {
   set_time_limit(120s)
   expect not rulings.rule_out_kinks(unruly_knot(), plenty)
-  var search = Search.new(unruly_knot(), :tightest, 20_000)
+  var search = Search.new(unruly_knot(), :tightest, 20_000, takes_shortcuts: true)
   expect search.run(first_look, plenty) == :paused
   expect flood(search, 19, 20_000, plenty) == :overflows
   expect flood(search, 19, 20_000, 10_000) == :unknown

@@ -1,7 +1,7 @@
 // Makes the same search as search.stet, diagram for diagram, in far less time. Here a diagram's key
 // is one word: the numbers of its two lineups, and the twist between their labels. So a swap is a
 // lookup, however large the grid is.
-part small_grids, proofs/pairs
+part small_grids, proofs/pairs, proofs/quick_search
 
 import ./diagram { Axis, Diagram }
 import ./lineups { Lineups, Link }
@@ -45,6 +45,7 @@ const lines_per_batch = 1024
 
 pub type Search {
   size: Size,
+  takes_shortcuts: Bool,
   start: Tour,
   columns: Lineups,
   rows: Lineups,
@@ -73,20 +74,68 @@ pub fn find_kink(start: Diagram, order: Order, capacity: seen.Capacity, memory: 
     every Seen.add(_, _, _) returned outcome { outcome != :full }
   }
 
+  // And then it's true: no diagram was left waiting, no swap was passed over, and no kink missed.
+  claim if result is some(:no_kink(_)) { reach.is_stuck(start) }
+
   if start.size() > lineups.max_size { return none }
-  var search = Search.new(start, order, capacity)
+  if start.size() > small_size { return run_to_end(start, order, capacity, memory, false) }
+  confirmed(try run_to_end(start, order, capacity, memory, true), start, order, capacity, memory)
+}
+
+// The shortcuts pass over swaps, for reasons that are only tested. So if a search that took them
+// found no kink, it's made again without them. Returns none if that takes too much memory.
+pub fn confirmed(
+  finding: Finding,
+  start: Diagram,
+  order: Order,
+  capacity: seen.Capacity,
+  memory: Int,
+) -> Finding? {
+  claim result is none or result == finding
+  claim if result is some(:no_kink(_)) {
+    reach.is_stuck(start) and every Seen.add(_, _, _) returned outcome { outcome != :full }
+  }
+
+  if finding is not :no_kink(_) { return finding }
+  again = try run_to_end(start, order, capacity, memory, false)
+  if again != finding { panic("the shortcuts missed a diagram") }
+  again
+}
+
+fn run_to_end(
+  start: Diagram,
+  order: Order,
+  capacity: seen.Capacity,
+  memory: Int,
+  takes_shortcuts: Bool,
+) -> Finding? {
+  claim if result is some(:no_kink(_)) {
+    every Seen.add(_, _, _) returned outcome { outcome != :full }
+  }
+
+  claim if result is some(:no_kink(_)) and not takes_shortcuts { reach.is_stuck(start) }
+
+  var search = Search.new(start, order, capacity, takes_shortcuts)
   if search.run(Int.max_value(), memory) is :ended(finding) { finding } else { none }
 }
 
-pub fn Search.new(diagram: Diagram, order: Order, capacity: seen.Capacity) -> Search {
-  require diagram.size() <= lineups.max_size
+// The shortcuts are those of small_grids.stet. They change no answer.
+pub fn Search.new(
+  diagram: Diagram,
+  order: Order,
+  capacity: seen.Capacity,
+  takes_shortcuts: Bool,
+) -> Search {
+  require diagram.size() <= if takes_shortcuts { small_size } else { lineups.max_size }
+  claim takes_shortcuts or (result.is_thorough() and result.is_from(diagram))
 
   size = diagram.size()
   start = Tour.of(diagram)
   proof tour.rows_are_drawn(start.columns, start.rows, diagram)
   costs = List.filled_by(size / 2 + 1, length => order.cost(length))
-  Search {
+  search = Search {
     size,
+    takes_shortcuts,
     columns: Lineups.new(start.columns, costs),
     rows: Lineups.new(start.rows, costs),
     start,
@@ -97,6 +146,12 @@ pub fn Search.new(diagram: Diagram, order: Order, capacity: seen.Capacity) -> Se
     o_ends: List.filled(size + 1, 0),
     lines: List.filled(size + 1, 0),
   }
+
+  spec own = Places { columns: search.start.columns, rows: search.start.rows }
+  prove turned(own.rows, 0) == own.rows and draws(own.columns, own.rows, diagram)
+  prove search.tables().is_pair_of(Pair.of(0), diagram)
+    and search.known().has(search.neighbors[0].key)
+  search
 }
 
 pub type Progress = ended(Finding) | paused | too_large
@@ -105,13 +160,34 @@ pub type Progress = ended(Finding) | paused | too_large
 pub fn Search.run(edit self, enough: Int, memory: Int) -> Progress {
   claim result is :ended(:out_of_room(_))
     or every Seen.add(_, _, _) returned outcome { outcome != :full }
+  claim if (old self).is_thorough() and result is :ended(:no_kink(_)) {
+    every start: Diagram {
+      if (old self).is_from(start) { reach.is_stuck(start) }
+    }
+  }
 
   loop {
-    next = @expansions.pop() else return :ended(:no_kink(@seen.size))
+    invariant if (old self).is_thorough() { @is_thorough() and @has_come_from(old self) }
+
+    spec before_pop = self
+    next = @expansions.pop() else {
+      proof if (old self).is_thorough() { finished_is_stuck(before_pop) }
+      return :ended(:no_kink(@seen.size))
+    }
+
     if next.has_kink { return :ended(:swaps(@retrace(@start, next.key))) }
+    prove @known() == before_pop.known()
+    prove if (old self).is_thorough() { @is_on_track() and @has_come_from(old self) }
     if not @store_neighbors(next.start) { return :ended(:out_of_room(@seen.size)) }
 
-    if @waiting.lowest_rank() is some(rank) and rank < @next_rank() {
+    spec stored = self
+    lowest = @waiting.lowest_rank()
+    prove @known() == stored.known()
+    prove if (old self).is_thorough() {
+      @is_on_track() and @stacks_agree() and @has_come_from(old self)
+    }
+
+    if lowest is some(rank) and (@expansions.is_empty() or rank < @next_rank()) {
       if not @has_room(memory) { return :too_large }
       @expand_batch(rank)
     }
@@ -160,7 +236,25 @@ fn Search.has_room(self, memory: Int) -> Bool {
 
 // Takes the neighbors from `start` on off their stack. Returns false if there was no room for one.
 inline fn Search.store_neighbors(edit self, start: Size) -> Bool {
-  for neighbor in @neighbors[start..] {
+  claim if result { @neighbors.size <= start and @has_come_from(old self) }
+  claim if result and (old self).is_on_track() { @is_on_track() }
+
+  for done, neighbor in @neighbors[start..] {
+    invariant every key: u64 {
+      if (old self).has_seen(key) { @has_seen(key) }
+    }
+
+    invariant every at in start..start + done { @has_seen(@neighbors[at].key) }
+    invariant every key: u64 {
+      if (old @waiting).has(key) { @waiting.has(key) }
+    }
+
+    invariant if @is_untraced() {
+      every key: u64 {
+        if @has_seen(key) { (old self).has_seen(key) or @waiting.has(key) }
+      }
+    }
+
     match @seen.add([neighbor.key], neighbor.hash) {
       :added => @waiting.push(neighbor.rank, neighbor.key | (u64(neighbor.trace) << trace_shift))
       :known(_) => {}
@@ -169,34 +263,81 @@ inline fn Search.store_neighbors(edit self, start: Size) -> Bool {
   }
 
   @neighbors.truncate(start)
+  prove every neighbor in old @neighbors { @known().has(neighbor.key) }
+  proof growth_does_no_harm(@tables(), (old self).known(), @tables(), @known())
   true
 }
 
 fn Search.expand_batch(edit self, rank: Int) {
+  claim if not @takes_shortcuts
+      and (old self).is_on_track()
+      and (old self).stacks_agree()
+      and not (old @waiting).items(rank).is_empty() {
+    @is_thorough() and @has_come_from(old self)
+  }
+
   @waiting.pop_into(rank, lines_per_batch.ceil_div(@size), edit @batch)
   for key in @batch {
     @columns.prefetch_entry(Pair.of(key).columns)
     @rows.prefetch_entry(Pair.of(key).rows)
   }
 
-  key_bits = if @size <= small_size { ~trace_bits } else { u64.max_value() }
+  @open_batch()
+  if @takes_shortcuts { return @expand_small(rank) }
+
+  spec opened = self
+  @expand_each(rank)
+  prove @has_listed_since(old self)
+  proof listing_does_no_harm(old self, self)
+  prove @has_met_kink()
+      or every key in @batch { @tables().is_explored(Pair.of(key), @known()) } by {
+    prove every index, key in opened.batch {
+      opened.opens[opened.batch.size - 1 - index].pair == Pair.of(key)
+    }
+  }
+}
+
+// Opens the batch's pairs, the last first.
+inline fn Search.open_batch(edit self) {
+  claim @extends(old self) and @opens.size == @batch.size
+  claim every open in @opens { @is_open(open) }
+  claim @takes_shortcuts
+    or every index, key in @batch { @opens[@batch.size - 1 - index].pair == Pair.of(key) }
+
+  key_bits = if @takes_shortcuts { ~trace_bits } else { u64.max_value() }
   @opens.clear()
   for index in reverse 0..@batch.size {
+    invariant @extends(old self) and @opens.size == @batch.size - index
+    invariant every open in @opens { @is_open(open) }
+    invariant @takes_shortcuts or every done in index..@batch.size {
+      @opens[@batch.size - 1 - done].pair == Pair.of(@batch[done])
+    }
+
     open = @open(Pair.of(@batch[index] & key_bits))
     @columns.prefetch_lines(open.columns)
     @rows.prefetch_lines(open.rows)
     @opens.push(open)
   }
-
-  if @size <= small_size { @expand_small(rank) } else { @expand_each(rank) }
 }
 
 fn Search.expand_each(edit self, rank: Int) {
+  proved require every open in @opens { @is_open(open) }
+  claim @has_expanded(old self, @opens.size)
+
   for index in 0..@opens.size {
+    invariant @has_expanded(old self, index)
+
+    spec earlier = self
     open = @opens[index]
     start = @neighbors.size
     has_kink = not @list_neighbors(open, rank)
     @expansions.push(Expansion { key: open.pair.key(), rank, start, has_kink })
+    proof listing_does_no_harm(earlier, self)
+    prove if has_kink {
+      @expansions[@expansions.size - 1].has_kink
+    } else {
+      @tables().is_explored(open.pair, @known())
+    }
   }
 }
 
@@ -215,18 +356,51 @@ inline fn Search.open(edit self, pair: Pair) -> Open {
 
 // Lists them as they come when the anchor's X is in the top left cell. Returns false at a kink.
 fn Search.list_neighbors(edit self, open: Open, rank: Int) -> Bool {
+  proved require @is_open(open)
+  claim @has_listed_since(old self) and if (old self).is_untraced() { @is_untraced() }
+  claim if result { @tables().is_explored(open.pair, @known()) }
+
   @find_ends(open, :column)
   anchor = packing.find_anchor(@x_ends[..@size], @o_ends[..@size])
   top = @x_ends[anchor]
-  for index in 0..@find_swaps(anchor) {
-    if not @list_neighbor(open, rank, :column, @lines[index], false) { return false }
-  }
-
+  if not @list_axis(open, rank, :column, anchor) { return false }
+  spec halfway = self
   @find_ends(open, :row)
-  for index in 0..@find_swaps(top) {
-    if not @list_neighbor(open, rank, :row, @lines[index], false) { return false }
+  if not @list_axis(open, rank, :row, top) { return false }
+  proof listing_does_no_harm(halfway, self)
+  proof ends_are_kept(halfway.tables(), @tables(), open.pair, :column)
+  proof tried_is_explored(@tables(), open.pair, @known())
+  true
+}
+
+// Tries each allowed swap of one axis, from line `first` around.
+inline fn Search.list_axis(edit self, open: Open, rank: Int, axis: Axis, first: Int) -> Bool {
+  proved require @is_open(open), @has_ends(open.pair, axis)
+  claim @has_listed_since(old self) and if (old self).is_untraced() { @is_untraced() }
+  claim if result {
+    every line in 0..@size {
+      if @tables().allow(open.pair, axis, line) {
+        @tables().is_tried(open.pair, axis, line, @known())
+      }
+    }
   }
 
+  count = @find_swaps(first)
+  prove every line in 0..@size { @passes(line) == @tables().allow(open.pair, axis, line) } by {
+    ends_differ(@tables(), open.pair, axis, line)
+  }
+
+  spec found = self
+  for index in 0..count {
+    invariant @has_listed_since(old self) and if (old self).is_untraced() { @is_untraced() }
+    invariant every done in 0..index { @tables().is_tried(open.pair, axis, @lines[done], @known()) }
+
+    spec earlier = self
+    if not @list_neighbor(open, rank, axis, @lines[index], false) { return false }
+    proof listing_does_no_harm(earlier, self)
+  }
+
+  proof ends_are_kept(found.tables(), @tables(), open.pair, axis)
   true
 }
 
@@ -238,8 +412,21 @@ inline fn Search.list_neighbor(
   line: Int,
   is_traced: Bool,
 ) -> Bool {
+  claim @has_listed_since(old self)
+    and if (old self).is_untraced() and not is_traced { @is_untraced() }
+
+  // The key that's listed stands for the diagram that the swap makes.
+  claim if result and (old self).is_open(open) and 0 <= line < @size {
+    @tables().is_tried(open.pair, axis, line, @known())
+  }
+
   link = @follow(open, axis, line)
-  key = (open.through(link, axis, @size) else return false).key()
+  pair = open.through(link, axis, @size) else return false
+  proof if (old self).is_open(open) and 0 <= line < @size {
+    link_is_followed(@tables(), open, axis, line, link, pair)
+  }
+
+  key = pair.key()
   next = after(line, @size)
   (cost, label, other_period) = if axis is :column {
     (
@@ -261,17 +448,28 @@ inline fn Search.list_neighbor(
   hash = seen.hash([key])
   @seen.prefetch(hash)
   @neighbors.push(Neighbor { key, hash, rank: i32(rank + cost), trace: u8(trace) })
+  prove @neighbors[@neighbors.size - 1].key == key and @known().has(key)
   true
 }
 
 // Fills `x_ends` and `o_ends` for each line of an axis, and then for the first line again.
 fn Search.find_ends(edit self, open: Open, axis: Axis) {
+  claim if @is_open(open) { @has_ends(open.pair, axis) }
+
+  proof if @is_open(open) { ends_are_written(self, open, axis) }
   size = @size
   is_column = axis is :column
   labels = if is_column { @columns.labels[open.columns..] } else { @rows.labels[open.rows..] }
   places = if is_column { @rows.places[open.rows..] } else { @columns.places[open.columns..] }
   x_turn = if is_column { open.pair.twist - size } else { -open.pair.twist }
   for line, label in labels[..size] {
+    invariant @x_ends.size == size + 1 and @o_ends.size == size + 1
+    invariant if (old self).is_open(open) {
+      every done in 0..line {
+        (@x_ends[done], @o_ends[done]) == (old self).tables().ends(open.pair, axis, done)
+      }
+    }
+
     x = wrapped(label + x_turn, size)
     @x_ends[line] = places[x]
     @o_ends[line] = places[if is_column { after(x, size) } else { before(x, size) }]
@@ -283,12 +481,42 @@ fn Search.find_ends(edit self, open: Open, axis: Axis) {
 
 // Puts the lines that can swap with the next in `lines`, from `first` around, and counts them.
 fn Search.find_swaps(edit self, first: Int) -> Int {
-  var count = 0
-  for (from, to) in [(first, @size), (0, first)] {
-    for line in from..to {
-      @lines[count] = line
-      count += Int(can_pass(@x_ends[line], @o_ends[line], @x_ends[line + 1], @o_ends[line + 1]))
+  require 0 <= first < @size
+  claim 0 <= result <= @size
+    and every index in 0..result { 0 <= @lines[index] < @size and @passes(@lines[index]) }
+  claim every line in 0..@size {
+    if @passes(line) {
+      any index in 0..result { @lines[index] == line }
     }
+  }
+
+  @add_swaps(0, first, @add_swaps(first, @size, 0))
+}
+
+inline fn Search.add_swaps(edit self, from: Int, to: Int, listed: Int) -> Int {
+  proved require 0 <= from <= to <= @size, 0 <= listed <= @size - (to - from)
+  claim listed <= result <= listed + to - from
+    and every index in 0..listed { @lines[index] == (old @lines)[index] }
+  claim every index in listed..result { from <= @lines[index] < to and @passes(@lines[index]) }
+  claim every line in from..to {
+    if @passes(line) {
+      any index in 0..result { @lines[index] == line }
+    }
+  }
+
+  var count = listed
+  for line in from..to {
+    invariant listed <= count <= listed + line - from
+      and every index in 0..listed { @lines[index] == (old @lines)[index] }
+    invariant every index in listed..count { from <= @lines[index] < to and @passes(@lines[index]) }
+    invariant every done in from..line {
+      if @passes(done) {
+        any index in 0..count { @lines[index] == done }
+      }
+    }
+
+    @lines[count] = line
+    count += Int(can_pass(@x_ends[line], @o_ends[line], @x_ends[line + 1], @o_ends[line + 1]))
   }
 
   count
@@ -296,6 +524,8 @@ fn Search.find_swaps(edit self, first: Int) -> Int {
 
 // Whether a strand from a to b can pass one from c to d. With no kink, the four are all different.
 inline fn can_pass(a: Int, b: Int, c: Int, d: Int) -> Bool {
+  claim if a != c and a != d and b != c and b != d { result == not reach.alternate(a, b, c, d) }
+
   ((a < c) != (b < c)) == ((a < d) != (b < d))
 }
 
@@ -324,24 +554,7 @@ inline fn Open.through(self, link: Link, axis: Axis, size: Size) -> Pair? {
 }
 
 fn Search.swapped(edit self, open: Open, axis: Axis, line: Int) -> Pair? {
-  claim @extends(old self)
-
-  // The pair stands for the diagram that the swap makes.
-  claim if (old self).is_open(open) and 0 <= line < @size and result is some(next) {
-    @tables().have(next) and every diagram: Diagram {
-      if @tables().is_swapped_pair_of(open.pair, axis, line, diagram) {
-        @tables().is_pair_of(next, diagram)
-      }
-    }
-  }
-
-  link = @follow(open, axis, line)
-  next = try open.through(link, axis, @size)
-  proof if (old self).is_open(open) and 0 <= line < @size {
-    link_is_followed(@tables(), open, axis, line, link, next)
-  }
-
-  next
+  open.through(@follow(open, axis, line), axis, @size)
 }
 
 inline fn Search.follow(edit self, open: Open, axis: Axis, line: Int) -> Link {

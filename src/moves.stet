@@ -17,8 +17,7 @@ pub fn Diagram.allows(self, move: Move) -> Bool {
 pub fn Diagram.apply(edit self, move: Move) {
   require @allows(move)
   claim @size() == (old self).size() - if move is :remove_kink(_, _) { 1 } else { 0 }
-  claim if move is :shift(_, _) { reach.is_shift(old self, self) }
-  claim if move is :swap(_, _) { reach.is_swap(old self, self) }
+  claim reach.is_move(old self, move, self)
 
   match move {
     :shift(axis, distance) => @shift(axis, distance)
@@ -100,13 +99,7 @@ pub fn Diagram.is_kink(self, axis: Axis, line: Int) -> Bool {
 fn Diagram.remove_kink(edit self, axis: Axis, line: Int) {
   require 0 <= line < @size(), @is_kink(axis, line)
   claim @size() == (old self).size() - 1
-
-  // The other lines keep their order and their corners, but for the gap that closes.
-  claim every other in 0..@size() {
-    (x, o) = (old self).ends(axis, permutation.opened(other, line))
-    gap = (old self).span(axis, line).0
-    @ends(axis, other) == (permutation.closed(x, gap), permutation.closed(o, gap))
-  }
+  claim reach.is_removal(old self, self, axis, line)
 
   @turn_to(axis)
   self = Diagram { x: @x.without(line), o: @o.without(line) }

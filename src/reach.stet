@@ -1,8 +1,9 @@
-// What "Knotted" means: no shifts and swaps lead to a kink. These definitions are only for claims.
-// They don't use the code that makes the moves, so that it can be checked against them.
+// What the moves are, and what "Knotted" means: no shifts and swaps lead to a kink. These
+// definitions are only for claims. They don't use the code that makes the moves, so that it can be
+// checked against them.
 part proofs/reach
 
-import ./diagram { Axis, Diagram }
+import ./diagram { Axis, Diagram, Move }
 import ./permutation { undoes }
 
 // Brings a number that's less than a lap out back into 0..size.
@@ -106,8 +107,66 @@ pub spec fn is_path(path: [Diagram]) -> Bool {
   }
 }
 
+// A spec type's list can be of any length.
+spec data Path { diagrams: List<Diagram> }
+
 pub spec fn is_stuck(start: Diagram) -> Bool {
-  every path: List<Diagram> {
-    if path.size > 0 and path[0] == start and is_path(path) { not shows_kink(path[path.size - 1]) }
+  every path: Path {
+    if path.diagrams.size > 0 and path.diagrams[0] == start and is_path(path.diagrams) {
+      not shows_kink(path.diagrams[path.diagrams.size - 1])
+    }
+  }
+}
+
+// Whether `to` is `from` without a strand that's one cell long. The other lines keep their order
+// and their corners, but for the gaps that close.
+pub spec fn is_removal(from: Diagram, to: Diagram, axis: Axis, line: Int) -> Bool {
+  if not (0 <= line < side(from) and side(to) == side(from) - 1) { return false }
+  (x, o) = (xs(from, axis)[line], os(from, axis)[line])
+  (x == o + 1 or o == x + 1) and every other in 0..side(to) {
+    was = if other < line { other } else { other + 1 }
+    xs(to, axis)[other] == merged(xs(from, axis)[was], min(x, o))
+      and os(to, axis)[other] == merged(os(from, axis)[was], min(x, o))
+  }
+}
+
+// Where a line at `place` is once `line` and the next have become one.
+pub spec fn merged(place: Int, line: Int) -> Int {
+  if place > line { place - 1 } else { place }
+}
+
+// Whether one of the puzzle's moves is legal, and turns `from` into `to`.
+pub spec fn is_move(from: Diagram, move: Move, to: Diagram) -> Bool {
+  match move {
+    :shift(:column, distance) => is_shift_by(from, to, distance, 0)
+    :shift(:row, distance) => is_shift_by(from, to, 0, distance)
+    :swap(axis, line) =>
+      line < side(from) - 1 and may_swap(from, axis, line) and is_swap_of(from, to, axis, line)
+    :remove_kink(axis, line) => is_removal(from, to, axis, line)
+  }
+}
+
+pub spec fn leads(start: Diagram, moves: [Move], end: Diagram) -> Bool {
+  last = moves.last() else return end == start
+  any from: Diagram {
+    leads(start, moves[..moves.size - 1], from) and is_move(from, last, end)
+  }
+}
+
+// What it means to someone with the puzzle: no moves at all make a stuck loop any smaller.
+pub proof fn stuck_never_shrinks(start: Diagram, moves: [Move], end: Diagram) {
+  require is_stuck(start), leads(start, moves, end)
+  claim side(end) == side(start) and is_stuck(end)
+  decreases moves.size
+
+  if moves.last() is some(last) {
+    prove every from: Diagram {
+      if leads(start, moves[..moves.size - 1], from) and is_move(from, last, end) {
+        side(end) == side(start) and is_stuck(end)
+      }
+    } by {
+      stuck_never_shrinks(start, moves[..moves.size - 1], from)
+      stuck_stays_stuck(from, last, end)
+    }
   }
 }

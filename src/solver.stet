@@ -9,6 +9,7 @@ import ./descent
 import ./diagram { Axis, Diagram, Move }
 import ./flood
 import ./quick_search
+import ./reach
 import ./search { Finding, Order, Swap }
 import ./survey
 import ./wander
@@ -33,8 +34,19 @@ pub fn solve(start: Diagram, memory: Int) -> Solution {
   claim if result.verdict is :plain { start.is_untangled_by(result.moves) }
   claim if result.verdict is :knotted(_) { last find_swaps returned :no_kink(_) }
 
+  // Whatever the verdict, the moves are legal, and it's true of the loop that they lead to.
+  claim any end: Diagram {
+    reach.leads(start, result.moves, end) and match result.verdict {
+      :plain => reach.side(end) == 2
+      :knotted(_) => reach.is_stuck(end)
+      :out_of_room(_) => true
+    }
+  }
+
   var diagram = copy start, moves = List<Move>()
   while not diagram.is_plain() {
+    invariant reach.leads(start, moves, diagram)
+
     if find_short_strand(diagram) is some((axis, line)) {
       remove_short_strand(edit diagram, edit moves, axis, line)
       continue
@@ -60,6 +72,9 @@ fn find_swaps(diagram: Diagram, memory: Int) -> Finding {
       or last flood.find_kink returned some(:no_kink(_))
       or last survey.settle returned some(:no_kink(_))
   }
+
+  // And each proves that it's right to.
+  claim if result is :no_kink(_) and not reach.shows_kink(diagram) { reach.is_stuck(diagram) }
 
   (near, short) = (min(memory, nearest_search_bytes), memory / short_search_divisor)
   size = diagram.size()
@@ -99,9 +114,27 @@ fn find_kink(diagram: Diagram, order: Order, room: Int, memory: Int) -> Finding 
 
 // Prefers one that's already a kink to one that needs a shift.
 fn find_short_strand(diagram: Diagram) -> (Axis, Int)? {
+  claim if result is none { not reach.shows_kink(diagram) }
+
   var across_edge: (Axis, Int)? = none
-  for axis in Axis.all {
+  for done, axis in Axis.all {
+    invariant if across_edge is none {
+      every earlier in Axis.all[..done] {
+        every line in 0..diagram.size() { not reach.is_short(diagram, earlier, line) }
+      }
+    }
+
     for line in 0..diagram.size() {
+      invariant if across_edge is none {
+        every earlier in Axis.all[..done] {
+          every other in 0..diagram.size() { not reach.is_short(diagram, earlier, other) }
+        }
+      }
+
+      invariant if across_edge is none {
+        every other in 0..line { not reach.is_short(diagram, axis, other) }
+      }
+
       if diagram.length(axis, line) != 1 { continue }
       if diagram.is_kink(axis, line) { return (axis, line) }
       across_edge = (axis, line)
@@ -112,15 +145,27 @@ fn find_short_strand(diagram: Diagram) -> (Axis, Int)? {
 }
 
 fn remove_short_strand(edit diagram: Diagram, edit moves: List<Move>, axis: Axis, line: Int) {
+  claim every start: Diagram {
+    if reach.leads(start, old moves, old diagram) { reach.leads(start, moves, diagram) }
+  }
+
   if not diagram.is_kink(axis, line) { play(edit diagram, edit moves, :shift(axis.across(), 1)) }
   play(edit diagram, edit moves, :remove_kink(axis, line))
 }
 
 // A swap across the grid's edge takes a shift first, which renumbers the lines of later swaps.
 fn make_swaps(edit diagram: Diagram, edit moves: List<Move>, swaps: [Swap]) {
+  claim every start: Diagram {
+    if reach.leads(start, old moves, old diagram) { reach.leads(start, moves, diagram) }
+  }
+
   size = diagram.size()
   var shifts = [0, 0]
   for step in swaps {
+    invariant every start: Diagram {
+      if reach.leads(start, old moves, old diagram) { reach.leads(start, moves, diagram) }
+    }
+
     edit shifted_by = shifts[Int(step.axis)]
     if (step.line + shifted_by) % size == size - 1 {
       play(edit diagram, edit moves, :shift(step.axis, 1))
@@ -132,6 +177,10 @@ fn make_swaps(edit diagram: Diagram, edit moves: List<Move>, swaps: [Swap]) {
 }
 
 fn play(edit diagram: Diagram, edit moves: List<Move>, move: Move) {
+  claim every start: Diagram {
+    if reach.leads(start, old moves, old diagram) { reach.leads(start, moves, diagram) }
+  }
+
   diagram.apply(move)
   moves.push(move)
 }

@@ -16,10 +16,31 @@ pub proof fn trapped_is_stuck(start: Diagram, is_inside: fn(Diagram) -> Bool) {
 
   claim is_stuck(start)
 
-  prove every path: List<Diagram> {
-    if path.size > 0 and path[0] == start and is_path(path) { is_inside(path[path.size - 1]) }
+  prove every path: Path {
+    if path.diagrams.size > 0 and path.diagrams[0] == start and is_path(path.diagrams) {
+      is_inside(path.diagrams[path.diagrams.size - 1])
+    }
   } by {
-    prove every i in 0..path.size { is_inside(path[i]) }
+    prove every i in 0..path.diagrams.size { is_inside(path.diagrams[i]) }
+  }
+}
+
+proof fn stuck_stays_stuck(from: Diagram, move: Move, to: Diagram) {
+  require is_stuck(from), is_move(from, move, to)
+  claim side(to) == side(from) and is_stuck(to)
+
+  alone = Path { diagrams: [from] }
+  prove is_path(alone.diagrams) and not shows_kink(from)
+  prove if move is :remove_kink(axis, line) { not is_short(from, axis, line) }
+  prove is_shift(from, to) or is_swap(from, to)
+  prove every path: Path {
+    if path.diagrams.size > 0 and path.diagrams[0] == to and is_path(path.diagrams) {
+      not shows_kink(path.diagrams[path.diagrams.size - 1])
+    }
+  } by {
+    longer = Path { diagrams: [from] + path.diagrams }
+    prove is_path(longer.diagrams)
+    prove not shows_kink(longer.diagrams[longer.diagrams.size - 1])
   }
 }
 

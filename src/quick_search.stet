@@ -524,7 +524,7 @@ inline fn Search.add_swaps(edit self, from: Int, to: Int, listed: Int) -> Int {
 
 // Whether a strand from a to b can pass one from c to d. With no kink, the four are all different.
 inline fn can_pass(a: Int, b: Int, c: Int, d: Int) -> Bool {
-  claim if a != c and a != d and b != c and b != d { result == not reach.alternate(a, b, c, d) }
+  claim reach.is_swap_rule(result, a, b, c, d)
 
   ((a < c) != (b < c)) == ((a < d) != (b < d))
 }

@@ -72,7 +72,9 @@ pub inline fn Ranked.lowest_rank(edit self) -> Int? {
 }
 
 pub fn Ranked.items(self, rank: Int) -> [u64] {
-  bucket = @buckets.get(rank - @first_rank) else return []
+  claim never panics
+
+  bucket = @buckets.get(rank.checked_sub(@first_rank) else return []) else return []
   bucket.items[bucket.taken..]
 }
 

@@ -23,6 +23,12 @@ pub spec fn alternate(a: Int, b: Int, c: Int, d: Int) -> Bool {
     and (c < a < d or d < a < c or c < b < d or d < b < c)
 }
 
+// Whether a quick test gave the right answer for two strands. It may give either for two that share
+// an end, since neighbors that do are a kink, and a search has stopped before then.
+pub spec fn is_swap_rule(is_allowed: Bool, a: Int, b: Int, c: Int, d: Int) -> Bool {
+  a == c or a == d or b == c or b == d or is_allowed == not alternate(a, b, c, d)
+}
+
 pub spec fn are_neighbors(a: Int, b: Int, size: Int) -> Bool {
   around(a + 1, size) == b or around(b + 1, size) == a
 }

@@ -59,6 +59,12 @@ inline fn Ends.of(
 }
 
 inline fn Ends.swaps(self, size: Size) -> u32 {
+  claim if size <= small_size {
+    every line in 0..size {
+      reach.is_swap_rule(has_bit32(result, line), @x[line], @o[line], @next_x[line], @next_o[line])
+    }
+  }
+
   masks.bitmask_x32(j => {
     ((@x[j] < @next_x[j]) != (@o[j] < @next_x[j])) == ((@x[j] < @next_o[j]) != (@o[j] < @next_o[j]))
   }) & every_line(size)

@@ -2,6 +2,7 @@
 // allows, and what each adds to the cost that the tightest search ranks diagrams by.
 import masks
 import ./bounds { Label, Side, first_lanes }
+import ./reach
 import ./search { Order }
 import ./tour { Tour, after, before }
 
@@ -88,6 +89,19 @@ inline fn Terrain.point_of(self, columns: Lines, rows: Lines) -> Point {
 inline fn both(columns: u32, rows: u32) -> u64 { u64(columns) | (u64(rows) << 32) }
 
 inline fn Terrain.swaps_of(self, lines: Lines, across: Lines) -> u32 {
+  claim if every label in 0..32 { across.places[label] < 128 and across.joined[label] < 128 } {
+    every label in 0..@size {
+      next = lines.neighbors[label] & 31
+      reach.is_swap_rule(
+        has_bit32(result, label),
+        across.places[label],
+        across.joined[label],
+        across.places[next],
+        across.joined[next],
+      )
+    }
+  }
+
   (a, b) = (copy across.places, copy across.joined)
   (c, d) = (picked(a, lines.neighbors), picked(b, lines.neighbors))
   masks.bitmask_x32(j => {

@@ -47,7 +47,13 @@ type Search {
   // that their cache misses overlap.
   neighbors: List<Neighbor> = [],
   neighbor_keys: List<u64>,
+  memory: ProofOnly<Int>,
 }
+  claim @waiting.size <= @seen.size
+  claim @seen.capacity * (8 * @seen.words + 6 + bytes_per_waiting) <= @memory
+
+  // The diagrams that are stored stay within the memory, but for the table's one spare slot.
+  claim @seen.stored_bytes() + bytes_per_waiting * @waiting.size <= @memory + 4
 
 // The start has to be one loop with no strand of length 1. `memory` is in bytes.
 pub fn find_kink(start: Diagram, order: Order, memory: Int) -> Finding {
@@ -101,6 +107,8 @@ pub fn capacity(size: Size, memory: Int) -> seen.Capacity {
 }
 
 fn Search.new(size: Size, order: Order, memory: Int) -> Search {
+  claim result.memory == memory
+
   packing = Packing.new(size)
   words = packing.words()
   Search {
@@ -108,6 +116,7 @@ fn Search.new(size: Size, order: Order, memory: Int) -> Search {
     packing,
     seen: Seen.new(words, capacity(size, memory)),
     neighbor_keys: List.filled(2 * size * words, u64(0)),
+    memory: proof_only(memory),
   }
 }
 

@@ -15,14 +15,15 @@ pub const max_capacity = 0xffff_ffff
 pub type Capacity = Int where 0 <= it <= max_capacity
 
 pub type Seen {
-  words: Size,
-  capacity: Capacity,
+  pub readonly words: Size,
+  pub readonly capacity: Capacity,
   number_mask: Slot,
   keys: List<u64> = [],
   slots: List<Slot>,
   pub readonly size: Size = 0,
 }
   claim @size <= @capacity and @keys.size == @size * @words
+  claim @slots.size <= @capacity + @capacity / 2 + 1
 
 pub spec fn Seen.key_list(self) -> [[u64]] {
   opaque
@@ -36,6 +37,13 @@ pub type Addition = added | known(number: Int) | full
 
 // The table is at most two thirds full, so it takes 6 bytes for each key that there's room for.
 pub fn bytes_per_key(words: Size) -> Int { 8 * words + 6 }
+
+// What its two lists take now.
+pub spec fn Seen.stored_bytes(self) -> Int {
+  claim result <= @capacity * (8 * @words + 6) + 4
+
+  8 * @keys.size + 4 * @slots.size
+}
 
 fn slots_for(key_count: Size) -> Size { key_count + key_count / 2 + 1 }
 

@@ -37,7 +37,13 @@ draw 23,22 13,7 11,10 9,16 5,27 12,20 16,18 3,9 7,4 8,26 25,3 6,17 2,5 18,19 15,
   17,14 10,2 21,11 1,13 20,8 19,23 27,24 0,1 14,12 24,15 4,6
 for megabytes in 4 16 24; do check $megabytes Undecided; done
 
-# The flood, with the quick search beside it.
+# The survey would take 20 MB here if it didn't give up.
+draw 44,42 20,21 35,3 21,24 26,45 34,41 22,30 42,15 5,18 4,19 28,10 9,32 16,38 8,13 43,23 \
+  37,31 29,14 39,9 7,26 10,11 40,35 33,37 0,2 12,28 24,12 11,34 45,17 17,5 3,16 13,29 2,7 25,44 \
+  30,27 1,8 41,6 23,25 14,36 19,43 31,20 15,22 6,39 18,40 36,0 32,4 27,1 38,33
+check 1 Undecided 10
+
+# Loops that are simplified many times, with the flood and the quick search side by side.
 draw 40,7 50,5 15,49 25,47 46,11 18,33 10,48 49,12 17,38 43,24 28,9 19,30 6,17 9,40 44,34 4,41 \
   34,4 27,25 33,36 14,26 42,15 7,20 21,23 39,3 13,16 47,35 20,8 45,43 23,6 41,42 11,45 16,0 \
   24,18 35,51 5,32 30,28 0,46 26,19 32,22 48,37 3,1 1,10 22,2 37,21 12,39 8,31 29,13 36,27 38,14 \
@@ -49,7 +55,7 @@ draw 0,27 31,43 23,7 29,41 10,29 19,38 1,25 16,18 14,34 15,42 12,22 33,9 36,24 3
   42,30 25,23 21,6 20,17 34,39 35,12 28,26 37,11 13,15 7,5 18,2
 for megabytes in 16 48; do check $megabytes Undecided; done
 
-# A knot that's too large for the survey and the flood, so that millions of diagrams are stored.
+# A knot that's too large for the survey and the flood, so that every diagram is stored.
 draw $(awk 'BEGIN { for (i = 0; i < 101; i++) print i ^ 3 % 101 "," (i + 37) ^ 3 % 101 }')
 for megabytes in 16 256; do check $megabytes Undecided; done
 

@@ -85,3 +85,24 @@ test "so does that of a chain of knots" { check_against_members(trefoils(each(1,
 test "so does one with a door to a family that has kinks" {
   check_against_members(stuck_loop(19, 128))
 }
+
+// The survey would silently leave a loop to the search if this check were too strict.
+test "columns are strictly within a family's reach just when they're a member's" (
+  size: SmallSide,
+  seed: u32,
+) {
+  start = stuck_loop(size, seed)
+  ring = Ring.new(start.size())
+  family = Family.of(Tour.of(start))
+  var walls: Bounds = [[0; 32]; 32], reach: Bounds = [[0; 32]; 32]
+  ring.measure(family, edit walls, edit reach)
+  if ring.has_kink(family, reach) { return }
+
+  expect ring.is_strictly_within(family.columns, reach)
+  expect ring.is_strictly_within(bounds.middle(reach, ring.size), reach)
+  for label in 0..ring.size {
+    var astray = copy family.columns
+    astray.laps[label] += 1
+    expect not ring.is_strictly_within(astray, reach)
+  }
+}

@@ -33,3 +33,17 @@ test "it does so for loops with symmetric lineups" {
 test "it gives up before it takes more memory than it may" {
   expect find_kink(trefoils(3), :tightest, 100_000, 100_000) is none
 }
+
+type SmallSide = Int where 5 <= it <= 32
+
+test "the shortcuts change no answer" (size: SmallSide, seed: u32, order: Order, capacity: u16) {
+  for start in [loop_without_kink(size, seed), stuck_loop(size, seed)] {
+    expect run_to_end(start, order, capacity / 16, plenty, true)
+      == run_to_end(start, order, capacity / 16, plenty, false)
+  }
+}
+
+test "no kink isn't confirmed without the memory to search again" {
+  expect confirmed(:no_kink(38_692), trefoils(3), :tightest, 100_000, 100_000) is none
+  expect confirmed(:out_of_room(5), trefoils(3), :tightest, 5, 0) == :out_of_room(5)
+}

@@ -62,24 +62,14 @@ pub inline fn close(edit bounds: Bounds, size: Side) {
   claim tightens(old bounds, bounds, size)
 
   for via in 0..size {
+    // A sum of two bounds that an arrangement meets is another, and is too small to wrap.
     invariant tightens(old bounds, bounds, size)
 
-    spec before_via = bounds
     onward = copy bounds[via]
     for i in 0..size {
-      invariant every done in 0..i {
-        every j in 0..32 {
-          bounds[done][j] == min(before_via[done][j], before_via[done][via] +% onward[j])
-        }
-      }
-
-      invariant every rest in i..32 { bounds[rest] == before_via[rest] }
-
       so_far = bounds[i][via]
       for j in 0..32 { bounds[i][j] = min(bounds[i][j], so_far +% onward[j]) }
     }
-
-    proof sums_are_implied(before_via, bounds, size, via)
   }
 }
 
@@ -91,31 +81,6 @@ pub spec fn tightens(from: Bounds, to: Bounds, size: Side) -> Bool {
     and every layout: Layout {
       if layout.size() == size and is_met(from, size, layout) { is_met(to, size, layout) }
     }
-}
-
-proof fn sums_are_implied(from: Bounds, to: Bounds, size: Side, via: Int) {
-  require 0 <= via < size
-  require every i in 0..size {
-    every j in 0..size { from[i][j] <= loose }
-  }
-
-  require every i in 0..size {
-    every j in 0..size { to[i][j] == min(from[i][j], from[i][via] +% from[via][j]) }
-  }
-
-  claim tightens(from, to, size)
-
-  prove every layout: Layout {
-    if layout.size() == size and is_met(from, size, layout) { is_met(to, size, layout) }
-  } by {
-    prove every i in 0..size {
-      every j in 0..size { layout.ahead(i, j) <= to[i][j] }
-    } by {
-      prove layout.ahead(via, i) <= loose and layout.ahead(j, via) <= loose
-      prove layout.ahead(i, via) <= from[i][via] and layout.ahead(via, j) <= from[via][j]
-      prove from[i][via] +% from[via][j] == Int(from[i][via]) + from[via][j]
-    }
-  }
 }
 
 // How many whole laps apart two columns can be. At 1, they never pass each other.

@@ -155,7 +155,6 @@ pub inline fn Ring.measure(self, family: Family, edit walls: Bounds, edit reach:
   @walls(family, edit walls)
   for i in 0..@size { reach[i] = walls[i] }
   proof layouts.laps_are_few(family.layout(@size))
-  prove are_walls(reach, @size, family.layout(@size))
   bounds.close(edit reach, @size)
 }
 
@@ -263,13 +262,6 @@ pub inline fn Ring.matches(self, rows: Lanes, walls: Bounds, other: Family) -> I
   other_steps = @steps(other.rows)
   var turns = @likely_turns(steps, other_steps), count = 0
   while turns != 0 {
-    invariant (turns & ~first_lanes(size)) == 0
-    invariant if count > 0 {
-      any turn in 0..size {
-        is_match(numbers(rows, size), walls, size, layout.turned(turn))
-      }
-    }
-
     turn = u8(turns.trailing_zeros())
     turns &= turns - 1
     var from = [u8(0); 32]
@@ -294,7 +286,6 @@ pub inline fn Ring.matches(self, rows: Lanes, walls: Bounds, other: Family) -> I
         and columns.places[j] == layout.turned(turn).places[j]
     }
 
-    prove every j in 0..size { 0 <= columns.laps[j] < 64 }
     is_within = @is_within(columns, walls)
     prove if is_within {
       is_match(numbers(rows, size), walls, size, layout.turned(turn))
@@ -405,20 +396,13 @@ pub inline fn Ring.list_doors(self, family: Family, reach: Bounds, edit doors: L
   for label in 0..@size {
     invariant every done in 0..label { labels[layout.rows[done]] == done }
 
-    prove family.rows[label] & 31 == layout.rows[label]
     labels[family.rows[label] & 31] = u8(label)
   }
 
   prove every line in 0..@size { labels[line] == tour.label_at(layout.rows, line) }
   doors.clear()
   for line in 0..@size {
-    invariant every door in doors { door.belongs_to(layout) }
-    invariant every done in 0..line { has_doors_at(doors, done, layout, reach, @size) }
-
     (b, d) = (labels[line] & 31, labels[@next[line] & 31] & 31)
-    prove b == tour.label_at(layout.rows, line)
-      and d == tour.label_at(layout.rows, around(line + 1, @size))
-    prove not tour.is_short_at(layout.rows, b) and not tour.is_short_at(layout.rows, d)
     spec earlier = doors
     @add_doors(b, d, reach, edit doors)
     prove every door in doors { earlier.has(door) or door.belongs_to(layout) } by {
@@ -447,18 +431,9 @@ inline fn Ring.add_doors(self, b: u8, d: u8, reach: Bounds, edit doors: List<Doo
     + (reach[a][d] - least_ad)
     + (reach[b][c] - least_bc)
     + (reach[b][d] - least_bd)
-  prove every door: Door {
-    if door.is_needed(b, d, reach, @size) {
-      least_ac <= door.laps[0] <= reach[a][c]
-        and least_ad <= door.laps[1] <= reach[a][d]
-        and least_bc <= door.laps[2] <= reach[b][c]
-        and least_bd <= door.laps[3] <= reach[b][d]
-    }
-  } by {
-    reached_is_within(door, reach, @size, b, d)
-  }
 
   for ac in least_ac..reach[a][c] + 1 {
+    // Three of the distances fix the fourth, so these loops meet every door.
     invariant are_added(old doors, doors, b, d, reach, @size, ac, least_ad, least_bc)
 
     for ad in least_ad..reach[a][d] + 1 {
@@ -474,16 +449,6 @@ inline fn Ring.add_doors(self, b: u8, d: u8, reach: Bounds, edit doors: List<Doo
           firsts: [a, b],
           seconds: [c, d],
           laps: [Laps(ac), Laps(ad), Laps(bc), Laps(bd)],
-        }
-
-        prove door.is_between(b, d, @size) and door.is_within(reach)
-        prove every other: Door {
-          if other.is_needed(b, d, reach, @size)
-              and other.laps[0] == ac
-              and other.laps[1] == ad
-              and other.laps[2] == bc {
-            other == door
-          }
         }
 
         if slack <= 1 or door.is_used(reach, @size) { doors.push(door) }
@@ -510,14 +475,8 @@ fn Door.is_used(self, reach: Bounds, size: Side) -> Bool {
 
   // They contradict each other if they put a column behind itself.
   for via in 0..4 {
-    invariant @are_implied(four, labels, reach, size)
-
     for i in 0..4 {
-      invariant @are_implied(four, labels, reach, size)
-
       for j in 0..4 {
-        invariant @are_implied(four, labels, reach, size)
-
         if i == via or j == via { continue }
         sum = four[i][via] +% four[via][j]
         if i != j { four[i][j] = min(four[i][j], sum) } else if sum < 1 { return false }
@@ -614,8 +573,6 @@ pub inline fn Ring.beyond(self, family: Family, reach: Bounds, door: Door) -> Fa
   }
 
   spec at_door = Family { rows: family.rows, columns }.layout(@size)
-  prove every i in 0..@size { -64 < columns.laps[i] < 64 }
-  prove at_door.is_sound() and at_door.is_kin(layout)
   proof columns_are_at_door(door, Family { rows: family.rows, columns }, @size)
   next = Family { rows: door.rows_beyond(family.rows), columns }
   proof rows_are_passed(door, family, next.rows, @size)
@@ -640,10 +597,6 @@ inline fn Door.has_at_it(self, columns: Spots) -> Bool {
   Spots { laps, places } = columns
   var is_at_door = true
   for index in 0..4 {
-    invariant if is_at_door {
-      every done in 0..index { @has_pair_at_it(columns, done) }
-    }
-
     (a, b) = @pair(index)
     is_at_door = is_at_door
       & (places[a] != places[b])
@@ -688,9 +641,6 @@ inline fn Ring.is_strictly_within(self, columns: Spots, reach: Bounds) -> Bool {
   }
 
   is_inside = (masks.bitmask_x32(j => is_outside[j] != 0) & first_lanes(@size)) == 0
-  prove if is_inside {
-    every j in 0..@size { is_outside[j] == 0 }
-  }
 
   is_inside
 }

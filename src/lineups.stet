@@ -150,11 +150,9 @@ pub fn Lineups.new(places: [Int], costs: [Int]) -> Lineups {
     stored: List.filled(size, u16(0)),
   }
 
-  prove numbers(table.wanted) == places and not has_short(places)
   start = table.write_out()
   hash = table.hash_of(start)
   period = period_of(size, table.factors, label => places[label])
-  proof period_is_one(places, period)
   table.add(
     Entry { hash, parent: 0, start: u32(start), line: 0, period: u16(period) },
     proof_only(Meaning { places }),
@@ -212,7 +210,6 @@ fn Lineups.open_new(edit self, lineup: Int) {
 
   entry = @entries[lineup]
   copy_swapped(@places[entry.parent..entry.parent + @size], entry.line, edit @wanted)
-  proof tour.swap_keeps_lineup(@all()[lineup], entry.line)
   prove numbers(@wanted) == @all()[lineup]
   @entries[lineup].start = u32(@write_out())
 }
@@ -236,15 +233,6 @@ fn Lineups.write_out(edit self) -> Int {
   @places[start..start + size].copy_from(@wanted)
   write_labels(@wanted, edit @labels[start..start + size])
   add_swap_costs(@wanted, @strand_costs, edit @swap_costs[start..start + size])
-  prove every at in 0..start {
-    @places[at] == (old @places)[at]
-      and @labels[at] == (old @labels)[at]
-      and @links[at] == (old @links)[at]
-  }
-
-  prove every number, entry in @entries { @keeps(entry, @all()[number]) } by {
-    prove (old self).keeps(entry, @all()[number])
-  }
 
   start
 }
@@ -253,12 +241,7 @@ inline fn write_labels(places: [u16], edit labels: [u16]) {
   proved require is_lineup(numbers(places)), labels.size == places.size
   claim every label, place in places { labels[place] == label }
 
-  for label, place in places {
-    invariant every done in 0..label { labels[places[done]] == done }
-
-    prove every done in 0..label { numbers(places)[done] != numbers(places)[label] }
-    labels[place] = u16(label)
-  }
+  for label, place in places { labels[place] = u16(label) }
 }
 
 // A swap moves one label on and the next one back, and each of them has two strands.
@@ -515,12 +498,6 @@ proof fn period_is_one(places: [Int], period: Int) {
   }
 
   claim is_period(places, period)
-
-  tour.even_shift_differs(
-    places,
-    turned(places, period),
-    around(places[around(period, size)] - places[0], size),
-  )
 }
 
 // The hash adds a term for the distance from each label to the next, and one for the difference

@@ -123,15 +123,12 @@ fn Packing.unpack_rows(self, words: [u64]) -> List<Int> {
   mask = (u64(1) << @bits) - 1
   var rows = List.filled(@size, 0)
   for index, word in words {
-    invariant rows.size == @size
     invariant rows[..min(@rows_before(index), @size)] == @rows(words[..index])
 
     spec done = @rows_before(index)
     spec count = min(@rows_per_word, @size - done)
-    prove 0 <= done < @size
     var rest = word
     for lane in reverse 0..@rows_in(index) {
-      invariant rows.size == @size and rows[..done] == @rows(words[..index])
       invariant fields(rest, @bits, lane) + rows[done + lane..done + count]
         == fields(word, @bits, count)
 

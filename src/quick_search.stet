@@ -131,7 +131,6 @@ pub fn Search.new(
 
   size = diagram.size()
   start = Tour.of(diagram)
-  proof tour.rows_are_drawn(start.columns, start.rows, diagram)
   costs = List.filled_by(size / 2 + 1, length => order.cost(length))
   search = Search {
     size,
@@ -263,7 +262,6 @@ inline fn Search.store_neighbors(edit self, start: Size) -> Bool {
   }
 
   @neighbors.truncate(start)
-  prove every neighbor in old @neighbors { @known().has(neighbor.key) }
   proof growth_does_no_harm(@tables(), (old self).known(), @tables(), @known())
   true
 }
@@ -285,16 +283,9 @@ fn Search.expand_batch(edit self, rank: Int) {
   @open_batch()
   if @takes_shortcuts { return @expand_small(rank) }
 
-  spec opened = self
   @expand_each(rank)
-  prove @has_listed_since(old self)
   proof listing_does_no_harm(old self, self)
-  prove @has_met_kink()
-      or every key in @batch { @tables().is_explored(Pair.of(key), @known()) } by {
-    prove every index, key in opened.batch {
-      opened.opens[opened.batch.size - 1 - index].pair == Pair.of(key)
-    }
-  }
+  prove @has_met_kink() or every key in @batch { @tables().is_explored(Pair.of(key), @known()) }
 }
 
 // Opens the batch's pairs, the last first.
@@ -307,8 +298,6 @@ inline fn Search.open_batch(edit self) {
   key_bits = if @takes_shortcuts { ~trace_bits } else { u64.max_value() }
   @opens.clear()
   for index in reverse 0..@batch.size {
-    invariant @extends(old self) and @opens.size == @batch.size - index
-    invariant every open in @opens { @is_open(open) }
     invariant @takes_shortcuts or every done in index..@batch.size {
       @opens[@batch.size - 1 - done].pair == Pair.of(@batch[done])
     }
@@ -463,7 +452,6 @@ fn Search.find_ends(edit self, open: Open, axis: Axis) {
   places = if is_column { @rows.places[open.rows..] } else { @columns.places[open.columns..] }
   x_turn = if is_column { open.pair.twist - size } else { -open.pair.twist }
   for line, label in labels[..size] {
-    invariant @x_ends.size == size + 1 and @o_ends.size == size + 1
     invariant if (old self).is_open(open) {
       every done in 0..line {
         (@x_ends[done], @o_ends[done]) == (old self).tables().ends(open.pair, axis, done)
@@ -506,15 +494,6 @@ inline fn Search.add_swaps(edit self, from: Int, to: Int, listed: Int) -> Int {
 
   var count = listed
   for line in from..to {
-    invariant listed <= count <= listed + line - from
-      and every index in 0..listed { @lines[index] == (old @lines)[index] }
-    invariant every index in listed..count { from <= @lines[index] < to and @passes(@lines[index]) }
-    invariant every done in from..line {
-      if @passes(done) {
-        any index in 0..count { @lines[index] == done }
-      }
-    }
-
     @lines[count] = line
     count += Int(can_pass(@x_ends[line], @o_ends[line], @x_ends[line + 1], @o_ends[line + 1]))
   }

@@ -24,8 +24,6 @@ pub spec fn Ranked.has(self, item: Int) -> Bool {
 pub proof fn Ranked.empty_has_nothing(self) {
   require @size == 0
   claim every item: Int { not @has(item) }
-
-  prove every bucket in @buckets { bucket.items.size == bucket.taken }
 }
 
 pub fn Ranked.new() -> Ranked { Ranked {} }

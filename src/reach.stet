@@ -4,7 +4,6 @@
 part proofs/reach
 
 import ./diagram { Axis, Diagram, Move }
-import ./permutation { undoes }
 
 // Brings a number that's less than a lap out back into 0..size.
 pub spec fn around(number: Int, size: Int) -> Int {

@@ -17,10 +17,4 @@ pub proof fn split_grows<T: Exact>(before: [T], after: [T], width: Int, count: I
   require after[..count * width] == before[..count * width]
   claim split(after, width, count + 1)
     == split(before, width, count) + [after[count * width..count * width + width]]
-
-  prove every number in 0..count {
-    part(after, number * width, width) == part(before, number * width, width)
-  } by {
-    prove 0 <= number * width and number * width + width <= count * width
-  }
 }

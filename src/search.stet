@@ -135,11 +135,6 @@ fn Search.expand(edit self, from: Waiting) -> Expansion {
   spec own = diagram
   @neighbors.clear()
   for done, axis in Axis.all {
-    invariant diagram == own
-    invariant every earlier in Axis.all[..done] {
-      every line in 0..reach.side(own) { is_tried(@packing, @listed(), own, earlier, line) }
-    }
-
     for line in 0..diagram.size() {
       invariant diagram == own
       invariant every earlier in Axis.all[..done] {

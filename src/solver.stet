@@ -118,12 +118,6 @@ fn find_short_strand(diagram: Diagram) -> (Axis, Int)? {
 
   var across_edge: (Axis, Int)? = none
   for done, axis in Axis.all {
-    invariant if across_edge is none {
-      every earlier in Axis.all[..done] {
-        every line in 0..diagram.size() { not reach.is_short(diagram, earlier, line) }
-      }
-    }
-
     for line in 0..diagram.size() {
       invariant if across_edge is none {
         every earlier in Axis.all[..done] {
@@ -162,10 +156,6 @@ fn make_swaps(edit diagram: Diagram, edit moves: List<Move>, swaps: [Swap]) {
   size = diagram.size()
   var shifts = [0, 0]
   for step in swaps {
-    invariant every start: Diagram {
-      if reach.leads(start, old moves, old diagram) { reach.leads(start, moves, diagram) }
-    }
-
     edit shifted_by = shifts[Int(step.axis)]
     if (step.line + shifted_by) % size == size - 1 {
       play(edit diagram, edit moves, :shift(step.axis, 1))

@@ -152,9 +152,6 @@ fn Survey.advance(edit self, capacity: Int) -> Bool {
   })
 
   spec visited = self
-  prove every index, outcome in reports {
-    if outcome is some(report) { is_reported(visited.families, job_of(batch, index), report) }
-  }
 
   for index, outcome in reports {
     invariant @has_grown_from(visited)
@@ -190,12 +187,6 @@ fn Survey.take_batch(edit self) -> List<u64> {
   wanted = @batch_size()
   var batch = List<u64>(), part = List<u64>()
   while batch.size < wanted and @waiting.lowest_rank() is some(rank) {
-    invariant every number: Int {
-      if (old @waiting).has(number) {
-        @waiting.has(number) or any item in batch { item == number }
-      }
-    }
-
     @waiting.pop_into(rank, wanted - batch.size, edit part)
     batch.extend(part)
   }
@@ -260,16 +251,12 @@ simd fn visit(ring: Ring, known: Families, job: [u64], is_counting: Bool) -> Rep
     spec layout = here.layout(ring.size)
     spec earlier_arrivals = report.arrivals
     for index, door in doors {
-      invariant family.are_walls(walls, ring.size, layout)
       invariant may_enter(known, report.arrivals) and earlier_arrivals.is_prefix_of(report.arrivals)
       invariant every earlier in doors[..index] {
         leads_into(earlier, layout, with_arrivals(known, report.arrivals))
       }
 
-      if is_known_beyond(ring, known, here, door, hashes[index], edit walls) {
-        proof covering_does_no_harm(known.layouts(), with_arrivals(known, report.arrivals))
-        continue
-      }
+      if is_known_beyond(ring, known, here, door, hashes[index], edit walls) { continue }
 
       next = try ring.beyond(here, reach, door)
       spec so_far = report.arrivals

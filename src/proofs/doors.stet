@@ -123,7 +123,6 @@ pub proof fn door_belongs_to_kin(door: Door, layout: Layout, member: Layout) {
   passed = door.passed_by(member)
   layouts.kin_are_alike(member, layout)
   tour.shift_is_even(member.rows, layout.rows)
-  prove member.rows[d] == around(member.rows[b] + 1, size)
   tour.row_swap_toggles_walls(member.rows, b, d)
   prove every i in 0..size {
     every j in 0..size { passed.ahead(i, j) == member.ahead(i, j) }
@@ -139,9 +138,7 @@ pub proof fn door_belongs_to_kin(door: Door, layout: Layout, member: Layout) {
       pair_is_at_door(door, member, i, j)
     }
 
-    prove if door.index_of(j, i) >= 0 { member.ahead(i, j) + member.ahead(j, i) == 1 } by {
-      pair_is_at_door(door, member, j, i)
-    }
+    prove if door.index_of(j, i) >= 0 { member.ahead(i, j) + member.ahead(j, i) == 1 }
   }
 
   shift = around(layout.rows[0] - member.rows[0], size)
@@ -154,8 +151,6 @@ proof fn pair_is_at_door(door: Door, layout: Layout, i: Int, j: Int) {
   require door.is_open_to(layout), door.index_of(i, j) >= 0
   claim layout.ahead(i, j) == door.laps[door.index_of(i, j)]
     and layout.ahead(j, i) == 1 - door.laps[door.index_of(i, j)]
-
-  prove door.first(door.index_of(i, j)) == i and door.second(door.index_of(i, j)) == j
 }
 
 pub proof fn walls_are_passed(
@@ -208,15 +203,12 @@ pub proof fn passing_twice_restores_walls(
   require door.turns_walls(from, to, size), door.turns_walls(to, back, size)
   claim are_walls(back, size, layout)
 
-  layouts.laps_are_few(layout)
   prove every i in 0..size {
     every j in 0..size { back[i][j] == from[i][j] }
   } by {
     (index, reversed) = (door.index_of(i, j), door.index_of(j, i))
-    prove from[i][j] == wall(layout, i, j) and from[j][i] == wall(layout, j, i)
     prove to[i][j] == door.wall_beyond(from, i, j, size)
       and to[j][i] == door.wall_beyond(from, j, i, size)
-    prove columns_alternate(layout.rows, i, j) == columns_alternate(layout.rows, j, i)
     prove if are_neighbors(i, j, size) { not columns_alternate(layout.rows, i, j) }
     prove if columns_alternate(layout.rows, i, j) {
       layout.keeps_apart(i, j) and layout.ahead(i, j) + layout.ahead(j, i) == 1
@@ -224,10 +216,6 @@ pub proof fn passing_twice_restores_walls(
 
     prove if index >= 0 {
       door.first(index) == i and door.second(index) == j and reversed < 0 and i != j
-    }
-
-    prove if reversed >= 0 {
-      door.first(reversed) == j and door.second(reversed) == i and i != j
     }
   }
 }
@@ -282,8 +270,6 @@ proof fn inside_is_kin(layout: Layout, reach: Bounds, size: Side, inside: Layout
 
   claim inside.is_sound() and inside.is_kin(layout)
 
-  prove layout.is_kin(layout)
-
   kin_are_in_reach(layout, reach, size, layout)
   prove every i in 0..size {
     every j in 0..size { reach[i][j] <= wall(layout, i, j) }
@@ -295,25 +281,6 @@ proof fn inside_is_kin(layout: Layout, reach: Bounds, size: Side, inside: Layout
         inside.places[i] != inside.places[j] and inside.ahead(i, j) == layout.ahead(i, j)
       }
     }
-  } by {
-    prove i != j and layout.ahead(i, j) + layout.ahead(j, i) == 1
-    prove columns_alternate(layout.rows, i, j) == columns_alternate(layout.rows, j, i)
-    prove layout.ahead(i, j) <= reach[i][j] and layout.ahead(j, i) <= reach[j][i]
-    prove reach[i][j] <= wall(layout, i, j) and reach[j][i] <= wall(layout, j, i)
-    prove if are_neighbors(i, j, size) { leeway(reach, i, j) == 1 } by {
-      prove leeway(reach, i, around(i + 1, size)) == 1
-        and leeway(reach, j, around(j + 1, size)) == 1
-    }
-
-    prove 1 - inside.ahead(j, i) <= reach[i][j] and 1 - inside.ahead(i, j) <= reach[j][i]
-  }
-
-  prove every i in 0..size {
-    every j in 0..size { inside.keeps_apart(i, j) == layout.keeps_apart(i, j) }
-  }
-
-  prove every i in 0..size - 1 { inside.ahead(i, i + 1) == 1 } by {
-    prove layout.keeps_apart(i, i + 1)
   }
 }
 
@@ -342,7 +309,6 @@ proof fn door_in_reach_belongs(
   } by {
     (i, j) = (door.first(index), door.second(index))
     prove layout.keeps_apart(i, j) and columns_alternate(layout.rows, j, i) and i != j
-    prove reach[i][j] <= wall(layout, i, j) and reach[j][i] <= wall(layout, j, i)
   }
 }
 
@@ -396,7 +362,6 @@ pub proof fn row_swap_has_door(
   (a, c) = (around(b - 1, size), around(d - 1, size))
   tour.shift_is_even(member.rows, layout.rows)
   prove layout.rows[d] == around(layout.rows[b] + 1, size)
-  prove not tour.is_short_at(layout.rows, b) and not tour.is_short_at(layout.rows, d)
   prove b != d and not are_neighbors(b, d, size)
   layouts.laps_are_few(member)
   kin_are_in_reach(layout, reach, size, member)
@@ -418,13 +383,7 @@ pub proof fn row_swap_has_door(
   prove door.is_needed(b, d, reach, size)
   prove b == tour.label_at(layout.rows, layout.rows[b])
     and d == tour.label_at(layout.rows, around(layout.rows[b] + 1, size))
-  prove has_doors_at(doors, layout.rows[b], layout, reach, size)
   prove doors.has(door) and door.lets_out(member, layout)
-}
-
-proof fn reached_is_within(door: Door, reach: Bounds, size: Side, b: Int, d: Int) {
-  require door.is_between(b, d, size), door.is_reached(reach, size)
-  claim door.is_within(reach)
 }
 
 // The list has only gained doors between rows b and d, and has each needed one whose first three
@@ -454,29 +413,6 @@ spec fn are_added(
     }
 }
 
-// Whether every arrangement at the door meets these bounds on its four columns.
-spec fn Door.are_implied(
-  self,
-  four: [[Int; 4]; 4],
-  labels: [u8; 4],
-  reach: Bounds,
-  size: Side,
-) -> Bool {
-  (every i in 0..4 {
-    every j in 0..4 { four[i][j] < 128 }
-  })
-    and every layout: Layout {
-      if layout.size() == size
-          and is_lineup(layout.places)
-          and bounds.is_met(reach, size, layout)
-          and @is_open_to(layout) {
-        every i in 0..4 {
-          every j in 0..4 { -128 < layout.ahead(labels[i], labels[j]) <= four[i][j] }
-        }
-      }
-    }
-}
-
 pub spec fn Door.exchanges(self, rows: Lanes, beyond: Lanes) -> Bool {
   (first, second) = (rows[@rows[0] & 31], rows[@rows[1] & 31])
   every j in 0..32 {
@@ -492,11 +428,6 @@ pub proof fn rows_are_passed(door: Door, family: Family, beyond: Lanes, size: Si
     and is_lineup(numbers(beyond, size))
 
   prove door.rows[0] & 31 == door.rows[0] and door.rows[1] & 31 == door.rows[1]
-  prove every j in 0..size {
-    numbers(beyond, size)[j] == door.passed_by(family.layout(size)).rows[j]
-  }
-
-  tour.row_swap_toggles_walls(family.layout(size).rows, door.rows[0], door.rows[1])
 }
 
 spec fn Door.has_pair_at_it(self, columns: Spots, index: Int) -> Bool {

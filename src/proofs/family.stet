@@ -42,13 +42,11 @@ proof fn joined_columns_stay_apart(
     layouts.kin_are_alike(member, layout)
     layouts.laps_are_few(member)
     layouts.swap_moves_one_pair(member, a, b)
-    prove not columns_alternate(layout.rows, a, b) and not columns_alternate(layout.rows, b, a)
     prove every i in 0..size {
       every j in 0..size { passed.ahead(i, j) <= wall(layout, i, j) }
     }
 
     meeting_walls_is_in_reach(layout, reach, size, passed)
-    prove passed.ahead(b, a) <= reach[b][a] and member.ahead(a, b) <= reach[a][b]
   }
 }
 
@@ -82,8 +80,6 @@ pub proof fn match_is_covered(
     prove new.keeps_apart(j, i) and turned.keeps_apart(i, j)
     prove new.ahead(i, j) + new.ahead(j, i) == 1 and turned.ahead(i, j) + turned.ahead(j, i) == 1
     prove turned.ahead(i, j) <= wall(new, i, j) and turned.ahead(j, i) <= wall(new, j, i)
-    prove if j == i + 1 { new.ahead(i, j) == 1 and turned.ahead(i, j) == 1 }
-    prove if i == j + 1 { new.ahead(j, i) == 1 and turned.ahead(j, i) == 1 }
   }
 
   layouts.turn_is_covered(stored, turn, new)

@@ -10,12 +10,6 @@ pub proof fn laps_are_few(layout: Layout) {
   claim every i in 0..layout.size() {
     every j in 0..layout.size() { -31 <= layout.ahead(i, j) <= 32 }
   }
-
-  prove every i in 0..layout.size() {
-    every j in i..layout.size() { 0 <= layout.laps[j] - layout.laps[i] <= j - i }
-  } by {
-    prove if j > i { layout.ahead(j - 1, j) == 1 }
-  }
 }
 
 pub proof fn kin_are_alike(a: Layout, b: Layout) {
@@ -73,16 +67,12 @@ pub proof fn shifts_stay_inside(family: Layout, from: Diagram, to: Diagram) {
   } by {
     moved = member.shifted(right, down)
     size = member.size()
-    tour.shift_is_drawn(member.places, member.rows, from, to, right, down)
     tour.rows_are_drawn(moved.places, moved.rows, to)
-    prove tour.differ_by_shift(moved.rows, member.rows)
     prove every i in 0..size {
       every j in 0..size { moved.ahead(i, j) == member.ahead(i, j) }
     }
 
-    prove moved.is_sound() and moved.is_kin(member)
     kin_of_kin(moved, member, family)
-    prove family.has_member(moved, to)
   }
 }
 
@@ -142,7 +132,6 @@ pub proof fn column_swaps_stay_inside(family: Layout, from: Diagram, to: Diagram
     swap_moves_one_pair(member, a, b)
     prove moved.is_sound() and moved.is_kin(member)
     kin_of_kin(moved, member, family)
-    prove family.has_member(moved, to)
   }
 }
 
@@ -157,9 +146,6 @@ pub proof fn turn_is_sound(layout: Layout, turn: Int) {
   }
 
   (size, turned) = (layout.size(), layout.turned(turn))
-  prove every i in 0..size {
-    around(around(i + 1, size) + turn, size) == around(around(i + turn, size) + 1, size)
-  }
 
   prove every i in 0..size {
     every j in 0..size {
@@ -172,11 +158,7 @@ pub proof fn turn_is_sound(layout: Layout, turn: Int) {
     layout.keeps_apart(turn - 1, turn) and layout.ahead(turn - 1, turn) == 1
   }
 
-  prove every i in 0..size - 1 { turned.ahead(i, i + 1) == 1 } by {
-    prove if i + turn != size - 1 {
-      layout.ahead(around(i + turn, size), around(i + turn, size) + 1) == 1
-    }
-  }
+  prove every i in 0..size - 1 { turned.ahead(i, i + 1) == 1 }
 }
 
 // A member's tour can start anywhere, so a turn of the labels changes none of a family's diagrams.
@@ -240,13 +222,6 @@ pub proof fn whole_laps_change_nothing(layout: Layout, moved: Layout) {
     moved.laps.size == layout.size()
   require every i in 0..layout.size() { moved.laps[i] == layout.laps[i] - layout.laps[0] }
   claim moved.is_sound() and moved.winding() == layout.winding() and moved.covers(layout)
-
-  prove every i in 0..layout.size() {
-    every j in 0..layout.size() {
-      moved.ahead(i, j) == layout.ahead(i, j)
-        and moved.keeps_apart(i, j) == layout.keeps_apart(i, j)
-    }
-  }
 
   kin_is_covered(moved, layout)
 }

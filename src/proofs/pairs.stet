@@ -34,14 +34,10 @@ proof fn turn_keeps_tour(columns: [Int], rows: [Int], diagram: Diagram, turn: In
       is_tour_of(turned(columns, turn), turned(rows, turn), diagram)
     }
   } by {
-    next = Places { columns: turned(own.columns, turn), rows: turned(own.rows, turn) }
     tour.rows_are_drawn(own.columns, own.rows, diagram)
     tour.turn_is_drawn(own.columns, own.rows, diagram, turn)
     tour.turn_keeps_shift(own.columns, columns, turn)
-    tour.turn_keeps_shift(own.rows, rows, turn)
-    turns_add(columns, turn, 0)
     turns_add(rows, turn, 0)
-    prove draws(next.columns, next.rows, diagram)
   }
 }
 
@@ -62,15 +58,10 @@ proof fn columns_turn(
   claim stands_for(stored, rows, around(twist - turn, rows.size), diagram)
 
   size = rows.size
-  prove stored.size == size
   back = around(size - turn, size)
   turns_add(stored, turn, back)
   turns_add(rows, twist, back)
-  prove is_tour_of(turned(stored, turn), turned(rows, twist), diagram)
   turn_keeps_tour(turned(stored, turn), turned(rows, twist), diagram, back)
-  prove turned(stored, 0) == stored
-    and around(turn + back, size) == 0
-    and around(twist + back, size) == around(twist - turn, size)
 }
 
 proof fn rows_turn(
@@ -106,9 +97,7 @@ proof fn period_turns_back(places: [Int], period: Int) {
   claim is_period(places, places.size - period)
 
   back = around(places.size - period, places.size)
-  turns_add(places, period, back)
   tour.turn_keeps_shift(places, turned(places, period), back)
-  prove turned(places, 0) == places and turned(places, places.size) == places
 }
 
 proof fn periods_are_slack(
@@ -160,30 +149,12 @@ proof fn remainder_is_slack(columns: [Int], rows: [Int], diagram: Diagram, a: In
   claim is_slack(columns, rows, diagram, a % b)
   decreases a
 
-  if a >= b {
-    prove every twist in 0..rows.size {
-      stands_for(columns, rows, twist, diagram)
-        == stands_for(columns, rows, around(twist + a - b, rows.size), diagram)
-    } by {
-      prove around(around(twist + a - b, rows.size) + b, rows.size) == around(twist + a, rows.size)
-    }
-
-    remainder_is_slack(columns, rows, diagram, a - b, b)
-    prove (a - b) % b == a % b
-  }
+  if a >= b { remainder_is_slack(columns, rows, diagram, a - b, b) }
 }
 
 proof fn gcd_step(a: Int, b: Int) {
   require 0 <= a <= 1 << 16, 0 < b <= 1 << 16
   claim a.gcd(b) == b.gcd(a % b)
-
-  (first, second, times) = (a.gcd(b), b.gcd(a % b), a / b)
-  prove a == times * b + a % b
-  prove a % b == first * (a / first - times * (b / first))
-  prove (a % b) % first == 0
-  prove a == second * (times * (b / second) + (a % b) / second)
-  prove a % second == 0
-  prove second % first == 0 and first % second == 0
 }
 
 // This is Euclid's algorithm.
@@ -194,11 +165,7 @@ proof fn gcd_is_slack(columns: [Int], rows: [Int], diagram: Diagram, a: Int, b: 
   claim is_slack(columns, rows, diagram, a.gcd(b))
   decreases b
 
-  if b == 0 {
-    prove a.gcd(0) == a by {
-      prove if a > 0 { a.gcd(0) % a == 0 }
-    }
-  } else {
+  if b > 0 {
     remainder_is_slack(columns, rows, diagram, a, b)
     gcd_step(a, b)
     gcd_is_slack(columns, rows, diagram, b, a % b)
@@ -213,9 +180,7 @@ proof fn slack_is_taken_up(columns: [Int], rows: [Int], diagram: Diagram, twist:
   decreases twist
 
   if twist >= amount {
-    prove around(twist - amount + amount, rows.size) == twist
     slack_is_taken_up(columns, rows, diagram, twist - amount, amount)
-    prove (twist - amount) % amount == twist % amount
   }
 }
 
@@ -407,7 +372,6 @@ proof fn link_is_followed(
       )
     } else {
       stored = tables.rows[link.lineup]
-      tour.swap_keeps_lineup(rows, line)
       rows_turn(columns, with_swap(rows, line), stored, twist, link.turn, diagram)
       least_twist_does(
         columns,

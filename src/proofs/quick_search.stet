@@ -126,26 +126,6 @@ proof fn growth_does_no_harm(tables: Tables, keys: [u64], later: Tables, more: [
       }
     }
   }
-
-  prove every pair: Pair {
-    if tables.have(pair) {
-      later.have(pair)
-        and later.columns[pair.columns] == tables.columns[pair.columns]
-        and later.rows[pair.rows] == tables.rows[pair.rows]
-    }
-  }
-
-  prove every pair: Pair {
-    every diagram: Diagram {
-      if tables.have(pair) {
-        tables.is_pair_of(pair, diagram) == later.is_pair_of(pair, diagram)
-      }
-    }
-  }
-
-  prove every diagram: Diagram {
-    if tables.is_among(keys, diagram) { later.is_among(more, diagram) }
-  }
 }
 
 proof fn listing_does_no_harm(earlier: Search, later: Search) {
@@ -169,20 +149,12 @@ proof fn listing_does_no_harm(earlier: Search, later: Search) {
       }
     }
   }
-
-  growth_does_no_harm(earlier.tables(), earlier.known(), later.tables(), later.known())
 }
 
 proof fn ends_are_kept(tables: Tables, later: Tables, pair: Pair, axis: Axis) {
   require later.extend(tables), tables.are_sound(), later.are_sound(), tables.have(pair)
   claim every line in 0..tables.size {
     later.allow(pair, axis, line) == tables.allow(pair, axis, line)
-  }
-
-  prove later.columns[pair.columns] == tables.columns[pair.columns]
-    and later.rows[pair.rows] == tables.rows[pair.rows]
-  prove every line in 0..tables.size {
-    later.ends(pair, axis, line) == tables.ends(pair, axis, line)
   }
 }
 
@@ -199,17 +171,12 @@ proof fn ends_differ(tables: Tables, pair: Pair, axis: Axis, line: Int) {
   turn_keeps_kinks_away(tables.rows[pair.rows], pair.twist)
   places = if axis is :column { columns } else { rows }
   (a, b) = (tour.label_at(places, line), tour.label_at(places, around(line + 1, tables.size)))
-  prove not tour.is_short_at(places, a) and not tour.is_short_at(places, b)
   prove a != b and not reach.are_neighbors(a, b, tables.size)
 }
 
 proof fn turn_keeps_kinks_away(places: [Int], turn: Int) {
   require 0 <= turn < places.size, not has_short(places)
   claim not has_short(turned(places, turn))
-
-  prove every label in 0..places.size { not tour.is_short_at(turned(places, turn), label) } by {
-    prove not tour.is_short_at(places, around(label + turn, places.size))
-  }
 }
 
 proof fn swap_follows_shift(own: [Int], places: [Int], line: Int) {
@@ -223,11 +190,6 @@ proof fn swap_follows_shift(own: [Int], places: [Int], line: Int) {
   claim tour.label_at(places, moved) == tour.label_at(own, line)
   claim tour.label_at(places, around(moved + 1, size)) == tour.label_at(own, around(line + 1, size))
 
-  tour.shift_is_even(own, places)
-  tour.swap_keeps_lineup(own, line)
-  tour.swap_keeps_lineup(places, moved)
-  prove places[tour.label_at(own, line)] == moved
-    and places[tour.label_at(own, around(line + 1, size))] == around(moved + 1, size)
   tour.even_shift_differs(
     with_swap(own, line),
     with_swap(places, moved),
@@ -305,7 +267,6 @@ proof fn pair_is_trap(tables: Tables, pair: Pair, from: Diagram, to: Diagram) {
   claim if reach.is_shift(from, to) { tables.is_pair_of(pair, to) }
 
   (columns, rows) = (tables.columns[pair.columns], turned(tables.rows[pair.rows], pair.twist))
-  turns_add(tables.rows[pair.rows], pair.twist, 0)
   turn_keeps_kinks_away(tables.rows[pair.rows], pair.twist)
   prove every own: Places {
     if draws(own.columns, own.rows, from)
@@ -331,7 +292,6 @@ proof fn pair_is_trap(tables: Tables, pair: Pair, from: Diagram, to: Diagram) {
       tour.shift_is_drawn(own.columns, own.rows, from, to, right, down)
       tour.even_shift_differs(own.columns, next.columns, right)
       tour.even_shift_differs(own.rows, next.rows, down)
-      prove draws(next.columns, next.rows, to)
     }
   }
 }
@@ -445,12 +405,6 @@ proof fn ends_are_written(search: Search, open: Open, axis: Axis) {
   search.columns.labels_are_written(open.pair.columns, open.columns)
   search.rows.labels_are_written(open.pair.rows, open.rows)
   turns_add(rows, twist, 0)
-  prove search.tables().are_sound()
-  prove every line in 0..size {
-    tour.label_at(turned(rows, twist), line) == around(tour.label_at(rows, line) - twist, size)
-  } by {
-    prove turned(rows, twist)[around(tour.label_at(rows, line) - twist, size)] == line
-  }
 }
 
 proof fn finished_is_stuck(search: Search) {
@@ -459,6 +413,5 @@ proof fn finished_is_stuck(search: Search) {
     if search.is_from(start) { reach.is_stuck(start) }
   }
 
-  search.waiting.empty_has_nothing()
   explored_is_stuck(search.tables(), search.known())
 }

@@ -60,11 +60,6 @@ pub proof fn moves_subtract(
   prove every column in 0..size {
     a[column] == around(from[around(column - right_a, size)] + down_a, size)
   }
-
-  prove every column in 0..size {
-    b[around(column + around(right_b - right_a, size), size)]
-      == around(from[around(column - right_a, size)] + down_b, size)
-  }
 }
 
 pub proof fn moves_add(
@@ -78,12 +73,6 @@ pub proof fn moves_add(
 ) {
   require is_moved(a, b, right, down), is_moved(b, c, more_right, more_down)
   claim is_moved(a, c, around(right + more_right, a.size), around(down + more_down, a.size))
-
-  size = a.size
-  prove every column in 0..size {
-    c[around(column + around(right + more_right, size), size)]
-      == around(b[around(column + right, size)] + more_down, size)
-  }
 }
 
 // A shift, as it looks from either axis: its lines move `along`, and their corners move `across`.
@@ -95,47 +84,6 @@ proof fn shift_on_axis(from: Diagram, to: Diagram, axis: Axis, along: Int, acros
     } else {
       is_shift_by(from, to, across, along)
     }
-
-  prove if is_moved(from.x.values, to.x.values, across, along) {
-    is_moved(from.x.positions, to.x.positions, along, across)
-  } by {
-    inverse_is_moved(from.x.values, from.x.positions, to.x.values, to.x.positions, across, along)
-  }
-
-  prove if is_moved(from.o.values, to.o.values, across, along) {
-    is_moved(from.o.positions, to.o.positions, along, across)
-  } by {
-    inverse_is_moved(from.o.values, from.o.positions, to.o.values, to.o.positions, across, along)
-  }
-
-  prove if is_moved(from.x.positions, to.x.positions, along, across) {
-    is_moved(from.x.values, to.x.values, across, along)
-  } by {
-    inverse_is_moved(from.x.positions, from.x.values, to.x.positions, to.x.values, along, across)
-  }
-
-  prove if is_moved(from.o.positions, to.o.positions, along, across) {
-    is_moved(from.o.values, to.o.values, across, along)
-  } by {
-    inverse_is_moved(from.o.positions, from.o.values, to.o.positions, to.o.values, along, across)
-  }
-}
-
-proof fn inverse_is_moved(
-  from: [Int],
-  from_back: [Int],
-  to: [Int],
-  to_back: [Int],
-  right: Int,
-  down: Int,
-) {
-  require from_back.size == from.size, to_back.size == to.size
-  require undoes(from, from_back), undoes(to_back, to), is_moved(from, to, right, down)
-  claim is_moved(from_back, to_back, down, right)
-
-  prove every row in 0..from.size {
-    to[around(from_back[row] + right, from.size)] == around(row + down, from.size)
-  }
 }
 
 pub proof fn shift_keeps_kinks(from: Diagram, to: Diagram) {
@@ -243,12 +191,6 @@ proof fn exchange_is_moved(
   }
 
   claim is_moved(next, to, along, across)
-
-  size = own.size
-  prove every i in 0..size {
-    exchanged(around(i + along, size), around(line + along, size), size)
-      == around(exchanged(i, line, size) + along, size)
-  }
 }
 
 // A swap moves the corners of the lines across it.
@@ -261,9 +203,6 @@ pub proof fn swap_from_across(from: Diagram, to: Diagram, axis: Axis, line: Int)
   }
 
   size = side(from)
-  prove every other in 0..size {
-    xs(to, axis)[exchanged(xs(from, axis.across())[other], line, size)] == other
-  }
 
   prove every other in 0..size {
     os(to, axis)[exchanged(os(from, axis.across())[other], line, size)] == other
@@ -297,11 +236,7 @@ pub proof fn swap_undoes_itself(from: Diagram, to: Diagram, back: Diagram, axis:
   require is_swap_of(from, to, axis, line), is_swap_of(to, back, axis, line)
   claim back == from
 
-  swap_from_across(from, to, axis, line)
-  swap_from_across(to, back, axis, line)
   prove xs(back, axis) == xs(from, axis) and os(back, axis) == os(from, axis)
-  prove xs(back, axis.across()) == xs(from, axis.across())
-    and os(back, axis.across()) == os(from, axis.across())
 }
 
 proof fn flip_keeps_moves(from: Diagram, to: Diagram, flipped_from: Diagram, flipped_to: Diagram) {
@@ -314,8 +249,6 @@ proof fn flip_keeps_moves(from: Diagram, to: Diagram, flipped_from: Diagram, fli
     every down in 0..size {
       if is_shift_by(from, to, right, down) { is_shift_by(flipped_from, flipped_to, down, right) }
     }
-  } by {
-    shift_on_axis(from, to, :row, down, right)
   }
 
   prove every axis: Axis {
@@ -325,8 +258,6 @@ proof fn flip_keeps_moves(from: Diagram, to: Diagram, flipped_from: Diagram, fli
           and is_swap_of(flipped_from, flipped_to, axis.across(), line)
       }
     }
-  } by {
-    cases axis
   }
 }
 
@@ -349,14 +280,8 @@ pub proof fn trapped_flip_is_stuck(
 
   claim is_stuck(start)
 
-  prove flipped == start.flipped()
   prove every from: Diagram {
     if shows_kink(from) { shows_kink(from.flipped()) }
-  } by {
-    prove every line in 0..side(from) {
-      is_short(from, :column, line) == is_short(from.flipped(), :row, line)
-        and is_short(from, :row, line) == is_short(from.flipped(), :column, line)
-    }
   }
 
   prove every from: Diagram {

@@ -50,19 +50,14 @@ proof fn tried_is_explored(packing: Packing, key: [u64], keys: [[u64]], own: Dia
       }
     }
   } by {
-    prove reach.is_shift(own, from)
     reach.shift_keeps_kinks(own, from)
     reach.swaps_commute_with_shifts(own, from, to)
-    prove any next: Diagram {
-      reach.is_shift(next, to) and not reach.shows_kink(next) and is_among(packing, keys, next)
-    }
 
     prove every next: Diagram {
       if reach.is_shift(next, to) and not reach.shows_kink(next) and is_among(packing, keys, next) {
         not reach.shows_kink(to) and is_among(packing, keys, to)
       }
     } by {
-      reach.shift_keeps_kinks(next, to)
       shift_stays_among(packing, keys, next, to)
     }
   }

@@ -91,8 +91,6 @@ proof fn covering_does_no_harm(families: [Layout], more: [Layout]) {
       if leads_into(door, layout, families) { leads_into(door, layout, more) }
     }
   }
-
-  prove every one in families { is_covered(more, one) }
 }
 
 proof fn more_arrivals_do_no_harm(known: Families, earlier: [Arrival], arrivals: [Arrival]) {
@@ -110,8 +108,6 @@ proof fn more_arrivals_do_no_harm(known: Families, earlier: [Arrival], arrivals:
       }
     }
   }
-
-  prove with_arrivals(known, earlier).is_prefix_of(with_arrivals(known, arrivals))
 
   covering_does_no_harm(with_arrivals(known, earlier), with_arrivals(known, arrivals))
 }
@@ -173,10 +169,6 @@ proof fn explored_is_stuck(families: [Layout], start: Diagram) {
   require every layout in families { is_explored(layout, families) }
   claim is_stuck(start)
 
-  prove every from: Diagram {
-    if is_among(families, from) { not shows_kink(from) }
-  }
-
   prove every layout in families {
     every from: Diagram {
       every to: Diagram {
@@ -202,7 +194,6 @@ proof fn explored_is_stuck(families: [Layout], start: Diagram) {
       }
     }
   } by {
-    prove is_explored(layout, families) and not shows_kink(from)
     if axis is :column { layouts.column_swaps_stay_inside(layout, from, to, line) }
   }
 

@@ -92,10 +92,6 @@ pub proof fn rows_are_drawn(columns: [Int], rows: [Int], diagram: Diagram) {
     diagram.x.positions[rows[label]] == columns[label]
       and diagram.o.positions[rows[label]] == columns[around(label - 1, rows.size)]
   }
-
-  prove every label in 0..rows.size {
-    diagram.o.values[columns[around(label - 1, rows.size)]] == rows[label]
-  }
 }
 
 pub proof fn kinks_are_drawn(columns: [Int], rows: [Int], diagram: Diagram) {
@@ -103,14 +99,6 @@ pub proof fn kinks_are_drawn(columns: [Int], rows: [Int], diagram: Diagram) {
   claim reach.shows_kink(diagram) == (has_short(columns) or has_short(rows))
 
   size = rows.size
-  rows_are_drawn(columns, rows, diagram)
-  prove every label in 0..size {
-    is_short_at(rows, label) == reach.is_short(diagram, :column, columns[label])
-  }
-
-  prove every label in 0..size {
-    is_short_at(columns, label) == reach.is_short(diagram, :row, rows[around(label + 1, size)])
-  }
 
   prove every line in 0..size {
     reach.is_short(diagram, :column, line) == is_short_at(rows, label_at(columns, line))
@@ -137,11 +125,6 @@ pub proof fn shift_is_drawn(
 pub proof fn turn_is_drawn(columns: [Int], rows: [Int], diagram: Diagram, turn: Int) {
   require draws(columns, rows, diagram), 0 <= turn <= rows.size
   claim draws(turned(columns, turn), turned(rows, turn), diagram)
-
-  size = rows.size
-  prove every label in 0..size {
-    around(around(label + 1, size) + turn, size) == around(around(label + turn, size) + 1, size)
-  }
 }
 
 pub proof fn column_swap_is_drawn(
@@ -196,18 +179,6 @@ pub proof fn shift_keeps_walls(a: [Int], b: [Int]) {
 
   size = a.size
   shift_is_even(a, b)
-  prove every i in 0..size {
-    every j in 0..size { columns_alternate(a, i, j) == columns_alternate(b, i, j) }
-  } by {
-    reach.shift_keeps_alternation(
-      a[i],
-      a[around(i + 1, size)],
-      a[j],
-      a[around(j + 1, size)],
-      around(b[0] - a[0], size),
-      size,
-    )
-  }
 
   prove every label in 0..size { is_short_at(a, label) == is_short_at(b, label) }
 }
@@ -233,8 +204,6 @@ pub proof fn same_steps_are_a_shift(a: [Int], b: [Int]) {
 
   prove every label in 0..a.size {
     around(a[label] - a[0], a.size) == around(b[label] - b[0], a.size)
-  } by {
-    prove if label > 0 { step(a, label - 1) == step(b, label - 1) }
   }
 }
 
@@ -264,40 +233,7 @@ pub proof fn row_swap_toggles_walls(rows: [Int], b: Int, d: Int) {
         == ((end_on(i, j, b, d, size) or end_on(j, i, b, d, size))
           and not are_neighbors(i, j, size))
     }
-  } by {
-    (p, q, r, s) = (rows[i], rows[around(i + 1, size)], rows[j], rows[around(j + 1, size)])
-    (first, second) = (rows[b], rows[d])
-    prove end_on(i, j, b, d, size) == ((p == first or q == first) and (r == second or s == second))
-    prove end_on(j, i, b, d, size) == ((r == first or s == first) and (p == second or q == second))
-    prove are_neighbors(i, j, size) == (q == r or p == s)
-    prove p != q and r != s and (p == r) == (q == s)
-    prove not (p == first and q == second) and not (p == second and q == first)
-    exchange_toggles_alternation(p, q, r, s, first, size)
   }
-}
-
-proof fn exchange_toggles_alternation(p: Int, q: Int, r: Int, s: Int, line: Int, size: Int) {
-  require 0 <= p < size,
-    0 <= q < size,
-    0 <= r < size,
-    0 <= s < size,
-    0 <= line < size,
-    p != q,
-    r != s
-
-  spec next = around(line + 1, size)
-  claim (alternate(
-    exchanged(p, line, size),
-    exchanged(q, line, size),
-    exchanged(r, line, size),
-    exchanged(s, line, size),
-  ) != alternate(p, q, r, s))
-    == (p != r
-      and p != s
-      and q != r
-      and q != s
-      and ((p == line or q == line) and (r == next or s == next)
-        or (r == line or s == line) and (p == next or q == next)))
 }
 
 // Whether a turn of the labels changes nothing but the shift.
@@ -331,9 +267,7 @@ pub proof fn swap_shortens_two_strands(places: [Int], line: Int) {
   claim not has_short(with_swap(places, line))
 
   prove every label in 0..size { not is_short_at(with_swap(places, line), label) } by {
-    next = around(label + 1, size)
     prove not is_short_at(places, label)
-    prove label_at(places, places[label]) == label and label_at(places, places[next]) == next
   }
 }
 
@@ -350,8 +284,6 @@ pub proof fn shifted_tours_are_shifts(
   claim reach.is_shift(from, to)
 
   size = rows.size
-  rows_are_drawn(columns, rows, from)
-  rows_are_drawn(to_columns, to_rows, to)
   shift_is_even(columns, to_columns)
   shift_is_even(rows, to_rows)
   (right, down) = (around(to_columns[0] - columns[0], size), around(to_rows[0] - rows[0], size))

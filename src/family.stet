@@ -27,50 +27,6 @@ pub fn Ring.new(size: Side) -> Ring {
   Ring { size, next, previous }
 }
 
-pub spec fn numbers(lanes: Lanes, size: Side) -> [Int] {
-  opaque
-
-  claim result.size == size and every i in 0..size { result[i] == lanes[i] }
-
-  range_list(0, size).map(i => Int(lanes[i]))
-}
-
-pub spec fn Family.layout(self, size: Side) -> Layout {
-  Layout {
-    rows: numbers(@rows, size),
-    laps: numbers(@columns.laps, size),
-    places: numbers(@columns.places, size),
-  }
-}
-
-// The laps are small enough that their differences fit in a byte.
-pub spec fn Family.is_sound(self, size: Side) -> Bool {
-  @layout(size).is_sound() and every i in 0..size { -64 < @columns.laps[i] < 64 }
-}
-
-pub spec fn wall(layout: Layout, i: Int, j: Int) -> Int {
-  if i == j {
-    0
-  } else if columns_alternate(layout.rows, i, j) {
-    layout.ahead(i, j)
-  } else {
-    bounds.loose
-  }
-}
-
-pub spec fn are_walls(walls: Bounds, size: Side, layout: Layout) -> Bool {
-  every i in 0..size {
-    every j in 0..size { walls[i][j] == wall(layout, i, j) }
-  }
-}
-
-// Whether the bounds are as tight as a family's walls, and follow from them.
-pub spec fn is_reach(reach: Bounds, size: Side, layout: Layout) -> Bool {
-  any walls: Bounds {
-    are_walls(walls, size, layout) and bounds.tightens(walls, reach, size)
-  }
-}
-
 inline fn picked(lanes: Lanes, from: [u8; 32]) -> Lanes {
   claim every j in 0..32 { result[j] == lanes[from[j] & 31] }
 
@@ -183,32 +139,6 @@ pub inline fn Ring.has_kink(self, family: Family, reach: Bounds) -> Bool {
   is_short != 0
 }
 
-// No two joined rows are neighbors, and no two joined columns have room to pass each other.
-pub spec fn is_kinkless(layout: Layout, reach: Bounds, size: Side) -> Bool {
-  not has_short(layout.rows) and every i in 0..size { leeway(reach, i, around(i + 1, size)) == 1 }
-}
-
-// Then none of the family's members has a kink.
-pub proof fn no_kink_is_missed(layout: Layout, reach: Bounds, size: Side, diagram: Diagram) {
-  require layout.is_sound(),
-    layout.size() == size,
-    is_reach(reach, size, layout),
-    is_kinkless(layout, reach, size)
-  require layout.holds(diagram)
-  claim not shows_kink(diagram)
-
-  prove every member: Layout {
-    if layout.has_member(member, diagram) { not shows_kink(diagram) }
-  } by {
-    tour.kinks_are_drawn(member.places, member.rows, diagram)
-    tour.shift_keeps_walls(member.rows, layout.rows)
-    prove every i in 0..size { not tour.is_short_at(member.places, i) } by {
-      joined_columns_stay_apart(layout, reach, size, member, i, around(i + 1, size))
-      joined_columns_stay_apart(layout, reach, size, member, around(i + 1, size), i)
-    }
-  }
-}
-
 // The distance from each row to the next, which is all that a shift leaves of their places.
 inline fn Ring.steps(self, rows: Lanes) -> Lanes {
   claim every j in 0..@size {
@@ -231,18 +161,6 @@ inline fn Ring.likely_turns(self, steps: Lanes, other_steps: Lanes) -> u32 {
   following = picked(other_steps, @next)
   masks.bitmask_x32(j => (other_steps[j] == steps[0]) & (following[j] == steps[1]))
     & first_lanes(@size)
-}
-
-// Whether a layout has these rows, and keeps within these walls.
-pub spec fn is_match(rows: [Int], walls: Bounds, size: Side, layout: Layout) -> Bool {
-  tour.differ_by_shift(rows, layout.rows)
-    and if are_small(walls, size) { bounds.is_met(walls, size, layout) }
-}
-
-pub spec fn are_small(walls: Bounds, size: Side) -> Bool {
-  every i in 0..size {
-    every j in 0..size { -64 < walls[i][j] < 64 }
-  }
 }
 
 // In how many turns `other` is the family that has these rows and walls. That's 0 for another

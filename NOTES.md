@@ -11,6 +11,8 @@
 - Should `--memory` allow more diagrams, now that most take far less? Tuning had to keep every
   answer, so it still counts each at its packed size. So the program often says "Undecided" of a loop
   that it could decide within the memory, or that its rulings have already shown to have no kink.
+- Should `--memory` limit the whole program? It covers the stored diagrams, so below about 32M the
+  program can take up to 12 MB more than it's given. Taking that off would change answers.
 
 ## Rules that must always hold
 1. Every row and every column holds exactly two corners.
@@ -33,8 +35,8 @@
 - `hint` solves the whole puzzle first. Unless there's a move to make toward a plain loop, it prints
   just the verdict. It exits as `solve` does.
 - `--memory` counts in powers of 1,024, and covers the stored diagrams. The puzzle, its answer and
-  scratch space for each core come on top. A search sees at most 2^32 - 1 diagrams, and then is out
-  of room.
+  the overhead that README.md gives come on top. A search sees at most 2^32 - 1 diagrams, and then
+  is out of room.
 - "Undecided" gives the number of diagrams that `--memory` allows, even if the program could tell
   without seeing them all that the search would run out.
 - If output can't be written, the exit code is 101.

@@ -73,31 +73,65 @@ These times are for `solve --brief` with the default memory, on four cores:
 Four trefoils in a row can have 119,357,062 diagrams. That takes `--memory 8G` to decide, though it
 uses only 175 MB, for 1.4 s.
 
+The whole program takes more than `--memory`, for its code, its scratch space and pages that were
+freed but not given back. That's at most 16 MB on four cores (12 MB is the most seen), with about
+2 MB for each further core, and 16 bytes for each move of the answer.
+
 ## What's proved
 
+src/reach.stet says what the moves are, and what it is for a loop to be stuck. It doesn't use the
+code that makes the moves, and is the place to check that the claims mean what they should.
+
 - Every row and column holds exactly two corners in each diagram that's read, printed or moved.
-- In the steps that are printed, two lines are only ever swapped if one strand can slide past the
-  other, which is when they don't each run past a corner of the other.
-- The solver only answers "knotted" after a search in which no diagram was turned away for lack of
-  room, or a survey that ran until no family was waiting and gave up on none. A search's table
-  never says that it already has a key that it doesn't.
+- Two lines are only allowed to swap if one strand can slide past the other, which is when they
+  don't each run past a corner of the other. A shift, a swap and a kink's removal each move just the
+  corners that they should.
+- When the solver answers "knotted", no shifts and swaps lead from where its steps end to a kink, so
+  no moves at all make that loop smaller. This holds for any size and any `--memory`, and whichever
+  of the searches or the survey gave the answer. So it never rests on a search that ran out of room,
+  left a diagram waiting, passed over a swap, missed a kink or took one diagram for another.
+- Two diagrams with the same key are shifts of each other, whether it's packed or a pair of lineups.
+  The survey's table only calls a family known if one that it has holds all the same diagrams.
+- The diagrams that src/search.stet stores, with its table and queue, stay within `--memory` but for
+  4 bytes. That counts what's in its lists, and not what the allocator adds.
+- The quick search's vector shortcuts and the flood apply the swap rule rightly to the four ends
+  that they're given. That those are the right ends is only tested. Neither way can decide by itself
+  that a loop is knotted.
+
+A solver that always answered "Undecided" would meet these claims, so that it decides is tested.
 
 ## Checked on every run
 
-- Each move is checked before it's made, and an untangling is replayed from the start before it's
-  printed.
+The proofs rely on these checks, so a fault here would stop the program or slow it down, and not
+give a wrong answer.
+
+- Each move is checked before it's made, which is why the steps are legal whatever the verdict. An
+  untangling is also replayed from the start before it's printed.
 - A scrambled puzzle's own answer is replayed to a plain loop before the puzzle is printed.
+- In a grid of up to size 32, the quick search passes over swaps that it takes to be needless. If it
+  then finds no kink, it searches again without doing so, and has to get the same count.
+- When the survey has to work out a member of a new family, it checks that member. If that failed,
+  it would leave the loop to the searches.
+
+## Taken on trust
+
+- That a loop which no moves make smaller is truly knotted is Dynnikov's theorem.
+- Rulings rest on the theorems that src/rulings.stet names. They only ever say "Undecided".
 
 ## Only tested
 
-- That the moves change the right corners and keep the knot, against a plain version and the knot's
-  determinant.
-- That packing tells diagrams apart, and that the search visits every one within reach, against a
-  plain search. That a finished search means a knot is Dynnikov's theorem, which is taken on trust.
-- That the faster ways give that search's answers. They have their own forms of a diagram and of a
-  swap. So "knotted" rests on tests that they tell diagrams apart, miss no swap and see every kink.
-- That rulings and floods only say "Undecided" where the search would. Rulings rest on the theorems
-  that src/rulings.stet names. Neither ever decides that a loop is knotted.
+- That the moves keep the knot, against the knot's determinant.
+- The number of diagrams in a verdict, and so the point at which a search runs out of room. That
+  includes that no diagram is counted twice.
+- That the faster ways give the packed search's answers, and that it gives a plain search's.
+  checks/at_scale.stet compares the survey and the quick search with it at each size from 7 to 32,
+  and on four knots of sizes 20 to 32 that have over a million diagrams each.
+- That rulings and floods only say "Undecided" where the search would.
 - That `solve` finds an answer to each scrambled puzzle. With too little memory it says "Undecided".
-- Reading drawings, and the pictures, hints and wording that are printed.
-- The bytes that a diagram takes. The whole program's memory was measured by hand.
+- Reading drawings, and the pictures, hints, wording and exit codes that tell of an answer.
+- That the whole program stays within `--memory` and the 16 MB above. test/memory.sh measures it on
+  the worst loops that were found. The faster ways only estimate what they take.
+- That the answer is the same on any number of cores, by test/cores.sh.
+
+`stet test --thorough --scripts` runs all of the tests in about a minute. Without `--thorough`, the
+scripts get a build that isn't optimized, and take several minutes.

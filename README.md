@@ -73,9 +73,9 @@ These times are for `solve --brief` with the default memory, on four cores:
 Four trefoils in a row can have 119,357,062 diagrams. That takes `--memory 8G` to decide, though it
 uses only 175 MB, for 1.4 s.
 
-The whole program takes more than `--memory`, for its code, its scratch space and pages that were
-freed but not given back. That's at most 16 MB on four cores (12 MB is the most seen), with about
-2 MB for each further core, and 16 bytes for each move of the answer.
+The whole program can take more than `--memory`, for its code, its scratch space and pages that were
+freed but not given back. Allow 16 MB for that on four cores, and about 2 MB for each further one.
+The most seen in a thousand loops was 12 MB. An answer of a million moves would add about 15 MB.
 
 ## What's proved
 

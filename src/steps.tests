@@ -64,3 +64,18 @@ test "doing what each step says to its picture gives the next picture" (size: Si
 
   expect "{blocks[blocks.size - 2]}\n" == expected and expected == picture.draw(Diagram.plain())
 }
+
+// Which kinks go first decides where a knot gets stuck. Following this one's yarn the other way
+// finds moves that take it further.
+test "a knot's verdict doesn't rule out a size that other moves reach" {
+  xs = [1, 14, 13, 12, 11, 6, 10, 3, 7, 5, 8, 9, 0, 4, 2]
+  os = [3, 9, 6, 10, 4, 12, 2, 0, 1, 11, 14, 5, 8, 13, 7]
+  start = made(xs, os)
+  var smaller = copy start
+  for move in solver.solve(made(os, xs), 1 << 30).moves { smaller.apply(move) }
+  expect smaller.size() == 9
+
+  verdict = first_hint(start, solver.solve(start, 1 << 30))
+  expect verdict.starts_with("Knotted") and verdict.contains("10 by 10")
+  expect not verdict.contains("can't get smaller")
+}

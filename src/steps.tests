@@ -1,6 +1,7 @@
 import ./reading
-import ./samples { made, trefoil }
+import ./samples { made, plain_search, random_loop, trefoil }
 import ./scrambler
+import ./search
 
 test "each move has words, and arrows at the lines that move" {
   expect instruction(trefoil(), :shift(:column, 1)) == "Shift the last column around to the left"
@@ -78,4 +79,37 @@ test "a knot's verdict doesn't rule out a size that other moves reach" {
   verdict = first_hint(start, solver.solve(start, 1 << 30))
   expect verdict.starts_with("Knotted") and verdict.contains("10 by 10")
   expect not verdict.contains("can't get smaller")
+}
+
+type LoopSide = Int where 5 <= it <= 20
+
+// Each fact is worked out again from the loop where the steps end. Before adding words to a
+// verdict, check here that they're true.
+test "a verdict says only what's true of where the steps end" (size: LoopSide, seed: Int) {
+  start = random_loop(size, seed)
+  memory = each(0, 300, 10_000)
+  solution = solver.solve(start, memory)
+  var end = copy start, text = ""
+  for move in solution.moves { end.apply(move) }
+  tell(start, solution, false, piece => text.add(piece))
+
+  place = "{end.size()} by {end.size()}"
+  expected = match solution.verdict {
+    :plain => {
+      expect end.size() == 2
+      "Untangled: it's a plain loop after {solution.moves.size.with_noun("move", "moves")}."
+    }
+    :knotted(_) => {
+      (swaps_to_kink, count) = plain_search(end)
+      expect swaps_to_kink is none
+      "Knotted: the search reached a dead end at {place}, where shifts and swaps lead to {diagrams(count)}, and no kink."
+    }
+    :out_of_room(_) => {
+      room = search.capacity(end.size(), memory)
+      "Undecided: the search ran out of room at {place}, after {diagrams(room)}. More --memory may settle it."
+    }
+  }
+
+  expect text.lines().last() == expected
+  expect solution.verdict is :plain or first_hint(start, solution) == "{expected}\n"
 }

@@ -32,6 +32,8 @@
 - The same drawing and `--memory` always give the same answer, on any number of cores. It needn't be
   the shortest.
 - A knotted or undecided loop is still simplified as far as the search got, and those steps are shown.
+  The verdict's size and count are those of where the steps end. Removing a knot's kinks in another
+  order can end in a smaller grid.
 - `hint` solves the whole puzzle first. Unless there's a move to make toward a plain loop, it prints
   just the verdict. It exits as `solve` does.
 - `--memory` counts in powers of 1,024, and covers the stored diagrams. The puzzle, its answer and

@@ -67,8 +67,7 @@ test "a scrambled puzzle can be solved, and made again from its first line" with
 }
 
 test "a knot exits with 3" with scenarios {
-  stdout =
-    "Knotted: it can't get smaller than 5 by 5. Shifts and swaps lead to 1 diagram, and no kink.\n"
+  stdout = "Knotted: the search reached a dead end at 5 by 5, where shifts and swaps lead to 1 diagram, and no kink.\n"
   with_tool(() => {
     expect run_command("solve --brief trefoil") == CommandResult { exit_code: 3, stdout }
   })

@@ -60,11 +60,11 @@ fn marks(diagram: Diagram, move: Move) -> List<Mark> {
   }
 }
 
-// `size` is that of the grid after the moves.
+// `size` is that of the grid after the moves. Other moves might take a knot further.
 fn conclusion(solution: Solution, size: Size) -> Text {
   match solution.verdict {
     :plain => "Untangled: it's a plain loop after {solution.moves.size.with_noun("move", "moves")}."
-    :knotted(count) => "Knotted: it can't get smaller than {size} by {size}. Shifts and swaps lead to {diagrams(count)}, and no kink."
+    :knotted(count) => "Knotted: the search reached a dead end at {size} by {size}, where shifts and swaps lead to {diagrams(count)}, and no kink."
     :out_of_room(count) => "Undecided: the search ran out of room at {size} by {size}, after {diagrams(count)}. More --memory may settle it."
   }
 }

@@ -1,6 +1,6 @@
 #!/bin/sh
 # Runs the built program, $PROGRAM, on loops of each kind that it was tuned for, with the default
-# memory. The checksums are of what the program printed before it was tuned.
+# memory. The checksums are of the answers that the program gave before it was tuned.
 set -eu
 . "$(dirname "$0")/drawing.sh"
 
@@ -21,13 +21,13 @@ check() {
 }
 
 # Knotted, with 32,175,660 diagrams, which only just fit.
-check '3930791119 4519' \
+check '1906960285 4532' \
   11,3 36,25 14,8 34,9 4,12 26,22 7,1 6,5 30,28 37,0 21,26 38,16 35,10 3,33 23,7 \
   33,23 15,14 13,37 16,19 32,38 2,32 29,24 1,17 10,11 5,18 24,34 0,2 28,35 20,29 8,6 \
   27,36 31,30 25,20 22,31 18,13 12,21 9,4 17,15 19,27
 
 # Four trefoils, with 8,538,622 diagrams, some of them symmetric.
-check '3023706289 1489' \
+check '2181295952 1502' \
   8,11 9,12 4,7 5,8 0,3 1,4 2,0 3,1 6,2 7,5 10,6 11,9 14,10 15,13 16,14 \
   12,15 13,16
 

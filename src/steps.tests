@@ -113,3 +113,11 @@ test "a verdict says only what's true of where the steps end" (size: LoopSide, s
   expect text.lines().last() == expected
   expect solution.verdict is :plain or first_hint(start, solution) == "{expected}\n"
 }
+
+type Power = Int where 0 <= it <= 62
+
+test "more memory is advised just when it would buy more diagrams" (size: LoopSide, power: Power) {
+  room = search.capacity(size, 1 << power)
+  verdict = conclusion(Solution { moves: [], verdict: :out_of_room(room) }, size)
+  expect verdict.contains("More --memory") == (search.capacity(size, Int.max_value()) > room)
+}

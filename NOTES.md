@@ -38,7 +38,7 @@
   just the verdict. It exits as `solve` does.
 - `--memory` counts in powers of 1,024, and covers the stored diagrams. The puzzle, its answer and
   the overhead that README.md gives come on top. A search sees at most 2^32 - 1 diagrams, and then
-  is out of room.
+  is out of room. "Undecided" then doesn't advise more memory.
 - "Undecided" gives the number of diagrams that `--memory` allows, even if the program could tell
   without seeing them all that the search would run out.
 - If output can't be written, the exit code is 101.

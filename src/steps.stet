@@ -2,6 +2,7 @@
 import ./diagram { Axis, Diagram, Move }
 import ./hints
 import ./picture { Mark }
+import ./seen
 import ./solver { Solution }
 
 // Passes the text to `add` a step at a time, since a large puzzle's is long. Each step's picture
@@ -65,7 +66,15 @@ fn conclusion(solution: Solution, size: Size) -> Text {
   match solution.verdict {
     :plain => "Untangled: it's a plain loop after {solution.moves.size.with_noun("move", "moves")}."
     :knotted(count) => "Knotted: the search reached a dead end at {size} by {size}, where shifts and swaps lead to {diagrams(count)}, and no kink."
-    :out_of_room(count) => "Undecided: the search ran out of room at {size} by {size}, after {diagrams(count)}. More --memory may settle it."
+    :out_of_room(count) => {
+      advice = if count < seen.max_capacity {
+        "More --memory may settle it."
+      } else {
+        "No search can see more."
+      }
+
+      "Undecided: the search ran out of room at {size} by {size}, after {diagrams(count)}. {advice}"
+    }
   }
 }
 

@@ -37,7 +37,8 @@ code=0
 grep -q '^Knotted.* 119,357,062 diagrams' out
 
 # Five have more than any search can see, so there's no use in asking for more memory.
-draw 12,15 13,16 8,11 9,12 4,7 5,8 0,3 1,4 0,2 1,3 2,6 5,7 6,10 9,11 10,14 13,15 14,18 17,19 18,20 16,19 17,20
+draw 12,15 13,16 8,11 9,12 4,7 5,8 0,3 1,4 0,2 1,3 2,6 5,7 6,10 9,11 10,14 13,15 14,18 \
+  17,19 18,20 16,19 17,20
 code=0
 "$PROGRAM" hint --memory 8000T puzzle > out || code=$?
 [ "$code" = 4 ]

@@ -59,6 +59,11 @@ for megabytes in 16 48; do check $megabytes Undecided; done
 draw $(awk 'BEGIN { for (i = 0; i < 101; i++) print i ^ 3 % 101 "," (i + 37) ^ 3 % 101 }')
 for megabytes in 16 256; do check $megabytes Undecided; done
 
+# In so little memory, a far larger one is left to the packed search. One diagram has thousands of
+# neighbors, and each is 13 KB.
+draw $(awk 'BEGIN { for (i = 0; i < 4001; i++) print i ^ 3 % 4001 "," (i + 37) ^ 3 % 4001 }')
+check 0.1 Undecided $allowance
+
 # The survey counts 119 million diagrams of four trefoils.
 draw 0,3 1,5 2,0 3,1 4,6 5,8 6,2 7,9 8,11 9,4 10,12 11,13 12,7 13,10
 check 8192 'Knotted.* 119,357,062 diagrams' 224

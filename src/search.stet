@@ -55,9 +55,13 @@ type Search {
   // The diagrams that are stored stay within the memory, but for the table's one spare slot.
   claim @seen.stored_bytes() + bytes_per_waiting * @waiting.size <= @memory + 4
 
+  // The only other keys that it holds take 64 KB, or are just one if that's larger.
+  claim 8 * @neighbor_keys.size <= max(64 << 10, 8 * @seen.words)
+
 // The start has to be one loop with no strand of length 1. `memory` is in bytes.
 pub fn find_kink(start: Diagram, order: Order, memory: Int) -> Finding {
   require memory >= 0
+  claim before Search.new(_, _, allowed) { allowed == memory }
 
   // It only says that there's no kink if no diagram was turned away for lack of room.
   claim if result is :no_kink(_) {

@@ -32,6 +32,7 @@ pub data Solution { moves: List<Move>, verdict: Verdict }
 pub fn solve(start: Diagram, memory: Int) -> Solution {
   require start.loop_count() == 1, memory >= 0
   claim if result.verdict is :plain { start.is_untangled_by(result.moves) }
+  claim before search.find_kink(_, _, room) { room <= memory }
   claim if result.verdict is :knotted(_) { last find_swaps returned :no_kink(_) }
 
   // Whatever the verdict, the moves are legal, and it's true of the loop that they lead to.

@@ -93,7 +93,8 @@ code that makes the moves, and is the place to check that the claims mean what t
 - Two diagrams with the same key are shifts of each other, whether it's packed or a pair of lineups.
   The survey's table only calls a family known if one that it has holds all the same diagrams.
 - The diagrams that src/search.stet stores, with its table and queue, stay within `--memory` but for
-  4 bytes. That counts what's in its lists, and not what the allocator adds.
+  4 bytes. Those that it has packed and not yet stored take at most 64 KB more, or are just one.
+  That counts what's in its lists, and not what the allocator adds.
 - The quick search's vector shortcuts and the flood apply the swap rule rightly to the four ends
   that they're given. That those are the right ends is only tested. Neither way can decide by itself
   that a loop is knotted.

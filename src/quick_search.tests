@@ -47,3 +47,13 @@ test "no kink isn't confirmed without the memory to search again" {
   expect confirmed(:no_kink(38_692), trefoils(3), :tightest, 100_000, 100_000) is none
   expect confirmed(:out_of_room(5), trefoils(3), :tightest, 5, 0) == :out_of_room(5)
 }
+
+type LargeSide = Int where 130 <= it <= 200
+
+// The compact search stores these loops' neighbors in several batches, and may fill up in any.
+test "it does so in a large grid" (size: LargeSide, seed: u32, order: Order) {
+  set_time_limit(120s)
+  for start in [loop_without_kink(size, seed), stuck_loop(size, seed)] {
+    for memory in [1000, 300_000] { check_against_compact(start, order, memory) }
+  }
+}

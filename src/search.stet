@@ -38,13 +38,16 @@ const bytes_per_waiting = 8
 // A diagram that's one swap away from the one that's being expanded.
 data Neighbor { rank: i32, hash: u64 }
 
+// A diagram's neighbors grow as the square of its size. They all fit in one batch up to size 128.
+const words_per_batch = 8192
+
 type Search {
   costs: List<Int>,  // The cost of a strand of each length.
   packing: Packing,
   seen: Seen,
   waiting: Heap<Waiting> = Heap(),
-  // These two are scratch space. A diagram's neighbors are all packed before any is looked up, so
-  // that their cache misses overlap.
+  // These two are scratch space. A batch of neighbors is packed before any is looked up, so that
+  // their cache misses overlap.
   neighbors: List<Neighbor> = [],
   neighbor_keys: List<u64>,
   memory: ProofOnly<Int>,
@@ -76,13 +79,13 @@ pub fn find_kink(start: Diagram, order: Order, memory: Int) -> Finding {
   spec packing = search.packing
   loop {
     invariant search.packing == packing
-    invariant is_among(packing, search.seen.key_list() + search.listed(), start)
+    invariant every Seen.add(_, _, _) returned outcome { outcome != :full }
+    invariant is_among(packing, search.known(), start)
     invariant every number, key in search.seen.key_list() {
-      search.is_waiting(number)
-        or is_explored(packing, key, search.seen.key_list() + search.listed())
+      search.is_waiting(number) or is_explored(packing, key, search.known())
     }
 
-    spec known = search.seen.key_list() + search.listed()
+    spec known = search.known()
     if not search.store_neighbors() { return :out_of_room(search.seen.size) }
     spec keys = search.seen.key_list()
     proof more_keys_do_no_harm(packing, known, keys)
@@ -96,9 +99,13 @@ pub fn find_kink(start: Diagram, order: Order, memory: Int) -> Finding {
       number == next.number or search.is_waiting(number) or is_explored(packing, key, keys)
     }
 
-    if search.expand(next) is :kink { return :swaps(search.retrace(start, next.number)) }
-    proof more_keys_do_no_harm(packing, keys, keys + search.listed())
-    proof more_keys_do_no_harm(packing, search.listed(), keys + search.listed())
+    match search.expand(next) {
+      :kink => return :swaps(search.retrace(start, next.number))
+      :full => return :out_of_room(search.seen.size)
+      :neighbors => {}
+    }
+
+    proof more_keys_do_no_harm(packing, keys, search.known())
   }
 }
 
@@ -119,20 +126,26 @@ fn Search.new(size: Size, order: Order, memory: Int) -> Search {
     costs: List.filled_by(size / 2 + 1, length => order.cost(length)),
     packing,
     seen: Seen.new(words, capacity(size, memory)),
-    neighbor_keys: List.filled(2 * size * words, u64(0)),
+    neighbor_keys: List.filled((words_per_batch / words).clamp(1, 2 * size) * words, u64(0)),
     memory: proof_only(memory),
   }
 }
 
 fn comes_first(a: Waiting, b: Waiting) -> Bool { (a.rank, a.number) < (b.rank, b.number) }
 
-type Expansion = kink | neighbors
+type Expansion = kink | neighbors | full
 
-// Lists a diagram's neighbors, unless one of them has a kink.
+// Lists a diagram's neighbors, and stores all but the last batch of them. If one of them has a
+// kink, it says so whether or not there's room for the others.
 fn Search.expand(edit self, from: Waiting) -> Expansion {
   require from.number < @seen.size
   claim if result is :neighbors {
-    is_explored(@packing, @seen.key_list()[from.number], @listed())
+    every Seen.add(_, _, _) returned outcome { outcome != :full }
+  }
+
+  claim @has_grown_from(old self)
+  claim if result is :neighbors {
+    is_explored(@packing, @seen.key_list()[from.number], @known())
   }
 
   var diagram = @packing.unpack(@seen.key(from.number))
@@ -140,14 +153,20 @@ fn Search.expand(edit self, from: Waiting) -> Expansion {
   @neighbors.clear()
   for done, axis in Axis.all {
     for line in 0..diagram.size() {
-      invariant diagram == own
+      invariant diagram == own and @has_grown_from(old self)
+      invariant every Seen.add(_, _, _) returned outcome { outcome != :full }
       invariant every earlier in Axis.all[..done] {
-        every other in 0..reach.side(own) { is_tried(@packing, @listed(), own, earlier, other) }
+        every other in 0..reach.side(own) { is_tried(@packing, @known(), own, earlier, other) }
       }
 
-      invariant every other in 0..line { is_tried(@packing, @listed(), own, axis, other) }
+      invariant every other in 0..line { is_tried(@packing, @known(), own, axis, other) }
 
       if not diagram.can_swap(axis, line) { continue }
+      spec earlier_keys = @known()
+      if not @make_room_in_batch() {
+        return if borders_kink(diagram) { :kink } else { :full }
+      }
+
       before = diagram.lengths_across(axis, line)
       diagram.swap(axis, line)
       after = diagram.lengths_across(axis, line)
@@ -155,17 +174,29 @@ fn Search.expand(edit self, from: Waiting) -> Expansion {
 
       rank = from.rank + after.sum(length => @costs[length]) - before.sum(length => @costs[length])
       spec next = diagram
-      spec earlier_keys = @listed()
       @list_neighbor(diagram, i32(rank))
       diagram.swap(axis, line)
       proof if not reach.shows_kink(own) { reach.swap_makes_no_other_kink(own, next, axis, line) }
       proof reach.swap_undoes_itself(own, next, diagram, axis, line)
-      proof more_keys_do_no_harm(@packing, earlier_keys, @listed())
+      proof more_keys_do_no_harm(@packing, earlier_keys, @known())
     }
   }
 
-  proof tried_is_explored(@packing, @seen.key_list()[from.number], @listed(), own)
+  proof tried_is_explored(@packing, @seen.key_list()[from.number], @known(), own)
   :neighbors
+}
+
+// Stores the batch if it's full. Returns false if there was no room for that.
+inline fn Search.make_room_in_batch(edit self) -> Bool {
+  claim @has_grown_from(old self)
+  claim if result {
+    every key in (old self).known() { @known().has(key) }
+  }
+
+  if @neighbors.size * @packing.words() < @neighbor_keys.size { return true }
+  if not @store_neighbors() { return false }
+  @neighbors.clear()
+  true
 }
 
 inline fn Search.list_neighbor(edit self, diagram: Diagram, rank: i32) {
@@ -183,22 +214,15 @@ inline fn Search.list_neighbor(edit self, diagram: Diagram, rank: i32) {
 
 // Returns false if there was no room for one of them.
 fn Search.store_neighbors(edit self) -> Bool {
-  claim (old @seen).key_list().is_prefix_of(@seen.key_list())
+  claim @has_grown_from(old self)
   claim if result {
     every key in @listed() { @seen.key_list().has(key) }
   }
 
-  claim every number in 0..@seen.size {
-    if (old self).is_waiting(number) or number >= old @seen.size { @is_waiting(number) }
-  }
-
   words = @packing.words()
   for index, neighbor in @neighbors {
-    invariant (old @seen).key_list().is_prefix_of(@seen.key_list())
+    invariant @has_grown_from(old self) and @waiting.size <= @seen.size
     invariant every key in @listed()[..index] { @seen.key_list().has(key) }
-    invariant every number in 0..@seen.size {
-      if (old self).is_waiting(number) or number >= old @seen.size { @is_waiting(number) }
-    }
 
     match @seen.add(@neighbor_keys[index * words..(index + 1) * words], neighbor.hash) {
       :added =>
@@ -231,7 +255,7 @@ fn Search.retrace(self, start: Diagram, last: Int) -> List<Swap> {
     swaps.push(step)
   }
 
-  swaps.push(first_swap(diagram, (step, next) => next.lengths_across(step.axis, step.line).has(1)))
+  swaps.push(first_swap(diagram, made_kink))
   swaps
 }
 
@@ -248,6 +272,12 @@ fn first_swap(diagram: Diagram, is_wanted: fn(Swap, Diagram) -> Bool) -> Swap {
 
   panic("the search made this swap on a shifted copy")
 }
+
+fn borders_kink(diagram: Diagram) -> Bool {
+  allowed_swaps(diagram).any(step => made_kink(step, swapped(diagram, step)))
+}
+
+fn made_kink(step: Swap, next: Diagram) -> Bool { next.lengths_across(step.axis, step.line).has(1) }
 
 fn allowed_swaps(diagram: Diagram) -> List<Swap> {
   var swaps = List<Swap>()

@@ -35,6 +35,15 @@ spec fn Search.is_waiting(self, number: Int) -> Bool {
   any item in @waiting.items() { item.number == number }
 }
 
+spec fn Search.known(self) -> [[u64]] { @seen.key_list() + @listed() }
+
+// No diagram has been lost or stopped waiting, and the new ones are all waiting.
+spec fn Search.has_grown_from(self, earlier: Search) -> Bool {
+  earlier.seen.key_list().is_prefix_of(@seen.key_list()) and every number in 0..@seen.size {
+    if earlier.is_waiting(number) or number >= earlier.seen.size { @is_waiting(number) }
+  }
+}
+
 proof fn tried_is_explored(packing: Packing, key: [u64], keys: [[u64]], own: Diagram) {
   require own.x.values == packing.x_rows(key), own.o.values == packing.o_rows(key)
   require every axis: Axis {

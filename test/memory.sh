@@ -71,3 +71,10 @@ check 8192 'Knotted.* 119,357,062 diagrams' 224
 # A large puzzle, with an answer of a hundred thousand moves.
 "$PROGRAM" scramble --size 1000 --seed 10 > puzzle
 for megabytes in 1 16; do check $megabytes Untangled; done
+
+# Its picture alone is 9 MB.
+env time -f %M -o peak "$PROGRAM" hint --memory 1M puzzle > out
+if [ "$(tail -n 1 peak)" -gt $(((1 + allowance) * 1024)) ]; then
+  echo "hint --memory 1M took $(tail -n 1 peak) KB"
+  exit 1
+fi

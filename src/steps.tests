@@ -121,3 +121,13 @@ test "more memory is advised just when it would buy more diagrams" (size: LoopSi
   verdict = conclusion(Solution { moves: [], verdict: :out_of_room(room) }, size)
   expect verdict.contains("More --memory") == (search.capacity(size, Int.max_value()) > room)
 }
+
+// A picture grows as the square of the size, and a large one wouldn't fit in the memory allowed.
+test "no more than a line of output is held at once" (size: LoopSide, seed: Int) {
+  start = random_loop(size, seed)
+  solution = solver.solve(start, 10_000)
+  var most_lines = 0
+  tell(start, solution, true, piece => { most_lines = max(most_lines, piece.count("\n")) })
+  most_lines = max(most_lines, first_hint(start, solution).count("\n"))
+  expect most_lines == 1
+}

@@ -73,7 +73,7 @@ fn scramble(options: Scramble) -> u8 {
   puzzle = scrambler.scramble(options.size, seed)
   io.with_stdout(add => {
     add("# untangle scramble --size {options.size} --seed {seed}\n")
-    add(picture.draw(puzzle.diagram))
+    picture.draw(puzzle.diagram, [], text => add(text))
   })
 
   0
@@ -91,7 +91,7 @@ fn hint(file: cli.File?, options: Hint) -> u8 {
   memory = parse_memory(options.memory)
   start = read_puzzle(file)
   solution = solver.solve(start, memory)
-  io.with_stdout(add => add(steps.first_hint(start, solution)))
+  io.with_stdout(add => steps.tell_first_hint(start, solution, text => add(text)))
   exit_code(solution.verdict)
 }
 

@@ -4,19 +4,21 @@ import ./diagram { Axis, Diagram }
 // An arrow that points at a row or a column.
 pub data Mark { axis: Axis, line: Int }
 
-pub fn draw(diagram: Diagram, marks: [Mark] = []) -> Text {
+// Passes the picture to `add` a line at a time, since it grows as the square of the size.
+pub fn draw<E>(diagram: Diagram, marks: [Mark], add: fn(Str) fails E) {
   size = diagram.size()
   digits = "{size}".size
   margin = " ".repeat(digits + 1)
 
-  var picture = margin
-  for column in 0..size { picture.add("{column + 1}".pad_start(digits + 1)) }
-  picture.add("\n")
+  var numbers = copy margin
+  for column in 0..size { numbers.add("{column + 1}".pad_start(digits + 1)) }
+  add("{numbers}\n")
 
   for row in 0..size {
-    picture.add("{row + 1}".pad_start(digits + 1))
-    add_row(edit picture, diagram, row, digits)
-    picture.add(if marks.has(Mark { axis: :row, line: row }) { " ←\n" } else { "\n" })
+    var line = "{row + 1}".pad_start(digits + 1)
+    add_row(edit line, diagram, row, digits)
+    line.add(if marks.has(Mark { axis: :row, line: row }) { " ←\n" } else { "\n" })
+    add(line)
   }
 
   if marks.any(mark => mark.axis is :column) {
@@ -26,22 +28,20 @@ pub fn draw(diagram: Diagram, marks: [Mark] = []) -> Text {
       arrows.add(if marks.has(Mark { axis: :column, line: column }) { "↑" } else { " " })
     }
 
-    picture.add("{arrows.trim_end()}\n")
+    add("{arrows.trim_end()}\n")
   }
-
-  picture
 }
 
 // Each cell has `gap` characters before it.
-fn add_row(edit picture: Text, diagram: Diagram, row: Int, gap: Size) {
+fn add_row(edit line: Text, diagram: Diagram, row: Int, gap: Size) {
   (left, right) = diagram.span(:row, row)
   blank = " ".repeat(gap)
   yarn = "─".repeat(gap)
   for column in 0..diagram.size() {
     (top, bottom) = diagram.span(:column, column)
     is_on_strand = left < column <= right
-    picture.add(if is_on_strand { yarn } else { blank })
-    picture.add(cell(row == top, row == bottom, top < row < bottom, is_on_strand))
+    line.add(if is_on_strand { yarn } else { blank })
+    line.add(cell(row == top, row == bottom, top < row < bottom, is_on_strand))
   }
 }
 

@@ -1,14 +1,14 @@
 import random
-import ./picture { Mark, draw }
+import ./picture { Mark }
 import ./plain_reading
-import ./samples { random_loop, trefoil }
+import ./samples { drawn, random_loop, trefoil }
 
 type Side = Int where 2 <= it <= 30
 
 test "a printed picture reads back the same" (size: Side, seed: Int) {
   start = random_loop(size, seed)
   marks = [Mark { axis: :row, line: 1 }, Mark { axis: :column, line: 0 }]
-  expect draw(read(draw(start, marks))) == draw(start)
+  expect drawn(read(drawn(start, marks))) == drawn(start)
 }
 
 test "a drawing can be bare corners" {
@@ -96,7 +96,7 @@ test "a picture with slips in it reads as it does in the plain version" (
   seed: Int,
   piece_size: u8,
 ) {
-  var rng = random.new(seed), symbols = draw(random_loop(size, seed)).char_list().map(c => "{c}")
+  var rng = random.new(seed), symbols = drawn(random_loop(size, seed)).char_list().map(c => "{c}")
   for _ in 0..4 {
     // Half of the slips are on vertical strands, some of which are crossings.
     var at = rng.below(symbols.size)

@@ -1,10 +1,17 @@
 // Diagrams for the tests, and a way to tell knots apart that knows nothing of the moves.
 import random
 import ./diagram { Diagram }
+import ./picture { Mark }
 import ./plain_solver
 
 pub fn made(x_rows: [Int], o_rows: [Int]) -> Diagram {
   Diagram.of(x_rows, o_rows) else panic("not a diagram")
+}
+
+pub fn drawn(diagram: Diagram, marks: [Mark] = []) -> Text {
+  var text = ""
+  picture.draw(diagram, marks, line => text.add(line))
+  text
 }
 
 pub fn trefoil() -> Diagram { made([0, 1, 2, 3, 4], [2, 3, 4, 0, 1]) }

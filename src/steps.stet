@@ -5,7 +5,7 @@ import ./picture { Mark }
 import ./seen
 import ./solver { Solution }
 
-// Passes the text to `add` a step at a time, since a large puzzle's is long. Each step's picture
+// Passes the text to `add` a line at a time, since a large puzzle's is long. Each step's picture
 // shows the loop before that move.
 pub fn tell<E>(start: Diagram, solution: Solution, has_pictures: Bool, add: fn(Str) fails E) {
   var diagram = copy start
@@ -19,23 +19,29 @@ pub fn tell<E>(start: Diagram, solution: Solution, has_pictures: Bool, add: fn(S
     }
 
     add("Step {index + 1}. {instruction(diagram, move)}: {hints.reason(diagram, move)}.\n")
-    if has_pictures { add("{picture.draw(diagram, marks(diagram, move))}\n") }
+    if has_pictures { show(diagram, marks(diagram, move), add) }
     diagram.apply(move)
   }
 
-  if has_pictures { add("{picture.draw(diagram)}\n") }
+  if has_pictures { show(diagram, [], add) }
   add("{conclusion(solution, diagram.size())}\n")
 }
 
 // Points at the strand to work on next, and keeps the moves a secret. A loop that won't come undone
 // gets the verdict instead, so that nobody is led on.
-pub fn first_hint(start: Diagram, solution: Solution) -> Text {
+pub fn tell_first_hint<E>(start: Diagram, solution: Solution, add: fn(Str) fails E) {
   if solution.verdict is :plain and hints.next_goal(start.size(), solution.moves) is some(goal) {
-    return "{picture.draw(start, [goal.strand])}\n{goal.hint()}\n"
+    show(start, [goal.strand], add)
+    return add("{goal.hint()}\n")
   }
 
   kinks = solution.moves.count(move => move is :remove_kink(_, _))
-  "{conclusion(solution, start.size() - kinks)}\n"
+  add("{conclusion(solution, start.size() - kinks)}\n")
+}
+
+fn show<E>(diagram: Diagram, arrows: [Mark], add: fn(Str) fails E) {
+  picture.draw(diagram, arrows, add)
+  add("\n")
 }
 
 fn instruction(diagram: Diagram, move: Move) -> Text {

@@ -1,5 +1,5 @@
 import ./reading
-import ./samples { made, plain_search, random_loop, trefoil }
+import ./samples { drawn, made, plain_search, random_loop, trefoil }
 import ./scrambler
 import ./search
 
@@ -48,7 +48,7 @@ type Side = Int where 3 <= it <= 16
 
 test "doing what each step says to its picture gives the next picture" (size: Side, seed: Int) {
   start = scrambler.scramble(size, seed).diagram
-  var text = "", expected = picture.draw(start)
+  var text = "", expected = drawn(start)
   tell(start, solver.solve(start, 1 << 30), true, piece => text.add(piece))
 
   blocks = text.split_text("\n\n").list()
@@ -56,14 +56,20 @@ test "doing what each step says to its picture gives the next picture" (size: Si
     (sentence, some(drawing)) =
       (block.cut_text("Step ").1 else "").cut('\n') else panic("not a step")
     var shown = reading.read(drawing)
-    expect picture.draw(shown) == expected
+    expect drawn(shown) == expected
     move = move_in(sentence)
     expect shown.allows(move)
     shown.apply(move)
-    expected = picture.draw(shown)
+    expected = drawn(shown)
   }
 
-  expect "{blocks[blocks.size - 2]}\n" == expected and expected == picture.draw(Diagram.plain())
+  expect "{blocks[blocks.size - 2]}\n" == expected and expected == drawn(Diagram.plain())
+}
+
+fn first_hint(start: Diagram, solution: Solution) -> Text {
+  var text = ""
+  tell_first_hint(start, solution, piece => text.add(piece))
+  text
 }
 
 // Which kinks go first decides where a knot gets stuck. Following this one's yarn the other way
@@ -126,8 +132,6 @@ test "more memory is advised just when it would buy more diagrams" (size: LoopSi
 test "no more than a line of output is held at once" (size: LoopSide, seed: Int) {
   start = random_loop(size, seed)
   solution = solver.solve(start, 10_000)
-  var most_lines = 0
-  tell(start, solution, true, piece => { most_lines = max(most_lines, piece.count("\n")) })
-  most_lines = max(most_lines, first_hint(start, solution).count("\n"))
-  expect most_lines == 1
+  tell(start, solution, true, piece => { expect piece.count("\n") == 1 })
+  tell_first_hint(start, solution, piece => { expect piece.count("\n") == 1 })
 }

@@ -44,3 +44,15 @@ code=0
 [ "$code" = 4 ]
 grep -q '^Undecided.* 4,294,967,295 diagrams' out
 if grep 'More --memory' out; then exit 1; fi
+
+# Every column of this knot has the same length, so its diagrams look alike from close up. It takes
+# under a second.
+draw 28,39 24,45 21,30 6,18 3,40 25,46 31,65 11,50 27,71 12,17 2,29 14,37 22,34 8,19 13,68 9,73 \
+  16,69 0,66 51,63 10,48 15,70 1,35 20,56 41,72 57,62 47,74 7,59 4,67 53,64 38,58 43,54 39,60 \
+  36,45 21,33 18,55 40,61 5,46 26,65 11,42 27,32 17,44 29,52 37,49 23,34 8,28 13,24 9,30 6,16 \
+  3,66 25,63 10,31 15,50 35,71 12,56 2,72 14,62 22,74 7,19 4,68 53,73 58,69 0,54 51,60 36,48 \
+  33,70 1,55 20,61 5,41 26,57 42,47 32,59 44,67 52,64 38,49 23,43
+code=0
+timeout 15 "$PROGRAM" hint --memory 64M puzzle > out || code=$?
+[ "$code" = 4 ]
+grep -q '^Undecided.* 424,739 diagrams' out

@@ -75,3 +75,49 @@ test "symmetric lineups are known at every turn" (seed: Int) {
   (size, step) = each((7, 3), (8, 3), (9, 4), (12, 5), (15, 4))
   check_walk(List.filled_by(size, label => label * step % size), seed)
 }
+
+type Period = Int where 1 <= it <= 4
+type Repeats = Int where 7 <= it <= 40
+
+// A lineup that's the same again after every `period` labels.
+fn repeating(period: Period, repeats: Repeats, seed: Int) -> List<Int> {
+  var rng = random.new(seed)
+  loop {
+    laps = rng.below(repeats)
+    var first = List.filled_by(period, i => i + period * rng.below(repeats))
+    rng.shuffle(edit first)
+    places = List.filled_by(
+      period * repeats,
+      label => (first[label % period] + label / period * laps * period) % (period * repeats),
+    )
+    if laps.gcd(repeats) == 1 and not shows_kink(places) { return places }
+  }
+}
+
+// Makes every swap of each lineup in turn, until the table has enough.
+fn filled_from(first: [Int], enough: Int) -> Lineups {
+  var table = Lineups.new(first, List.filled(first.size, 0)), lineup = 0
+  while lineup < table.entries.size < enough {
+    start = table.open(lineup)
+    for line in 0..first.size { _ = table.follow(lineup, start, line) }
+    lineup += 1
+  }
+
+  table
+}
+
+// With a perfect hash, a lineup is at most half a slot from its home, on average.
+test "lineups are found near their homes, however regular they are" (
+  period: Period,
+  repeats: Repeats,
+  seed: Int,
+) {
+  table = filled_from(repeating(period, repeats, seed), 500)
+  var distance = 0
+  for at, slot in table.slots {
+    if slot == 0 { continue }
+    distance += wrapped(at - table.home(table.entries[slot - 1].hash), table.slots.size)
+  }
+
+  expect distance <= 2 * table.entries.size
+}

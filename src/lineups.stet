@@ -24,7 +24,8 @@ pub const kink: u32 = 0xffff_fffe
 
 // Most lineups are only known as one swap away from a parent. One is opened, which writes it out
 // in the lists below, when its own swaps are needed. `parent` and `start` are offsets into those.
-data Entry { hash: u32, parent: u32, start: u32, line: u16, period: u16 }
+// The first lineup with each sketch has that as its hash, and any others have a whole hash.
+data Entry { hash: u32, sketch: u32, parent: u32, start: u32, line: u16, period: u16 }
 
 const unopened: u32 = 0xffff_ffff
 
@@ -100,10 +101,10 @@ pub fn Lineups.new(places: [Int], costs: [Int]) -> Lineups {
   }
 
   start = table.write_out()
-  hash = table.hash_of(start)
+  sketch = table.sketch_of(start)
   period = period_of(size, table.factors, label => places[label])
   table.add(
-    Entry { hash, parent: 0, start: u32(start), line: 0, period: u16(period) },
+    Entry { hash: sketch, sketch, parent: 0, start: u32(start), line: 0, period: u16(period) },
     proof_only(Meaning { places }),
   )
   table
@@ -115,7 +116,7 @@ pub fn Lineups.is_nearly_full(self) -> Bool {
 }
 
 // With the hash table at the most that it can be for so many entries.
-pub fn Lineups.bytes(self) -> Int { (16 + 32) * @entries.size + 14 * @links.size }
+pub fn Lineups.bytes(self) -> Int { (20 + 32) * @entries.size + 14 * @links.size }
 
 // The least turn that changes nothing but the shift. It's the size, unless the lineup is symmetric.
 pub inline fn Lineups.period(self, lineup: Int) -> Int {
@@ -243,18 +244,15 @@ fn Lineups.find_link(edit self, lineup: Int, start: Int, line: Int) -> Link {
   proof tour.swap_shortens_two_strands(@all()[lineup], line)
   proof tour.swap_keeps_lineup(@all()[lineup], line)
 
-  hash = @entries[lineup].hash +% @hash_change(start, line)
-  var at = @home(hash)
-  while @slots[at] != 0 {
-    invariant @entries == old @entries and @all() == (old self).all() and @size == size
-
-    number = @slots[at] - 1
-    if @entries[number].hash == hash
-        and @turn_to(number, proof_only(lineup), start, line) is some(turn) {
-      return Link { lineup: number, turn: u16(turn), period: @entries[number].period }
+  sketch = @entries[lineup].sketch +% @sketch_change(start, line)
+  var hash = sketch
+  match @look_up(sketch, proof_only(lineup), start, line) {
+    :found(link) => return link
+    :unused => {}
+    :taken => {
+      hash = @whole_hash(start, line)
+      if @look_up(hash, proof_only(lineup), start, line) is :found(link) { return link }
     }
-
-    at = (at + 1) & (@slots.size - 1)
   }
 
   period = u16(
@@ -266,11 +264,44 @@ fn Lineups.find_link(edit self, lineup: Int, start: Int, line: Int) -> Link {
 
   proof period_is_one(moved, period)
   @add(
-    Entry { hash, parent: u32(start), start: unopened, line: u16(line), period },
+    Entry { hash, sketch, parent: u32(start), start: unopened, line: u16(line), period },
     proof_only(Meaning { places: moved }),
   )
   prove turned(moved, 0) == moved
   Link { lineup: u32(@entries.size - 1), turn: 0, period }
+}
+
+// Where a swap leads, or else whether some other lineup has the hash.
+type Lookup = found(Link) | taken | unused
+
+inline fn Lineups.look_up(
+  edit self,
+  hash: u32,
+  lineup: ProofOnly<Int>,
+  start: Int,
+  line: Int,
+) -> Lookup {
+  proved require @is_open(lineup, start), 0 <= line < @size
+  claim @entries == old @entries and @all() == (old self).all() and @size == old @size
+  claim if result is :found(link) { leads(@all(), lineup, line, link) }
+
+  var at = @home(hash), outcome = Lookup.unused
+  while @slots[at] != 0 {
+    invariant @entries == old @entries and @all() == (old self).all() and @size == old @size
+
+    number = @slots[at] - 1
+    if @entries[number].hash == hash {
+      if @turn_to(number, lineup, start, line) is some(turn) {
+        return :found(Link { lineup: number, turn: u16(turn), period: @entries[number].period })
+      }
+
+      outcome = :taken
+    }
+
+    at = (at + 1) & (@slots.size - 1)
+  }
+
+  outcome
 }
 
 // Whether the swap brings either line next to one that it's joined to.
@@ -429,20 +460,39 @@ pub inline fn period_of(size: Size, factors: [Int], place_of: fn(Int) -> Int) ->
   period
 }
 
-// The hash adds a term for the distance from each label to the next, and one for the difference
+// A sketch adds a term for the distance from each label to the next, and one for the difference
 // between each two neighbors' labels. Shifts and turns change none of them, and a swap only seven.
-fn Lineups.hash_of(self, start: Int) -> u32 {
-  var hash = u32(0)
+fn Lineups.sketch_of(self, start: Int) -> u32 {
+  var sketch = u32(0)
   for i in 0..@size {
     next = start + after(i, @size)
-    hash +%= @strand_term(@places[start + i], @places[next])
+    sketch +%= @strand_term(@places[start + i], @places[next])
       +% @neighbor_term(@labels[start + i], @labels[next])
+  }
+
+  sketch
+}
+
+// A sketch doesn't see where its terms are, so in a regular lineup, thousands of others share it.
+// This reads all of an open lineup after a swap, and adds a term for each turn of it.
+fn Lineups.whole_hash(self, start: Int, line: Int) -> u32 {
+  base = u64(0x9e37_79b9_7f4a_7c15)
+  size = @size
+  places = @places[start..start + size].map(place => swapped(place, line, after(line, size)))
+  steps = List.filled_by(size, i => u64(@strand_term(places[i], places[after(i, size)])))
+
+  // `number` has the steps as its digits, and a turn moves the first of them to the end.
+  var number = u64(0), lap = u64(1), hash = u32(0)
+  for step in steps { (number, lap) = (number *% base +% step, lap *% base) }
+  for step in steps {
+    hash +%= scattered(Int(number >> 1))
+    number = number *% base -% step *% lap +% step
   }
 
   hash
 }
 
-inline fn Lineups.hash_change(self, start: Int, line: Int) -> u32 {
+inline fn Lineups.sketch_change(self, start: Int, line: Int) -> u32 {
   [previous, first, second, following] = @labels_around(start, line)
   next = after(line, @size)
   (@neighbor_term(previous, second) -% @neighbor_term(previous, first))

@@ -121,3 +121,9 @@ test "lineups are found near their homes, however regular they are" (
 
   expect distance <= 2 * table.entries.size
 }
+
+test "regular lineups are each numbered once" (period: Period, repeats: Repeats, seed: Int) {
+  var table = filled_from(repeating(period, min(repeats, 12), seed), 300), keys = Set<List<Int>>()
+  for lineup in 0..table.entries.size { keys.add(plain_key(table.places_of(lineup))) }
+  expect keys.size == table.entries.size
+}

@@ -34,6 +34,12 @@ test "it gives up before it takes more memory than it may" {
   expect find_kink(trefoils(3), :tightest, 100_000, 100_000) is none
 }
 
+test "it gives up with a quarter less memory than it ends up counting" {
+  var whole = Search.new(trefoils(3), :tightest, 100_000, false)
+  expect whole.run(Int.max_value(), plenty) == :ended(:no_kink(38_692))
+  expect find_kink(trefoils(3), :tightest, 100_000, whole.bytes() * 3 / 4) is none
+}
+
 type SmallSide = Int where 5 <= it <= 32
 
 test "the shortcuts change no answer" (size: SmallSide, seed: u32, order: Order, capacity: u16) {

@@ -43,6 +43,12 @@ test "it gives up before it takes more memory than it may" {
   expect settle(trefoils(3), 1 << 20, 20_000) is none
 }
 
+test "it gives up with half of the memory that it ends up counting" {
+  var whole = Survey.started(trefoils(3), 1 << 20) else panic("three trefoils have no kink")
+  while not whole.is_finished() { expect whole.advance(1 << 20) }
+  expect settle(trefoils(3), 1 << 20, whole.bytes() / 2) is none
+}
+
 test "it stops early in a knot that has far too many diagrams" {
   expect settle(trefoils(5), 100_000, 1 << 20) == :out_of_room(100_000)
 }

@@ -11,8 +11,12 @@
 - Should `--memory` allow more diagrams, now that most take far less? Tuning had to keep every
   answer, so it still counts each at its packed size. So the program often says "Undecided" of a loop
   that it could decide within the memory, or that its rulings have already shown to have no kink.
-- Should `--memory` limit the whole program? It covers the stored diagrams, so below about 32M the
-  program can take up to 12 MB more than it's given. Taking that off would change answers.
+  Four trefoils can be undecided at the default 1G, having used 23 MB, and decided at 4G in 170 MB.
+- Should `--memory` limit the whole program? It covers the stored diagrams, and the program has been
+  seen to take 72 MB more, mostly pages that the allocator keeps. Taking that off would change
+  answers.
+- Should `scramble` have a largest size? SPEC.md gives none, so it takes any, and its time and memory
+  grow as the size squared. At 100,000 it would need over 200 GB.
 
 ## Rules that must always hold
 1. Every row and every column holds exactly two corners.
@@ -41,4 +45,4 @@
   is out of room. "Undecided" then doesn't advise more memory.
 - "Undecided" gives the number of diagrams that `--memory` allows, even if the program could tell
   without seeing them all that the search would run out.
-- If output can't be written, the exit code is 101.
+- If output can't be written, the exit code is 101, or 141 if its reader has closed the pipe.

@@ -73,23 +73,30 @@ These times are for `solve --brief` with the default memory, on four cores:
 Four trefoils in a row can have 119,357,062 diagrams. That takes `--memory 8G` to decide, though it
 uses only 175 MB, for 1.4 s.
 
-The whole program can take more than `--memory`, for its code, its scratch space and pages that were
-freed but not given back. Allow 16 MB for that on four cores, and about 2 MB for each further one.
-The most seen in a thousand loops was 12 MB. An answer of a million moves would add about 15 MB.
+The whole program can take more than `--memory`, for its code and its scratch space. Allow 16 MB for
+that on four cores, and about 2 MB for each further one. After a search that filled the memory, the
+allocator may also keep up to about 64 MB that was freed. It gives that back if the process has a
+limit, as in `STET_MEMORY=176M ./untangle solve --memory 160M`.
+
+An answer takes about 15 MB for each million moves, and a random loop of size 1,000 can have ten
+million. `scramble` keeps every move that it makes, to check its puzzle. That takes about 30 MB at
+size 1,000 and 370 MB at size 4,000, and grows as the size squared.
 
 ## What's proved
 
 src/reach.stet says what the moves are, and what it is for a loop to be stuck. It doesn't use the
 code that makes the moves, and is the place to check that the claims mean what they should.
 
-- Every row and column holds exactly two corners in each diagram that's read, printed or moved.
+- Every row and column holds exactly two corners in each diagram that's read, made or moved. That
+  it's the one in your drawing, and that a picture shows it, is only tested.
 - Two lines are only allowed to swap if one strand can slide past the other, which is when they
   don't each run past a corner of the other. A shift, a swap and a kink's removal each move just the
   corners that they should.
 - When the solver answers "knotted", no shifts and swaps lead from where its steps end to a kink, so
   no moves at all make that loop smaller. This holds for any size and any `--memory`, and whichever
   of the searches or the survey gave the answer. So it never rests on a search that ran out of room,
-  left a diagram waiting, passed over a swap, missed a kink or took one diagram for another.
+  left a diagram waiting, passed over a swap, missed a kink or took one diagram for another. Other
+  steps from the start may end in a smaller grid, though still a knotted one.
 - Two diagrams with the same key are shifts of each other, whether it's packed or a pair of lineups.
   The survey's table only calls a family known if one that it has holds all the same diagrams.
 - The diagrams that src/search.stet stores, with its table and queue, stay within `--memory` but for
@@ -130,8 +137,8 @@ give a wrong answer.
 - That rulings and floods only say "Undecided" where the search would.
 - That `solve` finds an answer to each scrambled puzzle. With too little memory it says "Undecided".
 - Reading drawings, and the pictures, hints, wording and exit codes that tell of an answer.
-- That the whole program stays within `--memory` and the 16 MB above. test/memory.sh measures it on
-  the worst loops that were found. The faster ways only estimate what they take.
+- That the whole program stays within `--memory` and the overhead above. test/memory.sh measures it
+  on the worst loops that were found. The faster ways only estimate what they take.
 - That the answer is the same on any number of cores, by test/cores.sh.
 
 `stet test --thorough --scripts` runs all of the tests in about a minute. Without `--thorough`, the

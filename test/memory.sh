@@ -1,6 +1,6 @@
 #!/bin/sh
 # Measures the peak memory of the built program, $PROGRAM, against --memory. The loops are those
-# that came nearest to the limit, or furthest past it, among about a thousand.
+# that came nearest to the limit, or furthest past it, among many thousands.
 set -eu
 . "$(dirname "$0")/drawing.sh"
 
@@ -10,7 +10,7 @@ if ! env time -f %M -o peak true 2> /dev/null; then
 fi
 
 # What may come on top, in megabytes, on up to four cores: the program itself, scratch space, and
-# freed pages that the allocator keeps.
+# a few freed pages that the allocator keeps.
 allowance=16
 export STET_CORES=4
 
@@ -58,6 +58,14 @@ for megabytes in 16 48; do check $megabytes Undecided; done
 # A knot that's too large for the survey and the flood, so that every diagram is stored.
 draw $(awk 'BEGIN { for (i = 0; i < 101; i++) print i ^ 3 % 101 "," (i + 37) ^ 3 % 101 }')
 for megabytes in 16 256; do check $megabytes Undecided; done
+
+# The quick search fills the memory here, and the allocator holds on to much of that while the packed
+# search fills it again. It lets go if the process has a limit.
+draw 8,11 7,39 10,16 4,28 15,27 33,36 24,32 1,35 13,29 0,12 18,21 9,17 20,26 14,38 25,37 3,6 \
+  2,34 5,11 23,39 10,22 28,31 19,27 30,36 8,24 7,35 13,16 4,12 15,21 9,33 20,32 1,38 29,37 0,6 \
+  18,34 5,17 23,26 14,22 25,31 3,19 2,30
+check 160 Undecided $((160 + allowance + 64))
+(export STET_MEMORY=$((160 + allowance))M && check 160 Undecided)
 
 # In so little memory, a far larger one is left to the packed search. One diagram has thousands of
 # neighbors, and each is 13 KB.

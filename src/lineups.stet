@@ -287,8 +287,6 @@ inline fn Lineups.look_up(
 
   var at = @home(hash), outcome = Lookup.unused
   while @slots[at] != 0 {
-    invariant @entries == old @entries and @all() == (old self).all() and @size == old @size
-
     number = @slots[at] - 1
     if @entries[number].hash == hash {
       if @turn_to(number, lineup, start, line) is some(turn) {

@@ -70,7 +70,7 @@ These times are for `solve --brief` with the default memory, on four cores:
 | Random corners, sizes 30 to 40 | 0.1 s on average, and at most about 1 s in 260 loops | at most about 140 MB |
 | Chains of small knots, sizes 13 to 16 | up to 0.35 s | up to 55 MB |
 
-Four trefoils in a row can have 119,357,062 diagrams. That takes `--memory 8G` to decide, though it
+Four trefoils in a row can have 119,357,062 diagrams. That takes `--memory 4G` to decide, though it
 uses only 175 MB, for 1.4 s.
 
 The whole program can take more than `--memory`, for its code and its scratch space. Allow 16 MB for
@@ -96,7 +96,7 @@ code that makes the moves, and is the place to check that the claims mean what t
   no moves at all make that loop smaller. This holds for any size and any `--memory`, and whichever
   of the searches or the survey gave the answer. So it never rests on a search that ran out of room,
   left a diagram waiting, passed over a swap, missed a kink or took one diagram for another. Other
-  steps from the start may end in a smaller grid, though still a knotted one.
+  steps from the start may end in a smaller grid.
 - Two diagrams with the same key are shifts of each other, whether it's packed or a pair of lineups.
   The survey's table only calls a family known if one that it has holds all the same diagrams.
 - The diagrams that src/search.stet stores, with its table and queue, stay within `--memory` but for

@@ -1,20 +1,10 @@
 # Notes
 
 ## Open questions
-- SPEC.md doesn't say whether two lines may swap when their strands end on the same line. No strand
-  passes through another then, so the swap is allowed.
-- SPEC.md speaks of one loop. A drawing of several is refused, and isn't pulled apart.
-- SPEC.md doesn't say when a loop may be called knotted. It is once every diagram that shifts and
-  swaps can reach has been seen, and none has a kink. That relies on Dynnikov's theorem
-  ("Arc-presentations of links: monotonic simplification", 2006), that these moves untangle any
-  unknotted loop without ever making the grid larger.
 - Should `--memory` allow more diagrams, now that most take far less? Tuning had to keep every
   answer, so it still counts each at its packed size. So the program often says "Undecided" of a loop
   that it could decide within the memory, or that its rulings have already shown to have no kink.
   Four trefoils can be undecided at the default 1G, having used 23 MB, and decided at 4G in 170 MB.
-- Should `--memory` limit the whole program? It covers the stored diagrams, and the program has been
-  seen to take 72 MB more, mostly pages that the allocator keeps. Taking that off would change
-  answers.
 - Should `scramble` have a largest size? SPEC.md gives none, so it takes any, and its time and memory
   grow as the size squared. At 100,000 it would need over 200 GB.
 
@@ -26,23 +16,31 @@
 5. A search that runs out of room never says that my loop is knotted.
 6. My loop is called knotted only if no diagram was skipped, or mistaken for another.
 7. Millions of diagrams fit in the memory that I allow, and the search stays within it.
+8. The same drawing and `--memory` give the same answer on any number of cores.
 
 ## Other rules
+- Two lines may swap when their strands end on the same line, since neither passes through the other.
+- A drawing of several loops is refused, and isn't pulled apart.
+- A loop is called knotted once every diagram that shifts and swaps can reach has been covered, and
+  none has a kink. That rests on Dynnikov's theorem ("Arc-presentations of links: monotonic
+  simplification", 2006), that these moves untangle any unknotted loop without ever making the grid
+  larger.
 - A grid can be any size from 2 up. `scramble` makes size 12 unless it's told otherwise.
 - A puzzle's first line is a comment with the command that makes it again.
 - `scramble` tries to leave no kink in view, but can't in the smallest grids, and may not in large ones.
 - In a drawing, lines and columns of text with no corners are just spacing, digits are ignored, and X
   and O mean the same. A tab is refused, and so is a `-` where two strands cross.
-- The same drawing and `--memory` always give the same answer, on any number of cores. It needn't be
-  the shortest.
+- An answer needn't be the shortest.
 - A knotted or undecided loop is still simplified as far as the search got, and those steps are shown.
   The verdict's size and count are those of where the steps end. Removing a knot's kinks in another
   order can end in a smaller grid.
 - `hint` solves the whole puzzle first. Unless there's a move to make toward a plain loop, it prints
   just the verdict. It exits as `solve` does.
-- `--memory` counts in powers of 1,024, and covers the stored diagrams. The puzzle, its answer and
-  the overhead that README.md gives come on top. A search sees at most 2^32 - 1 diagrams, and then
-  is out of room. "Undecided" then doesn't advise more memory.
+- `--memory` counts in powers of 1,024, and limits the search, not the whole program. The puzzle, its
+  answer and the overhead that README.md gives come on top. That overhead, with what the allocator
+  keeps, is accepted and mustn't grow.
+- A search sees at most 2^32 - 1 diagrams, and then is out of room. "Undecided" then doesn't advise
+  more memory.
 - "Undecided" gives the number of diagrams that `--memory` allows, even if the program could tell
   without seeing them all that the search would run out.
 - If output can't be written, the exit code is 101, or 141 if its reader has closed the pipe.

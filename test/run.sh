@@ -22,3 +22,4 @@ check 3 'Knotted' solve < trefoil
 check 4 'Undecided' solve --memory 0 trefoil
 check 2 'no such file or folder' solve missing
 check 0 'usage' --help
+check 2 '--size: has to be at most 5000' scramble --size 5001 --seed 1

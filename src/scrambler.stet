@@ -3,6 +3,9 @@
 import random
 import ./diagram { Axis, Diagram, Move }
 
+// Time and memory grow as the size squared. This size takes about 8 s and 600 MB.
+pub const max_size = 5000
+
 // A round of mixing is a shift and a pass of swaps, for the columns and then for the rows.
 const rounds_per_kink = 6
 const least_final_rounds = 50
@@ -16,7 +19,7 @@ const odds_of_easing = 8
 pub data Puzzle { diagram: Diagram, answer: List<Move> }
 
 pub fn scramble(size: Int, seed: Int) -> Puzzle {
-  require size >= 2
+  proved require 2 <= size <= max_size
   claim result.diagram.size() == size
   claim result.diagram.is_untangled_by(result.answer)
 

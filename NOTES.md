@@ -5,8 +5,6 @@
   answer, so it still counts each at its packed size. So the program often says "Undecided" of a loop
   that it could decide within the memory, or that its rulings have already shown to have no kink.
   Four trefoils can be undecided at the default 1G, having used 23 MB, and decided at 4G in 170 MB.
-- Should `scramble` have a largest size? SPEC.md gives none, so it takes any, and its time and memory
-  grow as the size squared. At 100,000 it would need over 200 GB.
 
 ## Rules that must always hold
 1. Every row and every column holds exactly two corners.
@@ -25,7 +23,8 @@
   none has a kink. That rests on Dynnikov's theorem ("Arc-presentations of links: monotonic
   simplification", 2006), that these moves untangle any unknotted loop without ever making the grid
   larger.
-- A grid can be any size from 2 up. `scramble` makes size 12 unless it's told otherwise.
+- A drawing can be any size from 2 up. `scramble` makes size 12 unless it's told otherwise, and
+  refuses a size above 5000 at once, with exit code 2.
 - A puzzle's first line is a comment with the command that makes it again.
 - `scramble` tries to leave no kink in view, but can't in the smallest grids, and may not in large ones.
 - In a drawing, lines and columns of text with no corners are just spacing, digits are ignored, and X

@@ -29,7 +29,7 @@ Hint: the strand in row 1 can be made a kink in 1 move.
 ```
 
 `./untangle solve puzzle.txt` prints every step, with hints and a picture of the loop before each
-move. `--brief` leaves out the pictures.
+move. `--brief` leaves out the pictures. `scramble` takes a `--size` from 2 to 5000.
 
 To enter your own loop, mark its corners with `+`, `*`, `X` or `O`, and fill the rest with spaces or
 dots. You can draw the strands with `-` and `|`, and `#` starts a comment. Any picture that the
@@ -80,7 +80,7 @@ limit, as in `STET_MEMORY=176M ./untangle solve --memory 160M`.
 
 An answer takes about 15 MB for each million moves, and a random loop of size 1,000 can have ten
 million. `scramble` keeps every move that it makes, to check its puzzle. That takes about 30 MB at
-size 1,000 and 370 MB at size 4,000, and grows as the size squared.
+size 1,000, and 570 MB and 8 s at its largest size, 5000. A drawing that's read has no largest size.
 
 ## What's proved
 

@@ -12,7 +12,7 @@ import ./steps
 
 // Makes and untangles loops of yarn that are drawn on a grid.
 type Command =
-  // print a tangled loop that can be untangled
+  // print a tangled loop that can be untangled, of size up to 5000
   | scramble(Scramble)
   // untangle the drawing in FILE or on standard input, step by step
   | solve(file: cli.File?, Solve)
@@ -22,10 +22,11 @@ type Command =
 const default_memory = "1G"
 
 type Side = Int where it >= 2, "has to be at least 2"
+type PuzzleSide = Side where it <= scrambler.max_size, "has to be at most 5000"
 
 data Scramble {
-  size: Side = 12,  // how many rows and columns
-  seed: Int?,       // the same seed and size give the same puzzle
+  size: PuzzleSide = 12,  // how many rows and columns, from 2 to 5000
+  seed: Int?,             // the same seed and size give the same puzzle
 }
 
 data Solve {
@@ -103,8 +104,14 @@ fn run(command: Command) -> u8 {
   }
 }
 
+// A size that's too long for an Int never reaches PuzzleSide's rule, so the limit is added here.
+fn report_usage(error: cli.Error) -> u8 {
+  if not "{error}".contains("--size is out of range") { return cli.report(error) }
+  cli.report(cli.invalid("untangle", "--size is out of range: it can be from 2 to 5000"))
+}
+
 fn main() -> u8 {
-  command = cli.read<Command>("untangle") catch e { return cli.report(e) }
+  command = cli.read<Command>("untangle") catch e { return report_usage(e) }
   run(command) catch failure {
     match failure {
       BadInput(bad) => io.report(bad_input_code, "untangle: {system.unquoted_line(bad.message)}")

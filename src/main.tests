@@ -87,8 +87,44 @@ test "bad input exits with 2" with scenarios {
       == refusal("line 2: a row needs 2 corners, and this has 1")
     expect run_command("solve --memory {each("lots", "-1")} twist")
       == refusal("--memory has to be a size, such as 64M or 8G")
-    expect run_command("scramble --size 1").exit_code == 2
+    expect run_command("scramble --size 1") == refusal("--size: has to be at least 2 (see --help)")
     expect run_command("").exit_code == 2
+  })
+}
+
+type TooLarge = Int where it > 5000
+
+test "a size above 5000 is refused" (drawn: TooLarge) with scenarios {
+  with_tool(() => {
+    for option in ["--size 5001 --seed 1", "-n 9223372036854775807", "--size {drawn}"] {
+      expect run_command("scramble {option}")
+        == refusal("--size: has to be at most 5000 (see --help)")
+    }
+  })
+}
+
+test "so is one that's too long for an Int, and the help gives the limit" with scenarios {
+  with_tool(() => {
+    expect run_command("scramble -n 9223372036854775808")
+      == refusal("--size is out of range: it can be from 2 to 5000 (see --help)")
+    expect run_command(each("--help", "scramble --help")).stdout.contains("5000")
+  })
+}
+
+test "a size and a seed always give the same puzzle" with scenarios {
+  stdout = """
+    # untangle scramble --size 6 --seed 2
+       1 2 3 4 5 6
+     1 ┌─────┐ · ·
+     2 │ ┌───│─┐ ·
+     3 │ │ ┌─│─│─┐
+     4 │ └─│─┘ │ │
+     5 └───┘ · │ │
+     6 · · · · └─┘
+
+    """
+  with_tool(() => {
+    expect run_command("scramble --size 6 --seed 2") == CommandResult { stdout }
   })
 }
 

@@ -9,6 +9,9 @@ for size in 50 100 200 500; do
   tail -1 out | grep -q '^Untangled'
 done
 
+# The largest puzzle is the one that it was before there was a limit.
+[ "$("$PROGRAM" scramble --size 5000 --seed 1 | cksum)" = '13942526 216646458' ]
+
 # Four trefoils in a row have far more diagrams than fit. Each counts as 30 bytes.
 cat > trefoils <<'END'
 X..O..........

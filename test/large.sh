@@ -39,7 +39,35 @@ code=0
 [ "$code" = 3 ]
 grep -q '^Knotted.* 119,357,062 diagrams' out
 
-# Five have more than any search can see, so there's no use in asking for more memory.
+# Takes the exit code and the one line that are expected, and then the arguments.
+check() {
+  expected="$2 (exit code $1)"
+  shift 2
+  code=0
+  "$PROGRAM" "$@" > out || code=$?
+  if [ "$(cat out) (exit code $code)" != "$expected" ]; then
+    echo "$*: expected $expected, but got $(tail -n 1 out) (exit code $code)"
+    exit 1
+  fi
+}
+
+# Takes the size and the number of diagrams.
+knotted() {
+  echo "Knotted: the search reached a dead end at $1 by $1, where shifts and swaps lead to $2" \
+    'diagrams, and no kink.'
+}
+
+# These knots' diagrams wouldn't fit if each were packed, but counting them does.
+check 3 "$(knotted 14 119,357,062)" hint < trefoils
+
+draw 3,9 6,2 5,20 19,3 7,14 10,17 8,15 14,16 13,7 0,11 15,10 18,6 20,13 9,12 11,4 16,8 1,5 2,19 \
+  17,0 4,18 12,1
+check 3 "$(knotted 21 90,313,142)" solve --brief --memory 64M < puzzle
+
+draw 1,12 13,4 7,9 8,0 9,2 12,5 14,1 15,6 17,14 11,3 16,7 0,15 2,10 6,11 10,17 4,8 5,13 3,16
+check 3 "$(knotted 18 29,867,576)" hint --memory 256M puzzle
+
+# Five trefoils have more than any search can see, so there's no use in asking for more memory.
 draw 12,15 13,16 8,11 9,12 4,7 5,8 0,3 1,4 0,2 1,3 2,6 5,7 6,10 9,11 10,14 13,15 14,18 \
   17,19 18,20 16,19 17,20
 code=0

@@ -344,11 +344,14 @@ inline fn rank_of(orders: Int) -> i32 {
 fn Survey.exact_count(self, capacity: Int, memory: Int) -> Int? {
   if @diagrams > capacity { return @diagrams }
 
-  share = max(memory - @families.bytes(), 0) / listing_jobs
-  extras =
-    parallel.filled_by(min(@symmetric.size, listing_jobs), job => @list_symmetric(job, share))
+  spare = max(memory - @families.bytes(), 0)
+  extras = parallel.filled_by(min(@symmetric.size, listing_jobs), job => {
+    @list_symmetric(job, spare / listing_jobs)
+  })
+
+  // A job that didn't fit in its share is run again by itself.
   var count = @diagrams
-  for extra in extras { count += try extra }
+  for job, extra in extras { count += try (extra else @list_symmetric(job, spare)) }
   count
 }
 
@@ -357,6 +360,7 @@ fn Survey.list_symmetric(self, job: Int, memory: Int) -> Int? {
   var extra = 0
   for index in job..@symmetric.size by listing_jobs {
     Symmetric { number, least } = @symmetric[index]
+    if least > search.capacity(@ring.size, memory) { return none }
     extra += try count_members(@families.get(number).member(@ring.size), memory) - least
   }
 

@@ -52,3 +52,12 @@ test "it gives up with half of the memory that it ends up counting" {
 test "it stops early in a knot that has far too many diagrams" {
   expect settle(trefoils(5), 100_000, 1 << 20) == :out_of_room(100_000)
 }
+
+test "a symmetric family that needs more than one job's share of the memory is still listed" {
+  start = made(
+    [12, 0, 9, 1, 4, 6, 3, 5, 7, 2, 8, 11, 13, 10],
+    [2, 4, 3, 13, 12, 0, 8, 9, 11, 10, 6, 5, 7, 1],
+  )
+  expect search.find_kink(start, :tightest, plenty) == :no_kink(21_179)
+  expect settle(start, 1 << 20, 200 << 10) == :no_kink(21_179)
+}

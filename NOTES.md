@@ -1,10 +1,9 @@
 # Notes
 
 ## Open questions
-- Should `--memory` allow more diagrams, now that most take far less? Tuning had to keep every
-  answer, so it still counts each at its packed size. So the program often says "Undecided" of a loop
-  that it could decide within the memory, or that its rulings have already shown to have no kink.
-  Four trefoils can be undecided at the default 1G, having used 23 MB, and decided at 4G in 170 MB.
+- Should a loop with more than 2^32 - 1 diagrams be told "No search can see more" even when more
+  memory might find a kink among them? The owner asked for that line at any `--memory`, so it is.
+  But one random loop in 400, of sizes 32 to 39, got that line at 16M and was decided at 1G.
 
 ## Rules that must always hold
 1. Every row and every column holds exactly two corners.
@@ -38,8 +37,12 @@
 - `--memory` counts in powers of 1,024, and limits the search, not the whole program. The puzzle, its
   answer and the overhead that README.md gives come on top. That overhead, with what the allocator
   keeps, is accepted and mustn't grow.
-- A search sees at most 2^32 - 1 diagrams, and then is out of room. "Undecided" then doesn't advise
-  more memory.
-- "Undecided" gives the number of diagrams that `--memory` allows, even if the program could tell
-  without seeing them all that the search would run out.
+- `--memory` limits the bytes that are used, and not the diagrams that may be counted. Up to size 32,
+  a dead end whose diagrams can all be counted within it is "Knotted", with the exact count. A margin
+  is kept for tables to grow, but from 16M up, a count that takes a quarter or less is finished.
+- The search for a kink, and any search above size 32, stops at the number of diagrams that
+  `--memory` would hold if each were packed. "Undecided" gives that number, however many were counted.
+  If a count meets a kink that the search didn't reach, the loop stays undecided.
+- No more than 2^32 - 1 diagrams are ever seen or counted. Past that, at any `--memory`, "Undecided"
+  gives that number and "No search can see more".
 - If output can't be written, the exit code is 101, or 141 if its reader has closed the pipe.

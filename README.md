@@ -42,13 +42,13 @@ program prints can be read back too. This one is a trefoil knot:
 | 0 | The loop untangles. |
 | 2 | The drawing or the command line is wrong. |
 | 3 | The loop is knotted: every diagram within reach was seen, and none has a kink. |
-| 4 | Undecided: the search ran out of room. Raise `--memory`, which is 1G by default. |
+| 4 | Undecided: the search ran out of room. More `--memory` may help. It's 1G by default. |
 
 ## Size and speed
 
-`--memory` buys a number of diagrams, at what each takes when it's packed as two permutations: 30
-bytes up to size 16, and 46 up to size 24. So a gigabyte allows 35 million small ones. The program
-seldom needs that memory, because it has faster ways to the same answer:
+The search for a kink sees as many diagrams as `--memory` holds when each is packed as two
+permutations: 30 bytes up to size 16, and 46 up to size 24. So a gigabyte allows 35 million small
+ones. The program seldom needs that memory, because it has faster ways to the same answer:
 
 | For | It uses | Which |
 |-|-|-|
@@ -61,6 +61,11 @@ seldom needs that memory, because it has faster ways to the same answer:
 The last three work up to size 32, and the survey and the flood use every core. If none applies or
 fits, src/search.stet packs the diagrams one by one.
 
+If the search runs out of room at size 32 or less, the survey then counts for as long as its own
+tables fit in `--memory`, which can be billions of diagrams. It keeps a margin for them to grow, but
+from 16M up, it finishes any count that takes a quarter of the memory or less. It stops once it has
+counted more than 4,294,967,295, and "Undecided" then says that no search can see more.
+
 These times are for `solve --brief` with the default memory, on four cores:
 
 | Loop | Time | Peak memory |
@@ -70,8 +75,8 @@ These times are for `solve --brief` with the default memory, on four cores:
 | Random corners, sizes 30 to 40 | 0.1 s on average, and at most about 1 s in 260 loops | at most about 140 MB |
 | Chains of small knots, sizes 13 to 16 | up to 0.35 s | up to 55 MB |
 
-Four trefoils in a row can have 119,357,062 diagrams. That takes `--memory 4G` to decide, though it
-uses only 175 MB, for 1.4 s.
+Four trefoils in a row can have 119,357,062 diagrams. The default memory decides that, in 175 MB
+and about 2 s.
 
 The whole program can take more than `--memory`, for its code and its scratch space. Allow 16 MB for
 that on four cores, and about 2 MB for each further one. After a search that filled the memory, the

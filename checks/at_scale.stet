@@ -81,6 +81,10 @@ fn compare(start: Diagram, room: Int) -> Finding {
 
   rows = "{start.x.values} {start.o.values}"
   if not is_survey_right { panic("the survey doesn't find {expected} in {rows}") }
+  if expected is :no_kink(_) and survey.count_all(start, plenty) != expected {
+    panic("the full count doesn't find {expected} in {rows}")
+  }
+
   if quick_search.find_kink(start, :tightest, capacity, plenty) != expected {
     panic("the quick search doesn't find {expected} in {rows}")
   }

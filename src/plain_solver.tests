@@ -1,7 +1,8 @@
-// The solver as it was before it was tuned. The real one has to give the same answers.
+// The solver as it was before it was tuned. The real one has to make the same moves, and give the
+// same verdict unless this runs out of room.
 import ./diagram { Axis, Diagram, Move }
 import ./search { Finding, Swap }
-import ./solver { Solution }
+import ./solver { Solution, Verdict }
 import ./wander
 
 // `memory` is the most bytes that a search may keep its diagrams in.
@@ -24,6 +25,22 @@ pub fn solve(start: Diagram, memory: Int) -> Solution {
 
   if not start.is_untangled_by(moves) { panic("the moves that were found don't untangle the loop") }
   Solution { moves, verdict: :plain }
+}
+
+// It would take too long to list more diagrams than this.
+const most_listed = 20_000
+
+// Where `solve` runs out of room at `end`, whether counting further could give this verdict. That's
+// either the exact count of a knot, or that there are more than any search can see.
+pub fn is_borne_out(verdict: Verdict, end: Diagram) -> Bool {
+  memory = most_listed * ((1 << 30) / search.capacity(end.size(), 1 << 30))
+  listed = search.find_kink(end, :tightest, memory)
+  match verdict {
+    :plain => false
+    :knotted(count) if count <= most_listed => listed == :no_kink(count)
+    :knotted(count) => count <= 4_294_967_295 and listed is :out_of_room(_)
+    :out_of_room(count) => count == 4_294_967_295 and listed is not :no_kink(_)
+  }
 }
 
 // Tries the ways that give shorter answers first, and only then spends all of the memory.

@@ -260,3 +260,11 @@ pub fn unruly_knot() -> Diagram {
     [9, 14, 3, 8, 18, 6, 10, 2, 7, 13, 16, 0, 15, 17, 11, 4, 1, 5, 12],
   )
 }
+
+// A knot with 21,179 diagrams, in few families. One that's symmetric is large.
+pub fn symmetric_knot() -> Diagram {
+  made(
+    [12, 0, 9, 1, 4, 6, 3, 5, 7, 2, 8, 11, 13, 10],
+    [2, 4, 3, 13, 12, 0, 8, 9, 11, 10, 6, 5, 7, 1],
+  )
+}

@@ -2,8 +2,8 @@
 // Dynnikov's theorem, any diagram of an unknotted loop is either plain, or can be given a kink by
 // shifts and swaps alone. So if one diagram can't, the loop is knotted.
 //
-// search.stet and wander.stet define the answers. The other ways of looking are faster, and either
-// give the same answer or decline.
+// search.stet and wander.stet define the moves. The other ways of looking are faster, and either
+// give the same answer or decline. Where they run out of room, survey.stet may still count a knot.
 import ./bounds
 import ./descent
 import ./diagram { Axis, Diagram, Move }
@@ -11,6 +11,7 @@ import ./flood
 import ./quick_search
 import ./reach
 import ./search { Finding, Order, Swap }
+import ./seen
 import ./survey
 import ./wander
 
@@ -33,7 +34,7 @@ pub fn solve(start: Diagram, memory: Int) -> Solution {
   require start.loop_count() == 1, memory >= 0
   claim if result.verdict is :plain { start.is_untangled_by(result.moves) }
   claim before search.find_kink(_, _, room) { room <= memory }
-  claim if result.verdict is :knotted(_) { last find_swaps returned :no_kink(_) }
+  claim if result.verdict is :knotted(_) { last search_or_count returned :no_kink(_) }
 
   // Whatever the verdict, the moves are legal, and it's true of the loop that they lead to.
   claim any end: Diagram {
@@ -53,7 +54,7 @@ pub fn solve(start: Diagram, memory: Int) -> Solution {
       continue
     }
 
-    match find_swaps(diagram, memory) {
+    match search_or_count(diagram, memory) {
       :swaps(swaps) => make_swaps(edit diagram, edit moves, swaps)
       :no_kink(count) => return Solution { moves, verdict: :knotted(count) }
       :out_of_room(count) => return Solution { moves, verdict: :out_of_room(count) }
@@ -62,6 +63,21 @@ pub fn solve(start: Diagram, memory: Int) -> Solution {
 
   if not start.is_untangled_by(moves) { panic("the moves that were found don't untangle the loop") }
   Solution { moves, verdict: :plain }
+}
+
+// A search stops at as many diagrams as the memory holds when they're packed, but the survey can
+// count far more in it. That comes last, so that it never holds up a search that has an answer.
+fn search_or_count(diagram: Diagram, memory: Int) -> Finding {
+  claim if result is :no_kink(_) {
+    last find_swaps returned :no_kink(_) or last survey.count_all returned some(:no_kink(_))
+  }
+
+  claim if result is :no_kink(_) and not reach.shows_kink(diagram) { reach.is_stuck(diagram) }
+
+  finding = find_swaps(diagram, memory)
+  :out_of_room(count) = finding else return finding
+  if count == seen.max_capacity { return finding }
+  survey.count_all(diagram, memory) else finding
 }
 
 // Tries the ways that give shorter answers first, and only then spends all of the memory.

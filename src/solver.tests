@@ -1,4 +1,6 @@
-import ./samples { boggy_loop, determinant, every_loop, made, random_loop, trefoil, trefoils }
+import ./samples {
+  boggy_loop, determinant, every_loop, made, random_loop, symmetric_knot, trefoil, trefoils,
+}
 import ./plain_solver
 import ./scrambler
 
@@ -51,6 +53,11 @@ test "a knot with more diagrams than the first search holds is still decided" {
   expect solve(trefoils(3), plenty).verdict == :knotted(38_692)
 }
 
+test "so is one whose count fits in the memory, though its packed diagrams don't" {
+  expect plain_solver.solve(symmetric_knot(), 200 << 10).verdict == :out_of_room(6826)
+  expect solve(symmetric_knot(), 200 << 10).verdict == :knotted(21_179)
+}
+
 test "a hidden kink is found however the grid is shifted" {
   var start = made([9, 4, 0, 3, 5, 2, 7, 6, 8, 10, 1], [3, 2, 8, 1, 9, 10, 0, 4, 5, 7, 6])
   start.apply(:shift(:column, each(1..11)))
@@ -81,5 +88,10 @@ test "it answers as the plain solver does" (
   }
 
   memory = Int(room) * room * 16
-  expect solve(start, memory) == plain_solver.solve(start, memory)
+  solution = solve(start, memory)
+  plain = plain_solver.solve(start, memory)
+  expect solution.moves == plain.moves
+  expect solution.verdict == plain.verdict
+    or (plain.verdict is :out_of_room(_)
+      and plain_solver.is_borne_out(solution.verdict, after(start, plain.moves)))
 }

@@ -69,7 +69,7 @@ pub fn settle(start: Diagram, capacity: seen.Capacity, memory: Int) -> Finding? 
 
   if not (5 <= start.size() <= bounds.max_size) { return none }
 
-  var survey = try Survey.started(start, capacity), give_up_at: Int? = none
+  var survey = (try Survey.both_ways(start, capacity)).0, give_up_at: Int? = none
   while not survey.is_finished() {
     invariant survey.is_on_track() and survey.is_from(start)
 
@@ -90,15 +90,87 @@ pub fn settle(start: Diagram, capacity: seen.Capacity, memory: Int) -> Finding? 
   if count > capacity { :out_of_room(capacity) } else { :no_kink(count) }
 }
 
-// Flipping the grid about its diagonal changes no count, but may give far larger families.
-fn Survey.started(start: Diagram, capacity: Int) -> Survey? {
+// Counts for as long as its own tables fit in `memory` bytes, whatever the diagrams would take if
+// they were packed. It's only out of room once it has counted more than any search can see. Returns
+// none if there's a kink, or if it can't finish.
+pub fn count_all(start: Diagram, memory: Int) -> Finding? {
+  claim if result is some(:no_kink(count)) { count <= seen.max_capacity and is_stuck(start) }
+  claim if result is some(:out_of_room(count)) { count == seen.max_capacity }
+  claim result is not some(:swaps(_))
+
+  if not (5 <= start.size() <= bounds.max_size) { return none }
+
+  // The trial can mislead, and then the other way round may take a fraction of the memory.
+  (likelier, other) = try Survey.both_ways(start, seen.max_capacity)
+  var tally = likelier.count_to_end(memory)
+  if tally is :too_large { tally = other.count_to_end(memory) }
+  match tally {
+    :exactly(count) => :no_kink(count)
+    :too_many => :out_of_room(seen.max_capacity)
+    :too_large | :blocked => none
+  }
+}
+
+type Tally =
+  | exactly(diagrams: Int)
+  | too_many   // There are more than any search can see.
+  | too_large  // It would take more than the memory.
+  | blocked    // A family has a kink, or can't be counted.
+
+fn Survey.count_to_end(take self, memory: Int) -> Tally {
+  proved require @is_on_track()
+
+  // It only gives a count once no family is left, and if it gave up on none.
+  claim if result is :exactly(count) {
+    count <= seen.max_capacity
+      and last Survey.is_finished returned true
+      and every Survey.advance(_, _) returned is_clear { is_clear }
+  }
+
+  claim every start: Diagram {
+    if result is :exactly(_) and (old self).is_from(start) { is_stuck(start) }
+  }
+
+  while @diagrams <= seen.max_capacity {
+    invariant @is_on_track()
+    invariant every start: Diagram {
+      if (old self).is_from(start) { @is_from(start) }
+    }
+
+    if @bytes() > memory { return :too_large }
+    if @is_finished() {
+      proof @waiting.empty_has_nothing()
+      prove every start: Diagram {
+        if @is_from(start) { is_stuck(start) }
+      } by {
+        explored_is_stuck(@families.layouts(), start)
+      }
+
+      count = @exact_count(seen.max_capacity, memory) else return :too_large
+      return if count > seen.max_capacity { :too_many } else { :exactly(count) }
+    }
+
+    if not @advance(seen.max_capacity) { return :blocked }
+  }
+
+  :too_many
+}
+
+// Flipping the grid about its diagonal changes no count, but may give far larger families. The way
+// that has them in a short trial comes first.
+fn Survey.both_ways(start: Diagram, capacity: Int) -> (Survey, Survey)? {
   proved require 5 <= start.size() <= bounds.max_size
-  claim if result is some(survey) { survey.is_on_track() and survey.is_from(start) }
+  claim if result is some((likelier, other)) {
+    likelier.is_on_track()
+      and likelier.is_from(start)
+      and other.is_on_track()
+      and other.is_from(start)
+  }
 
   first = try Survey.tried(start, capacity)
   second = try Survey.tried(start.flipped(), capacity)
   is_first_better = first.diagrams * second.visited() >= second.diagrams * first.visited()
-  if is_first_better { first } else { second }
+  if is_first_better { (first, second) } else { (second, first) }
 }
 
 fn Survey.tried(diagram: Diagram, capacity: Int) -> Survey? {
@@ -132,7 +204,8 @@ fn Survey.visited(self) -> Int { @families.size - @waiting.size }
 
 fn Survey.batch_size(self) -> Int { (@visited() / 4).clamp(8, most_families_per_batch) }
 
-// With what the next batch may add: its reports, and a table of twice the size.
+// With what the next batch may add: its reports, and a table of twice the size. That's at most
+// three times what it holds and 4 MB, so from 16M up it can always use a quarter of the memory.
 fn Survey.bytes(self) -> Int {
   3 * @families.bytes() + @waiting.bytes() + 16 * @symmetric.size + 2048 * @batch_size()
 }

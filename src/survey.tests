@@ -1,4 +1,4 @@
-import ./samples { loop_without_kink, made, stuck_loop, trefoil, trefoils }
+import ./samples { loop_without_kink, made, stuck_loop, symmetric_knot, trefoil, trefoils }
 
 const plenty = 1 << 30
 
@@ -44,7 +44,7 @@ test "it gives up before it takes more memory than it may" {
 }
 
 test "it gives up with half of the memory that it ends up counting" {
-  var whole = Survey.started(trefoils(3), 1 << 20) else panic("three trefoils have no kink")
+  var whole = (Survey.both_ways(trefoils(3), 1 << 20) else panic("three trefoils have no kink")).0
   while not whole.is_finished() { expect whole.advance(1 << 20) }
   expect settle(trefoils(3), 1 << 20, whole.bytes() / 2) is none
 }
@@ -54,10 +54,35 @@ test "it stops early in a knot that has far too many diagrams" {
 }
 
 test "a symmetric family that needs more than one job's share of the memory is still listed" {
+  expect search.find_kink(symmetric_knot(), :tightest, plenty) == :no_kink(21_179)
+  expect settle(symmetric_knot(), 1 << 20, 200 << 10) == :no_kink(21_179)
+}
+
+test "a full count is the search's, and there's none if there's a kink" (size: Side, seed: u32) {
+  set_time_limit(120s)
+  for start in [loop_without_kink(min(size, 11), seed), stuck_loop(size, seed)] {
+    match search.find_kink(start, :tightest, 200_000) {
+      :swaps(_) => expect count_all(start, 16 << 20) is none
+      :no_kink(count) => expect count_all(start, 16 << 20) == :no_kink(count)
+      :out_of_room(_) => {}
+    }
+  }
+}
+
+// The trial alone gets to the end of these, before the memory is first looked at.
+test "even the smallest count isn't given without the memory for it" {
+  start = each(trefoil(), made([5, 0, 3, 4, 2, 1], [2, 4, 5, 1, 0, 3]))
+  expect count_all(start, 1000) is none
+  expect count_all(start, 100_000) is some(:no_kink(_))
+}
+
+test "a count that doesn't fit the likelier way round is tried the other way" {
   start = made(
-    [12, 0, 9, 1, 4, 6, 3, 5, 7, 2, 8, 11, 13, 10],
-    [2, 4, 3, 13, 12, 0, 8, 9, 11, 10, 6, 5, 7, 1],
+    [11, 9, 8, 7, 5, 0, 10, 13, 3, 4, 14, 2, 1, 6, 12],
+    [14, 3, 13, 2, 12, 9, 1, 4, 6, 0, 5, 8, 7, 11, 10],
   )
-  expect search.find_kink(start, :tightest, plenty) == :no_kink(21_179)
-  expect settle(start, 1 << 20, 200 << 10) == :no_kink(21_179)
+  (likelier, _) = Survey.both_ways(start, seen.max_capacity) else panic("it has no kink")
+  expect likelier.count_to_end(150_000) == :too_large
+  expect count_all(start, 150_000) == search.find_kink(start, :tightest, plenty)
+  expect count_all(start, 100_000) is none
 }

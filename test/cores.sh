@@ -26,7 +26,8 @@ check() {
 # The survey counts four trefoils, and lists their symmetric families side by side.
 draw 8,11 9,12 4,7 5,8 0,3 1,4 2,0 3,1 6,2 7,5 10,6 11,9 14,10 15,13 16,14 12,15 13,16
 check 1G 'Knotted.* 8,538,622 diagrams'
-check 64M Undecided
+check 64M 'Knotted.* 8,538,622 diagrams'
+check 16M Undecided
 
 # The survey has to give up in the less memory, and only just fits in the more.
 draw 35,25 18,13 2,31 12,22 30,6 31,23 10,29 15,24 20,1 11,7 3,28 17,2 13,4 25,8 27,20 22,17 \
@@ -34,6 +35,11 @@ draw 35,25 18,13 2,31 12,22 30,6 31,23 10,29 15,24 20,1 11,7 3,28 17,2 13,4 25,8
   24,35 14,26 19,18
 check 8M Undecided
 check 32M Knotted
+
+# One symmetric family here is too large for its job's share, and is listed again alone.
+draw 26,10 16,12 0,23 22,26 10,25 20,18 6,2 5,13 12,24 8,19 25,21 9,5 4,8 19,7 2,0 15,11 14,22 \
+  21,6 17,1 7,3 18,14 13,17 1,16 11,9 24,20 23,4 3,15
+check 16M 'Knotted.* 9,587,324 diagrams'
 
 # The flood spills three times.
 draw 10,17 14,25 32,16 19,1 0,22 18,27 8,19 15,31 4,10 23,37 33,2 1,24 7,13 35,8 20,34 22,18 \

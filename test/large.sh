@@ -12,7 +12,7 @@ done
 # The largest puzzle is the one that it was before there was a limit.
 [ "$("$PROGRAM" scramble --size 5000 --seed 1 | cksum)" = '13942526 216646458' ]
 
-# Four trefoils in a row have far more diagrams than fit. Each counts as 30 bytes.
+# Four trefoils in a row can't be counted in 128M, which holds 4,473,924 diagrams of 30 bytes.
 cat > trefoils <<'END'
 X..O..........
 .X...O........
@@ -59,6 +59,8 @@ knotted() {
 
 # These knots' diagrams wouldn't fit if each were packed, but counting them does.
 check 3 "$(knotted 14 119,357,062)" hint < trefoils
+check 4 'Undecided: the search ran out of room at 14 by 14, after 3 diagrams. More --memory may settle it.' \
+  hint --memory 100 trefoils
 
 draw 3,9 6,2 5,20 19,3 7,14 10,17 8,15 14,16 13,7 0,11 15,10 18,6 20,13 9,12 11,4 16,8 1,5 2,19 \
   17,0 4,18 12,1
@@ -66,6 +68,11 @@ check 3 "$(knotted 21 90,313,142)" solve --brief --memory 64M < puzzle
 
 draw 1,12 13,4 7,9 8,0 9,2 12,5 14,1 15,6 17,14 11,3 16,7 0,15 2,10 6,11 10,17 4,8 5,13 3,16
 check 3 "$(knotted 18 29,867,576)" hint --memory 256M puzzle
+
+# This count takes 175 MB one way round, and doesn't fit the way that looks better at first.
+draw 14,28 13,19 1,18 4,25 23,6 30,22 24,11 17,27 10,15 19,30 27,0 21,5 8,21 25,17 2,12 28,2 \
+  0,29 20,16 3,9 16,4 22,8 11,3 7,20 26,7 5,24 6,14 12,1 15,13 29,10 18,26 9,23
+check 3 "$(knotted 22 2,856,233,916)" hint puzzle
 
 # Five trefoils have more than any search can see, so there's no use in asking for more memory.
 draw 12,15 13,16 8,11 9,12 4,7 5,8 0,3 1,4 0,2 1,3 2,6 5,7 6,10 9,11 10,14 13,15 14,18 \
@@ -75,6 +82,15 @@ code=0
 [ "$code" = 4 ]
 grep -q '^Undecided.* 4,294,967,295 diagrams' out
 if grep 'More --memory' out; then exit 1; fi
+
+# It takes little memory to count past that many here.
+draw 20,0 11,32 29,18 1,25 9,23 28,5 15,33 0,16 17,30 8,1 2,26 30,11 12,21 13,2 21,28 31,14 \
+  24,22 6,15 26,9 19,29 16,24 3,19 33,13 4,7 32,8 27,10 7,3 18,6 25,12 5,20 23,17 22,27 14,4 \
+  10,31
+for memory in 64M 1G; do
+  check 4 'Undecided: the search ran out of room at 27 by 27, after 4,294,967,295 diagrams. No search can see more.' \
+    hint --memory $memory puzzle
+done
 
 # Every column of this knot has the same length, so its diagrams look alike from close up. It takes
 # under a second.

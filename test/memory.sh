@@ -74,7 +74,18 @@ check 0.1 Undecided $allowance
 
 # The survey counts 119 million diagrams of four trefoils.
 draw 0,3 1,5 2,0 3,1 4,6 5,8 6,2 7,9 8,11 9,4 10,12 11,13 12,7 13,10
-check 8192 'Knotted.* 119,357,062 diagrams' 224
+for megabytes in 1024 8192; do check $megabytes 'Knotted.* 119,357,062 diagrams' 224; done
+
+# It would take 770 MB to count this knot, so the survey gives up both ways round.
+draw 16,25 1,10 6,18 29,21 23,20 0,19 4,17 18,24 20,11 14,5 10,27 24,28 19,14 32,1 26,30 31,12 \
+  15,0 28,29 27,13 13,26 22,3 8,15 9,31 11,2 5,22 25,8 21,16 30,9 17,6 12,4 7,32 3,23 2,7
+for megabytes in 16 128; do check $megabytes Undecided; done
+
+# Listing this one's symmetric families takes most of the memory.
+draw 11,5 9,30 4,8 0,7 18,1 21,2 14,20 23,19 3,29 1,22 28,0 24,31 10,25 13,26 6,12 15,11 27,21 \
+  25,14 20,24 16,23 2,17 5,18 30,4 7,3 19,13 17,6 12,16 8,15 26,9 29,10 22,28 31,27
+check 16 'Knotted.* 4,709,986 diagrams'
+(export STET_MEMORY=$((16 + allowance))M && check 16 'Knotted.* 4,709,986 diagrams')
 
 # A large puzzle, with an answer of a hundred thousand moves.
 "$PROGRAM" scramble --size 1000 --seed 10 > puzzle

@@ -1,6 +1,7 @@
 #!/bin/sh
 # Runs the built program, $PROGRAM, on loops of each kind that it was tuned for, with the default
-# memory. The checksums are of the answers that the program gave before it was tuned.
+# memory. The checksums are of the answers that the program gave before it was tuned. Three
+# differ from those in their last line, where the count has since been taken further.
 set -eu
 . "$(dirname "$0")/drawing.sh"
 
@@ -31,8 +32,8 @@ check '2181295952 1502' \
   8,11 9,12 4,7 5,8 0,3 1,4 2,0 3,1 6,2 7,5 10,6 11,9 14,10 15,13 16,14 \
   12,15 13,16
 
-# A chain that runs out of room, in which only a doubled front has a ruling.
-check '1343334994 1236' \
+# A chain with 196,058,150 diagrams, in which only a doubled front has a ruling.
+check '3168344714 1247' \
   5,10 6,11 4,0 2,5 3,1 0,2 1,4 7,3 8,6 9,7 10,8 14,9 15,12 16,13 17,14 \
   11,15 12,16 13,17
 
@@ -42,14 +43,14 @@ check '3797803924 9620' \
   28,19 8,11 14,34 7,8 35,1 16,3 17,9 33,17 15,16 29,18 19,25 31,21 25,30 24,13 5,28 \
   27,35 3,33 10,31 13,6 23,7 20,32
 
-# Out of room, after a random walk has found a kink that the short search did not.
-check '2451713119 1153391' \
+# Knotted, with 292,765,743, after a random walk has found a kink that the short search did not.
+check '3437728568 1153402' \
   17,21 8,28 4,8 33,23 34,4 16,0 21,25 11,34 18,2 30,33 6,18 36,31 7,14 15,3 1,27 \
   32,30 12,19 14,6 31,5 20,15 9,20 28,35 2,17 22,26 13,29 3,24 5,11 0,38 29,32 27,36 \
   37,1 19,16 24,13 25,10 35,22 38,9 26,7 23,37 10,12
 
-# Out of room, after the flood has spilled three times.
-check '383140360 3454' \
+# More than any search can see, after the flood has spilled three times.
+check '777710426 3452' \
   10,17 14,25 32,16 19,1 0,22 18,27 8,19 15,31 4,10 23,37 33,2 1,24 7,13 35,8 20,34 \
   22,18 16,28 29,21 34,26 37,14 28,11 13,5 31,30 36,32 5,4 3,33 6,36 25,0 27,7 2,38 \
   30,3 21,23 12,20 38,9 17,6 9,12 11,35 26,29 24,15

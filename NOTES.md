@@ -41,8 +41,8 @@
   a dead end whose diagrams can all be counted within it is "Knotted", with the exact count. A margin
   is kept for tables to grow, but from 16M up, a count that takes a quarter or less is finished.
 - The search for a kink, and any search above size 32, stops at the number of diagrams that
-  `--memory` would hold if each were packed. "Undecided" gives that number, however many were counted.
-  If a count meets a kink that the search didn't reach, the loop stays undecided.
+  `--memory` would hold if each were packed. "Undecided" gives that number, and not how far a count
+  got. If a count meets a kink that the search didn't reach, the loop stays undecided.
 - No more than 2^32 - 1 diagrams are ever seen or counted. Past that, at any `--memory`, "Undecided"
   gives that number and "No search can see more".
 - If output can't be written, the exit code is 101, or 141 if its reader has closed the pipe.

@@ -72,11 +72,12 @@ These times are for `solve --brief` with the default memory, on four cores:
 |-|-|-|
 | Scrambled, size 200 | 0.01 s | 3 MB |
 | Scrambled, size 1,000 | 0.04 to 0.13 s | 9 to 25 MB |
-| Random corners, sizes 30 to 40 | 0.1 s on average, and at most about 1 s in 260 loops | at most about 140 MB |
-| Chains of small knots, sizes 13 to 16 | up to 0.35 s | up to 55 MB |
+| Random corners, sizes 30 to 40 | mostly under 0.1 s, 0.7 s on average, and at most 24 s in 260 loops | at most about 740 MB |
+| A chain of small knots, size 16, with 196 million diagrams | 3 s | 220 MB |
 
 Four trefoils in a row can have 119,357,062 diagrams. The default memory decides that, in 175 MB
-and about 2 s.
+and about 2 s. A symmetric knot is slower, since some of its diagrams have to be listed: one of size
+32, with 1.5 billion, takes half a minute.
 
 The whole program can take more than `--memory`, for its code and its scratch space. Allow 16 MB for
 that on four cores, and about 2 MB for each further one. After a search that filled the memory, the
@@ -110,6 +111,7 @@ code that makes the moves, and is the place to check that the claims mean what t
 - The quick search's vector shortcuts and the flood apply the swap rule rightly to the four ends
   that they're given. That those are the right ends is only tested. Neither way can decide by itself
   that a loop is knotted.
+- `scramble` never starts on a puzzle above size 5000. The wording of its refusal is only tested.
 
 A solver that always answered "Undecided" would meet these claims, so that it decides is tested.
 
@@ -139,6 +141,8 @@ give a wrong answer.
 - That the faster ways give the packed search's answers, and that it gives a plain search's.
   checks/at_scale.stet compares the survey and the quick search with it at each size from 7 to 32,
   and on four knots of sizes 20 to 32 that have over a million diagrams each.
+- That a count which takes a quarter of the memory is finished. test/quarter.sh measures that on
+  drawn knots. The counts that are too large to list have nothing else to be compared with.
 - That rulings and floods only say "Undecided" where the search would.
 - That `solve` finds an answer to each scrambled puzzle. With too little memory it says "Undecided".
 - Reading drawings, and the pictures, hints, wording and exit codes that tell of an answer.

@@ -1,9 +1,7 @@
 # Notes
 
 ## Open questions
-- Should a loop with more than 2^32 - 1 diagrams be told "No search can see more" even when more
-  memory might find a kink among them? The owner asked for that line at any `--memory`, so it is.
-  But one random loop in 400, of sizes 32 to 39, got that line at 16M and was decided at 1G.
+None.
 
 ## Rules that must always hold
 1. Every row and every column holds exactly two corners.
@@ -44,5 +42,6 @@
   `--memory` would hold if each were packed. "Undecided" gives that number, and not how far a count
   got. If a count meets a kink that the search didn't reach, the loop stays undecided.
 - No more than 2^32 - 1 diagrams are ever seen or counted. Past that, at any `--memory`, "Undecided"
-  gives that number and "No search can see more".
+  gives that number and "No search can see more". It says so even though more memory can still,
+  rarely, find a kink among them.
 - If output can't be written, the exit code is 101, or 141 if its reader has closed the pipe.

@@ -12,6 +12,10 @@ None.
 6. My loop is called knotted only if no diagram was skipped, or mistaken for another.
 7. Millions of diagrams fit in the memory that I allow, and the search stays within it.
 8. The same drawing and `--memory` give the same answer on any number of cores.
+9. Nothing that I type in `play` passes a strand through another, so I'm told "Untangled" only if my
+   moves really did it. Every legal move is accepted.
+10. Undo brings back exactly the drawing before that move, and a refused command changes nothing.
+11. What `moves` prints, played on the same FILE, leads to the same drawing.
 
 ## Other rules
 - Two lines may swap when their strands end on the same line, since neither passes through the other.
@@ -45,3 +49,17 @@ None.
   gives that number and "No search can see more". It says so even though more memory can still,
   rarely, find a kink among them.
 - If output can't be written, the exit code is 101, or 141 if its reader has closed the pipe.
+- `play` answers each command before it waits for the next. Commands are in lower case, and white
+  space is ASCII's. A line with a word too many, or one that isn't UTF-8, isn't a command.
+- A refusal is the first of these that applies: not a command, a line that isn't in the grid, a shift
+  that's out of range, lines that aren't neighbors, strands that would pass through each other, a
+  strand that's too long, and nothing to undo. A number can have any number of digits.
+- The last line and the first aren't neighbors in `play`, and a strand's length is the one in the
+  picture, so both take a shift first. A length is written as a count is, as in "1,200 cells". The
+  numbers of lines and steps have no commas.
+- `hint` and `step` follow the answer that `solve` gives for the picture where I first ask. They keep
+  to it while I make its moves, even if it's knotted or undecided. An undo drops it, and so does any
+  other move, even one that leads to the same drawing. A refused command doesn't.
+- In `play`, only `hint`, `step` and the comparison after "Untangled" search. With `--brief`, 100,000
+  moves, steps or undos at size 1,000 take seconds, and under 100 MB.
+- `play` exits with 2 if its commands can't be read.

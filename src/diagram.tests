@@ -1,4 +1,4 @@
-import ./samples { determinant, made, random_loop, trefoil }
+import ./samples { determinant, every_move, made, random_loop, trefoil }
 
 test "rows and columns tell of the same corners" {
   expect trefoil().ends(:column, 1) == (1, 3)
@@ -22,17 +22,6 @@ test "separate loops are counted" {
 }
 
 type SmallSize = Int where 2 <= it <= 12
-
-fn every_move(size: Size) -> List<Move> {
-  var moves = List<Move>()
-  for axis in Axis.all {
-    for n in -1..=size {
-      moves.extend([:shift(axis, n), :swap(axis, n), :remove_kink(axis, n)])
-    }
-  }
-
-  moves
-}
 
 // Each corner as (line, place along that line), in order.
 fn Diagram.corners(self, axis: Axis) -> List<(Int, Int)> {

@@ -106,8 +106,8 @@ fn Diagram.remove_kink(edit self, axis: Axis, line: Int) {
   @turn_to(axis)
 }
 
-// The opposite of removing a kink, which only the scrambler does. It cuts the strand of line `cut`
-// on the other axis in two, and joins the halves by a kink in a new line, numbered `line`.
+// The opposite of removing a kink, for scrambling and undoing. It cuts the strand of line `cut` on
+// the other axis in two, and joins the halves by a kink in a new line, numbered `line`.
 pub fn Diagram.add_kink(edit self, axis: Axis, line: Int, cut: Int, is_x_first: Bool) {
   require 0 <= line <= @size(), 0 <= cut < @size()
   claim @size() == (old self).size() + 1 and @is_kink(axis, line)

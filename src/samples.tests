@@ -1,6 +1,6 @@
 // Diagrams for the tests, and a way to tell knots apart that knows nothing of the moves.
 import random
-import ./diagram { Diagram }
+import ./diagram { Axis, Diagram, Move }
 import ./picture { Mark }
 import ./plain_solver
 
@@ -128,6 +128,18 @@ fn orders(size: Size) -> List<List<Int>> {
   }
 
   longer
+}
+
+// Every move in a grid of this size, legal or not, and some that are just outside it.
+pub fn every_move(size: Size) -> List<Move> {
+  var moves = List<Move>()
+  for axis in Axis.all {
+    for n in -1..=size {
+      moves.extend([:shift(axis, n), :swap(axis, n), :remove_kink(axis, n)])
+    }
+  }
+
+  moves
 }
 
 // The plain version of a key: the least of all size² shifts, as the rows of the Xs and then the Os.

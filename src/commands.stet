@@ -9,6 +9,20 @@ pub type Attempt =
 
 pub type Command = attempt(Attempt) | undo | hint | step | moves | show | help | quit | blank
 
+pub const help = [
+  "swap rows 3 4   swap two neighboring rows",
+  "shift rows 2    bring the last 2 rows around, or just one if there's no number",
+  "remove row 3    remove that row's kink",
+  "                (each of those takes columns too, and r and c are short for them)",
+  "undo            take back the last move",
+  "hint            point at the strand to work on next",
+  "step            make the solver's next move",
+  "moves           list the moves that stand, as commands",
+  "show            print the picture",
+  "help            print this list",
+  "quit            stop",
+]
+
 // Returns none if the line isn't a command.
 pub fn parse(line: [u8]) -> Command? {
   text = try line.cut('#').0.utf8()

@@ -7,6 +7,7 @@ import ./diagram { Diagram }
 import ./picture
 import ./reading
 import ./scrambler
+import ./session { Session }
 import ./solver { Verdict }
 import ./steps
 
@@ -18,6 +19,8 @@ type Command =
   | solve(file: cli.File?, Solve)
   // point at the strand to work on next, without giving the moves away
   | hint(file: cli.File?, Hint)
+  // untangle the drawing in FILE yourself, by commands on standard input
+  | play(file: cli.File, Solve)
 
 const default_memory = "1G"
 
@@ -50,6 +53,7 @@ table exit_code(verdict: Verdict) -> u8 {
 }
 
 const bad_input_code = 2
+const stopped_code = 5
 
 type BadInput { message: Text }
 
@@ -96,11 +100,33 @@ fn hint(file: cli.File?, options: Hint) -> u8 {
   exit_code(solution.verdict)
 }
 
+fn play(file: cli.File, options: Solve) -> u8 {
+  _ = parse_memory(options.memory)
+  var session = Session.new(read_puzzle(file), not options.brief), input = io.stdin()
+
+  // What's been added is written out before each read, so no answer waits for the next command.
+  io.with_stdout(add => {
+    session.show(text => add(text))
+    while not session.is_over() and read_command(edit input) is some(line) {
+      session.answer(line, text => add(text))
+    }
+
+    add("{session.ending()}\n")
+  })
+
+  if session.game.diagram.is_plain() { 0 } else { stopped_code }
+}
+
+fn read_command(edit input: io.Reader) -> List<u8>? {
+  input.read_line() catch e { fail BadInput { message: "{e}" } }
+}
+
 fn run(command: Command) -> u8 {
   match command {
     :scramble(options) => scramble(options)
     :solve(file, options) => solve(file, options)
     :hint(file, options) => hint(file, options)
+    :play(file, options) => play(file, options)
   }
 }
 

@@ -1,5 +1,5 @@
 // These tests run the real main on a simulated machine.
-import server/scenarios { CommandResult, run_command, start_command }
+import server/scenarios { CommandResult, becomes_true, run_command, start_command, write_file }
 
 const trefoil = "X..O.\n.X..O\nO.X..\n.O.X.\n..O.X\n"
 const twist = "++.\n+.+\n.++\n"
@@ -130,8 +130,121 @@ test "a size and a seed always give the same puzzle" with scenarios {
 
 test "a reader that goes away ends the tool with 141" with scenarios {
   with_tool(() => {
-    process = start_command("solve twist")
+    process = start_command("{each("solve", "play")} twist")
     process.close_output()
     expect process.wait_for_exit(1m) == 141
+  })
+}
+
+fn scrambled(size: Int, seed: Int) -> Text {
+  run_command("scramble --size {size} --seed {seed}").stdout
+}
+
+fn played(drawing: Str, options: Str, input: Str) -> CommandResult {
+  write_file("p.txt", drawing)
+  run_command("play p.txt {options}", input)
+}
+
+test "play goes on after each refusal, and stops at quit" with scenarios {
+  input = """
+    undo
+    jump
+    swap rows 3
+    remove row -1
+    swap rows 0 5
+    remove column 18446744073709551617
+    shift rows 8
+    shift c 0
+    swap rows 8 1
+    swap columns 4 4
+    swap rows 3 4
+    remove row 2
+    remove row 1
+
+      swap   c 5 4  # they don't overlap\r
+    remove r 1
+    swap rows 7 8
+    shift columns 6
+    moves
+    show
+    quit
+    undo
+
+    """
+  stdout = """
+    Refused: there's nothing to undo.
+    Refused: that's not a command. Try help.
+    Refused: that's not a command. Try help.
+    Refused: that's not a command. Try help.
+    Refused: rows go from 1 to 8.
+    Refused: columns go from 1 to 8.
+    Refused: a shift is by 1 to 7.
+    Refused: a shift is by 1 to 7.
+    Refused: those rows aren't neighbors.
+    Refused: those columns aren't neighbors.
+    Refused: those strands would pass through each other.
+    Refused: that strand is 2 cells long.
+    Refused: that strand is 2 cells long.
+    Step 1. Swap columns 4 and 5: their strands don't overlap.
+    Step 2. Remove the kink in row 1, joining columns 3 and 4: its strand is one cell long.
+    Refused: rows go from 1 to 7.
+    Step 3. Shift the last 6 columns around to the left: the grid wraps around.
+    swap columns 4 5
+    remove row 1
+    shift columns 6
+       1 2 3 4 5 6 7
+     1 · · · ┌───┐ ·
+     2 ┌─────│─┐ │ ·
+     3 │ ┌───│─│─│─┐
+     4 │ │ ┌─│─┘ │ │
+     5 │ └─│─┘ · │ │
+     6 └───│─────┘ │
+     7 · · └───────┘
+
+    Stopped at 7 by 7 after 3 moves.
+
+    """
+  with_tool(() => {
+    expect played(scrambled(8, 3), "--brief", input) == CommandResult { exit_code: 5, stdout }
+  })
+}
+
+test "each command is answered before the next is typed" with scenarios {
+  with_tool(() => {
+    process = start_command("play twist")
+    expect becomes_true(1s, () => process.stdout().ends_with(" 3 · └─┘\n\n"))
+    process.type_text("x\n")
+    expect becomes_true(1s, () => process.stdout().ends_with("Try help.\n"))
+    process.type_text("shift r\n")
+    expect becomes_true(1s, () => process.stdout().ends_with(" 3 └───┘\n\n"))
+    process.type_text("remove r 1\n")
+    expect process.wait_for_exit(1s) == 0
+  })
+}
+
+test "the end of input stops a game, even partway through a line" with scenarios {
+  with_tool(() => {
+    expect played(trefoil, "-b", "")
+      == CommandResult { exit_code: 5, stdout: "Stopped at 5 by 5 after 0 moves.\n" }
+    expect played(trefoil, "-b", "shift c").stdout.ends_with("Stopped at 5 by 5 after 1 move.\n")
+  })
+}
+
+test "help lists every command" with scenarios {
+  with_tool(() => {
+    lines = played(twist, "-b", "help").stdout.lines().map(line => copy line)
+    for word in "swap shift remove undo hint step moves show help quit".words() {
+      expect lines.any(line => line.starts_with("{word} "))
+    }
+  })
+}
+
+test "play needs a good FILE" with scenarios {
+  with_tool(() => {
+    missing = run_command("play", input: "++\n++\n")
+    expect missing.exit_code == 2 and missing.stdout == ""
+    expect run_command("play x") == refusal("\"x\": no such file or folder")
+    expect played("++\n+", "", "") == refusal("line 2: a row needs 2 corners, and this has 1")
+    expect played(twist, "-m lots", "") == refusal("--memory has to be a size, such as 64M or 8G")
   })
 }

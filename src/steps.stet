@@ -18,7 +18,7 @@ pub fn tell<E>(start: Diagram, solution: Solution, has_pictures: Bool, add: fn(S
       add("{goal.hint()}\n")
     }
 
-    add("Step {index + 1}. {instruction(diagram, move)}: {hints.reason(diagram, move)}.\n")
+    add("{step(index + 1, diagram, move)}\n")
     if has_pictures { show(diagram, marks(diagram, move), add) }
     diagram.apply(move)
   }
@@ -39,9 +39,14 @@ pub fn tell_first_hint<E>(start: Diagram, solution: Solution, add: fn(Str) fails
   add("{conclusion(solution, start.size() - kinks)}\n")
 }
 
-fn show<E>(diagram: Diagram, arrows: [Mark], add: fn(Str) fails E) {
+pub fn show<E>(diagram: Diagram, arrows: [Mark], add: fn(Str) fails E) {
   picture.draw(diagram, arrows, add)
   add("\n")
+}
+
+// `diagram` is the loop before the move.
+pub fn step(number: Int, diagram: Diagram, move: Move) -> Text {
+  "Step {number}. {instruction(diagram, move)}: {hints.reason(diagram, move)}."
 }
 
 fn instruction(diagram: Diagram, move: Move) -> Text {
@@ -70,7 +75,7 @@ fn marks(diagram: Diagram, move: Move) -> List<Mark> {
 // `size` is that of the grid after the moves. Other moves might take a knot further.
 fn conclusion(solution: Solution, size: Size) -> Text {
   match solution.verdict {
-    :plain => "Untangled: it's a plain loop after {solution.moves.size.with_noun("move", "moves")}."
+    :plain => untangled(solution.moves.size)
     :knotted(count) => "Knotted: the search reached a dead end at {size} by {size}, where shifts and swaps lead to {diagrams(count)}, and no kink."
     :out_of_room(count) => {
       advice = if count < seen.max_capacity {
@@ -83,5 +88,9 @@ fn conclusion(solution: Solution, size: Size) -> Text {
     }
   }
 }
+
+pub fn untangled(count: Int) -> Text { "Untangled: it's a plain loop after {move_count(count)}." }
+
+pub fn move_count(count: Int) -> Text { count.with_noun("move", "moves") }
 
 fn diagrams(count: Int) -> Text { count.with_noun("diagram", "diagrams") }

@@ -101,8 +101,8 @@ fn hint(file: cli.File?, options: Hint) -> u8 {
 }
 
 fn play(file: cli.File, options: Solve) -> u8 {
-  _ = parse_memory(options.memory)
-  var session = Session.new(read_puzzle(file), not options.brief), input = io.stdin()
+  memory = parse_memory(options.memory)
+  var session = Session.new(read_puzzle(file), not options.brief, memory), input = io.stdin()
 
   // What's been added is written out before each read, so no answer waits for the next command.
   io.with_stdout(add => {

@@ -248,3 +248,57 @@ test "play needs a good FILE" with scenarios {
     expect played(twist, "-m lots", "") == refusal("--memory has to be a size, such as 64M or 8G")
   })
 }
+
+test "a hint is for the drawing where it's asked for, once an answer is dropped" with scenarios {
+  input = """
+    hint
+    step
+    step
+    shift columns 1
+    hint
+    shift r
+    undo
+    hint
+
+    """
+  stdout = """
+    Hint: the strand in column 19 can be made a kink in 1 move.
+    Step 1. Swap rows 14 and 15: one strand fits inside the other.
+    Step 2. Remove the kink in column 19, joining rows 13 and 14: its strand is one cell long.
+    Step 3. Shift the last column around to the left: the grid wraps around.
+    Hint: the strand in row 17 can be made a kink in 2 moves.
+    Step 4. Shift the last row around to the top: the grid wraps around.
+    Undone: step 4.
+    Hint: the strand in row 13 can be made a kink in 2 moves.
+    Stopped at 19 by 19 after 3 moves.
+
+    """
+  with_tool(() => {
+    expect played(scrambled(20, 30), "--brief", input) == CommandResult { exit_code: 5, stdout }
+  })
+}
+
+test "hint and step give a knot's verdict, and play goes on" with scenarios {
+  input = """
+    hint
+    step
+    swap rows 1 2
+    shift columns 2
+    hint
+    moves
+    """
+  stdout = """
+    Knotted: the search reached a dead end at 5 by 5, where shifts and swaps lead to 1 diagram, and no kink.
+    Knotted: the search reached a dead end at 5 by 5, where shifts and swaps lead to 1 diagram, and no kink.
+    Refused: those strands would pass through each other.
+    Step 1. Shift the last 2 columns around to the left: the grid wraps around.
+    Knotted: the search reached a dead end at 5 by 5, where shifts and swaps lead to 1 diagram, and no kink.
+    shift columns 2
+    Stopped at 5 by 5 after 1 move.
+
+    """
+  with_tool(() => {
+    expect played("+--+.\n|+-|+\n+|+||\n.+|+|\n..+-+\n", "--brief", input)
+      == CommandResult { exit_code: 5, stdout }
+  })
+}

@@ -44,6 +44,14 @@ pub fn read(input: [u8]) -> Diagram {
   reader.finish()
 }
 
+// What reading a picture of one loop would give, without drawing it. A picture doesn't show which
+// way the yarn runs, so it's taken to run down the first column.
+pub fn as_read(diagram: Diagram) -> Diagram {
+  (x, o) = diagram.ends(:column, 0)
+  if x < o { return diagram }
+  Diagram.of(diagram.o.values, diagram.x.values) else panic("a reversed loop is a loop")
+}
+
 // Takes a drawing a piece at a time, since a large one is mostly blank. Problems are kept until the
 // end, because one that's found later may be the one to report.
 pub type Reader {

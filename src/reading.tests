@@ -11,6 +11,11 @@ test "a printed picture reads back the same" (size: Side, seed: Int) {
   expect drawn(read(drawn(start, marks))) == drawn(start)
 }
 
+test "as_read gives what reading a picture does" (size: Side, seed: Int) {
+  start = random_loop(size, seed)
+  expect as_read(start) == read(drawn(start))
+}
+
 test "a drawing can be bare corners" {
   expect read("X..O.\n.X..O\nO.X..\n.O.X.\n..O.X\n") == trefoil()
 }

@@ -1,19 +1,28 @@
 // Answers a player's commands. Text is passed to `add` a line at a time.
+import ./adviser { Adviser }
 import ./commands
 import ./diagram { Diagram, Move }
 import ./game { Game }
+import ./hints
 import ./referee { Refusal }
 import ./steps
 
-pub type Session { pub readonly game: Game, has_pictures: Bool, has_quit: Bool = false }
+pub type Session {
+  pub readonly game: Game,
+  adviser: Adviser,
+  has_pictures: Bool,
+  has_quit: Bool = false,
+}
 
-pub fn Session.new(start: Diagram, has_pictures: Bool) -> Session {
-  Session { game: Game.new(start), has_pictures }
+pub fn Session.new(start: Diagram, has_pictures: Bool, memory: Int) -> Session {
+  Session { game: Game.new(start), adviser: Adviser.new(memory), has_pictures }
 }
 
 pub fn Session.is_over(self) -> Bool { @has_quit or @game.diagram.is_plain() }
 
 pub fn Session.answer<E>(edit self, line: [u8], add: fn(Str) fails E) {
+  require not @is_over()
+
   if @obey(line, add) is some(refusal) { add("Refused: {refusal.message()}\n") }
 }
 
@@ -27,10 +36,12 @@ fn Session.obey<E>(edit self, line: [u8], add: fn(Str) fails E) -> Refusal? {
     }
     :undo => {
       if not @game.undo() { return :nothing_to_undo }
+      @adviser.drop_answer()
       add("Undone: step {@game.moves.size + 1}.\n")
       @show(add)
     }
-    :hint | :step => return :not_a_command
+    :hint => @hint(add)
+    :step => @step(add)
     :moves => for move in @game.moves { add("{commands.written(move)}\n") }
     :show => steps.show(@game.diagram, [], add)
     :help => for entry in commands.help { add("{entry}\n") }
@@ -44,7 +55,29 @@ fn Session.obey<E>(edit self, line: [u8], add: fn(Str) fails E) -> Refusal? {
 fn Session.make<E>(edit self, move: Move, add: fn(Str) fails E) {
   add("{steps.step(@game.moves.size + 1, @game.diagram, move)}\n")
   @game.make(move)
+  @adviser.note(move)
   @show(add)
+}
+
+fn Session.hint<E>(edit self, add: fn(Str) fails E) {
+  @adviser.consult(@game.diagram)
+  match @adviser.advice() {
+    :untangle(moves) => {
+      goal = hints.next_goal(@game.diagram.size(), moves)
+        else panic("a solution's moves end with the removal of a kink")
+      if @has_pictures { steps.show(@game.diagram, [goal.strand], add) }
+      add("{goal.hint()}\n")
+    }
+    :verdict(verdict) => add("{verdict}\n")
+  }
+}
+
+fn Session.step<E>(edit self, add: fn(Str) fails E) {
+  @adviser.consult(@game.diagram)
+  match @adviser.advice() {
+    :untangle(moves) => @make(moves[0], add)
+    :verdict(verdict) => add("{verdict}\n")
+  }
 }
 
 // The picture, unless they're being left out.

@@ -35,8 +35,13 @@ pub fn tell_first_hint<E>(start: Diagram, solution: Solution, add: fn(Str) fails
     return add("{goal.hint()}\n")
   }
 
+  add("{verdict(start, solution)}\n")
+}
+
+// The last line of what `tell` gives.
+pub fn verdict(start: Diagram, solution: Solution) -> Text {
   kinks = solution.moves.count(move => move is :remove_kink(_, _))
-  add("{conclusion(solution, start.size() - kinks)}\n")
+  conclusion(solution, start.size() - kinks)
 }
 
 pub fn show<E>(diagram: Diagram, arrows: [Mark], add: fn(Str) fails E) {

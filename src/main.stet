@@ -114,7 +114,11 @@ fn play(file: cli.File, options: Solve) -> u8 {
     add("{session.ending()}\n")
   })
 
-  if session.game.diagram.is_plain() { 0 } else { stopped_code }
+  if not session.game.diagram.is_plain() { return stopped_code }
+
+  // The player has been told by now, and doesn't have to wait for this search.
+  if session.comparison() is some(comparison) { io.with_stdout(add => add("{comparison}\n")) }
+  0
 }
 
 fn read_command(edit input: io.Reader) -> List<u8>? {

@@ -302,3 +302,201 @@ test "hint and step give a knot's verdict, and play goes on" with scenarios {
       == CommandResult { exit_code: 5, stdout }
   })
 }
+
+test "a game has pictures, and ends at a plain loop" with scenarios {
+  input = """
+    hint
+    remove column 1
+    undo
+    shift rows
+    undo
+    remove c 1
+    remove r 3
+    show
+
+    """
+  stdout = """
+       1 2 3 4
+     1 · ┌───┐
+     2 ┌─│─┐ │
+     3 └─│─│─┘
+     4 · └─┘ ·
+
+       1 2 3 4
+     1 · ┌───┐
+     2 ┌─│─┐ │
+     3 └─│─│─┘
+     4 · └─┘ ·
+       ↑
+
+    Hint: there's a kink in column 1.
+    Step 1. Remove the kink in column 1, joining rows 2 and 3: its strand is one cell long.
+       1 2 3
+     1 ┌───┐
+     2 │ ┌─┘
+     3 └─┘ ·
+
+    Undone: step 1.
+       1 2 3 4
+     1 · ┌───┐
+     2 ┌─│─┐ │
+     3 └─│─│─┘
+     4 · └─┘ ·
+
+    Step 1. Shift the last row around to the top: the grid wraps around.
+       1 2 3 4
+     1 · ┌─┐ ·
+     2 · └─│─┐
+     3 ┌───┘ │
+     4 └─────┘
+
+    Undone: step 1.
+       1 2 3 4
+     1 · ┌───┐
+     2 ┌─│─┐ │
+     3 └─│─│─┘
+     4 · └─┘ ·
+
+    Step 1. Remove the kink in column 1, joining rows 2 and 3: its strand is one cell long.
+       1 2 3
+     1 ┌───┐
+     2 │ ┌─┘
+     3 └─┘ ·
+
+    Step 2. Remove the kink in row 3, joining columns 1 and 2: its strand is one cell long.
+       1 2
+     1 ┌─┐
+     2 └─┘
+
+    Untangled: it's a plain loop after 2 moves.
+    The solver takes 2 moves.
+
+    """
+  with_tool(() => {
+    expect played(scrambled(4, 1), "", input) == CommandResult { stdout }
+  })
+}
+
+test "hints count down, undo goes back to the start, and steps finish a game" with scenarios {
+  input = """
+    hint
+    swap columns 4 5
+    hint
+    step
+    shift r 3
+    swap r 6 7
+    undo
+    undo
+    undo
+    undo
+    undo
+    moves
+    show
+    shift rows 7
+    step
+    step
+    step
+    step
+    step
+    step
+    step
+    step
+    step
+    step
+    step
+    step
+
+    """
+  stdout = """
+    Hint: the strand in row 1 can be made a kink in 1 move.
+    Step 1. Swap columns 4 and 5: their strands don't overlap.
+    Hint: there's a kink in row 1.
+    Step 2. Remove the kink in row 1, joining columns 3 and 4: its strand is one cell long.
+    Step 3. Shift the last 3 rows around to the top: the grid wraps around.
+    Step 4. Swap rows 6 and 7: their strands don't overlap.
+    Undone: step 4.
+    Undone: step 3.
+    Undone: step 2.
+    Undone: step 1.
+    Refused: there's nothing to undo.
+       1 2 3 4 5 6 7 8
+     1 · · ┌───┐ · · ·
+     2 · · │ · │ ┌───┐
+     3 · ┌─│───│─│─┐ │
+     4 ┌─│─│───┘ │ │ │
+     5 │ │ │ ┌───│─┘ │
+     6 │ │ └─│───┘ · │
+     7 │ └───│───────┘
+     8 └─────┘ · · · ·
+
+    Step 1. Shift the last 7 rows around to the top: the grid wraps around.
+    Step 2. Swap columns 4 and 5: one strand fits inside the other.
+    Step 3. Remove the kink in row 8, joining columns 3 and 4: its strand is one cell long.
+    Step 4. Swap columns 2 and 3: one strand fits inside the other.
+    Step 5. Remove the kink in row 3, joining columns 1 and 2: its strand is one cell long.
+    Step 6. Remove the kink in column 5, joining rows 2 and 3: its strand is one cell long.
+    Step 7. Remove the kink in row 1, joining columns 4 and 5: its strand is one cell long.
+    Step 8. Remove the kink in column 4, joining rows 2 and 3: its strand is one cell long.
+    Step 9. Remove the kink in column 1, joining rows 2 and 3: its strand is one cell long.
+    Untangled: it's a plain loop after 9 moves.
+    The solver takes 8 moves.
+
+    """
+  with_tool(() => {
+    expect played(scrambled(8, 3), "--brief", input) == CommandResult { stdout }
+  })
+}
+
+test "there's no comparison if the solver runs out of room" with scenarios {
+  input = """
+    step
+    swap rows 2 3
+    remove column 1
+    swap columns 4 5
+    remove row 3
+    remove column 5
+    remove column 5
+    remove row 3
+    remove column 1
+    remove column 4
+    remove column 1
+
+    """
+  stdout = """
+    Undecided: the search ran out of room at 10 by 10, after 0 diagrams. More --memory may settle it.
+    Step 1. Swap rows 2 and 3: their strands don't overlap.
+    Step 2. Remove the kink in column 1, joining rows 3 and 4: its strand is one cell long.
+    Step 3. Swap columns 4 and 5: one strand fits inside the other.
+    Step 4. Remove the kink in row 3, joining columns 5 and 6: its strand is one cell long.
+    Step 5. Remove the kink in column 5, joining rows 4 and 5: its strand is one cell long.
+    Step 6. Remove the kink in column 5, joining rows 3 and 4: its strand is one cell long.
+    Step 7. Remove the kink in row 3, joining columns 1 and 2: its strand is one cell long.
+    Step 8. Remove the kink in column 1, joining rows 4 and 5: its strand is one cell long.
+    Step 9. Remove the kink in column 4, joining rows 2 and 3: its strand is one cell long.
+    Step 10. Remove the kink in column 1, joining rows 1 and 2: its strand is one cell long.
+    Untangled: it's a plain loop after 10 moves.
+
+    """
+  with_tool(() => {
+    expect played(scrambled(10, 0), "--brief --memory 0", input) == CommandResult { stdout }
+  })
+}
+
+test "a plain loop is untangled at the start" with scenarios {
+  input = """
+    undo
+
+    """
+  stdout = """
+       1 2
+     1 ┌─┐
+     2 └─┘
+
+    Untangled: it's a plain loop after 0 moves.
+    The solver takes 0 moves.
+
+    """
+  with_tool(() => {
+    expect played("++\n++\n", "", input) == CommandResult { stdout }
+  })
+}

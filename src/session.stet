@@ -90,3 +90,11 @@ pub fn Session.ending(self) -> Text {
   size = @game.diagram.size()
   "Stopped at {size} by {size} after {steps.move_count(@game.moves.size)}."
 }
+
+// How the solver does on the puzzle, or none if it doesn't untangle it. This may take a search.
+pub fn Session.comparison(take self) -> Text? {
+  @adviser.drop_answer()
+  @adviser.consult(@game.start)
+  :untangle(moves) = @adviser.advice() else return none
+  "The solver takes {steps.move_count(moves.size)}."
+}

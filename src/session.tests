@@ -1,0 +1,137 @@
+import ./reading
+import ./samples { determinant, drawn, every_move, random_loop }
+import ./scrambler
+import ./solver { Solution }
+
+fn Session.reply(edit self, line: Str) -> Text {
+  var text = ""
+  @answer(line, piece => text.add(piece))
+  text
+}
+
+// The plain version of a session. It keeps every picture, and reads the last one when it needs the
+// loop. `answer` is what's left of the solver's.
+data Model { pictures: List<Text>, memory: Int, answer: Solution? = none }
+
+fn Model.loop_shown(self) -> Diagram { reading.read(@pictures[@pictures.size - 1]) }
+
+fn Model.ask(edit self) -> Solution {
+  answer = @answer else solver.solve(@loop_shown(), @memory)
+  @answer = answer
+  answer
+}
+
+fn Model.hint(edit self) -> Text {
+  answer = @ask()
+  var text = ""
+  steps.tell_first_hint(@loop_shown(), answer, piece => text.add(piece))
+  text
+}
+
+fn Model.make(edit self, move: Move) -> Text {
+  var diagram = @loop_shown()
+  sentence = steps.step(@pictures.size, diagram, move)
+  diagram.apply(move)
+  @pictures.push(drawn(diagram))
+  @answer = match @answer {
+    some(answer) if answer.moves.get(0) == move => Solution { ..answer, moves: answer.moves[1..] }
+    else => none
+  }
+
+  "{sentence}\n{drawn(diagram)}\n"
+}
+
+fn Model.step(edit self) -> Text {
+  answer = @ask()
+  if answer.verdict is :plain { @make(answer.moves[0]) } else { @hint() }
+}
+
+fn Model.undo(edit self) -> Text {
+  if @pictures.size == 1 { return "Refused: there's nothing to undo.\n" }
+  _ = @pictures.pop()
+  @answer = none
+  "Undone: step {@pictures.size}.\n{drawn(@loop_shown())}\n"
+}
+
+type Side = Int where 3 <= it <= 14
+type Action = legal(choice: u8) | illegal(choice: u8) | type_solvers_move | step | hint | undo
+
+fn act(edit session: Session, edit model: Model, action: Action) {
+  shown = model.loop_shown()
+  match action {
+    :legal(choice) => {
+      legal = every_move(shown.size()).filter(move => shown.allows(move))
+      move = legal[Int(choice) % legal.size]
+      expect session.reply(commands.written(move)) == model.make(move)
+    }
+    :illegal(choice) => {
+      illegal = every_move(shown.size()).filter(move => not shown.allows(move))
+      before = copy session
+      reply = session.reply(commands.written(illegal[Int(choice) % illegal.size]))
+      expect reply.starts_with("Refused: ") and reply.count("\n") == 1 and session == before
+    }
+    :type_solvers_move => if model.answer?.moves.get(0) is some(move) {
+      expect session.reply(commands.written(move)) == model.make(move)
+    }
+    :step => expect session.reply("step") == model.step()
+    :hint => expect session.reply("hint") == model.hint()
+    :undo => expect session.reply("undo") == model.undo()
+  }
+}
+
+test "a session agrees with a list of pictures, and its moves can be replayed" (
+  size: Side,
+  seed: Int,
+  is_scrambled: Bool,
+  has_memory: Bool,
+  actions: List<Action>,
+) {
+  puzzle = if is_scrambled {
+    scrambler.scramble(size, seed).diagram
+  } else {
+    random_loop(size, seed)
+  }
+
+  memory = if has_memory { 100_000 } else { 0 }
+  var model = Model { pictures: [drawn(puzzle)], memory }
+  start = model.loop_shown()
+  var session = Session.new(start, true, memory)
+  for action in actions {
+    if not session.is_over() { act(edit session, edit model, action) }
+  }
+
+  expect determinant(session.game.diagram) == determinant(start)
+  expect session.is_over() == (model.loop_shown().size() == 2)
+  if session.is_over() {
+    solution = solver.solve(start, memory)
+    expected = "The solver takes {solution.moves.size.with_noun("move")}."
+    expect session.comparison() == if solution.verdict is :plain { some(expected) } else { none }
+    return
+  }
+
+  var replay = Session.new(start, false, memory)
+  for line in session.reply("moves").lines() { expect replay.reply(line).starts_with("Step ") }
+  expect replay.reply("show") == "{drawn(model.loop_shown())}\n"
+}
+
+type PuzzleSide = Int where 3 <= it <= 40
+
+test "steps alone give what solve prints" (size: PuzzleSide, seed: Int) {
+  start = reading.read(drawn(scrambler.scramble(size, seed).diagram))
+  var solved = "", played = "", session = Session.new(start, false, 1 << 30)
+  steps.tell(start, solver.solve(start, 1 << 30), false, line => {
+    if not line.starts_with("Hint") { solved.add(line) }
+  })
+
+  while not session.is_over() { played.add(session.reply("step")) }
+  expect "{played}{session.ending()}\n" == solved
+}
+
+test "only hint and step ask the solver" {
+  var session = Session.new(scrambler.scramble(8, 3).diagram, true, 1 << 30)
+  for line in "swap c 4 5,remove r 1,shift r,undo,moves,show,help,jump,quit".split(',') {
+    _ = session.reply(line)
+  }
+
+  expect session.game.moves.size == 2 and session.adviser == Adviser.new(1 << 30)
+}

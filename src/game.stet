@@ -1,5 +1,8 @@
 // A puzzle that someone is playing: the moves that stand, and the drawing that they lead to.
-import ./diagram { Diagram, Move }
+part proofs/game
+
+import ./diagram { Axis, Diagram, Move }
+import ./reach
 
 // No earlier drawing is kept, since 100,000 of size 1,000 would take gigabytes. A move is undone by
 // its opposite.
@@ -9,11 +12,18 @@ pub type Game {
   pub readonly moves: List<Move> = [],
   kinks: List<(Int, Int)> = [],  // Where the X and the O were, for each removal in `moves`.
 }
+  claim is_history(@start, @moves, @kinks, @diagram)
 
-pub fn Game.new(start: Diagram) -> Game { Game { start, diagram: start } }
+pub fn Game.new(start: Diagram) -> Game {
+  claim result.start == start and result.diagram == start and result.moves.is_empty()
+
+  Game { start, diagram: start }
+}
 
 pub fn Game.make(edit self, move: Move) {
   require @diagram.allows(move)
+  claim @start == old @start and @moves == old @moves + [move]
+  claim reach.is_move(old @diagram, move, @diagram)
 
   if move is :remove_kink(axis, line) { @kinks.push(@diagram.ends(axis, line)) }
   @diagram.apply(move)
@@ -22,15 +32,54 @@ pub fn Game.make(edit self, move: Move) {
 
 // Takes back the last move that stands. Returns false if there's none.
 pub fn Game.undo(edit self) -> Bool {
+  claim result == not (old @moves).is_empty()
+  claim if not result { identical(self, old self) }
+  claim if result {
+    @start == old @start and @moves == (old @moves)[..(old @moves).size - 1]
+  }
+
   move = @moves.pop() else return false
   match move {
-    :shift(axis, distance) => @diagram.apply(:shift(axis, @diagram.size() - distance))
-    :swap(_, _) => @diagram.apply(move)
+    :shift(axis, distance) => shift_back(edit @diagram, axis, distance)
+    :swap(axis, line) => swap_back(edit @diagram, axis, line)
     :remove_kink(axis, line) => {
       (x, o) = @kinks.pop() else panic("each removal left its kink")
-      @diagram.add_kink(axis, line, min(x, o), x < o)
+      put_back(edit @diagram, axis, line, x, o)
     }
   }
 
   true
+}
+
+fn shift_back(edit diagram: Diagram, axis: Axis, distance: Int) {
+  claim every from: Diagram {
+    if reach.is_move(from, :shift(axis, distance), old diagram) { diagram == from }
+  }
+
+  diagram.apply(:shift(axis, diagram.size() - distance))
+}
+
+fn swap_back(edit diagram: Diagram, axis: Axis, line: Int) {
+  claim every from: Diagram {
+    if reach.is_move(from, :swap(axis, line), old diagram) { diagram == from }
+  }
+
+  diagram.apply(:swap(axis, line))
+}
+
+fn put_back(edit diagram: Diagram, axis: Axis, line: Int, x: Int, o: Int) {
+  claim every from: Diagram {
+    if reach.is_removal(from, old diagram, axis, line) and ends(from, axis, line) == (x, o) {
+      diagram == from
+    }
+  }
+
+  diagram.add_kink(axis, line, min(x, o), x < o)
+  prove every from: Diagram {
+    if reach.is_removal(from, old diagram, axis, line) and ends(from, axis, line) == (x, o) {
+      diagram == from
+    }
+  } by {
+    kink_fixes_origin(diagram, from, old diagram, axis, line)
+  }
 }

@@ -111,6 +111,8 @@ fn Diagram.remove_kink(edit self, axis: Axis, line: Int) {
 pub fn Diagram.add_kink(edit self, axis: Axis, line: Int, cut: Int, is_x_first: Bool) {
   require 0 <= line <= @size(), 0 <= cut < @size()
   claim @size() == (old self).size() + 1 and @is_kink(axis, line)
+  claim @ends(axis, line) == if is_x_first { (cut, cut + 1) } else { (cut + 1, cut) }
+  claim reach.is_removal(self, old self, axis, line)
 
   (x, o) = if is_x_first { (cut, cut + 1) } else { (cut + 1, cut) }
   @turn_to(axis)

@@ -296,3 +296,43 @@ pub proof fn trapped_flip_is_stuck(
 
   trapped_is_stuck(start, diagram => is_inside(diagram.flipped()))
 }
+
+proof fn move_has_one_end(from: Diagram, move: Move, a: Diagram, b: Diagram) {
+  require is_move(from, move, a), is_move(from, move, b)
+  claim a == b
+
+  match move {
+    :shift(axis, distance) => {
+      (right, down) = if axis is :column { (distance, 0) } else { (0, distance) }
+      moves_subtract(from.x.values, a.x.values, b.x.values, right, down, right, down)
+      moves_subtract(from.o.values, a.o.values, b.o.values, right, down, right, down)
+      prove a.x.values == b.x.values and a.o.values == b.o.values
+    }
+    :swap(axis, _) | :remove_kink(axis, _) => {
+      prove xs(a, axis) == xs(b, axis) and os(a, axis) == os(b, axis)
+    }
+  }
+}
+
+pub proof fn moves_have_one_end(start: Diagram, moves: [Move], a: Diagram, b: Diagram) {
+  require leads(start, moves, a), leads(start, moves, b)
+  claim a == b
+  decreases moves.size
+
+  if moves.last() is some(last) {
+    earlier = moves[..moves.size - 1]
+    prove every from_a: Diagram {
+      every from_b: Diagram {
+        if leads(start, earlier, from_a)
+            and is_move(from_a, last, a)
+            and leads(start, earlier, from_b)
+            and is_move(from_b, last, b) {
+          a == b
+        }
+      }
+    } by {
+      moves_have_one_end(start, earlier, from_a, from_b)
+      move_has_one_end(from_a, last, a, b)
+    }
+  }
+}

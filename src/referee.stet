@@ -1,6 +1,7 @@
 // Decides whether a move that was typed is legal, and says why if it isn't.
 import ./commands { Attempt }
 import ./diagram { Axis, Diagram, Move }
+import ./reach
 
 pub type Refusal =
   | not_a_command
@@ -25,6 +26,15 @@ pub fn Refusal.message(self) -> Text {
 
 // Fails with the first refusal that applies.
 pub fn legal_move(diagram: Diagram, attempt: Attempt) -> Move {
+  claim if succeeds { asks_for(attempt, result) and diagram.allows(result) }
+
+  // Every legal move is accepted.
+  claim every move: Move {
+    every to: Diagram {
+      if asks_for(attempt, move) and reach.is_move(diagram, move, to) { succeeds }
+    }
+  }
+
   match attempt {
     :shift(axis, distance) => {
       if not (0 < distance < diagram.size()) { fail Refusal.bad_distance(diagram.size()) }
@@ -40,13 +50,43 @@ pub fn legal_move(diagram: Diagram, attempt: Attempt) -> Move {
     :remove(axis, number) => {
       line = line_numbered(diagram, axis, number)
       (low, high) = diagram.span(axis, line)
+      prove every to: Diagram {
+        if reach.is_removal(diagram, to, axis, line) { diagram.is_kink(axis, line) }
+      } by {
+        only_kinks_can_go(diagram, to, axis, line)
+      }
+
       if not diagram.is_kink(axis, line) { fail Refusal.too_long(high - low) }
       :remove_kink(axis, line)
     }
   }
 }
 
+// A shift by 0 isn't a move.
+spec fn asks_for(attempt: Attempt, move: Move) -> Bool {
+  match move {
+    :shift(axis, distance) =>
+      attempt is :shift(named, number) and named == axis and number == distance and distance > 0
+    :swap(axis, line) => attempt is :swap(named, a, b)
+      and named == axis
+      and min(a, b) == line + 1
+      and max(a, b) == line + 2
+    :remove_kink(axis, line) =>
+      attempt is :remove(named, number) and named == axis and number == line + 1
+  }
+}
+
 fn line_numbered(diagram: Diagram, axis: Axis, number: Size) -> Int {
   if not (1 <= number <= diagram.size()) { fail Refusal.no_such_line(axis, diagram.size()) }
   number - 1
+}
+
+// If the strand were a side of a loop with four corners, the far side's two would end in one cell.
+proof fn only_kinks_can_go(from: Diagram, to: Diagram, axis: Axis, line: Int) {
+  require reach.is_removal(from, to, axis, line)
+  claim from.is_kink(axis, line)
+
+  far = reach.os(from, axis.across())[reach.xs(from, axis)[line]]
+  now = if far < line { far } else { far - 1 }
+  prove far != line and reach.xs(to, axis)[now] != reach.os(to, axis)[now]
 }

@@ -4,6 +4,7 @@ import ./commands
 import ./diagram { Diagram, Move }
 import ./game { Game }
 import ./hints
+import ./reach
 import ./referee { Refusal }
 import ./steps
 
@@ -28,6 +29,9 @@ pub fn Session.answer<E>(edit self, line: [u8], add: fn(Str) fails E) {
 
 // Carries out a command, or returns why it can't.
 fn Session.obey<E>(edit self, line: [u8], add: fn(Str) fails E) -> Refusal? {
+  claim if succeeds and result is not none { identical(self, old self) }
+  claim @game.start == (old self).game.start
+
   command = commands.parse(line) else return :not_a_command
   match command {
     :attempt(attempt) => {
@@ -86,6 +90,14 @@ pub fn Session.show<E>(self, add: fn(Str) fails E) {
 }
 
 pub fn Session.ending(self) -> Text {
+  // Nobody is told "Untangled" unless that many legal moves did it.
+  claim before steps.untangled(count) {
+    count == @game.moves.size
+      and reach.leads(@game.start, @game.moves, @game.diagram)
+      and reach.side(@game.diagram) == 2
+  }
+
+  proof game.moves_lead_to_drawing(@game)
   if @game.diagram.is_plain() { return steps.untangled(@game.moves.size) }
   size = @game.diagram.size()
   "Stopped at {size} by {size} after {steps.move_count(@game.moves.size)}."

@@ -29,11 +29,9 @@ proof fn kink_fixes_origin(a: Diagram, b: Diagram, to: Diagram, axis: Axis, line
   (x, o) = ends(a, axis, line)
   prove every other in 0..reach.side(a) { ends(a, axis, other) == ends(b, axis, other) } by {
     if other != line {
+      // Only two places merge, and the kink's own X and O each rule one of them out.
       now = if other < line { other } else { other - 1 }
-      prove ends(a, axis, other).0 != x and ends(b, axis, other).0 != x
-      prove ends(a, axis, other).1 != o and ends(b, axis, other).1 != o
       prove reach.xs(to, axis)[now] == reach.merged(ends(a, axis, other).0, min(x, o))
-      prove reach.os(to, axis)[now] == reach.merged(ends(a, axis, other).1, min(x, o))
     }
   }
 
@@ -69,6 +67,7 @@ pub proof fn same_moves_same_drawing(a: Game, b: Game) {
   require a.start == b.start, a.moves == b.moves
   claim a.diagram == b.diagram
 
+  // The moves lead to both drawings, and can only lead to one.
   moves_lead_to_drawing(a)
   moves_lead_to_drawing(b)
   reach.moves_have_one_end(a.start, a.moves, a.diagram, b.diagram)

@@ -306,7 +306,6 @@ proof fn move_has_one_end(from: Diagram, move: Move, a: Diagram, b: Diagram) {
       (right, down) = if axis is :column { (distance, 0) } else { (0, distance) }
       moves_subtract(from.x.values, a.x.values, b.x.values, right, down, right, down)
       moves_subtract(from.o.values, a.o.values, b.o.values, right, down, right, down)
-      prove a.x.values == b.x.values and a.o.values == b.o.values
     }
     :swap(axis, _) | :remove_kink(axis, _) => {
       prove xs(a, axis) == xs(b, axis) and os(a, axis) == os(b, axis)

@@ -1,7 +1,10 @@
 # Notes
 
 ## Open questions
-None.
+- Do "seconds, and under 100 MB" for `play` include its searches? I took it that they don't, since
+  `hint` and `step` have to follow `solve`'s answer. At size 1,000, one search takes about 0.05 s on a
+  scrambled puzzle, so 50,000 steps that each follow a move of the player's own take far longer. On a
+  random loop, one took 295 MB with the default `--memory`, as `untangle hint` does.
 
 ## Rules that must always hold
 1. Every row and every column holds exactly two corners.
@@ -61,5 +64,6 @@ None.
   to it while I make its moves, even if it's knotted or undecided. An undo drops it, and so does any
   other move, even one that leads to the same drawing. A refused command doesn't.
 - In `play`, only `hint`, `step` and the comparison after "Untangled" search. With `--brief`, 100,000
-  moves, steps or undos at size 1,000 take seconds, and under 100 MB.
+  moves, steps or undos at size 1,000 take seconds, and under 100 MB, apart from those searches.
+  Asking again at the drawing that was last solved needs no new search.
 - `play` exits with 2 if its commands can't be read.

@@ -43,6 +43,56 @@ program prints can be read back too. This one is a trefoil knot:
 | 2 | The drawing or the command line is wrong. |
 | 3 | The loop is knotted: every diagram within reach was seen, and none has a kink. |
 | 4 | Undecided: the search ran out of room. More `--memory` may help. It's 1G by default. |
+| 5 | You stopped playing before the loop was untangled. |
+
+## Playing it yourself
+
+`./untangle play FILE` prints the picture, and then answers the commands that you type, one per
+line. It takes `--memory` as `solve` does, and `--brief` leaves out every picture but `show`'s. In
+this game, what was typed is marked with `>`:
+
+```
+$ ./untangle scramble --size 4 --seed 1 > puzzle.txt
+$ ./untangle play --brief puzzle.txt
+> show
+   1 2 3 4
+ 1 · ┌───┐
+ 2 ┌─│─┐ │
+ 3 └─│─│─┘
+ 4 · └─┘ ·
+
+> swap rows 1 2
+Refused: those strands would pass through each other.
+> shift rows
+Step 1. Shift the last row around to the top: the grid wraps around.
+> undo
+Undone: step 1.
+> hint
+Hint: there's a kink in column 1.
+> remove column 1
+Step 1. Remove the kink in column 1, joining rows 2 and 3: its strand is one cell long.
+> remove r 3
+Step 2. Remove the kink in row 3, joining columns 1 and 2: its strand is one cell long.
+Untangled: it's a plain loop after 2 moves.
+The solver takes 2 moves.
+```
+
+| Command | What it does |
+|-|-|
+| `swap rows 3 4` | Swaps two neighboring rows. |
+| `shift rows 2` | Brings the last two rows around, or just one if there's no number. |
+| `remove row 3` | Removes that row's kink. |
+| `undo` | Takes back the last move that stands. |
+| `hint`, `step` | Points at the strand to work on next, or makes the solver's next move. |
+| `moves` | Prints the moves that stand, as commands that you can replay later. |
+| `show`, `help`, `quit` | Prints the picture, lists the commands, or stops. |
+
+Each move takes columns too. `row`, `rows` and `r` mean the same, as do `column`, `columns` and `c`,
+and `#` starts a comment.
+
+`hint` and `step` follow `solve`'s answer for the drawing where you first ask, for as long as you
+make its moves. After any other move or an undo, they start again from the drawing that you then
+have. If the loop is knotted or undecided, they print just the verdict, and you can play on.
 
 ## Size and speed
 
@@ -89,6 +139,10 @@ An answer takes about 15 MB for each million moves, and a random loop of size 1,
 million. `scramble` keeps every move that it makes, to check its puzzle. That takes about 30 MB at
 size 1,000, and 570 MB and 8 s at its largest size, 5000. A drawing that's read has no largest size.
 
+`play --brief` takes under a second and 10 MB for 100,000 moves, steps or undos on a scrambled puzzle
+of size 1,000. But each time that `hint` or `step` starts again from a new drawing, it takes the
+time and memory that `solve` would. So may the comparison after "Untangled".
+
 ## What's proved
 
 src/reach.stet says what the moves are, and what it is for a loop to be stuck. It doesn't use the
@@ -113,6 +167,13 @@ code that makes the moves, and is the place to check that the claims mean what t
   that they're given. That those are the right ends is only tested. Neither way can decide by itself
   that a loop is knotted.
 - `scramble` never starts on a puzzle above size 5000. The wording of its refusal is only tested.
+- In `play`, the moves that stand are legal, and lead from the puzzle to the drawing that you have,
+  whatever was undone. A game's last words are only "Untangled" if that's a plain loop.
+- Once a move has been read, it's accepted if it's legal, and is taken to be the one that you named.
+  A refused command changes nothing. Reading what you type, and which refusal you get, are only tested.
+- An undo takes off just the last move, and the same moves on the same puzzle always give the same
+  drawing. So an undo brings back exactly the drawing before that move. That what `moves` prints is
+  read back as the same moves is only tested.
 
 A solver that always answered "Undecided" would meet these claims, so that it decides is tested.
 
@@ -147,6 +208,9 @@ give a wrong answer.
 - That rulings and floods only say "Undecided" where the search would.
 - That `solve` finds an answer to each scrambled puzzle. With too little memory it says "Undecided".
 - Reading drawings, and the pictures, hints, wording and exit codes that tell of an answer.
+- That `play` carries out each command, and that its hints and steps follow `solve`'s answer.
+  src/session.tests compares it with a plain list of pictures, and test/play_large.sh measures its
+  time and memory.
 - That the whole program stays within `--memory` and the overhead above. test/memory.sh measures it
   on the worst loops that were found. The faster ways only estimate what they take.
 - That the answer is the same on any number of cores, by test/cores.sh.

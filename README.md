@@ -139,9 +139,9 @@ An answer takes about 15 MB for each million moves, and a random loop of size 1,
 million. `scramble` keeps every move that it makes, to check its puzzle. That takes about 30 MB at
 size 1,000, and 570 MB and 8 s at its largest size, 5000. A drawing that's read has no largest size.
 
-`play --brief` takes under a second and 10 MB for 100,000 moves, steps or undos on a scrambled puzzle
-of size 1,000. But each time that `hint` or `step` starts again from a new drawing, it takes the
-time and memory that `solve` would. So may the comparison after "Untangled".
+`play --brief` takes under a second for 100,000 moves, steps or undos on a scrambled puzzle of size
+1,000, and at most about 30 MB. But each time that `hint` or `step` starts again from a new drawing, it takes
+the time and memory that `solve` would. So may the comparison after "Untangled".
 
 ## What's proved
 
@@ -168,9 +168,10 @@ code that makes the moves, and is the place to check that the claims mean what t
   that a loop is knotted.
 - `scramble` never starts on a puzzle above size 5000. The wording of its refusal is only tested.
 - In `play`, the moves that stand are legal, and lead from the puzzle to the drawing that you have,
-  whatever was undone. A game's last words are only "Untangled" if that's a plain loop.
-- Once a move has been read, it's accepted if it's legal, and is taken to be the one that you named.
-  A refused command changes nothing. Reading what you type, and which refusal you get, are only tested.
+  whatever was undone. A game only ends in "Untangled" if that drawing is a plain loop.
+- The check on a typed move passes every legal one and no other, and gives the move that was named.
+  A refused command changes nothing. Reading what you type, acting on that check, and which refusal
+  you get are only tested.
 - An undo takes off just the last move, and the same moves on the same puzzle always give the same
   drawing. So an undo brings back exactly the drawing before that move. That what `moves` prints is
   read back as the same moves is only tested.

@@ -1,10 +1,10 @@
 # Notes
 
 ## Open questions
-- Do "seconds, and under 100 MB" for `play` include its searches? I took it that they don't, since
-  `hint` and `step` have to follow `solve`'s answer. At size 1,000, one search takes about 0.05 s on a
-  scrambled puzzle, so 50,000 steps that each follow a move of the player's own take far longer. On a
-  random loop, one took 295 MB with the default `--memory`, as `untangle hint` does.
+- What should a slide do when a strand is in its way? The ticket says that it goes "over any
+  distance", and lists no refusal for this, but rules 2 and 9 forbid it. I kept the rules: if any of
+  its swaps isn't legal, the whole slide gets "Refused: those strands would pass through each other."
+  The line doesn't go part of the way, or around the edge of the grid.
 
 ## Rules that must always hold
 1. Every row and every column holds exactly two corners.
@@ -17,8 +17,12 @@
 8. The same drawing and `--memory` give the same answer on any number of cores.
 9. Nothing that I type in `play` passes a strand through another, so I'm told "Untangled" only if my
    moves really did it. Every legal move is accepted.
-10. Undo brings back exactly the drawing before that move, and a refused command changes nothing.
+10. Undo brings back exactly the drawing before that move or slide, and a refused command changes
+    nothing.
 11. What `moves` prints, played on the same FILE, leads to the same drawing.
+12. After a slide, the line is in the place that I named, and all the other lines are in the same
+    order as before.
+13. One undo takes back one whole slide, and nothing more.
 
 ## Other rules
 - Two lines may swap when their strands end on the same line, since neither passes through the other.
@@ -55,15 +59,21 @@
 - `play` answers each command before it waits for the next. Commands are in lower case, and white
   space is ASCII's. A line with a word too many, or one that isn't UTF-8, isn't a command.
 - A refusal is the first of these that applies: not a command, a line that isn't in the grid, a shift
-  that's out of range, lines that aren't neighbors, strands that would pass through each other, a
-  strand that's too long, and nothing to undo. A number can have any number of digits.
+  that's out of range, lines that aren't neighbors, a slide to where the line already is, strands that
+  would pass through each other, a strand that's too long, and nothing to undo. A number can have any
+  number of digits.
+- A slide is one swap for each place, beginning where the line started. Each counts as a move, and
+  `moves` lists each, so they're undone one at a time when that list is replayed. A slide of one
+  place is worded as that swap.
 - The last line and the first aren't neighbors in `play`, and a strand's length is the one in the
   picture, so both take a shift first. A length is written as a count is, as in "1,200 cells". The
   numbers of lines and steps have no commas.
 - `hint` and `step` follow the answer that `solve` gives for the picture where I first ask. They keep
   to it while I make its moves, even if it's knotted or undecided. An undo drops it, and so does any
-  other move, even one that leads to the same drawing. A refused command doesn't.
+  other move, even one that leads to the same drawing. A refused command doesn't. A slide keeps it
+  only if all of its swaps are the answer's next moves, in order. `step` makes just one move.
 - In `play`, only `hint`, `step` and the comparison after "Untangled" search. With `--brief`, 100,000
   moves, steps or undos at size 1,000 take seconds, and under 100 MB, apart from those searches.
-  Asking again at the drawing that was last solved needs no new search.
+  Each place of a slide counts as one of those moves. Asking again at the drawing that was last
+  solved needs no new search.
 - `play` exits with 2 if its commands can't be read.

@@ -52,8 +52,13 @@ pub inline fn Diagram.can_swap(self, axis: Axis, line: Int) -> Bool {
     == not (@straddles(axis, line, @next_line(line)) and @straddles(axis, @next_line(line), line))
   claim result == reach.may_swap(self, axis, line)
 
+  @can_pass(axis, line, @next_line(line))
+}
+
+// Whether two lines could swap if they were neighbors.
+pub inline fn Diagram.can_pass(self, axis: Axis, line: Int, other: Int) -> Bool {
   (a, b) = @span(axis, line)
-  (c, d) = @span(axis, @next_line(line))
+  (c, d) = @span(axis, other)
   not (((a < c) & (c < b) & (b < d)) | ((c < a) & (a < d) & (d < b)))
 }
 

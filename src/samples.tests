@@ -3,6 +3,7 @@ import random
 import ./diagram { Axis, Diagram, Move }
 import ./picture { Mark }
 import ./plain_solver
+import ./slide { Slide }
 
 pub fn made(x_rows: [Int], o_rows: [Int]) -> Diagram {
   Diagram.of(x_rows, o_rows) else panic("not a diagram")
@@ -140,6 +141,20 @@ pub fn every_move(size: Size) -> List<Move> {
   }
 
   moves
+}
+
+// Every slide within a grid of this size, legal or not.
+pub fn every_slide(size: Size) -> List<Slide> {
+  var slides = List<Slide>()
+  for axis in Axis.all {
+    for from in 0..size {
+      for to in 0..size {
+        if from != to { slides.push(Slide { axis, from, to }) }
+      }
+    }
+  }
+
+  slides
 }
 
 // The plain version of a key: the least of all size² shifts, as the rows of the Xs and then the Os.

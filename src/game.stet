@@ -3,13 +3,15 @@ part proofs/game
 
 import ./diagram { Axis, Diagram, Move }
 import ./reach
+import ./slide { Slide }
 
 // No earlier drawing is kept, since 100,000 of size 1,000 would take gigabytes. A move is undone by
-// its opposite.
+// its opposite. A turn is what one undo takes back: a single move, or all the swaps of a slide.
 pub type Game {
   pub readonly start: Diagram,
   pub readonly diagram: Diagram,
   pub readonly moves: List<Move> = [],
+  turns: List<Size> = [],        // Where each turn begins in `moves`.
   kinks: List<(Int, Int)> = [],  // Where the X and the O were, for each removal in `moves`.
 }
   claim is_history(@start, @moves, @kinks, @diagram)
@@ -23,22 +25,46 @@ pub fn Game.new(start: Diagram) -> Game {
 pub fn Game.make(edit self, move: Move) {
   require @diagram.allows(move)
   claim @start == old @start and @moves == old @moves + [move]
+  claim @turns == old @turns + [(old @moves).size]
   claim reach.is_move(old @diagram, move, @diagram)
 
+  first = @moves.size
+  @add_move(move)
+  @turns.push(first)
+}
+
+pub fn Game.slide(edit self, slide: Slide) {
+  require slide.is_legal(@diagram)
+
+  first = @moves.size
+  for move in slide.swaps() { @add_move(move) }
+  @turns.push(first)
+}
+
+// Takes back the last turn that stands. Returns false if there's none.
+pub fn Game.undo(edit self) -> Bool {
+  claim result == not (old @moves).is_empty()
+  claim if not result { identical(self, old self) }
+  claim if result {
+    last = (old @turns).size - 1
+    @start == old @start
+      and @moves == (old @moves)[..(old @turns)[last]]
+      and @turns == (old @turns)[..last]
+  }
+
+  first = @turns.pop() else return false
+  while @moves.size > first { @take_back_move() }
+  true
+}
+
+fn Game.add_move(edit self, move: Move) {
   if move is :remove_kink(axis, line) { @kinks.push(@diagram.ends(axis, line)) }
   @diagram.apply(move)
   @moves.push(move)
 }
 
-// Takes back the last move that stands. Returns false if there's none.
-pub fn Game.undo(edit self) -> Bool {
-  claim result == not (old @moves).is_empty()
-  claim if not result { identical(self, old self) }
-  claim if result {
-    @start == old @start and @moves == (old @moves)[..(old @moves).size - 1]
-  }
-
-  move = @moves.pop() else return false
+fn Game.take_back_move(edit self) {
+  move = @moves.pop() else panic("a turn has a move")
   match move {
     :shift(axis, distance) => shift_back(edit @diagram, axis, distance)
     :swap(axis, line) => swap_back(edit @diagram, axis, line)
@@ -47,8 +73,6 @@ pub fn Game.undo(edit self) -> Bool {
       put_back(edit @diagram, axis, line, x, o)
     }
   }
-
-  true
 }
 
 fn shift_back(edit diagram: Diagram, axis: Axis, distance: Int) {

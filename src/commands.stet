@@ -7,14 +7,25 @@ pub type Attempt =
   | swap(axis: Axis, first: Size, second: Size)
   | remove(axis: Axis, line: Size)
 
-pub type Command = attempt(Attempt) | undo | hint | step | moves | show | help | quit | blank
+pub type Command =
+  | attempt(Attempt)
+  | slide(axis: Axis, from: Size, to: Size)  // This is as it was typed too.
+  | undo
+  | hint
+  | step
+  | moves
+  | show
+  | help
+  | quit
+  | blank
 
 pub const help = [
   "swap rows 3 4   swap two neighboring rows",
+  "slide row 2 6   take row 2 out and put it back as row 6, by a swap for each place",
   "shift rows 2    bring the last 2 rows around, or just one if there's no number",
   "remove row 3    remove that row's kink",
   "                (each of those takes columns too, and r and c are short for them)",
-  "undo            take back the last move",
+  "undo            take back the last move, or the whole of a slide",
   "hint            point at the strand to work on next",
   "step            make the solver's next move",
   "moves           list the moves that stand, as commands",
@@ -38,6 +49,7 @@ pub fn parse(line: [u8]) -> Command? {
     ["shift", lines] => :attempt(:shift(try axis_named(lines), 1))
     ["shift", lines, distance] => :attempt(:shift(try axis_named(lines), try number(distance)))
     ["swap", lines, a, b] => :attempt(:swap(try axis_named(lines), try number(a), try number(b)))
+    ["slide", lines, from, to] => :slide(try axis_named(lines), try number(from), try number(to))
     ["remove", lines, at] => :attempt(:remove(try axis_named(lines), try number(at)))
     else => none
   }

@@ -17,6 +17,7 @@ test "rows and columns each have three names" {
   axis = each(Axis.all)
   name = each(axis.name, "{axis.name}s", axis.name[..1])
   expect parse("swap {name} 4 3") == :attempt(:swap(axis, 4, 3))
+  expect parse("slide {name} 6 2") == :slide(axis, 6, 2)
   expect parse("shift {name} 2") == :attempt(:shift(axis, 2))
   expect parse("shift {name}") == :attempt(:shift(axis, 1))
   expect parse("remove {name} 3") == :attempt(:remove(axis, 3))
@@ -41,6 +42,7 @@ test "a number is digits, of any length" {
 test "nothing else is a command" {
   expect parse(each("jump", "Undo", "swap rows 3", "swap 3 4", "swap rows 3 4 5", "shift")) is none
   expect parse(each("shift 2", "shift r 1 2", "remove row", "remove col 1", "remove r 1 2")) is none
+  expect parse(each("slide", "slide r", "slide r 1", "slide r 1 2 3", "slide r 1 -2")) is none
   expect parse([0xff]) is none
 }
 

@@ -2,12 +2,14 @@
 import ./commands { Attempt }
 import ./diagram { Axis, Diagram, Move }
 import ./reach
+import ./slide { Slide }
 
 pub type Refusal =
   | not_a_command
   | no_such_line(axis: Axis, size: Size)
   | bad_distance(size: Size)
   | not_neighbors(axis: Axis)
+  | already_there(axis: Axis)
   | strands_cross
   | too_long(cells: Int)
   | nothing_to_undo
@@ -18,6 +20,7 @@ pub fn Refusal.message(self) -> Text {
     :no_such_line(axis, size) => "{axis.name}s go from 1 to {size}."
     :bad_distance(size) => "a shift is by 1 to {size - 1}."
     :not_neighbors(axis) => "those {axis.name}s aren't neighbors."
+    :already_there(axis) => "that {axis.name} is already there."
     :strands_cross => "those strands would pass through each other."
     :too_long(cells) => "that strand is {cells.with_noun("cell", "cells")} long."
     :nothing_to_undo => "there's nothing to undo."
@@ -60,6 +63,17 @@ pub fn legal_move(diagram: Diagram, attempt: Attempt) -> Move {
       :remove_kink(axis, line)
     }
   }
+}
+
+// The same for a slide, whose lines are numbered from 1. If any of its swaps isn't legal, the whole
+// slide is refused.
+pub fn legal_slide(diagram: Diagram, axis: Axis, from: Size, to: Size) -> Slide {
+  line = line_numbered(diagram, axis, from)
+  place = line_numbered(diagram, axis, to)
+  if line == place { fail Refusal.already_there(axis) }
+  slide = Slide { axis, from: line, to: place }
+  if not slide.is_legal(diagram) { fail Refusal.strands_cross }
+  slide
 }
 
 // A shift by 0 isn't a move.

@@ -13,6 +13,15 @@ test "the first refusal that applies is given" {
   expect legal_move(trefoil(), :swap(axis, 2, each(1, 3))) fails :strands_cross
 }
 
+test "the first refusal that applies to a slide is given" {
+  axis = each(Axis.all)
+  outside = each(0, 6, Size.largest())
+  expect legal_slide(trefoil(), axis, outside, each(outside, 1, 5)) fails :no_such_line(_, 5)
+  expect legal_slide(trefoil(), axis, 1, outside) fails :no_such_line(_, 5)
+  expect legal_slide(trefoil(), axis, 2, 2) fails :already_there(_)
+  expect legal_slide(trefoil(), axis, 2, each(1, 3, 5)) fails :strands_cross
+}
+
 test "a strand's length is the one in the picture, even if a shift would make it a kink" {
   expect legal_move(made([0, 1, 2, 3], [3, 0, 1, 2]), :remove(:column, 1)) fails :too_long(3)
 }

@@ -6,6 +6,7 @@ import ./game { Game }
 import ./hints
 import ./reach
 import ./referee { Refusal }
+import ./slide { Slide }
 import ./steps
 
 pub type Session {
@@ -38,10 +39,15 @@ fn Session.obey<E>(edit self, line: [u8], add: fn(Str) fails E) -> Refusal? {
       move = referee.legal_move(@game.diagram, attempt) catch refusal { return refusal }
       @make(move, add)
     }
+    :slide(axis, from, to) => {
+      slide = referee.legal_slide(@game.diagram, axis, from, to) catch refusal { return refusal }
+      @slide(slide, add)
+    }
     :undo => {
+      last = @game.moves.size
       if not @game.undo() { return :nothing_to_undo }
       @adviser.drop_answer()
-      add("Undone: step {@game.moves.size + 1}.\n")
+      add("{steps.undone(@game.moves.size + 1, last)}\n")
       @show(add)
     }
     :hint => @hint(add)
@@ -60,6 +66,16 @@ fn Session.make<E>(edit self, move: Move, add: fn(Str) fails E) {
   add("{steps.step(@game.moves.size + 1, @game.diagram, move)}\n")
   @game.make(move)
   @adviser.note(move)
+  @show(add)
+}
+
+fn Session.slide<E>(edit self, slide: Slide, add: fn(Str) fails E) {
+  swaps = slide.swaps()
+  if swaps is [only] { return @make(only, add) }
+
+  add("{steps.slide(@game.moves.size + 1, slide)}\n")
+  @game.slide(slide)
+  for move in swaps { @adviser.note(move) }
   @show(add)
 }
 

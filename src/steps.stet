@@ -3,6 +3,7 @@ import ./diagram { Axis, Diagram, Move }
 import ./hints
 import ./picture { Mark }
 import ./seen
+import ./slide { Slide }
 import ./solver { Solution }
 
 // Passes the text to `add` a line at a time, since a large puzzle's is long. Each step's picture
@@ -52,6 +53,16 @@ pub fn show<E>(diagram: Diagram, arrows: [Mark], add: fn(Str) fails E) {
 // `diagram` is the loop before the move.
 pub fn step(number: Int, diagram: Diagram, move: Move) -> Text {
   "Step {number}. {instruction(diagram, move)}: {hints.reason(diagram, move)}."
+}
+
+// For a slide of several places. `first` is the number of its first swap.
+pub fn slide(first: Int, slid: Slide) -> Text {
+  (last, line) = (first + slid.places() - 1, slid.axis.name)
+  "Steps {first} to {last}. Slide {line} {slid.from + 1} to {line} {slid.to + 1}."
+}
+
+pub fn undone(first: Int, last: Int) -> Text {
+  if first == last { "Undone: step {first}." } else { "Undone: steps {first} to {last}." }
 }
 
 fn instruction(diagram: Diagram, move: Move) -> Text {

@@ -1,5 +1,5 @@
 import ./reading
-import ./samples { determinant, drawn, every_move, random_loop }
+import ./samples { determinant, drawn, every_move, every_slide, random_loop }
 import ./scrambler
 import ./solver { Solution }
 
@@ -9,9 +9,14 @@ fn Session.reply(edit self, line: Str) -> Text {
   text
 }
 
-// The plain version of a session. It keeps every picture, and reads the last one when it needs the
-// loop. `answer` is what's left of the solver's.
-data Model { pictures: List<Text>, memory: Int, answer: Solution? = none }
+// The plain version of a session. It keeps a picture for every move, and reads the last one when it
+// needs the loop. `answer` is what's left of the solver's.
+data Model {
+  pictures: List<Text>,
+  memory: Int,
+  answer: Solution? = none,
+  undo_sizes: List<Int> = [],  // How many moves each undo would take back.
+}
 
 fn Model.loop_shown(self) -> Diagram { reading.read(@pictures[@pictures.size - 1]) }
 
@@ -33,6 +38,7 @@ fn Model.make(edit self, move: Move) -> Text {
   sentence = steps.step(@pictures.size, diagram, move)
   diagram.apply(move)
   @pictures.push(drawn(diagram))
+  @undo_sizes.push(1)
   @answer = match @answer {
     some(answer) if answer.moves.get(0) == move => Solution { ..answer, moves: answer.moves[1..] }
     else => none
@@ -41,20 +47,58 @@ fn Model.make(edit self, move: Move) -> Text {
   "{sentence}\n{drawn(diagram)}\n"
 }
 
+// Tries one swap after another on a copy, and keeps it if the line gets there.
+fn Model.slide(edit self, slide: Slide) -> Text {
+  var tried = copy self, at: Int = slide.from, reply = ""
+  while at != slide.to {
+    next = at + (slide.to - at).sign()
+    move = Move.swap(slide.axis, min(at, next))
+    if not tried.loop_shown().allows(move) {
+      return "Refused: those strands would pass through each other.\n"
+    }
+
+    reply = tried.make(move)
+    at = next
+  }
+
+  (first, last, line) = (@pictures.size, tried.pictures.size - 1, slide.axis.name)
+  self = Model { ..tried, undo_sizes: @undo_sizes + [last - first + 1] }
+  if first == last { return reply }
+  "Steps {first} to {last}. Slide {line} {slide.from + 1} to {line} {slide.to + 1}.\n"
+    + "{@pictures[last]}\n"
+}
+
 fn Model.step(edit self) -> Text {
   answer = @ask()
   if answer.verdict is :plain { @make(answer.moves[0]) } else { @hint() }
 }
 
 fn Model.undo(edit self) -> Text {
-  if @pictures.size == 1 { return "Refused: there's nothing to undo.\n" }
-  _ = @pictures.pop()
+  count = @undo_sizes.pop() else return "Refused: there's nothing to undo.\n"
+  @pictures.truncate(@pictures.size - count)
   @answer = none
-  "Undone: step {@pictures.size}.\n{drawn(@loop_shown())}\n"
+  first = @pictures.size
+  numbers = if count == 1 { "step {first}" } else { "steps {first} to {first + count - 1}" }
+  "Undone: {numbers}.\n{drawn(@loop_shown())}\n"
+}
+
+fn check_slide(edit session: Session, edit model: Model, slide: Slide) {
+  before = copy session
+  reply = session.reply("slide {slide.axis.name} {slide.from + 1} {slide.to + 1}")
+  expect reply == model.slide(slide)
+  expect reply.starts_with("Refused: ") == (session == before)
 }
 
 type Side = Int where 3 <= it <= 14
-type Action = legal(choice: u8) | illegal(choice: u8) | type_solvers_move | step | hint | undo
+
+type Action =
+  | legal(choice: u8)
+  | illegal(choice: u8)
+  | slide(choice: u16, is_legal: Bool)
+  | type_solvers_move
+  | step
+  | hint
+  | undo
 
 fn act(edit session: Session, edit model: Model, action: Action) {
   shown = model.loop_shown()
@@ -69,6 +113,12 @@ fn act(edit session: Session, edit model: Model, action: Action) {
       before = copy session
       reply = session.reply(commands.written(illegal[Int(choice) % illegal.size]))
       expect reply.starts_with("Refused: ") and reply.count("\n") == 1 and session == before
+    }
+    :slide(choice, is_legal) => {
+      slides = every_slide(shown.size()).filter(slide => slide.is_legal(shown) == is_legal)
+      if not slides.is_empty() {
+        check_slide(edit session, edit model, slides[Int(choice) % slides.size])
+      }
     }
     :type_solvers_move => if model.answer?.moves.get(0) is some(move) {
       expect session.reply(commands.written(move)) == model.make(move)
@@ -114,6 +164,20 @@ test "a session agrees with a list of pictures, and its moves can be replayed" (
   expect replay.reply("show") == "{drawn(model.loop_shown())}\n"
 }
 
+// Small puzzles' answers seldom move one line twice in a row, and this one's does.
+test "a slide that starts as the answer does keeps it only if all of its swaps are next" {
+  var model = Model { pictures: [drawn(scrambler.scramble(30, 14).diagram)], memory: 1 << 30 }
+  var session = Session.new(model.loop_shown(), true, 1 << 30)
+  for _ in 0..12 { expect session.reply("step") == model.step() }
+  expect model.ask().moves[..2] == [:swap(:column, 7), :swap(:column, 6)]
+
+  (from, to) = each((8, 7), (7, 8), (8, 6), (6, 8), (8, 5), (8, 0), (7, 9))
+  check_slide(edit session, edit model, Slide { axis: :column, from, to })
+  expect session.reply("hint") == model.hint()
+  expect session.reply("undo") == model.undo()
+  expect session.reply("step") == model.step()
+}
+
 type PuzzleSide = Int where 3 <= it <= 40
 
 test "steps alone give what solve prints" (size: PuzzleSide, seed: Int) {
@@ -129,7 +193,9 @@ test "steps alone give what solve prints" (size: PuzzleSide, seed: Int) {
 
 test "only hint and step ask the solver" {
   var session = Session.new(scrambler.scramble(8, 3).diagram, true, 1 << 30)
-  for line in "swap c 4 5,remove r 1,shift r,undo,moves,show,help,jump,quit".split(',') {
+  for line in "swap c 4 5,remove r 1,shift r,undo,slide c 7 5,undo,moves,show,help,jump,quit".split(
+    ','
+  ) {
     _ = session.reply(line)
   }
 

@@ -70,3 +70,22 @@ draw 0,3 1,4 0,2 1,3 2,5 $(seq 5 998 | awk '{ print $1 "," $1 + 1 }') 4,999
 repeat 100000 step > commands
 check 5 'Stopped at 1000 by 1000 after 0 moves.'
 [ "$(grep -c '^Knotted' out)" = 100000 ]
+
+# Each place of a slide is a move. In a staircase, any row can pass any other.
+draw $(seq 0 998 | awk '{ print $1 "," $1 + 1 }') 999,0
+echo show > commands
+check 5 'Stopped at 1000 by 1000 after 0 moves.'
+grep '^ ' out > picture
+{ repeat 50 'slide r 1 1000' 'slide r 1000 1'; repeat 100 undo; echo show; } > commands
+check 5 'Stopped at 1000 by 1000 after 0 moves.'
+grep -q '^Steps 98902 to 99900\. Slide row 1000 to row 1\.$' out
+grep -q '^Undone: steps 98902 to 99900\.$' out
+picture_shown picture
+
+# Many short slides, and what moves prints for them.
+{ repeat 25000 'slide r 1 3' 'slide r 500 498'; echo moves; echo show; } > commands
+check 5 'Stopped at 1000 by 1000 after 100,000 moves.'
+grep '^ ' out > reached
+{ grep '^[a-z]' out; echo show; } > commands
+check 5 'Stopped at 1000 by 1000 after 100,000 moves.'
+picture_shown reached

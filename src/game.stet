@@ -11,10 +11,11 @@ pub type Game {
   pub readonly start: Diagram,
   pub readonly diagram: Diagram,
   pub readonly moves: List<Move> = [],
-  turns: List<Size> = [],        // Where each turn begins in `moves`.
+  begins_turn: List<Bool> = [],  // One for each of `moves`.
   kinks: List<(Int, Int)> = [],  // Where the X and the O were, for each removal in `moves`.
 }
   claim is_history(@start, @moves, @kinks, @diagram)
+  claim @begins_turn.size == @moves.size and (@moves.is_empty() or @begins_turn[0])
 
 pub fn Game.new(start: Diagram) -> Game {
   claim result.start == start and result.diagram == start and result.moves.is_empty()
@@ -25,46 +26,41 @@ pub fn Game.new(start: Diagram) -> Game {
 pub fn Game.make(edit self, move: Move) {
   require @diagram.allows(move)
   claim @start == old @start and @moves == old @moves + [move]
-  claim @turns == old @turns + [(old @moves).size]
   claim reach.is_move(old @diagram, move, @diagram)
+  claim is_one_turn_on(old self, self)
 
-  first = @moves.size
-  @add_move(move)
-  @turns.push(first)
+  @add_move(move, true)
 }
 
 pub fn Game.slide(edit self, slide: Slide) {
   require slide.is_legal(@diagram)
 
-  first = @moves.size
-  for move in slide.swaps() { @add_move(move) }
-  @turns.push(first)
+  for index, move in slide.swaps() { @add_move(move, index == 0) }
 }
 
 // Takes back the last turn that stands. Returns false if there's none.
 pub fn Game.undo(edit self) -> Bool {
   claim result == not (old @moves).is_empty()
   claim if not result { identical(self, old self) }
-  claim if result {
-    last = (old @turns).size - 1
-    @start == old @start
-      and @moves == (old @moves)[..(old @turns)[last]]
-      and @turns == (old @turns)[..last]
-  }
+  claim if result { is_one_turn_on(self, old self) }
 
-  first = @turns.pop() else return false
+  first = @begins_turn.find_last_where(begins => begins) else return false
   while @moves.size > first { @take_back_move() }
   true
 }
 
-fn Game.add_move(edit self, move: Move) {
+fn Game.add_move(edit self, move: Move, begins_turn: Bool) {
+  require begins_turn or not @moves.is_empty()
+
   if move is :remove_kink(axis, line) { @kinks.push(@diagram.ends(axis, line)) }
   @diagram.apply(move)
   @moves.push(move)
+  @begins_turn.push(begins_turn)
 }
 
 fn Game.take_back_move(edit self) {
   move = @moves.pop() else panic("a turn has a move")
+  _ = @begins_turn.pop()
   match move {
     :shift(axis, distance) => shift_back(edit @diagram, axis, distance)
     :swap(axis, line) => swap_back(edit @diagram, axis, line)

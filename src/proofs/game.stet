@@ -20,6 +20,16 @@ spec fn is_history(start: Diagram, moves: [Move], kinks: [(Int, Int)], end: Diag
   }
 }
 
+// Whether `later` has the turns of `earlier`, and then exactly one more.
+spec fn is_one_turn_on(earlier: Game, later: Game) -> Bool {
+  first = earlier.moves.size
+  later.start == earlier.start
+    and first < later.moves.size
+    and later.moves[..first] == earlier.moves
+    and later.begins_turn[..first] == earlier.begins_turn
+    and every i in first..later.moves.size { later.begins_turn[i] == (i == first) }
+}
+
 // A removal forgets nothing but where its kink was.
 proof fn kink_fixes_origin(a: Diagram, b: Diagram, to: Diagram, axis: Axis, line: Int) {
   require reach.is_removal(a, to, axis, line), reach.is_removal(b, to, axis, line)

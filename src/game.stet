@@ -34,8 +34,25 @@ pub fn Game.make(edit self, move: Move) {
 
 pub fn Game.slide(edit self, slide: Slide) {
   require slide.is_legal(@diagram)
+  claim reach.is_slide_of(old @diagram, @diagram, slide.axis, slide.from, slide.to)
+  claim @moves == old @moves + slide.swaps()
+  claim @moves.size == (old @moves).size + (slide.to - slide.from).abs()
+  claim is_one_turn_on(old self, self)
 
-  for index, move in slide.swaps() { @add_move(move, index == 0) }
+  swaps = slide.swaps()
+  for index, move in swaps {
+    invariant @start == old @start and @moves == old @moves + swaps[..index]
+    invariant index == 0 and @begins_turn == old @begins_turn or is_one_turn_on(old self, self)
+    invariant reach.is_slide_of(
+      old @diagram,
+      @diagram,
+      slide.axis,
+      slide.from,
+      if slide.from < slide.to { slide.from + index } else { slide.from - index },
+    )
+
+    @add_move(move, index == 0)
+  }
 }
 
 // Takes back the last turn that stands. Returns false if there's none.
@@ -50,7 +67,8 @@ pub fn Game.undo(edit self) -> Bool {
 }
 
 fn Game.add_move(edit self, move: Move, begins_turn: Bool) {
-  require begins_turn or not @moves.is_empty()
+  proved require @diagram.allows(move)  // So a slide that's begun never stops halfway.
+  proved require begins_turn or not @moves.is_empty()
 
   if move is :remove_kink(axis, line) { @kinks.push(@diagram.ends(axis, line)) }
   @diagram.apply(move)

@@ -151,6 +151,38 @@ pub spec fn is_move(from: Diagram, move: Move, to: Diagram) -> Bool {
   }
 }
 
+// Whether `to` is `from` with `line` taken out and put back at `place`. The other lines keep their
+// order, and every line keeps its corners.
+pub spec fn is_slide_of(from: Diagram, to: Diagram, axis: Axis, line: Int, place: Int) -> Bool {
+  size = side(from)
+  side(to) == size
+    and 0 <= line < size
+    and 0 <= place < size
+    and xs(to, axis)[place] == xs(from, axis)[line]
+    and os(to, axis)[place] == os(from, axis)[line]
+    and every other in 0..size {
+      other == place
+        or (xs(to, axis)[other] == xs(from, axis)[slid_from(other, line, place)]
+          and os(to, axis)[other] == os(from, axis)[slid_from(other, line, place)])
+    }
+}
+
+// Where one of those other lines was. It has as many of them before it as it had.
+pub spec fn slid_from(now: Int, line: Int, place: Int) -> Int {
+  rank = if now > place { now - 1 } else { now }
+  if rank >= line { rank + 1 } else { rank }
+}
+
+// Whether a line's strand can pass that of each line from there to `place`.
+pub spec fn may_slide(diagram: Diagram, axis: Axis, line: Int, place: Int) -> Bool {
+  (x, o) = (xs(diagram, axis), os(diagram, axis))
+  0 <= line < side(diagram)
+    and 0 <= place < side(diagram)
+    and every other in min(line, place)..max(line, place) + 1 {
+      not alternate(x[line], o[line], x[other], o[other])
+    }
+}
+
 pub spec fn leads(start: Diagram, moves: [Move], end: Diagram) -> Bool {
   last = moves.last() else return end == start
   any from: Diagram {

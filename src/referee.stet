@@ -68,6 +68,11 @@ pub fn legal_move(diagram: Diagram, attempt: Attempt) -> Move {
 // The same for a slide, whose lines are numbered from 1. If any of its swaps isn't legal, the whole
 // slide is refused.
 pub fn legal_slide(diagram: Diagram, axis: Axis, from: Size, to: Size) -> Slide {
+  claim succeeds == (from != to and reach.may_slide(diagram, axis, from - 1, to - 1))
+  claim if succeeds {
+    result.axis == axis and result.from == from - 1 and result.to == to - 1
+  }
+
   line = line_numbered(diagram, axis, from)
   place = line_numbered(diagram, axis, to)
   if line == place { fail Refusal.already_there(axis) }

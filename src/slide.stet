@@ -1,6 +1,7 @@
 // Takes a line out and puts it back in another place, and the lines between close up. It isn't a
 // move of its own, but a swap for each place.
 import ./diagram { Axis, Diagram, Move }
+import ./reach
 
 pub data Slide { axis: Axis, from: Size, to: Size } where from != to
 
@@ -14,6 +15,8 @@ pub fn Slide.swaps(self) -> List<Move> {
 // Whether each of the swaps is allowed in its turn. They change no strand's ends along this axis,
 // so that can be seen before any is made.
 pub fn Slide.is_legal(self, diagram: Diagram) -> Bool {
+  claim result == reach.may_slide(diagram, @axis, @from, @to)
+
   (low, high) = (min(@from, @to), max(@from, @to))
   if high >= diagram.size() { return false }
   for other in low..high + 1 {

@@ -82,3 +82,15 @@ pub proof fn same_moves_same_drawing(a: Game, b: Game) {
   moves_lead_to_drawing(b)
   reach.moves_have_one_end(a.start, a.moves, a.diagram, b.diagram)
 }
+
+// A move or a slide takes `before` one turn on to `game`, and an undo takes `game` one turn back to
+// `undone`. That's the game as it was, so the next undo takes back the turn before.
+pub proof fn undo_takes_back_one_turn(before: Game, game: Game, undone: Game) {
+  require is_one_turn_on(before, game), is_one_turn_on(undone, game)
+  claim undone.moves == before.moves and undone.begins_turn == before.begins_turn
+  claim undone.diagram == before.diagram
+
+  prove game.begins_turn[before.moves.size] and game.begins_turn[undone.moves.size]
+
+  same_moves_same_drawing(before, undone)
+}

@@ -80,15 +80,19 @@ The solver takes 2 moves.
 | Command | What it does |
 |-|-|
 | `swap rows 3 4` | Swaps two neighboring rows. |
+| `slide row 2 6` | Takes row 2 out and puts it back as row 6, and the rows between close up. |
 | `shift rows 2` | Brings the last two rows around, or just one if there's no number. |
 | `remove row 3` | Removes that row's kink. |
-| `undo` | Takes back the last move that stands. |
+| `undo` | Takes back the last move that stands, or the whole of a slide. |
 | `hint`, `step` | Points at the strand to work on next, or makes the solver's next move. |
 | `moves` | Prints the moves that stand, as commands that you can replay later. |
 | `show`, `help`, `quit` | Prints the picture, lists the commands, or stops. |
 
 Each move takes columns too. `row`, `rows` and `r` mean the same, as do `column`, `columns` and `c`,
 and `#` starts a comment.
+
+A slide goes either way, and is one swap for each place: that's how it's counted, and how `moves`
+lists it. If any of those swaps would pass a strand through another, the whole slide is refused.
 
 `hint` and `step` follow `solve`'s answer for the drawing where you first ask, for as long as you
 make its moves. After any other move or an undo, they start again from the drawing that you then
@@ -140,8 +144,9 @@ million. `scramble` keeps every move that it makes, to check its puzzle. That ta
 size 1,000, and 570 MB and 8 s at its largest size, 5000. A drawing that's read has no largest size.
 
 `play --brief` takes under a second for 100,000 moves, steps or undos on a scrambled puzzle of size
-1,000, and at most about 30 MB. But each time that `hint` or `step` starts again from a new drawing, it takes
-the time and memory that `solve` would. So may the comparison after "Untangled".
+1,000, and at most about 30 MB. Each place of a slide counts as a move. But each time that `hint` or
+`step` starts again from a new drawing, it takes the time and memory that `solve` would. So may the
+comparison after "Untangled".
 
 ## What's proved
 
@@ -172,9 +177,14 @@ code that makes the moves, and is the place to check that the claims mean what t
 - The check on a typed move passes every legal one and no other, and gives the move that was named.
   A refused command changes nothing. Reading what you type, acting on that check, and which refusal
   you get are only tested.
-- An undo takes off just the last move, and the same moves on the same puzzle always give the same
-  drawing. So an undo brings back exactly the drawing before that move. That what `moves` prints is
-  read back as the same moves is only tested.
+- The check on a slide passes it just when its two places differ and are in the grid, and the line's
+  strand can pass each one on the way. Each of its swaps is then legal in its turn.
+- After a slide, the line is in the place that was named, the other lines are in the same order as
+  before, and there's one more move for each place. That a slide of one place is made as the right
+  swap is only tested.
+- An undo takes off just the last move, or the whole of the last slide and nothing more. The same
+  moves on the same puzzle always give the same drawing, so an undo brings back exactly the drawing
+  before that move or slide. That what `moves` prints is read back as the same moves is only tested.
 
 A solver that always answered "Undecided" would meet these claims, so that it decides is tested.
 

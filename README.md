@@ -153,40 +153,47 @@ comparison after "Untangled".
 src/reach.stet says what the moves are, and what it is for a loop to be stuck. It doesn't use the
 code that makes the moves, and is the place to check that the claims mean what they should.
 
+The loop and its moves:
+
 - Every row and column holds exactly two corners in each diagram that's read, made or moved. That
   it's the one in your drawing, and that a picture shows it, is only tested.
-- Two lines are only allowed to swap if one strand can slide past the other, which is when they
-  don't each run past a corner of the other. A shift, a swap and a kink's removal each move just the
-  corners that they should.
-- When the solver answers "knotted", no shifts and swaps lead from where its steps end to a kink, so
-  no moves at all make that loop smaller. This holds for any size and any `--memory`, and whichever
-  of the searches or the survey gave the answer. So it never rests on a search that ran out of room,
-  left a diagram waiting, passed over a swap, missed a kink or took one diagram for another. Other
-  steps from the start may end in a smaller grid.
-- Two diagrams with the same key are shifts of each other, whether it's packed or a pair of lineups.
-  The survey's table only calls a family known if one that it has holds all the same diagrams.
-- The diagrams that src/search.stet stores, with its table and queue, stay within `--memory` but for
-  4 bytes. Those that it has packed and not yet stored take at most 64 KB more, or are just one.
-  That counts what's in its lists, and not what the allocator adds.
-- The quick search's vector shortcuts and the flood apply the swap rule rightly to the four ends
-  that they're given. That those are the right ends is only tested. Neither way can decide by itself
-  that a loop is knotted.
-- `scramble` never starts on a puzzle above size 5000. The wording of its refusal is only tested.
-- In `play`, the moves that stand are legal, and lead from the puzzle to the drawing that you have,
-  whatever was undone. A game only ends in "Untangled" if that drawing is a plain loop.
-- The check on a typed move passes every legal one and no other, and gives the move that was named.
-  A refused command changes nothing. Reading what you type, acting on that check, and which refusal
-  you get are only tested.
+- Two lines may swap only if one strand can slide past the other, which is when their ends don't
+  alternate. A shift, a swap and a kink's removal each move just the corners that they should.
+- `scramble` never starts on a puzzle above size 5000.
+
+The solver:
+
+- Its steps are legal, and if it answers "Untangled", they end in a plain loop.
+- If it answers "Knotted", no moves at all make the loop where its steps end any smaller. This holds
+  for any size and any `--memory`, and whichever search gave the answer. So it never rests on a
+  search that ran out of room, skipped a diagram, missed a kink or took one diagram for another.
+  Other steps from the start may end in a smaller grid.
+- Two diagrams are only stored as one if shifts and legal swaps turn one into the other.
+- The packed search, in src/search.stet, keeps its diagrams within `--memory`, but for 4 bytes and
+  some scratch space: 64 KB, or one diagram if that's larger. This leaves out what the allocator
+  adds. The memory of the faster searches, and of the whole program, is only tested.
+- The quick search's shortcuts and the flood apply the swap rule rightly to the strands that they're
+  given. That those are the right strands is only tested, but neither can decide by itself that a
+  loop is knotted.
+
+A solver that always answered "Undecided" would meet these claims, so that it decides is tested.
+
+`play`:
+
+- The moves that stand are legal, and lead from the puzzle to the drawing that you have, whatever
+  was undone. A game only ends in "Untangled" if that drawing is a plain loop.
+- A refused command changes nothing.
+- The check on a move passes every legal one and no other, and gives the move that was named.
 - The check on a slide passes it just when its two places differ and are in the grid, and the line's
   strand can pass each one on the way. Each of its swaps is then legal in its turn.
 - After a slide, the line is in the place that was named, the other lines are in the same order as
-  before, and there's one more move for each place. That a slide of one place is made as the right
-  swap is only tested.
-- An undo takes off just the last move, or the whole of the last slide and nothing more. The same
-  moves on the same puzzle always give the same drawing, so an undo brings back exactly the drawing
-  before that move or slide. That what `moves` prints is read back as the same moves is only tested.
+  before, and there's one more move for each place.
+- An undo takes back just the last move, or the whole of the last slide, and brings back exactly the
+  drawing before it.
 
-A solver that always answered "Undecided" would meet these claims, so that it decides is tested.
+The last four are proved of the code that checks, slides and undoes. That each command you type is
+read rightly and reaches that code is only tested, for slides and undos as for single moves. So are
+which refusal you get, and that what `moves` prints is read back as the same moves.
 
 ## Checked on every run
 

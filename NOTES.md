@@ -1,10 +1,7 @@
 # Notes
 
 ## Open questions
-- What should a slide do when a strand is in its way? The ticket says that it goes "over any
-  distance", and lists no refusal for this, but rules 2 and 9 forbid it. I kept the rules: if any of
-  its swaps isn't legal, the whole slide gets "Refused: those strands would pass through each other."
-  The line doesn't go part of the way, or around the edge of the grid.
+None.
 
 ## Rules that must always hold
 1. Every row and every column holds exactly two corners.
@@ -23,6 +20,7 @@
 12. After a slide, the line is in the place that I named, and all the other lines are in the same
     order as before.
 13. One undo takes back one whole slide, and nothing more.
+14. A slide that a strand blocks is refused whole. It never goes part of the way, or around the edge.
 
 ## Other rules
 - Two lines may swap when their strands end on the same line, since neither passes through the other.

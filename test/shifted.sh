@@ -19,3 +19,33 @@ check() {
 
 draw $corners
 check 1G 'the loop of size 52'
+
+# Takes how far to shift the rows and the columns, and how to turn the drawing: by the sum of 1 to
+# mirror it, 2 to turn it upside down, and 4 to flip it about its diagonal.
+redraw() {
+  draw $(printf '%s\n' $corners | awk -F, -v down="$1" -v right="$2" -v turn="$3" '
+    { for (end = 1; end <= 2; end++) {
+        row = (NR - 1 + down) % 52
+        column = ($end + right) % 52
+        if (turn % 2) column = 51 - column
+        if (int(turn / 2) % 2) row = 51 - row
+        if (turn >= 4) ends[column, end] = row; else ends[row, end] = column
+    } }
+    END { for (row = 0; row < 52; row++) print ends[row, 1] "," ends[row, 2] }')
+}
+
+# Less memory than the default allows fewer walks, and the search before them is over sooner.
+for distance in $(seq 1 51); do
+  redraw "$distance" 0 0
+  check 64M "its rows shifted by $distance"
+  redraw 0 "$distance" 0
+  check 64M "its columns shifted by $distance"
+done
+
+seed=1
+for turn in $(seq 0 159); do
+  seed=$((seed * 16807 % 2147483647))
+  drawing="$((seed % 52)) $((seed / 52 % 52)) $((turn % 8))"
+  redraw $drawing
+  check 64M "redraw $drawing"
+done

@@ -49,7 +49,9 @@ None.
   is kept for tables to grow, but from 16M up, a count that takes a quarter or less is finished.
 - The search for a kink, and any search above size 32, stops at the number of diagrams that
   `--memory` would hold if each were packed. "Undecided" gives that number, and not how far a count
-  got. If a count meets a kink that the search didn't reach, the loop stays undecided.
+  got. A count that meets a kink gives no steps to it.
+- Before it says "Undecided", the solver tries more random walks, for under a second, and fewer with
+  less than 1G. They're only shown if they go all the way to a plain loop.
 - No more than 2^32 - 1 diagrams are ever seen or counted. Past that, at any `--memory`, "Undecided"
   gives that number and "No search can see more". It says so even though more memory can still,
   rarely, find a kink among them.

@@ -45,6 +45,10 @@ program prints can be read back too. This one is a trefoil knot:
 | 4 | Undecided: the search ran out of room. More `--memory` may help. It's 1G by default. |
 | 5 | You stopped playing before the loop was untangled. |
 
+A loop that untangles can still be "Undecided", even with plenty of memory, because the last things
+that the solver tries are random walks. A shift may help, since it sends them another way: in `play`,
+type `shift rows`, and then `hint`.
+
 ## Playing it yourself
 
 `./untangle play FILE` prints the picture, and then answers the commands that you type, one per
@@ -225,6 +229,7 @@ give a wrong answer.
   drawn knots. The counts that are too large to list have nothing else to be compared with.
 - That rulings and floods only say "Undecided" where the search would.
 - That `solve` finds an answer to each scrambled puzzle. With too little memory it says "Undecided".
+  test/shifted.sh also tries one much harder loop, in hundreds of drawings.
 - Reading drawings, and the pictures, hints, wording and exit codes that tell of an answer.
 - That `play` carries out each command, and that its hints and steps follow `solve`'s answer.
   src/session.tests compares it with a plain list of pictures, and test/play_large.sh measures its

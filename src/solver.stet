@@ -3,7 +3,8 @@
 // shifts and swaps alone. So if one diagram can't, the loop is knotted.
 //
 // search.stet and wander.stet define the moves. The other ways of looking are faster, and either
-// give the same answer or decline. Where they run out of room, survey.stet may still count a knot.
+// give the same answer or decline. Where they run out of room, survey.stet may still count a knot,
+// and more walks may still untangle a loop.
 import ./bounds
 import ./descent
 import ./diagram { Axis, Diagram, Move }
@@ -57,12 +58,36 @@ pub fn solve(start: Diagram, memory: Int) -> Solution {
     match search_or_count(diagram, memory) {
       :swaps(swaps) => make_swaps(edit diagram, edit moves, swaps)
       :no_kink(count) => return Solution { moves, verdict: :knotted(count) }
-      :out_of_room(count) => return Solution { moves, verdict: :out_of_room(count) }
+      :out_of_room(count) => {
+        rest = walk_to_plain(copy diagram, memory)
+          else return Solution { moves, verdict: :out_of_room(count) }
+        for move in rest { play(edit diagram, edit moves, move) }
+      }
     }
   }
 
   if not start.is_untangled_by(moves) { panic("the moves that were found don't untangle the loop") }
   Solution { moves, verdict: :plain }
+}
+
+// The last resort. It has to go all the way to a plain loop, since stopping at another dead end
+// would take another full search to give a verdict.
+fn walk_to_plain(take diagram: Diagram, memory: Int) -> List<Move>? {
+  var moves = List<Move>(), walks = wander.Walks.new(memory)
+  while not diagram.is_plain() {
+    if find_short_strand(diagram) is some((axis, line)) {
+      remove_short_strand(edit diagram, edit moves, axis, line)
+      continue
+    }
+
+    match find_kink(diagram, :tightest, min(memory, glance_bytes), memory) {
+      :swaps(swaps) => make_swaps(edit diagram, edit moves, swaps)
+      :no_kink(_) => return none
+      :out_of_room(_) => make_swaps(edit diagram, edit moves, try walks.find_kink(diagram))
+    }
+  }
+
+  moves
 }
 
 // A search stops at as many diagrams as the memory holds when they're packed, but the survey can

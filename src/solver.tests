@@ -90,6 +90,11 @@ test "it answers as the plain solver does" (
   memory = Int(room) * room * 16
   solution = solve(start, memory)
   plain = plain_solver.solve(start, memory)
+  if plain.verdict is :out_of_room(_) and solution.verdict is :plain {
+    expect solution.moves.starts_with(plain.moves) and start.is_untangled_by(solution.moves)
+    return
+  }
+
   expect solution.moves == plain.moves
   expect solution.verdict == plain.verdict
     or (plain.verdict is :out_of_room(_)

@@ -59,13 +59,26 @@ for megabytes in 16 48; do check $megabytes Undecided; done
 draw $(awk 'BEGIN { for (i = 0; i < 101; i++) print i ^ 3 % 101 "," (i + 37) ^ 3 % 101 }')
 for megabytes in 16 256; do check $megabytes Undecided; done
 
-# The quick search fills the memory here, and the allocator holds on to much of that while the packed
-# search fills it again. It lets go if the process has a limit.
+# The quick search fills the memory here, and then the packed search fills it again. Whatever the
+# first one freed mustn't be kept on top, since there's more of that the more --memory there is.
 draw 8,11 7,39 10,16 4,28 15,27 33,36 24,32 1,35 13,29 0,12 18,21 9,17 20,26 14,38 25,37 3,6 \
   2,34 5,11 23,39 10,22 28,31 19,27 30,36 8,24 7,35 13,16 4,12 15,21 9,33 20,32 1,38 29,37 0,6 \
   18,34 5,17 23,26 14,22 25,31 3,19 2,30
-check 160 Undecided $((160 + allowance + 64))
+check 160 Undecided
 (export STET_MEMORY=$((160 + allowance))M && check 160 Undecided)
+
+# That goes for every command that searches, and for any amount.
+seed=1
+for command in solve hint play; do
+  seed=$((seed * 16807 % 2147483647))
+  megabytes=$((40 + seed % 120))
+  echo hint | env time -f %M -o peak "$PROGRAM" $command --memory "${megabytes}M" puzzle > out || true
+  kilobytes=$(tail -n 1 peak)
+  if ! grep -q '^Undecided' out || [ "$kilobytes" -gt $(((megabytes + allowance) * 1024)) ]; then
+    echo "$command --memory ${megabytes}M took $kilobytes KB: $(tail -n 1 out)"
+    exit 1
+  fi
+done
 
 # In so little memory, a far larger one is left to the packed search. One diagram has thousands of
 # neighbors, and each is 13 KB.

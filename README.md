@@ -139,9 +139,8 @@ and about 2 s. A symmetric knot is slower, since some of its diagrams have to be
 32, with 1.5 billion, takes half a minute.
 
 The whole program can take more than `--memory`, for its code and its scratch space. Allow 16 MB for
-that on four cores, and about 2 MB for each further one. After a search that filled the memory, the
-allocator may also keep up to about 64 MB that was freed. It gives that back if the process has a
-limit, as in `STET_MEMORY=176M ./untangle solve --memory 160M`.
+that on four cores, and about 2 MB for each further one. The allocator may also keep up to about 64 MB
+that a search has freed. It's told the limit, and gives that back as the program nears it.
 
 An answer takes about 15 MB for each million moves, and a random loop of size 1,000 can have ten
 million. `scramble` keeps every move that it makes, to check its puzzle. That takes about 30 MB at
@@ -235,7 +234,7 @@ give a wrong answer.
   src/session.tests compares it with a plain list of pictures, and test/play_large.sh measures its
   time and memory.
 - That the whole program stays within `--memory` and the overhead above. test/memory.sh measures it
-  on the worst loops that were found. The faster ways only estimate what they take.
+  on the worst loops that were found, and slow/memory.sh does with 2G. The faster ways only estimate what they take.
 - That the answer is the same on any number of cores, by test/cores.sh.
 
 `stet test --thorough --scripts` runs all of the tests in about a minute. Without `--thorough`, the

@@ -3,6 +3,7 @@ import cli
 import io
 import settings
 import system
+import tasks
 import ./diagram { Diagram }
 import ./picture
 import ./reading
@@ -68,9 +69,16 @@ fn feed(file: cli.File?, edit reader: reading.Reader) {
   while input.next() is some(piece) { reader.add(piece) }
 }
 
-fn parse_memory(text: Str) -> Int {
-  settings.SizeBase.binary.parse_size(text)
+// For the program's code and its scratch space.
+const overhead_bytes = 16 << 20
+
+// Reads --memory, and tells the allocator, which would otherwise keep what one search has freed
+// while the next fills the memory again. A large answer may go past this limit, and isn't stopped.
+fn allow_memory(text: Str) -> Int {
+  memory = settings.SizeBase.binary.parse_size(text)
     else fail BadInput { message: "--memory has to be a size, such as 64M or 8G" }
+  tasks.set_process_memory_limit(memory.saturating_add(overhead_bytes))
+  memory
 }
 
 fn scramble(options: Scramble) -> u8 {
@@ -85,7 +93,7 @@ fn scramble(options: Scramble) -> u8 {
 }
 
 fn solve(file: cli.File?, options: Solve) -> u8 {
-  memory = parse_memory(options.memory)
+  memory = allow_memory(options.memory)
   start = read_puzzle(file)
   solution = solver.solve(start, memory)
   io.with_stdout(add => steps.tell(start, solution, not options.brief, text => add(text)))
@@ -93,7 +101,7 @@ fn solve(file: cli.File?, options: Solve) -> u8 {
 }
 
 fn hint(file: cli.File?, options: Hint) -> u8 {
-  memory = parse_memory(options.memory)
+  memory = allow_memory(options.memory)
   start = read_puzzle(file)
   solution = solver.solve(start, memory)
   io.with_stdout(add => steps.tell_first_hint(start, solution, text => add(text)))
@@ -101,7 +109,7 @@ fn hint(file: cli.File?, options: Hint) -> u8 {
 }
 
 fn play(file: cli.File, options: Solve) -> u8 {
-  memory = parse_memory(options.memory)
+  memory = allow_memory(options.memory)
   var session = Session.new(read_puzzle(file), not options.brief, memory), input = io.stdin()
 
   // What's been added is written out before each read, so no answer waits for the next command.

@@ -110,3 +110,10 @@ if [ "$(tail -n 1 peak)" -gt $(((1 + allowance) * 1024)) ]; then
   echo "hint --memory 1M took $(tail -n 1 peak) KB"
   exit 1
 fi
+
+# A long game outgrows the limit that the allocator is given, and can still search.
+draw 0,3 1,5 2,0 3,1 4,6 5,8 6,2 7,9 8,11 9,4 10,12 11,13 12,7 13,10
+(yes 'shift rows' | head -n 3000000 && echo hint) | "$PROGRAM" play --brief --memory 4M puzzle \
+  | tail -n 2 > out
+grep -q '^Undecided' out
+grep -q '^Stopped' out

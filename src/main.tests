@@ -774,3 +774,96 @@ test "a slide that a strand blocks is refused whole" with scenarios {
     expect played(puzzle, "--brief", input) == CommandResult { exit_code: 5, stdout }
   })
 }
+
+const six_trefoils = """
+  X.O.................
+  .X.O................
+  ..X..O..............
+  O..X................
+  ....X.O.............
+  .....X..O...........
+  .O....X.............
+  .......X.O..........
+  ........X..O........
+  ....O....X..........
+  ..........X.O.......
+  ...........X..O.....
+  .......O....X.......
+  .............X.O....
+  ..............X..O..
+  ..........O....X....
+  ................X.O.
+  .................X.O
+  .............O....X.
+  ................X..O
+
+  """
+
+const seven_trefoils = """
+  X.O....................
+  .X.O...................
+  ..X..O.................
+  O..X...................
+  ....X.O................
+  .....X..O..............
+  .O....X................
+  .......X.O.............
+  ........X..O...........
+  ....O....X.............
+  ..........X.O..........
+  ...........X..O........
+  .......O....X..........
+  .............X.O.......
+  ..............X..O.....
+  ..........O....X.......
+  ................X.O....
+  .................X..O..
+  .............O....X....
+  ...................X.O.
+  ....................X.O
+  ................O....X.
+  ...................X..O
+
+  """
+
+fn too_many(size: Int, advice: Str) -> Text {
+  "Undecided: the search ran out of room at {size} by {size}, after 4,294,967,295 diagrams. {advice}\n"
+}
+
+const may_still_find = "That's too many to count, but more --memory may still find a kink."
+
+// A packed diagram of size 20 takes 46 bytes, so 197,568,495,570 hold all that a search can see.
+test "nobody is told to give up while more memory would search further" with scenarios {
+  set_time_limit(120s)
+  with_tool(() => {
+    stdout = too_many(20, may_still_find)
+    expect run_command("hint", input: six_trefoils) == CommandResult { exit_code: 4, stdout }
+    expect run_command("solve --brief --memory 197568495569", input: six_trefoils)
+      == CommandResult { exit_code: 4, stdout }
+    expect run_command("solve --brief --memory 197568495570", input: six_trefoils)
+      == CommandResult { exit_code: 4, stdout: too_many(20, "No search can see more.") }
+  })
+}
+
+test "nor is a player" with scenarios {
+  stdout = too_many(23, may_still_find).repeat(2) + "Stopped at 23 by 23 after 0 moves.\n"
+  with_tool(() => {
+    expect played(seven_trefoils, "--brief --memory 16M", "hint\nstep\nquit\n")
+      == CommandResult { exit_code: 5, stdout }
+  })
+}
+
+test "a slide that a strand blocks leaves nothing to undo, and a shorter one is made"
+    with scenarios {
+  stdout = """
+    Refused: those strands would pass through each other.
+    Refused: there's nothing to undo.
+    Steps 1 to 3. Slide row 1 to row 4.
+    Stopped at 8 by 8 after 3 moves.
+
+    """
+  with_tool(() => {
+    expect played(scrambled(8, 3), "--brief", "slide row 1 5\nundo\nslide row 1 4\nquit\n")
+      == CommandResult { exit_code: 5, stdout }
+  })
+}

@@ -1,5 +1,5 @@
 import ./reading
-import ./samples { drawn, made, plain_search, random_loop, trefoil }
+import ./samples { drawn, made, plain_search, random_loop, trefoil, trefoils }
 import ./scrambler
 import ./search
 
@@ -126,6 +126,19 @@ test "more memory is advised just when it would buy more diagrams" (size: LoopSi
   room = search.capacity(size, 1 << power)
   verdict = conclusion(Solution { moves: [], verdict: :out_of_room(room) }, size)
   expect verdict.contains("More --memory") == (search.capacity(size, Int.max_value()) > room)
+}
+
+// These knots have more diagrams than any count, so the verdict's number needn't be the search's.
+test "a real verdict only says to give up when no memory would search further" {
+  set_time_limit(120s)
+  start = trefoils(each(6, 8, 10))
+  most = search.capacity(start.size(), Int.max_value())
+  enough = most * ((1 << 30) / search.capacity(start.size(), 1 << 30))
+  memory = each(0, 100_000, 4 << 20, enough - 1, enough)
+  line = verdict(start, solver.solve(start, memory))
+  expect line.starts_with("Undecided") and line.contains("{start.size()} by {start.size()}")
+  expect line.contains("No search can see more") == (memory >= enough)
+  expect line.contains("ore --memory may") == (memory < enough)
 }
 
 // A picture grows as the square of the size, and a large one wouldn't fit in the memory allowed.

@@ -53,8 +53,8 @@ None.
 - Before it says "Undecided", the solver tries more random walks, for under a second, and fewer with
   less than 1G. They're only shown if they go all the way to a plain loop.
 - No more than 2^32 - 1 diagrams are ever seen or counted. Past that, at any `--memory`, "Undecided"
-  gives that number and "No search can see more". It says so even though more memory can still,
-  rarely, find a kink among them.
+  gives that number. It only adds "No search can see more" if `--memory` would hold that many packed
+  diagrams of the verdict's size. Otherwise it says that more may still find a kink.
 - If output can't be written, the exit code is 101, or 141 if its reader has closed the pipe.
 - `play` answers each command before it waits for the next. Commands are in lower case, and white
   space is ASCII's. A line with a word too many, or one that isn't UTF-8, isn't a command.

@@ -122,8 +122,9 @@ fits, src/search.stet packs the diagrams one by one.
 If the search runs out of room at size 32 or less, the survey then counts for as long as its own
 tables fit in `--memory`, which can be billions of diagrams. It keeps a margin for them to grow, but
 from 16M up, it finishes any count that takes a quarter of the memory or less. It stops once it has
-counted more than 4,294,967,295, and "Undecided" then says that no search can see more. More memory
-can still, rarely, find a kink in such a loop.
+counted more than 4,294,967,295, and "Undecided" then gives that number. More memory can still find
+a kink in such a loop, until `--memory` holds that many packed diagrams, which takes 120G or more.
+Only then does it say that no search can see more.
 
 These times are for `solve --brief` with the default memory, on four cores:
 

@@ -51,6 +51,7 @@ table exit_code(verdict: Verdict) -> u8 {
   :plain          => 0
   :knotted(_)     => 3
   :out_of_room(_) => 4
+  :uncountable    => 4
 }
 
 const bad_input_code = 2

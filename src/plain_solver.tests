@@ -37,10 +37,10 @@ pub fn is_borne_out(verdict: Verdict, end: Diagram) -> Bool {
   memory = most_listed * ((1 << 30) / search.capacity(end.size(), 1 << 30))
   listed = search.find_kink(end, :tightest, memory)
   match verdict {
-    :plain => false
+    :plain | :out_of_room(_) => false
     :knotted(count) if count <= most_listed => listed == :no_kink(count)
     :knotted(count) => count <= 4_294_967_295 and listed is :out_of_room(_)
-    :out_of_room(count) => count == 4_294_967_295 and listed is not :no_kink(_)
+    :uncountable => listed is not :no_kink(_)
   }
 }
 

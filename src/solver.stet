@@ -25,7 +25,11 @@ const short_search_divisor = 8
 // How much of that to search in a small grid, before asking whether there's any kink to find.
 const glance_bytes = 256 << 10
 
-pub type Verdict = plain | knotted(diagrams: Int) | out_of_room(diagrams: Int)
+pub type Verdict =
+  | plain
+  | knotted(diagrams: Int)
+  | out_of_room(diagrams: Int)  // The memory holds this many for a search.
+  | uncountable                 // It holds fewer, but a count passed the most that any search sees.
 
 // The moves end with the removal of a kink, if there are any.
 pub data Solution { moves: List<Move>, verdict: Verdict }
@@ -42,7 +46,7 @@ pub fn solve(start: Diagram, memory: Int) -> Solution {
     reach.leads(start, result.moves, end) and match result.verdict {
       :plain => reach.side(end) == 2
       :knotted(_) => reach.is_stuck(end)
-      :out_of_room(_) => true
+      :out_of_room(_) | :uncountable => true
     }
   }
 
@@ -59,8 +63,14 @@ pub fn solve(start: Diagram, memory: Int) -> Solution {
       :swaps(swaps) => make_swaps(edit diagram, edit moves, swaps)
       :no_kink(count) => return Solution { moves, verdict: :knotted(count) }
       :out_of_room(count) => {
-        rest = walk_to_plain(copy diagram, memory)
-          else return Solution { moves, verdict: :out_of_room(count) }
+        rest = walk_to_plain(copy diagram, memory) else {
+          is_from_count = count > search.capacity(diagram.size(), memory)
+          return Solution {
+            moves,
+            verdict: if is_from_count { :uncountable } else { :out_of_room(count) },
+          }
+        }
+
         for move in rest { play(edit diagram, edit moves, move) }
       }
     }

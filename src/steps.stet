@@ -93,16 +93,19 @@ fn conclusion(solution: Solution, size: Size) -> Text {
   match solution.verdict {
     :plain => untangled(solution.moves.size)
     :knotted(count) => "Knotted: the search reached a dead end at {size} by {size}, where shifts and swaps lead to {diagrams(count)}, and no kink."
-    :out_of_room(count) => {
-      advice = if count < seen.max_capacity {
-        "More --memory may settle it."
-      } else {
-        "No search can see more."
-      }
-
-      "Undecided: the search ran out of room at {size} by {size}, after {diagrams(count)}. {advice}"
-    }
+    :out_of_room(count) if count < seen.max_capacity =>
+      undecided(size, count, "More --memory may settle it.")
+    :out_of_room(count) => undecided(size, count, "No search can see more.")
+    :uncountable => undecided(
+      size,
+      seen.max_capacity,
+      "That's too many to count, but more --memory may still find a kink.",
+    )
   }
+}
+
+fn undecided(size: Size, count: Int, advice: Str) -> Text {
+  "Undecided: the search ran out of room at {size} by {size}, after {diagrams(count)}. {advice}"
 }
 
 pub fn untangled(count: Int) -> Text { "Untangled: it's a plain loop after {move_count(count)}." }

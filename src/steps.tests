@@ -114,6 +114,7 @@ test "a verdict says only what's true of where the steps end" (size: LoopSide, s
       room = search.capacity(end.size(), memory)
       "Undecided: the search ran out of room at {place}, after {diagrams(room)}. More --memory may settle it."
     }
+    :uncountable => "Undecided: the search ran out of room at {place}, after 4,294,967,295 diagrams. That's too many to count, but more --memory may still find a kink."
   }
 
   expect text.lines().last() == expected

@@ -57,6 +57,12 @@ knotted() {
     'diagrams, and no kink.'
 }
 
+# Takes the size.
+uncountable() {
+  echo "Undecided: the search ran out of room at $1 by $1, after 4,294,967,295 diagrams." \
+    "That's too many to count, but more --memory may still find a kink."
+}
+
 # These knots' diagrams wouldn't fit if each were packed, but counting them does.
 check 3 "$(knotted 14 119,357,062)" hint < trefoils
 check 4 'Undecided: the search ran out of room at 14 by 14, after 3 diagrams. More --memory may settle it.' \
@@ -74,23 +80,29 @@ draw 14,28 13,19 1,18 4,25 23,6 30,22 24,11 17,27 10,15 19,30 27,0 21,5 8,21 25,
   0,29 20,16 3,9 16,4 22,8 11,3 7,20 26,7 5,24 6,14 12,1 15,13 29,10 18,26 9,23
 check 3 "$(knotted 22 2,856,233,916)" hint puzzle
 
-# Five trefoils have more than any search can see, so there's no use in asking for more memory.
+# Five trefoils have more than any search can see, and this memory would hold that many.
 draw 12,15 13,16 8,11 9,12 4,7 5,8 0,3 1,4 0,2 1,3 2,6 5,7 6,10 9,11 10,14 13,15 14,18 \
   17,19 18,20 16,19 17,20
 code=0
 "$PROGRAM" hint --memory 8000T puzzle > out || code=$?
 [ "$code" = 4 ]
 grep -q '^Undecided.* 4,294,967,295 diagrams' out
-if grep 'More --memory' out; then exit 1; fi
+if grep 'ore --memory' out; then exit 1; fi
 
 # It takes little memory to count past that many here.
 draw 20,0 11,32 29,18 1,25 9,23 28,5 15,33 0,16 17,30 8,1 2,26 30,11 12,21 13,2 21,28 31,14 \
   24,22 6,15 26,9 19,29 16,24 3,19 33,13 4,7 32,8 27,10 7,3 18,6 25,12 5,20 23,17 22,27 14,4 \
   10,31
 for memory in 64M 1G; do
-  check 4 'Undecided: the search ran out of room at 27 by 27, after 4,294,967,295 diagrams. No search can see more.' \
-    hint --memory $memory puzzle
+  check 4 "$(uncountable 27)" hint --memory $memory puzzle
 done
+
+# Here more memory does find a kink.
+draw 8,19 24,30 24,31 7,35 4,18 5,36 7,20 3,18 29,31 10,33 6,34 2,19 1,14 9,15 10,35 21,27 23,29 \
+  0,27 12,36 2,22 15,23 9,20 11,28 28,32 11,26 6,21 12,32 5,22 4,13 17,26 13,25 1,17 8,25 0,30 \
+  16,34 14,33 3,16
+check 4 "$(uncountable 24)" hint --memory 16M puzzle
+check 3 "$(knotted 23 94,628,253)" hint --memory 64M puzzle
 
 # Every column of this knot has the same length, so its diagrams look alike from close up. It takes
 # under a second.

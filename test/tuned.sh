@@ -50,7 +50,7 @@ check '3437728568 1153402' \
   37,1 19,16 24,13 25,10 35,22 38,9 26,7 23,37 10,12
 
 # More than any search can see, after the flood has spilled three times.
-check '777710426 3452' \
+check '977501608 3495' \
   10,17 14,25 32,16 19,1 0,22 18,27 8,19 15,31 4,10 23,37 33,2 1,24 7,13 35,8 20,34 \
   22,18 16,28 29,21 34,26 37,14 28,11 13,5 31,30 36,32 5,4 3,33 6,36 25,0 27,7 2,38 \
   30,3 21,23 12,20 38,9 17,6 9,12 11,35 26,29 24,15

@@ -27,3 +27,12 @@ check() {
 
 check 1G 45 5 2 100
 check 1G 45 5 2 40
+
+# With this memory, a chain of any kind and length takes under a second.
+seed=1
+for knot in '5 2' '5 3' '7 2' '7 3' '7 4' '7 5' '8 3' '8 5' '9 2' '9 7'; do
+  for least in 10 56; do
+    seed=$((seed * 16807 % 2147483647))
+    check 64M 4 $knot $((least + seed % 46))
+  done
+done

@@ -156,10 +156,20 @@ pub inline fn find_anchor(xs: [Int], os: [Int]) -> Int {
     lowest = min(lowest, own)
   }
 
-  var anchor = first
-  for column in first + 1..last + 1 {
-    if signature(xs, os, column) == lowest and reads_lower(xs, os, column, anchor) {
-      anchor = column
+  // A column that loses after a run of equal signatures rules out the others in its run, since each
+  // would lose in the same place. So this takes a few passes at most, however regular the loop is.
+  var anchor = first, rival = first + 1
+  while rival <= last {
+    if signature(xs, os, rival) != lowest {
+      rival += 1
+      continue
+    }
+
+    (run, is_lower) = first_difference(xs, os, rival, anchor) else break
+    if is_lower {
+      (anchor, rival) = (rival, max(rival, anchor + run) + 1)
+    } else {
+      rival += run + 1
     }
   }
 
@@ -174,14 +184,17 @@ inline fn signature(xs: [Int], os: [Int], column: Int) -> Int {
   wrapped(os[column] - top, size) * size + wrapped(xs[after(column, size)] - top, size)
 }
 
-fn reads_lower(xs: [Int], os: [Int], column: Int, other: Int) -> Bool {
+// Two columns have the same signature. Returns how far on from them the signatures first differ,
+// and whether `column` has the lower there. It's none if the diagram is symmetric, and they never
+// do.
+fn first_difference(xs: [Int], os: [Int], column: Int, other: Int) -> (Int, Bool)? {
   var a = column, b = other
-  for _ in 1..xs.size {
+  for run in 1..xs.size {
     a = after(a, xs.size)
     b = after(b, xs.size)
     difference = signature(xs, os, a) - signature(xs, os, b)
-    if difference != 0 { return difference < 0 }
+    if difference != 0 { return (run, difference < 0) }
   }
 
-  false
+  none
 }

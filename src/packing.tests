@@ -47,6 +47,30 @@ test "no shift changes the key of a nearly symmetric diagram" {
   expect key_of(shifted(start, each(0..12), 3)) == key_of(start)
 }
 
+type Period = Int where 2 <= it <= 5
+
+// The quick search's order depends on which column this is, even where several read the same.
+test "the anchor is the first column that reads lowest, however regular the diagram is" (
+  period: Period,
+  repeats: Side,
+  seed: Int,
+  flaws: [u8; 2],
+  flaw_count: u8,
+) {
+  piece = random_loop(period, seed)
+  size = period * repeats
+  var xs = List.filled_by(size, i => piece.x.values[i % period] + i / period * period)
+  var os = List.filled_by(size, i => piece.o.values[i % period] + i / period * period)
+  for flaw in flaws[..flaw_count % 3] {
+    xs.swap(Int(flaw) % size, (Int(flaw) + 1) % size)
+    os.swap(Int(flaw) % size, (Int(flaw) + 1) % size)
+  }
+
+  readings =
+    List.filled_by(size, from => List.filled_by(size, i => signature(xs, os, (from + i) % size)))
+  expect find_anchor(xs, os) == readings.find(readings.min() else [])
+}
+
 test "a key unpacks to a shift of its diagram, on each side of each width" {
   size = each(2, 3, 4, 5, 8, 9, 16, 17, 24, 25, 32, 33, 64, 65, 128, 129, 256, 257)
   start = random_loop(size, size)

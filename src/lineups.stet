@@ -22,6 +22,8 @@ pub data Link { lineup: u32, turn: u16, period: u16 }
 pub const unknown: u32 = 0xffff_ffff
 pub const kink: u32 = 0xffff_fffe
 
+const unknown_link = Link { lineup: unknown, turn: 0, period: 0 }
+
 // Most lineups are only known as one swap away from a parent. One is opened, which writes it out
 // in the lists below, when its own swaps are needed. `parent` and `start` are offsets into those.
 // The first lineup with each sketch has that as its hash, and any others have a whole hash.
@@ -41,13 +43,13 @@ pub type Lineups {
   pub readonly labels: List<u16>,       // The label at each place.
   pub readonly places: List<u16>,       // The place of each label.
   pub readonly swap_costs: List<i16>,   // What each line's swap adds to the strands' cost.
-  pub readonly links: List<Link> = [],  // Where each line's swap leads.
+  pub readonly links: List<Link> = [],  // Where each line's swap leads, for as far as it's kept.
   wanted: List<u16>,                    // Scratch space for the places of two lineups.
   stored: List<u16>,
   meanings: ProofOnly<Meanings> = proof_only(Meanings { all: [] }),
 }
   claim 5 <= @size <= max_size and @wanted.size == @size and @stored.size == @size
-  claim @places.size == @links.size + padding and @labels.size == @places.size
+  claim @places.size >= @links.size + padding and @labels.size == @places.size
   claim every factor in @factors { factor >= 2 }
   claim @all().size == @entries.size and @entries.size <= max_count
   claim every places in @all() {
@@ -68,6 +70,7 @@ pub type Lineups {
   claim every number, entry in @entries {
     every line in 0..@size {
       entry.start == unopened
+        or entry.start + line >= @links.size
         or @links[entry.start + line].lineup == unknown
         or leads(@all(), number, line, @links[entry.start + line])
     }
@@ -112,11 +115,27 @@ pub fn Lineups.new(places: [Int], costs: [Int]) -> Lineups {
 
 // Whether a batch of swaps might outgrow the 24 bits of a lineup's number, or the 32 of an offset.
 pub fn Lineups.is_nearly_full(self) -> Bool {
-  @entries.size > max_count - (1 << 20) or @links.size > 1 << 31
+  @entries.size > max_count - (1 << 20) or @lines_written() > 1 << 31
 }
 
 // With the hash table at the most that it can be for so many entries.
-pub fn Lineups.bytes(self) -> Int { (20 + 32) * @entries.size + 14 * @links.size }
+pub fn Lineups.bytes(self) -> Int {
+  (20 + 32) * @entries.size + 6 * @lines_written() + @link_bytes()
+}
+
+pub fn Lineups.link_bytes(self) -> Int { 8 * @links.size }
+
+inline fn Lineups.lines_written(self) -> Int { @places.size - padding }
+
+// From now on, only the first quarter of the lineups that are open keep their links. They're the
+// tightest, and so are the most used. Any other's link is worked out each time.
+pub fn Lineups.keep_fewer_links(edit self) {
+  claim @extends(old self) and @all() == (old self).all()
+
+  count = @links.size / 4
+  @links = []
+  @links = List.filled(count, unknown_link)
+}
 
 // The least turn that changes nothing but the shift. It's the size, unless the lineup is symmetric.
 pub inline fn Lineups.period(self, lineup: Int) -> Int {
@@ -166,19 +185,19 @@ fn Lineups.open_new(edit self, lineup: Int) {
 
 // Adds `wanted` to the lists, and returns where it starts.
 fn Lineups.write_out(edit self) -> Int {
-  require @links.size < unopened
+  require @lines_written() < unopened
   proved require is_lineup(numbers(@wanted))
-  claim result == old @links.size and @is_written(result, numbers(old @wanted))
-  claim @links.size == result + @size
+  claim result == (old self).lines_written() and @is_written(result, numbers(old @wanted))
+  claim @lines_written() == result + @size
     and every at in result..@links.size { @links[at].lineup == unknown }
   claim @entries == old @entries and @all() == (old self).all() and @size == old @size
 
   size = @size
-  start = @links.size
+  start = @lines_written()
   @labels.grow_by(size, 0)
   @places.grow_by(size, 0)
   @swap_costs.grow_by(size, 0)
-  @links.grow_by(size, Link { lineup: unknown, turn: 0, period: 0 })
+  if @links.size == start { @links.grow_by(size, unknown_link) }
 
   @places[start..start + size].copy_from(@wanted)
   write_labels(@wanted, edit @labels[start..start + size])
@@ -219,18 +238,18 @@ pub inline fn Lineups.follow(edit self, lineup: Int, start: Int, line: Int) -> L
     leads(@all(), lineup, line, result)
   }
 
-  if @links[start + line].lineup == unknown { @write_link(lineup, start, line) }
-  @links[start + line]
+  at = start + line
+  if at < @links.size and @links[at].lineup != unknown { return @links[at] }
+  @learn_link(lineup, start, line)
 }
 
-fn Lineups.write_link(edit self, lineup: Int, start: Int, line: Int) {
+fn Lineups.learn_link(edit self, lineup: Int, start: Int, line: Int) -> Link {
   require 0 <= line < @size, @entries[lineup].start == start, start != unopened
-  claim @extends(old self)
-    and 0 <= start
-    and start + line < @links.size
-    and leads(@all(), lineup, line, @links[start + line])
+  claim @extends(old self) and leads(@all(), lineup, line, result)
 
-  @links[start + line] = @find_link(lineup, start, line)
+  link = @find_link(lineup, start, line)
+  if start + line < @links.size { @links[start + line] = link }
+  link
 }
 
 fn Lineups.find_link(edit self, lineup: Int, start: Int, line: Int) -> Link {

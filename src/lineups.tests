@@ -44,6 +44,7 @@ fn check_walk(first: [Int], seed: Int) {
   for _ in 0..60 {
     places = table.places_of(lineup)
     start = table.open(lineup)
+    if rng.chance(0.02) { table.keep_fewer_links() }
     line = rng.below(size)
     moved = places.map(place => swapped(place, line, (line + 1) % size))
     link = table.follow(lineup, start, line)

@@ -187,7 +187,7 @@ pub fn Search.run(edit self, enough: Int, memory: Int) -> Progress {
     }
 
     if lowest is some(rank) and (@expansions.is_empty() or rank < @next_rank()) {
-      if not @has_room(memory) { return :too_large }
+      if not @make_room(memory) { return :too_large }
       @expand_batch(rank)
     }
 
@@ -229,7 +229,18 @@ pub fn Search.bytes(self) -> Int {
   @seen.bytes() + @waiting.bytes() + @columns.bytes() + @rows.bytes() + stacks
 }
 
-fn Search.has_room(self, memory: Int) -> Bool {
+// Links are over half of what a large grid's lineups take, and can be worked out again. That's far
+// faster than starting over with the packed search, if the rest of this one then looks set to fit.
+fn Search.make_room(edit self, memory: Int) -> Bool {
+  if @bytes() > memory and @size > small_size {
+    links = @columns.link_bytes() + @rows.link_bytes()
+    at_end = F64(@bytes() - links) * F64(@seen.capacity) / F64(max(@seen.size, 1))
+    if at_end + F64(links / 4) <= F64(memory) {
+      @columns.keep_fewer_links()
+      @rows.keep_fewer_links()
+    }
+  }
+
   @bytes() <= memory and not @columns.is_nearly_full() and not @rows.is_nearly_full()
 }
 

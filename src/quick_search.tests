@@ -40,6 +40,16 @@ test "it gives up with a quarter less memory than it ends up counting" {
   expect find_kink(trefoils(3), :tightest, 100_000, whole.bytes() * 3 / 4) is none
 }
 
+test "in a large grid, it keeps fewer links before it gives up" {
+  start = trefoils(20)
+  var whole = Search.new(start, :tightest, 20_000, false)
+  :ended(finding) = whole.run(Int.max_value(), plenty) else panic("it has all the memory")
+  links = whole.columns.link_bytes() + whole.rows.link_bytes()
+  expect finding == :out_of_room(20_000)
+  expect find_kink(start, :tightest, 20_000, whole.bytes() - links / 4) == finding
+  expect find_kink(start, :tightest, 20_000, whole.bytes() - 2 * links) is none
+}
+
 type SmallSide = Int where 5 <= it <= 32
 
 test "the shortcuts change no answer" (size: SmallSide, seed: u32, order: Order, capacity: u16) {

@@ -17,7 +17,7 @@ pub fn drawn(diagram: Diagram, marks: [Mark] = []) -> Text {
 
 pub fn trefoil() -> Diagram { made([0, 1, 2, 3, 4], [2, 3, 4, 0, 1]) }
 
-pub type TrefoilCount = Int where 1 <= it <= 10
+pub type TrefoilCount = Int where 1 <= it <= 20
 
 // Trefoils tied one after another in the same yarn, on the smallest grid that holds them.
 pub fn trefoils(count: TrefoilCount) -> Diagram {

@@ -25,3 +25,32 @@ mv puzzle dead_end
 for memory in 128M 16G; do
   check 'the knot of size 23' 'Knotted: the search reached a dead end at 23 by 23, where shifts and swaps lead to 2,268,984,672 diagrams, and no kink.' $memory
 done
+
+# Takes what to call the loop in the file puzzle. If it has a million diagrams that little memory
+# counts quickly, it's tried with room to pack half of them, which makes the longest search that
+# can't finish, and with far more.
+compare() {
+  find_dead_end
+  expected=$(verdict 20 128M | grep '^Knotted.*,[0-9]*,[0-9]* diagrams') || return 0
+  diagrams=$(echo "$expected" | sed 's/.* lead to //; s/ .*//; s/,//g')
+  for memory in $((23 * diagrams + 134217728)) 8000T; do check "$1" "$expected" $memory; done
+  compared=$((compared + 1))
+}
+
+# Rulings can't show that this one has no kink.
+compared=0
+draw 3,22 0,12 10,15 2,5 16,20 4,9 13,17 8,19 1,9 6,21 3,14 11,16 2,10 4,18 0,17 7,20 6,15 8,22 \
+  13,18 5,12 11,19 7,21 1,14
+compare 'the knot with no ruling'
+
+for seed in $(seq 1 25); do
+  for kind in '25 1' '20 2'; do
+    draw $(corners $kind "$seed")
+    compare "loop $kind $seed"
+  done
+done
+
+if [ "$compared" -lt 5 ]; then
+  echo "only $compared knots were counted quickly"
+  exit 1
+fi

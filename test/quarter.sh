@@ -10,32 +10,6 @@ if ! env time -f %M -o peak true 2> /dev/null; then
   exit 0
 fi
 
-# Takes a size, a number of copies and a seed. Prints a random loop with no kink in view, which is
-# made of that many copies of one piece. A symmetric knot is counted in a way of its own.
-corners() {
-  awk -v size="$1" -v copies="$2" -v seed="$3" '
-    function below(n) { seed = seed * 16807 % 2147483647; return seed % n }
-    function lineup(places,   piece, i, j, gap, is_short) {
-      piece = size / copies
-      do {
-        for (i = 0; i < piece; i++) { j = below(i + 1); places[i] = places[j]; places[j] = i }
-        for (i = 0; i < piece; i++) places[i] += piece * below(copies)
-        for (i = piece; i < size; i++) places[i] = (places[i - piece] + piece) % size
-        is_short = 0
-        for (i = 0; i < size; i++) {
-          gap = (places[(i + 1) % size] - places[i] + size) % size
-          if (gap == 1 || gap == size - 1) is_short = 1
-        }
-      } while (is_short)
-    }
-    BEGIN {
-      lineup(columns)
-      lineup(rows)
-      for (i = 0; i < size; i++) ends[rows[i]] = columns[i] "," columns[(i + size - 1) % size]
-      for (i = 0; i < size; i++) print ends[i]
-    }'
-}
-
 # Takes the number of cores and --memory. Leaves the verdict in out, and sets `kilobytes`.
 measure() {
   STET_CORES=$1 env time -f %M -o peak "$PROGRAM" hint --memory "$2" dead_end > out || true
@@ -47,12 +21,7 @@ large=0
 for seed in $(seq 1 45); do
   for kind in '26 1' '18 2' '15 3' '16 4'; do
     draw $(corners $kind "$seed")
-
-    # The last picture is where the steps end. Only pictures have lines that begin with a number.
-    "$PROGRAM" solve --memory 4M puzzle > steps || true
-    awk '/^ *1 [^0-9]*$/ { last = "" } /^ *[0-9]+ [^0-9]*$/ { last = last $0 "\n" }
-      END { printf "%s", last }' steps > dead_end
-
+    find_dead_end
     measure 1 128M
     expected=$(grep '^Knotted' out) || continue
     memory=$((kilobytes > 4096 ? 4 * kilobytes : 16384))

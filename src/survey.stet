@@ -37,6 +37,14 @@ const most_families = 1 << 31
 const patience = 4
 const least_patience = 1 << 16
 
+// By `Survey.work`, a count of this much takes about a second. One that's four times as long is
+// paused, to see whether it's that quick the other way round.
+const quick_work = 1 << 20
+const slow_factor = 4
+
+// Listing a diagram takes as long as visiting this many families.
+const work_per_listing = 3
+
 type Survey {
   ring: Ring,
   families: Families,
@@ -93,21 +101,33 @@ pub fn settle(start: Diagram, capacity: seen.Capacity, memory: Int) -> Finding? 
 // Counts for as long as its own tables fit in `memory` bytes, whatever the diagrams would take if
 // they were packed. It's only out of room once it has counted more than any search can see. Returns
 // none if there's a kink, or if it can't finish.
-pub fn count_all(start: Diagram, memory: Int) -> Finding? {
+pub fn count_all(start: Diagram, memory: Int, quick: Int = quick_work) -> Finding? {
   claim if result is some(:no_kink(count)) { count <= seen.max_capacity and is_stuck(start) }
   claim if result is some(:out_of_room(count)) { count == seen.max_capacity }
   claim result is not some(:swaps(_))
 
   if not (5 <= start.size() <= bounds.max_size) { return none }
 
-  // The trial can mislead, and then the other way round may take a fraction of the memory.
-  (likelier, other) = try Survey.both_ways(start, seen.max_capacity)
-  var tally = likelier.count_to_end(memory)
-  if tally is :too_large { tally = other.count_to_end(memory) }
+  // The trial can mislead, and then the other way round may take a fraction of the time and memory.
+  var (survey, other) = try Survey.both_ways(start, seen.max_capacity)
+  var tally = survey.count(memory, slow_factor * quick)
+  if tally is :paused {
+    if other.quick_count(memory - survey.held_bytes(), quick) is some(count) {
+      return :no_kink(count)
+    }
+
+    tally = survey.count(memory, Int.max_value())
+  }
+
+  if tally is :too_large {
+    survey = other
+    tally = survey.count(memory, Int.max_value())
+  }
+
   match tally {
     :exactly(count) => :no_kink(count)
     :too_many => :out_of_room(seen.max_capacity)
-    :too_large | :blocked => none
+    :too_large | :blocked | :paused => none
   }
 }
 
@@ -116,9 +136,26 @@ type Tally =
   | too_many   // There are more than any search can see.
   | too_large  // It would take more than the memory.
   | blocked    // A family has a kink, or can't be counted.
+  | paused     // It would take more work than it may, but can go on later.
 
-fn Survey.count_to_end(take self, memory: Int) -> Tally {
+// Counts a copy, so that whatever that takes is freed if it doesn't finish.
+fn Survey.quick_count(self, memory: Int, most_work: Int) -> Int? {
   proved require @is_on_track()
+  claim if result is some(count) { count <= seen.max_capacity }
+  claim every start: Diagram {
+    if result is not none and @is_from(start) { is_stuck(start) }
+  }
+
+  var trial = copy self
+  if trial.count(memory, most_work) is :exactly(count) { count } else { none }
+}
+
+fn Survey.count(edit self, memory: Int, most_work: Int) -> Tally {
+  proved require @is_on_track()
+  claim if result is :paused { @is_on_track() }
+  claim every start: Diagram {
+    if result is :paused and (old self).is_from(start) { @is_from(start) }
+  }
 
   // It only gives a count once no family is left, and if it gave up on none.
   claim if result is :exactly(count) {
@@ -138,6 +175,7 @@ fn Survey.count_to_end(take self, memory: Int) -> Tally {
     }
 
     if @bytes() > memory { return :too_large }
+    if @work() > most_work { return :paused }
     if @is_finished() {
       proof @waiting.empty_has_nothing()
       prove every start: Diagram {
@@ -204,11 +242,17 @@ fn Survey.visited(self) -> Int { @families.size - @waiting.size }
 
 fn Survey.batch_size(self) -> Int { (@visited() / 4).clamp(8, most_families_per_batch) }
 
+// About the least that the whole count will take, in visits. A waiting family mostly leads to
+// others.
+fn Survey.work(self) -> Int {
+  @visited() + 2 * @waiting.size + work_per_listing * @symmetric.sum(family => family.least)
+}
+
+fn Survey.held_bytes(self) -> Int { @families.bytes() + @waiting.bytes() + 16 * @symmetric.size }
+
 // With what the next batch may add: its reports, and a table of twice the size. That's at most
 // three times what it holds and 4 MB, so from 16M up it can always use a quarter of the memory.
-fn Survey.bytes(self) -> Int {
-  3 * @families.bytes() + @waiting.bytes() + 16 * @symmetric.size + 2048 * @batch_size()
-}
+fn Survey.bytes(self) -> Int { @held_bytes() + 2 * @families.bytes() + 2048 * @batch_size() }
 
 // Visits a batch of families. Returns false if one has a kink, or can't be counted.
 fn Survey.advance(edit self, capacity: Int) -> Bool {

@@ -81,8 +81,28 @@ test "a count that doesn't fit the likelier way round is tried the other way" {
     [11, 9, 8, 7, 5, 0, 10, 13, 3, 4, 14, 2, 1, 6, 12],
     [14, 3, 13, 2, 12, 9, 1, 4, 6, 0, 5, 8, 7, 11, 10],
   )
-  (likelier, _) = Survey.both_ways(start, seen.max_capacity) else panic("it has no kink")
-  expect likelier.count_to_end(150_000) == :too_large
+  var likelier = (Survey.both_ways(start, seen.max_capacity) else panic("it has no kink")).0
+  expect likelier.count(150_000, Int.max_value()) == :too_large
   expect count_all(start, 150_000) == search.find_kink(start, :tightest, plenty)
   expect count_all(start, 100_000) is none
+}
+
+test "pausing a count to try the other way round loses no answer" (
+  size: Side,
+  seed: u32,
+  quick: u8,
+  memory: u16,
+) {
+  set_time_limit(120s)
+  start = stuck_loop(size, seed)
+  unpaused = count_all(start, 8 * Int(memory))
+  expect count_all(start, 8 * Int(memory), 4 * Int(quick)) == unpaused
+}
+
+test "a count is paused before a long listing, and can go on" {
+  var (one, other) =
+    Survey.both_ways(symmetric_knot(), seen.max_capacity) else panic("it has no kink")
+  expect one.count(plenty, 5000) == :paused and one.families.size < 1000
+  expect one.count(plenty, Int.max_value()) == :exactly(21_179)
+  expect other.quick_count(plenty, 1) is none and other.quick_count(plenty, quick_work) == 21_179
 }

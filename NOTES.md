@@ -47,10 +47,12 @@ None.
 - `--memory` limits the bytes that are used, and not the diagrams that may be counted. Up to size 32,
   a dead end whose diagrams can all be counted within it is "Knotted", with the exact count. A margin
   is kept for tables to grow, but from 16M up, a count that takes a quarter or less is finished.
+- A dead end that's counted in under a second with little memory takes a few seconds at most with
+  more. The search for each kink on the way to it can still take longer with more.
 - The search for a kink, and any search above size 32, stops at the number of diagrams that
   `--memory` would hold if each were packed. "Undecided" gives that number, and not how far a count
   got. A count that meets a kink gives no steps to it.
-- Before it says "Undecided", the solver tries more random walks, for under a second, and fewer with
+- Before it says "Undecided", the solver tries more random walks, for about a second, and fewer with
   less than 1G. They're only shown if they go all the way to a plain loop.
 - No more than 2^32 - 1 diagrams are ever seen or counted. Past that, at any `--memory`, "Undecided"
   gives that number. It only adds "No search can see more" if `--memory` would hold that many packed

@@ -119,8 +119,8 @@ ones. The program seldom needs that memory, because it has faster ways to the sa
 The last three work up to size 32, and the survey and the flood use every core. If none applies or
 fits, src/search.stet packs the diagrams one by one.
 
-If the search runs out of room at size 32 or less, the survey then counts for as long as its own
-tables fit in `--memory`, which can be billions of diagrams. It keeps a margin for them to grow, but
+At size 32 or less, the survey comes before any search that fills `--memory`. It counts for as long
+as its own tables fit, which can be billions of diagrams. It keeps a margin for them to grow, but
 from 16M up, it finishes any count that takes a quarter of the memory or less. It stops once it has
 counted more than 4,294,967,295, and "Undecided" then gives that number. More memory can still find
 a kink in such a loop, until `--memory` holds that many packed diagrams, which takes 120G or more.

@@ -3,8 +3,8 @@
 // shifts and swaps alone. So if one diagram can't, the loop is knotted.
 //
 // search.stet and wander.stet define the moves. The other ways of looking are faster, and either
-// give the same answer or decline. Where they run out of room, survey.stet may still count a knot,
-// and more walks may still untangle a loop.
+// give the same answer or decline. Where they'd run out of room, survey.stet may still count a
+// knot, and more walks may still untangle a loop.
 import ./bounds
 import ./descent
 import ./diagram { Axis, Diagram, Move }
@@ -22,7 +22,7 @@ const nearest_search_bytes = 256 << 10
 // A search that has filled this fraction of the memory is probably bogged down, or has a knot.
 const short_search_divisor = 8
 
-// How much of that to search in a small grid, before asking whether there's any kink to find.
+// How much of that to search before a walk, in a small grid or as a last resort.
 const glance_bytes = 256 << 10
 
 pub type Verdict =
@@ -39,7 +39,7 @@ pub fn solve(start: Diagram, memory: Int) -> Solution {
   require start.loop_count() == 1, memory >= 0
   claim if result.verdict is :plain { start.is_untangled_by(result.moves) }
   claim before search.find_kink(_, _, room) { room <= memory }
-  claim if result.verdict is :knotted(_) { last search_or_count returned :no_kink(_) }
+  claim if result.verdict is :knotted(_) { last find_swaps returned :no_kink(_) }
 
   // Whatever the verdict, the moves are legal, and it's true of the loop that they lead to.
   claim any end: Diagram {
@@ -59,7 +59,7 @@ pub fn solve(start: Diagram, memory: Int) -> Solution {
       continue
     }
 
-    match search_or_count(diagram, memory) {
+    match find_swaps(diagram, memory) {
       :swaps(swaps) => make_swaps(edit diagram, edit moves, swaps)
       :no_kink(count) => return Solution { moves, verdict: :knotted(count) }
       :out_of_room(count) => {
@@ -100,29 +100,15 @@ fn walk_to_plain(take diagram: Diagram, memory: Int) -> List<Move>? {
   moves
 }
 
-// A search stops at as many diagrams as the memory holds when they're packed, but the survey can
-// count far more in it. That comes last, so that it never holds up a search that has an answer.
-fn search_or_count(diagram: Diagram, memory: Int) -> Finding {
-  claim if result is :no_kink(_) {
-    last find_swaps returned :no_kink(_) or last survey.count_all returned some(:no_kink(_))
-  }
-
-  claim if result is :no_kink(_) and not reach.shows_kink(diagram) { reach.is_stuck(diagram) }
-
-  finding = find_swaps(diagram, memory)
-  :out_of_room(count) = finding else return finding
-  if count == seen.max_capacity { return finding }
-  survey.count_all(diagram, memory) else finding
-}
-
 // Tries the ways that give shorter answers first, and only then spends all of the memory.
 fn find_swaps(diagram: Diagram, memory: Int) -> Finding {
-  // Each of these four claims that it only says so if it turned nothing away.
+  // Each of these five claims that it only says so if it turned nothing away.
   claim if result is :no_kink(_) {
     last search.find_kink returned :no_kink(_)
       or last quick_search.find_kink returned some(:no_kink(_))
       or last flood.find_kink returned some(:no_kink(_))
       or last survey.settle returned some(:no_kink(_))
+      or last survey.count_all returned some(:no_kink(_))
   }
 
   // And each proves that it's right to.
@@ -140,15 +126,24 @@ fn find_swaps(diagram: Diagram, memory: Int) -> Finding {
   tightest = find_kink(diagram, :tightest, glance, memory)
   if tightest is not :out_of_room(_) { return tightest }
 
-  settled = survey.settle(diagram, search.capacity(size, memory), memory)
-  if settled is some(finding) { return finding }
-
-  // The short search's answer is better than the walk's. But if the walk finds nothing, the full
-  // search can begin at once, since it starts as the short one does.
-  swaps = wander.wander_to_kink(diagram, memory) else return search_far(diagram, memory, memory)
+  // The short search's answer is better than the walk's. But if the walk finds nothing, there's no
+  // need for the short search, since the full one starts as it does.
+  swaps = wander.wander_to_kink(diagram, memory) else return count_or_search(diagram, memory)
   if glance == short { return :swaps(swaps) }
   further = search_far(diagram, short, memory)
   if further is :out_of_room(_) { :swaps(swaps) } else { further }
+}
+
+// A search stops at as many diagrams as the memory holds when they're packed, so more memory makes
+// it longer. The survey can count far more, and comes first: by now the loop is probably a knot,
+// and if there's a kink after all, a count mostly meets it at once.
+fn count_or_search(diagram: Diagram, memory: Int) -> Finding {
+  counted = survey.count_all(diagram, memory)
+  if counted is some(:no_kink(count)) { return :no_kink(count) }
+
+  finding = survey.settle(diagram, search.capacity(diagram.size(), memory), memory)
+    else search_far(diagram, memory, memory)
+  if finding is :out_of_room(_) { counted else finding } else { finding }
 }
 
 // The tightest search, for when it may go on for millions of diagrams.

@@ -54,5 +54,10 @@ draw 21,15 12,5 4,12 1,29 18,22 11,14 6,26 34,20 0,27 22,2 9,23 26,4 30,0 32,24 
   23,7 20,32
 check 256M Undecided
 
+# The count is paused, and finished the other way round.
+draw 12,4 21,5 22,19 9,11 7,20 19,0 6,21 14,10 4,13 17,12 0,14 20,8 2,7 3,9 5,2 11,1 8,15 10,3 \
+  13,16 15,17 18,6 16,22 1,18
+check 1G 'Knotted.* 2,268,984,672 diagrams'
+
 "$PROGRAM" scramble --size 200 --seed 130 > puzzle
 check 1G Untangled

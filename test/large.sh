@@ -104,6 +104,11 @@ draw 8,19 24,30 24,31 7,35 4,18 5,36 7,20 3,18 29,31 10,33 6,34 2,19 1,14 9,15 1
 check 4 "$(uncountable 24)" hint --memory 16M puzzle
 check 3 "$(knotted 23 94,628,253)" hint --memory 64M puzzle
 
+# A count that doesn't fit leaves the number that the search stops at.
+draw 8,5 15,13 10,14 11,0 9,15 3,1 4,2 7,3 1,6 13,4 2,7 5,10 0,9 12,8 14,11 6,12
+check 4 'Undecided: the search ran out of room at 16 by 16, after 559,240 diagrams. More --memory may settle it.' \
+  hint --memory 16M puzzle
+
 # Every column of this knot has the same length, so its diagrams look alike from close up. It takes
 # under a second.
 draw 28,39 24,45 21,30 6,18 3,40 25,46 31,65 11,50 27,71 12,17 2,29 14,37 22,34 8,19 13,68 9,73 \

@@ -10,7 +10,8 @@ None.
 4. A generated puzzle always untangles to a plain loop.
 5. A search that runs out of room never says that my loop is knotted.
 6. My loop is called knotted only if no diagram was skipped, or mistaken for another.
-7. Millions of diagrams fit in the memory that I allow, and the search stays within it.
+7. Millions of diagrams fit in the memory that I allow, and the program stays within it, plus
+   README.md's overhead.
 8. The same drawing and `--memory` give the same answer on any number of cores.
 9. Nothing that I type in `play` passes a strand through another, so I'm told "Untangled" only if my
    moves really did it. Every legal move is accepted.

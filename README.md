@@ -46,8 +46,8 @@ program prints can be read back too. This one is a trefoil knot:
 | 5 | You stopped playing before the loop was untangled. |
 
 A loop that untangles can still be "Undecided", even with plenty of memory, because the last things
-that the solver tries are random walks. A shift may help, since it sends them another way: in `play`,
-type `shift rows`, and then `hint`.
+that the solver tries are random walks. A shift may help, since it sends them another way: in
+`play`, type `shift rows`, and then `hint`.
 
 ## Playing it yourself
 
@@ -134,14 +134,20 @@ These times are for `solve --brief` with the default memory, on four cores:
 | Scrambled, size 1,000 | 0.04 to 0.13 s | 9 to 25 MB |
 | Random corners, sizes 30 to 40 | mostly under 0.1 s, 0.7 s on average, and at most 24 s in 260 loops | at most about 740 MB |
 | A chain of small knots, size 16, with 196 million diagrams | 3 s | 220 MB |
+| A chain of up to 101 trefoils, which is "Undecided" from five on | 8 s for 100, and at most about 20 s | up to 1 GB |
 
 Four trefoils in a row can have 119,357,062 diagrams. The default memory decides that, in 175 MB
 and about 2 s. A symmetric knot is slower, since some of its diagrams have to be listed: one of size
 32, with 1.5 billion, takes half a minute.
 
+A small knot can take minutes. A symmetric one of size 24 takes three to be "Knotted", and one of
+size 16 takes one to be "Undecided". A count that takes under a second with little memory takes a
+few seconds at most with more. But the searches for the kinks on the way to it look longer for
+shorter steps, which at 16G added from 3 to 20 s to about one in a hundred quick knots.
+
 The whole program can take more than `--memory`, for its code and its scratch space. Allow 16 MB for
-that on four cores, and about 2 MB for each further one. The allocator may also keep up to about 64 MB
-that a search has freed. It's told the limit, and gives that back as the program nears it.
+that on four cores, and about 2 MB for each further one. The allocator may also keep up to about 64
+MB that a search has freed. It's told the limit, and gives that back as the program nears it.
 
 An answer takes about 15 MB for each million moves, and a random loop of size 1,000 can have ten
 million. `scramble` keeps every move that it makes, to check its puzzle. That takes about 30 MB at
@@ -235,8 +241,11 @@ give a wrong answer.
   src/session.tests compares it with a plain list of pictures, and test/play_large.sh measures its
   time and memory.
 - That the whole program stays within `--memory` and the overhead above. test/memory.sh measures it
-  on the worst loops that were found, and slow/memory.sh does with 2G. The faster ways only estimate what they take.
+  on the worst loops that were found, and slow/memory.sh does with 2G. The faster ways only estimate
+  what they take.
+- How long a verdict takes. test/chains.sh times chains of identical knots, and test/more_memory.sh
+  times quick counts with far more memory than they need.
 - That the answer is the same on any number of cores, by test/cores.sh.
 
-`stet test --thorough --scripts` runs all of the tests in about a minute. Without `--thorough`, the
-scripts get a build that isn't optimized, and take several minutes.
+`stet test --thorough --scripts` runs all but slow/'s tests in a few minutes. Without `--thorough`,
+the scripts get a build that isn't optimized, and take several minutes.

@@ -72,6 +72,20 @@ test "a loop that bogs the search down is still untangled" {
   expect solve(boggy_loop(), 1 << 20).verdict == :plain
 }
 
+fn check_against_plain(start: Diagram, memory: Int) {
+  solution = solve(start, memory)
+  plain = plain_solver.solve(start, memory)
+  if plain.verdict is :out_of_room(_) and solution.verdict is :plain {
+    expect solution.moves.starts_with(plain.moves) and start.is_untangled_by(solution.moves)
+    return
+  }
+
+  expect solution.moves == plain.moves
+  expect solution.verdict == plain.verdict
+    or (plain.verdict is :out_of_room(_)
+      and plain_solver.is_borne_out(solution.verdict, after(start, plain.moves)))
+}
+
 type LargeSide = Int where 8 <= it <= 40
 
 test "it answers as the plain solver does" (
@@ -87,16 +101,24 @@ test "it answers as the plain solver does" (
     random_loop(size, seed)
   }
 
-  memory = Int(room) * room * 16
-  solution = solve(start, memory)
-  plain = plain_solver.solve(start, memory)
-  if plain.verdict is :out_of_room(_) and solution.verdict is :plain {
-    expect solution.moves.starts_with(plain.moves) and start.is_untangled_by(solution.moves)
-    return
-  }
+  check_against_plain(start, Int(room) * room * 16)
+}
 
-  expect solution.moves == plain.moves
-  expect solution.verdict == plain.verdict
-    or (plain.verdict is :out_of_room(_)
-      and plain_solver.is_borne_out(solution.verdict, after(start, plain.moves)))
+test "further walks untangle a loop that the plain solver leaves undecided" {
+  set_time_limit(120s)
+  start = made(
+    [
+      40, 0, 37, 6, 31, 8, 2, 1, 17, 47, 41, 14, 45, 19, 35, 22, 23, 30, 44, 42, 39, 46, 18, 28, 9,
+      5, 4, 24, 3, 38, 13, 48, 15, 7, 10, 11, 34, 12, 25, 26, 33, 20, 32, 36, 21, 49, 50, 51, 43,
+      29, 16, 27,
+    ],
+    [
+      43, 29, 49, 21, 33, 18, 12, 15, 22, 13, 48, 38, 28, 23, 30, 34, 35, 36, 14, 46, 45, 44, 32,
+      47, 7, 10, 8, 5, 9, 4, 3, 24, 20, 11, 19, 2, 31, 1, 6, 16, 25, 17, 37, 50, 51, 0, 26, 27, 41,
+      40, 39, 42,
+    ],
+  )
+  expect plain_solver.solve(start, 4 << 20).verdict is :out_of_room(_)
+  expect solve(start, 4 << 20).verdict == :plain
+  check_against_plain(start, 4 << 20)
 }

@@ -1,7 +1,10 @@
 # Notes
 
 ## Open questions
-None.
+- May a knot's steps change, so that more memory never slows it? Where a walk finds a kink, a search
+  with an eighth of `--memory` still looks for a shorter way, and at 16G that can take 20 s. The
+  ticket asks for a verdict in a few seconds, but also for the exact same output, and that search
+  decides the steps. I kept the output.
 
 ## Rules that must always hold
 1. Every row and every column holds exactly two corners.
@@ -49,7 +52,7 @@ None.
   a dead end whose diagrams can all be counted within it is "Knotted", with the exact count. A margin
   is kept for tables to grow, but from 16M up, a count that takes a quarter or less is finished.
 - A dead end that's counted in under a second with little memory takes a few seconds at most with
-  more. The search for each kink on the way to it can still take longer with more.
+  more.
 - The search for a kink, and any search above size 32, stops at the number of diagrams that
   `--memory` would hold if each were packed. "Undecided" gives that number, and not how far a count
   got. A count that meets a kink gives no steps to it.

@@ -70,8 +70,11 @@ fn find_short_strand(diagram: Diagram) -> (Axis, Int)? {
 }
 
 fn remove_short_strand(edit diagram: Diagram, edit moves: List<Move>, axis: Axis, line: Int) {
-  if not diagram.is_kink(axis, line) { play(edit diagram, edit moves, :shift(axis.across(), 1)) }
-  play(edit diagram, edit moves, :remove_kink(axis, line))
+  if not diagram.is_kink(axis, line) {
+    make_move(edit diagram, edit moves, :shift(axis.across(), 1))
+  }
+
+  make_move(edit diagram, edit moves, :remove_kink(axis, line))
 }
 
 // A swap across the grid's edge takes a shift first, which renumbers the lines of later swaps.
@@ -81,15 +84,15 @@ fn make_swaps(edit diagram: Diagram, edit moves: List<Move>, swaps: [Swap]) {
   for step in swaps {
     edit shifted_by = shifts[Int(step.axis)]
     if (step.line + shifted_by) % size == size - 1 {
-      play(edit diagram, edit moves, :shift(step.axis, 1))
+      make_move(edit diagram, edit moves, :shift(step.axis, 1))
       shifted_by += 1
     }
 
-    play(edit diagram, edit moves, :swap(step.axis, (step.line + shifted_by) % size))
+    make_move(edit diagram, edit moves, :swap(step.axis, (step.line + shifted_by) % size))
   }
 }
 
-fn play(edit diagram: Diagram, edit moves: List<Move>, move: Move) {
+fn make_move(edit diagram: Diagram, edit moves: List<Move>, move: Move) {
   diagram.apply(move)
   moves.push(move)
 }

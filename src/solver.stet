@@ -2,9 +2,12 @@
 // Dynnikov's theorem, any diagram of an unknotted loop is either plain, or can be given a kink by
 // shifts and swaps alone. So if one diagram can't, the loop is knotted.
 //
-// search.stet and wander.stet define the moves. The other ways of looking are faster, and either
-// give the same answer or decline. Where they'd run out of room, survey.stet may still count a
-// knot, and more walks may still untangle a loop.
+// moves.stet defines the moves, and search.stet and wander.stet decide which ones an answer has.
+// The other ways of looking are faster, and either give the same answer or decline. Where they'd
+// run out of room, survey.stet may still count a knot, and more walks may still untangle a loop.
+//
+// Throughout, `memory` is the most bytes that any search may take. A search's `room` is how far it
+// goes, which is as many diagrams as that many bytes would hold if each were packed.
 import ./bounds
 import ./descent
 import ./diagram { Axis, Diagram, Move }
@@ -16,30 +19,42 @@ import ./seen
 import ./survey
 import ./wander
 
-// How much memory to spend on looking for the fewest swaps, before settling for any that will do.
-const nearest_search_bytes = 256 << 10
+// The room for finding the fewest swaps, before settling for any that will do.
+const nearest_bytes = 256 << 10
 
-// A search that has filled this fraction of the memory is probably bogged down, or has a knot.
-const short_search_divisor = 8
-
-// How much of that to search before a walk, in a small grid or as a last resort.
+// The room for a glance, which is a search that's about as quick as a walk.
 const glance_bytes = 256 << 10
+
+fn nearest_room(memory: Int) -> Int { min(memory, nearest_bytes) }
+
+// A search that has filled an eighth of the memory is probably bogged down, or has a knot.
+fn short_room(memory: Int) -> Int { memory / 8 }
 
 pub type Verdict =
   | plain
   | knotted(diagrams: Int)
-  | out_of_room(diagrams: Int)  // The memory holds this many for a search.
-  | uncountable                 // It holds fewer, but a count passed the most that any search sees.
+  | out_of_room(diagrams: Int)  // The search filled the memory, which holds this many.
+  | uncountable                 // It holds fewer than any search can see, and a count passed that.
 
 // The moves end with the removal of a kink, if there are any.
 pub data Solution { moves: List<Move>, verdict: Verdict }
 
-// `memory` is the most bytes that a search may keep its diagrams in.
+// What comes next at a diagram that has no kink in view.
+type Next = swaps(List<Swap>) | stop(Verdict)
+
+fn Next.of(take finding: Finding) -> Next {
+  match take finding {
+    :swaps(swaps) => :swaps(swaps)
+    :no_kink(count) => :stop(:knotted(count))
+    :out_of_room(count) => :stop(:out_of_room(count))
+  }
+}
+
 pub fn solve(start: Diagram, memory: Int) -> Solution {
   require start.loop_count() == 1, memory >= 0
   claim if result.verdict is :plain { start.is_untangled_by(result.moves) }
   claim before search.find_kink(_, _, room) { room <= memory }
-  claim if result.verdict is :knotted(_) { last find_swaps returned :no_kink(_) }
+  claim if result.verdict is :knotted(_) { last find_swaps returned :stop(:knotted(_)) }
 
   // Whatever the verdict, the moves are legal, and it's true of the loop that they lead to.
   claim any end: Diagram {
@@ -51,59 +66,63 @@ pub fn solve(start: Diagram, memory: Int) -> Solution {
   }
 
   var diagram = copy start, moves = List<Move>()
-  while not diagram.is_plain() {
-    invariant reach.leads(start, moves, diagram)
+  verdict = remove_kinks(edit diagram, edit moves, here => find_swaps(here, memory))
+  if verdict is :out_of_room(_) | :uncountable and walk_to_plain(diagram, memory) is some(rest) {
+    for move in rest {
+      invariant reach.leads(start, moves, diagram)
 
-    if find_short_strand(diagram) is some((axis, line)) {
-      remove_short_strand(edit diagram, edit moves, axis, line)
-      continue
-    }
-
-    match find_swaps(diagram, memory) {
-      :swaps(swaps) => make_swaps(edit diagram, edit moves, swaps)
-      :no_kink(count) => return Solution { moves, verdict: :knotted(count) }
-      :out_of_room(count) => {
-        rest = walk_to_plain(copy diagram, memory) else {
-          is_from_count = count > search.capacity(diagram.size(), memory)
-          return Solution {
-            moves,
-            verdict: if is_from_count { :uncountable } else { :out_of_room(count) },
-          }
-        }
-
-        for move in rest { play(edit diagram, edit moves, move) }
-      }
+      make_move(edit diagram, edit moves, move)
     }
   }
 
+  if not diagram.is_plain() { return Solution { moves, verdict } }
   if not start.is_untangled_by(moves) { panic("the moves that were found don't untangle the loop") }
   Solution { moves, verdict: :plain }
 }
 
-// The last resort. It has to go all the way to a plain loop, since stopping at another dead end
-// would take another full search to give a verdict.
-fn walk_to_plain(take diagram: Diagram, memory: Int) -> List<Move>? {
-  var moves = List<Move>(), walks = wander.Walks.new(memory)
+// Goes on until the loop is plain, or `look` stops at a diagram that has no kink in view.
+inline fn remove_kinks(
+  edit diagram: Diagram,
+  edit moves: List<Move>,
+  look: fn(Diagram) -> Next,
+) -> Verdict {
   while not diagram.is_plain() {
+    invariant every start: Diagram {
+      if reach.leads(start, old moves, old diagram) { reach.leads(start, moves, diagram) }
+    }
+
     if find_short_strand(diagram) is some((axis, line)) {
       remove_short_strand(edit diagram, edit moves, axis, line)
       continue
     }
 
-    match find_kink(diagram, :tightest, min(memory, glance_bytes), memory) {
+    match look(diagram) {
       :swaps(swaps) => make_swaps(edit diagram, edit moves, swaps)
-      :no_kink(_) => return none
-      :out_of_room(_) => make_swaps(edit diagram, edit moves, try walks.find_kink(diagram))
+      :stop(verdict) => return verdict
     }
   }
 
-  moves
+  :plain
+}
+
+// The last resort. It has to go all the way to a plain loop, since stopping at another dead end
+// would take another full search to give a verdict.
+fn walk_to_plain(start: Diagram, memory: Int) -> List<Move>? {
+  var diagram = copy start, moves = List<Move>(), walks = wander.Walks.new(memory)
+  verdict = remove_kinks(edit diagram, edit moves, here => glance_or_walk(here, edit walks, memory))
+  if verdict is :plain { moves } else { none }
+}
+
+fn glance_or_walk(diagram: Diagram, edit walks: wander.Walks, memory: Int) -> Next {
+  glance = find_kink(diagram, :tightest, min(memory, glance_bytes), memory)
+  if glance is :out_of_room(_) and walks.find_kink(diagram) is some(swaps) { return :swaps(swaps) }
+  Next.of(glance)
 }
 
 // Tries the ways that give shorter answers first, and only then spends all of the memory.
-fn find_swaps(diagram: Diagram, memory: Int) -> Finding {
+fn find_swaps(diagram: Diagram, memory: Int) -> Next {
   // Each of these five claims that it only says so if it turned nothing away.
-  claim if result is :no_kink(_) {
+  claim if result is :stop(:knotted(_)) {
     last search.find_kink returned :no_kink(_)
       or last quick_search.find_kink returned some(:no_kink(_))
       or last flood.find_kink returned some(:no_kink(_))
@@ -112,38 +131,60 @@ fn find_swaps(diagram: Diagram, memory: Int) -> Finding {
   }
 
   // And each proves that it's right to.
-  claim if result is :no_kink(_) and not reach.shows_kink(diagram) { reach.is_stuck(diagram) }
+  claim if result is :stop(:knotted(_)) and not reach.shows_kink(diagram) {
+    reach.is_stuck(diagram)
+  }
 
-  (near, short) = (min(memory, nearest_search_bytes), memory / short_search_divisor)
-  size = diagram.size()
-  downhill = descent.find_kink(diagram, search.capacity(size, near), search.capacity(size, short))
-  if downhill is some(swaps) { return :swaps(swaps) }
+  if go_downhill(diagram, memory) is some(swaps) { return :swaps(swaps) }
 
-  nearest = find_kink(diagram, :nearest, near, memory)
-  if nearest is not :out_of_room(_) { return nearest }
+  nearest = find_kink(diagram, :nearest, nearest_room(memory), memory)
+  if nearest is not :out_of_room(_) { return Next.of(nearest) }
 
-  glance = if size <= bounds.max_size { min(short, glance_bytes) } else { short }
-  tightest = find_kink(diagram, :tightest, glance, memory)
-  if tightest is not :out_of_room(_) { return tightest }
-
-  // The short search's answer is better than the walk's. But if the walk finds nothing, there's no
-  // need for the short search, since the full one starts as it does.
-  swaps = wander.wander_to_kink(diagram, memory) else return count_or_search(diagram, memory)
-  if glance == short { return :swaps(swaps) }
-  further = search_far(diagram, short, memory)
-  if further is :out_of_room(_) { :swaps(swaps) } else { further }
+  if search_or_walk(diagram, memory) is some(finding) { return Next.of(finding) }
+  count_or_search(diagram, memory)
 }
 
-// A search stops at as many diagrams as the memory holds when they're packed, so more memory makes
-// it longer. The survey can count far more, and comes first: by now the loop is probably a knot,
-// and if there's a kink after all, a count mostly meets it at once.
-fn count_or_search(diagram: Diagram, memory: Int) -> Finding {
-  counted = survey.count_all(diagram, memory)
-  if counted is some(:no_kink(count)) { return :no_kink(count) }
+// What the nearest search or else the short one would find, where that's known without running
+// them.
+fn go_downhill(diagram: Diagram, memory: Int) -> List<Swap>? {
+  descent.find_kink(
+    diagram,
+    search.capacity(diagram.size(), nearest_room(memory)),
+    search.capacity(diagram.size(), short_room(memory)),
+  )
+}
 
-  finding = survey.settle(diagram, search.capacity(diagram.size(), memory), memory)
-    else search_far(diagram, memory, memory)
-  if finding is :out_of_room(_) { counted else finding } else { finding }
+// What the short search finds, or else a walk, whose way is longer. Returns none if it takes the
+// full search to tell.
+fn search_or_walk(diagram: Diagram, memory: Int) -> Finding? {
+  // The full search starts as the short one does, so the short one is wasted if the walk finds
+  // nothing. In a small grid the walk is quick, so all but a glance is put off until after it.
+  room = short_room(memory)
+  is_put_off = diagram.size() <= bounds.max_size and room > glance_bytes
+  early = find_kink(diagram, :tightest, if is_put_off { glance_bytes } else { room }, memory)
+  if early is not :out_of_room(_) { return early }
+
+  walked = try wander.wander_to_kink(diagram, memory)
+  if is_put_off {
+    late = search_far(diagram, room, memory)
+    if late is not :out_of_room(_) { return late }
+  }
+
+  :swaps(walked)
+}
+
+// The full search stops at as many diagrams as the memory holds when they're packed, so more memory
+// makes it longer. The survey can count far more, and comes first: by now the loop is probably a
+// knot, and if there's a kink after all, a count mostly meets it at once.
+fn count_or_search(diagram: Diagram, memory: Int) -> Next {
+  counted = survey.count_all(diagram, memory)
+  if counted is some(:no_kink(count)) { return :stop(:knotted(count)) }
+
+  capacity = search.capacity(diagram.size(), memory)
+  finding = survey.settle(diagram, capacity, memory) else search_far(diagram, memory, memory)
+  count_went_further = counted is some(:out_of_room(_)) and capacity < seen.max_capacity
+  if finding is :out_of_room(_) and count_went_further { return :stop(:uncountable) }
+  Next.of(finding)
 }
 
 // The tightest search, for when it may go on for millions of diagrams.
@@ -153,7 +194,7 @@ fn search_far(diagram: Diagram, room: Int, memory: Int) -> Finding {
     else search.find_kink(diagram, :tightest, room)
 }
 
-// Sees as many diagrams as `room` bytes hold when they're packed, and keeps within `memory`.
+// The quick search, or the packed one if that doesn't fit in the memory.
 fn find_kink(diagram: Diagram, order: Order, room: Int, memory: Int) -> Finding {
   quick_search.find_kink(diagram, order, search.capacity(diagram.size(), room), memory)
     else search.find_kink(diagram, order, room)
@@ -190,8 +231,11 @@ fn remove_short_strand(edit diagram: Diagram, edit moves: List<Move>, axis: Axis
     if reach.leads(start, old moves, old diagram) { reach.leads(start, moves, diagram) }
   }
 
-  if not diagram.is_kink(axis, line) { play(edit diagram, edit moves, :shift(axis.across(), 1)) }
-  play(edit diagram, edit moves, :remove_kink(axis, line))
+  if not diagram.is_kink(axis, line) {
+    make_move(edit diagram, edit moves, :shift(axis.across(), 1))
+  }
+
+  make_move(edit diagram, edit moves, :remove_kink(axis, line))
 }
 
 // A swap across the grid's edge takes a shift first, which renumbers the lines of later swaps.
@@ -205,15 +249,15 @@ fn make_swaps(edit diagram: Diagram, edit moves: List<Move>, swaps: [Swap]) {
   for step in swaps {
     edit shifted_by = shifts[Int(step.axis)]
     if (step.line + shifted_by) % size == size - 1 {
-      play(edit diagram, edit moves, :shift(step.axis, 1))
+      make_move(edit diagram, edit moves, :shift(step.axis, 1))
       shifted_by += 1
     }
 
-    play(edit diagram, edit moves, :swap(step.axis, (step.line + shifted_by) % size))
+    make_move(edit diagram, edit moves, :swap(step.axis, (step.line + shifted_by) % size))
   }
 }
 
-fn play(edit diagram: Diagram, edit moves: List<Move>, move: Move) {
+fn make_move(edit diagram: Diagram, edit moves: List<Move>, move: Move) {
   claim every start: Diagram {
     if reach.leads(start, old moves, old diagram) { reach.leads(start, moves, diagram) }
   }

@@ -81,7 +81,7 @@ fn compare(start: Diagram, room: Int) -> Finding {
 
   rows = "{start.x.values} {start.o.values}"
   if not is_survey_right { panic("the survey doesn't find {expected} in {rows}") }
-  if expected is :no_kink(_) and survey.count_all(start, plenty) != expected {
+  if expected is :no_kink(count) and survey.count_all(start, plenty) != :exactly(count) {
     panic("the full count doesn't find {expected} in {rows}")
   }
 

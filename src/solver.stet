@@ -127,7 +127,7 @@ fn find_swaps(diagram: Diagram, memory: Int) -> Next {
       or last quick_search.find_kink returned some(:no_kink(_))
       or last flood.find_kink returned some(:no_kink(_))
       or last survey.settle returned some(:no_kink(_))
-      or last survey.count_all returned some(:no_kink(_))
+      or last survey.count_all returned :exactly(_)
   }
 
   // And each proves that it's right to.
@@ -177,12 +177,12 @@ fn search_or_walk(diagram: Diagram, memory: Int) -> Finding? {
 // makes it longer. The survey can count far more, and comes first: by now the loop is probably a
 // knot, and if there's a kink after all, a count mostly meets it at once.
 fn count_or_search(diagram: Diagram, memory: Int) -> Next {
-  counted = survey.count_all(diagram, memory)
-  if counted is some(:no_kink(count)) { return :stop(:knotted(count)) }
+  tally = survey.count_all(diagram, memory)
+  if tally is :exactly(count) { return :stop(:knotted(count)) }
 
   capacity = search.capacity(diagram.size(), memory)
   finding = survey.settle(diagram, capacity, memory) else search_far(diagram, memory, memory)
-  count_went_further = counted is some(:out_of_room(_)) and capacity < seen.max_capacity
+  count_went_further = tally is :too_many and capacity < seen.max_capacity
   if finding is :out_of_room(_) and count_went_further { return :stop(:uncountable) }
   Next.of(finding)
 }

@@ -47,6 +47,7 @@ const work_per_listing = 3
 
 type Survey {
   ring: Ring,
+  capacity: seen.Capacity,  // Past this many diagrams, it only looks for a kink.
   families: Families,
   waiting: Ranked = Ranked.new(),  // The numbers of those that haven't been visited.
   diagrams: Int = 0,               // Exact but for `symmetric`, until it passes the capacity.
@@ -62,6 +63,17 @@ data Symmetric { number: Int, least: Int }
 data Report { diagrams: Int = 0, symmetric: List<Symmetric> = [], arrivals: List<Arrival> = [] }
 data Arrival { family: Family, hash: u32, rank: i32 }
 
+// How a count ended.
+pub type Tally =
+  | exactly(diagrams: Int)  // These are all the diagrams within reach, and none has a kink.
+  | too_many                // There are more than the capacity.
+  | too_large               // It would take more memory, or more families, than it may.
+  | blocked                 // A family has a kink, or can't be counted.
+  | paused                  // It would take more work than it may, but can go on later.
+
+// How far a survey may go. `memory` is in bytes.
+data Limits { memory: Int, diagrams: Int? = none, families: Int? = none, work: Int? = none }
+
 // Returns what `search.find_kink` does when it has room for `capacity` diagrams, in either order,
 // or else none. It's always none if there's a kink. `memory` is in bytes.
 pub fn settle(start: Diagram, capacity: seen.Capacity, memory: Int) -> Finding? {
@@ -69,79 +81,58 @@ pub fn settle(start: Diagram, capacity: seen.Capacity, memory: Int) -> Finding? 
   claim if result is some(:no_kink(count)) {
     count <= capacity
       and last Survey.is_finished returned true
-      and every Survey.advance(_, _) returned is_clear { is_clear }
+      and every Survey.advance(_) returned is_clear { is_clear }
   }
 
   // And then it's true, however many families and diagrams there are.
   claim if result is some(:no_kink(_)) { is_stuck(start) }
 
-  if not (5 <= start.size() <= bounds.max_size) { return none }
+  var survey = (try Survey.both_ways(start, capacity)).0
+  var stop = survey.explore(Limits { memory, diagrams: capacity, families: most_families })
 
-  var survey = (try Survey.both_ways(start, capacity)).0, give_up_at: Int? = none
-  while not survey.is_finished() {
-    invariant survey.is_on_track() and survey.is_from(start)
-
-    // With too many diagrams, all that's left to learn is whether there's a kink among them.
-    if survey.diagrams > capacity and give_up_at is none {
-      if rulings.rule_out_kinks(start, memory - survey.bytes()) { return :out_of_room(capacity) }
-      give_up_at = (patience * survey.families.size).clamp(least_patience, most_families)
-    }
-
-    if survey.families.size > (give_up_at else most_families) { return none }
-    if survey.bytes() > memory { return none }
-    if not survey.advance(capacity) { return none }
+  // With too many diagrams, all that's left to learn is whether there's a kink among them.
+  if stop is some(:too_many) {
+    if rulings.rule_out_kinks(start, memory - survey.bytes()) { return :out_of_room(capacity) }
+    give_up_at = (patience * survey.families.size).clamp(least_patience, most_families)
+    stop = survey.explore(Limits { memory, families: give_up_at })
   }
 
-  proof survey.waiting.empty_has_nothing()
-  proof explored_is_stuck(survey.families.layouts(), start)
-  count = try survey.exact_count(capacity, memory)
-  if count > capacity { :out_of_room(capacity) } else { :no_kink(count) }
-}
-
-// Counts for as long as its own tables fit in `memory` bytes, whatever the diagrams would take if
-// they were packed. It's only out of room once it has counted more than any search can see. Returns
-// none if there's a kink, or if it can't finish.
-pub fn count_all(start: Diagram, memory: Int, quick: Int = quick_work) -> Finding? {
-  claim if result is some(:no_kink(count)) { count <= seen.max_capacity and is_stuck(start) }
-  claim if result is some(:out_of_room(count)) { count == seen.max_capacity }
-  claim result is not some(:swaps(_))
-
-  if not (5 <= start.size() <= bounds.max_size) { return none }
-
-  // The trial can mislead, and then the other way round may take a fraction of the time and memory.
-  var (survey, other) = try Survey.both_ways(start, seen.max_capacity)
-  var tally = survey.count(memory, slow_factor * quick)
-  if tally is :paused {
-    if other.quick_count(memory - survey.held_bytes(), quick) is some(count) {
-      return :no_kink(count)
-    }
-
-    tally = survey.count(memory, Int.max_value())
-  }
-
-  if tally is :too_large {
-    survey = other
-    tally = survey.count(memory, Int.max_value())
-  }
-
-  match tally {
+  match stop else survey.total(memory) {
     :exactly(count) => :no_kink(count)
-    :too_many => :out_of_room(seen.max_capacity)
+    :too_many => :out_of_room(capacity)
     :too_large | :blocked | :paused => none
   }
 }
 
-type Tally =
-  | exactly(diagrams: Int)
-  | too_many   // There are more than any search can see.
-  | too_large  // It would take more than the memory.
-  | blocked    // A family has a kink, or can't be counted.
-  | paused     // It would take more work than it may, but can go on later.
+// Counts for as long as its own tables fit in `memory` bytes, whatever the diagrams would take if
+// they were packed. Its capacity is the most that any search can see, and it never ends paused.
+// Only tests pass `quick`, so that a small knot's count is paused too.
+pub fn count_all(start: Diagram, memory: Int, quick: Int = quick_work) -> Tally {
+  claim if result is :exactly(count) { count <= seen.max_capacity and is_stuck(start) }
+
+  // The trial can mislead, and then the other way round may take a fraction of the time and memory.
+  var (survey, other) = Survey.both_ways(start, seen.max_capacity) else return :blocked
+  var tally = survey.count(memory, slow_factor * quick)
+  if tally is :paused {
+    if other.quick_count(memory - survey.held_bytes(), quick) is some(count) {
+      return :exactly(count)
+    }
+
+    tally = survey.count(memory)
+  }
+
+  if tally is :too_large {
+    survey = other
+    tally = survey.count(memory)
+  }
+
+  tally
+}
 
 // Counts a copy, so that whatever that takes is freed if it doesn't finish.
 fn Survey.quick_count(self, memory: Int, most_work: Int) -> Int? {
   proved require @is_on_track()
-  claim if result is some(count) { count <= seen.max_capacity }
+  claim if result is some(count) { count <= @capacity }
   claim every start: Diagram {
     if result is not none and @is_from(start) { is_stuck(start) }
   }
@@ -150,54 +141,71 @@ fn Survey.quick_count(self, memory: Int, most_work: Int) -> Int? {
   if trial.count(memory, most_work) is :exactly(count) { count } else { none }
 }
 
-fn Survey.count(edit self, memory: Int, most_work: Int) -> Tally {
+// The limits are looked at once more before the total, since listing can be most of the work.
+fn Survey.count(edit self, memory: Int, most_work: Int? = none) -> Tally {
   proved require @is_on_track()
-  claim if result is :paused { @is_on_track() }
-  claim every start: Diagram {
-    if result is :paused and (old self).is_from(start) { @is_from(start) }
-  }
 
   // It only gives a count once no family is left, and if it gave up on none.
   claim if result is :exactly(count) {
-    count <= seen.max_capacity
+    count <= @capacity
       and last Survey.is_finished returned true
-      and every Survey.advance(_, _) returned is_clear { is_clear }
+      and every Survey.advance(_) returned is_clear { is_clear }
+  }
+
+  limits = Limits { memory, diagrams: @capacity, work: most_work }
+  @explore(limits) else @limit_passed(limits) else @total(memory)
+}
+
+// Visits families until none is left, and then returns none. Otherwise it says why it stopped, and
+// can go on later unless it's blocked.
+fn Survey.explore(edit self, limits: Limits) -> Tally? {
+  proved require @is_on_track()
+  claim result is not some(:exactly(_))
+  claim if result is not some(:blocked) {
+    @is_on_track() and every Survey.advance(_) returned is_clear { is_clear }
   }
 
   claim every start: Diagram {
-    if result is :exactly(_) and (old self).is_from(start) { is_stuck(start) }
+    if (old self).is_from(start) { @is_from(start) }
   }
 
-  while @diagrams <= seen.max_capacity {
+  claim if result is none { last Survey.is_finished returned true }
+  claim every start: Diagram {
+    if result is none and (old self).is_from(start) { is_stuck(start) }
+  }
+
+  while not @is_finished() {
     invariant @is_on_track()
     invariant every start: Diagram {
       if (old self).is_from(start) { @is_from(start) }
     }
 
-    if @bytes() > memory { return :too_large }
-    if @work() > most_work { return :paused }
-    if @is_finished() {
-      proof @waiting.empty_has_nothing()
-      prove every start: Diagram {
-        if @is_from(start) { is_stuck(start) }
-      } by {
-        explored_is_stuck(@families.layouts(), start)
-      }
-
-      count = @exact_count(seen.max_capacity, memory) else return :too_large
-      return if count > seen.max_capacity { :too_many } else { :exactly(count) }
-    }
-
-    if not @advance(seen.max_capacity) { return :blocked }
+    if @limit_passed(limits) is some(stop) { return stop }
+    if not @advance() { return :blocked }
   }
 
-  :too_many
+  proof @waiting.empty_has_nothing()
+  prove every start: Diagram {
+    if @is_from(start) { is_stuck(start) }
+  } by {
+    explored_is_stuck(@families.layouts(), start)
+  }
+
+  none
+}
+
+fn Survey.limit_passed(self, limits: Limits) -> Tally? {
+  if limits.diagrams is some(most) and @diagrams > most { return :too_many }
+  if limits.families is some(most) and @families.size > most { return :too_large }
+  if @bytes() > limits.memory { return :too_large }
+  if limits.work is some(most) and @work() > most { return :paused }
+  none
 }
 
 // Flipping the grid about its diagonal changes no count, but may give far larger families. The way
-// that has them in a short trial comes first.
-fn Survey.both_ways(start: Diagram, capacity: Int) -> (Survey, Survey)? {
-  proved require 5 <= start.size() <= bounds.max_size
+// that has them in a short trial comes first. Returns none if a trial is blocked, or if the grid is
+// of a size that the survey doesn't take.
+fn Survey.both_ways(start: Diagram, capacity: seen.Capacity) -> (Survey, Survey)? {
   claim if result is some((likelier, other)) {
     likelier.is_on_track()
       and likelier.is_from(start)
@@ -205,13 +213,15 @@ fn Survey.both_ways(start: Diagram, capacity: Int) -> (Survey, Survey)? {
       and other.is_from(start)
   }
 
+  if not (5 <= start.size() <= bounds.max_size) { return none }
+
   first = try Survey.tried(start, capacity)
   second = try Survey.tried(start.flipped(), capacity)
   is_first_better = first.diagrams * second.visited() >= second.diagrams * first.visited()
   if is_first_better { (first, second) } else { (second, first) }
 }
 
-fn Survey.tried(diagram: Diagram, capacity: Int) -> Survey? {
+fn Survey.tried(diagram: Diagram, capacity: seen.Capacity) -> Survey? {
   proved require 5 <= diagram.size() <= bounds.max_size
   claim if result is some(survey) {
     survey.is_on_track() and is_among(survey.families.layouts(), diagram)
@@ -222,7 +232,7 @@ fn Survey.tried(diagram: Diagram, capacity: Int) -> Survey? {
   proof tour.rows_are_drawn(places.columns, places.rows, diagram)
   start = Family.of(places)
   prove start.layout(ring.size).has_member(start.layout(ring.size), diagram)
-  var survey = Survey { ring, families: Families.new(ring.size) }
+  var survey = Survey { ring, capacity, families: Families.new(ring.size) }
   var walls: Bounds = [[0; 32]; 32]
   ring.walls(start, edit walls)
   hash = ring.hash(start.rows, ring.wall_sums(walls, ring.winding(start.columns)))
@@ -230,7 +240,7 @@ fn Survey.tried(diagram: Diagram, capacity: Int) -> Survey? {
   while not survey.is_finished() and survey.visited() < trial_families {
     invariant survey.is_on_track() and is_among(survey.families.layouts(), diagram)
 
-    if not survey.advance(capacity) { return none }
+    if not survey.advance() { return none }
   }
 
   survey
@@ -255,7 +265,7 @@ fn Survey.held_bytes(self) -> Int { @families.bytes() + @waiting.bytes() + 16 * 
 fn Survey.bytes(self) -> Int { @held_bytes() + 2 * @families.bytes() + 2048 * @batch_size() }
 
 // Visits a batch of families. Returns false if one has a kink, or can't be counted.
-fn Survey.advance(edit self, capacity: Int) -> Bool {
+fn Survey.advance(edit self) -> Bool {
   proved require @is_on_track()
   claim if result { @is_on_track() }
   claim every diagram: Diagram {
@@ -263,7 +273,7 @@ fn Survey.advance(edit self, capacity: Int) -> Bool {
   }
 
   batch = @take_batch()
-  is_counting = @diagrams <= capacity
+  is_counting = @diagrams <= @capacity
   reports = parallel.filled_by(batch.size.ceil_div(families_per_job), index => {
     visit(@ring, @families, job_of(batch, index), is_counting)
   })
@@ -457,9 +467,12 @@ inline fn rank_of(orders: Int) -> i32 {
   i32(-4 * width - ((orders << 3 >> width) & 3))
 }
 
-// Only exact up to the capacity. Returns none if a symmetric family doesn't fit in memory.
-fn Survey.exact_count(self, capacity: Int, memory: Int) -> Int? {
-  if @diagrams > capacity { return @diagrams }
+// For a survey that has no family left. It's too large if a symmetric one can't be listed in
+// memory.
+fn Survey.total(self, memory: Int) -> Tally {
+  claim if result is :exactly(count) { count <= @capacity }
+
+  if @diagrams > @capacity { return :too_many }
 
   spare = max(memory - @families.bytes(), 0)
   extras = parallel.filled_by(min(@symmetric.size, listing_jobs), job => {
@@ -468,8 +481,12 @@ fn Survey.exact_count(self, capacity: Int, memory: Int) -> Int? {
 
   // A job that didn't fit in its share is run again by itself.
   var count = @diagrams
-  for job, extra in extras { count += try (extra else @list_symmetric(job, spare)) }
-  count
+  for job, extra in extras {
+    more = extra else @list_symmetric(job, spare) else return :too_large
+    count += more
+  }
+
+  if count > @capacity { :too_many } else { :exactly(count) }
 }
 
 // How many more diagrams one job's symmetric families have than they were counted for.

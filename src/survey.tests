@@ -45,7 +45,7 @@ test "it gives up before it takes more memory than it may" {
 
 test "it gives up with half of the memory that it ends up counting" {
   var whole = (Survey.both_ways(trefoils(3), 1 << 20) else panic("three trefoils have no kink")).0
-  while not whole.is_finished() { expect whole.advance(1 << 20) }
+  while not whole.is_finished() { expect whole.advance() }
   expect settle(trefoils(3), 1 << 20, whole.bytes() / 2) is none
 }
 
@@ -62,8 +62,8 @@ test "a full count is the search's, and there's none if there's a kink" (size: S
   set_time_limit(120s)
   for start in [loop_without_kink(min(size, 11), seed), stuck_loop(size, seed)] {
     match search.find_kink(start, :tightest, 200_000) {
-      :swaps(_) => expect count_all(start, 16 << 20) is none
-      :no_kink(count) => expect count_all(start, 16 << 20) == :no_kink(count)
+      :swaps(_) => expect count_all(start, 16 << 20) is :blocked | :too_large
+      :no_kink(count) => expect count_all(start, 16 << 20) == :exactly(count)
       :out_of_room(_) => {}
     }
   }
@@ -72,8 +72,8 @@ test "a full count is the search's, and there's none if there's a kink" (size: S
 // The trial alone gets to the end of these, before the memory is first looked at.
 test "even the smallest count isn't given without the memory for it" {
   start = each(trefoil(), made([5, 0, 3, 4, 2, 1], [2, 4, 5, 1, 0, 3]))
-  expect count_all(start, 1000) is none
-  expect count_all(start, 100_000) is some(:no_kink(_))
+  expect count_all(start, 1000) == :too_large
+  expect count_all(start, 100_000) is :exactly(_)
 }
 
 test "a count that doesn't fit the likelier way round is tried the other way" {
@@ -82,9 +82,10 @@ test "a count that doesn't fit the likelier way round is tried the other way" {
     [14, 3, 13, 2, 12, 9, 1, 4, 6, 0, 5, 8, 7, 11, 10],
   )
   var likelier = (Survey.both_ways(start, seen.max_capacity) else panic("it has no kink")).0
-  expect likelier.count(150_000, Int.max_value()) == :too_large
-  expect count_all(start, 150_000) == search.find_kink(start, :tightest, plenty)
-  expect count_all(start, 100_000) is none
+  expect likelier.count(150_000) == :too_large
+  expect count_all(start, 150_000) is :exactly(count)
+    and search.find_kink(start, :tightest, plenty) == :no_kink(count)
+  expect count_all(start, 100_000) == :too_large
 }
 
 test "pausing a count to try the other way round loses no answer" (
@@ -103,6 +104,6 @@ test "a count is paused before a long listing, and can go on" {
   var (one, other) =
     Survey.both_ways(symmetric_knot(), seen.max_capacity) else panic("it has no kink")
   expect one.count(plenty, 5000) == :paused and one.families.size < 1000
-  expect one.count(plenty, Int.max_value()) == :exactly(21_179)
+  expect one.count(plenty) == :exactly(21_179)
   expect other.quick_count(plenty, 1) is none and other.quick_count(plenty, quick_work) == 21_179
 }

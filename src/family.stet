@@ -102,22 +102,22 @@ pub inline fn Ring.walls(self, family: Family, edit walls: Bounds) {
   }
 }
 
-// Works out a family's walls, and its reach, which is all the bounds that they imply.
-pub inline fn Ring.measure(self, family: Family, edit walls: Bounds, edit reach: Bounds) {
+// Works out a family's walls, and all the bounds that they imply.
+pub inline fn Ring.measure(self, family: Family, edit walls: Bounds, edit implied: Bounds) {
   proved require family.is_sound(@size)
   claim are_walls(walls, @size, family.layout(@size))
-    and is_reach(reach, @size, family.layout(@size))
+    and are_implied(implied, @size, family.layout(@size))
 
   @walls(family, edit walls)
-  for i in 0..@size { reach[i] = walls[i] }
+  for i in 0..@size { implied[i] = walls[i] }
   proof layouts.laps_are_few(family.layout(@size))
-  bounds.close(edit reach, @size)
+  bounds.close(edit implied, @size)
 }
 
 // Whether any member has a strand one cell long.
-pub inline fn Ring.has_kink(self, family: Family, reach: Bounds) -> Bool {
-  proved require family.is_sound(@size), is_reach(reach, @size, family.layout(@size))
-  claim result or is_kinkless(family.layout(@size), reach, @size)
+pub inline fn Ring.has_kink(self, family: Family, implied: Bounds) -> Bool {
+  proved require family.is_sound(@size), are_implied(implied, @size, family.layout(@size))
+  claim result or is_kinkless(family.layout(@size), implied, @size)
 
   steps = @steps(family.rows)
   var is_short =
@@ -130,10 +130,10 @@ pub inline fn Ring.has_kink(self, family: Family, reach: Bounds) -> Bool {
   for i in 0..@size {
     invariant if is_short == 0 {
       short_columns == 0
-        and every done in 0..i { leeway(reach, done, around(done + 1, @size)) == 1 }
+        and every done in 0..i { leeway(implied, done, around(done + 1, @size)) == 1 }
     }
 
-    is_short |= u32(leeway(reach, i, @next[i] & 31) != 1)
+    is_short |= u32(leeway(implied, i, @next[i] & 31) != 1)
   }
 
   is_short != 0
@@ -301,12 +301,12 @@ pub inline fn Door.pair(self, index: Int) -> (Label, Label) {
 }
 
 // Lists the doors of a family with no kink.
-pub inline fn Ring.list_doors(self, family: Family, reach: Bounds, edit doors: List<Door>) {
-  proved require family.is_sound(@size), is_reach(reach, @size, family.layout(@size))
-  proved require is_kinkless(family.layout(@size), reach, @size)
+pub inline fn Ring.list_doors(self, family: Family, implied: Bounds, edit doors: List<Door>) {
+  proved require family.is_sound(@size), are_implied(implied, @size, family.layout(@size))
+  proved require is_kinkless(family.layout(@size), implied, @size)
   claim every door in doors { door.belongs_to(family.layout(@size)) }
   claim every line in 0..@size {
-    has_doors_at(doors, line, family.layout(@size), reach, @size)
+    has_doors_at(doors, line, family.layout(@size), implied, @size)
   }
 
   spec layout = family.layout(@size)
@@ -322,46 +322,46 @@ pub inline fn Ring.list_doors(self, family: Family, reach: Bounds, edit doors: L
   for line in 0..@size {
     (b, d) = (labels[line] & 31, labels[@next[line] & 31] & 31)
     spec earlier = doors
-    @add_doors(b, d, reach, edit doors)
+    @add_doors(b, d, implied, edit doors)
     prove every door in doors { earlier.has(door) or door.belongs_to(layout) } by {
-      if not earlier.has(door) { door_in_reach_belongs(door, layout, reach, @size, b, d) }
+      if not earlier.has(door) { door_within_belongs(door, layout, implied, @size, b, d) }
     }
   }
 }
 
 // Rows b and d can swap unless their ends alternate, and they don't just when the four distances'
 // laps cancel out.
-inline fn Ring.add_doors(self, b: u8, d: u8, reach: Bounds, edit doors: List<Door>) {
+inline fn Ring.add_doors(self, b: u8, d: u8, implied: Bounds, edit doors: List<Door>) {
   proved require b < @size, d < @size, b != d, not are_neighbors(b, d, @size)
   claim every door in old doors { doors.has(door) }
   claim every door in doors {
-    (old doors).has(door) or door.is_between(b, d, @size) and door.is_within(reach)
+    (old doors).has(door) or door.is_between(b, d, @size) and door.is_within(implied)
   }
 
   claim every door: Door {
-    if door.is_needed(b, d, reach, @size) { doors.has(door) }
+    if door.is_needed(b, d, implied, @size) { doors.has(door) }
   }
 
   (a, c) = (@previous[b] & 31, @previous[d] & 31)
-  (least_ac, least_ad) = (1 - Int(reach[c][a]), 1 - Int(reach[d][a]))
-  (least_bc, least_bd) = (1 - Int(reach[c][b]), 1 - Int(reach[d][b]))
-  slack = (reach[a][c] - least_ac)
-    + (reach[a][d] - least_ad)
-    + (reach[b][c] - least_bc)
-    + (reach[b][d] - least_bd)
+  (least_ac, least_ad) = (1 - Int(implied[c][a]), 1 - Int(implied[d][a]))
+  (least_bc, least_bd) = (1 - Int(implied[c][b]), 1 - Int(implied[d][b]))
+  slack = (implied[a][c] - least_ac)
+    + (implied[a][d] - least_ad)
+    + (implied[b][c] - least_bc)
+    + (implied[b][d] - least_bd)
 
-  for ac in least_ac..reach[a][c] + 1 {
+  for ac in least_ac..implied[a][c] + 1 {
     // Three of the distances fix the fourth, so these loops meet every door.
-    invariant are_added(old doors, doors, b, d, reach, @size, ac, least_ad, least_bc)
+    invariant are_added(old doors, doors, b, d, implied, @size, ac, least_ad, least_bc)
 
-    for ad in least_ad..reach[a][d] + 1 {
-      invariant are_added(old doors, doors, b, d, reach, @size, ac, ad, least_bc)
+    for ad in least_ad..implied[a][d] + 1 {
+      invariant are_added(old doors, doors, b, d, implied, @size, ac, ad, least_bc)
 
-      for bc in least_bc..reach[b][c] + 1 {
-        invariant are_added(old doors, doors, b, d, reach, @size, ac, ad, bc)
+      for bc in least_bc..implied[b][c] + 1 {
+        invariant are_added(old doors, doors, b, d, implied, @size, ac, ad, bc)
 
         bd = ad + bc - ac
-        if not (least_bd <= bd <= reach[b][d]) { continue }
+        if not (least_bd <= bd <= implied[b][d]) { continue }
         door = Door {
           rows: [b, d],
           firsts: [a, b],
@@ -369,21 +369,21 @@ inline fn Ring.add_doors(self, b: u8, d: u8, reach: Bounds, edit doors: List<Doo
           laps: [Laps(ac), Laps(ad), Laps(bc), Laps(bd)],
         }
 
-        if slack <= 1 or door.is_used(reach, @size) { doors.push(door) }
+        if slack <= 1 or door.is_used(implied, @size) { doors.push(door) }
       }
     }
   }
 }
 
 // Whether any member has all four distances at once.
-fn Door.is_used(self, reach: Bounds, size: Side) -> Bool {
+fn Door.is_used(self, implied: Bounds, size: Side) -> Bool {
   proved require @is_between(@rows[0], @rows[1], size)
-  claim if @is_reached(reach, size) { result }
+  claim if @is_reached(implied, size) { result }
 
   labels = [@firsts[0] & 31, @firsts[1] & 31, @seconds[0] & 31, @seconds[1] & 31]
   var four = [[0; 4]; 4]
   for i in 0..4 {
-    for j in 0..4 { four[i][j] = reach[labels[i]][labels[j]] }
+    for j in 0..4 { four[i][j] = implied[labels[i]][labels[j]] }
   }
 
   for index in 0..4 {
@@ -462,9 +462,9 @@ pub inline fn Ring.sums_beyond(self, door: Door, walls: Bounds, sums: Lanes, win
 
 // The family on the other side of a door. If this one's own columns aren't at the door, it looks
 // for some that are. Those are checked in place of a proof, and it returns none if they're wrong.
-pub inline fn Ring.beyond(self, family: Family, reach: Bounds, door: Door) -> Family? {
-  proved require family.is_sound(@size), is_reach(reach, @size, family.layout(@size))
-  proved require is_kinkless(family.layout(@size), reach, @size),
+pub inline fn Ring.beyond(self, family: Family, implied: Bounds, door: Door) -> Family? {
+  proved require family.is_sound(@size), are_implied(implied, @size, family.layout(@size))
+  proved require is_kinkless(family.layout(@size), implied, @size),
     door.belongs_to(family.layout(@size))
   claim if result is some(next) {
     next.is_sound(@size)
@@ -479,15 +479,15 @@ pub inline fn Ring.beyond(self, family: Family, reach: Bounds, door: Door) -> Fa
   spec layout = family.layout(@size)
   var columns = copy family.columns
   if not door.has_at_it(columns) {
-    var near = copy reach
+    var near = copy implied
     for index in 0..4 {
       (a, b) = door.pair(index)
       bounds.hold(edit near, @size, a, b, door.laps[index])
     }
 
     columns = bounds.middle(near, @size)
-    if not (@is_strictly_within(columns, reach) and door.has_at_it(columns)) { return none }
-    proof inside_is_kin(layout, reach, @size, Family { rows: family.rows, columns }.layout(@size))
+    if not (@is_strictly_within(columns, implied) and door.has_at_it(columns)) { return none }
+    proof inside_is_kin(layout, implied, @size, Family { rows: family.rows, columns }.layout(@size))
   }
 
   spec at_door = Family { rows: family.rows, columns }.layout(@size)
@@ -524,12 +524,12 @@ inline fn Door.has_at_it(self, columns: Spots) -> Bool {
   is_at_door
 }
 
-inline fn Ring.is_strictly_within(self, columns: Spots, reach: Bounds) -> Bool {
+inline fn Ring.is_strictly_within(self, columns: Spots, implied: Bounds) -> Bool {
   claim if result {
     every i in 0..@size {
       0 <= columns.places[i] < @size
         and -64 < columns.laps[i] < 64
-        and every j in 0..@size { i == j or 1 - columns.ahead(j, i) <= reach[i][j] }
+        and every j in 0..@size { i == j or 1 - columns.ahead(j, i) <= implied[i][j] }
     }
   }
 
@@ -547,14 +547,14 @@ inline fn Ring.is_strictly_within(self, columns: Spots, reach: Bounds) -> Bool {
     invariant every done in 0..i {
       every j in 0..32 {
         if is_outside[j] == 0 and j != done {
-          laps[j] -% laps[done] +% i8(places[j] >= places[done]) <= reach[done][j]
+          laps[j] -% laps[done] +% i8(places[j] >= places[done]) <= implied[done][j]
         }
       }
     }
 
     for j in 0..32 {
       ahead = laps[j] -% laps[i] +% i8(places[j] >= places[i])
-      is_outside[j] |= u8((ahead > reach[i][j]) & (u8(j) != u8(i)))
+      is_outside[j] |= u8((ahead > implied[i][j]) & (u8(j) != u8(i)))
     }
   }
 

@@ -31,20 +31,20 @@ fn check_against_members(start: Diagram) {
   ring = Ring.new(start.size())
   family = Family.of(Tour.of(start))
   walls = ring.walls_of(family)
-  var reach = copy walls, doors = List<Door>()
-  bounds.close(edit reach, ring.size)
+  var implied = copy walls, doors = List<Door>()
+  bounds.close(edit implied, ring.size)
 
   members = column_family(start)
   expect family.member(ring.size) == start
-  expect ring.has_kink(family, reach) == members.any(has_kink)
+  expect ring.has_kink(family, implied) == members.any(has_kink)
   if members.any(has_kink) { return }
 
   // The doors lead to the families that hold the members' neighbors, and to no others.
-  ring.list_doors(family, reach, edit doors)
+  ring.list_doors(family, implied, edit doors)
   var unmet = keys_of(row_swaps(members))
   neighbors = copy unmet
   for door in doors {
-    next = ring.beyond(family, reach, door) else panic("some member is at each door")
+    next = ring.beyond(family, implied, door) else panic("some member is at each door")
     var passed = copy walls
     ring.pass(door, edit passed)
     for i in 0..ring.size {
@@ -87,22 +87,22 @@ test "so does one with a door to a family that has kinks" {
 }
 
 // The survey would silently leave a loop to the search if this check were too strict.
-test "columns are strictly within a family's reach just when they're a member's" (
+test "columns are strictly within a family's implied bounds just when they're a member's" (
   size: SmallSide,
   seed: u32,
 ) {
   start = stuck_loop(size, seed)
   ring = Ring.new(start.size())
   family = Family.of(Tour.of(start))
-  var walls: Bounds = [[0; 32]; 32], reach: Bounds = [[0; 32]; 32]
-  ring.measure(family, edit walls, edit reach)
-  if ring.has_kink(family, reach) { return }
+  var walls: Bounds = [[0; 32]; 32], implied: Bounds = [[0; 32]; 32]
+  ring.measure(family, edit walls, edit implied)
+  if ring.has_kink(family, implied) { return }
 
-  expect ring.is_strictly_within(family.columns, reach)
-  expect ring.is_strictly_within(bounds.middle(reach, ring.size), reach)
+  expect ring.is_strictly_within(family.columns, implied)
+  expect ring.is_strictly_within(bounds.middle(implied, ring.size), implied)
   for label in 0..ring.size {
     var astray = copy family.columns
     astray.laps[label] += 1
-    expect not ring.is_strictly_within(astray, reach)
+    expect not ring.is_strictly_within(astray, implied)
   }
 }

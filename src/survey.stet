@@ -351,7 +351,7 @@ simd fn visit(ring: Ring, known: Families, job: [u64], is_counting: Bool) -> Rep
   claim if result is some(report) { is_reported(known, job, report) }
 
   var report = Report {}, counter = Counter.new(), doors = List<Door>(), hashes = List<u32>()
-  var walls: Bounds = [[0; 32]; 32], reach: Bounds = [[0; 32]; 32]
+  var walls: Bounds = [[0; 32]; 32], implied: Bounds = [[0; 32]; 32]
   for item in job { known.prefetch(Int(item)) }
   for done, item in job {
     invariant may_enter(known, report.arrivals)
@@ -362,14 +362,14 @@ simd fn visit(ring: Ring, known: Families, job: [u64], is_counting: Bool) -> Rep
 
     number = Int(item)
     here = known.get(number)
-    ring.measure(here, edit walls, edit reach)
-    if ring.has_kink(here, reach) { return none }
+    ring.measure(here, edit walls, edit implied)
+    if ring.has_kink(here, implied) { return none }
 
-    ring.list_doors(here, reach, edit doors)
+    ring.list_doors(here, implied, edit doors)
     hash_beyond(ring, known, here, walls, doors, edit hashes)
     symmetries = ring.matches(here.rows, walls, here)
     for hash in hashes { known.prefetch_match(hash) }
-    orders = if is_counting { try counter.count(reach, ring.size) } else { 0 }
+    orders = if is_counting { try counter.count(implied, ring.size) } else { 0 }
     report.diagrams += orders / symmetries
     if symmetries > 1 and is_counting {
       report.symmetric.push(Symmetric { number, least: orders / symmetries })
@@ -385,7 +385,7 @@ simd fn visit(ring: Ring, known: Families, job: [u64], is_counting: Bool) -> Rep
 
       if is_known_beyond(ring, known, here, door, hashes[index], edit walls) { continue }
 
-      next = try ring.beyond(here, reach, door)
+      next = try ring.beyond(here, implied, door)
       spec so_far = report.arrivals
       report.arrivals.push(Arrival { family: next, hash: hashes[index], rank: rank_of(orders) })
       proof more_arrivals_do_no_harm(known, so_far, report.arrivals)
@@ -397,7 +397,7 @@ simd fn visit(ring: Ring, known: Families, job: [u64], is_counting: Bool) -> Rep
     proof more_arrivals_do_no_harm(known, earlier_arrivals, report.arrivals)
     proof doors_explore_family(
       layout,
-      reach,
+      implied,
       ring.size,
       doors,
       with_arrivals(known, report.arrivals),

@@ -49,29 +49,29 @@ pub spec fn Door.is_open_to(self, layout: Layout) -> Bool {
 }
 
 // Whether some arrangement within the bounds is at the door.
-pub spec fn Door.is_reached(self, reach: Bounds, size: Side) -> Bool {
+pub spec fn Door.is_reached(self, implied: Bounds, size: Side) -> Bool {
   any layout: Layout {
     layout.size() == size
       and is_lineup(layout.places)
-      and bounds.is_met(reach, size, layout)
+      and bounds.is_met(implied, size, layout)
       and @is_open_to(layout)
   }
 }
 
 // The rows' ends don't alternate just when the four distances' laps cancel out.
-spec fn Door.is_needed(self, b: Int, d: Int, reach: Bounds, size: Side) -> Bool {
+spec fn Door.is_needed(self, b: Int, d: Int, implied: Bounds, size: Side) -> Bool {
   @is_between(b, d, size)
     and Int(@laps[0]) + @laps[3] == Int(@laps[1]) + @laps[2]
-    and @is_reached(reach, size)
+    and @is_reached(implied, size)
 }
 
-spec fn Door.is_within(self, reach: Bounds) -> Bool {
+spec fn Door.is_within(self, implied: Bounds) -> Bool {
   every index in 0..4 {
     @first(index) < 32
       and @second(index) < 32
-      and 1 - reach[@second(index)][@first(index)]
+      and 1 - implied[@second(index)][@first(index)]
         <= @laps[index]
-        <= reach[@first(index)][@second(index)]
+        <= implied[@first(index)][@second(index)]
   }
 }
 
@@ -256,23 +256,23 @@ proof fn door_leads_to_one_family(door: Door, layout: Layout, a: Layout, b: Layo
   }
 }
 
-// Columns that are strictly within a kinkless family's reach are those of a member.
-proof fn inside_is_kin(layout: Layout, reach: Bounds, size: Side, inside: Layout) {
+// Columns that are strictly within a kinkless family's implied bounds are those of a member.
+proof fn inside_is_kin(layout: Layout, implied: Bounds, size: Side, inside: Layout) {
   require layout.is_sound(),
     layout.size() == size,
-    is_reach(reach, size, layout),
-    is_kinkless(layout, reach, size)
+    are_implied(implied, size, layout),
+    is_kinkless(layout, implied, size)
   require inside.rows == layout.rows, inside.laps.size == size, inside.places.size == size
   require every i in 0..size { 0 <= inside.places[i] < size }
   require every i in 0..size {
-    every j in 0..size { i == j or 1 - inside.ahead(j, i) <= reach[i][j] }
+    every j in 0..size { i == j or 1 - inside.ahead(j, i) <= implied[i][j] }
   }
 
   claim inside.is_sound() and inside.is_kin(layout)
 
-  kin_are_in_reach(layout, reach, size, layout)
+  kin_meet_implied(layout, implied, size, layout)
   prove every i in 0..size {
-    every j in 0..size { reach[i][j] <= wall(layout, i, j) }
+    every j in 0..size { implied[i][j] <= wall(layout, i, j) }
   }
 
   prove every i in 0..size {
@@ -284,22 +284,22 @@ proof fn inside_is_kin(layout: Layout, reach: Bounds, size: Side, inside: Layout
   }
 }
 
-proof fn door_in_reach_belongs(
+proof fn door_within_belongs(
   door: Door,
   layout: Layout,
-  reach: Bounds,
+  implied: Bounds,
   size: Side,
   b: Int,
   d: Int,
 ) {
-  require layout.is_sound(), layout.size() == size, is_reach(reach, size, layout)
+  require layout.is_sound(), layout.size() == size, are_implied(implied, size, layout)
   require door.is_between(b, d, size),
     layout.rows[d] == around(layout.rows[b] + 1, size),
-    door.is_within(reach)
+    door.is_within(implied)
   claim door.belongs_to(layout)
 
   prove every i in 0..size {
-    every j in 0..size { reach[i][j] <= wall(layout, i, j) }
+    every j in 0..size { implied[i][j] <= wall(layout, i, j) }
   }
 
   prove every index in 0..4 {
@@ -317,14 +317,14 @@ pub spec fn has_doors_at(
   doors: [Door],
   line: Int,
   layout: Layout,
-  reach: Bounds,
+  implied: Bounds,
   size: Side,
 ) -> Bool {
   every door: Door {
     if door.is_needed(
       tour.label_at(layout.rows, line),
       tour.label_at(layout.rows, around(line + 1, size)),
-      reach,
+      implied,
       size,
     ) {
       doors.has(door)
@@ -335,7 +335,7 @@ pub spec fn has_doors_at(
 // No swap of rows is missed.
 pub proof fn row_swap_has_door(
   layout: Layout,
-  reach: Bounds,
+  implied: Bounds,
   size: Side,
   doors: [Door],
   member: Layout,
@@ -345,9 +345,9 @@ pub proof fn row_swap_has_door(
 ) {
   require layout.is_sound(),
     layout.size() == size,
-    is_reach(reach, size, layout),
-    is_kinkless(layout, reach, size)
-  require every own in 0..size { has_doors_at(doors, own, layout, reach, size) }
+    are_implied(implied, size, layout),
+    is_kinkless(layout, implied, size)
+  require every own in 0..size { has_doors_at(doors, own, layout, implied, size) }
   require layout.has_member(member, from),
     may_swap(from, :row, line),
     is_swap_of(from, to, :row, line)
@@ -364,7 +364,7 @@ pub proof fn row_swap_has_door(
   prove layout.rows[d] == around(layout.rows[b] + 1, size)
   prove b != d and not are_neighbors(b, d, size)
   layouts.laps_are_few(member)
-  kin_are_in_reach(layout, reach, size, member)
+  kin_meet_implied(layout, implied, size, member)
   door = Door {
     rows: [u8(b), u8(d)],
     firsts: [u8(a), u8(b)],
@@ -380,7 +380,7 @@ pub proof fn row_swap_has_door(
   (p, q, r, s) = (member.places[a], member.places[b], member.places[c], member.places[d])
   prove p != q and p != r and p != s and q != r and q != s and r != s
   prove door.is_open_to(member)
-  prove door.is_needed(b, d, reach, size)
+  prove door.is_needed(b, d, implied, size)
   prove b == tour.label_at(layout.rows, layout.rows[b])
     and d == tour.label_at(layout.rows, around(layout.rows[b] + 1, size))
   prove doors.has(door) and door.lets_out(member, layout)
@@ -393,7 +393,7 @@ spec fn are_added(
   doors: [Door],
   b: Int,
   d: Int,
-  reach: Bounds,
+  implied: Bounds,
   size: Side,
   ac: Int,
   ad: Int,
@@ -401,10 +401,10 @@ spec fn are_added(
 ) -> Bool {
   (every door in earlier { doors.has(door) })
     and (every door in doors {
-      earlier.has(door) or door.is_between(b, d, size) and door.is_within(reach)
+      earlier.has(door) or door.is_between(b, d, size) and door.is_within(implied)
     })
     and every door: Door {
-      if door.is_needed(b, d, reach, size)
+      if door.is_needed(b, d, implied, size)
           and (door.laps[0] < ac
             or door.laps[0] == ac
               and (door.laps[1] < ad or door.laps[1] == ad and door.laps[2] < bc)) {

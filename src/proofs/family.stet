@@ -39,23 +39,23 @@ pub spec fn are_walls(walls: Bounds, size: Side, layout: Layout) -> Bool {
 }
 
 // Whether the bounds are as tight as a family's walls, and follow from them.
-pub spec fn is_reach(reach: Bounds, size: Side, layout: Layout) -> Bool {
+pub spec fn are_implied(implied: Bounds, size: Side, layout: Layout) -> Bool {
   any walls: Bounds {
-    are_walls(walls, size, layout) and bounds.tightens(walls, reach, size)
+    are_walls(walls, size, layout) and bounds.tightens(walls, implied, size)
   }
 }
 
 // No two joined rows are neighbors, and no two joined columns have room to pass each other.
-pub spec fn is_kinkless(layout: Layout, reach: Bounds, size: Side) -> Bool {
-  not has_short(layout.rows) and every i in 0..size { leeway(reach, i, around(i + 1, size)) == 1 }
+pub spec fn is_kinkless(layout: Layout, implied: Bounds, size: Side) -> Bool {
+  not has_short(layout.rows) and every i in 0..size { leeway(implied, i, around(i + 1, size)) == 1 }
 }
 
 // Then none of the family's members has a kink.
-pub proof fn no_kink_is_missed(layout: Layout, reach: Bounds, size: Side, diagram: Diagram) {
+pub proof fn no_kink_is_missed(layout: Layout, implied: Bounds, size: Side, diagram: Diagram) {
   require layout.is_sound(),
     layout.size() == size,
-    is_reach(reach, size, layout),
-    is_kinkless(layout, reach, size)
+    are_implied(implied, size, layout),
+    is_kinkless(layout, implied, size)
   require layout.holds(diagram)
   claim not shows_kink(diagram)
 
@@ -65,8 +65,8 @@ pub proof fn no_kink_is_missed(layout: Layout, reach: Bounds, size: Side, diagra
     tour.kinks_are_drawn(member.places, member.rows, diagram)
     tour.shift_keeps_walls(member.rows, layout.rows)
     prove every i in 0..size { not tour.is_short_at(member.places, i) } by {
-      joined_columns_stay_apart(layout, reach, size, member, i, around(i + 1, size))
-      joined_columns_stay_apart(layout, reach, size, member, around(i + 1, size), i)
+      joined_columns_stay_apart(layout, implied, size, member, i, around(i + 1, size))
+      joined_columns_stay_apart(layout, implied, size, member, around(i + 1, size), i)
     }
   }
 }
@@ -83,10 +83,10 @@ pub spec fn are_small(walls: Bounds, size: Side) -> Bool {
   }
 }
 
-pub proof fn kin_are_in_reach(layout: Layout, reach: Bounds, size: Side, member: Layout) {
-  require layout.is_sound(), layout.size() == size, is_reach(reach, size, layout)
+pub proof fn kin_meet_implied(layout: Layout, implied: Bounds, size: Side, member: Layout) {
+  require layout.is_sound(), layout.size() == size, are_implied(implied, size, layout)
   require member.is_sound(), member.is_kin(layout)
-  claim bounds.is_met(reach, size, member)
+  claim bounds.is_met(implied, size, member)
 
   layouts.kin_are_alike(member, layout)
   layouts.laps_are_few(member)
@@ -95,32 +95,32 @@ pub proof fn kin_are_in_reach(layout: Layout, reach: Bounds, size: Side, member:
   }
 }
 
-proof fn meeting_walls_is_in_reach(layout: Layout, reach: Bounds, size: Side, other: Layout) {
-  require is_reach(reach, size, layout), other.size() == size
+proof fn meeting_walls_meets_implied(layout: Layout, implied: Bounds, size: Side, other: Layout) {
+  require are_implied(implied, size, layout), other.size() == size
   require every i in 0..size {
     every j in 0..size { other.ahead(i, j) <= wall(layout, i, j) }
   }
 
-  claim bounds.is_met(reach, size, other)
+  claim bounds.is_met(implied, size, other)
 }
 
 // If they were neighbors they could swap, since no wall is between them, and that takes leeway.
 proof fn joined_columns_stay_apart(
   layout: Layout,
-  reach: Bounds,
+  implied: Bounds,
   size: Side,
   member: Layout,
   a: Int,
   b: Int,
 ) {
-  require layout.is_sound(), layout.size() == size, is_reach(reach, size, layout)
+  require layout.is_sound(), layout.size() == size, are_implied(implied, size, layout)
   require member.is_sound(), member.is_kin(layout), is_lineup(member.places)
-  require 0 <= a < size, 0 <= b < size, are_neighbors(a, b, size), leeway(reach, a, b) == 1
+  require 0 <= a < size, 0 <= b < size, are_neighbors(a, b, size), leeway(implied, a, b) == 1
   claim member.places[b] != around(member.places[a] + 1, size)
 
   if member.places[b] == around(member.places[a] + 1, size) {
     passed = member.with_swap(member.places[a])
-    kin_are_in_reach(layout, reach, size, member)
+    kin_meet_implied(layout, implied, size, member)
     layouts.kin_are_alike(member, layout)
     layouts.laps_are_few(member)
     layouts.swap_moves_one_pair(member, a, b)
@@ -128,7 +128,7 @@ proof fn joined_columns_stay_apart(
       every j in 0..size { passed.ahead(i, j) <= wall(layout, i, j) }
     }
 
-    meeting_walls_is_in_reach(layout, reach, size, passed)
+    meeting_walls_meets_implied(layout, implied, size, passed)
   }
 }
 

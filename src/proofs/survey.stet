@@ -114,16 +114,16 @@ proof fn more_arrivals_do_no_harm(known: Families, earlier: [Arrival], arrivals:
 
 proof fn doors_explore_family(
   layout: Layout,
-  reach: Bounds,
+  implied: Bounds,
   size: bounds.Side,
   doors: [Door],
   families: [Layout],
 ) {
   require layout.is_sound(),
     layout.size() == size,
-    family.is_reach(reach, size, layout),
-    family.is_kinkless(layout, reach, size)
-  require every line in 0..size { family.has_doors_at(doors, line, layout, reach, size) }
+    family.are_implied(implied, size, layout),
+    family.is_kinkless(layout, implied, size)
+  require every line in 0..size { family.has_doors_at(doors, line, layout, implied, size) }
   require every door in doors {
     door.belongs_to(layout) and leads_into(door, layout, families)
   }
@@ -133,7 +133,7 @@ proof fn doors_explore_family(
   prove every from: Diagram {
     if layout.holds(from) { not shows_kink(from) }
   } by {
-    family.no_kink_is_missed(layout, reach, size, from)
+    family.no_kink_is_missed(layout, implied, size, from)
   }
 
   prove every from: Diagram {
@@ -149,7 +149,7 @@ proof fn doors_explore_family(
       }
     }
   } by {
-    family.row_swap_has_door(layout, reach, size, doors, member, from, to, line)
+    family.row_swap_has_door(layout, implied, size, doors, member, from, to, line)
     prove every door in doors {
       if door.lets_out(member, layout)
           and door.rows[0] < size

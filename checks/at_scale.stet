@@ -2,12 +2,12 @@
 // survey takes, and with up to millions of diagrams. test/at_scale.sh runs it.
 import parallel
 import random
-import /src/bounds
 import /src/diagram { Axis, Diagram }
 import /src/quick_search
 import /src/search { Finding }
 import /src/survey
 import /src/tour { Tour }
+import /src/vectors
 
 const plenty = 1 << 30
 
@@ -135,5 +135,5 @@ fn compare_large(size: Int) {
 
 fn main() {
   parallel.each_index(large_sizes.size, index => compare_large(large_sizes[index]))
-  parallel.each_index(bounds.max_size - 6, index => compare_size(7 + index))
+  parallel.each_index(vectors.max_size - 6, index => compare_size(7 + index))
 }

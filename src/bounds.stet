@@ -6,16 +6,13 @@
 // "column j is less than 2 laps ahead of column i". Adding bounds up gives all that they imply.
 import masks
 import ./layouts { Layout }
+import ./vectors { Lanes, first_lanes }
 
-pub const max_size = 32
-pub type Side = Int where 5 <= it <= max_size
-pub type Label = Int where 0 <= it < max_size
-
-// A number for each label. The lanes past the grid's size mean nothing.
-pub type Lanes = [i8; 32]
+pub type Side = Int where 5 <= it <= vectors.max_size
+pub type Label = Int where 0 <= it < vectors.max_size
 
 // Column j is less than bounds[i][j] laps ahead of column i.
-pub type Bounds = [Lanes; 32]
+pub type Bounds = [Lanes<i8>; 32]
 
 // This bound is true of any two columns, and twice it still fits.
 pub const loose: i8 = 63
@@ -28,7 +25,7 @@ pub spec fn is_met(bounds: Bounds, size: Side, layout: Layout) -> Bool {
 
 // One arrangement: each column's whole laps, and its place in the next. Columns that can pass each
 // other may share a place.
-pub data Spots { laps: Lanes, places: Lanes }
+pub data Spots { laps: Lanes<i8>, places: Lanes<i8> }
 
 pub spec fn Spots.ahead(self, i: Int, j: Int) -> Int {
   require 0 <= i < 32, 0 <= j < 32
@@ -38,7 +35,7 @@ pub spec fn Spots.ahead(self, i: Int, j: Int) -> Int {
 
 // The least bounds on how far ahead of column i the others are. Those that share its place are
 // taken to be behind it.
-pub inline fn Spots.ahead_of(self, i: Label) -> Lanes {
+pub inline fn Spots.ahead_of(self, i: Label) -> Lanes<i8> {
   claim every j in 0..32 {
     if -64 < @laps[i] < 64 and -64 < @laps[j] < 64 { result[j] == @ahead(i, j) }
   }
@@ -50,8 +47,6 @@ pub inline fn Spots.ahead_of(self, i: Label) -> Lanes {
 
   ahead
 }
-
-pub inline fn first_lanes(size: Side) -> u32 { u32.max_value() >> (32 - size) }
 
 // Lowers each bound to the least that the others imply.
 pub inline fn close(edit bounds: Bounds, size: Side) {

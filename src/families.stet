@@ -3,11 +3,12 @@
 part proofs/families
 
 import masks
-import ./bounds { Bounds, Lanes, Side, Spots }
+import ./bounds { Bounds, Side, Spots }
 import ./family { Family, Ring }
 import ./layouts { Layout }
 import ./records
 import ./tour
+import ./vectors { Lanes, first_lanes }
 
 // Vector code reads this many labels at once, whatever the size.
 const padding = 32
@@ -68,7 +69,7 @@ pub inline fn Families.prefetch_match(self, hash: u32) {
 }
 
 // Whether the family with these rows and walls is here.
-pub inline fn Families.has(self, ring: Ring, rows: Lanes, walls: Bounds, hash: u32) -> Bool {
+pub inline fn Families.has(self, ring: Ring, rows: Lanes<i8>, walls: Bounds, hash: u32) -> Bool {
   proved require ring.size == @side, tour.is_lineup(family.numbers(rows, @side))
 
   // A family is never passed off as known.
@@ -166,7 +167,7 @@ inline fn Families.is_at(
 
   // Two ways to a family often arrive at the very same member.
   stored = @packed[number * @side..][..padding]
-  if (masks.bitmask_x32(j => stored[j] != packed[j]) & bounds.first_lanes(@side)) == 0 {
+  if (masks.bitmask_x32(j => stored[j] != packed[j]) & first_lanes(@side)) == 0 {
     prove every j in 0..@side { stored[j] == packed[j] }
     prove stored[..@side] == packed[..@side]
     prove @layouts()[number] == unpacked(stored[..@side]) by {

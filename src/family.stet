@@ -3,17 +3,18 @@
 part proofs/doors, proofs/family
 
 import masks
-import ./bounds { Bounds, Label, Lanes, Side, Spots, first_lanes, leeway }
+import ./bounds { Bounds, Label, Side, Spots, leeway }
 import ./diagram { Diagram }
 import ./layouts { Layout }
 import ./reach { are_neighbors, around, is_swap_of, may_swap, shows_kink }
 import ./tour { Tour, after, before, columns_alternate, has_short, is_lineup }
+import ./vectors { Lanes, first_lanes, picked }
 
 // `rows` has the place of each row.
-pub data Family { rows: Lanes, columns: Spots }
+pub data Family { rows: Lanes<i8>, columns: Spots }
 
 // What the vector code needs to know about a size of grid.
-pub type Ring { pub readonly size: Side, next: [u8; 32], previous: [u8; 32] }
+pub type Ring { pub readonly size: Side, next: Lanes<u8>, previous: Lanes<u8> }
   claim every i in 0..@size {
     @next[i] == around(i + 1, @size) and @previous[i] == around(i - 1, @size)
   }
@@ -25,14 +26,6 @@ pub fn Ring.new(size: Side) -> Ring {
   }
 
   Ring { size, next, previous }
-}
-
-inline fn picked(lanes: Lanes, from: [u8; 32]) -> Lanes {
-  claim every j in 0..32 { result[j] == lanes[from[j] & 31] }
-
-  var out = [i8(0); 32]
-  for j in 0..32 { out[j] = lanes[from[j] & 31] }
-  out
 }
 
 pub fn Family.of(tour: Tour) -> Family {
@@ -140,7 +133,7 @@ pub inline fn Ring.has_kink(self, family: Family, implied: Bounds) -> Bool {
 }
 
 // The distance from each row to the next, which is all that a shift leaves of their places.
-inline fn Ring.steps(self, rows: Lanes) -> Lanes {
+inline fn Ring.steps(self, rows: Lanes<i8>) -> Lanes<i8> {
   claim every j in 0..@size {
     if 0 <= rows[j] < @size and 0 <= rows[around(j + 1, @size)] < @size {
       result[j] == around(Int(rows[around(j + 1, @size)]) - rows[j], @size)
@@ -157,7 +150,7 @@ inline fn Ring.steps(self, rows: Lanes) -> Lanes {
 
 // The turns that would give `other` these rows, as a bit for each, of which some may be false
 // alarms. A turn adds the same amount to every label.
-inline fn Ring.likely_turns(self, steps: Lanes, other_steps: Lanes) -> u32 {
+inline fn Ring.likely_turns(self, steps: Lanes<i8>, other_steps: Lanes<i8>) -> u32 {
   following = picked(other_steps, @next)
   masks.bitmask_x32(j => (other_steps[j] == steps[0]) & (following[j] == steps[1]))
     & first_lanes(@size)
@@ -165,7 +158,7 @@ inline fn Ring.likely_turns(self, steps: Lanes, other_steps: Lanes) -> u32 {
 
 // In how many turns `other` is the family that has these rows and walls. That's 0 for another
 // family, and more than 1 only for a symmetric one.
-pub inline fn Ring.matches(self, rows: Lanes, walls: Bounds, other: Family) -> Int {
+pub inline fn Ring.matches(self, rows: Lanes<i8>, walls: Bounds, other: Family) -> Int {
   proved require is_lineup(numbers(rows, @size)), other.is_sound(@size), other.columns.laps[0] == 0
   claim result >= 0
   claim if result > 0 {
@@ -216,7 +209,7 @@ pub inline fn Ring.matches(self, rows: Lanes, walls: Bounds, other: Family) -> I
 }
 
 // The labels that come around past the last are a whole tour further on.
-inline fn Ring.turned(self, columns: Spots, from: [u8; 32]) -> Spots {
+inline fn Ring.turned(self, columns: Spots, from: Lanes<u8>) -> Spots {
   winding = @winding(columns)
   var laps = picked(columns.laps, from)
   for j in 0..32 {
@@ -257,7 +250,7 @@ inline fn Ring.is_within(self, columns: Spots, walls: Bounds) -> Bool {
 
 // For each column, the sum of its walls' laps, each counted on along the tour. A turn of the labels
 // only moves these around.
-pub inline fn Ring.wall_sums(self, walls: Bounds, winding: i8) -> Lanes {
+pub inline fn Ring.wall_sums(self, walls: Bounds, winding: i8) -> Lanes<i8> {
   var sums = [i8(0); 32]
   for i in 0..@size {
     for j in 0..32 {
@@ -270,7 +263,7 @@ pub inline fn Ring.wall_sums(self, walls: Bounds, winding: i8) -> Lanes {
 }
 
 // No shift or turn changes a family's hash.
-pub inline fn Ring.hash(self, rows: Lanes, wall_sums: Lanes) -> u32 {
+pub inline fn Ring.hash(self, rows: Lanes<i8>, wall_sums: Lanes<i8>) -> u32 {
   steps = @steps(rows)
   var own = [i8(0); 32]
   for j in 0..32 { own[j] = steps[j] +% wall_sums[j] +% (wall_sums[j] <<% 2) }
@@ -405,7 +398,7 @@ fn Door.is_used(self, implied: Bounds, size: Side) -> Bool {
   true
 }
 
-pub inline fn Door.rows_beyond(self, rows: Lanes) -> Lanes {
+pub inline fn Door.rows_beyond(self, rows: Lanes<i8>) -> Lanes<i8> {
   claim @exchanges(rows, result)
 
   (first, second) = (rows[@rows[0] & 31], rows[@rows[1] & 31])
@@ -443,7 +436,13 @@ pub inline fn Ring.pass(self, door: Door, edit walls: Bounds) {
   }
 }
 
-pub inline fn Ring.sums_beyond(self, door: Door, walls: Bounds, sums: Lanes, winding: i8) -> Lanes {
+pub inline fn Ring.sums_beyond(
+  self,
+  door: Door,
+  walls: Bounds,
+  sums: Lanes<i8>,
+  winding: i8,
+) -> Lanes<i8> {
   var beyond = copy sums
   for index in 0..4 {
     (a, b) = door.pair(index)

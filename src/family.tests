@@ -6,7 +6,7 @@ fn Ring.walls_of(self, family: Family) -> Bounds {
   walls
 }
 
-fn Ring.sums_of(self, family: Family) -> Lanes {
+fn Ring.sums_of(self, family: Family) -> Lanes<i8> {
   @wall_sums(@walls_of(family), @winding(family.columns))
 }
 

@@ -12,7 +12,6 @@
 import masks
 import parallel
 import cpu/simd512
-import ./bounds
 import ./diagram { Diagram }
 import ./lineups
 import ./packing { Packing }
@@ -22,6 +21,7 @@ import ./search { Finding }
 import ./seen { Seen }
 import ./terrain { Point, Terrain }
 import ./tour { Tour }
+import ./vectors
 
 // The search has to see this many diagrams first, to show where the water runs to.
 const first_look = 4096
@@ -61,7 +61,7 @@ type Outcome = overflows | spills(Spill) | unknown
 
 // Returns what `quick_search.find_kink` does in the tightest order.
 pub fn find_kink(start: Diagram, capacity: seen.Capacity, memory: Int) -> Finding? {
-  require start.size() <= bounds.max_size
+  require start.size() <= vectors.max_size
 
   // It only says that there's no kink if no diagram was turned away for lack of room.
   claim if result is some(:no_kink(_)) {

@@ -14,6 +14,7 @@ import ./seen { Seen }
 import ./tour {
   Tour, after, before, differ_by_shift, draws, has_short, is_lineup, is_period, turned, with_swap,
 }
+import ./vectors { Lanes, first_lanes, picked }
 
 // Column i of the one lineup has its X in row i + twist of the other.
 data Pair { columns: Int, rows: Int, twist: Int }
@@ -78,7 +79,7 @@ pub fn find_kink(start: Diagram, order: Order, capacity: seen.Capacity, memory: 
   claim if result is some(:no_kink(_)) { reach.is_stuck(start) }
 
   if start.size() > lineups.max_size { return none }
-  if start.size() > small_size { return run_to_end(start, order, capacity, memory, false) }
+  if start.size() > vectors.max_size { return run_to_end(start, order, capacity, memory, false) }
   confirmed(try run_to_end(start, order, capacity, memory, true), start, order, capacity, memory)
 }
 
@@ -126,7 +127,7 @@ pub fn Search.new(
   capacity: seen.Capacity,
   takes_shortcuts: Bool,
 ) -> Search {
-  require diagram.size() <= if takes_shortcuts { small_size } else { lineups.max_size }
+  require diagram.size() <= if takes_shortcuts { vectors.max_size } else { lineups.max_size }
   claim takes_shortcuts or (result.is_thorough() and result.is_from(diagram))
 
   size = diagram.size()
@@ -203,7 +204,7 @@ pub fn Search.next_rank(self) -> Int { @expansions.last()?.rank else Int.max_val
 // Visits each diagram of a small grid that's been seen but not expanded, and whose rank is in
 // `from..=to`. Returns false as soon as a visit does.
 pub fn Search.visit_waiting(self, from: Int, to: Int, visit: fn(Tour, Int) -> Bool) -> Bool {
-  require @size <= small_size
+  require @size <= vectors.max_size
 
   var tour = copy @start
   for rank in from..=to {
@@ -232,7 +233,7 @@ pub fn Search.bytes(self) -> Int {
 // Links are over half of what a large grid's lineups take, and can be worked out again. That's far
 // faster than starting over with the packed search, if the rest of this one then looks set to fit.
 fn Search.make_room(edit self, memory: Int) -> Bool {
-  if @bytes() > memory and @size > small_size {
+  if @bytes() > memory and @size > vectors.max_size {
     links = @columns.link_bytes() + @rows.link_bytes()
     at_end = F64(@bytes() - links) * F64(@seen.capacity) / F64(max(@seen.size, 1))
     if at_end + F64(links / 4) <= F64(memory) {

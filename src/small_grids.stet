@@ -3,8 +3,6 @@ part of quick_search
 
 import masks
 
-const small_size = 32
-
 // The swaps to try, as a bit for each line. They're counted from the anchor's column and row.
 data Plan { columns: u32, rows: u32, left: Int, top: Int }
 
@@ -14,23 +12,17 @@ const trace_shift = 8
 const trace_bits = u64(0xff00)
 
 // Where each line's X and O are, and then those of the next line.
-data Ends { x: [u8; 32], o: [u8; 32], next_x: [u8; 32], next_o: [u8; 32] }
+data Ends { x: Lanes<u8>, o: Lanes<u8>, next_x: Lanes<u8>, next_o: Lanes<u8> }
 
-inline fn narrowed(items: [u16], start: Int) -> [u8; 32] {
+inline fn narrowed(items: [u16], start: Int) -> Lanes<u8> {
   wide = items[start..][..32]
   var lanes = [u8(0); 32]
   for j in 0..32 { lanes[j] = u8.wrap(wide[j]) }
   lanes
 }
 
-inline fn picked(lanes: [u8; 32], from: [u8; 32]) -> [u8; 32] {
-  var out = [u8(0); 32]
-  for j in 0..32 { out[j] = lanes[from[j] & 31] }
-  out
-}
-
 // Adds an amount of up to `size` to each lane, counting around.
-inline fn moved_on(lanes: [u8; 32], amount: Int, size: Size) -> [u8; 32] {
+inline fn moved_on(lanes: Lanes<u8>, amount: Int, size: Size) -> Lanes<u8> {
   var out = [u8(0); 32]
   for j in 0..32 {
     sum = lanes[j] +% u8.wrap(amount)
@@ -40,15 +32,15 @@ inline fn moved_on(lanes: [u8; 32], amount: Int, size: Size) -> [u8; 32] {
   out
 }
 
-inline fn next_lines(size: Size) -> [u8; 32] {
+inline fn next_lines(size: Size) -> Lanes<u8> {
   var lines = [u8(0); 32]
   for j in 0..32 { lines[j] = u8(j) }
   moved_on(lines, 1, size)
 }
 
 inline fn Ends.of(
-  labels: [u8; 32],
-  across: [u8; 32],
+  labels: Lanes<u8>,
+  across: Lanes<u8>,
   x_turn: Int,
   o_turn: Int,
   size: Size,
@@ -59,7 +51,7 @@ inline fn Ends.of(
 }
 
 inline fn Ends.swaps(self, size: Size) -> u32 {
-  claim if size <= small_size {
+  claim if size <= vectors.max_size {
     every line in 0..size {
       reach.is_swap_rule(has_bit32(result, line), @x[line], @o[line], @next_x[line], @next_o[line])
     }
@@ -67,16 +59,14 @@ inline fn Ends.swaps(self, size: Size) -> u32 {
 
   masks.bitmask_x32(j => {
     ((@x[j] < @next_x[j]) != (@o[j] < @next_x[j])) == ((@x[j] < @next_o[j]) != (@o[j] < @next_o[j]))
-  }) & every_line(size)
+  }) & first_lanes(size)
 }
-
-inline fn every_line(size: Size) -> u32 { u32.wrap((u64(1) << (size & 63)) - 1) }
 
 inline fn bit(line: Int) -> u32 { u32(1) << (line & 31) }
 
 // Renumbers a set of lines so that `first` becomes line 0.
 inline fn counted_from(lines: u32, first: Int, size: Size) -> u32 {
-  u32.wrap((u64(lines) | (u64(lines) <<% (size & 63))) >> (first & 63)) & every_line(size)
+  u32.wrap((u64(lines) | (u64(lines) <<% (size & 63))) >> (first & 63)) & first_lanes(size)
 }
 
 // The column that `packing.find_anchor` picks.

@@ -8,7 +8,6 @@
 //
 // Throughout, `memory` is the most bytes that any search may take. A search's `room` is how far it
 // goes, which is as many diagrams as that many bytes would hold if each were packed.
-import ./bounds
 import ./descent
 import ./diagram { Axis, Diagram, Move }
 import ./flood
@@ -17,6 +16,7 @@ import ./reach
 import ./search { Finding, Order, Swap }
 import ./seen
 import ./survey
+import ./vectors
 import ./wander
 
 // The room for finding the fewest swaps, before settling for any that will do.
@@ -160,7 +160,7 @@ fn search_or_walk(diagram: Diagram, memory: Int) -> Finding? {
   // The full search starts as the short one does, so the short one is wasted if the walk finds
   // nothing. In a small grid the walk is quick, so all but a glance is put off until after it.
   room = short_room(memory)
-  is_put_off = diagram.size() <= bounds.max_size and room > glance_bytes
+  is_put_off = diagram.size() <= vectors.max_size and room > glance_bytes
   early = find_kink(diagram, :tightest, if is_put_off { glance_bytes } else { room }, memory)
   if early is not :out_of_room(_) { return early }
 
@@ -189,7 +189,7 @@ fn count_or_search(diagram: Diagram, memory: Int) -> Next {
 
 // The tightest search, for when it may go on for millions of diagrams.
 fn search_far(diagram: Diagram, room: Int, memory: Int) -> Finding {
-  if diagram.size() > bounds.max_size { return find_kink(diagram, :tightest, room, memory) }
+  if diagram.size() > vectors.max_size { return find_kink(diagram, :tightest, room, memory) }
   flood.find_kink(diagram, search.capacity(diagram.size(), room), memory)
     else search.find_kink(diagram, :tightest, room)
 }

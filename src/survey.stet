@@ -19,6 +19,7 @@ import ./rulings
 import ./search { Finding }
 import ./seen { Seen }
 import ./tour { Tour }
+import ./vectors
 
 // A batch of families is split into jobs, which read the table side by side. What they find is
 // then added to it on one core.
@@ -213,7 +214,7 @@ fn Survey.both_ways(start: Diagram, capacity: seen.Capacity) -> (Survey, Survey)
       and other.is_from(start)
   }
 
-  if not (5 <= start.size() <= bounds.max_size) { return none }
+  if not (5 <= start.size() <= vectors.max_size) { return none }
 
   first = try Survey.tried(start, capacity)
   second = try Survey.tried(start.flipped(), capacity)
@@ -222,7 +223,7 @@ fn Survey.both_ways(start: Diagram, capacity: seen.Capacity) -> (Survey, Survey)
 }
 
 fn Survey.tried(diagram: Diagram, capacity: seen.Capacity) -> Survey? {
-  proved require 5 <= diagram.size() <= bounds.max_size
+  proved require 5 <= diagram.size() <= vectors.max_size
   claim if result is some(survey) {
     survey.is_on_track() and is_among(survey.families.layouts(), diagram)
   }

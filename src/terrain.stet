@@ -1,12 +1,11 @@
 // A small diagram in vectors, with a lane for each label, and the slopes around it: which swaps it
 // allows, and what each adds to the cost that the tightest search ranks diagrams by.
 import masks
-import ./bounds { Label, Side, first_lanes }
+import ./bounds { Label, Side }
 import ./reach
 import ./search { Order }
 import ./tour { Tour, after, before }
-
-type Lanes = [u8; 32]
+import ./vectors { Lanes, first_lanes, picked }
 
 // A swap is named by the line that it moves on: a column by its label, and a row by that plus 32.
 // A set of swaps has a bit for each.
@@ -14,13 +13,19 @@ pub type SwapId = Int where 0 <= it < 64
 
 // One axis. `neighbors` has the label of the next line, and `joined` the place of the line that
 // shares a strand with this one, and has the label that the other axis pairs it with.
-data Lines { places: Lanes, neighbors: Lanes, joined: Lanes, slopes: [i8; 32] }
+data Lines { places: Lanes<u8>, neighbors: Lanes<u8>, joined: Lanes<u8>, slopes: Lanes<i8> }
 
 pub type Point { columns: Lines, rows: Lines, pub readonly allowed: u64 }
 
 // `longer` and `shorter` are what a strand's cost gains when the distance from its first end on to
 // its second goes up or down by 1. They leave out swaps that make a kink, so that slopes fit in i8.
-pub type Terrain { size: Side, next: Lanes, previous: Lanes, longer: Lanes, shorter: Lanes }
+pub type Terrain {
+  size: Side,
+  next: Lanes<u8>,
+  previous: Lanes<u8>,
+  longer: Lanes<u8>,
+  shorter: Lanes<u8>,
+}
 
 pub fn Terrain.new(size: Side) -> Terrain {
   costs = List.filled_by(size, distance => Order.tightest.cost(min(distance, size - distance)))
@@ -41,13 +46,7 @@ pub fn Terrain.new(size: Side) -> Terrain {
   terrain
 }
 
-inline fn picked(lanes: Lanes, from: Lanes) -> Lanes {
-  var out = [u8(0); 32]
-  for j in 0..32 { out[j] = lanes[from[j] & 31] }
-  out
-}
-
-inline fn Terrain.distances(self, from: Lanes, to: Lanes) -> Lanes {
+inline fn Terrain.distances(self, from: Lanes<u8>, to: Lanes<u8>) -> Lanes<u8> {
   var out = [u8(0); 32]
   for j in 0..32 {
     out[j] = min(to[j] -% from[j], to[j] -% from[j] +% u8(@size))
@@ -67,7 +66,7 @@ inline fn Terrain.lines_at(self, places: [Int], is_rows: Bool) -> Lines {
   @lines_of(lanes, picked(labels, picked(@next, lanes)), is_rows)
 }
 
-inline fn Terrain.lines_of(self, places: Lanes, neighbors: Lanes, is_rows: Bool) -> Lines {
+inline fn Terrain.lines_of(self, places: Lanes<u8>, neighbors: Lanes<u8>, is_rows: Bool) -> Lines {
   (next, previous) = (picked(places, @next), picked(places, @previous))
   (leaving, arriving) = (@distances(places, next), @distances(previous, places))
   var on = picked(@shorter, leaving), back = picked(@longer, leaving)

@@ -413,14 +413,14 @@ spec fn are_added(
     }
 }
 
-pub spec fn Door.exchanges(self, rows: Lanes, beyond: Lanes) -> Bool {
+pub spec fn Door.exchanges(self, rows: Lanes<i8>, beyond: Lanes<i8>) -> Bool {
   (first, second) = (rows[@rows[0] & 31], rows[@rows[1] & 31])
   every j in 0..32 {
     beyond[j] == if rows[j] == first { second } else if rows[j] == second { first } else { rows[j] }
   }
 }
 
-pub proof fn rows_are_passed(door: Door, family: Family, beyond: Lanes, size: Side) {
+pub proof fn rows_are_passed(door: Door, family: Family, beyond: Lanes<i8>, size: Side) {
   require family.is_sound(size),
     door.belongs_to(family.layout(size)),
     door.exchanges(family.rows, beyond)

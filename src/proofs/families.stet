@@ -26,7 +26,7 @@ pub spec fn Families.cover(self, layout: Layout) -> Bool {
   any stored in @layouts() { stored.covers(layout) }
 }
 
-proof fn Families.match_is_here(self, number: Int, rows: Lanes, walls: Bounds) {
+proof fn Families.match_is_here(self, number: Int, rows: Lanes<i8>, walls: Bounds) {
   require 0 <= number < @size
   require any turn in 0..@side {
     family.is_match(family.numbers(rows, @side), walls, @side, @layouts()[number].turned(turn))

@@ -1,7 +1,7 @@
 // What a family's walls are, why they miss no kink, and why a match is the same family.
 part of family
 
-pub spec fn numbers(lanes: Lanes, size: Side) -> [Int] {
+pub spec fn numbers(lanes: Lanes<i8>, size: Side) -> [Int] {
   opaque
 
   claim result.size == size and every i in 0..size { result[i] == lanes[i] }

@@ -3,9 +3,9 @@
 // answer in those cases, without listing the hundreds of neighbors that they pass by.
 import ./diagram { Axis, Diagram }
 import ./packing
-import ./permutation { wrapped }
+import ./permutation { after, before, wrapped }
 import ./search { Order, Swap }
-import ./tour { Tour, after, before }
+import ./tour { Tour }
 
 // Two slopes that aren't slopes.
 const blocked: i16 = 0x7fff

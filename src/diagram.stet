@@ -3,7 +3,7 @@
 // always passes over a horizontal one. Lines are numbered from 0 here, and from 1 for people.
 part moves
 
-import ./permutation { Permutation }
+import ./permutation { Permutation, after }
 import ./reach
 
 pub type Axis = column | row

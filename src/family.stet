@@ -6,8 +6,9 @@ import masks
 import ./bounds { Bounds, Label, Side, Spots, leeway }
 import ./diagram { Diagram }
 import ./layouts { Layout }
+import ./permutation { after, before }
 import ./reach { are_neighbors, around, is_swap_of, may_swap, shows_kink }
-import ./tour { Tour, after, before, columns_alternate, has_short, is_lineup }
+import ./tour { Tour, columns_alternate, has_short, is_lineup }
 import ./vectors { Lanes, first_lanes, picked }
 
 // `rows` has the place of each row.

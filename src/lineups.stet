@@ -6,11 +6,9 @@
 // amount to every label. A match always compares the whole lineups.
 part proofs/lineups
 
-import ./permutation { wrapped }
+import ./permutation { after, before, wrapped }
 import ./reach { around }
-import ./tour {
-  after, before, differ_by_shift, has_short, is_lineup, is_period, swapped, turned, with_swap,
-}
+import ./tour { differ_by_shift, has_short, is_lineup, is_period, swapped, turned, with_swap }
 
 pub const max_size = 0x7fff
 pub const max_count = 1 << 24

@@ -37,22 +37,19 @@ pub fn Diagram.is_untangled_by(self, moves: [Move]) -> Bool {
   current.is_plain()
 }
 
-// The last line's neighbor is the first, since a shift brings them together.
-pub inline fn Diagram.next_line(self, line: Int) -> Int {
-  if line == @size() - 1 { 0 } else { line + 1 }
-}
-
-// A line can swap with the next unless their strands' ends alternate.
+// A line can swap with the next unless their strands' ends alternate. The last line's neighbor is
+// the first, since a shift brings them together.
 pub inline fn Diagram.can_swap(self, axis: Axis, line: Int) -> Bool {
   require 0 <= line < @size()
 
   // To get past each other, one strand has to slide behind the other. It can't if each of them has
   // to stay in front, and then they'd have to pass through each other.
   claim result
-    == not (@straddles(axis, line, @next_line(line)) and @straddles(axis, @next_line(line), line))
+    == not (@straddles(axis, line, after(line, @size()))
+      and @straddles(axis, after(line, @size()), line))
   claim result == reach.may_swap(self, axis, line)
 
-  @can_pass(axis, line, @next_line(line))
+  @can_pass(axis, line, after(line, @size()))
 }
 
 // Whether two lines could swap if they were neighbors.
@@ -77,7 +74,7 @@ pub fn Diagram.swap(edit self, axis: Axis, line: Int) {
   claim @size() == (old self).size()
   claim reach.is_swap_of(old self, self, axis, line)
 
-  next = @next_line(line)
+  next = after(line, @size())
   @turn_to(axis)
   @x.exchange(line, next)
   @o.exchange(line, next)
@@ -87,7 +84,7 @@ pub fn Diagram.swap(edit self, axis: Axis, line: Int) {
 // The lengths of the strands that end on a line or the next. A swap there changes no others.
 pub inline fn Diagram.lengths_across(self, axis: Axis, line: Int) -> [Int; 4] {
   (a, b) = @ends(axis, line)
-  (c, d) = @ends(axis, @next_line(line))
+  (c, d) = @ends(axis, after(line, @size()))
   across = axis.across()
   [@length(across, a), @length(across, b), @length(across, c), @length(across, d)]
 }

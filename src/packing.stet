@@ -6,9 +6,8 @@
 part proofs/packing
 
 import ./diagram { Diagram }
-import ./permutation { wrapped }
+import ./permutation { after, wrapped }
 import ./reach
-import ./tour { after }
 
 type Bits = Int where 1 <= it <= 56
 

@@ -95,6 +95,15 @@ pub inline fn wrapped(number: Int, size: Size) -> Int {
   if number < 0 { number + size } else { number }
 }
 
+// The next line, label or place around the grid, and the one before it.
+pub inline fn after(number: Int, size: Size) -> Int {
+  if number == size - 1 { 0 } else { number + 1 }
+}
+
+pub inline fn before(number: Int, size: Size) -> Int {
+  if number == 0 { size - 1 } else { number - 1 }
+}
+
 // What a number becomes when a gap opens at `gap`, and when the one there closes.
 pub fn opened(number: Int, gap: Int) -> Int {
   if number >= gap { number + 1 } else { number }

@@ -6,14 +6,12 @@ part small_grids, proofs/pairs, proofs/quick_search
 import ./diagram { Axis, Diagram }
 import ./lineups { Lineups, Link }
 import ./packing
-import ./permutation { wrapped }
+import ./permutation { after, before, wrapped }
 import ./ranked { Ranked }
 import ./reach { around }
 import ./search { Finding, Order, Swap }
 import ./seen { Seen }
-import ./tour {
-  Tour, after, before, differ_by_shift, draws, has_short, is_lineup, is_period, turned, with_swap,
-}
+import ./tour { Tour, differ_by_shift, draws, has_short, is_lineup, is_period, turned, with_swap }
 import ./vectors { Lanes, first_lanes, picked }
 
 // Column i of the one lineup has its X in row i + twist of the other.

@@ -9,9 +9,9 @@
 //
 // This is only used to stop early with "out of room". It never decides that a loop is knotted.
 import ./diagram { Diagram }
-import ./permutation { wrapped }
+import ./permutation { after, wrapped }
 import ./seen
-import ./tour { Tour, after }
+import ./tour { Tour }
 
 // What a sweep across a front meets at strands `at` and `at + 1`, counting from the top.
 data Event { kind: Kind, at: Int }

@@ -257,7 +257,7 @@ pub fn column_family(start: Diagram) -> List<Diagram> {
     here = copy members[at]
     at += 1
     for line in 0..here.size() {
-      ((a, b), (c, d)) = (here.ends(:column, line), here.ends(:column, here.next_line(line)))
+      ((a, b), (c, d)) = (here.ends(:column, line), here.ends(:column, (line + 1) % here.size()))
       if a == d or b == c or not here.can_swap(:column, line) { continue }
       var next = copy here
       next.swap(:column, line)

@@ -2,9 +2,10 @@
 // allows, and what each adds to the cost that the tightest search ranks diagrams by.
 import masks
 import ./bounds { Label, Side }
+import ./permutation { after, before }
 import ./reach
 import ./search { Order }
-import ./tour { Tour, after, before }
+import ./tour { Tour }
 import ./vectors { Lanes, first_lanes, picked }
 
 // A swap is named by the line that it moves on: a column by its label, and a row by that plus 32.

@@ -5,6 +5,7 @@
 part proofs/tour
 
 import ./diagram { Axis, Diagram }
+import ./permutation { after }
 import ./reach { alternate, are_neighbors, around, exchanged }
 
 // The place of the column and of the row that have each label.
@@ -84,13 +85,4 @@ pub fn Tour.swap(edit self, axis: Axis, line: Int) {
 // Where a line at `place` is once two lines have swapped.
 pub inline fn swapped(place: Int, line: Int, next: Int) -> Int {
   if place == line { next } else if place == next { line } else { place }
-}
-
-// The next label or place, and the one before it.
-pub inline fn after(number: Int, size: Size) -> Int {
-  if number == size - 1 { 0 } else { number + 1 }
-}
-
-pub inline fn before(number: Int, size: Size) -> Int {
-  if number == 0 { size - 1 } else { number - 1 }
 }

@@ -5,6 +5,7 @@
 // numbers of laps apart, and so the arrangements are just the solutions of bounds like
 // "column j is less than 2 laps ahead of column i". Adding bounds up gives all that they imply.
 import masks
+import ./hashing
 import ./layouts { Layout }
 import ./vectors { Lanes, first_lanes }
 
@@ -192,7 +193,7 @@ inline fn Counter.count_orders(edit self, earlier: [u32; 32], size: Side, first:
     while ready != 0 {
       longer = columns | (ready & (0 -% ready))
       ready &= ready - 1
-      edit index = @recent[(longer *% 0x9e37_79b9) >> 22]
+      edit index = @recent[(longer *% hashing.factor_32) >> 22]
       if index < @prefixes.size and @prefixes[index].columns == longer {
         @prefixes[index].ways = min(@prefixes[index].ways + ways, countless)
       } else {

@@ -5,6 +5,7 @@ part proofs/families
 import masks
 import ./bounds { Bounds, Side, Spots }
 import ./family { Family, Ring }
+import ./hashing
 import ./layouts { Layout }
 import ./records
 import ./tour
@@ -197,7 +198,7 @@ inline fn Families.enter(edit self, slot: Slot) {
 
 // Homes are in the order of the mixed hashes, so growing passes through both tables in order.
 inline fn Families.home(self, hash: u32) -> Int {
-  Int((u64(hash) *% 0x9e37_79b9_7f4a_7c15).mul_high(u64(@slots.size)))
+  Int((u64(hash) *% hashing.factor).mul_high(u64(@slots.size)))
 }
 
 inline fn Families.next_slot(self, at: Int) -> Int { (at + 1) & (@slots.size - 1) }

@@ -13,6 +13,7 @@ import masks
 import parallel
 import cpu/simd512
 import ./diagram { Diagram }
+import ./hashing
 import ./lineups
 import ./packing { Packing }
 import ./quick_search { Search }
@@ -272,7 +273,7 @@ type Recent { keys: [Key; 512] = [[0; 64]; 512] }
 // Returns whether it was there already.
 inline fn Recent.note(edit self, terrain: Terrain, point: Point, cost: Int) -> Bool {
   key = terrain.key(point)
-  edit slot = @keys[((point.allowed +% u64.wrap(cost)) *% 0x9e37_79b9_7f4a_7c15) >> 55]
+  edit slot = @keys[((point.allowed +% u64.wrap(cost)) *% hashing.factor) >> 55]
   was_there = masks.bitmask_x64(j => slot[j] != key[j]) == 0
   slot = key
   was_there

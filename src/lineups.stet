@@ -6,6 +6,7 @@
 // amount to every label. A match always compares the whole lineups.
 part proofs/lineups
 
+import ./hashing
 import ./permutation { after, before, wrapped }
 import ./reach { around }
 import ./tour { differ_by_shift, has_short, is_lineup, is_period, swapped, turned, with_swap }
@@ -116,12 +117,21 @@ pub fn Lineups.is_nearly_full(self) -> Bool {
   @entries.size > max_count - (1 << 20) or @lines_written() > 1 << 31
 }
 
-// With the hash table at the most that it can be for so many entries.
+const bytes_per_entry = 20  // An Entry is four u32s and two u16s.
+const bytes_per_line = 6    // Each of `labels`, `places` and `swap_costs` has 2 bytes for a line.
+const bytes_per_link = 8    // A Link is a u32 and two u16s.
+
+// The hash table grows fourfold once it's half full, so an entry has at most eight slots of 4
+// bytes.
+const most_slot_bytes_per_entry = 32
+
 pub fn Lineups.bytes(self) -> Int {
-  (20 + 32) * @entries.size + 6 * @lines_written() + @link_bytes()
+  (bytes_per_entry + most_slot_bytes_per_entry) * @entries.size
+    + bytes_per_line * @lines_written()
+    + @link_bytes()
 }
 
-pub fn Lineups.link_bytes(self) -> Int { 8 * @links.size }
+pub fn Lineups.link_bytes(self) -> Int { bytes_per_link * @links.size }
 
 inline fn Lineups.lines_written(self) -> Int { @places.size - padding }
 
@@ -491,7 +501,7 @@ fn Lineups.sketch_of(self, start: Int) -> u32 {
 // A sketch doesn't see where its terms are, so in a regular lineup, thousands of others share it.
 // This reads all of an open lineup after a swap, and adds a term for each turn of it.
 fn Lineups.whole_hash(self, start: Int, line: Int) -> u32 {
-  base = u64(0x9e37_79b9_7f4a_7c15)
+  base = hashing.factor
   size = @size
   places = @places[start..start + size].map(place => swapped(place, line, after(line, size)))
   steps = List.filled_by(size, i => u64(@strand_term(places[i], places[after(i, size)])))
@@ -532,7 +542,7 @@ inline fn Lineups.neighbor_term(self, left: Int, right: Int) -> u32 {
 }
 
 inline fn scattered(number: Int) -> u32 {
-  product = u64.wrap(number) *% 0x9e37_79b9_7f4a_7c15
+  product = u64.wrap(number) *% hashing.factor
   u32(((product ^ (product >> 29)) *% product) >> 32)
 }
 

@@ -1,6 +1,7 @@
 // The keys that a search has seen, numbered in the order they came. They lie end to end in one
 // list, and a hash table of 4-byte slots finds them. A match always compares whole keys, so two
 // diagrams are never taken for each other.
+import ./hashing
 import ./records
 
 // A slot's low bits are a key's number plus 1, and the bits left over are from the key's hash, so
@@ -116,13 +117,11 @@ pub inline fn Seen.add(edit self, key: [u64], key_hash: u64) -> Addition {
   :added
 }
 
-// The factor is 2^64 over the golden ratio.
 pub inline fn hash(key: [u64]) -> u64 {
-  factor = u64(0x9e37_79b9_7f4a_7c15)
-  var mixed = factor
+  var mixed = hashing.factor
   for word in key {
     mixed ^= word
-    mixed = (mixed *% factor) ^ mixed.mul_high(factor)
+    mixed = (mixed *% hashing.factor) ^ mixed.mul_high(hashing.factor)
   }
 
   mixed

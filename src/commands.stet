@@ -1,23 +1,14 @@
 // The language that a player types, and that `moves` prints.
 import ./diagram { Axis, Move }
 
-// A move as it was typed, which may not be legal. Its lines are numbered from 1.
+// A move or a slide as it was typed, which may not be legal. Its lines are numbered from 1.
 pub type Attempt =
   | shift(axis: Axis, distance: Size)
   | swap(axis: Axis, first: Size, second: Size)
+  | slide(axis: Axis, from: Size, to: Size)
   | remove(axis: Axis, line: Size)
 
-pub type Command =
-  | attempt(Attempt)
-  | slide(axis: Axis, from: Size, to: Size)  // This is as it was typed too.
-  | undo
-  | hint
-  | step
-  | moves
-  | show
-  | help
-  | quit
-  | blank
+pub type Command = attempt(Attempt) | undo | hint | step | moves | show | help | quit | blank
 
 pub const help = [
   "swap rows 3 4   swap two neighboring rows",
@@ -49,7 +40,8 @@ pub fn parse(line: [u8]) -> Command? {
     ["shift", lines] => :attempt(:shift(try axis_named(lines), 1))
     ["shift", lines, distance] => :attempt(:shift(try axis_named(lines), try number(distance)))
     ["swap", lines, a, b] => :attempt(:swap(try axis_named(lines), try number(a), try number(b)))
-    ["slide", lines, from, to] => :slide(try axis_named(lines), try number(from), try number(to))
+    ["slide", lines, from, to] =>
+      :attempt(:slide(try axis_named(lines), try number(from), try number(to)))
     ["remove", lines, at] => :attempt(:remove(try axis_named(lines), try number(at)))
     else => none
   }

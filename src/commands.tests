@@ -17,7 +17,7 @@ test "rows and columns each have three names" {
   axis = each(Axis.all)
   name = each(axis.name, "{axis.name}s", axis.name[..1])
   expect parse("swap {name} 4 3") == :attempt(:swap(axis, 4, 3))
-  expect parse("slide {name} 6 2") == :slide(axis, 6, 2)
+  expect parse("slide {name} 6 2") == :attempt(:slide(axis, 6, 2))
   expect parse("shift {name} 2") == :attempt(:shift(axis, 2))
   expect parse("shift {name}") == :attempt(:shift(axis, 1))
   expect parse("remove {name} 3") == :attempt(:remove(axis, 3))

@@ -5,8 +5,11 @@ import ./diagram { Axis, Diagram, Move }
 import ./reach
 import ./slide { Slide }
 
+// What one undo takes back: a single move, or all the swaps of a slide.
+pub type Turn = move(Move) | slide(Slide)
+
 // No earlier drawing is kept, since 100,000 of size 1,000 would take gigabytes. A move is undone by
-// its opposite. A turn is what one undo takes back: a single move, or all the swaps of a slide.
+// its opposite.
 pub type Game {
   pub readonly start: Diagram,
   pub readonly diagram: Diagram,
@@ -23,7 +26,14 @@ pub fn Game.new(start: Diagram) -> Game {
   Game { start, diagram: start }
 }
 
-pub fn Game.make(edit self, move: Move) {
+pub fn Game.take_turn(edit self, turn: Turn) {
+  match turn {
+    :move(move) => @make(move)
+    :slide(slide) => @slide(slide)
+  }
+}
+
+fn Game.make(edit self, move: Move) {
   require @diagram.allows(move)
   claim @start == old @start and @moves == old @moves + [move]
   claim reach.is_move(old @diagram, move, @diagram)
@@ -32,7 +42,7 @@ pub fn Game.make(edit self, move: Move) {
   @add_move(move, true)
 }
 
-pub fn Game.slide(edit self, slide: Slide) {
+fn Game.slide(edit self, slide: Slide) {
   require slide.is_legal(@diagram)
   claim reach.is_slide_of(old @diagram, @diagram, slide.axis, slide.from, slide.to)
   claim @moves == old @moves + slide.swaps()

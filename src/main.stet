@@ -21,7 +21,7 @@ type Command =
   // point at the strand to work on next, without giving the moves away
   | hint(file: cli.File?, Hint)
   // untangle the drawing in FILE yourself, by commands on standard input
-  | play(file: cli.File, Solve)
+  | play(file: cli.File, Play)
 
 const default_memory = "1G"
 
@@ -42,10 +42,16 @@ data Hint {
   memory: Text = default_memory,  // the most that a search may keep its diagrams in
 }
 
+data Play {
+  brief: Bool,                    // leave out the pictures
+  memory: Text = default_memory,  // the most that a search may keep its diagrams in
+}
+
 Command is cli.Cli
 Scramble is cli.Cli { size as "-n --size N" }
 Solve is cli.Cli { brief as "-b --brief", memory as "-m --memory SIZE" }
 Hint is cli.Cli { memory as "-m --memory SIZE" }
+Play is cli.Cli { brief as "-b --brief", memory as "-m --memory SIZE" }
 
 table exit_code(verdict: Verdict) -> u8 {
   :plain          => 0
@@ -109,7 +115,7 @@ fn hint(file: cli.File?, options: Hint) -> u8 {
   exit_code(solution.verdict)
 }
 
-fn play(file: cli.File, options: Solve) -> u8 {
+fn play(file: cli.File, options: Play) -> u8 {
   memory = allow_memory(options.memory)
   var session = Session.new(read_puzzle(file), not options.brief, memory), input = io.stdin()
 

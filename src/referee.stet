@@ -1,6 +1,7 @@
-// Decides whether a move that was typed is legal, and says why if it isn't.
+// Decides whether a move or a slide that was typed is legal, and says why if it isn't.
 import ./commands { Attempt }
 import ./diagram { Axis, Diagram, Move }
+import ./game { Turn }
 import ./reach
 import ./slide { Slide }
 
@@ -28,8 +29,16 @@ pub fn Refusal.message(self) -> Text {
 }
 
 // Fails with the first refusal that applies.
-pub fn legal_move(diagram: Diagram, attempt: Attempt) -> Move {
-  claim if succeeds { asks_for(attempt, result) and diagram.allows(result) }
+pub fn legal_turn(diagram: Diagram, attempt: Attempt) -> Turn {
+  claim if succeeds {
+    match result {
+      :move(move) => asks_for(attempt, move) and diagram.allows(move)
+      :slide(slide) => attempt is :slide(axis, from, to)
+        and slide.axis == axis
+        and slide.from == from - 1
+        and slide.to == to - 1
+    }
+  }
 
   // Every legal move is accepted.
   claim every move: Move {
@@ -38,17 +47,30 @@ pub fn legal_move(diagram: Diagram, attempt: Attempt) -> Move {
     }
   }
 
+  // If any of a slide's swaps isn't legal, the whole slide is refused.
+  claim if attempt is :slide(axis, from, to) {
+    succeeds == (from != to and reach.may_slide(diagram, axis, from - 1, to - 1))
+  }
+
   match attempt {
     :shift(axis, distance) => {
       if not (0 < distance < diagram.size()) { fail Refusal.bad_distance(diagram.size()) }
-      :shift(axis, distance)
+      :move(:shift(axis, distance))
     }
     :swap(axis, first, second) => {
       low = line_numbered(diagram, axis, min(first, second))
       high = line_numbered(diagram, axis, max(first, second))
       if high != low + 1 { fail Refusal.not_neighbors(axis) }
       if not diagram.can_swap(axis, low) { fail Refusal.strands_cross }
-      :swap(axis, low)
+      :move(:swap(axis, low))
+    }
+    :slide(axis, from, to) => {
+      line = line_numbered(diagram, axis, from)
+      place = line_numbered(diagram, axis, to)
+      if line == place { fail Refusal.already_there(axis) }
+      slide = Slide { axis, from: line, to: place }
+      if not slide.is_legal(diagram) { fail Refusal.strands_cross }
+      :slide(slide)
     }
     :remove(axis, number) => {
       line = line_numbered(diagram, axis, number)
@@ -60,25 +82,9 @@ pub fn legal_move(diagram: Diagram, attempt: Attempt) -> Move {
       }
 
       if not diagram.is_kink(axis, line) { fail Refusal.too_long(high - low) }
-      :remove_kink(axis, line)
+      :move(:remove_kink(axis, line))
     }
   }
-}
-
-// The same for a slide, whose lines are numbered from 1. If any of its swaps isn't legal, the whole
-// slide is refused.
-pub fn legal_slide(diagram: Diagram, axis: Axis, from: Size, to: Size) -> Slide {
-  claim succeeds == (from != to and reach.may_slide(diagram, axis, from - 1, to - 1))
-  claim if succeeds {
-    result.axis == axis and result.from == from - 1 and result.to == to - 1
-  }
-
-  line = line_numbered(diagram, axis, from)
-  place = line_numbered(diagram, axis, to)
-  if line == place { fail Refusal.already_there(axis) }
-  slide = Slide { axis, from: line, to: place }
-  if not slide.is_legal(diagram) { fail Refusal.strands_cross }
-  slide
 }
 
 // A shift by 0 isn't a move.

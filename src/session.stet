@@ -1,12 +1,10 @@
 // Answers a player's commands. Text is passed to `add` a line at a time.
 import ./adviser { Adviser }
 import ./commands
-import ./diagram { Diagram, Move }
-import ./game { Game }
-import ./hints
+import ./diagram { Diagram }
+import ./game { Game, Turn }
 import ./reach
 import ./referee { Refusal }
-import ./slide { Slide }
 import ./steps
 
 pub type Session {
@@ -36,12 +34,8 @@ fn Session.obey<E>(edit self, line: [u8], add: fn(Str) fails E) -> Refusal? {
   command = commands.parse(line) else return :not_a_command
   match command {
     :attempt(attempt) => {
-      move = referee.legal_move(@game.diagram, attempt) catch refusal { return refusal }
-      @make(move, add)
-    }
-    :slide(axis, from, to) => {
-      slide = referee.legal_slide(@game.diagram, axis, from, to) catch refusal { return refusal }
-      @slide(slide, add)
+      turn = referee.legal_turn(@game.diagram, attempt) catch refusal { return refusal }
+      @take_turn(turn, add)
     }
     :undo => {
       last = @game.moves.size
@@ -62,32 +56,18 @@ fn Session.obey<E>(edit self, line: [u8], add: fn(Str) fails E) -> Refusal? {
   none
 }
 
-fn Session.make<E>(edit self, move: Move, add: fn(Str) fails E) {
-  add("{steps.step(@game.moves.size + 1, @game.diagram, move)}\n")
-  @game.make(move)
-  @adviser.note(move)
-  @show(add)
-}
-
-fn Session.slide<E>(edit self, slide: Slide, add: fn(Str) fails E) {
-  swaps = slide.swaps()
-  if swaps is [only] { return @make(only, add) }
-
-  add("{steps.slide(@game.moves.size + 1, slide)}\n")
-  @game.slide(slide)
-  for move in swaps { @adviser.note(move) }
+fn Session.take_turn<E>(edit self, turn: Turn, add: fn(Str) fails E) {
+  earlier = @game.moves.size
+  add("{steps.turn(earlier + 1, @game.diagram, turn)}\n")
+  @game.take_turn(turn)
+  for move in @game.moves[earlier..] { @adviser.note(move) }
   @show(add)
 }
 
 fn Session.hint<E>(edit self, add: fn(Str) fails E) {
   @adviser.consult(@game.diagram)
   match @adviser.advice() {
-    :untangle(moves) => {
-      goal = hints.next_goal(@game.diagram.size(), moves)
-        else panic("a solution's moves end with the removal of a kink")
-      if @has_pictures { steps.show(@game.diagram, [goal.strand], add) }
-      add("{goal.hint()}\n")
-    }
+    :untangle(moves) => steps.tell_hint(@game.diagram, moves, @has_pictures, add)
     :verdict(verdict) => add("{verdict}\n")
   }
 }
@@ -95,7 +75,7 @@ fn Session.hint<E>(edit self, add: fn(Str) fails E) {
 fn Session.step<E>(edit self, add: fn(Str) fails E) {
   @adviser.consult(@game.diagram)
   match @adviser.advice() {
-    :untangle(moves) => @make(moves[0], add)
+    :untangle(moves) => @take_turn(:move(moves[0]), add)
     :verdict(verdict) => add("{verdict}\n")
   }
 }

@@ -1,6 +1,8 @@
+import ./diagram { Move }
 import ./reading
 import ./samples { determinant, drawn, every_move, every_slide, random_loop }
 import ./scrambler
+import ./slide { Slide }
 import ./solver { Solution }
 
 fn Session.reply(edit self, line: Str) -> Text {

@@ -1,9 +1,9 @@
 // Puts a solution into words and pictures.
 import ./diagram { Axis, Diagram, Move }
+import ./game { Turn }
 import ./hints
 import ./picture { Mark }
 import ./seen
-import ./slide { Slide }
 import ./solver { Solution }
 
 // Passes the text to `add` a line at a time, since a large puzzle's is long. Each step's picture
@@ -14,9 +14,7 @@ pub fn tell<E>(start: Diagram, solution: Solution, has_pictures: Bool, add: fn(S
     // A kink that's in plain view needs no hint.
     is_new_goal = index == 0 or solution.moves[index - 1] is :remove_kink(_, _)
     if is_new_goal and move is not :remove_kink(_, _) {
-      goal = hints.next_goal(diagram.size(), solution.moves[index..])
-        else panic("a solution's moves end with the removal of a kink")
-      add("{goal.hint()}\n")
+      tell_hint(diagram, solution.moves[index..], has_picture: false, add)
     }
 
     add("{step(index + 1, diagram, move)}\n")
@@ -31,12 +29,19 @@ pub fn tell<E>(start: Diagram, solution: Solution, has_pictures: Bool, add: fn(S
 // Points at the strand to work on next, and keeps the moves a secret. A loop that won't come undone
 // gets the verdict instead, so that nobody is led on.
 pub fn tell_first_hint<E>(start: Diagram, solution: Solution, add: fn(Str) fails E) {
-  if solution.verdict is :plain and hints.next_goal(start.size(), solution.moves) is some(goal) {
-    show(start, [goal.strand], add)
-    return add("{goal.hint()}\n")
+  if solution.verdict is :plain and not solution.moves.is_empty() {
+    return tell_hint(start, solution.moves, has_picture: true, add)
   }
 
   add("{verdict(start, solution)}\n")
+}
+
+// Points at the strand that goes next, given what's left of a solution's moves.
+pub fn tell_hint<E>(diagram: Diagram, moves: [Move], has_picture: Bool, add: fn(Str) fails E) {
+  goal = hints.next_goal(diagram.size(), moves)
+    else panic("a solution's moves end with the removal of a kink")
+  if has_picture { show(diagram, [goal.strand], add) }
+  add("{goal.hint()}\n")
 }
 
 // The last line of what `tell` gives.
@@ -55,10 +60,16 @@ pub fn step(number: Int, diagram: Diagram, move: Move) -> Text {
   "Step {number}. {instruction(diagram, move)}: {hints.reason(diagram, move)}."
 }
 
-// For a slide of several places. `first` is the number of its first swap.
-pub fn slide(first: Int, slid: Slide) -> Text {
-  (last, line) = (first + slid.places() - 1, slid.axis.name)
-  "Steps {first} to {last}. Slide {line} {slid.from + 1} to {line} {slid.to + 1}."
+// `first` is the number of the turn's first move. A slide of one place is worded as that swap.
+pub fn turn(first: Int, diagram: Diagram, taken: Turn) -> Text {
+  match taken {
+    :move(move) => step(first, diagram, move)
+    :slide(slide) if slide.places() == 1 => step(first, diagram, slide.swaps()[0])
+    :slide(slide) => {
+      (last, line) = (first + slide.places() - 1, slide.axis.name)
+      "Steps {first} to {last}. Slide {line} {slide.from + 1} to {line} {slide.to + 1}."
+    }
+  }
 }
 
 pub fn undone(first: Int, last: Int) -> Text {

@@ -9,6 +9,7 @@ import /src/survey
 import /src/tour { Tour }
 import /src/vectors
 
+// As in src/samples.tests, which only tests can import.
 const plenty = 1 << 30
 
 const runs_per_size = 4

@@ -1,9 +1,9 @@
 import ./diagram { Axis }
 import ./search as compact
 import ./rulings
-import ./samples { boggy_loop, has_kink, least_shift, stuck_loop, tightness, trefoils, unruly_knot }
-
-const plenty = 1 << 30
+import ./samples {
+  boggy_loop, has_kink, least_shift, plenty, stuck_loop, tightness, trefoils, unruly_knot,
+}
 
 data PlainLake { wet: Int = 0, shore: Int = 0, pits: Int = 0 }
 

@@ -1,6 +1,4 @@
-import ./samples { boggy_loop, loop_without_kink, made, stuck_loop, trefoil, trefoils }
-
-const plenty = 1 << 30
+import ./samples { boggy_loop, loop_without_kink, made, plenty, stuck_loop, trefoil, trefoils }
 
 fn check_against_compact(start: Diagram, order: Order, memory: Int) {
   capacity = search.capacity(start.size(), memory)

@@ -38,12 +38,6 @@ data Row { left: Int, right: Int }
 // A column of the grid: where it is in each line, and the rows of its corners.
 data Column { character: Int, top: Int, bottom: Int }
 
-pub fn read(input: [u8]) -> Diagram {
-  var reader = Reader.new()
-  reader.add(input)
-  reader.finish()
-}
-
 // What reading a picture of one loop would give, without drawing it. A picture doesn't show which
 // way the yarn runs, so it's taken to run down the first column.
 pub fn as_read(diagram: Diagram) -> Diagram {

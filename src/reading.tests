@@ -1,7 +1,7 @@
 import random
 import ./picture { Mark }
 import ./plain_reading
-import ./samples { drawn, random_loop, trefoil }
+import ./samples { drawn, random_loop, read, trefoil }
 
 type Side = Int where 2 <= it <= 30
 

@@ -1,17 +1,18 @@
 import ./diagram { Axis }
 import ./plain_solver
-import ./samples { boggy_loop, every_loop, made, random_loop, stuck_loop, trefoil, trefoils }
+import ./samples {
+  boggy_loop, every_loop, figure_eight, made, plenty, random_loop, stuck_loop, trefoil, trefoils,
+}
 import ./scrambler
 
-fn is_ruled_out(diagram: Diagram) -> Bool { rule_out_kinks(diagram, 1 << 30) }
+fn is_ruled_out(diagram: Diagram) -> Bool { rule_out_kinks(diagram, plenty) }
 
 fn torus_knot(size: Size, step: Int) -> Diagram {
   made(List.filled_by(size, i => i), List.filled_by(size, i => (i + step) % size))
 }
 
 test "it rules out kinks in the smallest diagrams of small knots" {
-  figure_eight = made([5, 0, 3, 4, 2, 1], [2, 4, 5, 1, 0, 3])
-  expect is_ruled_out(each(trefoil(), trefoils(4), figure_eight, torus_knot(7, 2)))
+  expect is_ruled_out(each(trefoil(), trefoils(4), figure_eight(), torus_knot(7, 2)))
 }
 
 test "the (3, 4) torus knot needs a double" {

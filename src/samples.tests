@@ -1,9 +1,14 @@
-// Diagrams for the tests, and a way to tell knots apart that knows nothing of the moves.
+// What the tests share: sample diagrams, plain versions of the searches' parts, and a way to tell
+// knots apart that knows nothing of the moves.
 import random
 import ./diagram { Axis, Diagram, Move }
 import ./picture { Mark }
 import ./plain_solver
+import ./reading { Reader }
 import ./slide { Slide }
+
+// More bytes of memory than any test's search needs.
+pub const plenty = 1 << 30
 
 pub fn made(x_rows: [Int], o_rows: [Int]) -> Diagram {
   Diagram.of(x_rows, o_rows) else panic("not a diagram")
@@ -15,7 +20,31 @@ pub fn drawn(diagram: Diagram, marks: [Mark] = []) -> Text {
   text
 }
 
+// Reads a drawing that's all in one piece.
+pub fn read(input: [u8]) -> Diagram {
+  var reader = Reader.new()
+  reader.add(input)
+  reader.finish()
+}
+
+// Returns none if a move isn't allowed in its turn.
+pub fn try_moves(start: Diagram, moves: [Move]) -> Diagram? {
+  var diagram = copy start
+  for move in moves {
+    if not diagram.allows(move) { return none }
+    diagram.apply(move)
+  }
+
+  diagram
+}
+
+pub fn after_moves(start: Diagram, moves: [Move]) -> Diagram {
+  try_moves(start, moves) else panic("a move isn't allowed")
+}
+
 pub fn trefoil() -> Diagram { made([0, 1, 2, 3, 4], [2, 3, 4, 0, 1]) }
+
+pub fn figure_eight() -> Diagram { made([5, 0, 3, 4, 2, 1], [2, 4, 5, 1, 0, 3]) }
 
 pub type TrefoilCount = Int where 1 <= it <= 20
 
@@ -48,9 +77,9 @@ pub fn loop_without_kink(size: Size, seed: u32) -> Diagram {
 
 // A loop with no kink within a few swaps. It's mostly knotted, and smaller than `size`.
 pub fn stuck_loop(size: Size, seed: u32) -> Diagram {
-  var diagram = random_loop(size, seed)
-  for move in plain_solver.solve(diagram, 1000).moves { diagram.apply(move) }
-  if diagram.is_plain() { trefoil() } else { diagram }
+  start = random_loop(size, seed)
+  end = after_moves(start, plain_solver.solve(start, 1000).moves)
+  if end.is_plain() { trefoil() } else { end }
 }
 
 // The loop that visits the columns and the rows in these orders.
@@ -111,7 +140,7 @@ fn power(base: Int, exponent: Int) -> Int {
 test "the determinants of some well-known knots" {
   expect determinant(Diagram.plain()) == 1
   expect determinant(trefoil()) == 3 and determinant(trefoils(4)) == 81
-  expect determinant(made([5, 0, 3, 4, 2, 1], [2, 4, 5, 1, 0, 3])) == 5        // The figure eight.
+  expect determinant(figure_eight()) == 5
   expect determinant(made([0, 1, 2, 3, 4, 5, 6], [2, 3, 4, 5, 6, 0, 1])) == 5  // The cinquefoil.
 }
 
@@ -287,6 +316,18 @@ pub fn unruly_knot() -> Diagram {
     [9, 14, 3, 8, 18, 6, 10, 2, 7, 13, 16, 0, 15, 17, 11, 4, 1, 5, 12],
   )
 }
+
+// Which kinks go first decides where a knot gets stuck. This one does at size 10, and at size 9 if
+// its yarn runs the other way.
+pub fn two_way_knot() -> Diagram {
+  made(
+    [1, 14, 13, 12, 11, 6, 10, 3, 7, 5, 8, 9, 0, 4, 2],
+    [3, 9, 6, 10, 4, 12, 2, 0, 1, 11, 14, 5, 8, 13, 7],
+  )
+}
+
+// The same drawing, with its yarn running the other way.
+pub fn reversed(diagram: Diagram) -> Diagram { made(diagram.o.values, diagram.x.values) }
 
 // A knot with 21,179 diagrams, in few families. One that's symmetric is large.
 pub fn symmetric_knot() -> Diagram {

@@ -1,6 +1,4 @@
-import ./samples { has_kink, loop_without_kink, made, plain_search, trefoil, trefoils }
-
-const plenty = 1 << 30
+import ./samples { has_kink, loop_without_kink, made, plain_search, plenty, trefoil, trefoils }
 
 type Side = Int where 7 <= it <= 11
 

@@ -1,6 +1,5 @@
 import ./diagram { Move }
-import ./reading
-import ./samples { determinant, drawn, every_move, every_slide, random_loop }
+import ./samples { determinant, drawn, every_move, every_slide, plenty, random_loop, read }
 import ./scrambler
 import ./slide { Slide }
 import ./solver { Solution }
@@ -20,7 +19,7 @@ data Model {
   undo_sizes: List<Int> = [],  // How many moves each undo would take back.
 }
 
-fn Model.loop_shown(self) -> Diagram { reading.read(@pictures[@pictures.size - 1]) }
+fn Model.loop_shown(self) -> Diagram { read(@pictures[@pictures.size - 1]) }
 
 fn Model.ask(edit self) -> Solution {
   answer = @answer else solver.solve(@loop_shown(), @memory)
@@ -168,8 +167,8 @@ test "a session agrees with a list of pictures, and its moves can be replayed" (
 
 // Small puzzles' answers seldom move one line twice in a row, and this one's does.
 test "a slide that starts as the answer does keeps it only if all of its swaps are next" {
-  var model = Model { pictures: [drawn(scrambler.scramble(30, 14).diagram)], memory: 1 << 30 }
-  var session = Session.new(model.loop_shown(), true, 1 << 30)
+  var model = Model { pictures: [drawn(scrambler.scramble(30, 14).diagram)], memory: plenty }
+  var session = Session.new(model.loop_shown(), true, plenty)
   for _ in 0..12 { expect session.reply("step") == model.step() }
   expect model.ask().moves[..2] == [:swap(:column, 7), :swap(:column, 6)]
 
@@ -183,9 +182,9 @@ test "a slide that starts as the answer does keeps it only if all of its swaps a
 type PuzzleSide = Int where 3 <= it <= 40
 
 test "steps alone give what solve prints" (size: PuzzleSide, seed: Int) {
-  start = reading.read(drawn(scrambler.scramble(size, seed).diagram))
-  var solved = "", played = "", session = Session.new(start, false, 1 << 30)
-  steps.tell(start, solver.solve(start, 1 << 30), false, line => {
+  start = read(drawn(scrambler.scramble(size, seed).diagram))
+  var solved = "", played = "", session = Session.new(start, false, plenty)
+  steps.tell(start, solver.solve(start, plenty), false, line => {
     if not line.starts_with("Hint") { solved.add(line) }
   })
 
@@ -194,12 +193,12 @@ test "steps alone give what solve prints" (size: PuzzleSide, seed: Int) {
 }
 
 test "only hint and step ask the solver" {
-  var session = Session.new(scrambler.scramble(8, 3).diagram, true, 1 << 30)
+  var session = Session.new(scrambler.scramble(8, 3).diagram, true, plenty)
   for line in "swap c 4 5,remove r 1,shift r,undo,slide c 7 5,undo,moves,show,help,jump,quit".split(
     ','
   ) {
     _ = session.reply(line)
   }
 
-  expect session.game.moves.size == 2 and session.adviser == Adviser.new(1 << 30)
+  expect session.game.moves.size == 2 and session.adviser == Adviser.new(plenty)
 }

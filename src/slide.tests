@@ -1,20 +1,9 @@
-import ./samples { every_loop, every_slide, random_loop }
+import ./samples { every_loop, every_slide, random_loop, try_moves }
 
 test "a slide's swaps begin where the line starts" {
   expect Slide { axis: :row, from: 1, to: 4 }.swaps()
     == [:swap(:row, 1), :swap(:row, 2), :swap(:row, 3)]
   expect Slide { axis: :column, from: 2, to: 0 }.swaps() == [:swap(:column, 1), :swap(:column, 0)]
-}
-
-// Returns none if a move isn't allowed in its turn.
-fn after(start: Diagram, moves: [Move]) -> Diagram? {
-  var diagram = copy start
-  for move in moves {
-    if not diagram.allows(move) { return none }
-    diagram.apply(move)
-  }
-
-  diagram
 }
 
 fn strands(diagram: Diagram, axis: Axis) -> List<(Int, Int)> {
@@ -23,7 +12,7 @@ fn strands(diagram: Diagram, axis: Axis) -> List<(Int, Int)> {
 
 fn check_slides(start: Diagram) {
   for slide in every_slide(start.size() + 1) {
-    end = after(start, slide.swaps())
+    end = try_moves(start, slide.swaps())
     expect slide.is_legal(start) == (end is not none)
     if end is some(slid) {
       var expected = strands(start, slide.axis)

@@ -1,21 +1,15 @@
 import ./samples {
-  boggy_loop, determinant, every_loop, made, random_loop, symmetric_knot, trefoil, trefoils,
+  after_moves, boggy_loop, determinant, every_loop, made, plenty, random_loop, symmetric_knot,
+  trefoil, trefoils,
 }
 import ./plain_solver
 import ./scrambler
-
-const plenty = 1 << 30
-
-fn after(take diagram: Diagram, moves: [Move]) -> Diagram {
-  for move in moves { diagram.apply(move) }
-  diagram
-}
 
 // Up to size 7, no knot has a determinant of 1.
 fn check_verdict(start: Diagram) {
   solution = solve(start, plenty)
   if determinant(start) == 1 {
-    expect solution.verdict == :plain and after(start, solution.moves).size() == 2
+    expect solution.verdict == :plain and after_moves(start, solution.moves).size() == 2
   } else {
     expect solution.verdict is :knotted(_)
   }
@@ -34,7 +28,7 @@ type Side = Int where 8 <= it <= 20
 test "however far it gets, the moves keep the knot" (size: Side, seed: Int, memory: u16) {
   start = random_loop(size, seed)
   solution = solve(start, memory)
-  expect determinant(after(start, solution.moves)) == determinant(start)
+  expect determinant(after_moves(start, solution.moves)) == determinant(start)
   expect solution.verdict != :plain or determinant(start) == 1
   expect solution.moves.last() is none | some(:remove_kink(_, _))
 }
@@ -83,7 +77,7 @@ fn check_against_plain(start: Diagram, memory: Int) {
   expect solution.moves == plain.moves
   expect solution.verdict == plain.verdict
     or (plain.verdict is :out_of_room(_)
-      and plain_solver.is_borne_out(solution.verdict, after(start, plain.moves)))
+      and plain_solver.is_borne_out(solution.verdict, after_moves(start, plain.moves)))
 }
 
 type LargeSide = Int where 8 <= it <= 40

@@ -1,5 +1,7 @@
-import ./reading
-import ./samples { drawn, made, plain_search, random_loop, trefoil, trefoils }
+import ./samples {
+  after_moves, drawn, made, plain_search, plenty, random_loop, read, reversed, trefoil, trefoils,
+  two_way_knot,
+}
 import ./scrambler
 import ./search
 
@@ -49,13 +51,13 @@ type Side = Int where 3 <= it <= 16
 test "doing what each step says to its picture gives the next picture" (size: Side, seed: Int) {
   start = scrambler.scramble(size, seed).diagram
   var text = "", expected = drawn(start)
-  tell(start, solver.solve(start, 1 << 30), true, piece => text.add(piece))
+  tell(start, solver.solve(start, plenty), true, piece => text.add(piece))
 
   blocks = text.split_text("\n\n").list()
   for block in blocks[..blocks.size - 2] {
     (sentence, some(drawing)) =
       (block.cut_text("Step ").1 else "").cut('\n') else panic("not a step")
-    var shown = reading.read(drawing)
+    var shown = read(drawing)
     expect drawn(shown) == expected
     move = move_in(sentence)
     expect shown.allows(move)
@@ -72,17 +74,11 @@ fn first_hint(start: Diagram, solution: Solution) -> Text {
   text
 }
 
-// Which kinks go first decides where a knot gets stuck. Following this one's yarn the other way
-// finds moves that take it further.
 test "a knot's verdict doesn't rule out a size that other moves reach" {
-  xs = [1, 14, 13, 12, 11, 6, 10, 3, 7, 5, 8, 9, 0, 4, 2]
-  os = [3, 9, 6, 10, 4, 12, 2, 0, 1, 11, 14, 5, 8, 13, 7]
-  start = made(xs, os)
-  var smaller = copy start
-  for move in solver.solve(made(os, xs), 1 << 30).moves { smaller.apply(move) }
-  expect smaller.size() == 9
+  start = two_way_knot()
+  expect after_moves(start, solver.solve(reversed(start), plenty).moves).size() == 9
 
-  verdict = first_hint(start, solver.solve(start, 1 << 30))
+  verdict = first_hint(start, solver.solve(start, plenty))
   expect verdict.starts_with("Knotted") and verdict.contains("10 by 10")
   expect not verdict.contains("can't get smaller")
 }
@@ -95,8 +91,8 @@ test "a verdict says only what's true of where the steps end" (size: LoopSide, s
   start = random_loop(size, seed)
   memory = each(0, 300, 10_000)
   solution = solver.solve(start, memory)
-  var end = copy start, text = ""
-  for move in solution.moves { end.apply(move) }
+  end = after_moves(start, solution.moves)
+  var text = ""
   tell(start, solution, false, piece => text.add(piece))
 
   place = "{end.size()} by {end.size()}"

@@ -1,6 +1,6 @@
-import ./samples { loop_without_kink, made, stuck_loop, symmetric_knot, trefoil, trefoils }
-
-const plenty = 1 << 30
+import ./samples {
+  figure_eight, loop_without_kink, made, plenty, stuck_loop, symmetric_knot, trefoil, trefoils,
+}
 
 // The survey may decline a loop that the search can't finish, but no other knot.
 fn check_against_search(start: Diagram, memory: Int) {
@@ -71,7 +71,7 @@ test "a full count is the search's, and there's none if there's a kink" (size: S
 
 // The trial alone gets to the end of these, before the memory is first looked at.
 test "even the smallest count isn't given without the memory for it" {
-  start = each(trefoil(), made([5, 0, 3, 4, 2, 1], [2, 4, 5, 1, 0, 3]))
+  start = each(trefoil(), figure_eight())
   expect count_all(start, 1000) == :too_large
   expect count_all(start, 100_000) is :exactly(_)
 }

@@ -1,4 +1,4 @@
-import ./samples { boggy_loop, has_kink, trefoils }
+import ./samples { boggy_loop, has_kink, plenty, trefoils }
 
 test "its swaps are allowed, and stop at the first kink" {
   var diagram = boggy_loop()
@@ -11,7 +11,7 @@ test "its swaps are allowed, and stop at the first kink" {
 }
 
 test "it gives up on a knot, or without memory" {
-  expect wander_to_kink(trefoils(3), 1 << 30) is none
+  expect wander_to_kink(trefoils(3), plenty) is none
   expect wander_to_kink(boggy_loop(), 0) is none
 }
 

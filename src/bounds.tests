@@ -45,7 +45,7 @@ fn plain_count(start: Sample) -> Int {
 
 type SmallSide = Int where 5 <= it <= 8
 
-test "it counts the orders that swaps reach" (size: SmallSide, seed: Int, density: u8) {
+test "a counter counts the orders that swaps reach" (size: SmallSide, seed: Int, density: u8) {
   start = sample(size, seed, F64(density) / 256.0)
   var counter = Counter.new()
   for _ in 0..2 {
@@ -53,7 +53,7 @@ test "it counts the orders that swaps reach" (size: SmallSide, seed: Int, densit
   }
 }
 
-test "it counts them in large grids" (size: Side, seed: Int) {
+test "a counter counts the orders that swaps reach in a large grid" (size: Side, seed: Int) {
   start = sample(size, seed, 0.85)
   var counter = Counter.new()
   expect counter.count(start.bounds, size) == plain_count(start)

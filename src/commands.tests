@@ -39,7 +39,7 @@ test "a number is digits, of any length" {
   ) is none
 }
 
-test "nothing else is a command" {
+test "a line with a wrong, missing or extra word isn't a command" {
   expect parse(each("jump", "Undo", "swap rows 3", "swap 3 4", "swap rows 3 4 5", "shift")) is none
   expect parse(each("shift 2", "shift r 1 2", "remove row", "remove col 1", "remove r 1 2")) is none
   expect parse(each("slide", "slide r", "slide r 1", "slide r 1 2 3", "slide r 1 -2")) is none

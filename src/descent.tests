@@ -49,13 +49,18 @@ fn without_kink(take diagram: Diagram) -> Diagram {
 
 type Side = Int where 10 <= it <= 60
 
-test "what it finds, the searches find" (size: Side, seed: u32, nearest: u8, tightest: u8) {
+test "what the descent finds, the searches find" (
+  size: Side,
+  seed: u32,
+  nearest: u8,
+  tightest: u8,
+) {
   set_time_limit(120s)
   _ = check_untangling(loop_without_kink(size, seed), nearest, 8 * Int(tightest))
   _ = check_untangling(scrambler.scramble(size, seed).diagram, nearest / 4, 8 * Int(tightest))
 }
 
-test "it finds long ways down in a scrambled puzzle" {
+test "the descent finds long ways down in a scrambled puzzle" {
   set_time_limit(120s)
   expect check_untangling(scrambler.scramble(120, 1).diagram, each(1, 300), 100_000) >= 5
 }

@@ -80,9 +80,11 @@ test "a family acts as its members do" (size: SmallSide, seed: u32) {
   check_against_members(stuck_loop(size, seed))
 }
 
-test "so does that of a chain of knots" { check_against_members(trefoils(each(1, 2, 3))) }
+test "the family of a chain of knots acts as its members do" {
+  check_against_members(trefoils(each(1, 2, 3)))
+}
 
-test "so does one with a door to a family that has kinks" {
+test "a family with a door to one that has kinks acts as its members do" {
   check_against_members(stuck_loop(19, 128))
 }
 

@@ -1,5 +1,5 @@
 import ./diagram { Axis }
-import ./search as compact
+import ./search as packed_search
 import ./rulings
 import ./samples {
   boggy_loop, has_kink, least_shift, plenty, stuck_loop, tightness, trefoils, unruly_knot,
@@ -64,30 +64,30 @@ test "a lake holds what the plain version's does" (size: Side, seed: u32, rise: 
   check_against_plain(stuck_loop(size, seed), 20 + rise / 4, 150)
 }
 
-test "so does a larger one" {
+test "a lake of a thousand diagrams holds what the plain version's does" {
   set_time_limit(120s)
   check_against_plain(each(unruly_knot(), boggy_loop(), trefoils(3)), 50, 1000)
 }
 
 fn check_against_search(start: Diagram, memory: Int) {
-  capacity = compact.capacity(start.size(), memory)
+  capacity = packed_search.capacity(start.size(), memory)
   expect find_kink(start, capacity, plenty)
     == quick_search.find_kink(start, :tightest, capacity, plenty)
 }
 
 type LargeSide = Int where 20 <= it <= 32
 
-test "it finds what the search does" (size: LargeSide, seed: u32, room: u8) {
+test "the flood finds what the quick search does" (size: LargeSide, seed: u32, room: u8) {
   set_time_limit(120s)
   check_against_search(stuck_loop(size, seed), 250_000 + 2000 * Int(room))
 }
 
-test "it does so where the water spills, and where labels turn" {
+test "the flood finds what the quick search does where the water spills, and where labels turn" {
   set_time_limit(120s)
   check_against_search(each(boggy_loop(), trefoils(3), trefoils(4)), each(1 << 20, 2 << 20))
 }
 
-test "it shows that a knot overflows, which rulings can't settle" {
+test "the flood shows that a knot overflows, which rulings can't settle" {
   set_time_limit(120s)
   expect not rulings.rule_out_kinks(unruly_knot(), plenty)
   var search = Search.new(unruly_knot(), :tightest, 20_000, takes_shortcuts: true)

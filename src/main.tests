@@ -103,7 +103,7 @@ test "a size above 5000 is refused" (drawn: TooLarge) with scenarios {
   })
 }
 
-test "so is one that's too long for an Int, and the help gives the limit" with scenarios {
+test "a size that's too long for an Int is refused, and the help gives the limit" with scenarios {
   with_tool(() => {
     expect run_command("scramble -n 9223372036854775808")
       == refusal("--size is out of range: it can be from 2 to 5000 (see --help)")
@@ -833,7 +833,7 @@ fn too_many(size: Int, advice: Str) -> Text {
 const may_still_find = "That's too many to count, but more --memory may still find a kink."
 
 // A packed diagram of size 20 takes 46 bytes, so 197,568,495,570 hold all that a search can see.
-test "nobody is told to give up while more memory would search further" with scenarios {
+test "solve and hint don't say to give up while more memory would search further" with scenarios {
   set_time_limit(120s)
   with_tool(() => {
     stdout = too_many(20, may_still_find)
@@ -845,7 +845,7 @@ test "nobody is told to give up while more memory would search further" with sce
   })
 }
 
-test "nor is a player" with scenarios {
+test "a player isn't told to give up while more memory would search further" with scenarios {
   stdout = too_many(23, may_still_find).repeat(2) + "Stopped at 23 by 23 after 0 moves.\n"
   with_tool(() => {
     expect played(seven_trefoils, "--brief --memory 16M", "hint\nstep\nquit\n")

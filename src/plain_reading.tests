@@ -1,4 +1,4 @@
-// The reader as it was before it was tuned. The real one has to give the same answers.
+// A simple reader that takes the whole text at once. The real one has to give the same answers.
 import ./diagram { Diagram }
 import ./reading { Problem }
 

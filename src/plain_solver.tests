@@ -1,6 +1,6 @@
-// The solver as it was before it was tuned. The real one has to make the same moves, and give the
-// same verdict unless this runs out of room. Then it only makes more moves if they untangle the
-// loop.
+// A solver with only the packed search and one walk. The real one has to make the same moves, and
+// give the same verdict unless this runs out of room. Then it only makes more moves if they
+// untangle the loop.
 import ./diagram { Axis, Diagram, Move }
 import ./search { Finding, Swap }
 import ./solver { Solution, Verdict }

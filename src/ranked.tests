@@ -1,6 +1,6 @@
 type Step = push(rank: i8) | pop(most: u8)
 
-test "it agrees with a list that's kept sorted" (steps: List<Step>) {
+test "a ranked queue agrees with a list that's kept sorted" (steps: List<Step>) {
   var queue = Ranked.new(), model = List<(Int, u64)>(), out = List<u64>()
   for index, step in steps {
     match step {

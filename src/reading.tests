@@ -111,11 +111,13 @@ test "a picture with slips in it reads as it does in the plain version" (
   }
 }
 
-test "so do odd starts and ends" {
+test "a drawing with an odd start or end reads as it does in the plain version" {
   drawing = each("", "++\n++", "+-+\r\n+ +", "++\n+?", "+{"-".repeat(70)}+\n+{"─".repeat(70)}+")
   text = "{"\u{feff}".repeat(each(0..4))}{drawing}{each("", "\r", "\n", "\r\n", "\r\r\n", "#\r")}"
   check_against_plain(text, each(1, 2, 1000))
   check_against_plain(concat([text, [0xe2, 0x94]]), 1000)
 }
 
-test "so do any bytes" (input: List<u8>) { check_against_plain(input, 3) }
+test "any bytes read as they do in the plain version" (input: List<u8>) {
+  check_against_plain(input, 3)
+}

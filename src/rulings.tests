@@ -11,7 +11,7 @@ fn torus_knot(size: Size, step: Int) -> Diagram {
   made(List.filled_by(size, i => i), List.filled_by(size, i => (i + step) % size))
 }
 
-test "it rules out kinks in the smallest diagrams of small knots" {
+test "rulings rule out kinks in the smallest diagrams of small knots" {
   expect is_ruled_out(each(trefoil(), trefoils(4), figure_eight(), torus_knot(7, 2)))
 }
 
@@ -22,17 +22,17 @@ test "the (3, 4) torus knot needs a double" {
   expect is_ruled_out(torus_knot(7, 3))
 }
 
-test "it never rules out a kink in a loop that can be untangled" (size: Side, seed: Int) {
+test "no kink is ruled out in a loop that can be untangled" (size: Side, seed: Int) {
   expect not is_ruled_out(scrambler.scramble(size, seed).diagram)
 }
 
-test "nor in any of the smallest, or one whose kinks are far off" {
+test "no kink is ruled out in the smallest loops, or in one whose kinks are far off" {
   for start in every_loop(each(3, 4)) + [boggy_loop()] { expect not is_ruled_out(start) }
 }
 
 type Side = Int where 5 <= it <= 16
 
-test "nor at any point on a knot's way to its next kink" (size: Side, seed: Int) {
+test "no kink is ruled out on a knot's way to its next kink" (size: Side, seed: Int) {
   var diagram = random_loop(size, seed)
   for move in plain_solver.solve(diagram, 30_000).moves {
     expect not is_ruled_out(diagram)
@@ -40,7 +40,7 @@ test "nor at any point on a knot's way to its next kink" (size: Side, seed: Int)
   }
 }
 
-test "nor in a knot that's been given a kink" (
+test "no kink is ruled out in a knot that's been given one" (
   size: Side,
   seed: u32,
   line: u8,

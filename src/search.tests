@@ -25,12 +25,12 @@ fn check_against_plain(start: Diagram) {
   }
 }
 
-test "it finds what the plain version finds" (size: Side, seed: u32) {
+test "the packed search finds what the plain version finds" (size: Side, seed: u32) {
   check_against_plain(loop_without_kink(size, seed))
 }
 
 // Random loops are seldom more than one swap from a kink. These are four or five.
-test "it finds kinks that are well hidden" {
+test "the packed search finds kinks that are well hidden" {
   check_against_plain(
     each(
       made([1, 10, 8, 4, 3, 7, 9, 6, 2, 5, 0], [4, 6, 3, 2, 9, 1, 5, 0, 8, 10, 7]),
@@ -40,7 +40,7 @@ test "it finds kinks that are well hidden" {
   )
 }
 
-test "it sees every diagram of three trefoils in a row" {
+test "the packed search sees every diagram of three trefoils in a row" {
   set_time_limit(120s)
   expect plain_search(trefoils(3)) == (none, 38_692)
   for order in Order.all {

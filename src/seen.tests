@@ -1,5 +1,5 @@
 // The largest capacity leaves no bits for a tag, so there every key on the way is compared.
-test "it agrees with a plain list" (bytes: List<u8>, room: u8?) {
+test "a table of keys agrees with a plain list" (bytes: List<u8>, room: u8?) {
   capacity = if room is some(small) { Int(small) } else { max_capacity }
   var seen = Seen.new(2, capacity), model = List<List<u64>>()
   for byte in bytes {
@@ -20,7 +20,7 @@ test "it agrees with a plain list" (bytes: List<u8>, room: u8?) {
   expect List.filled_by(seen.size, number => copy seen.key(number)) == model
 }
 
-test "it fills to its capacity, within its bytes, and loses nothing as it grows" {
+test "a table fills to its capacity, within its bytes, and loses nothing as it grows" {
   capacity = each(0, 1, 2, 42, 43, 44, 255, 256, 4095, 4096, 10_000)
   var seen = Seen.new(2, capacity)
   keys = List.filled_by(capacity + 1, i => [u64(i % 7), u64(i / 7)])

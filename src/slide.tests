@@ -29,6 +29,9 @@ test "on every small loop, a slide is legal just when its swaps are, and moves j
 
 type Side = Int where 6 <= it <= 16
 
-test "the same holds on larger loops" (size: Side, seed: Int) {
+test "on larger loops, a slide is legal just when its swaps are, and moves just its line" (
+  size: Side,
+  seed: Int,
+) {
   check_slides(random_loop(size, seed))
 }

@@ -25,7 +25,7 @@ test "loops of size 6 and 7 get the right verdict" (seed: u32) {
 
 type Side = Int where 8 <= it <= 20
 
-test "however far it gets, the moves keep the knot" (size: Side, seed: Int, memory: u16) {
+test "however far the solver gets, its moves keep the knot" (size: Side, seed: Int, memory: u16) {
   start = random_loop(size, seed)
   solution = solve(start, memory)
   expect determinant(after_moves(start, solution.moves)) == determinant(start)
@@ -47,7 +47,7 @@ test "a knot with more diagrams than the first search holds is still decided" {
   expect solve(trefoils(3), plenty).verdict == :knotted(38_692)
 }
 
-test "so is one whose count fits in the memory, though its packed diagrams don't" {
+test "a knot is decided if its count fits in the memory, though its packed diagrams don't" {
   expect plain_solver.solve(symmetric_knot(), 200 << 10).verdict == :out_of_room(6826)
   expect solve(symmetric_knot(), 200 << 10).verdict == :knotted(21_179)
 }
@@ -82,7 +82,7 @@ fn check_against_plain(start: Diagram, memory: Int) {
 
 type LargeSide = Int where 8 <= it <= 40
 
-test "it answers as the plain solver does" (
+test "the solver answers as the plain solver does" (
   size: LargeSide,
   seed: Int,
   is_scrambled: Bool,

@@ -15,18 +15,18 @@ fn check_against_search(start: Diagram, memory: Int) {
 
 type Side = Int where 7 <= it <= 18
 
-test "it agrees with the search" (size: Side, seed: u32) {
+test "the survey agrees with the packed search" (size: Side, seed: u32) {
   set_time_limit(120s)
   check_against_search(loop_without_kink(min(size, 11), seed), 200_000)
   check_against_search(stuck_loop(size, seed), 200_000)
 }
 
-test "it counts symmetric diagrams once" {
+test "the survey counts symmetric diagrams once" {
   check_against_search(each(trefoil(), trefoils(2)), plenty)
   expect settle(trefoils(3), 1 << 20, plenty) == :no_kink(38_692)
 }
 
-test "it takes a rigid loop of any size up to 32" {
+test "the survey takes a rigid loop of any size up to 32" {
   size = each(5, 7, 9, 16, 17, 31, 32)
   step = (size - 1) / 2
   start = made(List.filled_by(size, i => i), List.filled_by(size, i => (i + step) % size))
@@ -39,17 +39,17 @@ test "one diagram too many is out of room" {
   expect settle(trefoil(), 0, plenty) == :out_of_room(0)
 }
 
-test "it gives up before it takes more memory than it may" {
+test "the survey gives up before it takes more memory than it may" {
   expect settle(trefoils(3), 1 << 20, 20_000) is none
 }
 
-test "it gives up with half of the memory that it ends up counting" {
+test "the survey gives up with half of the memory that it ends up counting" {
   var whole = (Survey.both_ways(trefoils(3), 1 << 20) else panic("three trefoils have no kink")).0
   while not whole.is_finished() { expect whole.advance() }
   expect settle(trefoils(3), 1 << 20, whole.bytes() / 2) is none
 }
 
-test "it stops early in a knot that has far too many diagrams" {
+test "the survey stops early in a knot that has far too many diagrams" {
   expect settle(trefoils(5), 100_000, 1 << 20) == :out_of_room(100_000)
 }
 

@@ -1,6 +1,6 @@
 import ./samples { boggy_loop, has_kink, plenty, trefoils }
 
-test "its swaps are allowed, and stop at the first kink" {
+test "a walk's swaps are allowed, and stop at the first kink" {
   var diagram = boggy_loop()
   for step in wander_to_kink(diagram, 1 << 20) else panic("no kink was found") {
     expect not has_kink(diagram) and diagram.can_swap(step.axis, step.line)
@@ -10,7 +10,7 @@ test "its swaps are allowed, and stop at the first kink" {
   expect has_kink(diagram)
 }
 
-test "it gives up on a knot, or without memory" {
+test "a walk gives up on a knot, or without memory" {
   expect wander_to_kink(trefoils(3), plenty) is none
   expect wander_to_kink(boggy_loop(), 0) is none
 }

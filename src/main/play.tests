@@ -198,3 +198,27 @@ test "help lists every command" with scenarios {
     }
   })
 }
+
+test "help has a line for each command, and commands are in lower case" with scenarios {
+  stdout = """
+    swap rows 3 4   swap two neighboring rows
+    slide row 2 6   take row 2 out and put it back as row 6, by a swap for each place
+    shift rows 2    bring the last 2 rows around, or just one if there's no number
+    remove row 3    remove that row's kink
+                    (each of those takes columns too, and r and c are short for them)
+    undo            take back the last move, or the whole of a slide
+    hint            point at the strand to work on next
+    step            make the solver's next move
+    moves           list the moves that stand, as commands
+    show            print the picture
+    help            print this list
+    quit            stop
+    Refused: that's not a command. Try help.
+    Stopped at 3 by 3 after 0 moves.
+
+    """
+  with_tool(() => {
+    expect played(twist, "--brief", "help\nQUIT\nquit\nshow\n")
+      == CommandResult { exit_code: 5, stdout }
+  })
+}

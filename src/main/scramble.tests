@@ -19,6 +19,27 @@ test "a size and a seed always give the same puzzle" with scenarios {
   })
 }
 
+test "a puzzle of size 10 has wider cells" with scenarios {
+  stdout = """
+    # untangle scramble --size 10 --seed 7
+         1  2  3  4  5  6  7  8  9 10
+      1  ·  ·  ┌──────────────┐  ·  ·
+      2  ·  ·  │  ┌────────┐  │  ·  ·
+      3  ·  ·  │  │  ·  ┌──│──│──┐  ·
+      4  ┌─────┘  │  ·  │  │  │  │  ·
+      5  │  ·  ·  │  ·  │  │  └──│──┐
+      6  └────────┘  ·  │  │  ·  │  │
+      7  ·  ·  ·  ·  ┌──│──│─────│──┘
+      8  ·  ┌────────│──│──┘  ·  │  ·
+      9  ·  │  ·  ·  └──│────────┘  ·
+     10  ·  └───────────┘  ·  ·  ·  ·
+
+    """
+  with_tool(() => {
+    expect run_command("scramble --size 10 --seed 7") == CommandResult { stdout }
+  })
+}
+
 test "a scrambled puzzle can be solved, and made again from its first line" with scenarios {
   with_tool(() => {
     puzzle = run_command("scramble")

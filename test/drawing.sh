@@ -1,9 +1,37 @@
-# Shared by the scripts. Takes the columns of each row's X and O, and draws them in the file puzzle.
+# Ways to draw a loop in the file puzzle. Each sets `loop` to what a failure should call it.
+
+# Takes the columns of each row's X and O.
 draw() {
+  loop="a loop of size $#"
   printf '%s\n' "$@" | awk -F, -v size=$# '{
     for (i = 0; i < size; i++) printf "%s", (i == $1 ? "X" : i == $2 ? "O" : ".")
     print ""
   }' > puzzle
+}
+
+# Takes a name from loops.sh.
+draw_named() {
+  eval "draw \$$1"
+  loop=$1
+}
+
+# Takes a size and a seed.
+draw_scrambled() {
+  loop="the puzzle of size $1 and seed $2"
+  "$PROGRAM" scramble --size "$1" --seed "$2" > puzzle
+}
+
+# Takes a torus knot's size and step, and draws so many of them in a row. A trefoil is 5 and 2.
+draw_chain() {
+  loop="a chain of $3 torus knots of size $1 and step $2"
+  awk -v size="$1" -v step="$2" -v count="$3" 'BEGIN {
+    for (first = 0; first < size * count; first += size) for (row = 0; row < size; row++) {
+      a = first + row
+      b = first + (row + step) % size
+      if (row == 0 && first > 0) a--
+      if (b == first + size - 1 && b < size * count - 1) b++
+      printf "%*s+%*s+\n", (a < b ? a : b), "", (a < b ? b - a : a - b) - 1, ""
+    } }' > puzzle
 }
 
 # Takes a size, a number of copies and a seed. Prints a random loop with no kink in view, which is

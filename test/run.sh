@@ -1,25 +1,27 @@
 #!/bin/sh
-# Tests the output and exit codes of the built program, $PROGRAM. It runs in an empty folder.
-set -eu
-
-# Runs the program, and checks its exit code and that it printed some text.
-check() {
-  expected_code=$1
-  expected_text=$2
-  shift 2
-  code=0
-  "$PROGRAM" "$@" > out 2>&1 || code=$?
-  if [ "$code" != "$expected_code" ] || ! grep -qF -- "$expected_text" out; then
-    echo "$*: expected code $expected_code and '$expected_text', but got $code: $(tail -3 out)"
-    exit 1
-  fi
-}
+# Tests that the built program reads real files and streams, and exits with the right codes.
+. "$(dirname "$0")/helpers.sh"
 
 printf '++.\n+.+\n.++\n' > twist
 printf 'X..O.\n.X..O\nO.X..\n.O.X.\n..O.X\n' > trefoil
-check 0 'Untangled' solve twist
-check 3 'Knotted' solve < trefoil
-check 4 'Undecided' solve --memory 0 trefoil
-check 2 'no such file or folder' solve missing
-check 0 'usage' --help
-check 2 '--size: has to be at most 5000' scramble --size 5001 --seed 1
+
+run "$PROGRAM" solve twist
+expect_end 0 Untangled
+
+run "$PROGRAM" solve < trefoil
+expect_end 3 Knotted
+
+run "$PROGRAM" solve --memory 0 trefoil
+expect_end 4 Undecided
+
+run "$PROGRAM" --help
+expect_code 0
+expect_line usage
+
+run "$PROGRAM" solve missing
+expect_code 2
+expect_error 'no such file or folder'
+
+run "$PROGRAM" scramble --size 5001 --seed 1
+expect_code 2
+expect_error '--size: has to be at most 5000'

@@ -1,0 +1,53 @@
+# Every script starts by reading this. A script runs in an empty folder, with the built program in
+# $PROGRAM. It draws a loop, runs a command, and then says what it expects of that run.
+set -eu
+. "$(dirname "$0")/../test/drawing.sh"
+. "$(dirname "$0")/../test/loops.sh"
+
+# Takes the reason that the script can't run on this machine.
+skip() {
+  echo "$1" > "$SKIP_FILE"
+  exit 0
+}
+
+# Takes what was expected, and tells of the last run.
+fail() {
+  echo "Expected $1."
+  echo "The last run was on ${loop:-no drawing}, and exited with $code: $last_run"
+  tail -n 3 out errors | cut -c 1-200
+  exit 1
+}
+
+# Takes a command. Leaves what it prints in the files out and errors, and sets `code`.
+run() {
+  last_run=$*
+  code=0
+  "$@" > out 2> errors || code=$?
+}
+
+# Takes the most seconds, and a command. It limits the processor's time, which a busy machine doesn't
+# change much.
+within() (
+  ulimit -t "$1" && shift && exec "$@"
+)
+
+# Takes a pattern, and says whether a line of the output starts with it.
+has_line() { grep -q "^$1" out; }
+
+expect_line() { has_line "$1" || fail "a line that starts with '$1'"; }
+
+expect_code() { [ "$code" = "$1" ] || fail "exit code $1"; }
+
+# Takes an exit code, and a pattern that the last line starts with.
+expect_end() {
+  expect_code "$1"
+  tail -n 1 out | grep -q "^$2" || fail "a last line that starts with '$2'"
+}
+
+expect_error() { grep -qF -- "$1" errors || fail "the error '$1'"; }
+
+# Takes a file.
+expect_same_as() { cmp -s out "$1" || fail "the same output as in the file $1"; }
+
+# Sets `seed` to the next of a fixed series of random numbers.
+next_seed() { seed=$((${seed:-1} * 16807 % 2147483647)); }

@@ -34,9 +34,19 @@ draw_chain() {
     } }' > puzzle
 }
 
-# Takes a size, a number of copies and a seed. Prints a random loop with no kink in view, which is
+# Takes a prime size that's 2 more than a multiple of 3, and draws a knot whose corners are at cubes.
+draw_cubes() {
+  draw $(awk -v n="$1" 'BEGIN { for (i = 0; i < n; i++) print i ^ 3 % n "," (i + 37) ^ 3 % n }')
+}
+
+# Takes a size, a number of copies and a seed. Draws a random loop with no kink in view, which is
 # made of that many copies of one piece. A symmetric knot is counted in a way of its own.
-corners() {
+draw_random() {
+  draw $(random_corners "$@")
+  loop="the loop of 'draw_random $*'"
+}
+
+random_corners() {
   awk -v size="$1" -v copies="$2" -v seed="$3" '
     function below(n) { seed = seed * 16807 % 2147483647; return seed % n }
     function lineup(places,   piece, i, j, gap, is_short) {
@@ -60,10 +70,11 @@ corners() {
     }'
 }
 
-# Draws where the steps for the file puzzle end, in the file dead_end. That's the last picture, and
-# only pictures have lines that begin with a number.
-find_dead_end() {
+# Replaces the puzzle with where its steps end. That's the last picture, and only pictures have lines
+# that begin with a number.
+draw_dead_end() {
   "$PROGRAM" solve --memory 4M puzzle > steps || true
   awk '/^ *1 [^0-9]*$/ { last = "" } /^ *[0-9]+ [^0-9]*$/ { last = last $0 "\n" }
-    END { printf "%s", last }' steps > dead_end
+    END { printf "%s", last }' steps > puzzle
+  loop="the dead end of $loop"
 }

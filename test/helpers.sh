@@ -51,3 +51,39 @@ expect_same_as() { cmp -s out "$1" || fail "the same output as in the file $1"; 
 
 # Sets `seed` to the next of a fixed series of random numbers.
 next_seed() { seed=$((${seed:-1} * 16807 % 2147483647)); }
+
+# A pattern for the verdict on a knot that has a million diagrams or more.
+knot_of_millions='Knotted.*,[0-9]*,[0-9]* diagrams'
+
+# Takes the one line that's expected.
+expect_only() { [ "$(cat out)" = "$1" ] || fail "just '$1'"; }
+
+# Takes the size and the number of diagrams.
+expect_knotted() {
+  expect_code 3
+  expect_only "Knotted: the search reached a dead end at $1 by $1, where shifts and swaps lead to $2 diagrams, and no kink."
+}
+
+# A script that calls `measure` calls this first.
+needs_gnu_time() { env time -f %M -o peak true 2> /dev/null || skip 'this needs GNU time'; }
+
+# Does what `run` does, and sets `kilobytes` to the command's peak memory.
+measure() {
+  run env time -f %M -o peak "$@"
+  kilobytes=$(tail -n 1 peak)
+}
+
+# Takes a limit in kilobytes.
+expect_peak() { [ "$kilobytes" -le "$1" ] || fail "a peak of at most $1 KB, and not $kilobytes KB"; }
+
+# What may come on top of --memory, in megabytes, on up to four cores: the program itself, scratch
+# space, and a few freed pages that the allocator keeps.
+overhead=16
+
+# Solves the file puzzle on four cores. Takes --memory in megabytes, the verdict that's expected,
+# and the most megabytes that it may take, if that isn't --memory and the overhead.
+expect_solved_within() {
+  measure env STET_CORES=4 "$PROGRAM" solve --brief --memory "$1M" puzzle
+  expect_line "$2"
+  expect_peak $((${3:-$(($1 + overhead))} * 1024))
+}

@@ -2,6 +2,9 @@
 
 # --- Chains of small knots
 
+# These have 119,357,062 diagrams.
+four_trefoils='0,3 1,5 2,0 3,1 4,6 5,8 6,2 7,9 8,11 9,4 10,12 11,13 12,7 13,10'
+
 # These end with 8,538,622 diagrams. The survey lists their symmetric families side by side.
 four_slack_trefoils='8,11 9,12 4,7 5,8 0,3 1,4 2,0 3,1 6,2 7,5 10,6 11,9 14,10 15,13 16,14 12,15
   13,16'
@@ -17,9 +20,17 @@ barely_counted_knot='35,25 18,13 2,31 12,22 30,6 31,23 10,29 15,24 20,1 11,7 3,2
 large_family_knot='26,10 16,12 0,23 22,26 10,25 20,18 6,2 5,13 12,24 8,19 25,21 9,5 4,8 19,7 2,0
   15,11 14,22 21,6 17,1 7,3 18,14 13,17 1,16 11,9 24,20 23,4 3,15'
 
+# Listing its symmetric families takes most of 16M.
+listing_heavy_knot='11,5 9,30 4,8 0,7 18,1 21,2 14,20 23,19 3,29 1,22 28,0 24,31 10,25 13,26 6,12
+  15,11 27,21 25,14 20,24 16,23 2,17 5,18 30,4 7,3 19,13 17,6 12,16 8,15 26,9 29,10 22,28 31,27'
+
 # The way round that looks better at first takes a hundred times as long, so the count is paused.
 quick_other_way_knot='12,4 21,5 22,19 9,11 7,20 19,0 6,21 14,10 4,13 17,12 0,14 20,8 2,7 3,9 5,2
   11,1 8,15 10,3 13,16 15,17 18,6 16,22 1,18'
+
+# Rulings can't show that this has no kink.
+no_ruling_knot='3,22 0,12 10,15 2,5 16,20 4,9 13,17 8,19 1,9 6,21 3,14 11,16 2,10 4,18 0,17 7,20
+  6,15 8,22 13,18 5,12 11,19 7,21 1,14'
 
 # --- Loops with too many diagrams to count
 
@@ -32,6 +43,40 @@ spilling_loop='10,17 14,25 32,16 19,1 0,22 18,27 8,19 15,31 4,10 23,37 33,2 1,24
 far_kink_loop='21,15 12,5 4,12 1,29 18,22 11,14 6,26 34,20 0,27 22,2 9,23 26,4 30,0 32,24 2,10 28,19
   8,11 14,34 7,8 35,1 16,3 17,9 33,17 15,16 29,18 19,25 31,21 25,30 24,13 5,28 27,35 3,33 10,31 13,6
   23,7 20,32'
+
+# --- Loops that fill the memory
+
+# This ends at size 13, where a packed diagram is smallest.
+dead_end_at_13='23,22 13,7 11,10 9,16 5,27 12,20 16,18 3,9 7,4 8,26 25,3 6,17 2,5 18,19 15,25 22,0
+  26,21 17,14 10,2 21,11 1,13 20,8 19,23 27,24 0,1 14,12 24,15 4,6'
+
+# Even with 2G, the survey, the quick search and the packed search each fill the memory.
+costly_knot_of_size_16='8,5 15,13 10,14 11,0 9,15 3,1 4,2 7,3 1,6 13,4 2,7 5,10 0,9 12,8 14,11 6,12'
+
+# The survey would take 20 MB if it didn't give up.
+survey_of_20_mb='44,42 20,21 35,3 21,24 26,45 34,41 22,30 42,15 5,18 4,19 28,10 9,32 16,38 8,13
+  43,23 37,31 29,14 39,9 7,26 10,11 40,35 33,37 0,2 12,28 24,12 11,34 45,17 17,5 3,16 13,29 2,7
+  25,44 30,27 1,8 41,6 23,25 14,36 19,43 31,20 15,22 6,39 18,40 36,0 32,4 27,1 38,33'
+
+# It would take 770 MB to count this knot.
+survey_of_770_mb='16,25 1,10 6,18 29,21 23,20 0,19 4,17 18,24 20,11 14,5 10,27 24,28 19,14 32,1
+  26,30 31,12 15,0 28,29 27,13 13,26 22,3 8,15 9,31 11,2 5,22 25,8 21,16 30,9 17,6 12,4 7,32 3,23
+  2,7'
+
+# These two are simplified many times, with the flood and the quick search side by side.
+long_simplified_52='40,7 50,5 15,49 25,47 46,11 18,33 10,48 49,12 17,38 43,24 28,9 19,30 6,17 9,40
+  44,34 4,41 34,4 27,25 33,36 14,26 42,15 7,20 21,23 39,3 13,16 47,35 20,8 45,43 23,6 41,42 11,45
+  16,0 24,18 35,51 5,32 30,28 0,46 26,19 32,22 48,37 3,1 1,10 22,2 37,21 12,39 8,31 29,13 36,27
+  38,14 51,50 2,44 31,29'
+
+long_simplified_44='0,27 31,43 23,7 29,41 10,29 19,38 1,25 16,18 14,34 15,42 12,22 33,9 36,24 30,20
+  9,13 8,10 38,1 6,8 11,21 2,0 24,33 43,19 4,31 17,4 41,40 39,37 26,14 5,3 32,28 3,16 27,35 22,32
+  40,36 42,30 25,23 21,6 20,17 34,39 35,12 28,26 37,11 13,15 7,5 18,2'
+
+# The quick search fills the memory, and then the packed search fills it again.
+twice_filling_knot='8,11 7,39 10,16 4,28 15,27 33,36 24,32 1,35 13,29 0,12 18,21 9,17 20,26 14,38
+  25,37 3,6 2,34 5,11 23,39 10,22 28,31 19,27 30,36 8,24 7,35 13,16 4,12 15,21 9,33 20,32 1,38 29,37
+  0,6 18,34 5,17 23,26 14,22 25,31 3,19 2,30'
 
 # --- Loops that could take too long
 

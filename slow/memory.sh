@@ -1,6 +1,6 @@
 #!/bin/sh
-# Measures peak memory with gigabytes of --memory, where test/memory.sh can't wait. Run it by hand in
-# an empty folder, with the built program in $PROGRAM. It takes about five minutes.
+# Measures peak memory with gigabytes of --memory, where test/memory.sh can't wait. Run it by hand
+# in an empty folder, with the built program in $PROGRAM. It takes about five minutes.
 . "$(dirname "$0")/../test/helpers.sh"
 
 # README.md also allows this many megabytes that the allocator keeps.

@@ -34,7 +34,8 @@ draw_chain() {
     } }' > puzzle
 }
 
-# Takes a prime size that's 2 more than a multiple of 3, and draws a knot whose corners are at cubes.
+# Takes a prime size that's 2 more than a multiple of 3, and draws a knot whose corners are at
+# cubes.
 draw_cubes() {
   draw $(awk -v n="$1" 'BEGIN { for (i = 0; i < n; i++) print i ^ 3 % n "," (i + 37) ^ 3 % n }')
 }
@@ -70,8 +71,8 @@ random_corners() {
     }'
 }
 
-# Replaces the puzzle with where its steps end. That's the last picture, and only pictures have lines
-# that begin with a number.
+# Replaces the puzzle with where its steps end. That's the last picture, and only pictures have
+# lines that begin with a number.
 draw_dead_end() {
   "$PROGRAM" solve --memory 4M puzzle > steps || true
   awk '/^ *1 [^0-9]*$/ { last = "" } /^ *[0-9]+ [^0-9]*$/ { last = last $0 "\n" }

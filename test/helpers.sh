@@ -4,6 +4,9 @@ set -eu
 . "$(dirname "$0")/../test/drawing.sh"
 . "$(dirname "$0")/../test/loops.sh"
 
+# Sets `seed` to the next of a fixed series of random numbers.
+next_seed() { seed=$((${seed:-1} * 16807 % 2147483647)); }
+
 # Takes the reason that the script can't run on this machine.
 skip() {
   echo "$1" > "$SKIP_FILE"
@@ -18,6 +21,8 @@ fail() {
   exit 1
 }
 
+# --- Running a command
+
 # Takes a command. Leaves what it prints in the files out and errors, and sets `code`.
 run() {
   last_run=$*
@@ -25,11 +30,13 @@ run() {
   "$@" > out 2> errors || code=$?
 }
 
-# Takes the most seconds, and a command. It limits the processor's time, which a busy machine doesn't
-# change much.
+# Takes the most seconds, and a command. It limits the processor's time, which a busy machine
+# doesn't change much.
 within() (
   ulimit -t "$1" && shift && exec "$@"
 )
+
+# --- What it printed
 
 # Takes a pattern, and says whether a line of the output starts with it.
 has_line() { grep -q "^$1" out; }
@@ -46,23 +53,25 @@ expect_end() {
 
 expect_error() { grep -qF -- "$1" errors || fail "the error '$1'"; }
 
+# Takes the one line that's expected.
+expect_only() { [ "$(cat out)" = "$1" ] || fail "just '$1'"; }
+
 # Takes a file.
 expect_same_as() { cmp -s out "$1" || fail "the same output as in the file $1"; }
 
-# Sets `seed` to the next of a fixed series of random numbers.
-next_seed() { seed=$((${seed:-1} * 16807 % 2147483647)); }
+# Takes what cksum prints for the output that's expected.
+expect_checksum() { [ "$(cksum < out)" = "$1" ] || fail "output with the checksum $1"; }
 
 # A pattern for the verdict on a knot that has a million diagrams or more.
 knot_of_millions='Knotted.*,[0-9]*,[0-9]* diagrams'
-
-# Takes the one line that's expected.
-expect_only() { [ "$(cat out)" = "$1" ] || fail "just '$1'"; }
 
 # Takes the size and the number of diagrams.
 expect_knotted() {
   expect_code 3
   expect_only "Knotted: the search reached a dead end at $1 by $1, where shifts and swaps lead to $2 diagrams, and no kink."
 }
+
+# --- Peak memory
 
 # A script that calls `measure` calls this first.
 needs_gnu_time() { env time -f %M -o peak true 2> /dev/null || skip 'this needs GNU time'; }
@@ -74,7 +83,7 @@ measure() {
 }
 
 # Takes a limit in kilobytes.
-expect_peak() { [ "$kilobytes" -le "$1" ] || fail "a peak of at most $1 KB, and not $kilobytes KB"; }
+expect_peak() { [ "$kilobytes" -le "$1" ] || fail "at most $1 KB, and not $kilobytes KB"; }
 
 # What may come on top of --memory, in megabytes, on up to four cores: the program itself, scratch
 # space, and a few freed pages that the allocator keeps.

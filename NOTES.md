@@ -22,16 +22,18 @@
 ## Other rules
 
 ### Drawings and puzzles
-- Two lines may swap when their strands end on the same line, since neither passes through the other.
+- Two lines may swap when their strands end on the same line, since neither passes through the
+  other.
 - A drawing of several loops is refused, and isn't pulled apart.
-- In a drawing, lines and columns of text with no corners are just spacing, digits are ignored, and X
-  and O mean the same. A tab is refused, and so is a `-` where two strands cross.
+- In a drawing, lines and columns of text with no corners are just spacing, digits are ignored, and
+  X and O mean the same. A tab is refused, and so is a `-` where two strands cross.
 - A puzzle's first line is a comment with the command that makes it again.
-- `scramble` tries to leave no kink in view, but can't in the smallest grids, and may not in large ones.
+- `scramble` tries to leave no kink in view, but can't in the smallest grids, and may not in large
+  ones.
 
 ### Solving
-- A knotted or undecided loop is still simplified as far as the search got, and those steps are shown.
-  The verdict's size and count are those of where the steps end.
+- A knotted or undecided loop is still simplified as far as the search got, and those steps are
+  shown. The verdict's size and count are those of where the steps end.
 - `hint` solves the whole puzzle first. Unless there's a move to make toward a plain loop, it prints
   just the verdict. It exits as `solve` does.
 - When `--memory` runs out, "Undecided" gives the number of packed diagrams that it holds, and not
@@ -45,9 +47,9 @@
   be read.
 - Commands are in lower case, and white space is ASCII's. A line with a word too many, or one that
   isn't UTF-8, isn't a command. A number can have any number of digits.
-- A refusal is the first of these that applies: not a command, a line that isn't in the grid, a shift
-  that's out of range, lines that aren't neighbors, a slide to where the line already is, strands that
-  would pass through each other, a strand that's too long, and nothing to undo.
+- A refusal is the first of these that applies: not a command, a line that isn't in the grid, a
+  shift that's out of range, lines that aren't neighbors, a slide to where the line already is,
+  strands that would pass through each other, a strand that's too long, and nothing to undo.
 - The last line and the first aren't neighbors in `play`, and a strand's length is the one in the
   picture, so both take a shift first.
 - A length is written as a count is, as in "1,200 cells". The numbers of lines and steps have no

@@ -31,8 +31,8 @@ Every scrambled puzzle can be untangled. Its size is 12 unless you choose anothe
 and seed always give the same puzzle.
 
 You can also draw a loop of your own. Mark its corners with `+`, `*`, `X` or `O`, and fill the rest
-with spaces or dots. You can draw the strands with `-` and `|`, and `#` starts a comment. Any picture
-that the program prints can be read back too.
+with spaces or dots. You can draw the strands with `-` and `|`, and `#` starts a comment. Any
+picture that the program prints can be read back too.
 
 ## Solving a puzzle
 
@@ -67,9 +67,9 @@ $ printf '%s\n' +--+. '|+-|+' '+|+||' '.+|+|' ..+-+ | ./untangle solve --brief
 Knotted: the search reached a dead end at 5 by 5, where shifts and swaps lead to 1 diagram, and no kink.
 ```
 
-A *diagram* is one way for the loop to lie on the grid, and drawings that differ only by shifts count
-as the same one. When no kink is in view, the solver searches the diagrams that swaps lead to. It
-ends with one of three verdicts, which the exit code also gives.
+A *diagram* is one way for the loop to lie on the grid, and drawings that differ only by shifts
+count as the same one. When no kink is in view, the solver searches the diagrams that swaps lead to.
+It ends with one of three verdicts, which the exit code also gives.
 
 | Exit code | Meaning |
 |-|-|
@@ -191,8 +191,8 @@ with 1.5 billion diagrams, takes half a minute, and one of size 24 takes three m
 knot, of size 16, takes a minute to be "Undecided".
 
 `scramble` takes 8 s at size 5000. `play --brief` takes under a second and at most about 30 MB for
-100,000 moves, steps or undos on a scrambled puzzle of size 1,000, where each place of a slide counts
-as a move.
+100,000 moves, steps or undos on a scrambled puzzle of size 1,000, where each place of a slide
+counts as a move.
 
 ## How the solver works
 
@@ -243,7 +243,8 @@ These are proved of the solver:
   given. That those are the right strands is only tested, but neither can decide by itself that a
   loop is knotted.
 
-A solver that always answered "Undecided" would meet these claims, so that it decides is only tested.
+A solver that always answered "Undecided" would meet these claims, so that it decides is only
+tested.
 
 These are proved of `play`:
 
@@ -278,15 +279,15 @@ give a wrong answer.
 ## What's taken on trust
 
 - A loop that no moves make smaller is truly knotted. That is Dynnikov's theorem ("Arc-presentations
-  of links: monotonic simplification", 2006), which says that these moves untangle any unknotted loop
-  without ever making the grid larger.
+  of links: monotonic simplification", 2006), which says that these moves untangle any unknotted
+  loop without ever making the grid larger.
 - Rulings rest on the theorems that src/rulings.stet names. They only ever say "Undecided".
 
 ## What's only tested
 
 - The moves keep the knot. The tests compare the knot's determinant before and after them.
-- The number of diagrams in a verdict is right, with none counted twice, and so is the point at which
-  a search runs out of room.
+- The number of diagrams in a verdict is right, with none counted twice, and so is the point at
+  which a search runs out of room.
 - The faster ways give the packed search's answers, and it gives a plain search's.
   checks/at_scale.stet compares the survey and the quick search with it at each size from 7 to 32,
   and on four knots of sizes 20 to 32 that have over a million diagrams each.
@@ -299,13 +300,13 @@ give a wrong answer.
 - `play` carries out each command, and its hints and steps follow `solve`'s answer.
   src/session.tests compares it with a plain list of pictures, and test/play_large.sh measures its
   time and memory.
-- The whole program stays within `--memory` and the overhead above. test/memory.sh measures it on the
-  worst loops that were found, and slow/memory.sh does so with 2G. The faster ways only estimate what
-  they take.
-- Verdicts come in good time. test/chains.sh times chains of identical knots, and test/more_memory.sh
-  times quick counts with far more memory than they need.
+- The whole program stays within `--memory` and the overhead above. test/memory.sh measures it on
+  the worst loops that were found, and slow/memory.sh does so with 2G. The faster ways only estimate
+  what they take.
+- Verdicts come in good time. test/chains.sh times chains of identical knots, and
+  test/more_memory.sh times quick counts with far more memory than they need.
 - The answer is the same on any number of cores, which test/cores.sh tries.
 
 `stet prove --thorough` proves the claims, and `stet test --thorough --scripts` runs all the tests
-but slow/'s in a few minutes. Without `--thorough`, the scripts get a build that isn't optimized, and
-take several minutes.
+but slow/'s in a few minutes. Without `--thorough`, the scripts get a build that isn't optimized,
+and take several minutes. The scripts share test/helpers.sh, and their loops are in test/loops.sh.

@@ -40,9 +40,6 @@ pub fn Family.of(tour: Tour) -> Family {
   var laps = 0
   for label, place in tour.columns {
     invariant 0 <= laps <= label and if label > 0 { family.columns.laps[label - 1] == laps }
-    invariant every i in 0..label { family.rows[i] == tour.rows[i] }
-    invariant every i in 0..label { family.columns.places[i] == tour.columns[i] }
-    invariant every i in 0..label { 0 <= family.columns.laps[i] < 32 }
     invariant every i in 0..label - 1 {
       family.columns.laps[i + 1]
         == family.columns.laps[i] + Int(tour.columns[i + 1] < tour.columns[i])
@@ -349,8 +346,6 @@ inline fn Ring.add_doors(self, b: u8, d: u8, implied: Bounds, edit doors: List<D
     invariant are_added(old doors, doors, b, d, implied, @size, ac, least_ad, least_bc)
 
     for ad in least_ad..implied[a][d] + 1 {
-      invariant are_added(old doors, doors, b, d, implied, @size, ac, ad, least_bc)
-
       for bc in least_bc..implied[b][c] + 1 {
         invariant are_added(old doors, doors, b, d, implied, @size, ac, ad, bc)
 
@@ -501,7 +496,6 @@ pub inline fn Ring.beyond(self, family: Family, implied: Bounds, door: Door) -> 
   } by {
     door_belongs_to_kin(door, layout, member)
     door_leads_to_one_family(door, layout, member, at_door)
-    layouts.kin_is_covered(next.layout(@size), door.passed_by(member))
   }
 
   next

@@ -174,7 +174,6 @@ pub fn Search.run(edit self, enough: Int, memory: Int) -> Progress {
     }
 
     if next.has_kink { return :ended(:swaps(@retrace(@start, next.key))) }
-    prove @known() == before_pop.known()
     prove if (old self).is_thorough() { @is_on_track() and @has_come_from(old self) }
     if not @store_neighbors(next.start) { return :ended(:out_of_room(@seen.size)) }
 

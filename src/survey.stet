@@ -176,7 +176,10 @@ fn Survey.explore(edit self, limits: Limits) -> Tally? {
   }
 
   while not @is_finished() {
+    // Every family is waiting or explored, so all are explored once none is waiting.
     invariant @is_on_track()
+
+    // And the start's family is still among them.
     invariant every start: Diagram {
       if (old self).is_from(start) { @is_from(start) }
     }
@@ -292,7 +295,6 @@ fn Survey.advance(edit self) -> Bool {
     @diagrams += report.diagrams
     @symmetric.extend(report.symmetric)
     spec earlier = @families.layouts()
-    prove earlier[0] == visited.families.layouts()[0]
     @admit(report.arrivals)
     proof covering_does_no_harm(earlier, @families.layouts())
     proof covering_does_no_harm(
@@ -356,6 +358,8 @@ simd fn visit(ring: Ring, known: Families, job: [u64], is_counting: Bool) -> Rep
   for item in job { known.prefetch(Int(item)) }
   for done, item in job {
     invariant may_enter(known, report.arrivals)
+
+    // Each family so far has no kink, and its doors lead to known families or to arrivals.
     invariant every earlier in job[..done] {
       earlier < known.size
         and is_explored(known.layouts()[earlier], with_arrivals(known, report.arrivals))

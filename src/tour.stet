@@ -48,9 +48,7 @@ pub fn Tour.of(diagram: Diagram) -> Tour {
     }
 
     if label > 0 and column == 0 { panic("the diagram is more than one loop") }
-    prove every earlier in 1..label { tour.columns[earlier] != column } by {
-      prove tour.columns[earlier - 1] != tour.columns[label - 1]
-    }
+    prove every earlier in 1..label { tour.columns[earlier] != column }
 
     tour.columns[label] = column
     tour.rows[label] = diagram.x.values[column]
@@ -59,9 +57,7 @@ pub fn Tour.of(diagram: Diagram) -> Tour {
 
   prove is_lineup(tour.columns)
   spec last = label_at(tour.columns, column)
-  prove last == 0 by {
-    prove if last > 0 { tour.columns[last - 1] != tour.columns[size - 1] }
-  }
+  prove last == 0
 
   tour
 }

@@ -206,16 +206,11 @@ pub proof fn passing_twice_restores_walls(
   prove every i in 0..size {
     every j in 0..size { back[i][j] == from[i][j] }
   } by {
-    (index, reversed) = (door.index_of(i, j), door.index_of(j, i))
     prove to[i][j] == door.wall_beyond(from, i, j, size)
       and to[j][i] == door.wall_beyond(from, j, i, size)
     prove if are_neighbors(i, j, size) { not columns_alternate(layout.rows, i, j) }
     prove if columns_alternate(layout.rows, i, j) {
       layout.keeps_apart(i, j) and layout.ahead(i, j) + layout.ahead(j, i) == 1
-    }
-
-    prove if index >= 0 {
-      door.first(index) == i and door.second(index) == j and reversed < 0 and i != j
     }
   }
 }
@@ -377,8 +372,6 @@ pub proof fn row_swap_has_door(
     ],
   }
 
-  (p, q, r, s) = (member.places[a], member.places[b], member.places[c], member.places[d])
-  prove p != q and p != r and p != s and q != r and q != s and r != s
   prove door.is_open_to(member)
   prove door.is_needed(b, d, implied, size)
   prove b == tour.label_at(layout.rows, layout.rows[b])

@@ -37,7 +37,6 @@ proof fn turn_keeps_tour(columns: [Int], rows: [Int], diagram: Diagram, turn: In
     tour.rows_are_drawn(own.columns, own.rows, diagram)
     tour.turn_is_drawn(own.columns, own.rows, diagram, turn)
     tour.turn_keeps_shift(own.columns, columns, turn)
-    turns_add(rows, turn, 0)
   }
 }
 

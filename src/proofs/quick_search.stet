@@ -275,7 +275,6 @@ proof fn pair_is_trap(tables: Tables, pair: Pair, from: Diagram, to: Diagram) {
       not reach.shows_kink(from) and if reach.is_shift(from, to) { is_tour_of(columns, rows, to) }
     }
   } by {
-    tour.rows_are_drawn(own.columns, own.rows, from)
     tour.kinks_are_drawn(own.columns, own.rows, from)
     tour.shift_keeps_walls(own.columns, columns)
     tour.shift_keeps_walls(own.rows, rows)

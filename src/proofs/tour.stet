@@ -284,8 +284,6 @@ pub proof fn shifted_tours_are_shifts(
   claim reach.is_shift(from, to)
 
   size = rows.size
-  shift_is_even(columns, to_columns)
-  shift_is_even(rows, to_rows)
   (right, down) = (around(to_columns[0] - columns[0], size), around(to_rows[0] - rows[0], size))
   prove every column in 0..size {
     to.x.values[around(column + right, size)] == around(from.x.values[column] + down, size)

@@ -33,8 +33,10 @@ fn short_room(memory: Int) -> Int { memory / 8 }
 pub type Verdict =
   | plain
   | knotted(diagrams: Int)
-  | out_of_room(diagrams: Int)  // The search filled the memory, which holds this many.
-  | uncountable                 // It holds fewer than any search can see, and a count passed that.
+  // The search filled the memory, which holds this many.
+  | out_of_room(diagrams: Int)
+  // A count passed the most that any search can see, but more memory would still search further.
+  | uncountable
 
 // The moves end with the removal of a kink, if there are any.
 pub data Solution { moves: List<Move>, verdict: Verdict }
